@@ -1,0 +1,150 @@
+// The stick-and-slip model, with one object in each lane.
+//
+// While an object's surfaces are caught, its motion strains them. When the strain passes what their
+// grip can hold under the pressure, they slip. That strikes the object's tones, and after a short
+// slide the surfaces catch on a new spot, with a new grip. So slow motion pops, and as it quickens
+// the pops run together into a groan, and then a squeal.
+
+import ./materials { SampleRate }
+import ./rows { Lane, Row, lanes, zeros }
+
+pub type Speed = F32 where -1.0 <= it <= 1.0
+pub type Pressure = F32 where 0.0 <= it <= 1.0
+
+// Anything less is rest. A game's damping seldom reaches zero, and would hold a voice forever.
+const least_speed: F32 = 0.0001
+const least_pressure: F32 = 0.001
+
+// The strain that full speed adds in a second. A smooth surface at full pressure holds about 1.
+const strain_a_second: F32 = 1000.0
+
+// A slide takes half a millisecond, which is what limits the pitch of a squeal.
+const slides_a_second = 2000
+
+// Each new grip is 1, plus a drift that wanders from slip to slip and bends the pitch, plus a
+// jitter that makes it rasp. The two limits add up to less than 1, so a grip is always positive.
+const drift_step: F32 = 0.15
+const max_drift: F32 = 0.4
+const max_jitter: F32 = 0.3
+
+pub fn slide_samples(rate: SampleRate) -> i32 { i32(rate.ceil_div(slides_a_second)) }
+
+// What a motion does to an object's surfaces.
+pub data Drive {
+  is_backward: Bool,
+  pull: F32,   // The strain that's added at each sample.
+  load: F32,   // The strain that a grip of 1 can hold.
+  force: F32,  // How hard a slip from a grip of 1 strikes the tones.
+}
+
+// Returns none if the object is at rest.
+pub fn drive_of(speed: Speed, pressure: Pressure, roughness: F32, rate: SampleRate) -> Drive? {
+  if speed.abs() < least_speed or pressure < least_pressure { return none }
+  Drive {
+    is_backward: speed < 0.0,
+    pull: speed.abs() * strain_a_second / F32(rate),
+    load: pressure * (1.0 + 3.0 * roughness),
+    force: pressure * speed.abs().sqrt(),
+  }
+}
+
+// The state of one object's surfaces. The object keeps it while it has no voice, so that many small
+// nudges add up to a slip.
+pub data Contact {
+  seed: u32,
+  is_backward: Bool = false,
+  strain: F32 = 0.0,  // In the direction of the last motion.
+  grip: F32 = 1.0,
+  drift: F32 = 0.0,
+  sliding: i32 = 0,  // The samples until the surfaces catch again.
+}
+
+// No strain is enough to slip under this load, so a lane at rest needs no test of its own.
+const resting_load: F32 = F32.infinity()
+
+// The fields of Contact and Drive, by lane.
+pub type Friction {
+  seed: [u32; lanes] = [0; lanes],
+  is_backward: [Bool; lanes] = [false; lanes],
+  strain: Row = zeros,
+  grip: Row = [1.0; lanes],
+  drift: Row = zeros,
+  sliding: [i32; lanes] = [0; lanes],
+  roughness: Row = zeros,
+  pull: Row = zeros,
+  load: Row = [resting_load; lanes],
+  force: Row = zeros,
+}
+
+pub fn Friction.new() -> Friction { Friction {} }
+
+pub fn Friction.put(edit self, lane: Lane, contact: Contact, roughness: F32) {
+  @seed[lane] = contact.seed
+  @is_backward[lane] = contact.is_backward
+  @strain[lane] = contact.strain
+  @grip[lane] = contact.grip
+  @drift[lane] = contact.drift
+  @sliding[lane] = contact.sliding
+  @roughness[lane] = roughness
+}
+
+pub fn Friction.contact(self, lane: Lane) -> Contact {
+  Contact {
+    seed: @seed[lane],
+    is_backward: @is_backward[lane],
+    strain: @strain[lane],
+    grip: @grip[lane],
+    drift: @drift[lane],
+    sliding: @sliding[lane],
+  }
+}
+
+pub fn Friction.drive(edit self, lane: Lane, drive: Drive) {
+  // An object that turns back has to undo its strain first, so one that only trembles is silent.
+  if drive.is_backward != @is_backward[lane] { @strain[lane] = -@strain[lane] }
+  @is_backward[lane] = drive.is_backward
+  @pull[lane] = drive.pull
+  @load[lane] = drive.load
+  @force[lane] = drive.force
+}
+
+pub fn Friction.rest(edit self, lane: Lane) {
+  @pull[lane] = 0.0
+  @load[lane] = resting_load
+}
+
+// Runs every lane for one sample, and returns how hard each one struck, or 0 if it didn't slip.
+// Each lane works out a slip whether or not it has one, since a branch would be a coin toss.
+pub inline fn Friction.step(edit self, slide: i32) -> Row {
+  var strikes = zeros
+  for k in 0..lanes {
+    is_caught = @sliding[k] <= 0
+    strain = if is_caught { @strain[k] + @pull[k] } else { @strain[k] }
+    excess = strain - @grip[k] * @load[k]
+    slips = is_caught & (excess > 0.0)
+
+    seed = @seed[k] *% 1_664_525 +% 1_013_904_223
+    bump = F32(i32.wrap(seed)) / 2_147_483_648.0 * @roughness[k]
+    drift = greater(lesser(@drift[k] + drift_step * bump, max_drift), -max_drift)
+
+    // The part of this sample's pull that came after the slip is carried over. Otherwise a high
+    // pitch would move in steps, from one whole number of samples to the next.
+    @strain[k] = if slips { lesser(excess, @pull[k]) } else { strain }
+    strikes[k] = if slips { @grip[k] * @force[k] } else { 0.0 }
+    @sliding[k] = if slips { slide } else { max(@sliding[k], 1) - 1 }
+    @seed[k] = if slips { seed } else { @seed[k] }
+    @drift[k] = if slips { drift } else { @drift[k] }
+    @grip[k] = if slips { 1.0 + drift + max_jitter * bump } else { @grip[k] }
+  }
+
+  strikes
+}
+
+// These are one instruction each, where `min` and `max` take more to pass a NaN on.
+inline fn lesser(a: F32, b: F32) -> F32 {
+  if a < b { a } else { b }
+}
+
+inline fn greater(a: F32, b: F32) -> F32 {
+  if a > b { a } else { b }
+}
