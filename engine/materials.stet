@@ -56,6 +56,13 @@ pub fn Body.new(material: Material, rate: SampleRate) -> Body fails BadMaterial 
   Body { roughness: material.roughness, modes }
 }
 
+// The jump in the audio that a strike of 1 makes.
+pub fn Body.total_gain(self) -> F32 {
+  var total: F32 = 0.0
+  for mode in @modes { total += mode.gain }
+  total
+}
+
 fn mode_of(tone: Tone, rate: SampleRate) -> Mode {
   angle = tau * F64(tone.hertz) / F64(rate)
   shrink = F64(0.001).pow(1.0 / (F64(tone.decay) * F64(rate)))

@@ -63,3 +63,10 @@ pub simd fn Ringing.silence_faint_modes(edit self) -> u16 {
 
   ringing
 }
+
+pub fn Ringing.clear(edit self, lane: Lane) {
+  for m in 0..max_tones {
+    @real[m][lane] = 0.0
+    @imaginary[m][lane] = 0.0
+  }
+}

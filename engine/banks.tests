@@ -1,0 +1,59 @@
+import ./materials { Material, Tone }
+
+const slide = 4
+
+// This slips at sample 16, and then every 20.
+const push = Drive { is_backward: false, pull: 0.0625, load: 1.0, force: 0.5 }
+
+fn bank_with(lane: Lane, gain: F32) -> Bank {
+  tones = List.filled(2, Tone { hertz: 500.0, decay: 0.002, gain })
+  var bank = Bank()
+  bank.start(lane, Body(Material { roughness: 0.0, tones }, 8000), Contact { seed: 1 })
+  bank.drive(lane, push)
+  bank
+}
+
+fn Bank.slips(self) -> List<(Int, Int, F32)> {
+  var found = List<(Int, Int, F32)>()
+  for sample in 0..tick {
+    @each_slip(sample, (lane, loudness) => found.push((sample, lane, loudness)))
+  }
+
+  found
+}
+
+test "a slip is reported in its lane, at the sample and the size that it's heard" {
+  lane = each(0..lanes)
+  var bank = bank_with(lane, 0.25), mix = [zeros; tick], first = zeros
+  bank.run(slide, edit mix)
+  expect bank.slips() == [(16, lane, 0.25), (36, lane, 0.25), (56, lane, 0.25)]
+
+  first[lane] = 0.25
+  expect mix[..16].all(row => row == zeros) and mix[16] == first
+}
+
+test "a slip that makes no sound isn't reported" {
+  var bank = bank_with(3, 0.0), mix = [zeros; tick]
+  bank.run(slide, edit mix)
+  expect bank.slips() == [] and mix == [zeros; tick]
+}
+
+test "a lane is finished only when it's both at rest and silent" {
+  var bank = bank_with(3, 0.25), mix = [zeros; tick]
+  expect bank.settle() == 0
+
+  bank.run(slide, edit mix)
+  bank.rest(3)
+  expect bank.settle() == 0
+
+  bank.run(slide, edit mix)
+  expect bank.settle() == 1 << 3
+}
+
+test "a lane that's stopped neither rings nor slips" {
+  var bank = bank_with(3, 0.25), before = [zeros; tick], after = [zeros; tick]
+  bank.run(slide, edit before)
+  _ = bank.stop(3)
+  bank.run(slide, edit after)
+  expect bank.is_idle() and bank.slips() == [] and after == [zeros; tick]
+}
