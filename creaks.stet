@@ -1,13 +1,186 @@
 // Synthesizes creaking doors, floorboards and ropes from a game's motion.
+//
+// Add each object to a Mixer. Then, in each frame, tell it how the objects are moving, and render
+// the frame's audio. With the audio come the noises in it, for the game's creatures to hear.
 
 pub module
 
-import ./engine/materials
+import ./engine/banks { Bank, tick }
+import ./engine/friction { Contact, Pressure, Speed }
+import ./engine/materials { Body }
+import ./engine/rows { Row, lanes, zeros }
 
 pub type Material = materials.Material
 pub type Tone = materials.Tone
 pub type BadMaterial = materials.BadMaterial
 pub type SampleRate = materials.SampleRate
+
+// Names a door, a board or a rope. Use it only with the Mixer that it came from.
+pub type Object { number: Int }
+
+Object is Equal
+
+// One slip, as the player heard it.
+pub data Noise {
+  object: Object,
+  sample: Int,    // When it was heard, counting from the Mixer's first sample.
+  loudness: F32,  // The jump that it made in the audio, where 1 is full scale. It's more than 0.
+}
+
+// Why a motion was refused.
+pub type BadMotion = speed | pressure | unknown_object
+
+BadMotion is Shown {
+  fn text(self) -> Text {
+    match self {
+      :speed => "speed must be from -1 to 1"
+      :pressure => "pressure must be from 0 to 1"
+      :unknown_object => "the object isn't in this mixer"
+    }
+  }
+}
+
+// `contact` is current while the object has no voice. `last_voice` is the one that it had last,
+// which may be another's by now.
+type Entry { body: Body, contact: Contact, last_voice: Size? = none }
+
+pub type Mixer {
+  pub readonly sample_rate: SampleRate,
+  pub readonly now: Int = 0,  // The number of samples that have been rendered.
+  objects: Map<Object, Entry> = Map(),
+  objects_added: Int = 0,
+  owners: List<Object?>,
+  banks: List<Bank>,                 // Voice v is lane `v % lanes` of bank `v / lanes`.
+  mix: [Row; tick] = [zeros; tick],  // Scratch space for the sum of the banks.
+}
+
+// `voices` is the most objects that can sound at once. Any number can be added.
+pub fn Mixer.new(sample_rate: SampleRate, voices: Size) -> Mixer {
+  Mixer {
+    sample_rate,
+    owners: List.filled(voices, none),
+    banks: List.filled(voices.ceil_div(lanes), Bank()),
+  }
+}
+
+// Adds an object, at rest. It takes no voice until it moves.
+pub fn Mixer.add(edit self, material: Material) -> Object fails BadMaterial {
+  body = Body(material, @sample_rate)
+  @objects_added += 1
+  object = Object { number: @objects_added }
+
+  // Each object has its own seed, so that two doors of one material don't creak in unison.
+  @objects[object] = Entry {
+    body,
+    contact: Contact { seed: u32.wrap(object.number) *% 0x9e37_79b9 },
+  }
+
+  object
+}
+
+// Sets an object's motion, from the next sample until it's set again. `speed` is from -1 to 1, and
+// its sign is the direction. `pressure` is from 0 to 1. If either is 0, the object is at rest.
+pub fn Mixer.move(edit self, object: Object, speed: F32, pressure: F32) fails BadMotion {
+  claim if fails { identical(self, old self) }
+
+  entry = @objects.get(object) else fail :unknown_object
+  drive = friction.drive_of(
+    Speed.of(speed) else fail :speed,
+    Pressure.of(pressure) else fail :pressure,
+    entry.body.roughness,
+    @sample_rate,
+  )
+
+  held = @voice_of(object)
+  if drive is some(moving) {
+    voice = held else @find_voice(object) else return
+    @banks[voice / lanes].drive(voice % lanes, moving)
+  } else if held is some(voice) {
+    @banks[voice / lanes].rest(voice % lanes)
+  }
+}
+
+// Whether the object has a voice. Without one, it's silent and makes no noises.
+pub fn Mixer.has_voice(self, object: Object) -> Bool { @voice_of(object) is not none }
+
+// Fills `audio` with the next samples, in mono, and returns the noises in them, earliest first.
+// The mix isn't clipped, so many loud objects can take it past 1.
+pub fn Mixer.render(edit self, edit audio: [F32]) -> List<Noise> {
+  var noises = List<Noise>()
+  @render_with(edit audio, noise => noises.push(noise))
+  noises
+}
+
+// The same as `render`, but it passes each noise to `hear`, and so needs no list.
+pub fn Mixer.render_with(edit self, edit audio: [F32], hear: fn(Noise)) {
+  // Voices are silenced and freed only at every 64th sample of the Mixer's own count. If that were
+  // done at the end of a block, the sound would depend on the block's size.
+  var done: Size = 0
+  while done < audio.size {
+    decreases audio.size - done
+
+    size = min(audio.size - done, tick - @now.floor_mod(tick))
+    @run(edit audio[done..done + size], hear)
+    done += size
+    @now += size
+    if @now.floor_mod(tick) == 0 { @free_silent_voices() }
+  }
+}
+
+fn Mixer.run(edit self, edit audio: [F32], hear: fn(Noise)) {
+  require audio.size <= tick
+
+  // The first free voice is always the one that's taken, so the idle banks gather at the end.
+  last = @banks.find_last_where(bank => not bank.is_idle()) else {
+    audio.fill(0.0)
+    return
+  }
+
+  edit mix = @mix[..audio.size]
+  mix.fill(zeros)
+  for edit bank in @banks[..last + 1] {
+    if not bank.is_idle() { bank.run(friction.slide_samples(@sample_rate), edit mix) }
+  }
+
+  for sample, row in mix { audio[sample] = rows.total(row) }
+  for sample in 0..audio.size {
+    for index, bank in @banks[..last + 1] {
+      if bank.is_idle() { continue }
+      bank.each_slip(sample, (lane, loudness) => {
+        object = @owners[index * lanes + lane] else panic("a free voice is at rest")
+        hear(Noise { object, sample: @now + sample, loudness })
+      })
+    }
+  }
+}
+
+fn Mixer.voice_of(self, object: Object) -> Size? {
+  voice = try @objects.get(object)?.last_voice
+  if @owners[voice] == object { voice } else { none }
+}
+
+// Gives a voice to an object that has none, if one is free.
+fn Mixer.find_voice(edit self, object: Object) -> Size? {
+  voice = try @owners.find_where(owner => owner is none)
+  edit entry = @objects.get(object) else panic("move has looked the object up")
+  entry.last_voice = voice
+  @owners[voice] = object
+  @banks[voice / lanes].start(voice % lanes, entry.body, entry.contact)
+  voice
+}
+
+fn Mixer.free_silent_voices(edit self) {
+  for index in 0..@banks.size {
+    if @banks[index].is_idle() { continue }
+    banks.each_lane(@banks[index].settle(), lane => @free(index * lanes + lane))
+  }
+}
+
+fn Mixer.free(edit self, voice: Size) {
+  owner = @owners[voice].take() else panic("a lane that's in use has an owner")
+  edit entry = @objects.get(owner) else panic("a voice's owner is in the mixer")
+  entry.contact = @banks[voice / lanes].stop(voice % lanes)
+}
 
 // A heavy wooden door on a dry hinge.
 pub const door: Material = Material {

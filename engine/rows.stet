@@ -7,3 +7,11 @@ pub type Lane = Int where 0 <= it < lanes
 pub type Row = [F32; lanes]
 
 pub const zeros: Row = [0.0; lanes]
+
+// Adds up a row by halves, so that the additions don't each wait for the last.
+pub inline fn total(row: Row) -> F32 {
+  var sums = row
+  for k in 0..8 { sums[k] += sums[k + 8] }
+  for k in 0..4 { sums[k] += sums[k + 4] }
+  (sums[0] + sums[2]) + (sums[1] + sums[3])
+}
