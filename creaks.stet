@@ -184,7 +184,7 @@ fn Mixer.free(edit self, voice: Size) {
 
 // A heavy wooden door on a dry hinge.
 pub const door: Material = Material {
-  roughness: 0.25,
+  roughness: 0.1,
   tones: [
     Tone { hertz: 172.0, decay: 0.12, gain: 0.05 },
     Tone { hertz: 395.0, decay: 0.09, gain: 0.06 },
