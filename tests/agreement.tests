@@ -1,0 +1,110 @@
+// Plays made-up games through the package and the plain version, and compares them.
+import creaks { Material, Mixer, Object, SampleRate, Tone }
+import random { Rng }
+import ./helpers { record }
+import ./plain { PlainMixer, Slip }
+
+// `mixer` renders each frame whole, and `chopped` renders it in blocks of any size.
+type Game {
+  rng: Rng,
+  mixer: Mixer,
+  chopped: Mixer,
+  plain: PlainMixer,
+  objects: List<Object> = [],
+  slips: Int = 0,
+}
+
+fn Game.new(seed: u32, rate: SampleRate, voices: Size, objects: Size) -> Game {
+  mixer = Mixer(rate, voices)
+  var game = Game { rng: random.new(seed), mixer, chopped: mixer, plain: PlainMixer(rate, voices) }
+  for _ in 0..objects { game.add() }
+  game
+}
+
+// A number in the range, which is often one of its ends.
+fn Game.between(edit self, low: F32, high: F32) -> F32 {
+  match @rng.below(8) {
+    0 => low
+    1 => high
+    else => low + (high - low) * F32(@rng.below(1000)) / 1000.0
+  }
+}
+
+fn Game.add(edit self) {
+  var tones = List<Tone>()
+  for _ in 0..1 + @rng.below(6) {
+    tones.push(Tone {
+      hertz: @between(20.0, F32(@mixer.sample_rate) / 2.0 - 1.0),
+      decay: @between(0.001, if @rng.chance(0.1) { 10.0 } else { 0.004 }),
+      gain: @between(0.0, 1.0),
+    })
+  }
+
+  material = Material { roughness: @between(0.0, 1.0), tones }
+  @objects.push(@mixer.add(material))
+  _ = @chopped.add(material)
+  @plain.add(material)
+}
+
+fn Game.move(edit self, index: Int) {
+  speed = if @rng.chance(0.25) { 0.0 } else { @between(-1.0, 1.0) }
+  pressure = @between(0.0, 1.0) * @between(0.001, 1.0)
+  @mixer.move(@objects[index], speed, pressure)
+  @chopped.move(@objects[index], speed, pressure)
+  @plain.move(index, speed, pressure)
+}
+
+fn Game.render(edit self, samples: Size) {
+  whole = record(edit @mixer, samples)
+
+  var slips = List<Slip>()
+  for played in whole.audio {
+    // Only the order in which the voices are added up differs.
+    expect F64(played).is_near(@plain.next(edit slips), 0.0001)
+  }
+
+  expect whole.noises == slips.map(slip => creaks.Noise {
+    object: @objects[slip.object],
+    sample: slip.sample,
+    loudness: slip.loudness,
+  })
+
+  @slips += slips.size
+
+  var audio = List<F32>(), noises = List<creaks.Noise>()
+  while audio.size < samples {
+    size = @rng.below(if @rng.chance(0.5) { 3 } else { 90 })
+    block = record(edit @chopped, min(size, samples - audio.size))
+    audio.extend(block.audio)
+    noises.extend(block.noises)
+  }
+
+  expect audio.map(sample => sample.bits()) == whole.audio.map(sample => sample.bits())
+  expect noises == whole.noises
+}
+
+fn Game.play(edit self, frames: Size) {
+  for _ in 0..frames {
+    for _ in 0..@rng.below(@objects.size + 1) { @move(@rng.below(@objects.size)) }
+    @render(@rng.below(150))
+    for index, object in @objects { expect @mixer.has_voice(object) == @plain.has_voice(index) }
+  }
+}
+
+type Few = Int where 0 <= it <= 36
+
+test "a game sounds the same as in the plain version, whatever the block size" (
+  seed: u32,
+  rate: SampleRate,
+  voices: Few,
+  objects: Few,
+) {
+  var game = Game(seed, rate, voices, objects)
+  game.play(8)
+}
+
+test "so does a long, crowded game" {
+  var game = Game(7, each(8000, 44_100), voices: each(3, 17, 50), objects: 60)
+  game.play(60)
+  expect game.slips > 100
+}

@@ -1,0 +1,129 @@
+// The plain version: one object and one sample at a time, with branches and no blocks. It calls
+// nothing of the package's. Its sums are in F32 and in the package's order, because a slip that's
+// a hair from its threshold has to round the same way to fall on the same sample.
+import creaks { Material }
+import math { tau }
+
+// An object is known by the order in which it was added, from 0.
+pub data Slip { object: Int, sample: Int, loudness: F32 }
+
+type Ring { cosine: F32, sine: F32, gain: F32, real: F32 = 0.0, imaginary: F32 = 0.0 }
+
+type Thing {
+  roughness: F32,
+  rings: List<Ring>,
+  seed: u32,
+  is_moving: Bool = false,
+  speed: F32 = 1.0,  // These two are from the last time that it moved.
+  pressure: F32 = 1.0,
+  strain: F32 = 0.0,
+  grip: F32 = 1.0,
+  drift: F32 = 0.0,
+  sliding: Int = 0,
+}
+
+pub type PlainMixer { rate: Int, voices: List<Int?>, things: List<Thing> = [], now: Int = 0 }
+
+pub fn PlainMixer.new(rate: Int, voices: Size) -> PlainMixer {
+  PlainMixer { rate, voices: List.filled(voices, none) }
+}
+
+pub fn PlainMixer.add(edit self, material: Material) {
+  rings = material.tones.map(tone => {
+    angle = tau * F64(tone.hertz) / F64(@rate)
+    shrink = F64(0.001).pow(1.0 / (F64(tone.decay) * F64(@rate)))
+    Ring { cosine: F32(shrink * angle.cos()), sine: F32(shrink * angle.sin()), gain: tone.gain }
+  })
+
+  seed = u32(@things.size + 1) *% 0x9e37_79b9
+  @things.push(Thing { roughness: material.roughness, rings, seed })
+}
+
+pub fn PlainMixer.has_voice(self, object: Int) -> Bool { @voices.has(object) }
+
+pub fn PlainMixer.move(edit self, object: Int, speed: F32, pressure: F32) {
+  if speed.abs() < 0.0001 or pressure < 0.001 {
+    @things[object].is_moving = false
+    return
+  }
+
+  if not @has_voice(object) {
+    free = @voices.find(none) else return
+    @voices[free] = object
+  }
+
+  edit thing = @things[object]
+  if (speed < 0.0) != (thing.speed < 0.0) { thing.strain = -thing.strain }
+  thing.is_moving = true
+  thing.speed = speed
+  thing.pressure = pressure
+}
+
+// Returns the next sample, and adds its slips to the list.
+pub fn PlainMixer.next(edit self, edit slips: List<Slip>) -> F64 {
+  var sound = 0.0
+  for voice in @voices {
+    object = voice else continue
+    edit thing = @things[object]
+    strike = thing.rub(@rate)
+    for edit ring in thing.rings {
+      real = ring.real.mul_add(ring.cosine, (-ring.imaginary).mul_add(ring.sine, strike))
+      ring.imaginary = ring.imaginary.mul_add(ring.cosine, ring.real * ring.sine)
+      ring.real = real
+      sound += F64(real) * F64(ring.gain)
+    }
+
+    if strike > 0.0 {
+      var gain: F32 = 0.0
+      for ring in thing.rings { gain += ring.gain }
+      if strike * gain > 0.0 {
+        slips.push(Slip { object, sample: @now, loudness: strike * gain })
+      }
+    }
+  }
+
+  @now += 1
+  if @now % 64 == 0 { @free_silent_voices() }
+  sound
+}
+
+fn PlainMixer.free_silent_voices(edit self) {
+  for edit voice in @voices {
+    edit thing = @things[voice else continue]
+    for edit ring in thing.rings {
+      if ring.real.abs() + ring.imaginary.abs() < 0.000001 { ring.silence() }
+    }
+
+    is_silent = thing.rings.all(ring => ring.real == 0.0 and ring.imaginary == 0.0)
+    if is_silent and not thing.is_moving { voice = none }
+  }
+}
+
+fn Ring.silence(edit self) {
+  @real = 0.0
+  @imaginary = 0.0
+}
+
+// Runs the surfaces for one sample, and returns how hard they struck, if they slipped.
+fn Thing.rub(edit self, rate: Int) -> F32 {
+  if @sliding > 0 {
+    @sliding -= 1
+    return 0.0
+  }
+
+  if not @is_moving { return 0.0 }
+
+  pull = @speed.abs() * 1000.0 / F32(rate)
+  hold = @grip * (@pressure * (1.0 + 3.0 * @roughness))
+  @strain += pull
+  if @strain <= hold { return 0.0 }
+
+  strike = @grip * (@pressure * @speed.abs().sqrt())
+  @strain = min(@strain - hold, pull)
+  @sliding = rate.ceil_div(2000)
+  @seed = @seed *% 1_664_525 +% 1_013_904_223
+  bump = F32(i32.wrap(@seed)) / 2_147_483_648.0 * @roughness
+  @drift = (@drift + 0.15 * bump).clamp(-0.4, 0.4)
+  @grip = 1.0 + @drift + 0.3 * bump
+  strike
+}
