@@ -1,0 +1,79 @@
+// Who has each voice, and who loses one when they run out.
+
+// Only its order matters. It's an integer so that the search for the least is vector code.
+pub type Loudness = u32 where it > 0
+
+// `power` isn't negative, so its ordered bits have the top one set.
+pub fn loudness_of(power: F32) -> Loudness { power.ordered_bits() }
+
+// A free voice has a loudness of 0, so one search finds a free voice or else the quietest.
+pub type Roster<Owner: Plain> { pub readonly owners: List<Owner?>, loudness: List<u32> }
+  claim @loudness.size == @owners.size
+  claim every voice in 0..@owners.size { (@owners[voice] is none) == (@loudness[voice] == 0) }
+
+pub fn Roster.new(voices: Size) -> Roster<Owner> {
+  claim result.owners.size == voices and every owner in result.owners { owner is none }
+
+  Roster { owners: List.filled(voices, none), loudness: List.filled(voices, u32(0)) }
+}
+
+// Returns the voice that a newcomer should have, or none if it's the newcomer that's dropped.
+pub fn Roster.choose(self, newcomer: Loudness) -> Size? {
+  // The voice that's taken is the quietest, and is quieter than the newcomer.
+  claim if result is some(chosen) {
+    chosen < @owners.size
+      and @loudness[chosen] < newcomer
+      and every other in @loudness { @loudness[chosen] <= other }
+  }
+
+  // A newcomer goes without only if no voice is quieter than it is.
+  claim if result is none {
+    every other in @loudness { newcomer <= other }
+  }
+
+  // Nobody is cut off, and nobody goes without, while a voice is free.
+  claim every voice in 0..@owners.size {
+    if @owners[voice] is none { result is some(chosen) and @owners[chosen] is none }
+  }
+
+  quietest = least(@loudness)
+  if quietest < newcomer { @loudness.find(quietest) } else { none }
+}
+
+simd fn least(numbers: [u32]) -> u32 {
+  claim every number in numbers { result <= number }
+  claim result == u32.max_value() or numbers.has(result)
+
+  var lowest = u32.max_value()
+  for number in numbers { lowest = min(lowest, number) }
+  lowest
+}
+
+// Gives a voice to an owner, or records that the one who has it is now louder or quieter.
+pub fn Roster.put(edit self, voice: Size, owner: Owner, loudness: Loudness) {
+  require voice < @owners.size
+
+  claim identical(@owners[voice], some(owner)) and @loudness[voice] == loudness
+  claim @differs_only_at(voice, old self)
+
+  @owners[voice] = owner
+  @loudness[voice] = loudness
+}
+
+pub fn Roster.free(edit self, voice: Size) {
+  require voice < @owners.size
+
+  claim @owners[voice] is none
+  claim @differs_only_at(voice, old self)
+
+  @owners[voice] = none
+  @loudness[voice] = 0
+}
+
+spec fn Roster.differs_only_at(self, voice: Int, before: Roster<Owner>) -> Bool {
+  @owners.size == before.owners.size and every other in 0..@owners.size {
+    other == voice
+      or (identical(@owners[other], before.owners[other])
+        and @loudness[other] == before.loudness[other])
+  }
+}

@@ -1,0 +1,19 @@
+fn roster_of(powers: [F32]) -> Roster<Int> {
+  var roster = Roster<Int>.new(powers.size)
+  for voice, power in powers { roster.put(voice, voice, loudness_of(power)) }
+  roster
+}
+
+test "a newcomer takes the first of the quietest voices, if it's louder" {
+  roster = roster_of([0.5, 0.25, 3.0, 0.25])
+  expect roster.choose(loudness_of(each(0.26, 100.0))) == 1
+  expect roster.choose(loudness_of(each(0.0, 0.25))) is none
+}
+
+test "a free voice is taken before a silent one, even by a silent newcomer" {
+  var roster = roster_of([0.0, 1.0, 1.0])
+  roster.free(2)
+  expect roster.choose(loudness_of(each(0.0, 5.0))) == 2
+}
+
+expect roster_of([]).choose(loudness_of(1.0)) is none
