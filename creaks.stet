@@ -8,6 +8,7 @@ pub module
 import ./engine/banks { Bank, tick }
 import ./engine/friction { Contact, Pressure, Speed }
 import ./engine/materials { Body }
+import ./engine/rosters { Loudness, Roster }
 import ./engine/rows { Row, lanes, zeros }
 
 pub type Material = materials.Material
@@ -49,7 +50,8 @@ pub type Mixer {
   pub readonly now: Int = 0,  // The number of samples that have been rendered.
   objects: Map<Object, Entry> = Map(),
   objects_added: Int = 0,
-  owners: List<Object?>,
+  roster: Roster<Object>,
+  measured_at: Int = 0,              // The time for which the roster's loudnesses are right.
   banks: List<Bank>,                 // Voice v is lane `v % lanes` of bank `v / lanes`.
   mix: [Row; tick] = [zeros; tick],  // Scratch space for the sum of the banks.
 }
@@ -58,7 +60,7 @@ pub type Mixer {
 pub fn Mixer.new(sample_rate: SampleRate, voices: Size) -> Mixer {
   Mixer {
     sample_rate,
-    owners: List.filled(voices, none),
+    roster: Roster<Object>.new(voices),
     banks: List.filled(voices.ceil_div(lanes), Bank()),
   }
 }
@@ -80,6 +82,9 @@ pub fn Mixer.add(edit self, material: Material) -> Object fails BadMaterial {
 
 // Sets an object's motion, from the next sample until it's set again. `speed` is from -1 to 1, and
 // its sign is the direction. `pressure` is from 0 to 1. If either is 0, the object is at rest.
+//
+// If it needs a voice and none is free, the quietest object is dropped, which may be this one. A
+// dropped object asks again the next time that it's moved.
 pub fn Mixer.move(edit self, object: Object, speed: F32, pressure: F32) fails BadMotion {
   claim if fails { identical(self, old self) }
 
@@ -93,10 +98,13 @@ pub fn Mixer.move(edit self, object: Object, speed: F32, pressure: F32) fails Ba
 
   held = @voice_of(object)
   if drive is some(moving) {
-    voice = held else @find_voice(object) else return
-    @banks[voice / lanes].drive(voice % lanes, moving)
+    power = moving.power(friction.slide_samples(@sample_rate)) * entry.body.energy
+    voice = held else @find_voice(object, rosters.loudness_of(power)) else return
+    @banks[voice / lanes].drive(voice % lanes, moving, power)
+    @measure(voice)
   } else if held is some(voice) {
     @banks[voice / lanes].rest(voice % lanes)
+    @measure(voice)
   }
 }
 
@@ -147,7 +155,7 @@ fn Mixer.run(edit self, edit audio: [F32], hear: fn(Noise)) {
     for index, bank in @banks[..last + 1] {
       if bank.is_idle() { continue }
       bank.each_slip(sample, (lane, loudness) => {
-        object = @owners[index * lanes + lane] else panic("a free voice is at rest")
+        object = @roster.owners[index * lanes + lane] else panic("a free voice is at rest")
         hear(Noise { object, sample: @now + sample, loudness })
       })
     }
@@ -156,17 +164,30 @@ fn Mixer.run(edit self, edit audio: [F32], hear: fn(Noise)) {
 
 fn Mixer.voice_of(self, object: Object) -> Size? {
   voice = try @objects.get(object)?.last_voice
-  if @owners[voice] == object { voice } else { none }
+  if @roster.owners[voice] == object { voice } else { none }
 }
 
-// Gives a voice to an object that has none, if one is free.
-fn Mixer.find_voice(edit self, object: Object) -> Size? {
-  voice = try @owners.find_where(owner => owner is none)
+// Gives a voice to an object that has none, unless they're all in use and it would be the quietest.
+fn Mixer.find_voice(edit self, object: Object, loudness: Loudness) -> Size? {
+  if @measured_at != @now {
+    for voice in 0..@roster.owners.size { @measure(voice) }
+    @measured_at = @now
+  }
+
+  voice = try @roster.choose(loudness)
+  if @roster.owners[voice] is not none { @free(voice) }
+
   edit entry = @objects.get(object) else panic("move has looked the object up")
   entry.last_voice = voice
-  @owners[voice] = object
+  @roster.put(voice, object, loudness)
   @banks[voice / lanes].start(voice % lanes, entry.body, entry.contact)
   voice
+}
+
+// Tells the roster how loud a voice is now.
+fn Mixer.measure(edit self, voice: Size) {
+  owner = @roster.owners[voice] else return
+  @roster.put(voice, owner, rosters.loudness_of(@banks[voice / lanes].power(voice % lanes)))
 }
 
 fn Mixer.free_silent_voices(edit self) {
@@ -177,7 +198,8 @@ fn Mixer.free_silent_voices(edit self) {
 }
 
 fn Mixer.free(edit self, voice: Size) {
-  owner = @owners[voice].take() else panic("a lane that's in use has an owner")
+  owner = @roster.owners[voice] else panic("a lane that's in use has an owner")
+  @roster.free(voice)
   edit entry = @objects.get(owner) else panic("a voice's owner is in the mixer")
   entry.contact = @banks[voice / lanes].stop(voice % lanes)
 }

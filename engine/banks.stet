@@ -14,6 +14,7 @@ pub type Bank {
   tuning: Tuning,
   ringing: Ringing,
   total_gain: Row = zeros,
+  expected_power: Row = zeros,  // What each lane's motion would keep it ringing with, on average.
 
   // These have a bit for each lane.
   in_use: u16 = 0,
@@ -46,14 +47,22 @@ pub fn Bank.stop(edit self, lane: Lane) -> Contact {
   @friction.contact(lane)
 }
 
-pub fn Bank.drive(edit self, lane: Lane, drive: Drive) {
+pub fn Bank.drive(edit self, lane: Lane, drive: Drive, expected_power: F32) {
   @friction.drive(lane, drive)
+  @expected_power[lane] = expected_power
   @moving |= bit(lane)
 }
 
 pub fn Bank.rest(edit self, lane: Lane) {
   @friction.rest(lane)
+  @expected_power[lane] = 0.0
   @moving &= ~bit(lane)
+}
+
+// How loud a lane counts as when voices run out. Its ringing alone wouldn't do, since a door that's
+// just been flung hasn't slipped yet, and objects would keep taking the voice from one another.
+pub fn Bank.power(self, lane: Lane) -> F32 {
+  max(@ringing.power(@tuning, lane), @expected_power[lane])
 }
 
 // Runs one sample for each row of `mix`, and adds each lane's sound to it. This is the hot loop.

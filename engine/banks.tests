@@ -9,7 +9,7 @@ fn bank_with(lane: Lane, gain: F32) -> Bank {
   tones = List.filled(2, Tone { hertz: 500.0, decay: 0.002, gain })
   var bank = Bank()
   bank.start(lane, Body(Material { roughness: 0.0, tones }, 8000), Contact { seed: 1 })
-  bank.drive(lane, push)
+  bank.drive(lane, push, expected_power: 0.0)
   bank
 }
 

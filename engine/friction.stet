@@ -48,6 +48,9 @@ pub fn drive_of(speed: Speed, pressure: Pressure, roughness: F32, rate: SampleRa
   }
 }
 
+// The power of the strikes that this drive makes, for each sample, at an average grip.
+pub fn Drive.power(self, slide: i32) -> F32 { @force * @force / (F32(slide) + @load / @pull) }
+
 // The state of one object's surfaces. The object keeps it while it has no voice, so that many small
 // nudges add up to a slip.
 pub data Contact {

@@ -64,6 +64,17 @@ pub simd fn Ringing.silence_faint_modes(edit self) -> u16 {
   ringing
 }
 
+// The sum of the squares of a lane's amplitudes.
+pub fn Ringing.power(self, tuning: Tuning, lane: Lane) -> F32 {
+  var power: F32 = 0.0
+  for m in 0..max_tones {
+    (real, imaginary, gain) = (@real[m][lane], @imaginary[m][lane], tuning.gain[m][lane])
+    power += gain * gain * (real * real + imaginary * imaginary)
+  }
+
+  power
+}
+
 pub fn Ringing.clear(edit self, lane: Lane) {
   for m in 0..max_tones {
     @real[m][lane] = 0.0

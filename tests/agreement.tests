@@ -55,7 +55,9 @@ fn Game.move(edit self, index: Int) {
 }
 
 fn Game.render(edit self, samples: Size) {
+  voiced = @objects.filter(object => @mixer.has_voice(object))
   whole = record(edit @mixer, samples)
+  expect whole.noises.all(noise => voiced.has(noise.object))
 
   var slips = List<Slip>()
   for played in whole.audio {

@@ -12,6 +12,7 @@ type Ring { cosine: F32, sine: F32, gain: F32, real: F32 = 0.0, imaginary: F32 =
 type Thing {
   roughness: F32,
   rings: List<Ring>,
+  energy: F32,
   seed: u32,
   is_moving: Bool = false,
   speed: F32 = 1.0,  // These two are from the last time that it moved.
@@ -35,8 +36,13 @@ pub fn PlainMixer.add(edit self, material: Material) {
     Ring { cosine: F32(shrink * angle.cos()), sine: F32(shrink * angle.sin()), gain: tone.gain }
   })
 
+  var energy: F32 = 0.0
+  for tone in material.tones {
+    energy += tone.gain * tone.gain * tone.decay * F32(@rate) / F32(1_000_000).ln()
+  }
+
   seed = u32(@things.size + 1) *% 0x9e37_79b9
-  @things.push(Thing { roughness: material.roughness, rings, seed })
+  @things.push(Thing { roughness: material.roughness, rings, energy, seed })
 }
 
 pub fn PlainMixer.has_voice(self, object: Int) -> Bool { @voices.has(object) }
@@ -48,8 +54,9 @@ pub fn PlainMixer.move(edit self, object: Int, speed: F32, pressure: F32) {
   }
 
   if not @has_voice(object) {
-    free = @voices.find(none) else return
-    @voices[free] = object
+    power = @things[object].expected_power(speed, pressure, @rate)
+    voice = @voices.find(none) else @drop_quieter_than(power) else return
+    @voices[voice] = object
   }
 
   edit thing = @things[object]
@@ -57,6 +64,32 @@ pub fn PlainMixer.move(edit self, object: Int, speed: F32, pressure: F32) {
   thing.is_moving = true
   thing.speed = speed
   thing.pressure = pressure
+}
+
+// Drops the quietest object if it's under this power, and returns the voice that it had.
+fn PlainMixer.drop_quieter_than(edit self, power: F32) -> Size? {
+  objects = @voices.filter_map(voice => voice)
+  voice = try objects.find_min_by(object => @things[object].power(@rate))
+  edit thing = @things[objects[voice]]
+  if thing.power(@rate) >= power { return none }
+  thing.is_moving = false
+  for edit ring in thing.rings { ring.silence() }
+  voice
+}
+
+fn Thing.power(self, rate: Int) -> F32 {
+  var ringing: F32 = 0.0
+  for ring in @rings {
+    ringing += ring.gain * ring.gain * (ring.real * ring.real + ring.imaginary * ring.imaginary)
+  }
+
+  if @is_moving { max(ringing, @expected_power(@speed, @pressure, rate)) } else { ringing }
+}
+
+fn Thing.expected_power(self, speed: F32, pressure: F32, rate: Int) -> F32 {
+  strike = pressure * speed.abs().sqrt()
+  straining = pressure * (1.0 + 3.0 * @roughness) / (speed.abs() * 1000.0 / F32(rate))
+  strike * strike / (F32(rate.ceil_div(2000)) + straining) * @energy
 }
 
 // Returns the next sample, and adds its slips to the list.

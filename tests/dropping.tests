@@ -1,0 +1,107 @@
+import creaks { Material, Mixer, Object }
+import ./helpers { chime, record }
+
+fn Mixer.push(edit self, object: Object) { @move(object, speed: 0.5, pressure: 1.0) }
+
+fn Mixer.start(edit self, material: Material) -> Object {
+  object = @add(material)
+  @push(object)
+  object
+}
+
+test "the quietest object is dropped, in whatever order they start" {
+  var mixer = Mixer(8000, voices: 2), objects = List<Object>()
+  quiet = each(0..3)
+  pause = each(0, 100)
+  for index in 0..3 {
+    objects.push(mixer.start(chime(if index == quiet { 0.1 } else { 0.5 })))
+    _ = record(edit mixer, pause)
+  }
+
+  for index, object in objects { expect mixer.has_voice(object) == (index != quiet) }
+  heard = record(edit mixer, 200).noises
+  for index, object in objects {
+    expect heard.any(noise => noise.object == object) == (index != quiet)
+  }
+}
+
+test "an object that's dropped one sample before its slip alerts nobody" {
+  var mixer = Mixer(8000, voices: 1)
+  quiet = mixer.start(chime(0.1))
+  expect record(edit mixer, 16).is_silent()
+
+  var undisturbed = copy mixer
+  expect record(edit undisturbed, 1).noises[0].object == quiet
+
+  loud = mixer.start(chime(0.5))
+  expect record(edit mixer, 16).is_silent()
+  expect record(edit mixer, 1).noises
+    == [creaks.Noise { object: loud, sample: 32, loudness: 0.5 * F32(0.5).sqrt() }]
+}
+
+test "an object that never gets a voice leaves no trace in the audio or the noises" {
+  var alone = Mixer(8000, voices: 1)
+  _ = alone.start(creaks.door)
+  var crowded = copy alone
+  mouse = crowded.add(chime(0.01))
+  for _ in 0..10 {
+    crowded.push(mouse)
+    expect record(edit crowded, 50) == record(edit alone, 50)
+  }
+}
+
+test "equally loud objects don't keep taking the voice from each other" {
+  var mixer = Mixer(8000, voices: 1)
+  (first, second) = (mixer.add(creaks.rope), mixer.add(creaks.rope))
+  for _ in 0..50 {
+    mixer.push(first)
+    mixer.push(second)
+    expect mixer.has_voice(first) and not mixer.has_voice(second)
+    _ = record(edit mixer, 10)
+  }
+}
+
+test "a bang keeps its voice while it rings louder than a newcomer, and then gives way" {
+  var mixer = Mixer(8000, voices: 1)
+  bang = mixer.start(chime(1.0, decay: 0.1))
+  _ = record(edit mixer, 17)
+  mixer.move(bang, speed: 0.0, pressure: 0.0)
+  whisper = mixer.start(chime(0.05))
+  expect mixer.has_voice(bang) and not mixer.has_voice(whisper)
+
+  _ = record(edit mixer, 800)
+  expect mixer.has_voice(bang)
+  mixer.push(whisper)
+  expect mixer.has_voice(whisper) and not mixer.has_voice(bang)
+}
+
+fn mean_square(material: Material, speed: F32) -> F32 {
+  var mixer = Mixer(8000, voices: 1), total: F32 = 0.0
+  mixer.move(mixer.add(material), speed, pressure: 0.7)
+  for sample in record(edit mixer, 8000).audio { total += sample * sample }
+  total / 8000.0
+}
+
+// This judges by the audio alone, and not by the mixer's own idea of loudness.
+test "an object that would sound 3 dB louder always gets the voice" {
+  var sounds = List<(Material, F32, F32)>(), pairs = 0
+  for material in [creaks.door, creaks.floorboard, creaks.rope] {
+    for speed in [F32(0.02), 0.05, 0.1, 0.3, 1.0] {
+      sounds.push((material, speed, mean_square(material, speed)))
+    }
+  }
+
+  for (loud_material, loud_speed, loud_power) in sounds {
+    for (quiet_material, quiet_speed, quiet_power) in sounds {
+      if loud_power < 2.0 * quiet_power { continue }
+      var mixer = Mixer(8000, voices: 1)
+      loud = mixer.add(loud_material)
+      mixer.move(mixer.add(quiet_material), quiet_speed, pressure: 0.7)
+      mixer.move(loud, loud_speed, pressure: 0.7)
+      expect mixer.has_voice(loud)
+      pairs += 1
+    }
+  }
+
+  expect pairs > 80
+}
