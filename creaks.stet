@@ -10,6 +10,7 @@ import ./engine/friction { Contact, Pressure, Speed }
 import ./engine/materials { Body }
 import ./engine/rosters { Loudness, Roster }
 import ./engine/rows { Row, lanes, zeros }
+import ./engine/tails { Tail }
 
 pub type Material = materials.Material
 pub type Tone = materials.Tone
@@ -51,8 +52,9 @@ pub type Mixer {
   objects: Map<Object, Entry> = Map(),
   objects_added: Int = 0,
   roster: Roster<Object>,
-  measured_at: Int = 0,              // The time for which the roster's loudnesses are right.
-  banks: List<Bank>,                 // Voice v is lane `v % lanes` of bank `v / lanes`.
+  measured_at: Int = 0,  // The time for which the roster's loudnesses are right.
+  banks: List<Bank>,     // Voice v is lane `v % lanes` of bank `v / lanes`.
+  tail: Tail,
   mix: [Row; tick] = [zeros; tick],  // Scratch space for the sum of the banks.
 }
 
@@ -62,6 +64,7 @@ pub fn Mixer.new(sample_rate: SampleRate, voices: Size) -> Mixer {
     sample_rate,
     roster: Roster<Object>.new(voices),
     banks: List.filled(voices.ceil_div(lanes), Bank()),
+    tail: Tail(),
   }
 }
 
@@ -78,6 +81,12 @@ pub fn Mixer.add(edit self, material: Material) -> Object fails BadMaterial {
   }
 
   object
+}
+
+// Forgets an object, and cuts off its sound. Returns false if it had already been removed.
+pub fn Mixer.remove(edit self, object: Object) -> Bool {
+  if @voice_of(object) is some(voice) { @free(voice) }
+  @objects.swap_remove(object) is not none
 }
 
 // Sets an object's motion, from the next sample until it's set again. `speed` is from -1 to 1, and
@@ -129,6 +138,7 @@ pub fn Mixer.render_with(edit self, edit audio: [F32], hear: fn(Noise)) {
 
     size = min(audio.size - done, tick - @now.floor_mod(tick))
     @run(edit audio[done..done + size], hear)
+    @tail.mix_into(edit audio[done..done + size])
     done += size
     @now += size
     if @now.floor_mod(tick) == 0 { @free_silent_voices() }
@@ -201,7 +211,9 @@ fn Mixer.free(edit self, voice: Size) {
   owner = @roster.owners[voice] else panic("a lane that's in use has an owner")
   @roster.free(voice)
   edit entry = @objects.get(owner) else panic("a voice's owner is in the mixer")
-  entry.contact = @banks[voice / lanes].stop(voice % lanes)
+  edit bank = @banks[voice / lanes]
+  @tail.add(bank.last_sample(voice % lanes), @sample_rate)
+  entry.contact = bank.stop(voice % lanes)
 }
 
 // A heavy wooden door on a dry hinge.

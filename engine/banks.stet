@@ -59,6 +59,8 @@ pub fn Bank.rest(edit self, lane: Lane) {
   @moving &= ~bit(lane)
 }
 
+pub fn Bank.last_sample(self, lane: Lane) -> F32 { @ringing.last_sample(@tuning, lane) }
+
 // How loud a lane counts as when voices run out. Its ringing alone wouldn't do, since a door that's
 // just been flung hasn't slipped yet, and objects would keep taking the voice from one another.
 pub fn Bank.power(self, lane: Lane) -> F32 {

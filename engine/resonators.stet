@@ -64,6 +64,13 @@ pub simd fn Ringing.silence_faint_modes(edit self) -> u16 {
   ringing
 }
 
+// What a lane added to the last sample.
+pub fn Ringing.last_sample(self, tuning: Tuning, lane: Lane) -> F32 {
+  var sample: F32 = 0.0
+  for m in 0..max_tones { sample += @real[m][lane] * tuning.gain[m][lane] }
+  sample
+}
+
 // The sum of the squares of a lane's amplitudes.
 pub fn Ringing.power(self, tuning: Tuning, lane: Lane) -> F32 {
   var power: F32 = 0.0

@@ -11,6 +11,7 @@ type Game {
   chopped: Mixer,
   plain: PlainMixer,
   objects: List<Object> = [],
+  removed: Set<Int> = Set(),
   slips: Int = 0,
 }
 
@@ -46,7 +47,19 @@ fn Game.add(edit self) {
   @plain.add(material)
 }
 
+fn Game.remove(edit self, index: Int) {
+  expect @mixer.remove(@objects[index]) == not @removed.has(index)
+  _ = @chopped.remove(@objects[index])
+  @plain.remove(index)
+  @removed.add(index)
+}
+
 fn Game.move(edit self, index: Int) {
+  if @removed.has(index) {
+    expect @mixer.move(@objects[index], speed: 1.0, pressure: 1.0) fails :unknown_object
+    return
+  }
+
   speed = if @rng.chance(0.25) { 0.0 } else { @between(-1.0, 1.0) }
   pressure = @between(0.0, 1.0) * @between(0.001, 1.0)
   @mixer.move(@objects[index], speed, pressure)
@@ -88,6 +101,8 @@ fn Game.render(edit self, samples: Size) {
 fn Game.play(edit self, frames: Size) {
   for _ in 0..frames {
     for _ in 0..@rng.below(@objects.size + 1) { @move(@rng.below(@objects.size)) }
+    if @rng.chance(0.3) { @add() }
+    if @rng.chance(0.3) and @objects.size > 0 { @remove(@rng.below(@objects.size)) }
     @render(@rng.below(150))
     for index, object in @objects { expect @mixer.has_voice(object) == @plain.has_voice(index) }
   }

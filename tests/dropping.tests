@@ -105,3 +105,31 @@ test "an object that would sound 3 dB louder always gets the voice" {
 
   expect pairs > 80
 }
+
+test "a dropped voice glides to zero in 2 ms, with no click and no noises" {
+  var mixer = Mixer(8000, voices: 1)
+  quiet = mixer.start(chime(0.25))
+  last = record(edit mixer, 17).audio[16]
+  expect last > 0.1
+
+  // This is louder, but doesn't slip for 40 samples.
+  mixer.move(mixer.add(chime(1.0, decay: 0.1)), speed: 0.2, pressure: 1.0)
+  expect not mixer.has_voice(quiet)
+  glide = record(edit mixer, 15)
+  expect glide.noises == []
+  for index, sample in glide.audio { expect sample.is_near(last * F32(15 - index) / 16.0, 1e-7) }
+  expect record(edit mixer, 20).is_silent()
+}
+
+test "a removed object falls silent, and is never mistaken for a later one" {
+  var mixer = Mixer(8000, voices: 1)
+  gone = mixer.start(creaks.door)
+  _ = record(edit mixer, 100)
+  expect mixer.remove(gone)
+  expect record(edit mixer, 16).noises == [] and record(edit mixer, 100).is_silent()
+
+  later = mixer.start(chime(0.01))
+  expect later != gone and not mixer.remove(gone) and not mixer.has_voice(gone)
+  expect mixer.push(gone) fails :unknown_object
+  expect mixer.has_voice(later)
+}

@@ -23,7 +23,14 @@ type Thing {
   sliding: Int = 0,
 }
 
-pub type PlainMixer { rate: Int, voices: List<Int?>, things: List<Thing> = [], now: Int = 0 }
+pub type PlainMixer {
+  rate: Int,
+  voices: List<Int?>,
+  things: List<Thing> = [],
+  now: Int = 0,
+  tail: F64 = 0.0,
+  tail_samples: Int = 0,
+}
 
 pub fn PlainMixer.new(rate: Int, voices: Size) -> PlainMixer {
   PlainMixer { rate, voices: List.filled(voices, none) }
@@ -43,6 +50,12 @@ pub fn PlainMixer.add(edit self, material: Material) {
 
   seed = u32(@things.size + 1) *% 0x9e37_79b9
   @things.push(Thing { roughness: material.roughness, rings, energy, seed })
+}
+
+pub fn PlainMixer.remove(edit self, object: Int) {
+  voice = @voices.find(object) else return
+  @voices[voice] = none
+  @cut_off(object)
 }
 
 pub fn PlainMixer.has_voice(self, object: Int) -> Bool { @voices.has(object) }
@@ -70,11 +83,25 @@ pub fn PlainMixer.move(edit self, object: Int, speed: F32, pressure: F32) {
 fn PlainMixer.drop_quieter_than(edit self, power: F32) -> Size? {
   objects = @voices.filter_map(voice => voice)
   voice = try objects.find_min_by(object => @things[object].power(@rate))
-  edit thing = @things[objects[voice]]
-  if thing.power(@rate) >= power { return none }
-  thing.is_moving = false
-  for edit ring in thing.rings { ring.silence() }
+  if @things[objects[voice]].power(@rate) >= power { return none }
+  @cut_off(objects[voice])
   voice
+}
+
+fn PlainMixer.cut_off(edit self, object: Int) {
+  edit thing = @things[object]
+  thing.is_moving = false
+
+  var last_sample: F32 = 0.0
+  for edit ring in thing.rings {
+    last_sample += ring.real * ring.gain
+    ring.silence()
+  }
+
+  if last_sample != 0.0 {
+    @tail += F64(last_sample)
+    @tail_samples = @rate / 500
+  }
 }
 
 fn Thing.power(self, rate: Int) -> F32 {
@@ -94,7 +121,12 @@ fn Thing.expected_power(self, speed: F32, pressure: F32, rate: Int) -> F32 {
 
 // Returns the next sample, and adds its slips to the list.
 pub fn PlainMixer.next(edit self, edit slips: List<Slip>) -> F64 {
-  var sound = 0.0
+  if @tail_samples > 0 {
+    @tail -= @tail / F64(@tail_samples)
+    @tail_samples -= 1
+  }
+
+  var sound = @tail
   for voice in @voices {
     object = voice else continue
     edit thing = @things[object]

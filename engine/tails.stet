@@ -1,0 +1,24 @@
+// Cutting a voice off in the middle of a wave would click, and the player would hear a sound that
+// no creature did. So its last sample is held, and brought down to zero in 2 ms. All the voices
+// that are cut off share one such tail, which takes no lane.
+
+import ./materials { SampleRate }
+
+pub type Tail { slope: F32 = 0.0, samples_left: Size = 0 }
+
+pub fn Tail.new() -> Tail { Tail {} }
+
+pub fn Tail.add(edit self, last_sample: F32, rate: SampleRate) {
+  if last_sample == 0.0 { return }
+  height = @slope * F32(@samples_left) + last_sample
+  @samples_left = rate / 500
+  @slope = height / F32(@samples_left)
+}
+
+pub fn Tail.mix_into(edit self, edit audio: [F32]) {
+  for edit sample in audio {
+    if @samples_left == 0 { return }
+    @samples_left -= 1
+    sample += @slope * F32(@samples_left)
+  }
+}
