@@ -73,13 +73,11 @@ pub fn Bank.power(self, lane: Lane) -> F32 {
 pub simd fn Bank.run(edit self, slide: i32, edit mix: [Row]) {
   require mix.size <= tick
 
-  // Local copies stay in registers.
-  var friction = @friction, ringing = @ringing
   for sample in 0..mix.size {
-    strikes = friction.step(slide)
+    strikes = @friction.step(slide)
 
     var sum = mix[sample]
-    ringing.step(@tuning, strikes, edit sum)
+    @ringing.step(@tuning, strikes, edit sum)
     mix[sample] = sum
 
     // A slip that makes no sound, because every tone is muted, isn't reported.
@@ -88,9 +86,6 @@ pub simd fn Bank.run(edit self, slide: i32, edit mix: [Row]) {
     @loudness[sample] = loudness
     @slipped[sample] = masks.bitmask_x16(k => loudness[k] > 0.0)
   }
-
-  @friction = friction
-  @ringing = ringing
 }
 
 // Calls `visit` with the lane and the loudness of each slip at one sample of the last run.

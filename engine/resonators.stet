@@ -16,7 +16,7 @@ type Rows = [Row; max_tones]
 
 const silence: Rows = [zeros; max_tones]
 
-// What changes at each sample. It's apart from Tuning so that a loop can keep it in registers.
+// The state of each mode, by lane.
 pub type Ringing { real: Rows = silence, imaginary: Rows = silence }
 
 // The fields of each Mode, by lane.
