@@ -95,7 +95,10 @@ pub fn Mixer.remove(edit self, object: Object) -> Bool {
 // If it needs a voice and none is free, the quietest object is dropped, which may be this one. A
 // dropped object asks again the next time that it's moved.
 pub fn Mixer.move(edit self, object: Object, speed: F32, pressure: F32) fails BadMotion {
+  claim succeeds == ((old @objects).has(object) and -1.0 <= speed <= 1.0 and 0.0 <= pressure <= 1.0)
   claim if fails { identical(self, old self) }
+  claim never allocates
+  claim never frees
 
   entry = @objects.get(object) else fail :unknown_object
   drive = friction.drive_of(

@@ -1,0 +1,16 @@
+// This file is only here for its proofs. A function that takes a closure is proved for the closures
+// that it's given, so this gives it one that a game's audio callback might.
+import ./creaks { Mixer, Noise }
+
+// Renders a block, and returns the loudest noise in it.
+pub fn render_in_a_callback(edit mixer: Mixer, edit audio: [F32]) -> Noise? {
+  claim never allocates
+  claim never frees
+
+  var loudest: Noise? = none
+  mixer.render_with(edit audio, noise => {
+    if noise.loudness > (loudest?.loudness else 0.0) { loudest = noise }
+  })
+
+  loudest
+}
