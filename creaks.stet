@@ -57,6 +57,14 @@ pub type Mixer {
   tail: Tail,
   mix: [Row; tick] = [zeros; tick],  // Scratch space for the sum of the banks.
 }
+  claim every object, _ in @objects { object.number <= @objects_added }
+
+  // Each voice's owner is in the mixer and knows its voice, so no object has two.
+  claim every voice, owner in @roster.owners {
+    if owner is some(object) {
+      @objects.get(object) is some(entry) and entry.last_voice == voice
+    }
+  }
 
 // `voices` is the most objects that can sound at once. Any number can be added.
 pub fn Mixer.new(sample_rate: SampleRate, voices: Size) -> Mixer {
@@ -85,6 +93,8 @@ pub fn Mixer.add(edit self, material: Material) -> Object fails BadMaterial {
 
 // Forgets an object, and cuts off its sound. Returns false if it had already been removed.
 pub fn Mixer.remove(edit self, object: Object) -> Bool {
+  claim not @has_voice(object)
+
   if @voice_of(object) is some(voice) { @free(voice) }
   @objects.swap_remove(object) is not none
 }
@@ -126,8 +136,16 @@ pub fn Mixer.has_voice(self, object: Object) -> Bool { @voice_of(object) is not 
 // Fills `audio` with the next samples, in mono, and returns the noises in them, earliest first.
 // The mix isn't clipped, so many loud objects can take it past 1.
 pub fn Mixer.render(edit self, edit audio: [F32]) -> List<Noise> {
+  // An object that's been dropped or removed alerts nobody.
+  claim every noise in result { (old self).has_voice(noise.object) }
+
   var noises = List<Noise>()
-  @render_with(edit audio, noise => noises.push(noise))
+  @render_with(edit audio, noise => {
+    invariant every earlier in noises { (old self).has_voice(earlier.object) }
+
+    noises.push(noise)
+  })
+
   noises
 }
 
@@ -137,6 +155,7 @@ pub fn Mixer.render_with(edit self, edit audio: [F32], hear: fn(Noise)) {
   // done at the end of a block, the sound would depend on the block's size.
   var done: Size = 0
   while done < audio.size {
+    invariant @roster.has_only_lost_owners(old @roster) and @now == old @now + done
     decreases audio.size - done
 
     size = min(audio.size - done, tick - @now.floor_mod(tick))
@@ -182,11 +201,9 @@ fn Mixer.voice_of(self, object: Object) -> Size? {
 
 // Gives a voice to an object that has none, unless they're all in use and it would be the quietest.
 fn Mixer.find_voice(edit self, object: Object, loudness: Loudness) -> Size? {
-  if @measured_at != @now {
-    for voice in 0..@roster.owners.size { @measure(voice) }
-    @measured_at = @now
-  }
+  proved require not @has_voice(object)
 
+  if @measured_at != @now { @measure_all() }
   voice = try @roster.choose(loudness)
   if @roster.owners[voice] is not none { @free(voice) }
 
@@ -197,20 +214,44 @@ fn Mixer.find_voice(edit self, object: Object, loudness: Loudness) -> Size? {
   voice
 }
 
+fn Mixer.measure_all(edit self) {
+  claim @roster.owners == old @roster.owners and identical(@objects, old @objects)
+
+  for voice in 0..@roster.owners.size {
+    invariant @roster.owners == old @roster.owners and identical(@objects, old @objects)
+
+    @measure(voice)
+  }
+
+  @measured_at = @now
+}
+
 // Tells the roster how loud a voice is now.
 fn Mixer.measure(edit self, voice: Size) {
+  claim @roster.owners == old @roster.owners
+
   owner = @roster.owners[voice] else return
   @roster.put(voice, owner, rosters.loudness_of(@banks[voice / lanes].power(voice % lanes)))
 }
 
 fn Mixer.free_silent_voices(edit self) {
+  claim @roster.has_only_lost_owners(old @roster)
+
   for index in 0..@banks.size {
+    invariant @roster.has_only_lost_owners(old @roster)
+
     if @banks[index].is_idle() { continue }
-    banks.each_lane(@banks[index].settle(), lane => @free(index * lanes + lane))
+    banks.each_lane(@banks[index].settle(), lane => {
+      invariant @roster.has_only_lost_owners(old @roster)
+
+      @free(index * lanes + lane)
+    })
   }
 }
 
 fn Mixer.free(edit self, voice: Size) {
+  claim @roster.has_only_lost_owners(old @roster) and @roster.owners[voice] is none
+
   owner = @roster.owners[voice] else panic("a lane that's in use has an owner")
   @roster.free(voice)
   edit entry = @objects.get(owner) else panic("a voice's owner is in the mixer")

@@ -77,3 +77,8 @@ spec fn Roster.differs_only_at(self, voice: Int, before: Roster<Owner>) -> Bool 
         and @loudness[other] == before.loudness[other])
   }
 }
+
+pub spec fn Roster.has_only_lost_owners(self, before: Roster<Owner>) -> Bool {
+  @owners.size == before.owners.size
+    and every voice, owner in @owners { owner is none or identical(owner, before.owners[voice]) }
+}
