@@ -217,11 +217,7 @@ fn Mixer.find_voice(edit self, object: Object, loudness: Loudness) -> Size? {
 fn Mixer.measure_all(edit self) {
   claim @roster.owners == old @roster.owners and identical(@objects, old @objects)
 
-  for voice in 0..@roster.owners.size {
-    invariant @roster.owners == old @roster.owners and identical(@objects, old @objects)
-
-    @measure(voice)
-  }
+  for voice in 0..@roster.owners.size { @measure(voice) }
 
   @measured_at = @now
 }
@@ -238,14 +234,8 @@ fn Mixer.free_silent_voices(edit self) {
   claim @roster.has_only_lost_owners(old @roster)
 
   for index in 0..@banks.size {
-    invariant @roster.has_only_lost_owners(old @roster)
-
     if @banks[index].is_idle() { continue }
-    banks.each_lane(@banks[index].settle(), lane => {
-      invariant @roster.has_only_lost_owners(old @roster)
-
-      @free(index * lanes + lane)
-    })
+    banks.each_lane(@banks[index].settle(), lane => @free(index * lanes + lane))
   }
 }
 
