@@ -125,3 +125,11 @@ test "so does a long, crowded game" {
   game.play(60)
   expect game.slips > 100
 }
+
+test "so does one with hundreds of voices" {
+  set_time_limit(120s)
+  var game = Game(11, each(8000, 48_000, 192_000), voices: 300, objects: 450)
+  for index in 0..450 { game.move(index) }
+  game.play(12)
+  expect game.objects.count(object => game.mixer.has_voice(object)) > 256
+}
