@@ -5,11 +5,12 @@
 
 pub module
 
-import ./engine/banks { Bank, tick }
+import ./engine/banks { Bank }
 import ./engine/friction { Contact, Pressure, Speed }
 import ./engine/materials { Body }
 import ./engine/rosters { Loudness, Roster }
-import ./engine/rows { Row, lanes, zeros }
+import ./engine/rows { Row, lanes, tick, zeros }
+import ./engine/slips { Slips }
 import ./engine/tails { Tail }
 
 pub type Material = materials.Material
@@ -55,6 +56,7 @@ pub type Mixer {
   measured_at: Int = 0,  // The time for which the roster's loudnesses are right.
   banks: List<Bank>,     // Voice v is lane `v % lanes` of bank `v / lanes`.
   tail: Tail,
+  slips: Slips,
   mix: [Row; tick] = [zeros; tick],  // Scratch space for the sum of the banks.
 }
   claim every object, _ in @objects { object.number <= @objects_added }
@@ -73,6 +75,7 @@ pub fn Mixer.new(sample_rate: SampleRate, voices: Size) -> Mixer {
     roster: Roster<Object>.new(voices),
     banks: List.filled(voices.ceil_div(lanes), Bank()),
     tail: Tail(),
+    slips: Slips(voices),
   }
 }
 
@@ -151,6 +154,8 @@ pub fn Mixer.render(edit self, edit audio: [F32]) -> List<Noise> {
 
 // The same as `render`, but it passes each noise to `hear`, and so needs no list.
 pub fn Mixer.render_with(edit self, edit audio: [F32], hear: fn(Noise)) {
+  longest_run = Int(friction.slide_samples(@sample_rate)) + 1
+
   // Voices are silenced and freed only at every 64th sample of the Mixer's own count. If that were
   // done at the end of a block, the sound would depend on the block's size.
   var done: Size = 0
@@ -158,7 +163,7 @@ pub fn Mixer.render_with(edit self, edit audio: [F32], hear: fn(Noise)) {
     invariant @roster.has_only_lost_owners(old @roster) and @now == old @now + done
     decreases audio.size - done
 
-    size = min(audio.size - done, tick - @now.floor_mod(tick))
+    size = min(min(audio.size - done, longest_run), tick - @now.floor_mod(tick))
     @run(edit audio[done..done + size], hear)
     @tail.mix_into(edit audio[done..done + size])
     done += size
@@ -178,20 +183,16 @@ fn Mixer.run(edit self, edit audio: [F32], hear: fn(Noise)) {
 
   edit mix = @mix[..audio.size]
   mix.fill(zeros)
-  for edit bank in @banks[..last + 1] {
-    if not bank.is_idle() { bank.run(friction.slide_samples(@sample_rate), edit mix) }
+  for index, edit bank in @banks[..last + 1] {
+    if bank.is_idle() { continue }
+    bank.run(friction.slide_samples(@sample_rate), index * lanes, edit mix, edit @slips)
   }
 
   for sample, row in mix { audio[sample] = rows.total(row) }
-  for sample in 0..audio.size {
-    for index, bank in @banks[..last + 1] {
-      if bank.is_idle() { continue }
-      bank.each_slip(sample, (lane, loudness) => {
-        object = @roster.owners[index * lanes + lane] else panic("a free voice is at rest")
-        hear(Noise { object, sample: @now + sample, loudness })
-      })
-    }
-  }
+  @slips.drain(audio.size, slip => {
+    object = @roster.owners[slip.voice] else panic("a free voice is at rest")
+    hear(Noise { object, sample: @now + slip.sample, loudness: slip.loudness })
+  })
 }
 
 fn Mixer.voice_of(self, object: Object) -> Size? {

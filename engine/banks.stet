@@ -1,13 +1,11 @@
 // A bank is 16 voices that run side by side, from their motion to their sound.
 
 import masks
-import ./friction { Contact, Drive, Friction }
+import ./friction { Contact, Drive, Friction, Wait }
 import ./materials { Body }
 import ./resonators { Ringing, Tuning }
-import ./rows { Lane, Row, lanes, zeros }
-
-// The most samples that a bank runs at once.
-pub const tick = 64
+import ./rows { Lane, Row, lanes, tick, zeros }
+import ./slips { Slip, Slips }
 
 pub type Bank {
   friction: Friction,
@@ -19,10 +17,6 @@ pub type Bank {
   // These have a bit for each lane.
   in_use: u16 = 0,
   moving: u16 = 0,
-
-  // For each sample of the last run, the lanes that slipped, and how loudly.
-  slipped: [u16; tick] = [0; tick],
-  loudness: [Row; tick] = [zeros; tick],
 }
 
 pub fn Bank.new() -> Bank {
@@ -68,31 +62,39 @@ pub fn Bank.power(self, lane: Lane) -> F32 {
 }
 
 // Runs one sample for each row of `mix`, and adds each lane's sound to it. This is the hot loop.
-// Friction is a long chain of steps that each wait for the last, and the tones fill those waits, so
-// one loop for both is faster than two.
-pub simd fn Bank.run(edit self, slide: i32, edit mix: [Row]) {
-  require mix.size <= tick
+pub simd fn Bank.run(
+  edit self,
+  slide: Wait,
+  first_voice: Size,
+  edit mix: [Row],
+  edit slips: Slips,
+) {
+  require mix.size <= slide + 1, mix.size <= tick
 
+  strikes = @friction.run(slide, i32(mix.size))
+  var ringing = @ringing
   for sample in 0..mix.size {
-    strikes = @friction.step(slide)
+    var sum = mix[sample], struck = zeros
+    for k in 0..lanes {
+      struck[k] = if strikes.sample[k] == i32(sample) { strikes.size[k] } else { 0.0 }
+    }
 
-    var sum = mix[sample]
-    @ringing.step(@tuning, strikes, edit sum)
+    ringing.step(@tuning, struck, edit sum)
     mix[sample] = sum
-
-    // A slip that makes no sound, because every tone is muted, isn't reported.
-    var loudness = zeros
-    for k in 0..lanes { loudness[k] = strikes[k] * @total_gain[k] }
-    @loudness[sample] = loudness
-    @slipped[sample] = masks.bitmask_x16(k => loudness[k] > 0.0)
   }
-}
 
-// Calls `visit` with the lane and the loudness of each slip at one sample of the last run.
-pub fn Bank.each_slip(self, sample: Size, visit: fn(Lane, F32)) {
-  require sample < tick
+  @ringing = ringing
 
-  each_lane(@slipped[sample], lane => visit(lane, @loudness[sample][lane]))
+  // A slip that makes no sound, because every tone is muted, isn't reported.
+  var loudness = zeros
+  for k in 0..lanes { loudness[k] = strikes.size[k] * @total_gain[k] }
+  each_lane(masks.bitmask_x16(k => loudness[k] > 0.0), lane => {
+    slips.add(Slip {
+      voice: u32(first_voice + lane),
+      loudness: loudness[lane],
+      sample: u8(strikes.sample[lane]),
+    })
+  })
 }
 
 // Silences what's too faint to hear. Returns a bit for each lane whose object is now at rest and

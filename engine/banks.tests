@@ -13,10 +13,12 @@ fn bank_with(lane: Lane, gain: F32) -> Bank {
   bank
 }
 
-fn Bank.slips(self) -> List<(Int, Int, F32)> {
-  var found = List<(Int, Int, F32)>()
-  for sample in 0..tick {
-    @each_slip(sample, (lane, loudness) => found.push((sample, lane, loudness)))
+// Runs a tick, and returns the sample, the voice and the loudness of each slip.
+fn Bank.play(edit self, edit mix: [Row; tick]) -> List<(Int, Int, F32)> {
+  var found = List<(Int, Int, F32)>(), slips = Slips(lanes)
+  for start in 0..tick by slide {
+    @run(slide, first_voice: 0, edit mix[start..start + slide], edit slips)
+    slips.drain(slide, slip => found.push((start + slip.sample, slip.voice, slip.loudness)))
   }
 
   found
@@ -25,8 +27,7 @@ fn Bank.slips(self) -> List<(Int, Int, F32)> {
 test "a slip is reported in its lane, at the sample and the size that it's heard" {
   lane = each(0..lanes)
   var bank = bank_with(lane, 0.25), mix = [zeros; tick], first = zeros
-  bank.run(slide, edit mix)
-  expect bank.slips() == [(16, lane, 0.25), (36, lane, 0.25), (56, lane, 0.25)]
+  expect bank.play(edit mix) == [(16, lane, 0.25), (36, lane, 0.25), (56, lane, 0.25)]
 
   first[lane] = 0.25
   expect mix[..16].all(row => row == zeros) and mix[16] == first
@@ -34,26 +35,24 @@ test "a slip is reported in its lane, at the sample and the size that it's heard
 
 test "a slip that makes no sound isn't reported" {
   var bank = bank_with(3, 0.0), mix = [zeros; tick]
-  bank.run(slide, edit mix)
-  expect bank.slips() == [] and mix == [zeros; tick]
+  expect bank.play(edit mix) == [] and mix == [zeros; tick]
 }
 
 test "a lane is finished only when it's both at rest and silent" {
   var bank = bank_with(3, 0.25), mix = [zeros; tick]
   expect bank.settle() == 0
 
-  bank.run(slide, edit mix)
+  _ = bank.play(edit mix)
   bank.rest(3)
   expect bank.settle() == 0
 
-  bank.run(slide, edit mix)
+  _ = bank.play(edit mix)
   expect bank.settle() == 1 << 3
 }
 
 test "a lane that's stopped neither rings nor slips" {
   var bank = bank_with(3, 0.25), before = [zeros; tick], after = [zeros; tick]
-  bank.run(slide, edit before)
+  _ = bank.play(edit before)
   _ = bank.stop(3)
-  bank.run(slide, edit after)
-  expect bank.is_idle() and bank.slips() == [] and after == [zeros; tick]
+  expect bank.is_idle() and bank.play(edit after) == [] and after == [zeros; tick]
 }

@@ -6,7 +6,7 @@
 // the pops run together into a groan, and then a squeal.
 
 import ./materials { SampleRate }
-import ./rows { Lane, Row, lanes, zeros }
+import ./rows { Lane, Row, lanes, tick, zeros }
 
 pub type Speed = F32 where -1.0 <= it <= 1.0
 pub type Pressure = F32 where 0.0 <= it <= 1.0
@@ -27,7 +27,10 @@ const drift_step: F32 = 0.15
 const max_drift: F32 = 0.4
 const max_jitter: F32 = 0.3
 
-pub fn slide_samples(rate: SampleRate) -> i32 { i32(rate.ceil_div(slides_a_second)) }
+// A number of samples, up to the longest slide.
+pub type Wait = i32 where 0 <= it <= 96
+
+pub fn slide_samples(rate: SampleRate) -> Wait { i32(rate.ceil_div(slides_a_second)) }
 
 // What a motion does to an object's surfaces.
 pub data Drive {
@@ -59,7 +62,7 @@ pub data Contact {
   strain: F32 = 0.0,  // In the direction of the last motion.
   grip: F32 = 1.0,
   drift: F32 = 0.0,
-  sliding: i32 = 0,  // The samples until the surfaces catch again.
+  sliding: Wait = 0,  // The samples until the surfaces catch again.
 }
 
 // No strain is enough to slip under this load, so a lane at rest needs no test of its own.
@@ -72,7 +75,7 @@ pub type Friction {
   strain: Row = zeros,
   grip: Row = [1.0; lanes],
   drift: Row = zeros,
-  sliding: [i32; lanes] = [0; lanes],
+  sliding: [Wait; lanes] = [0; lanes],
   roughness: Row = zeros,
   pull: Row = zeros,
   load: Row = [resting_load; lanes],
@@ -116,25 +119,57 @@ pub fn Friction.rest(edit self, lane: Lane) {
   @load[lane] = resting_load
 }
 
-// Runs every lane for one sample, and returns how hard each one struck, or 0 if it didn't slip.
-// Each lane works out a slip whether or not it has one, since a branch would be a coin toss.
-pub inline fn Friction.step(edit self, slide: i32) -> Row {
-  var strikes = zeros
-  for k in 0..lanes {
-    is_caught = @sliding[k] <= 0
-    strain = if is_caught { @strain[k] + @pull[k] } else { @strain[k] }
-    excess = strain - @grip[k] * @load[k]
-    slips = is_caught & (excess > 0.0)
+// What each lane did in a run: how hard it struck, or 0 if it didn't slip, and at which sample.
+pub data Strikes { size: Row, sample: [i32; lanes] }
 
+// Runs every lane for some samples. A run is so short that a slide outlasts it, so a lane slips at
+// most once, and the costly part is done once in a run instead of at each sample.
+pub inline fn Friction.run(edit self, slide: Wait, samples: Wait) -> Strikes {
+  require samples <= slide + 1, samples <= tick
+
+  // `due` is the samples that a lane has yet to strain for. It's negative if the slide goes on.
+  var strain = copy @strain, hold = zeros, due = [i32(0); lanes]
+  for k in 0..lanes {
+    hold[k] = @grip[k] * @load[k]
+    due[k] = samples - @sliding[k]
+  }
+
+  // Each sample's pull has to be added by itself, to round as the plain version's does. But strain
+  // only grows, so if a lane holds at the end of a stride, it held all the way. One that doesn't
+  // goes back, and the strides halve until it stands just before its slip.
+  var left = samples
+  while left > 0 {
+    decreases left
+
+    stride = (left + 1) / 2
+    left -= stride
+    var ahead = copy strain
+    for _ in 0..stride {
+      for k in 0..lanes { ahead[k] += @pull[k] }
+    }
+
+    for k in 0..lanes {
+      holds = (due[k] >= stride) & (ahead[k] <= hold[k])
+      strain[k] = if holds { ahead[k] } else { strain[k] }
+      due[k] = if holds { due[k] - stride } else { due[k] }
+    }
+  }
+
+  // Each lane works out a slip whether or not it has one, since a branch would be a coin toss.
+  var strikes = Strikes { size: zeros, sample: [0; lanes] }
+  for k in 0..lanes {
+    slips = due[k] > 0
+    excess = strain[k] + @pull[k] - hold[k]
     seed = @seed[k] *% 1_664_525 +% 1_013_904_223
     bump = F32(i32.wrap(seed)) / 2_147_483_648.0 * @roughness[k]
     drift = greater(lesser(@drift[k] + drift_step * bump, max_drift), -max_drift)
 
     // The part of this sample's pull that came after the slip is carried over. Otherwise a high
     // pitch would move in steps, from one whole number of samples to the next.
-    @strain[k] = if slips { lesser(excess, @pull[k]) } else { strain }
-    strikes[k] = if slips { @grip[k] * @force[k] } else { 0.0 }
-    @sliding[k] = if slips { slide } else { max(@sliding[k], 1) - 1 }
+    @strain[k] = if slips { lesser(excess, @pull[k]) } else { strain[k] }
+    strikes.sample[k] = samples - due[k]
+    strikes.size[k] = if slips { @grip[k] * @force[k] } else { 0.0 }
+    @sliding[k] = if slips { slide + 1 - due[k] } else { -due[k] }
     @seed[k] = if slips { seed } else { @seed[k] }
     @drift[k] = if slips { drift } else { @drift[k] }
     @grip[k] = if slips { 1.0 + drift + max_jitter * bump } else { @grip[k] }

@@ -15,11 +15,13 @@ fn Friction.slips(edit self, speed: Speed, pressure: Pressure, samples: Int) -> 
   }
 
   var found = List<Int>()
-  for sample in 0..samples {
-    for k, strike in @step(slide_samples(rate)) {
+  slide = slide_samples(rate)
+  for start in 0..samples by slide + 1 {
+    strikes = @run(slide, i32(min(samples - start, slide + 1)))
+    for k, strike in strikes.size {
       if strike == 0.0 { continue }
       expect k == lane and strike > 0.0
-      found.push(sample)
+      found.push(start + strikes.sample[k])
     }
   }
 

@@ -3,6 +3,9 @@
 
 pub const lanes = 16
 
+// Faint tones are silenced once in this many samples, and no run goes past the end of a tick.
+pub const tick = 64
+
 pub type Lane = Int where 0 <= it < lanes
 pub type Row = [F32; lanes]
 
