@@ -8,6 +8,7 @@ pub module
 import ./engine/banks { Bank }
 import ./engine/friction { Contact, Pressure, Speed }
 import ./engine/materials { Body }
+import ./engine/resonators { max_voices }
 import ./engine/rosters { Loudness, Roster }
 import ./engine/rows { Row, lanes, tick, zeros }
 import ./engine/slips { Slips }
@@ -54,7 +55,7 @@ pub type Mixer {
   objects_added: Int = 0,
   roster: Roster<Object>,
   measured_at: Int = 0,  // The time for which the roster's loudnesses are right.
-  banks: List<Bank>,     // Voice v is lane `v % lanes` of bank `v / lanes`.
+  banks: List<Bank>,     // Voice v is voice `v % max_voices` of bank `v / max_voices`.
   tail: Tail,
   slips: Slips,
   mix: [Row; tick] = [zeros; tick],  // Scratch space for the sum of the banks.
@@ -73,7 +74,9 @@ pub fn Mixer.new(sample_rate: SampleRate, voices: Size) -> Mixer {
   Mixer {
     sample_rate,
     roster: Roster<Object>.new(voices),
-    banks: List.filled(voices.ceil_div(lanes), Bank()),
+    banks: List.filled_by(voices.ceil_div(max_voices), index => {
+      Bank(index * max_voices, min(voices - index * max_voices, max_voices))
+    }),
     tail: Tail(),
     slips: Slips(voices),
   }
@@ -125,10 +128,10 @@ pub fn Mixer.move(edit self, object: Object, speed: F32, pressure: F32) fails Ba
   if drive is some(moving) {
     power = moving.power(friction.slide_samples(@sample_rate)) * entry.body.energy
     voice = held else @find_voice(object, rosters.loudness_of(power)) else return
-    @banks[voice / lanes].drive(voice % lanes, moving, power)
+    @banks[voice / max_voices].drive(voice % max_voices, moving, power)
     @measure(voice)
   } else if held is some(voice) {
-    @banks[voice / lanes].rest(voice % lanes)
+    @banks[voice / max_voices].rest(voice % max_voices)
     @measure(voice)
   }
 }
@@ -154,7 +157,8 @@ pub fn Mixer.render(edit self, edit audio: [F32]) -> List<Noise> {
 
 // The same as `render`, but it passes each noise to `hear`, and so needs no list.
 pub fn Mixer.render_with(edit self, edit audio: [F32], hear: fn(Noise)) {
-  longest_run = Int(friction.slide_samples(@sample_rate)) + 1
+  // A run can be one sample longer than a slide, and is quickest if its length is even.
+  longest_run = (Int(friction.slide_samples(@sample_rate)) + 1) / 2 * 2
 
   // Voices are silenced and freed only at every 64th sample of the Mixer's own count. If that were
   // done at the end of a block, the sound would depend on the block's size.
@@ -175,17 +179,16 @@ pub fn Mixer.render_with(edit self, edit audio: [F32], hear: fn(Noise)) {
 fn Mixer.run(edit self, edit audio: [F32], hear: fn(Noise)) {
   require audio.size <= tick
 
-  // The first free voice is always the one that's taken, so the idle banks gather at the end.
-  last = @banks.find_last_where(bank => not bank.is_idle()) else {
+  if @banks.all(bank => bank.is_idle()) {
     audio.fill(0.0)
     return
   }
 
   edit mix = @mix[..audio.size]
   mix.fill(zeros)
-  for index, edit bank in @banks[..last + 1] {
+  for edit bank in @banks {
     if bank.is_idle() { continue }
-    bank.run(friction.slide_samples(@sample_rate), index * lanes, edit mix, edit @slips)
+    bank.run(friction.slide_samples(@sample_rate), @now.floor_mod(tick), edit mix, edit @slips)
   }
 
   for sample, row in mix { audio[sample] = rows.total(row) }
@@ -211,7 +214,7 @@ fn Mixer.find_voice(edit self, object: Object, loudness: Loudness) -> Size? {
   edit entry = @objects.get(object) else panic("move has looked the object up")
   entry.last_voice = voice
   @roster.put(voice, object, loudness)
-  @banks[voice / lanes].start(voice % lanes, entry.body, entry.contact)
+  @banks[voice / max_voices].start(voice % max_voices, entry.body, entry.contact)
   voice
 }
 
@@ -228,7 +231,11 @@ fn Mixer.measure(edit self, voice: Size) {
   claim @roster.owners == old @roster.owners
 
   owner = @roster.owners[voice] else return
-  @roster.put(voice, owner, rosters.loudness_of(@banks[voice / lanes].power(voice % lanes)))
+  @roster.put(
+    voice,
+    owner,
+    rosters.loudness_of(@banks[voice / max_voices].power(voice % max_voices)),
+  )
 }
 
 fn Mixer.free_silent_voices(edit self) {
@@ -236,7 +243,9 @@ fn Mixer.free_silent_voices(edit self) {
 
   for index in 0..@banks.size {
     if @banks[index].is_idle() { continue }
-    banks.each_lane(@banks[index].settle(), lane => @free(index * lanes + lane))
+    for group, finished in @banks[index].end_tick() {
+      banks.each_lane(finished, lane => @free(index * max_voices + group * lanes + lane))
+    }
   }
 }
 
@@ -246,9 +255,9 @@ fn Mixer.free(edit self, voice: Size) {
   owner = @roster.owners[voice] else panic("a lane that's in use has an owner")
   @roster.free(voice)
   edit entry = @objects.get(owner) else panic("a voice's owner is in the mixer")
-  edit bank = @banks[voice / lanes]
-  @tail.add(bank.last_sample(voice % lanes), @sample_rate)
-  entry.contact = bank.stop(voice % lanes)
+  edit bank = @banks[voice / max_voices]
+  @tail.add(bank.last_sample(voice % max_voices), @sample_rate)
+  entry.contact = bank.stop(voice % max_voices)
 }
 
 // A heavy wooden door on a dry hinge.

@@ -1,16 +1,15 @@
-// A bank is 16 voices that run side by side, from their motion to their sound.
+// A bank is up to 256 voices that run together, from their motion to their sound.
 
 import masks
 import ./friction { Contact, Drive, Friction, Wait }
 import ./materials { Body }
-import ./resonators { Ringing, Tuning }
+import ./resonators { Resonators, Voice, max_voices }
 import ./rows { Lane, Row, lanes, tick, zeros }
 import ./slips { Slip, Slips }
 
-pub type Bank {
+// The voices whose surfaces run side by side. Voice v is lane `v % lanes` of group `v / lanes`.
+type Group {
   friction: Friction,
-  tuning: Tuning,
-  ringing: Ringing,
   total_gain: Row = zeros,
   expected_power: Row = zeros,  // What each lane's motion would keep it ringing with, on average.
 
@@ -19,89 +18,94 @@ pub type Bank {
   moving: u16 = 0,
 }
 
-pub fn Bank.new() -> Bank {
-  Bank { friction: Friction(), tuning: Tuning(), ringing: Ringing() }
+pub type Bank { first_voice: Size, groups: List<Group>, resonators: Resonators }
+
+// `first_voice` is the number that the mixer has for this bank's voice 0.
+pub fn Bank.new(first_voice: Size, voices: Size) -> Bank {
+  require voices <= max_voices
+
+  groups = List.filled(voices.ceil_div(lanes), Group { friction: Friction() })
+  Bank { first_voice, groups, resonators: Resonators(voices) }
 }
 
-pub fn Bank.is_idle(self) -> Bool { @in_use == 0 }
+pub fn Bank.is_idle(self) -> Bool { @resonators.is_empty() }
 
-// Puts an object in a lane that's not in use. It starts at rest.
-pub fn Bank.start(edit self, lane: Lane, body: Body, contact: Contact) {
-  @friction.put(lane, contact, body.roughness)
-  @tuning.put(lane, body.modes)
-  @total_gain[lane] = body.total_gain()
-  @in_use |= bit(lane)
+// Gives an object a voice that's not in use. It starts at rest.
+pub fn Bank.start(edit self, voice: Voice, body: Body, contact: Contact) {
+  edit group = @groups[voice / lanes]
+  group.friction.put(voice % lanes, contact, body.roughness)
+  group.total_gain[voice % lanes] = body.total_gain()
+  group.in_use |= bit(voice)
+  @resonators.put(voice, body.modes[..body.tone_count])
 }
 
-// Silences a lane at once, and returns its object's contact.
-pub fn Bank.stop(edit self, lane: Lane) -> Contact {
-  @rest(lane)
-  @ringing.clear(lane)
-  @in_use &= ~bit(lane)
-  @friction.contact(lane)
+// Silences a voice at once, and returns its object's contact.
+pub fn Bank.stop(edit self, voice: Voice) -> Contact {
+  @rest(voice)
+  @resonators.put(voice, [])
+  edit group = @groups[voice / lanes]
+  group.in_use &= ~bit(voice)
+  group.friction.contact(voice % lanes)
 }
 
-pub fn Bank.drive(edit self, lane: Lane, drive: Drive, expected_power: F32) {
-  @friction.drive(lane, drive)
-  @expected_power[lane] = expected_power
-  @moving |= bit(lane)
+pub fn Bank.drive(edit self, voice: Voice, drive: Drive, expected_power: F32) {
+  edit group = @groups[voice / lanes]
+  group.friction.drive(voice % lanes, drive)
+  group.expected_power[voice % lanes] = expected_power
+  group.moving |= bit(voice)
 }
 
-pub fn Bank.rest(edit self, lane: Lane) {
-  @friction.rest(lane)
-  @expected_power[lane] = 0.0
-  @moving &= ~bit(lane)
+pub fn Bank.rest(edit self, voice: Voice) {
+  edit group = @groups[voice / lanes]
+  group.friction.rest(voice % lanes)
+  group.expected_power[voice % lanes] = 0.0
+  group.moving &= ~bit(voice)
 }
 
-pub fn Bank.last_sample(self, lane: Lane) -> F32 { @ringing.last_sample(@tuning, lane) }
+pub fn Bank.last_sample(self, voice: Voice) -> F32 { @resonators.last_sample(voice) }
 
-// How loud a lane counts as when voices run out. Its ringing alone wouldn't do, since a door that's
+// How loud a voice counts as when they run out. Its ringing alone wouldn't do, since a door that's
 // just been flung hasn't slipped yet, and objects would keep taking the voice from one another.
-pub fn Bank.power(self, lane: Lane) -> F32 {
-  max(@ringing.power(@tuning, lane), @expected_power[lane])
+pub fn Bank.power(self, voice: Voice) -> F32 {
+  max(@resonators.power(voice), @groups[voice / lanes].expected_power[voice % lanes])
 }
 
-// Runs one sample for each row of `mix`, and adds each lane's sound to it. This is the hot loop.
-pub simd fn Bank.run(
-  edit self,
-  slide: Wait,
-  first_voice: Size,
-  edit mix: [Row],
-  edit slips: Slips,
-) {
-  require mix.size <= slide + 1, mix.size <= tick
+// Runs one sample for each row of `mix`, starting at a sample of this tick, and adds each lane's
+// sound to it.
+pub simd fn Bank.run(edit self, slide: Wait, start: Size, edit mix: [Row], edit slips: Slips) {
+  require mix.size <= slide + 1, start + mix.size <= tick
 
-  strikes = @friction.run(slide, i32(mix.size))
-  var ringing = @ringing
-  for sample in 0..mix.size {
-    var sum = mix[sample], struck = zeros
-    for k in 0..lanes {
-      struck[k] = if strikes.sample[k] == i32(sample) { strikes.size[k] } else { 0.0 }
-    }
+  for index, edit group in @groups {
+    if group.in_use == 0 { continue }
+    strikes = group.friction.run(slide, i32(mix.size))
+    each_lane(masks.bitmask_x16(k => strikes.size[k] > 0.0), lane => {
+      (voice, sample, size) = (index * lanes + lane, strikes.sample[lane], strikes.size[lane])
+      @resonators.strike(voice, i32(start) + sample, size)
 
-    ringing.step(@tuning, struck, edit sum)
-    mix[sample] = sum
+      // A slip that makes no sound, because every tone is muted, isn't reported.
+      loudness = size * group.total_gain[lane]
+      if loudness > 0.0 {
+        slips.add(Slip { voice: u32(@first_voice + voice), loudness, sample: u8(sample) })
+      }
+    })
   }
 
-  @ringing = ringing
-
-  // A slip that makes no sound, because every tone is muted, isn't reported.
-  var loudness = zeros
-  for k in 0..lanes { loudness[k] = strikes.size[k] * @total_gain[k] }
-  each_lane(masks.bitmask_x16(k => loudness[k] > 0.0), lane => {
-    slips.add(Slip {
-      voice: u32(first_voice + lane),
-      loudness: loudness[lane],
-      sample: u8(strikes.sample[lane]),
-    })
-  })
+  @resonators.run(start, edit mix)
 }
 
-// Silences what's too faint to hear. Returns a bit for each lane whose object is now at rest and
-// silent, and so has no more use for it.
-pub fn Bank.settle(edit self) -> u16 {
-  ringing = @ringing.silence_faint_modes()
-  @in_use & ~@moving & ~ringing
+// Silences what's too faint to hear. Returns a bit for each voice, by group, whose object is now at
+// rest and silent, and so has no more use for it.
+pub fn Bank.end_tick(edit self) -> [u16; max_voices / lanes] {
+  @resonators.end_tick()
+
+  var finished = [u16(0); max_voices / lanes]
+  for index, group in @groups {
+    each_lane(group.in_use & ~group.moving, lane => {
+      if @resonators.is_silent(index * lanes + lane) { finished[index] |= bit(lane) }
+    })
+  }
+
+  finished
 }
 
 pub inline fn each_lane(bits: u16, visit: fn(Lane)) {
@@ -114,4 +118,4 @@ pub inline fn each_lane(bits: u16, visit: fn(Lane)) {
   }
 }
 
-fn bit(lane: Lane) -> u16 { u16(1) << lane }
+fn bit(voice: Voice) -> u16 { u16(1) << (voice % lanes) }

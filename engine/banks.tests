@@ -5,11 +5,11 @@ const slide = 4
 // This slips at sample 16, and then every 20.
 const push = Drive { is_backward: false, pull: 0.0625, load: 1.0, force: 0.5 }
 
-fn bank_with(lane: Lane, gain: F32) -> Bank {
+fn bank_with(voice: Voice, gain: F32) -> Bank {
   tones = List.filled(2, Tone { hertz: 500.0, decay: 0.002, gain })
-  var bank = Bank()
-  bank.start(lane, Body(Material { roughness: 0.0, tones }, 8000), Contact { seed: 1 })
-  bank.drive(lane, push, expected_power: 0.0)
+  var bank = Bank(first_voice: 0, max_voices)
+  bank.start(voice, Body(Material { roughness: 0.0, tones }, 8000), Contact { seed: 1 })
+  bank.drive(voice, push, expected_power: 0.0)
   bank
 }
 
@@ -17,7 +17,7 @@ fn bank_with(lane: Lane, gain: F32) -> Bank {
 fn Bank.play(edit self, edit mix: [Row; tick]) -> List<(Int, Int, F32)> {
   var found = List<(Int, Int, F32)>(), slips = Slips(lanes)
   for start in 0..tick by slide {
-    @run(slide, first_voice: 0, edit mix[start..start + slide], edit slips)
+    @run(slide, start, edit mix[start..start + slide], edit slips)
     slips.drain(slide, slip => found.push((start + slip.sample, slip.voice, slip.loudness)))
   }
 
@@ -25,11 +25,11 @@ fn Bank.play(edit self, edit mix: [Row; tick]) -> List<(Int, Int, F32)> {
 }
 
 test "a slip is reported in its lane, at the sample and the size that it's heard" {
-  lane = each(0..lanes)
-  var bank = bank_with(lane, 0.25), mix = [zeros; tick], first = zeros
-  expect bank.play(edit mix) == [(16, lane, 0.25), (36, lane, 0.25), (56, lane, 0.25)]
+  voice = each(0..lanes) + each(0, max_voices - lanes)
+  var bank = bank_with(voice, 0.25), mix = [zeros; tick], first = zeros
+  expect bank.play(edit mix) == [(16, voice, 0.25), (36, voice, 0.25), (56, voice, 0.25)]
 
-  first[lane] = 0.25
+  first[voice % lanes] = 0.25
   expect mix[..16].all(row => row == zeros) and mix[16] == first
 }
 
@@ -40,19 +40,20 @@ test "a slip that makes no sound isn't reported" {
 
 test "a lane is finished only when it's both at rest and silent" {
   var bank = bank_with(3, 0.25), mix = [zeros; tick]
-  expect bank.settle() == 0
+  expect bank.end_tick()[0] == 0
 
   _ = bank.play(edit mix)
   bank.rest(3)
-  expect bank.settle() == 0
+  expect bank.end_tick()[0] == 0
 
   _ = bank.play(edit mix)
-  expect bank.settle() == 1 << 3
+  expect bank.end_tick()[0] == 1 << 3
 }
 
 test "a lane that's stopped neither rings nor slips" {
   var bank = bank_with(3, 0.25), before = [zeros; tick], after = [zeros; tick]
   _ = bank.play(edit before)
+  _ = bank.end_tick()
   _ = bank.stop(3)
   expect bank.is_idle() and bank.play(edit after) == [] and after == [zeros; tick]
 }

@@ -41,6 +41,7 @@ pub data Mode { cosine: F32 = 0.0, sine: F32 = 0.0, gain: F32 = 0.0 }
 // A material that has been checked, and worked out for one sample rate. Spare modes are silent.
 pub type Body {
   pub readonly roughness: F32,
+  pub readonly tone_count: u8,
   pub readonly modes: [Mode; max_tones],
   pub readonly energy: F32,  // The power that a strike of 1 rings with, added up over all samples.
 }
@@ -60,7 +61,7 @@ pub fn Body.new(material: Material, rate: SampleRate) -> Body fails BadMaterial 
     energy += tone.gain * tone.gain * tone.decay * F32(rate) / F32(1_000_000).ln()
   }
 
-  Body { roughness: material.roughness, modes, energy }
+  Body { roughness: material.roughness, tone_count: u8(material.tones.size), modes, energy }
 }
 
 // The jump in the audio that a strike of 1 makes.

@@ -1,90 +1,187 @@
-// The tones that slips ring, with one object in each lane.
+// The tones that slips ring, for up to 256 voices. Most of the package's time is spent here.
 //
 // Each mode is a complex number that turns and shrinks at every sample. That takes one more
 // multiply than a two-pole filter, but stays in tune and stable in F32, even for a low tone at a
 // high rate.
+//
+// Voice v sounds in lane `v % lanes`. Each lane stacks its voices' modes in their order, with no
+// gaps, so a free voice or a tone that a material lacks takes no time. The order is what makes the
+// mix round the same way, however the voices were taken and freed.
 
-import masks
 import ./materials { Mode, max_tones }
-import ./rows { Lane, Row, lanes, zeros }
+import ./rows { Lane, Row, lanes, tick, zeros }
+
+// This many voices fit in a processor's fastest cache, and are quick to restack.
+pub const max_voices = 256
+
+pub type Voice = Int where 0 <= it < max_voices
 
 // A mode that's fallen below this, which is -120 dB, is set to zero. Left alone it would never get
 // there, and would end in subnormal numbers, which make the vector code up to 200 times slower.
 const faintest: F32 = 0.000001
 
-type Rows = [Row; max_tones]
+const not_struck: [i32; lanes] = [tick; lanes]
 
-const silence: Rows = [zeros; max_tones]
+// One mode in each lane. A lane that has none is all zeros.
+type Modes {
+  real: Row = zeros,
+  imaginary: Row = zeros,
+  cosine: Row = zeros,
+  sine: Row = zeros,
+  gain: Row = zeros,
+  strike: Row = zeros,
+  struck_at: [i32; lanes] = not_struck,  // The sample of this tick at which `strike` lands.
+}
 
-// The state of each mode, by lane.
-pub type Ringing { real: Rows = silence, imaginary: Rows = silence }
+pub type Resonators {
+  rows: List<Modes>,
+  height: u8 = 0,  // The tallest stack. The rows above it are empty.
 
-// The fields of each Mode, by lane.
-pub type Tuning { cosine: Rows = silence, sine: Rows = silence, gain: Rows = silence }
+  // A voice's modes are in the rows from its start up to that of the next voice in its lane.
+  starts: [u8; max_voices + lanes] = [0; max_voices + lanes],
+}
 
-pub fn Ringing.new() -> Ringing { Ringing {} }
-pub fn Tuning.new() -> Tuning { Tuning {} }
+pub fn Resonators.new(voices: Size) -> Resonators {
+  require voices <= max_voices
 
-pub fn Tuning.put(edit self, lane: Lane, modes: [Mode; max_tones]) {
-  for m, mode in modes {
-    @cosine[m][lane] = mode.cosine
-    @sine[m][lane] = mode.sine
-    @gain[m][lane] = mode.gain
+  Resonators { rows: List.filled(voices.ceil_div(lanes) * max_tones, Modes {}) }
+}
+
+pub fn Resonators.is_empty(self) -> Bool { @height == 0 }
+
+// Gives a voice these modes, all silent, in place of those that it had.
+pub fn Resonators.put(edit self, voice: Voice, modes: [Mode]) {
+  require modes.size <= max_tones
+
+  lane = voice % lanes
+  (end, top) = (Int(@starts[voice + lanes]), Int(@starts[max_voices + lane]))
+  growth = @starts[voice] + modes.size - end
+  if growth > 0 {
+    for row in reverse end..top { @shift(lane, row, row + growth) }
+  } else if growth < 0 {
+    for row in end..top { @shift(lane, row, row + growth) }
+    for row in top + growth..top { @rows[row].put(lane, Mode {}) }
+  }
+
+  for index, mode in modes { @rows[@starts[voice] + index].put(lane, mode) }
+  for later in voice + lanes..max_voices + lanes by lanes {
+    @starts[later] = u8(@starts[later] + growth)
+  }
+
+  @height = 0
+  for height in @starts[max_voices..] { @height = max(@height, height) }
+}
+
+inline fn Resonators.shift(edit self, lane: Lane, from: Int, to: Int) {
+  (real, imaginary) = (@rows[from].real[lane], @rows[from].imaginary[lane])
+  mode = Mode {
+    cosine: @rows[from].cosine[lane],
+    sine: @rows[from].sine[lane],
+    gain: @rows[from].gain[lane],
+  }
+
+  @rows[to].put(lane, mode, real, imaginary)
+}
+
+// This happens between runs, so any strike has landed. It's forgotten here because the row may now
+// be above the tallest stack, where the end of the tick won't reach it.
+inline fn Modes.put(edit self, lane: Lane, mode: Mode, real: F32 = 0.0, imaginary: F32 = 0.0) {
+  @real[lane] = real
+  @imaginary[lane] = imaginary
+  @cosine[lane] = mode.cosine
+  @sine[lane] = mode.sine
+  @gain[lane] = mode.gain
+  @struck_at[lane] = tick
+}
+
+// Strikes a voice that has modes, at a sample of this tick which is in the next run.
+pub inline fn Resonators.strike(edit self, voice: Voice, sample: i32, size: F32) {
+  // The last mode is struck again in place of those that it lacks, to save a branch.
+  (first, last) = (Int(@starts[voice]), Int(@starts[voice + lanes]) - 1)
+  for index in 0..max_tones {
+    edit row = @rows[min(first + index, last)]
+    row.strike[voice % lanes] = size
+    row.struck_at[voice % lanes] = sample
   }
 }
 
-// Runs every lane for one sample, and adds its sound to `mix`. A strike is heard in that same
-// sample, where it adds itself times each mode's gain.
-pub inline fn Ringing.step(edit self, tuning: Tuning, strikes: Row, edit mix: Row) {
-  for m in 0..max_tones {
+// Runs one sample for each row of `mix`, starting at a sample of this tick, and adds each lane's
+// sound to it. A strike is heard in its own sample, where it adds itself times each mode's gain.
+pub simd fn Resonators.run(edit self, start: Size, edit mix: [Row]) {
+  require start + mix.size <= tick
+
+  // With two samples at a time, the multipliers never wait, and AVX2 still has enough registers.
+  edit rows = @rows[..@height]
+  for pair in 0..mix.size / 2 {
+    ring<2>(edit rows, start + 2 * pair, edit mix[2 * pair..2 * pair + 2])
+  }
+
+  if mix.size % 2 == 1 {
+    ring<1>(edit rows, start + mix.size - 1, edit mix[mix.size - 1..])
+  }
+}
+
+// This is the hot loop.
+inline fn ring<samples>(edit rows: [Modes], start: Size, edit mix: [Row]) {
+  require mix.size == samples, start + samples <= tick
+
+  var sums = [zeros; samples]
+  for sample in 0..samples { sums[sample] = mix[sample] }
+  for edit row in rows {
+    var real = row.real, imaginary = row.imaginary
+    for sample in 0..samples {
+      for k in 0..lanes {
+        strike = if row.struck_at[k] == i32(start + sample) { row.strike[k] } else { 0.0 }
+        turned = real[k] * row.sine[k]
+        real[k] = real[k].mul_add(row.cosine[k], (-imaginary[k]).mul_add(row.sine[k], strike))
+        imaginary[k] = imaginary[k].mul_add(row.cosine[k], turned)
+        sums[sample][k] = real[k].mul_add(row.gain[k], sums[sample][k])
+      }
+    }
+
+    row.real = real
+    row.imaginary = imaginary
+  }
+
+  for sample in 0..samples { mix[sample] = sums[sample] }
+}
+
+// Forgets the tick's strikes, and silences the modes that are too faint to hear.
+pub simd fn Resonators.end_tick(edit self) {
+  for edit row in @rows[..@height] {
+    row.struck_at = not_struck
     for k in 0..lanes {
-      (real, imaginary) = (@real[m][k], @imaginary[m][k])
-      (cosine, sine) = (tuning.cosine[m][k], tuning.sine[m][k])
-      @real[m][k] = real.mul_add(cosine, (-imaginary).mul_add(sine, strikes[k]))
-      @imaginary[m][k] = imaginary.mul_add(cosine, real * sine)
-      mix[k] = @real[m][k].mul_add(tuning.gain[m][k], mix[k])
+      is_faint = row.real[k].abs() + row.imaginary[k].abs() < faintest
+      row.real[k] = if is_faint { 0.0 } else { row.real[k] }
+      row.imaginary[k] = if is_faint { 0.0 } else { row.imaginary[k] }
     }
   }
 }
 
-// Silences the modes that are too faint to hear. Returns a bit for each lane that's still ringing.
-pub simd fn Ringing.silence_faint_modes(edit self) -> u16 {
-  var ringing: u16 = 0
-  for m in 0..max_tones {
-    var sizes = zeros
-    for k in 0..lanes {
-      sizes[k] = @real[m][k].abs() + @imaginary[m][k].abs()
-      @real[m][k] = if sizes[k] < faintest { 0.0 } else { @real[m][k] }
-      @imaginary[m][k] = if sizes[k] < faintest { 0.0 } else { @imaginary[m][k] }
-    }
-
-    ringing |= masks.bitmask_x16(k => sizes[k] >= faintest)
-  }
-
-  ringing
+inline fn Resonators.rows_of(self, voice: Voice) -> [Modes] {
+  @rows[@starts[voice]..@starts[voice + lanes]]
 }
 
-// What a lane added to the last sample.
-pub fn Ringing.last_sample(self, tuning: Tuning, lane: Lane) -> F32 {
+pub fn Resonators.is_silent(self, voice: Voice) -> Bool {
+  lane = voice % lanes
+  @rows_of(voice).all(row => row.real[lane] == 0.0 and row.imaginary[lane] == 0.0)
+}
+
+// What a voice added to the last sample.
+pub fn Resonators.last_sample(self, voice: Voice) -> F32 {
   var sample: F32 = 0.0
-  for m in 0..max_tones { sample += @real[m][lane] * tuning.gain[m][lane] }
+  for row in @rows_of(voice) { sample += row.real[voice % lanes] * row.gain[voice % lanes] }
   sample
 }
 
-// The sum of the squares of a lane's amplitudes.
-pub fn Ringing.power(self, tuning: Tuning, lane: Lane) -> F32 {
+// The sum of the squares of a voice's amplitudes.
+pub fn Resonators.power(self, voice: Voice) -> F32 {
   var power: F32 = 0.0
-  for m in 0..max_tones {
-    (real, imaginary, gain) = (@real[m][lane], @imaginary[m][lane], tuning.gain[m][lane])
+  lane = voice % lanes
+  for row in @rows_of(voice) {
+    (real, imaginary, gain) = (row.real[lane], row.imaginary[lane], row.gain[lane])
     power += gain * gain * (real * real + imaginary * imaginary)
   }
 
   power
-}
-
-pub fn Ringing.clear(edit self, lane: Lane) {
-  for m in 0..max_tones {
-    @real[m][lane] = 0.0
-    @imaginary[m][lane] = 0.0
-  }
 }
