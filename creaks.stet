@@ -5,8 +5,9 @@
 
 pub module
 
+import hint
 import ./engine/banks { Bank }
-import ./engine/friction { Contact, Pressure, Speed }
+import ./engine/friction { Contact, Motion, Pressure, Speed }
 import ./engine/materials { Body }
 import ./engine/resonators { max_voices }
 import ./engine/rosters { Loudness, Roster }
@@ -20,7 +21,7 @@ pub type BadMaterial = materials.BadMaterial
 pub type SampleRate = materials.SampleRate
 
 // Names a door, a board or a rope. Use it only with the Mixer that it came from.
-pub type Object { number: Int }
+pub type Object { slot: u32, generation: u32 }
 
 Object is Equal
 
@@ -44,14 +45,20 @@ BadMotion is Shown {
   }
 }
 
-// `contact` is current while the object has no voice. `last_voice` is the one that it had last,
-// which may be another's by now.
-type Entry { body: Body, contact: Contact, last_voice: Size? = none }
+// What every `move` has to know of a slot. It's apart from the Entry because most objects are at
+// rest, and then nothing else is read. The generation is odd while the slot has an object, and goes
+// up each time that one comes or goes, so that a removed object is never taken for a later one.
+type Tag { generation: u32, voice: u32? = none }
+
+// `contact` is current while the object has no voice.
+type Entry { body: Body, contact: Contact }
 
 pub type Mixer {
   pub readonly sample_rate: SampleRate,
   pub readonly now: Int = 0,  // The number of samples that have been rendered.
-  objects: Map<Object, Entry> = Map(),
+  tags: List<Tag> = [],
+  entries: List<Entry> = [],
+  spare_slots: List<u32> = [],
   objects_added: Int = 0,
   roster: Roster<Object>,
   measured_at: Int = 0,  // The time for which the roster's loudnesses are right.
@@ -60,12 +67,10 @@ pub type Mixer {
   slips: Slips,
   mix: [Row; tick] = [zeros; tick],  // Scratch space for the sum of the banks.
 }
-  claim every object, _ in @objects { object.number <= @objects_added }
-
   // Each voice's owner is in the mixer and knows its voice, so no object has two.
-  claim every voice, owner in @roster.owners {
+  tested claim every voice, owner in @roster.owners {
     if owner is some(object) {
-      @objects.get(object) is some(entry) and entry.last_voice == voice
+      @tag_of(object) is some(tag) and tag.voice is some(held) and held == voice
     }
   }
 
@@ -86,23 +91,33 @@ pub fn Mixer.new(sample_rate: SampleRate, voices: Size) -> Mixer {
 pub fn Mixer.add(edit self, material: Material) -> Object fails BadMaterial {
   body = Body(material, @sample_rate)
   @objects_added += 1
-  object = Object { number: @objects_added }
 
   // Each object has its own seed, so that two doors of one material don't creak in unison.
-  @objects[object] = Entry {
-    body,
-    contact: Contact { seed: u32.wrap(object.number) *% 0x9e37_79b9 },
+  entry = Entry { body, contact: Contact { seed: u32.wrap(@objects_added) *% 0x9e37_79b9 } }
+  if @spare_slots.pop() is some(slot) {
+    @entries[slot] = entry
+    @tags[slot].generation += 1
+    return Object { slot, generation: @tags[slot].generation }
   }
 
+  object = Object { slot: u32(@tags.size), generation: 1 }
+  @entries.push(entry)
+  @tags.push(Tag { generation: 1 })
   object
 }
 
 // Forgets an object, and cuts off its sound. Returns false if it had already been removed.
 pub fn Mixer.remove(edit self, object: Object) -> Bool {
-  claim not @has_voice(object)
+  tested claim not @has_voice(object)
 
-  if @voice_of(object) is some(voice) { @free(voice) }
-  @objects.swap_remove(object) is not none
+  tag = @tag_of(object) else return false
+  if tag.voice is some(voice) { @free(voice) }
+
+  // A slot that has used up its generations is never used again.
+  next = tag.generation.checked_add(1)
+  @tags[object.slot] = Tag { generation: next else 0 }
+  if next is not none { @spare_slots.push(object.slot) }
+  true
 }
 
 // Sets an object's motion, from the next sample until it's set again. `speed` is from -1 to 1, and
@@ -111,39 +126,33 @@ pub fn Mixer.remove(edit self, object: Object) -> Bool {
 // If it needs a voice and none is free, the quietest object is dropped, which may be this one. A
 // dropped object asks again the next time that it's moved.
 pub fn Mixer.move(edit self, object: Object, speed: F32, pressure: F32) fails BadMotion {
-  claim succeeds == ((old @objects).has(object) and -1.0 <= speed <= 1.0 and 0.0 <= pressure <= 1.0)
-  claim if fails { identical(self, old self) }
+  tested claim succeeds
+    == ((old self).tag_of(object) is not none and -1.0 <= speed <= 1.0 and 0.0 <= pressure <= 1.0)
+  tested claim if fails { identical(self, old self) }
   claim never allocates
   claim never frees
 
-  entry = @objects.get(object) else fail :unknown_object
-  drive = friction.drive_of(
-    Speed.of(speed) else fail :speed,
-    Pressure.of(pressure) else fail :pressure,
-    entry.body.roughness,
-    @sample_rate,
-  )
+  tag = @tag_of(object) else fail :unknown_object
+  motion = Motion {
+    speed: Speed.of(speed) else fail :speed,
+    pressure: Pressure.of(pressure) else fail :pressure,
+  }
 
-  held = @voice_of(object)
-  if drive is some(moving) {
-    power = moving.power(friction.slide_samples(@sample_rate)) * entry.body.energy
-    voice = held else @find_voice(object, rosters.loudness_of(power)) else return
-    @banks[voice / max_voices].drive(voice % max_voices, moving, power)
-    @measure(voice)
-  } else if held is some(voice) {
-    @banks[voice / max_voices].rest(voice % max_voices)
-    @measure(voice)
+  if tag.voice is some(voice) {
+    @steer(voice, motion)
+  } else if not motion.is_rest() {
+    @ask_for_voice(object, motion)
   }
 }
 
 // Whether the object has a voice. Without one, it's silent and makes no noises.
-pub fn Mixer.has_voice(self, object: Object) -> Bool { @voice_of(object) is not none }
+pub fn Mixer.has_voice(self, object: Object) -> Bool { @tag_of(object)?.voice is not none }
 
 // Fills `audio` with the next samples, in mono, and returns the noises in them, earliest first.
 // The mix isn't clipped, so many loud objects can take it past 1.
 pub fn Mixer.render(edit self, edit audio: [F32]) -> List<Noise> {
   // An object that's been dropped or removed alerts nobody.
-  claim every noise in result { (old self).has_voice(noise.object) }
+  tested claim every noise in result { (old self).has_voice(noise.object) }
 
   var noises = List<Noise>()
   @render_with(edit audio, noise => {
@@ -198,28 +207,38 @@ fn Mixer.run(edit self, edit audio: [F32], hear: fn(Noise)) {
   })
 }
 
-fn Mixer.voice_of(self, object: Object) -> Size? {
-  voice = try @objects.get(object)?.last_voice
-  if @roster.owners[voice] == object { voice } else { none }
+// Returns none if the object isn't in this mixer.
+inline fn Mixer.tag_of(self, object: Object) -> Tag? {
+  tag = try @tags.get(object.slot)
+  if tag.generation == object.generation { tag } else { none }
+}
+
+fn Mixer.steer(edit self, voice: Size, motion: Motion) {
+  hint.no_inline()
+  @banks[voice / max_voices].move(voice % max_voices, motion, @sample_rate)
+  if @measured_at == @now { @measure(voice) }
 }
 
 // Gives a voice to an object that has none, unless they're all in use and it would be the quietest.
-fn Mixer.find_voice(edit self, object: Object, loudness: Loudness) -> Size? {
-  proved require not @has_voice(object)
+fn Mixer.ask_for_voice(edit self, object: Object, motion: Motion) {
+  proved require @tag_of(object) is some(tag) and tag.voice is none
 
+  hint.no_inline()
+  body = @entries[object.slot].body
+  loudness = rosters.loudness_of(motion.drive(body.roughness, @sample_rate).power * body.energy)
   if @measured_at != @now { @measure_all() }
-  voice = try @roster.choose(loudness)
+  voice = @roster.choose(loudness) else return
   if @roster.owners[voice] is not none { @free(voice) }
 
-  edit entry = @objects.get(object) else panic("move has looked the object up")
-  entry.last_voice = voice
+  entry = @entries[object.slot]
+  @tags[object.slot].voice = u32(voice)
   @roster.put(voice, object, loudness)
   @banks[voice / max_voices].start(voice % max_voices, entry.body, entry.contact)
-  voice
+  @steer(voice, motion)
 }
 
 fn Mixer.measure_all(edit self) {
-  claim @roster.owners == old @roster.owners and identical(@objects, old @objects)
+  tested claim @roster.owners == old @roster.owners and identical(@tags, old @tags)
 
   for voice in 0..@roster.owners.size { @measure(voice) }
 
@@ -254,10 +273,10 @@ fn Mixer.free(edit self, voice: Size) {
 
   owner = @roster.owners[voice] else panic("a lane that's in use has an owner")
   @roster.free(voice)
-  edit entry = @objects.get(owner) else panic("a voice's owner is in the mixer")
+  @tags[owner.slot].voice = none
   edit bank = @banks[voice / max_voices]
   @tail.add(bank.last_sample(voice % max_voices), @sample_rate)
-  entry.contact = bank.stop(voice % max_voices)
+  @entries[owner.slot].contact = bank.stop(voice % max_voices)
 }
 
 // A heavy wooden door on a dry hinge.

@@ -1,8 +1,8 @@
 // A bank is up to 256 voices that run together, from their motion to their sound.
 
 import masks
-import ./friction { Contact, Drive, Friction, Wait }
-import ./materials { Body }
+import ./friction { Contact, Friction, Motion, Wait }
+import ./materials { Body, SampleRate }
 import ./resonators { Resonators, Voice, max_voices }
 import ./rows { Lane, Row, lanes, tick, zeros }
 import ./slips { Slip, Slips }
@@ -11,6 +11,7 @@ import ./slips { Slip, Slips }
 type Group {
   friction: Friction,
   total_gain: Row = zeros,
+  energy: Row = zeros,
   expected_power: Row = zeros,  // What each lane's motion would keep it ringing with, on average.
 
   // These have a bit for each lane.
@@ -35,31 +36,31 @@ pub fn Bank.start(edit self, voice: Voice, body: Body, contact: Contact) {
   edit group = @groups[voice / lanes]
   group.friction.put(voice % lanes, contact, body.roughness)
   group.total_gain[voice % lanes] = body.total_gain()
+  group.energy[voice % lanes] = body.energy
   group.in_use |= bit(voice)
   @resonators.put(voice, body.modes[..body.tone_count])
 }
 
 // Silences a voice at once, and returns its object's contact.
 pub fn Bank.stop(edit self, voice: Voice) -> Contact {
-  @rest(voice)
   @resonators.put(voice, [])
-  edit group = @groups[voice / lanes]
-  group.in_use &= ~bit(voice)
-  group.friction.contact(voice % lanes)
-}
-
-pub fn Bank.drive(edit self, voice: Voice, drive: Drive, expected_power: F32) {
-  edit group = @groups[voice / lanes]
-  group.friction.drive(voice % lanes, drive)
-  group.expected_power[voice % lanes] = expected_power
-  group.moving |= bit(voice)
-}
-
-pub fn Bank.rest(edit self, voice: Voice) {
   edit group = @groups[voice / lanes]
   group.friction.rest(voice % lanes)
   group.expected_power[voice % lanes] = 0.0
+  group.in_use &= ~bit(voice)
   group.moving &= ~bit(voice)
+  group.friction.contact(voice % lanes)
+}
+
+pub inline fn Bank.move(edit self, voice: Voice, motion: Motion, rate: SampleRate) {
+  edit group = @groups[voice / lanes]
+  power = group.friction.move(voice % lanes, motion, rate)
+  group.expected_power[voice % lanes] = power * group.energy[voice % lanes]
+  group.moving = if motion.is_rest() {
+    group.moving & ~bit(voice)
+  } else {
+    group.moving | bit(voice)
+  }
 }
 
 pub fn Bank.last_sample(self, voice: Voice) -> F32 { @resonators.last_sample(voice) }

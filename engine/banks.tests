@@ -2,14 +2,14 @@ import ./materials { Material, Tone }
 
 const slide = 4
 
-// This slips at sample 16, and then every 20.
-const push = Drive { is_backward: false, pull: 0.0625, load: 1.0, force: 0.5 }
+// This slips at sample 16, and then every 20, with a strike of 0.25.
+const push = Motion { speed: 0.25, pressure: 0.5 }
 
 fn bank_with(voice: Voice, gain: F32) -> Bank {
   tones = List.filled(2, Tone { hertz: 500.0, decay: 0.002, gain })
   var bank = Bank(first_voice: 0, max_voices)
   bank.start(voice, Body(Material { roughness: 0.0, tones }, 8000), Contact { seed: 1 })
-  bank.drive(voice, push, expected_power: 0.0)
+  bank.move(voice, push, 8000)
   bank
 }
 
@@ -26,7 +26,7 @@ fn Bank.play(edit self, edit mix: [Row; tick]) -> List<(Int, Int, F32)> {
 
 test "a slip is reported in its lane, at the sample and the size that it's heard" {
   voice = each(0..lanes) + each(0, max_voices - lanes)
-  var bank = bank_with(voice, 0.25), mix = [zeros; tick], first = zeros
+  var bank = bank_with(voice, 0.5), mix = [zeros; tick], first = zeros
   expect bank.play(edit mix) == [(16, voice, 0.25), (36, voice, 0.25), (56, voice, 0.25)]
 
   first[voice % lanes] = 0.25
@@ -43,7 +43,7 @@ test "a lane is finished only when it's both at rest and silent" {
   expect bank.end_tick()[0] == 0
 
   _ = bank.play(edit mix)
-  bank.rest(3)
+  bank.move(3, Motion { speed: 0.0, pressure: 0.0 }, 8000)
   expect bank.end_tick()[0] == 0
 
   _ = bank.play(edit mix)

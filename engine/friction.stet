@@ -32,27 +32,27 @@ pub type Wait = i32 where 0 <= it <= 96
 
 pub fn slide_samples(rate: SampleRate) -> Wait { i32(rate.ceil_div(slides_a_second)) }
 
+pub data Motion { speed: Speed, pressure: Pressure }
+
+pub fn Motion.is_rest(self) -> Bool { @speed.abs() < least_speed or @pressure < least_pressure }
+
 // What a motion does to an object's surfaces.
 pub data Drive {
   is_backward: Bool,
   pull: F32,   // The strain that's added at each sample.
   load: F32,   // The strain that a grip of 1 can hold.
   force: F32,  // How hard a slip from a grip of 1 strikes the tones.
+  power: F32,  // The power of those strikes, for each sample, at an average grip.
 }
 
-// Returns none if the object is at rest.
-pub fn drive_of(speed: Speed, pressure: Pressure, roughness: F32, rate: SampleRate) -> Drive? {
-  if speed.abs() < least_speed or pressure < least_pressure { return none }
-  Drive {
-    is_backward: speed < 0.0,
-    pull: speed.abs() * strain_a_second / F32(rate),
-    load: pressure * (1.0 + 3.0 * roughness),
-    force: pressure * speed.abs().sqrt(),
-  }
+// This is for a motion that isn't rest.
+pub inline fn Motion.drive(self, roughness: F32, rate: SampleRate) -> Drive {
+  pull = @speed.abs() * strain_a_second / F32(rate)
+  load = @pressure * (1.0 + 3.0 * roughness)
+  force = @pressure * @speed.abs().sqrt()
+  power = force * force / (F32(slide_samples(rate)) + load / pull)
+  Drive { is_backward: @speed < 0.0, pull, load, force, power }
 }
-
-// The power of the strikes that this drive makes, for each sample, at an average grip.
-pub fn Drive.power(self, slide: i32) -> F32 { @force * @force / (F32(slide) + @load / @pull) }
 
 // The state of one object's surfaces. The object keeps it while it has no voice, so that many small
 // nudges add up to a slip.
@@ -105,13 +105,22 @@ pub fn Friction.contact(self, lane: Lane) -> Contact {
   }
 }
 
-pub fn Friction.drive(edit self, lane: Lane, drive: Drive) {
+// Sets a lane's motion, and returns the power of the strikes that it will make.
+pub inline fn Friction.move(edit self, lane: Lane, motion: Motion, rate: SampleRate) -> F32 {
+  if motion.is_rest() {
+    @rest(lane)
+    return 0.0
+  }
+
+  drive = motion.drive(@roughness[lane], rate)
+
   // An object that turns back has to undo its strain first, so one that only trembles is silent.
   if drive.is_backward != @is_backward[lane] { @strain[lane] = -@strain[lane] }
   @is_backward[lane] = drive.is_backward
   @pull[lane] = drive.pull
   @load[lane] = drive.load
   @force[lane] = drive.force
+  drive.power
 }
 
 pub fn Friction.rest(edit self, lane: Lane) {

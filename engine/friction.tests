@@ -9,10 +9,7 @@ fn surfaces(roughness: F32) -> Friction {
 
 // Returns the samples at which the lane slips, and checks that no other lane does.
 fn Friction.slips(edit self, speed: Speed, pressure: Pressure, samples: Int) -> List<Int> {
-  match drive_of(speed, pressure, @roughness[lane], rate) {
-    some(drive) => @drive(lane, drive)
-    none => @rest(lane)
-  }
+  _ = @move(lane, Motion { speed, pressure }, rate)
 
   var found = List<Int>()
   slide = slide_samples(rate)
