@@ -262,9 +262,7 @@ fn Mixer.free_silent_voices(edit self) {
 
   for index in 0..@banks.size {
     if @banks[index].is_idle() { continue }
-    for group, finished in @banks[index].end_tick() {
-      banks.each_lane(finished, lane => @free(index * max_voices + group * lanes + lane))
-    }
+    banks.each_voice(@banks[index].end_tick(), voice => @free(index * max_voices + voice))
   }
 }
 

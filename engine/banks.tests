@@ -1,4 +1,5 @@
 import ./materials { Material, Tone }
+import ./rows { zeros }
 
 const slide = 4
 
@@ -15,7 +16,7 @@ fn bank_with(voice: Voice, gain: F32) -> Bank {
 
 // Runs a tick, and returns the sample, the voice and the loudness of each slip.
 fn Bank.play(edit self, edit mix: [Row; tick]) -> List<(Int, Int, F32)> {
-  var found = List<(Int, Int, F32)>(), slips = Slips(lanes)
+  var found = List<(Int, Int, F32)>(), slips = Slips(max_voices)
   for start in 0..tick by slide {
     @run(slide, start, edit mix[start..start + slide], edit slips)
     slips.drain(slide, slip => found.push((start + slip.sample, slip.voice, slip.loudness)))

@@ -38,7 +38,6 @@ pub fn Motion.is_rest(self) -> Bool { @speed.abs() < least_speed or @pressure < 
 
 // What a motion does to an object's surfaces.
 pub data Drive {
-  is_backward: Bool,
   pull: F32,   // The strain that's added at each sample.
   load: F32,   // The strain that a grip of 1 can hold.
   force: F32,  // How hard a slip from a grip of 1 strikes the tones.
@@ -51,7 +50,7 @@ pub inline fn Motion.drive(self, roughness: F32, rate: SampleRate) -> Drive {
   load = @pressure * (1.0 + 3.0 * roughness)
   force = @pressure * @speed.abs().sqrt()
   power = force * force / (F32(slide_samples(rate)) + load / pull)
-  Drive { is_backward: @speed < 0.0, pull, load, force, power }
+  Drive { pull, load, force, power }
 }
 
 // The state of one object's surfaces. The object keeps it while it has no voice, so that many small
@@ -68,10 +67,10 @@ pub data Contact {
 // No strain is enough to slip under this load, so a lane at rest needs no test of its own.
 const resting_load: F32 = F32.infinity()
 
-// The fields of Contact and Drive, by lane.
+// The fields of Contact and Drive, by lane. Each fills a row, to keep them all on cache lines.
 pub type Friction {
   seed: [u32; lanes] = [0; lanes],
-  is_backward: [Bool; lanes] = [false; lanes],
+  direction: Row = [1.0; lanes],
   strain: Row = zeros,
   grip: Row = [1.0; lanes],
   drift: Row = zeros,
@@ -86,7 +85,7 @@ pub fn Friction.new() -> Friction { Friction {} }
 
 pub fn Friction.put(edit self, lane: Lane, contact: Contact, roughness: F32) {
   @seed[lane] = contact.seed
-  @is_backward[lane] = contact.is_backward
+  @direction[lane] = if contact.is_backward { -1.0 } else { 1.0 }
   @strain[lane] = contact.strain
   @grip[lane] = contact.grip
   @drift[lane] = contact.drift
@@ -97,7 +96,7 @@ pub fn Friction.put(edit self, lane: Lane, contact: Contact, roughness: F32) {
 pub fn Friction.contact(self, lane: Lane) -> Contact {
   Contact {
     seed: @seed[lane],
-    is_backward: @is_backward[lane],
+    is_backward: @direction[lane] < 0.0,
     strain: @strain[lane],
     grip: @grip[lane],
     drift: @drift[lane],
@@ -115,8 +114,9 @@ pub inline fn Friction.move(edit self, lane: Lane, motion: Motion, rate: SampleR
   drive = motion.drive(@roughness[lane], rate)
 
   // An object that turns back has to undo its strain first, so one that only trembles is silent.
-  if drive.is_backward != @is_backward[lane] { @strain[lane] = -@strain[lane] }
-  @is_backward[lane] = drive.is_backward
+  direction = F32(1).copysign(motion.speed)
+  @strain[lane] *= @direction[lane] * direction
+  @direction[lane] = direction
   @pull[lane] = drive.pull
   @load[lane] = drive.load
   @force[lane] = drive.force
@@ -128,19 +128,27 @@ pub fn Friction.rest(edit self, lane: Lane) {
   @load[lane] = resting_load
 }
 
+// The rows that run side by side. Each step waits for the one before, so one row alone would leave
+// the processor idle most of the time.
+pub const abreast = 4
+
 // What each lane did in a run: how hard it struck, or 0 if it didn't slip, and at which sample.
-pub data Strikes { size: Row, sample: [i32; lanes] }
+pub data Strikes { size: Row = zeros, sample: [Wait; lanes] = [0; lanes] }
 
 // Runs every lane for some samples. A run is so short that a slide outlasts it, so a lane slips at
 // most once, and the costly part is done once in a run instead of at each sample.
-pub inline fn Friction.run(edit self, slide: Wait, samples: Wait) -> Strikes {
-  require samples <= slide + 1, samples <= tick
+pub inline fn run(edit group: [Friction], slide: Wait, samples: Wait, edit strikes: [Strikes]) {
+  require group.size == abreast, strikes.size == abreast, samples <= slide + 1, samples <= tick
 
-  // `due` is the samples that a lane has yet to strain for. It's negative if the slide goes on.
-  var strain = copy @strain, hold = zeros, due = [i32(0); lanes]
-  for k in 0..lanes {
-    hold[k] = @grip[k] * @load[k]
-    due[k] = samples - @sliding[k]
+  // Each lane has its own clock, which is the next sample at which it strains.
+  var strain = [zeros; abreast], hold = [zeros; abreast]
+  var clock: [[Wait; lanes]; abreast] = [[0; lanes]; abreast]
+  for r in 0..abreast {
+    for k in 0..lanes {
+      strain[r][k] = group[r].strain[k]
+      hold[r][k] = group[r].grip[k] * group[r].load[k]
+      clock[r][k] = group[r].sliding[k]
+    }
   }
 
   // Each sample's pull has to be added by itself, to round as the plain version's does. But strain
@@ -154,37 +162,43 @@ pub inline fn Friction.run(edit self, slide: Wait, samples: Wait) -> Strikes {
     left -= stride
     var ahead = copy strain
     for _ in 0..stride {
-      for k in 0..lanes { ahead[k] += @pull[k] }
+      for r in 0..abreast {
+        for k in 0..lanes { ahead[r][k] += group[r].pull[k] }
+      }
     }
 
+    for r in 0..abreast {
+      for k in 0..lanes {
+        holds = (clock[r][k] <= samples - stride) & (ahead[r][k] <= hold[r][k])
+        strain[r][k] = if holds { ahead[r][k] } else { strain[r][k] }
+        clock[r][k] = if holds { clock[r][k] + stride } else { clock[r][k] }
+      }
+    }
+  }
+
+  // A lane whose clock has stopped short slips there. Each works out a slip whether or not it has
+  // one, since a branch would be a coin toss.
+  for r in 0..abreast {
+    edit row = group[r]
     for k in 0..lanes {
-      holds = (due[k] >= stride) & (ahead[k] <= hold[k])
-      strain[k] = if holds { ahead[k] } else { strain[k] }
-      due[k] = if holds { due[k] - stride } else { due[k] }
+      slips = clock[r][k] < samples
+      excess = strain[r][k] + row.pull[k] - hold[r][k]
+      seed = row.seed[k] *% 1_664_525 +% 1_013_904_223
+      bump = F32(i32.wrap(seed)) / 2_147_483_648.0 * row.roughness[k]
+      drift = greater(lesser(row.drift[k] + drift_step * bump, max_drift), -max_drift)
+
+      strikes[r].sample[k] = clock[r][k]
+      strikes[r].size[k] = if slips { row.grip[k] * row.force[k] } else { 0.0 }
+
+      // The part of this sample's pull that came after the slip is carried over. Otherwise a high
+      // pitch would move in steps, from one whole number of samples to the next.
+      row.strain[k] = if slips { lesser(excess, row.pull[k]) } else { strain[r][k] }
+      row.sliding[k] = clock[r][k] - samples + (if slips { slide + 1 } else { 0 })
+      row.seed[k] = if slips { seed } else { row.seed[k] }
+      row.drift[k] = if slips { drift } else { row.drift[k] }
+      row.grip[k] = if slips { 1.0 + drift + max_jitter * bump } else { row.grip[k] }
     }
   }
-
-  // Each lane works out a slip whether or not it has one, since a branch would be a coin toss.
-  var strikes = Strikes { size: zeros, sample: [0; lanes] }
-  for k in 0..lanes {
-    slips = due[k] > 0
-    excess = strain[k] + @pull[k] - hold[k]
-    seed = @seed[k] *% 1_664_525 +% 1_013_904_223
-    bump = F32(i32.wrap(seed)) / 2_147_483_648.0 * @roughness[k]
-    drift = greater(lesser(@drift[k] + drift_step * bump, max_drift), -max_drift)
-
-    // The part of this sample's pull that came after the slip is carried over. Otherwise a high
-    // pitch would move in steps, from one whole number of samples to the next.
-    @strain[k] = if slips { lesser(excess, @pull[k]) } else { strain[k] }
-    strikes.sample[k] = samples - due[k]
-    strikes.size[k] = if slips { @grip[k] * @force[k] } else { 0.0 }
-    @sliding[k] = if slips { slide + 1 - due[k] } else { -due[k] }
-    @seed[k] = if slips { seed } else { @seed[k] }
-    @drift[k] = if slips { drift } else { @drift[k] }
-    @grip[k] = if slips { 1.0 + drift + max_jitter * bump } else { @grip[k] }
-  }
-
-  strikes
 }
 
 // These are one instruction each, where `min` and `max` take more to pass a NaN on.

@@ -1,4 +1,5 @@
 const rate = 8000
+const row = 2
 const lane = 5
 
 fn surfaces(roughness: F32) -> Friction {
@@ -14,11 +15,15 @@ fn Friction.slips(edit self, speed: Speed, pressure: Pressure, samples: Int) -> 
   var found = List<Int>()
   slide = slide_samples(rate)
   for start in 0..samples by slide + 1 {
-    strikes = @run(slide, i32(min(samples - start, slide + 1)))
-    for k, strike in strikes.size {
+    var group = [Friction(); abreast], strikes = [Strikes {}; abreast]
+    group[row] = self
+    run(edit group, slide, i32(min(samples - start, slide + 1)), edit strikes)
+    self = group[row]
+    for r in 0..abreast { expect r == row or strikes[r].size == zeros }
+    for k, strike in strikes[row].size {
       if strike == 0.0 { continue }
       expect k == lane and strike > 0.0
-      found.push(start + strikes.sample[k])
+      found.push(start + strikes[row].sample[k])
     }
   }
 

@@ -97,9 +97,10 @@ inline fn Modes.put(edit self, lane: Lane, mode: Mode, real: F32 = 0.0, imaginar
 // Strikes a voice that has modes, at a sample of this tick which is in the next run.
 pub inline fn Resonators.strike(edit self, voice: Voice, sample: i32, size: F32) {
   // The last mode is struck again in place of those that it lacks, to save a branch.
-  (first, last) = (Int(@starts[voice]), Int(@starts[voice + lanes]) - 1)
+  edit rows = @rows[@starts[voice]..@starts[voice + lanes]]
+  if rows.is_empty() { panic("a voice that slips is in use") }
   for index in 0..max_tones {
-    edit row = @rows[min(first + index, last)]
+    edit row = rows[min(index, rows.size - 1)]
     row.strike[voice % lanes] = size
     row.struck_at[voice % lanes] = sample
   }
