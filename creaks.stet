@@ -9,11 +9,11 @@ import hint
 import ./engine/banks { Bank }
 import ./engine/friction { Contact, Motion, Pressure, Speed }
 import ./engine/materials { Body }
-import ./engine/resonators { max_voices }
 import ./engine/rosters { Loudness, Roster }
 import ./engine/rows { Row, lanes, tick, zeros }
 import ./engine/slips { Slips }
 import ./engine/tails { Tail }
+import ./engine/voices { max_voices }
 
 pub type Material = materials.Material
 pub type Tone = materials.Tone
@@ -262,7 +262,7 @@ fn Mixer.free_silent_voices(edit self) {
 
   for index in 0..@banks.size {
     if @banks[index].is_idle() { continue }
-    banks.each_voice(@banks[index].end_tick(), voice => @free(index * max_voices + voice))
+    @banks[index].end_tick().each(voice => @free(index * max_voices + voice))
   }
 }
 

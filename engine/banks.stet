@@ -1,19 +1,11 @@
 // A bank is up to 256 voices that run together, from their motion to their sound.
 
-import masks
-import ./friction { Contact, Friction, Motion, Strikes, Wait }
+import ./friction { Contact, Friction, Motion, Wait }
 import ./materials { Body, SampleRate }
-import ./resonators { Resonators, Voice, max_voices }
-import ./rows { Row, lanes, tick }
+import ./resonators { Resonators }
+import ./rows { Row, tick }
 import ./slips { Slip, Slips }
-
-// The voices whose surfaces run side by side. A set of them is a u64.
-const group_size = friction.abreast * lanes
-
-const max_groups = max_voices / group_size
-
-// A bit for each voice, by group.
-pub type Voices = [u64; max_groups]
+import ./voices { Voice, Voices, max_voices }
 
 // How loudly a voice's material answers its strikes.
 type Response {
@@ -22,26 +14,22 @@ type Response {
   expected_power: F32 = 0.0,  // What its motion would keep it ringing with, on average.
 }
 
-// Voice v's surfaces are lane `v % lanes` of row `v / lanes`.
 pub type Bank {
   first_voice: Size,
-  surfaces: List<Friction>,
-  strikes: List<Strikes>,  // Scratch space.
+  friction: Friction,
   responses: List<Response>,
   resonators: Resonators,
-  in_use: Voices = [0; max_groups],
-  moving: Voices = [0; max_groups],
+  in_use: Voices = Voices {},
+  resting: Voices = Voices {},  // Those in use whose objects are at rest.
 }
 
 // `first_voice` is the number that the mixer has for this bank's voice 0.
 pub fn Bank.new(first_voice: Size, voices: Size) -> Bank {
   require voices <= max_voices
 
-  row_count = voices.round_up(group_size) / lanes
   Bank {
     first_voice,
-    surfaces: List.filled(row_count, Friction()),
-    strikes: List.filled(row_count, Strikes {}),
+    friction: Friction(voices),
     responses: List.filled(voices, Response {}),
     resonators: Resonators(voices),
   }
@@ -51,25 +39,32 @@ pub fn Bank.is_idle(self) -> Bool { @resonators.is_empty() }
 
 // Gives an object a voice that's not in use. It starts at rest.
 pub fn Bank.start(edit self, voice: Voice, body: Body, contact: Contact) {
-  @surfaces[voice / lanes].put(voice % lanes, contact, body.roughness)
+  @friction.put(voice, contact, body.roughness)
   @responses[voice] = Response { total_gain: body.total_gain(), energy: body.energy }
   @resonators.put(voice, body.modes[..body.tone_count])
-  put(edit @in_use, voice, true)
+  @in_use.add(voice)
+  @resting.add(voice)
 }
 
 // Silences a voice at once, and returns its object's contact.
 pub fn Bank.stop(edit self, voice: Voice) -> Contact {
-  @surfaces[voice / lanes].rest(voice % lanes)
+  @friction.rest(voice)
   @resonators.put(voice, [])
-  put(edit @in_use, voice, false)
-  put(edit @moving, voice, false)
-  @surfaces[voice / lanes].contact(voice % lanes)
+  @in_use.remove(voice)
+  @resting.remove(voice)
+  @friction.contact(voice)
 }
 
 pub inline fn Bank.move(edit self, voice: Voice, motion: Motion, rate: SampleRate) {
-  power = @surfaces[voice / lanes].move(voice % lanes, motion, rate)
-  @responses[voice].expected_power = power * @responses[voice].energy
-  put(edit @moving, voice, not motion.is_rest())
+  edit response = @responses[voice]
+  if motion.is_rest() {
+    @friction.rest(voice)
+    response.expected_power = 0.0
+    @resting.add(voice)
+  } else {
+    response.expected_power = @friction.move(voice, motion, rate) * response.energy
+    @resting.remove(voice)
+  }
 }
 
 pub fn Bank.last_sample(self, voice: Voice) -> F32 { @resonators.last_sample(voice) }
@@ -82,29 +77,18 @@ pub fn Bank.power(self, voice: Voice) -> F32 {
 
 // Runs one sample for each row of `mix`, starting at a sample of this tick, and adds each lane's
 // sound to it.
-pub simd fn Bank.run(edit self, slide: Wait, start: Size, edit mix: [Row], edit slips: Slips) {
+pub fn Bank.run(edit self, slide: Wait, start: Size, edit mix: [Row], edit slips: Slips) {
   require mix.size <= slide + 1, start + mix.size <= tick
 
-  var slipped: Voices = [0; max_groups]
-  for group in 0..@surfaces.size / friction.abreast {
-    if @in_use[group] == 0 { continue }
-    (first, end) = (group * friction.abreast, (group + 1) * friction.abreast)
-    edit strikes = @strikes[first..end]
-    friction.run(edit @surfaces[first..end], slide, i32(mix.size), edit strikes)
-    for r in 0..friction.abreast {
-      slipped[group] |= u64(masks.bitmask_x16(k => strikes[r].size[k] > 0.0)) << (r * lanes)
-    }
-  }
-
-  each_voice(slipped, voice => {
-    sample = @strikes[voice / lanes].sample[voice % lanes]
-    size = @strikes[voice / lanes].size[voice % lanes]
-    @resonators.strike(voice, i32(start) + sample, size)
+  samples = i32(mix.size)
+  @friction.run(@in_use, slide, samples).each(voice => {
+    strike = @friction.slip(voice, slide, samples)
+    @resonators.strike(voice, i32(start + strike.sample), strike.size)
 
     // A slip that makes no sound, because every tone is muted, isn't reported.
-    loudness = size * @responses[voice].total_gain
+    loudness = strike.size * @responses[voice].total_gain
     if loudness > 0.0 {
-      slips.add(Slip { voice: u32(@first_voice + voice), loudness, sample: u8(sample) })
+      slips.add(Slip { voice: u32(@first_voice + voice), loudness, sample: strike.sample })
     }
   })
 
@@ -116,29 +100,10 @@ pub simd fn Bank.run(edit self, slide: Wait, start: Size, edit mix: [Row], edit 
 pub fn Bank.end_tick(edit self) -> Voices {
   @resonators.end_tick()
 
-  var resting = copy @in_use, finished: Voices = [0; max_groups]
-  for group in 0..max_groups { resting[group] &= ~@moving[group] }
-  each_voice(resting, voice => {
-    if @resonators.is_silent(voice) { put(edit finished, voice, true) }
+  var finished = Voices {}
+  @resting.each(voice => {
+    if @resonators.is_silent(voice) { finished.add(voice) }
   })
 
   finished
-}
-
-pub inline fn each_voice(voices: Voices, visit: fn(Voice)) {
-  for group, bits in voices {
-    var left = bits
-    while left != 0 {
-      decreases left
-
-      visit(group * group_size + left.trailing_zeros())
-      left &= left - 1
-    }
-  }
-}
-
-inline fn put(edit voices: Voices, voice: Voice, is_in: Bool) {
-  edit bits = voices[voice / group_size]
-  bit = u64(1) << (voice % group_size)
-  bits = if is_in { bits | bit } else { bits & ~bit }
 }

@@ -1,5 +1,5 @@
 import ./materials { Material, Tone }
-import ./rows { zeros }
+import ./rows { lanes, zeros }
 
 const slide = 4
 
@@ -41,14 +41,14 @@ test "a slip that makes no sound isn't reported" {
 
 test "a lane is finished only when it's both at rest and silent" {
   var bank = bank_with(3, 0.25), mix = [zeros; tick]
-  expect bank.end_tick()[0] == 0
+  expect bank.end_tick().groups[0] == 0
 
   _ = bank.play(edit mix)
   bank.move(3, Motion { speed: 0.0, pressure: 0.0 }, 8000)
-  expect bank.end_tick()[0] == 0
+  expect bank.end_tick().groups[0] == 0
 
   _ = bank.play(edit mix)
-  expect bank.end_tick()[0] == 1 << 3
+  expect bank.end_tick().groups[0] == 1 << 3
 }
 
 test "a lane that's stopped neither rings nor slips" {

@@ -5,8 +5,10 @@
 // slide the surfaces catch on a new spot, with a new grip. So slow motion pops, and as it quickens
 // the pops run together into a groan, and then a squeal.
 
+import masks
 import ./materials { SampleRate }
-import ./rows { Lane, Row, lanes, tick, zeros }
+import ./rows { Offset, Row, lanes, tick, zeros }
+import ./voices { Voice, Voices, group_size, max_voices }
 
 pub type Speed = F32 where -1.0 <= it <= 1.0
 pub type Pressure = F32 where 0.0 <= it <= 1.0
@@ -67,88 +69,110 @@ pub data Contact {
 // No strain is enough to slip under this load, so a lane at rest needs no test of its own.
 const resting_load: F32 = F32.infinity()
 
-// The fields of Contact and Drive, by lane. Each fills a row, to keep them all on cache lines.
-pub type Friction {
-  seed: [u32; lanes] = [0; lanes],
-  direction: Row = [1.0; lanes],
+// What each lane needs at every sample. Voice v is lane `v % lanes` of row `v / lanes`.
+type Strains {
   strain: Row = zeros,
-  grip: Row = [1.0; lanes],
-  drift: Row = zeros,
-  sliding: [Wait; lanes] = [0; lanes],
-  roughness: Row = zeros,
   pull: Row = zeros,
-  load: Row = [resting_load; lanes],
-  force: Row = zeros,
+  hold: Row = [resting_load; lanes],  // The grip times the load, which is the most strain it holds.
+  sliding: [Wait; lanes] = [0; lanes],
 }
 
-pub fn Friction.new() -> Friction { Friction {} }
-
-pub fn Friction.put(edit self, lane: Lane, contact: Contact, roughness: F32) {
-  @seed[lane] = contact.seed
-  @direction[lane] = if contact.is_backward { -1.0 } else { 1.0 }
-  @strain[lane] = contact.strain
-  @grip[lane] = contact.grip
-  @drift[lane] = contact.drift
-  @sliding[lane] = contact.sliding
-  @roughness[lane] = roughness
+// What a voice needs only when it's moved or it slips.
+type Surface {
+  seed: u32 = 0,
+  direction: F32 = 1.0,
+  grip: F32 = 1.0,
+  drift: F32 = 0.0,
+  roughness: F32 = 0.0,
+  load: F32 = resting_load,
+  force: F32 = 0.0,
 }
 
-pub fn Friction.contact(self, lane: Lane) -> Contact {
+// The rows of a group run side by side. Each step waits for the one before, so one row alone would
+// leave the processor idle most of the time.
+const abreast = group_size / lanes
+
+pub type Friction { rows: List<Strains>, surfaces: List<Surface> }
+
+pub fn Friction.new(voices: Size) -> Friction {
+  require voices <= max_voices
+
+  Friction {
+    rows: List.filled(voices.ceil_div(group_size) * abreast, Strains {}),
+    surfaces: List.filled(voices, Surface {}),
+  }
+}
+
+// Puts an object in a voice that's at rest.
+pub fn Friction.put(edit self, voice: Voice, contact: Contact, roughness: F32) {
+  @rows[voice / lanes].strain[voice % lanes] = contact.strain
+  @rows[voice / lanes].sliding[voice % lanes] = contact.sliding
+  @surfaces[voice] = Surface {
+    seed: contact.seed,
+    direction: if contact.is_backward { -1.0 } else { 1.0 },
+    grip: contact.grip,
+    drift: contact.drift,
+    roughness,
+  }
+}
+
+pub fn Friction.contact(self, voice: Voice) -> Contact {
+  surface = @surfaces[voice]
   Contact {
-    seed: @seed[lane],
-    is_backward: @direction[lane] < 0.0,
-    strain: @strain[lane],
-    grip: @grip[lane],
-    drift: @drift[lane],
-    sliding: @sliding[lane],
+    seed: surface.seed,
+    is_backward: surface.direction < 0.0,
+    strain: @rows[voice / lanes].strain[voice % lanes],
+    grip: surface.grip,
+    drift: surface.drift,
+    sliding: @rows[voice / lanes].sliding[voice % lanes],
   }
 }
 
-// Sets a lane's motion, and returns the power of the strikes that it will make.
-pub inline fn Friction.move(edit self, lane: Lane, motion: Motion, rate: SampleRate) -> F32 {
-  if motion.is_rest() {
-    @rest(lane)
-    return 0.0
-  }
-
-  drive = motion.drive(@roughness[lane], rate)
+// Sets a motion that isn't rest, and returns the power of the strikes that it will make.
+pub inline fn Friction.move(edit self, voice: Voice, motion: Motion, rate: SampleRate) -> F32 {
+  edit surface = @surfaces[voice]
+  edit row = @rows[voice / lanes]
+  drive = motion.drive(surface.roughness, rate)
 
   // An object that turns back has to undo its strain first, so one that only trembles is silent.
   direction = F32(1).copysign(motion.speed)
-  @strain[lane] *= @direction[lane] * direction
-  @direction[lane] = direction
-  @pull[lane] = drive.pull
-  @load[lane] = drive.load
-  @force[lane] = drive.force
+  row.strain[voice % lanes] *= surface.direction * direction
+  row.pull[voice % lanes] = drive.pull
+  row.hold[voice % lanes] = surface.grip * drive.load
+  surface.direction = direction
+  surface.load = drive.load
+  surface.force = drive.force
   drive.power
 }
 
-pub fn Friction.rest(edit self, lane: Lane) {
-  @pull[lane] = 0.0
-  @load[lane] = resting_load
+pub fn Friction.rest(edit self, voice: Voice) {
+  @rows[voice / lanes].pull[voice % lanes] = 0.0
+  @rows[voice / lanes].hold[voice % lanes] = resting_load
 }
 
-// The rows that run side by side. Each step waits for the one before, so one row alone would leave
-// the processor idle most of the time.
-pub const abreast = 4
+// Runs every voice that's in use for some samples, and returns those that slipped. Each of them
+// then needs a call of `slip`. A run is so short that a slide outlasts it, so none slips twice.
+pub simd fn Friction.run(edit self, in_use: Voices, slide: Wait, samples: Wait) -> Voices {
+  require samples <= slide + 1, samples <= tick
 
-// What each lane did in a run: how hard it struck, or 0 if it didn't slip, and at which sample.
-pub data Strikes { size: Row = zeros, sample: [Wait; lanes] = [0; lanes] }
+  var slipped = Voices {}
+  for group in 0..@rows.size / abreast {
+    if in_use.groups[group] == 0 { continue }
+    slipped.groups[group] =
+      strain_until_slip(edit @rows[group * abreast..(group + 1) * abreast], slide, samples)
+  }
 
-// Runs every lane for some samples. A run is so short that a slide outlasts it, so a lane slips at
-// most once, and the costly part is done once in a run instead of at each sample.
-pub inline fn run(edit group: [Friction], slide: Wait, samples: Wait, edit strikes: [Strikes]) {
-  require group.size == abreast, strikes.size == abreast, samples <= slide + 1, samples <= tick
+  slipped
+}
+
+inline fn strain_until_slip(edit group: [Strains], slide: Wait, samples: Wait) -> u64 {
+  require group.size == abreast, samples <= slide + 1, samples <= tick
 
   // Each lane has its own clock, which is the next sample at which it strains.
-  var strain = [zeros; abreast], hold = [zeros; abreast]
-  var clock: [[Wait; lanes]; abreast] = [[0; lanes]; abreast]
+  var strain = [zeros; abreast], clock: [[Wait; lanes]; abreast] = [[0; lanes]; abreast]
   for r in 0..abreast {
-    for k in 0..lanes {
-      strain[r][k] = group[r].strain[k]
-      hold[r][k] = group[r].grip[k] * group[r].load[k]
-      clock[r][k] = group[r].sliding[k]
-    }
+    strain[r] = group[r].strain
+    clock[r] = group[r].sliding
   }
 
   // Each sample's pull has to be added by itself, to round as the plain version's does. But strain
@@ -169,36 +193,50 @@ pub inline fn run(edit group: [Friction], slide: Wait, samples: Wait, edit strik
 
     for r in 0..abreast {
       for k in 0..lanes {
-        holds = (clock[r][k] <= samples - stride) & (ahead[r][k] <= hold[r][k])
+        holds = (clock[r][k] <= samples - stride) & (ahead[r][k] <= group[r].hold[k])
         strain[r][k] = if holds { ahead[r][k] } else { strain[r][k] }
         clock[r][k] = if holds { clock[r][k] + stride } else { clock[r][k] }
       }
     }
   }
 
-  // A lane whose clock has stopped short slips there. Each works out a slip whether or not it has
-  // one, since a branch would be a coin toss.
+  // A lane whose clock has stopped short slips there, and begins its slide.
+  var slipped: u64 = 0
   for r in 0..abreast {
-    edit row = group[r]
+    group[r].strain = strain[r]
+    slipped |= u64(masks.bitmask_x16(k => clock[r][k] < samples)) << (r * lanes)
     for k in 0..lanes {
-      slips = clock[r][k] < samples
-      excess = strain[r][k] + row.pull[k] - hold[r][k]
-      seed = row.seed[k] *% 1_664_525 +% 1_013_904_223
-      bump = F32(i32.wrap(seed)) / 2_147_483_648.0 * row.roughness[k]
-      drift = greater(lesser(row.drift[k] + drift_step * bump, max_drift), -max_drift)
-
-      strikes[r].sample[k] = clock[r][k]
-      strikes[r].size[k] = if slips { row.grip[k] * row.force[k] } else { 0.0 }
-
-      // The part of this sample's pull that came after the slip is carried over. Otherwise a high
-      // pitch would move in steps, from one whole number of samples to the next.
-      row.strain[k] = if slips { lesser(excess, row.pull[k]) } else { strain[r][k] }
-      row.sliding[k] = clock[r][k] - samples + (if slips { slide + 1 } else { 0 })
-      row.seed[k] = if slips { seed } else { row.seed[k] }
-      row.drift[k] = if slips { drift } else { row.drift[k] }
-      row.grip[k] = if slips { 1.0 + drift + max_jitter * bump } else { row.grip[k] }
+      group[r].sliding[k] =
+        clock[r][k] - samples + (if clock[r][k] < samples { slide + 1 } else { 0 })
     }
   }
+
+  slipped
+}
+
+// How hard a slip struck the tones, and at which sample of its run.
+pub data Strike { size: F32, sample: Offset }
+
+// Finishes a voice's slip in the last run, by catching its surfaces on a new spot.
+pub inline fn Friction.slip(edit self, voice: Voice, slide: Wait, samples: Wait) -> Strike {
+  edit surface = @surfaces[voice]
+  edit row = @rows[voice / lanes]
+  lane = voice % lanes
+  strike = Strike {
+    size: surface.grip * surface.force,
+    sample: u8(row.sliding[lane] + samples - (slide + 1)),
+  }
+
+  // The part of that sample's pull that came after the slip is carried over. Otherwise a high pitch
+  // would move in steps, from one whole number of samples to the next.
+  row.strain[lane] = lesser(row.strain[lane] + row.pull[lane] - row.hold[lane], row.pull[lane])
+
+  surface.seed = surface.seed *% 1_664_525 +% 1_013_904_223
+  bump = F32(i32.wrap(surface.seed)) / 2_147_483_648.0 * surface.roughness
+  surface.drift = greater(lesser(surface.drift + drift_step * bump, max_drift), -max_drift)
+  surface.grip = 1.0 + surface.drift + max_jitter * bump
+  row.hold[lane] = surface.grip * surface.load
+  strike
 }
 
 // These are one instruction each, where `min` and `max` take more to pass a NaN on.

@@ -1,30 +1,27 @@
 const rate = 8000
-const row = 2
-const lane = 5
+const voice = 101
 
 fn surfaces(roughness: F32) -> Friction {
-  var friction = Friction()
-  friction.put(lane, Contact { seed: 1 }, roughness)
+  var friction = Friction(voice + 1)
+  friction.put(voice, Contact { seed: 1 }, roughness)
   friction
 }
 
-// Returns the samples at which the lane slips, and checks that no other lane does.
+// Returns the samples at which the voice slips, and checks that no other does.
 fn Friction.slips(edit self, speed: Speed, pressure: Pressure, samples: Int) -> List<Int> {
-  _ = @move(lane, Motion { speed, pressure }, rate)
+  motion = Motion { speed, pressure }
+  if motion.is_rest() { @rest(voice) } else { _ = @move(voice, motion, rate) }
 
-  var found = List<Int>()
+  var found = List<Int>(), in_use = Voices {}
+  in_use.add(voice)
   slide = slide_samples(rate)
   for start in 0..samples by slide + 1 {
-    var group = [Friction(); abreast], strikes = [Strikes {}; abreast]
-    group[row] = self
-    run(edit group, slide, i32(min(samples - start, slide + 1)), edit strikes)
-    self = group[row]
-    for r in 0..abreast { expect r == row or strikes[r].size == zeros }
-    for k, strike in strikes[row].size {
-      if strike == 0.0 { continue }
-      expect k == lane and strike > 0.0
-      found.push(start + strikes[row].sample[k])
-    }
+    size = i32(min(samples - start, slide + 1))
+    slipped = @run(in_use, slide, size)
+    if slipped == Voices {} { continue }
+    strike = @slip(voice, slide, size)
+    expect slipped == in_use and strike.size > 0.0
+    found.push(start + strike.sample)
   }
 
   found
@@ -81,8 +78,8 @@ test "an object at rest keeps its strain, and doesn't slip" {
 }
 
 test "a contact carries on where it left off" {
-  var first = surfaces(0.7), second = Friction()
+  var first = surfaces(0.7), second = Friction(voice + 1)
   _ = first.slips(-0.9, 0.2, each(48..60))
-  second.put(lane, first.contact(lane), 0.7)
+  second.put(voice, first.contact(voice), 0.7)
   expect second.slips(-0.9, 0.2, 100) == first.slips(-0.9, 0.2, 100)
 }

@@ -10,11 +10,7 @@
 
 import ./materials { Mode, max_tones }
 import ./rows { Lane, Row, lanes, tick, zeros }
-
-// This many voices fit in a processor's fastest cache, and are quick to restack.
-pub const max_voices = 256
-
-pub type Voice = Int where 0 <= it < max_voices
+import ./voices { Voice, max_voices }
 
 // A mode that's fallen below this, which is -120 dB, is set to zero. Left alone it would never get
 // there, and would end in subnormal numbers, which make the vector code up to 200 times slower.

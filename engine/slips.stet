@@ -1,9 +1,6 @@
 // The slips of one run. They're found voice by voice, and have to be heard sample by sample.
 
-import ./rows { tick }
-
-// A sample's place in its run.
-pub type Offset = u8 where it < tick
+import ./rows { Offset, tick }
 
 pub data Slip { voice: u32 = 0, loudness: F32 = 0.0, sample: Offset = 0 }
 
