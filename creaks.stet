@@ -215,8 +215,9 @@ inline fn Mixer.tag_of(self, object: Object) -> Tag? {
 
 fn Mixer.steer(edit self, voice: Size, motion: Motion) {
   hint.no_inline()
-  @banks[voice / max_voices].move(voice % max_voices, motion, @sample_rate)
-  if @measured_at == @now { @measure(voice) }
+  edit bank = @banks[voice / max_voices]
+  bank.move(voice % max_voices, motion, @sample_rate)
+  @roster.update(voice, rosters.loudness_of(bank.power(voice % max_voices)))
 }
 
 // Gives a voice to an object that has none, unless they're all in use and it would be the quietest.
@@ -240,21 +241,12 @@ fn Mixer.ask_for_voice(edit self, object: Object, motion: Motion) {
 fn Mixer.measure_all(edit self) {
   tested claim @roster.owners == old @roster.owners and identical(@tags, old @tags)
 
-  for voice in 0..@roster.owners.size { @measure(voice) }
+  for edit bank in @banks { bank.measure() }
+  for voice in 0..@roster.owners.size {
+    @roster.update(voice, rosters.loudness_of(@banks[voice / max_voices].power(voice % max_voices)))
+  }
 
   @measured_at = @now
-}
-
-// Tells the roster how loud a voice is now.
-fn Mixer.measure(edit self, voice: Size) {
-  claim @roster.owners == old @roster.owners
-
-  owner = @roster.owners[voice] else return
-  @roster.put(
-    voice,
-    owner,
-    rosters.loudness_of(@banks[voice / max_voices].power(voice % max_voices)),
-  )
 }
 
 fn Mixer.free_silent_voices(edit self) {

@@ -3,7 +3,7 @@
 import ./friction { Contact, Friction, Motion, Wait }
 import ./materials { Body, SampleRate }
 import ./resonators { Resonators }
-import ./rows { Row, tick }
+import ./rows { Row, greater, lanes, tick, zeros }
 import ./slips { Slip, Slips }
 import ./voices { Voice, Voices, max_voices }
 
@@ -19,6 +19,7 @@ pub type Bank {
   friction: Friction,
   responses: List<Response>,
   resonators: Resonators,
+  ringing_power: List<Row>,  // As it was last measured. Voice v is in row `v / lanes`.
   in_use: Voices = Voices {},
   resting: Voices = Voices {},  // Those in use whose objects are at rest.
 }
@@ -32,6 +33,7 @@ pub fn Bank.new(first_voice: Size, voices: Size) -> Bank {
     friction: Friction(voices),
     responses: List.filled(voices, Response {}),
     resonators: Resonators(voices),
+    ringing_power: List.filled(voices.ceil_div(lanes), zeros),
   }
 }
 
@@ -42,6 +44,7 @@ pub fn Bank.start(edit self, voice: Voice, body: Body, contact: Contact) {
   @friction.put(voice, contact, body.roughness)
   @responses[voice] = Response { total_gain: body.total_gain(), energy: body.energy }
   @resonators.put(voice, body.modes[..body.tone_count])
+  @ringing_power[voice / lanes][voice % lanes] = 0.0
   @in_use.add(voice)
   @resting.add(voice)
 }
@@ -71,9 +74,12 @@ pub fn Bank.last_sample(self, voice: Voice) -> F32 { @resonators.last_sample(voi
 
 // How loud a voice counts as when they run out. Its ringing alone wouldn't do, since a door that's
 // just been flung hasn't slipped yet, and objects would keep taking the voice from one another.
-pub fn Bank.power(self, voice: Voice) -> F32 {
-  max(@resonators.power(voice), @responses[voice].expected_power)
+pub inline fn Bank.power(self, voice: Voice) -> F32 {
+  greater(@ringing_power[voice / lanes][voice % lanes], @responses[voice].expected_power)
 }
+
+// Brings each voice's power up to date with its ringing.
+pub fn Bank.measure(edit self) { @resonators.measure(edit @ringing_power) }
 
 // Runs one sample for each row of `mix`, starting at a sample of this tick, and adds each lane's
 // sound to it.

@@ -7,7 +7,7 @@
 
 import masks
 import ./materials { SampleRate }
-import ./rows { Offset, Row, lanes, tick, zeros }
+import ./rows { Offset, Row, greater, lanes, lesser, tick, zeros }
 import ./voices { Voice, Voices, group_size, max_voices }
 
 pub type Speed = F32 where -1.0 <= it <= 1.0
@@ -237,13 +237,4 @@ pub inline fn Friction.slip(edit self, voice: Voice, slide: Wait, samples: Wait)
   surface.grip = 1.0 + surface.drift + max_jitter * bump
   row.hold[lane] = surface.grip * surface.load
   strike
-}
-
-// These are one instruction each, where `min` and `max` take more to pass a NaN on.
-inline fn lesser(a: F32, b: F32) -> F32 {
-  if a < b { a } else { b }
-}
-
-inline fn greater(a: F32, b: F32) -> F32 {
-  if a > b { a } else { b }
 }

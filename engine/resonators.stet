@@ -171,14 +171,32 @@ pub fn Resonators.last_sample(self, voice: Voice) -> F32 {
   sample
 }
 
-// The sum of the squares of a voice's amplitudes.
-pub fn Resonators.power(self, voice: Voice) -> F32 {
-  var power: F32 = 0.0
-  lane = voice % lanes
-  for row in @rows_of(voice) {
-    (real, imaginary, gain) = (row.real[lane], row.imaginary[lane], row.gain[lane])
-    power += gain * gain * (real * real + imaginary * imaginary)
-  }
+// Finds the sum of the squares of each voice's amplitudes, with voice v in row `v / lanes`.
+pub simd fn Resonators.measure(self, edit powers: [Row]) {
+  require powers.size <= max_voices / lanes
 
-  power
+  for level, edit power in powers {
+    var start = [i32(0); lanes], end = [i32(0); lanes], sum = zeros
+    for k in 0..lanes {
+      start[k] = @starts[level * lanes + k]
+      end[k] = @starts[(level + 1) * lanes + k]
+    }
+
+    var lowest = i32(@height), highest: i32 = 0
+    for k in 0..lanes {
+      lowest = min(lowest, start[k])
+      highest = max(highest, end[k])
+    }
+
+    for index in lowest..highest {
+      row = @rows[index]
+      for k in 0..lanes {
+        size = row.real[k] * row.real[k] + row.imaginary[k] * row.imaginary[k]
+        is_own = (start[k] <= index) & (index < end[k])
+        sum[k] = if is_own { sum[k] + row.gain[k] * row.gain[k] * size } else { sum[k] }
+      }
+    }
+
+    power = sum
+  }
 }

@@ -45,6 +45,12 @@ test "a tone rings until it's down 120 dB, and is then exactly silent" {
     and ringing.rows.all(row => row.real == zeros and row.imaginary == zeros)
 }
 
+fn Resonators.powers(self) -> List<Row> {
+  var powers = List.filled(max_voices / lanes, zeros)
+  @measure(edit powers)
+  powers
+}
+
 type ToneCount = Int where 0 <= it <= max_tones
 type Level = Int where 0 <= it < max_voices / lanes
 
@@ -75,7 +81,7 @@ test "a voice rings on undisturbed while the others in its lane come and go" (
   var expected = [zeros; 5], heard = [zeros; 5]
   alone.run(3, edit expected)
   crowded.run(3, edit heard)
-  expect heard == expected and crowded.power(voice) == alone.power(voice)
+  expect heard == expected and crowded.powers() == alone.powers()
 }
 
 test "a strike doesn't land again on the next object to have the voice" {

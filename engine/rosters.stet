@@ -3,11 +3,16 @@
 // Only its order matters. It's an integer so that the search for the least is vector code.
 pub type Loudness = u32 where it > 0
 
-// `power` isn't negative, so its ordered bits have the top one set.
-pub fn loudness_of(power: F32) -> Loudness { power.ordered_bits() }
+// `power` isn't negative, so its bits are in its order, and the top one is spare.
+pub inline fn loudness_of(power: F32) -> Loudness { power.bits() | 0x8000_0000 }
 
 // A free voice has a loudness of 0, so one search finds a free voice or else the quietest.
-pub type Roster<Owner: Plain> { pub readonly owners: List<Owner?>, loudness: List<u32> }
+pub type Roster<Owner: Plain> {
+  pub readonly owners: List<Owner?>,
+  loudness: List<u32>,
+  floor: u32 = 0,  // Most who ask again are still too quiet, and this turns them away unsearched.
+}
+  claim every other in @loudness { @floor <= other }
   claim @loudness.size == @owners.size
   claim every voice in 0..@owners.size { (@owners[voice] is none) == (@loudness[voice] == 0) }
 
@@ -18,7 +23,9 @@ pub fn Roster.new(voices: Size) -> Roster<Owner> {
 }
 
 // Returns the voice that a newcomer should have, or none if it's the newcomer that's dropped.
-pub fn Roster.choose(self, newcomer: Loudness) -> Size? {
+pub fn Roster.choose(edit self, newcomer: Loudness) -> Size? {
+  claim identical(@owners, old @owners) and @loudness == old @loudness
+
   // The voice that's taken is the quietest, and is quieter than the newcomer.
   claim if result is some(chosen) {
     chosen < @owners.size
@@ -36,8 +43,9 @@ pub fn Roster.choose(self, newcomer: Loudness) -> Size? {
     if @owners[voice] is none { result is some(chosen) and @owners[chosen] is none }
   }
 
-  quietest = least(@loudness)
-  if quietest < newcomer { @loudness.find(quietest) } else { none }
+  if newcomer <= @floor { return none }
+  @floor = least(@loudness)
+  if @floor < newcomer { @loudness.find(@floor) } else { none }
 }
 
 simd fn least(numbers: [u32]) -> u32 {
@@ -49,7 +57,7 @@ simd fn least(numbers: [u32]) -> u32 {
   lowest
 }
 
-// Gives a voice to an owner, or records that the one who has it is now louder or quieter.
+// Gives a voice to an owner.
 pub fn Roster.put(edit self, voice: Size, owner: Owner, loudness: Loudness) {
   require voice < @owners.size
 
@@ -58,6 +66,19 @@ pub fn Roster.put(edit self, voice: Size, owner: Owner, loudness: Loudness) {
 
   @owners[voice] = owner
   @loudness[voice] = loudness
+  @floor = min(@floor, loudness)
+}
+
+// Records that a voice is now louder or quieter, unless it's free.
+pub inline fn Roster.update(edit self, voice: Size, loudness: Loudness) {
+  require voice < @owners.size
+
+  claim identical(@owners, old @owners) and @differs_only_at(voice, old self)
+  claim if @owners[voice] is not none { @loudness[voice] == loudness }
+
+  if @loudness[voice] == 0 { return }
+  @loudness[voice] = loudness
+  @floor = min(@floor, loudness)
 }
 
 pub fn Roster.free(edit self, voice: Size) {
@@ -68,6 +89,7 @@ pub fn Roster.free(edit self, voice: Size) {
 
   @owners[voice] = none
   @loudness[voice] = 0
+  @floor = 0
 }
 
 spec fn Roster.differs_only_at(self, voice: Int, before: Roster<Owner>) -> Bool {

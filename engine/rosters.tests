@@ -5,7 +5,7 @@ fn roster_of(powers: [F32]) -> Roster<Int> {
 }
 
 test "a newcomer takes the first of the quietest voices, if it's louder" {
-  roster = roster_of([0.5, 0.25, 3.0, 0.25])
+  var roster = roster_of([0.5, 0.25, 3.0, 0.25])
   expect roster.choose(loudness_of(each(0.26, 100.0))) == 1
   expect roster.choose(loudness_of(each(0.0, 0.25))) is none
 }
@@ -16,4 +16,14 @@ test "a free voice is taken before a silent one, even by a silent newcomer" {
   expect roster.choose(loudness_of(each(0.0, 5.0))) == 2
 }
 
-expect roster_of([]).choose(loudness_of(1.0)) is none
+test "a voice that has grown quieter since the last search can be taken" {
+  var roster = roster_of([1.0, 2.0])
+  expect roster.choose(loudness_of(0.5)) is none
+  roster.update(1, loudness_of(0.25))
+  expect roster.choose(loudness_of(0.5)) == 1
+}
+
+test "with no voices, every newcomer goes without" {
+  var roster = roster_of([])
+  expect roster.choose(loudness_of(1.0)) is none
+}

@@ -21,3 +21,12 @@ pub inline fn total(row: Row) -> F32 {
   for k in 0..4 { sums[k] += sums[k + 4] }
   (sums[0] + sums[2]) + (sums[1] + sums[3])
 }
+
+// These are one instruction each, where `min` and `max` take more to pass a NaN on.
+pub inline fn lesser(a: F32, b: F32) -> F32 {
+  if a < b { a } else { b }
+}
+
+pub inline fn greater(a: F32, b: F32) -> F32 {
+  if a > b { a } else { b }
+}
