@@ -7,7 +7,7 @@ pub module
 
 import hint
 import ./engine/banks { Bank }
-import ./engine/friction { Contact, Motion, Pressure, Speed }
+import ./engine/friction { Contact, Motion, Pace, Pressure, Speed }
 import ./engine/materials { Body }
 import ./engine/rosters { Loudness, Roster }
 import ./engine/rows { Row, lanes, tick, zeros }
@@ -56,6 +56,7 @@ type Entry { body: Body, contact: Contact }
 pub type Mixer {
   pub readonly sample_rate: SampleRate,
   pub readonly now: Int = 0,  // The number of samples that have been rendered.
+  pace: Pace,
   tags: List<Tag> = [],
   entries: List<Entry> = [],
   spare_slots: List<u32> = [],
@@ -65,6 +66,7 @@ pub type Mixer {
   banks: List<Bank>,     // Voice v is voice `v % max_voices` of bank `v / max_voices`.
   tail: Tail,
   slips: Slips,
+  recent_noises: Size = 0,           // How many the last `render` returned.
   mix: [Row; tick] = [zeros; tick],  // Scratch space for the sum of the banks.
 }
   // Each voice's owner is in the mixer and knows its voice, so no object has two.
@@ -78,6 +80,7 @@ pub type Mixer {
 pub fn Mixer.new(sample_rate: SampleRate, voices: Size) -> Mixer {
   Mixer {
     sample_rate,
+    pace: Pace(sample_rate),
     roster: Roster<Object>.new(voices),
     banks: List.filled_by(voices.ceil_div(max_voices), index => {
       Bank(index * max_voices, min(voices - index * max_voices, max_voices))
@@ -133,6 +136,10 @@ pub fn Mixer.move(edit self, object: Object, speed: F32, pressure: F32) fails Ba
   claim never frees
 
   tag = @tag_of(object) else fail :unknown_object
+
+  // This is most calls, so it's spared the comparisons that a speed near 0 is sure to pass.
+  if tag.voice is none and friction.is_still(speed) and Pressure.of(pressure) is not none { return }
+
   motion = Motion {
     speed: Speed.of(speed) else fail :speed,
     pressure: Pressure.of(pressure) else fail :pressure,
@@ -154,20 +161,23 @@ pub fn Mixer.render(edit self, edit audio: [F32]) -> List<Noise> {
   // An object that's been dropped or removed alerts nobody.
   tested claim every noise in result { (old self).has_voice(noise.object) }
 
+  // A block usually has about as many noises as the last one.
   var noises = List<Noise>()
+  noises.reserve(@recent_noises + @recent_noises / 4)
   @render_with(edit audio, noise => {
     invariant every earlier in noises { (old self).has_voice(earlier.object) }
 
     noises.push(noise)
   })
 
+  @recent_noises = noises.size
   noises
 }
 
 // The same as `render`, but it passes each noise to `hear`, and so needs no list.
 pub fn Mixer.render_with(edit self, edit audio: [F32], hear: fn(Noise)) {
   // A run can be one sample longer than a slide, and is quickest if its length is even.
-  longest_run = (Int(friction.slide_samples(@sample_rate)) + 1) / 2 * 2
+  longest_run = (Int(@pace.slide) + 1) / 2 * 2
 
   // Voices are silenced and freed only at every 64th sample of the Mixer's own count. If that were
   // done at the end of a block, the sound would depend on the block's size.
@@ -197,7 +207,7 @@ fn Mixer.run(edit self, edit audio: [F32], hear: fn(Noise)) {
   mix.fill(zeros)
   for edit bank in @banks {
     if bank.is_idle() { continue }
-    bank.run(friction.slide_samples(@sample_rate), @now.floor_mod(tick), edit mix, edit @slips)
+    bank.run(@pace.slide, @now.floor_mod(tick), edit mix, edit @slips)
   }
 
   for sample, row in mix { audio[sample] = rows.total(row) }
@@ -216,7 +226,7 @@ inline fn Mixer.tag_of(self, object: Object) -> Tag? {
 fn Mixer.steer(edit self, voice: Size, motion: Motion) {
   hint.no_inline()
   edit bank = @banks[voice / max_voices]
-  bank.move(voice % max_voices, motion, @sample_rate)
+  bank.move(voice % max_voices, motion, @pace)
   @roster.update(voice, rosters.loudness_of(bank.power(voice % max_voices)))
 }
 
@@ -226,7 +236,7 @@ fn Mixer.ask_for_voice(edit self, object: Object, motion: Motion) {
 
   hint.no_inline()
   body = @entries[object.slot].body
-  loudness = rosters.loudness_of(motion.drive(body.roughness, @sample_rate).power * body.energy)
+  loudness = rosters.loudness_of(motion.drive(body.roughness, @pace).power * body.energy)
   if @measured_at != @now { @measure_all() }
   voice = @roster.choose(loudness) else return
   if @roster.owners[voice] is not none { @free(voice) }

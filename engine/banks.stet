@@ -1,7 +1,7 @@
 // A bank is up to 256 voices that run together, from their motion to their sound.
 
-import ./friction { Contact, Friction, Motion, Wait }
-import ./materials { Body, SampleRate }
+import ./friction { Contact, Friction, Motion, Pace, Wait }
+import ./materials { Body }
 import ./resonators { Resonators }
 import ./rows { Row, greater, lanes, tick, zeros }
 import ./slips { Slip, Slips }
@@ -58,14 +58,14 @@ pub fn Bank.stop(edit self, voice: Voice) -> Contact {
   @friction.contact(voice)
 }
 
-pub inline fn Bank.move(edit self, voice: Voice, motion: Motion, rate: SampleRate) {
+pub inline fn Bank.move(edit self, voice: Voice, motion: Motion, pace: Pace) {
   edit response = @responses[voice]
   if motion.is_rest() {
     @friction.rest(voice)
     response.expected_power = 0.0
     @resting.add(voice)
   } else {
-    response.expected_power = @friction.move(voice, motion, rate) * response.energy
+    response.expected_power = @friction.move(voice, motion, pace) * response.energy
     @resting.remove(voice)
   }
 }

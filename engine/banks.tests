@@ -10,7 +10,7 @@ fn bank_with(voice: Voice, gain: F32) -> Bank {
   tones = List.filled(2, Tone { hertz: 500.0, decay: 0.002, gain })
   var bank = Bank(first_voice: 0, max_voices)
   bank.start(voice, Body(Material { roughness: 0.0, tones }, 8000), Contact { seed: 1 })
-  bank.move(voice, push, 8000)
+  bank.move(voice, push, Pace(8000))
   bank
 }
 
@@ -44,7 +44,7 @@ test "a lane is finished only when it's both at rest and silent" {
   expect bank.end_tick().groups[0] == 0
 
   _ = bank.play(edit mix)
-  bank.move(3, Motion { speed: 0.0, pressure: 0.0 }, 8000)
+  bank.move(3, Motion { speed: 0.0, pressure: 0.0 }, Pace(8000))
   expect bank.end_tick().groups[0] == 0
 
   _ = bank.play(edit mix)

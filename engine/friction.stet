@@ -32,11 +32,18 @@ const max_jitter: F32 = 0.3
 // A number of samples, up to the longest slide.
 pub type Wait = i32 where 0 <= it <= 96
 
-pub fn slide_samples(rate: SampleRate) -> Wait { i32(rate.ceil_div(slides_a_second)) }
+// What the model needs to know of the sample rate.
+pub type Pace { rate: F32, pub readonly slide: Wait }
+
+pub fn Pace.new(rate: SampleRate) -> Pace {
+  Pace { rate: F32(rate), slide: i32(rate.ceil_div(slides_a_second)) }
+}
 
 pub data Motion { speed: Speed, pressure: Pressure }
 
-pub fn Motion.is_rest(self) -> Bool { @speed.abs() < least_speed or @pressure < least_pressure }
+pub fn is_still(speed: F32) -> Bool { speed.abs() < least_speed }
+
+pub fn Motion.is_rest(self) -> Bool { is_still(@speed) or @pressure < least_pressure }
 
 // What a motion does to an object's surfaces.
 pub data Drive {
@@ -47,11 +54,11 @@ pub data Drive {
 }
 
 // This is for a motion that isn't rest.
-pub inline fn Motion.drive(self, roughness: F32, rate: SampleRate) -> Drive {
-  pull = @speed.abs() * strain_a_second / F32(rate)
+pub inline fn Motion.drive(self, roughness: F32, pace: Pace) -> Drive {
+  pull = @speed.abs() * strain_a_second / pace.rate
   load = @pressure * (1.0 + 3.0 * roughness)
   force = @pressure * @speed.abs().sqrt()
-  power = force * force / (F32(slide_samples(rate)) + load / pull)
+  power = force * force / (F32(pace.slide) + load / pull)
   Drive { pull, load, force, power }
 }
 
@@ -129,10 +136,10 @@ pub fn Friction.contact(self, voice: Voice) -> Contact {
 }
 
 // Sets a motion that isn't rest, and returns the power of the strikes that it will make.
-pub inline fn Friction.move(edit self, voice: Voice, motion: Motion, rate: SampleRate) -> F32 {
+pub inline fn Friction.move(edit self, voice: Voice, motion: Motion, pace: Pace) -> F32 {
   edit surface = @surfaces[voice]
   edit row = @rows[voice / lanes]
-  drive = motion.drive(surface.roughness, rate)
+  drive = motion.drive(surface.roughness, pace)
 
   // An object that turns back has to undo its strain first, so one that only trembles is silent.
   direction = F32(1).copysign(motion.speed)

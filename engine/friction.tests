@@ -1,4 +1,4 @@
-const rate = 8000
+const pace = Pace(8000)
 const voice = 101
 
 fn surfaces(roughness: F32) -> Friction {
@@ -10,11 +10,11 @@ fn surfaces(roughness: F32) -> Friction {
 // Returns the samples at which the voice slips, and checks that no other does.
 fn Friction.slips(edit self, speed: Speed, pressure: Pressure, samples: Int) -> List<Int> {
   motion = Motion { speed, pressure }
-  if motion.is_rest() { @rest(voice) } else { _ = @move(voice, motion, rate) }
+  if motion.is_rest() { @rest(voice) } else { _ = @move(voice, motion, pace) }
 
   var found = List<Int>(), in_use = Voices {}
   in_use.add(voice)
-  slide = slide_samples(rate)
+  slide = pace.slide
   for start in 0..samples by slide + 1 {
     size = i32(min(samples - start, slide + 1))
     slipped = @run(in_use, slide, size)
