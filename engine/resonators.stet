@@ -107,40 +107,45 @@ pub inline fn Resonators.strike(edit self, voice: Voice, sample: i32, size: F32)
 pub simd fn Resonators.run(edit self, start: Size, edit mix: [Row]) {
   require start + mix.size <= tick
 
-  // With two samples at a time, the multipliers never wait, and AVX2 still has enough registers.
+  // This is the hot loop. With two samples at a time, the multipliers never wait for a load or for
+  // each other, and AVX2 still has enough registers.
   edit rows = @rows[..@height]
   for pair in 0..mix.size / 2 {
-    ring<2>(edit rows, start + 2 * pair, edit mix[2 * pair..2 * pair + 2])
+    var first = mix[2 * pair], second = mix[2 * pair + 1]
+    for edit row in rows {
+      var real = row.real, imaginary = row.imaginary
+      row.step(i32(start + 2 * pair), edit real, edit imaginary, edit first)
+      row.step(i32(start + 2 * pair + 1), edit real, edit imaginary, edit second)
+      row.real = real
+      row.imaginary = imaginary
+    }
+
+    mix[2 * pair] = first
+    mix[2 * pair + 1] = second
   }
 
   if mix.size % 2 == 1 {
-    ring<1>(edit rows, start + mix.size - 1, edit mix[mix.size - 1..])
+    var last = mix[mix.size - 1]
+    for edit row in rows {
+      var real = row.real, imaginary = row.imaginary
+      row.step(i32(start + mix.size - 1), edit real, edit imaginary, edit last)
+      row.real = real
+      row.imaginary = imaginary
+    }
+
+    mix[mix.size - 1] = last
   }
 }
 
-// This is the hot loop.
-inline fn ring<samples>(edit rows: [Modes], start: Size, edit mix: [Row]) {
-  require mix.size == samples, start + samples <= tick
-
-  var sums = [zeros; samples]
-  for sample in 0..samples { sums[sample] = mix[sample] }
-  for edit row in rows {
-    var real = row.real, imaginary = row.imaginary
-    for sample in 0..samples {
-      for k in 0..lanes {
-        strike = if row.struck_at[k] == i32(start + sample) { row.strike[k] } else { 0.0 }
-        turned = real[k] * row.sine[k]
-        real[k] = real[k].mul_add(row.cosine[k], (-imaginary[k]).mul_add(row.sine[k], strike))
-        imaginary[k] = imaginary[k].mul_add(row.cosine[k], turned)
-        sums[sample][k] = real[k].mul_add(row.gain[k], sums[sample][k])
-      }
-    }
-
-    row.real = real
-    row.imaginary = imaginary
+// The state is passed apart from its row, so that it stays in registers between samples.
+inline fn Modes.step(self, sample: i32, edit real: Row, edit imaginary: Row, edit sum: Row) {
+  for k in 0..lanes {
+    strike = if @struck_at[k] == sample { @strike[k] } else { 0.0 }
+    turned = real[k] * @sine[k]
+    real[k] = real[k].mul_add(@cosine[k], (-imaginary[k]).mul_add(@sine[k], strike))
+    imaginary[k] = imaginary[k].mul_add(@cosine[k], turned)
+    sum[k] = real[k].mul_add(@gain[k], sum[k])
   }
-
-  for sample in 0..samples { mix[sample] = sums[sample] }
 }
 
 // Forgets the tick's strikes, and silences the modes that are too faint to hear.
