@@ -11,6 +11,7 @@ import ./engine/friction { Contact, Motion, Pace, Pressure, Speed }
 import ./engine/materials { Body }
 import ./engine/rosters { Loudness, Roster }
 import ./engine/rows { Row, lanes, tick, zeros }
+import ./engine/shelves { BodyId, Shelf }
 import ./engine/slips { Slips }
 import ./engine/tails { Tail }
 import ./engine/voices { max_voices }
@@ -51,7 +52,7 @@ BadMotion is Shown {
 type Tag { generation: u32, voice: u32? = none }
 
 // `contact` is current while the object has no voice.
-type Entry { body: Body, contact: Contact }
+type Entry { body: BodyId, contact: Contact }
 
 pub type Mixer {
   pub readonly sample_rate: SampleRate,
@@ -59,6 +60,7 @@ pub type Mixer {
   pace: Pace,
   tags: List<Tag> = [],
   entries: List<Entry> = [],
+  shelf: Shelf,
   spare_slots: List<u32> = [],
   objects_added: Int = 0,
   roster: Roster<Object>,
@@ -81,6 +83,7 @@ pub fn Mixer.new(sample_rate: SampleRate, voices: Size) -> Mixer {
   Mixer {
     sample_rate,
     pace: Pace(sample_rate),
+    shelf: Shelf(),
     roster: Roster<Object>.new(voices),
     banks: List.filled_by(voices.ceil_div(max_voices), index => {
       Bank(index * max_voices, min(voices - index * max_voices, max_voices))
@@ -92,7 +95,7 @@ pub fn Mixer.new(sample_rate: SampleRate, voices: Size) -> Mixer {
 
 // Adds an object, at rest. It takes no voice until it moves.
 pub fn Mixer.add(edit self, material: Material) -> Object fails BadMaterial {
-  body = Body(material, @sample_rate)
+  body = @shelf.add(Body(material, @sample_rate))
   @objects_added += 1
 
   // Each object has its own seed, so that two doors of one material don't creak in unison.
@@ -115,6 +118,7 @@ pub fn Mixer.remove(edit self, object: Object) -> Bool {
 
   tag = @tag_of(object) else return false
   if tag.voice is some(voice) { @free(voice) }
+  @shelf.remove(@entries[object.slot].body)
 
   // A slot that has used up its generations is never used again.
   next = tag.generation.checked_add(1)
@@ -236,15 +240,22 @@ fn Mixer.ask_for_voice(edit self, object: Object, motion: Motion) {
 
   hint.no_inline()
   body = @entries[object.slot].body
-  loudness = rosters.loudness_of(motion.drive(body.roughness, @pace).power * body.energy)
+  (roughness, energy) = (@shelf.roughness(body), @shelf.energy(body))
+  loudness = rosters.loudness_of(motion.drive(roughness, @pace).power * energy)
   if @measured_at != @now { @measure_all() }
   voice = @roster.choose(loudness) else return
   if @roster.owners[voice] is not none { @free(voice) }
 
-  entry = @entries[object.slot]
+  contact = @entries[object.slot].contact
   @tags[object.slot].voice = u32(voice)
   @roster.put(voice, object, loudness)
-  @banks[voice / max_voices].start(voice % max_voices, entry.body, entry.contact)
+  @banks[voice / max_voices].start(
+    voice % max_voices,
+    contact,
+    roughness,
+    energy,
+    @shelf.modes_of(body),
+  )
   @steer(voice, motion)
 }
 

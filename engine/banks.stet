@@ -1,7 +1,7 @@
 // A bank is up to 256 voices that run together, from their motion to their sound.
 
 import ./friction { Contact, Friction, Motion, Pace, Wait }
-import ./materials { Body }
+import ./materials { Mode }
 import ./resonators { Resonators }
 import ./rows { Row, greater, lanes, tick, zeros }
 import ./slips { Slip, Slips }
@@ -40,10 +40,17 @@ pub fn Bank.new(first_voice: Size, voices: Size) -> Bank {
 pub fn Bank.is_idle(self) -> Bool { @resonators.is_empty() }
 
 // Gives an object a voice that's not in use. It starts at rest.
-pub fn Bank.start(edit self, voice: Voice, body: Body, contact: Contact) {
-  @friction.put(voice, contact, body.roughness)
-  @responses[voice] = Response { total_gain: body.total_gain(), energy: body.energy }
-  @resonators.put(voice, body.modes[..body.tone_count])
+pub fn Bank.start(
+  edit self,
+  voice: Voice,
+  contact: Contact,
+  roughness: F32,
+  energy: F32,
+  modes: [Mode],
+) {
+  @friction.put(voice, contact, roughness)
+  @responses[voice] = Response { total_gain: materials.total_gain(modes), energy }
+  @resonators.put(voice, modes)
   @ringing_power[voice / lanes][voice % lanes] = 0.0
   @in_use.add(voice)
   @resting.add(voice)

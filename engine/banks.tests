@@ -1,4 +1,4 @@
-import ./materials { Material, Tone }
+import ./materials { Body, Material, Tone }
 import ./rows { lanes, zeros }
 
 const slide = 4
@@ -9,7 +9,8 @@ const push = Motion { speed: 0.25, pressure: 0.5 }
 fn bank_with(voice: Voice, gain: F32) -> Bank {
   tones = List.filled(2, Tone { hertz: 500.0, decay: 0.002, gain })
   var bank = Bank(first_voice: 0, max_voices)
-  bank.start(voice, Body(Material { roughness: 0.0, tones }, 8000), Contact { seed: 1 })
+  body = Body(Material { roughness: 0.0, tones }, 8000)
+  bank.start(voice, Contact { seed: 1 }, body.roughness, body.energy, body.modes)
   bank.move(voice, push, Pace(8000))
   bank
 }

@@ -70,7 +70,7 @@ pub data Contact {
   strain: F32 = 0.0,  // In the direction of the last motion.
   grip: F32 = 1.0,
   drift: F32 = 0.0,
-  sliding: Wait = 0,  // The samples until the surfaces catch again.
+  sliding: u8 = 0,  // The samples until the surfaces catch again.
 }
 
 // No strain is enough to slip under this load, so a lane at rest needs no test of its own.
@@ -131,7 +131,7 @@ pub fn Friction.contact(self, voice: Voice) -> Contact {
     strain: @rows[voice / lanes].strain[voice % lanes],
     grip: surface.grip,
     drift: surface.drift,
-    sliding: @rows[voice / lanes].sliding[voice % lanes],
+    sliding: u8(@rows[voice / lanes].sliding[voice % lanes]),
   }
 }
 

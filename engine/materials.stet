@@ -38,11 +38,10 @@ pub type SampleRate = Int where 8000 <= it <= 192_000
 // `cosine + i * sine`, which turns it and shrinks it.
 pub data Mode { cosine: F32 = 0.0, sine: F32 = 0.0, gain: F32 = 0.0 }
 
-// A material that has been checked, and worked out for one sample rate. Spare modes are silent.
+// A material that has been checked, and worked out for one sample rate.
 pub type Body {
   pub readonly roughness: F32,
-  pub readonly tone_count: u8,
-  pub readonly modes: [Mode; max_tones],
+  pub readonly modes: List<Mode>,
   pub readonly energy: F32,  // The power that a strike of 1 rings with, added up over all samples.
 }
 
@@ -50,24 +49,24 @@ pub fn Body.new(material: Material, rate: SampleRate) -> Body fails BadMaterial 
   if not 0.0 <= material.roughness <= 1.0 { fail :roughness }
   if not 1 <= material.tones.size <= max_tones { fail :tone_count }
 
-  var modes = [Mode {}; max_tones], energy: F32 = 0.0
+  var modes = List<Mode>(), energy: F32 = 0.0
   for index, tone in material.tones {
     if not 20.0 <= tone.hertz < F32(rate) / 2.0 { fail :hertz(index) }
     if not 0.001 <= tone.decay <= 10.0 { fail :decay(index) }
     if not 0.0 <= tone.gain <= 1.0 { fail :gain(index) }
-    modes[index] = mode_of(tone, rate)
+    modes.push(mode_of(tone, rate))
 
     // Power falls by a factor of a million in the decay, and this is the area under that curve.
     energy += tone.gain * tone.gain * tone.decay * F32(rate) / F32(1_000_000).ln()
   }
 
-  Body { roughness: material.roughness, tone_count: u8(material.tones.size), modes, energy }
+  Body { roughness: material.roughness, modes, energy }
 }
 
 // The jump in the audio that a strike of 1 makes.
-pub fn Body.total_gain(self) -> F32 {
+pub fn total_gain(modes: [Mode]) -> F32 {
   var total: F32 = 0.0
-  for mode in @modes { total += mode.gain }
+  for mode in modes { total += mode.gain }
   total
 }
 

@@ -5,7 +5,7 @@ const voice = 27
 
 fn tuned(tones: List<Tone>, rate: materials.SampleRate) -> Resonators {
   var resonators = Resonators(voice + 1)
-  resonators.put(voice, Body(Material { roughness: 0.0, tones }, rate).modes[..tones.size])
+  resonators.put(voice, Body(Material { roughness: 0.0, tones }, rate).modes)
   resonators
 }
 
