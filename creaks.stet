@@ -244,7 +244,7 @@ fn Mixer.ask_for_voice(edit self, object: Object, motion: Motion) {
   loudness = rosters.loudness_of(motion.drive(roughness, @pace).power * energy)
   if @measured_at != @now { @measure_all() }
   voice = @roster.choose(loudness) else return
-  if @roster.owners[voice] is not none { @free(voice) }
+  if @roster.owners[voice] is not none { @evict(voice) }
 
   contact = @entries[object.slot].contact
   @tags[object.slot].voice = u32(voice)
@@ -282,12 +282,21 @@ fn Mixer.free_silent_voices(edit self) {
 fn Mixer.free(edit self, voice: Size) {
   claim @roster.has_only_lost_owners(old @roster) and @roster.owners[voice] is none
 
+  @evict(voice)
+  @banks[voice / max_voices].stop(voice % max_voices)
+}
+
+// Takes a voice from its owner. The caller then stops it or starts another object in it, so that
+// the tones are only restacked once.
+fn Mixer.evict(edit self, voice: Size) {
+  claim @roster.has_only_lost_owners(old @roster) and @roster.owners[voice] is none
+
   owner = @roster.owners[voice] else panic("a lane that's in use has an owner")
   @roster.free(voice)
   @tags[owner.slot].voice = none
-  edit bank = @banks[voice / max_voices]
+  bank = @banks[voice / max_voices]
   @tail.add(bank.last_sample(voice % max_voices), @sample_rate)
-  @entries[owner.slot].contact = bank.stop(voice % max_voices)
+  @entries[owner.slot].contact = bank.contact(voice % max_voices)
 }
 
 // A heavy wooden door on a dry hinge.

@@ -39,7 +39,7 @@ pub fn Bank.new(first_voice: Size, voices: Size) -> Bank {
 
 pub fn Bank.is_idle(self) -> Bool { @resonators.is_empty() }
 
-// Gives an object a voice that's not in use. It starts at rest.
+// Gives a voice to an object, in place of any that had it. It starts silent and at rest.
 pub fn Bank.start(
   edit self,
   voice: Voice,
@@ -56,14 +56,15 @@ pub fn Bank.start(
   @resting.add(voice)
 }
 
-// Silences a voice at once, and returns its object's contact.
-pub fn Bank.stop(edit self, voice: Voice) -> Contact {
+// Silences a voice at once.
+pub fn Bank.stop(edit self, voice: Voice) {
   @friction.rest(voice)
   @resonators.put(voice, [])
   @in_use.remove(voice)
   @resting.remove(voice)
-  @friction.contact(voice)
 }
+
+pub fn Bank.contact(self, voice: Voice) -> Contact { @friction.contact(voice) }
 
 pub inline fn Bank.move(edit self, voice: Voice, motion: Motion, pace: Pace) {
   edit response = @responses[voice]

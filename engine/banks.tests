@@ -56,6 +56,6 @@ test "a lane that's stopped neither rings nor slips" {
   var bank = bank_with(3, 0.25), before = [zeros; tick], after = [zeros; tick]
   _ = bank.play(edit before)
   _ = bank.end_tick()
-  _ = bank.stop(3)
+  bank.stop(3)
   expect bank.is_idle() and bank.play(edit after) == [] and after == [zeros; tick]
 }

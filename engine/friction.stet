@@ -110,8 +110,9 @@ pub fn Friction.new(voices: Size) -> Friction {
   }
 }
 
-// Puts an object in a voice that's at rest.
+// Puts an object in a voice, at rest.
 pub fn Friction.put(edit self, voice: Voice, contact: Contact, roughness: F32) {
+  @rest(voice)
   @rows[voice / lanes].strain[voice % lanes] = contact.strain
   @rows[voice / lanes].sliding[voice % lanes] = contact.sliding
   @surfaces[voice] = Surface {
