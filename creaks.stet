@@ -23,6 +23,7 @@ pub type SampleRate = materials.SampleRate
 
 // Names a door, a board or a rope. Use it only with the Mixer that it came from.
 pub type Object { slot: u32, generation: u32 }
+  claim @generation % 2 == 1
 
 Object is Equal
 
@@ -72,11 +73,22 @@ pub type Mixer {
   mix: [Row; tick] = [zeros; tick],  // Scratch space for the sum of the banks.
 }
   // Each voice's owner is in the mixer and knows its voice, so no object has two.
-  tested claim every voice, owner in @roster.owners {
+  claim every voice, owner in @roster.owners {
     if owner is some(object) {
       @tag_of(object) is some(tag) and tag.voice is some(held) and held == voice
     }
   }
+
+  // An object that thinks it has a voice is that voice's owner, so no two share one.
+  claim every slot, tag in @tags {
+    if tag.voice is some(voice) {
+      voice < @roster.owners.size and @roster.owners[voice] is some(owner) and owner.slot == slot
+    }
+  }
+
+  // A spare slot has no object, and is only listed once.
+  claim every slot in @spare_slots { slot < @tags.size and @tags[slot].generation % 2 == 0 }
+  claim every slot in @spare_slots { @spare_slots.count(other => other == slot) == 1 }
 
 // `voices` is the most objects that can sound at once. Any number can be added.
 pub fn Mixer.new(sample_rate: SampleRate, voices: Size) -> Mixer {
@@ -95,6 +107,15 @@ pub fn Mixer.new(sample_rate: SampleRate, voices: Size) -> Mixer {
 
 // Adds an object, at rest. It takes no voice until it moves.
 pub fn Mixer.add(edit self, material: Material) -> Object fails BadMaterial {
+  // The object is a new one, and the others are left as they were.
+  claim if succeeds {
+    (old self).tag_of(result) is none and @tag_of(result) is not none
+  }
+
+  claim every other: Object {
+    (succeeds and other == result) or @tag_of(other) == (old self).tag_of(other)
+  }
+
   body = @shelf.add(Body(material, @sample_rate))
   @objects_added += 1
 
@@ -114,7 +135,10 @@ pub fn Mixer.add(edit self, material: Material) -> Object fails BadMaterial {
 
 // Forgets an object, and cuts off its sound. Returns false if it had already been removed.
 pub fn Mixer.remove(edit self, object: Object) -> Bool {
-  tested claim not @has_voice(object)
+  claim not @has_voice(object) and @tag_of(object) is none
+  claim every other: Object {
+    other == object or @tag_of(other) == (old self).tag_of(other)
+  }
 
   tag = @tag_of(object) else return false
   if tag.voice is some(voice) { @free(voice) }
@@ -133,9 +157,9 @@ pub fn Mixer.remove(edit self, object: Object) -> Bool {
 // If it needs a voice and none is free, the quietest object is dropped, which may be this one. A
 // dropped object asks again the next time that it's moved.
 pub fn Mixer.move(edit self, object: Object, speed: F32, pressure: F32) fails BadMotion {
-  tested claim succeeds
+  claim succeeds
     == ((old self).tag_of(object) is not none and -1.0 <= speed <= 1.0 and 0.0 <= pressure <= 1.0)
-  tested claim if fails { identical(self, old self) }
+  claim if fails { identical(self, old self) }
   claim never allocates
   claim never frees
 
@@ -163,7 +187,7 @@ pub fn Mixer.has_voice(self, object: Object) -> Bool { @tag_of(object)?.voice is
 // The mix isn't clipped, so many loud objects can take it past 1.
 pub fn Mixer.render(edit self, edit audio: [F32]) -> List<Noise> {
   // An object that's been dropped or removed alerts nobody.
-  tested claim every noise in result { (old self).has_voice(noise.object) }
+  claim every noise in result { (old self).has_voice(noise.object) }
 
   // A block usually has about as many noises as the last one.
   var noises = List<Noise>()
@@ -260,7 +284,7 @@ fn Mixer.ask_for_voice(edit self, object: Object, motion: Motion) {
 }
 
 fn Mixer.measure_all(edit self) {
-  tested claim @roster.owners == old @roster.owners and identical(@tags, old @tags)
+  claim @roster.owners == old @roster.owners and identical(@tags, old @tags)
 
   for edit bank in @banks { bank.measure() }
   for voice in 0..@roster.owners.size {
