@@ -5,12 +5,11 @@
 
 pub module
 
-import hint
 import ./engine/banks { Bank }
 import ./engine/friction { Contact, Motion, Pace, Pressure, Speed }
 import ./engine/materials { Body }
-import ./engine/rosters { Loudness, Roster }
-import ./engine/rows { Row, lanes, tick, zeros }
+import ./engine/rosters { Roster }
+import ./engine/rows { Row, tick, zeros }
 import ./engine/shelves { BodyId, Shelf }
 import ./engine/slips { Slips }
 import ./engine/tails { Tail }
@@ -252,7 +251,6 @@ inline fn Mixer.tag_of(self, object: Object) -> Tag? {
 }
 
 fn Mixer.steer(edit self, voice: Size, motion: Motion) {
-  hint.no_inline()
   edit bank = @banks[voice / max_voices]
   bank.move(voice % max_voices, motion, @pace)
   @roster.update(voice, rosters.loudness_of(bank.power(voice % max_voices)))
@@ -262,7 +260,6 @@ fn Mixer.steer(edit self, voice: Size, motion: Motion) {
 fn Mixer.ask_for_voice(edit self, object: Object, motion: Motion) {
   proved require @tag_of(object) is some(tag) and tag.voice is none
 
-  hint.no_inline()
   body = @entries[object.slot].body
   (roughness, energy) = (@shelf.roughness(body), @shelf.energy(body))
   loudness = rosters.loudness_of(motion.drive(roughness, @pace).power * energy)
@@ -315,7 +312,7 @@ fn Mixer.free(edit self, voice: Size) {
 fn Mixer.evict(edit self, voice: Size) {
   claim @roster.has_only_lost_owners(old @roster) and @roster.owners[voice] is none
 
-  owner = @roster.owners[voice] else panic("a lane that's in use has an owner")
+  owner = @roster.owners[voice] else panic("a voice that's in use has an owner")
   @roster.free(voice)
   @tags[owner.slot].voice = none
   bank = @banks[voice / max_voices]

@@ -1,5 +1,5 @@
 // The shape of the vector code. A row holds one number for each of 16 voices, which is one AVX-512
-// register or two of AVX2's. Two also beat one, since a voice's sample has to wait for its last.
+// register or two of AVX2's.
 
 pub const lanes = 16
 
