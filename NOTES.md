@@ -8,6 +8,10 @@
 - **Does distance count?** The spec has no listener, so the audio is mono, and loudness is as it is
   at the object. The game knows where each object is, and decides how far a noise carries.
 - **How many tones is "a few"?** One to six.
+- **How literal is "sample by sample"?** Each object has a lane, where every sample's strain is added
+  by itself and its tones ring at every sample. But a lane is tested for a slip after strides of
+  samples, and goes back to find the exact one. The slip's new grip is then drawn outside the vector
+  code. The answers are those of testing at every sample.
 
 ## Rules that must always hold
 1. Every slip falls on the same sample as in the plain version, however I cut the audio into blocks.

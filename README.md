@@ -58,21 +58,31 @@ fn main() {
 This writes nine seconds of a door, a board and a rope, and prints which of them woke the creature.
 
 ## Speed
+    stet build bench/storm.stet -o tmp/storm && time tmp/storm 10
     stet build bench/main.stet -o tmp/bench && tmp/bench
 
-This is the share of one core of a 2.7 GHz Xeon that `move` and `render_with` took, at 48 kHz. The
-plain version took 9% for 256 voices. On x86-64, expect it to be far slower without AVX2.
+The first plays ten minutes of a large house in a storm, with 2000 objects on 256 voices, and takes
+about 2.2 seconds. The second gives this table, which is the share of one core of a 3.4 GHz EPYC that
+`move` and `render_with` took, at 48 kHz. The plain version took 8% for 256 voices. On x86-64, expect
+it to be far slower without AVX2.
 
 | Objects | Voices | AVX-512 | AVX2 |
 |-:|-:|-:|-:|
-| 64 | 64 | 0.3% | 0.5% |
-| 256 | 256 | 1.0% | 1.9% |
-| 2000 | 256 | 1.6% | 2.5% |
-| 2048 | 2048 | 9% | 15% |
+| 64 | 64 | 0.13% | 0.2% |
+| 256 | 256 | 0.4% | 0.65% |
+| 2000, in the storm | 256 | 0.4% | 0.65% |
+| 2000, mostly moving | 256 | 0.7% | 1.0% |
+| 2048 | 2048 | 3.3% | 5.2% |
+
+About two thirds of the storm's time goes to ringing the tones of the objects that have a voice, so
+materials with fewer tones cost less. A voice takes about 260 bytes and an object about 30. A material
+takes 17, and 12 for each tone, and objects of the same material usually share those.
 
 ## What's proved
 - Every noise that `render` returns is from an object that had a voice when the call began. No object
-  has two voices, and a removed object has none.
+  has two voices, no two share one, and a removed object has none.
+- An object is known from its `add`, and unknown after its `remove`. Adding or removing one doesn't
+  change which of the others are known, or which voices they have.
 - The voice that's chosen for a newcomer is a free one if there is one. Otherwise it's the one with the
   least loudness on record, and only if that's under the newcomer's. Measuring loudness, and acting on
   the choice, are only tested.
@@ -84,8 +94,10 @@ plain version took 9% for 256 voices. On x86-64, expect it to be far slower with
 - Slips fall on the same samples, with the same loudness, as in the plain version (tests/plain.stet),
   and the audio matches it to 0.0001. The built vector code is compared too, with up to 2048 voices.
 - The audio and the noises are the same, bit for bit, whatever the block size.
+- Four minutes of the storm give the same digests of audio and noises as before the package was tuned.
 - While no voice is cut off, the audio can be rebuilt from the noises and the materials alone.
 - An object at rest never slips, and fades to exact zeros. A dropped one is silent within 2 ms.
+- An object keeps its own material while others come and go.
 - A bad material is refused, and the audio is always finite.
 
-Indexes, and that a lane which slips has an owner, are checked at run time.
+Indexes, and that a voice which slips has an owner, are checked at run time.
