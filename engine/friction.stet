@@ -33,7 +33,7 @@ const max_jitter: F32 = 0.3
 pub type Wait = i32 where 0 <= it <= 96
 
 // What the model needs to know of the sample rate.
-pub type Pace { rate: F32, pub readonly slide: Wait }
+pub type Pace { rate: F32, pub readonly slide: Wait } where slide > 0
 
 pub fn Pace.new(rate: SampleRate) -> Pace {
   Pace { rate: F32(rate), slide: i32(rate.ceil_div(slides_a_second)) }
