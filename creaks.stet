@@ -13,7 +13,7 @@ import ./engine/rows { Row, tick, zeros }
 import ./engine/shelves { BodyId, Shelf }
 import ./engine/slips { Slips }
 import ./engine/tails { Tail }
-import ./engine/voices { max_voices }
+import ./engine/voices { max_groups, max_voices }
 
 pub type Material = materials.Material
 pub type Tone = materials.Tone
@@ -296,7 +296,14 @@ fn Mixer.free_silent_voices(edit self) {
 
   for index in 0..@banks.size {
     if @banks[index].is_idle() { continue }
-    @banks[index].end_tick().each(voice => @free(index * max_voices + voice))
+    var finished = @banks[index].end_tick()
+    for group in 0..max_groups {
+      while finished.pop_from(group) is some(voice) {
+        decreases finished.groups[group]
+
+        @free(index * max_voices + voice)
+      }
+    }
   }
 }
 

@@ -5,7 +5,7 @@ import ./materials { Mode }
 import ./resonators { Resonators }
 import ./rows { Row, greater, lanes, tick, zeros }
 import ./slips { Slip, Slips }
-import ./voices { Voice, Voices, max_voices }
+import ./voices { Voice, Voices, max_groups, max_voices }
 
 // How loudly a voice's material answers its strikes.
 type Response {
@@ -95,16 +95,21 @@ pub fn Bank.run(edit self, slide: Wait, start: Size, edit mix: [Row], edit slips
   require mix.size <= slide + 1, start + mix.size <= tick
 
   samples = i32(mix.size)
-  @friction.run(@in_use, slide, samples).each(voice => {
-    strike = @friction.slip(voice, slide, samples)
-    @resonators.strike(voice, i32(start + strike.sample), strike.size)
+  var slipped = @friction.run(@in_use, slide, samples)
+  for group in 0..max_groups {
+    while slipped.pop_from(group) is some(voice) {
+      decreases slipped.groups[group]
 
-    // A slip that makes no sound, because every tone is muted, isn't reported.
-    loudness = strike.size * @responses[voice].total_gain
-    if loudness > 0.0 {
-      slips.add(Slip { voice: u32(@first_voice + voice), loudness, sample: strike.sample })
+      strike = @friction.slip(voice, slide, samples)
+      @resonators.strike(voice, i32(start + strike.sample), strike.size)
+
+      // A slip that makes no sound, because every tone is muted, isn't reported.
+      loudness = strike.size * @responses[voice].total_gain
+      if loudness > 0.0 {
+        slips.add(Slip { voice: u32(@first_voice + voice), loudness, sample: strike.sample })
+      }
     }
-  })
+  }
 
   @resonators.run(start, edit mix)
 }
@@ -114,10 +119,14 @@ pub fn Bank.run(edit self, slide: Wait, start: Size, edit mix: [Row], edit slips
 pub fn Bank.end_tick(edit self) -> Voices {
   @resonators.end_tick()
 
-  var finished = Voices {}
-  @resting.each(voice => {
-    if @resonators.is_silent(voice) { finished.add(voice) }
-  })
+  var finished = Voices {}, left = copy @resting
+  for group in 0..max_groups {
+    while left.pop_from(group) is some(voice) {
+      decreases left.groups[group]
+
+      if @resonators.is_silent(voice) { finished.add(voice) }
+    }
+  }
 
   finished
 }
