@@ -119,7 +119,7 @@ pub fn Mixer.add(edit self, material: Material) -> Object fails BadMaterial {
   @objects_added += 1
 
   // Each object has its own seed, so that two doors of one material don't creak in unison.
-  entry = Entry { body, contact: Contact { seed: u32.wrap(@objects_added) *% 0x9e37_79b9 } }
+  entry = Entry { body, contact: Contact(seed: u32.wrap(@objects_added) *% 0x9e37_79b9) }
   if @spare_slots.pop() is some(slot) {
     @entries[slot] = entry
     @tags[slot].generation += 1

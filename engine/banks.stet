@@ -97,7 +97,10 @@ pub fn Bank.run(edit self, slide: Wait, start: Size, edit mix: [Row], edit slips
   samples = i32(mix.size)
   var slipped = @friction.run(@in_use, slide, samples)
   for group in 0..max_groups {
+    invariant @friction.is_ready_to_slip(slipped, slide, samples)
+
     while slipped.pop_from(group) is some(voice) {
+      invariant @friction.is_ready_to_slip(slipped, slide, samples)
       decreases slipped.groups[group]
 
       strike = @friction.slip(voice, slide, samples)

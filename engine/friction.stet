@@ -8,7 +8,8 @@
 import masks
 import ./materials { SampleRate }
 import ./rows { Offset, Row, greater, lanes, lesser, tick, zeros }
-import ./voices { Voice, Voices, group_size, max_voices }
+import ./rubbing { Rubbing, strained }
+import ./voices { Voice, Voices, group_size, max_groups, max_voices }
 
 pub type Speed = F32 where -1.0 <= it <= 1.0
 pub type Pressure = F32 where 0.0 <= it <= 1.0
@@ -34,8 +35,11 @@ pub type Wait = i32 where 0 <= it <= 96
 
 // What the model needs to know of the sample rate.
 pub type Pace { rate: F32, pub readonly slide: Wait } where slide > 0
+  claim 8000.0 <= @rate <= 192_000.0
 
 pub fn Pace.new(rate: SampleRate) -> Pace {
+  claim result.rate == F32(rate) and result.slide == rate.ceil_div(2000)
+
   Pace { rate: F32(rate), slide: i32(rate.ceil_div(slides_a_second)) }
 }
 
@@ -55,6 +59,8 @@ pub data Drive {
 
 // This is for a motion that isn't rest.
 pub inline fn Motion.drive(self, roughness: F32, pace: Pace) -> Drive {
+  claim if not @is_rest() { 0.0 < result.pull <= 1.0 }
+
   pull = @speed.abs() * strain_a_second / pace.rate
   load = @pressure * (1.0 + 3.0 * roughness)
   force = @pressure * @speed.abs().sqrt()
@@ -64,13 +70,23 @@ pub inline fn Motion.drive(self, roughness: F32, pace: Pace) -> Drive {
 
 // The state of one object's surfaces. The object keeps it while it has no voice, so that many small
 // nudges add up to a slip.
-pub data Contact {
+pub type Contact {
   seed: u32,
   is_backward: Bool = false,
   strain: F32 = 0.0,  // In the direction of the last motion.
   grip: F32 = 1.0,
   drift: F32 = 0.0,
   sliding: u8 = 0,  // The samples until the surfaces catch again.
+}
+  claim not @strain.is_nan() and @sliding <= 96
+
+pub fn Contact.new(seed: u32) -> Contact { Contact { seed } }
+
+// The same surfaces in the plain version, with no motion.
+pub spec fn Contact.is_of(self, plain: Rubbing) -> Bool {
+  identical((@seed, @strain, @grip, @drift), (plain.seed, plain.strain, plain.grip, plain.drift))
+    and @sliding == plain.sliding
+    and @is_backward == (plain.direction < 0.0)
 }
 
 // No strain is enough to slip under this load, so a lane at rest needs no test of its own.
@@ -83,6 +99,11 @@ type Strains {
   hold: Row = [resting_load; lanes],  // The grip times the load, which is the most strain it holds.
   sliding: [Wait; lanes] = [0; lanes],
 }
+  claim every k in 0..lanes {
+    not @strain[k].is_nan()
+      and 0.0 <= @pull[k] <= 1.0
+      and if @pull[k] == 0.0 { @hold[k] == resting_load }
+  }
 
 // What a voice needs only when it's moved or it slips.
 type Surface {
@@ -94,15 +115,58 @@ type Surface {
   load: F32 = resting_load,
   force: F32 = 0.0,
 }
+  claim @direction == 1.0 or @direction == -1.0
 
 // The rows of a group run side by side. Each step waits for the one before, so one row alone would
 // leave the processor idle most of the time.
 const abreast = group_size / lanes
 
 pub type Friction { rows: List<Strains>, surfaces: List<Surface> }
+  claim @surfaces.size <= max_voices and @rows.size == @surfaces.size.ceil_div(group_size) * abreast
+
+  // Only a voice's lane moves, and what it can hold is never out of date.
+  claim every voice in 0..@rows.size * lanes {
+    if @rows[voice / lanes].pull[voice % lanes] != 0.0 {
+      voice < @surfaces.size
+        and identical(
+          @rows[voice / lanes].hold[voice % lanes],
+          @surfaces[voice].grip * @surfaces[voice].load,
+        )
+    }
+  }
+
+pub fn Friction.voices(self) -> Size { @surfaces.size }
+
+// A voice as the plain version has it.
+pub spec fn Friction.plain(self, voice: Int) -> Rubbing {
+  require 0 <= voice < @voices()
+
+  (row, surface) = (@rows[voice / lanes], @surfaces[voice])
+  Rubbing {
+    strain: row.strain[voice % lanes],
+    sliding: row.sliding[voice % lanes],
+    pull: row.pull[voice % lanes],
+    seed: surface.seed,
+    grip: surface.grip,
+    drift: surface.drift,
+    direction: surface.direction,
+    roughness: surface.roughness,
+    load: surface.load,
+    force: surface.force,
+  }
+}
+
+pub spec fn Friction.differs_only_at(self, voice: Int, before: Friction) -> Bool {
+  @voices() == before.voices() and every other in 0..@voices() {
+    other == voice or identical(@plain(other), before.plain(other))
+  }
+}
 
 pub fn Friction.new(voices: Size) -> Friction {
   require voices <= max_voices
+
+  claim result.voices() == voices
+  claim every voice in 0..voices { result.plain(voice).is_at_rest() }
 
   Friction {
     rows: List.filled(voices.ceil_div(group_size) * abreast, Strains {}),
@@ -112,6 +176,11 @@ pub fn Friction.new(voices: Size) -> Friction {
 
 // Puts an object in a voice, at rest.
 pub fn Friction.put(edit self, voice: Voice, contact: Contact, roughness: F32) {
+  require voice < @voices()
+
+  claim @differs_only_at(voice, old self) and contact.is_of(@plain(voice))
+  claim @plain(voice).is_at_rest() and identical(@plain(voice).roughness, roughness)
+
   @rest(voice)
   @rows[voice / lanes].strain[voice % lanes] = contact.strain
   @rows[voice / lanes].sliding[voice % lanes] = contact.sliding
@@ -125,6 +194,10 @@ pub fn Friction.put(edit self, voice: Voice, contact: Contact, roughness: F32) {
 }
 
 pub fn Friction.contact(self, voice: Voice) -> Contact {
+  require voice < @voices()
+
+  claim result.is_of(@plain(voice))
+
   surface = @surfaces[voice]
   Contact {
     seed: surface.seed,
@@ -138,6 +211,16 @@ pub fn Friction.contact(self, voice: Voice) -> Contact {
 
 // Sets a motion that isn't rest, and returns the power of the strikes that it will make.
 pub inline fn Friction.move(edit self, voice: Voice, motion: Motion, pace: Pace) -> F32 {
+  require voice < @voices()
+  proved require not motion.is_rest()
+
+  claim @differs_only_at(voice, old self) and not @plain(voice).is_at_rest()
+  claim identical(
+    @plain(voice),
+    (old self).plain(voice).moved(motion.speed, motion.pressure, pace.rate),
+  )
+  claim identical(result, motion.drive((old self).plain(voice).roughness, pace).power)
+
   edit surface = @surfaces[voice]
   edit row = @rows[voice / lanes]
   drive = motion.drive(surface.roughness, pace)
@@ -154,6 +237,11 @@ pub inline fn Friction.move(edit self, voice: Voice, motion: Motion, pace: Pace)
 }
 
 pub fn Friction.rest(edit self, voice: Voice) {
+  require voice < @voices()
+
+  claim @differs_only_at(voice, old self)
+  claim identical(@plain(voice), Rubbing { ..(old self).plain(voice), pull: 0.0 })
+
   @rows[voice / lanes].pull[voice % lanes] = 0.0
   @rows[voice / lanes].hold[voice % lanes] = resting_load
 }
@@ -163,8 +251,37 @@ pub fn Friction.rest(edit self, voice: Voice) {
 pub simd fn Friction.run(edit self, in_use: Voices, slide: Wait, samples: Wait) -> Voices {
   require samples <= slide + 1, samples <= tick
 
+  claim @voices() == (old self).voices()
+  claim every voice in 0..@voices() { identical(@plain(voice).pull, (old self).plain(voice).pull) }
+
+  // What's at rest never slips.
+  claim every voice in 0..max_voices {
+    if result.has(voice) { voice < @voices() and not @plain(voice).is_at_rest() }
+  }
+
+  // A voice slips if and when the plain version does, and ends as that does.
+  claim every voice in 0..@voices() {
+    if result.has(voice) {
+      (old self).plain(voice).is_slipping_as(@plain(voice), samples, slide)
+    } else if in_use.has(voice) {
+      (old self).plain(voice).holds_to(@plain(voice), samples, slide)
+    }
+  } by {
+    has_run_as_plain(self, old self, voice, result.has(voice), slide, samples)
+  }
+
   var slipped = Voices {}
   for group in 0..@rows.size / abreast {
+    invariant @rows.size == old @rows.size
+    invariant every later in group..max_groups { slipped.groups[later] == 0 }
+    invariant every r in 0..@rows.size {
+      if r < group * abreast and in_use.groups[r / abreast] != 0 {
+        @rows[r].has_run(old @rows[r], slipped.groups[r / abreast], r % abreast, slide, samples)
+      } else {
+        identical(@rows[r], old @rows[r]) and slipped.groups[r / abreast] == 0
+      }
+    }
+
     if in_use.groups[group] == 0 { continue }
     slipped.groups[group] =
       strain_until_slip(edit @rows[group * abreast..(group + 1) * abreast], slide, samples)
@@ -173,8 +290,101 @@ pub simd fn Friction.run(edit self, in_use: Voices, slide: Wait, samples: Wait) 
   slipped
 }
 
+// Whether a lane gets to this clock without a slip, and has this strain there.
+spec fn Strains.reaches(self, lane: Int, clock: Int, strain: F32, samples: Int) -> Bool {
+  require 0 <= lane < lanes
+
+  identical(strain, strained(@strain[lane], @pull[lane], clock - @sliding[lane]))
+    and (clock == @sliding[lane] or (@sliding[lane] < clock <= samples and strain <= @hold[lane]))
+}
+
+// Whether a lane's run ends, or its grip gives, before it can strain in this sample.
+spec fn Strains.stops_by(self, lane: Int, sample: Int, samples: Int) -> Bool {
+  require 0 <= lane < lanes
+
+  sample >= samples
+    or not strained(@strain[lane], @pull[lane], sample + 1 - @sliding[lane]) <= @hold[lane]
+}
+
+// Whether each lane of a group's row has gone as far as it can, and has its bit set if it slipped.
+spec fn Strains.has_run(
+  self,
+  before: Strains,
+  bits: u64,
+  r: Int,
+  slide: Int,
+  samples: Int,
+) -> Bool {
+  identical(@pull, before.pull) and identical(@hold, before.hold) and every k in 0..lanes {
+    @lane_has_run(before, k, has_bit(bits, r * lanes + k), slide, samples)
+  }
+}
+
+spec fn Strains.lane_has_run(
+  self,
+  before: Strains,
+  lane: Int,
+  slipped: Bool,
+  slide: Int,
+  samples: Int,
+) -> Bool {
+  require 0 <= lane < lanes
+
+  clock = @sliding[lane] + samples - (if slipped { slide + 1 } else { 0 })
+  before.reaches(lane, clock, @strain[lane], samples)
+    and before.stops_by(lane, clock, samples)
+    and slipped == (clock < samples)
+}
+
+proof fn has_run_as_plain(
+  now: Friction,
+  before: Friction,
+  voice: Int,
+  slipped: Bool,
+  slide: Int,
+  samples: Int,
+) {
+  require 0 <= voice < now.voices(), identical(now.surfaces, before.surfaces)
+  require 0 <= samples <= slide + 1, slide >= 0
+  require identical(now.rows[voice / lanes].pull, before.rows[voice / lanes].pull)
+
+  claim if now.rows[voice / lanes].lane_has_run(
+    before.rows[voice / lanes],
+    voice % lanes,
+    slipped,
+    slide,
+    samples,
+  ) {
+    if slipped {
+      before.plain(voice).is_slipping_as(now.plain(voice), samples, slide)
+    } else {
+      before.plain(voice).holds_to(now.plain(voice), samples, slide)
+    }
+  }
+
+  if now.rows[voice / lanes].lane_has_run(
+    before.rows[voice / lanes],
+    voice % lanes,
+    slipped,
+    slide,
+    samples,
+  ) {
+    start = before.plain(voice)
+    if slipped {
+      at = now.plain(voice).slip_sample(samples, slide)
+      rubbing.strain_only_grows(start.strain, start.pull, 0, at + 1 - start.sliding)
+      rubbing.holds_all_the_way(start, at, slide)
+      rubbing.slides_after_a_slip(start, at, samples, slide)
+    } else {
+      rubbing.holds_all_the_way(start, samples, slide)
+    }
+  }
+}
+
 inline fn strain_until_slip(edit group: [Strains], slide: Wait, samples: Wait) -> u64 {
   require group.size == abreast, samples <= slide + 1, samples <= tick
+
+  claim every r in 0..abreast { group[r].has_run(old group[r], result, r, slide, samples) }
 
   // Each lane has its own clock, which is the next sample at which it strains.
   var strain = [zeros; abreast], clock: [[Wait; lanes]; abreast] = [[0; lanes]; abreast]
@@ -188,45 +398,171 @@ inline fn strain_until_slip(edit group: [Strains], slide: Wait, samples: Wait) -
   // goes back, and the strides halve until it stands just before its slip.
   var left = samples
   while left > 0 {
+    invariant every r in 0..abreast { group[r].is_within(left, clock[r], strain[r], samples) }
     decreases left
 
     stride = (left + 1) / 2
-    left -= stride
     var ahead = copy strain
-    for _ in 0..stride {
+    for step in 0..stride {
+      invariant every r in 0..abreast {
+        every k in 0..lanes {
+          identical(ahead[r][k], strained(strain[r][k], group[r].pull[k], step))
+        }
+      }
+
       for r in 0..abreast {
         for k in 0..lanes { ahead[r][k] += group[r].pull[k] }
       }
     }
 
+    spec (clock_before, strain_before) = (clock, strain)
     for r in 0..abreast {
-      for k in 0..lanes {
-        holds = (clock[r][k] <= samples - stride) & (ahead[r][k] <= group[r].hold[k])
-        strain[r][k] = if holds { ahead[r][k] } else { strain[r][k] }
-        clock[r][k] = if holds { clock[r][k] + stride } else { clock[r][k] }
+      invariant every other in 0..abreast {
+        if other < r {
+          group[other].is_within(left - stride, clock[other], strain[other], samples)
+        } else {
+          clock[other] == clock_before[other] and identical(strain[other], strain_before[other])
+        }
       }
+
+      group[r].go_if_it_holds(
+        stride,
+        ahead[r],
+        edit clock[r],
+        edit strain[r],
+        samples,
+        proof_only(left),
+      )
     }
+
+    left -= stride
   }
 
-  // A lane whose clock has stopped short slips there, and begins its slide.
   var slipped: u64 = 0
   for r in 0..abreast {
-    group[r].strain = strain[r]
-    slipped |= u64(masks.bitmask_x16(k => clock[r][k] < samples)) << (r * lanes)
-    for k in 0..lanes {
-      group[r].sliding[k] =
-        clock[r][k] - samples + (if clock[r][k] < samples { slide + 1 } else { 0 })
+    invariant every later in r * lanes..group_size { not has_bit(slipped, later) }
+    invariant every other in 0..abreast {
+      if other < r {
+        group[other].has_run(old group[other], slipped, other, slide, samples)
+      } else {
+        identical(group[other], old group[other])
+      }
     }
+
+    slipped = with_row(slipped, r, group[r].stop(clock[r], strain[r], slide, samples))
   }
 
   slipped
 }
 
+// Sets the bits of one row of a group.
+inline fn with_row(bits: u64, r: Int, row: u16) -> u64 {
+  require 0 <= r < abreast
+
+  claim every k in 0..group_size {
+    has_bit(result, k) == (has_bit(bits, k) or has_bit(row, k - r * lanes))
+  }
+
+  bits | (u64(row) << (r * lanes))
+}
+
+// Ends a run. A lane whose clock has stopped short slips there, and begins its slide. Returns a bit
+// for each of those.
+inline fn Strains.stop(
+  edit self,
+  clock: [Wait; lanes],
+  strain: Row,
+  slide: Wait,
+  samples: Wait,
+) -> u16 {
+  require samples <= slide + 1
+  proved require @is_within(0, clock, strain, samples)
+
+  claim identical(@pull, old @pull) and identical(@hold, old @hold)
+  claim every k in 0..lanes {
+    @lane_has_run(old self, k, has_bit(result, k), slide, samples)
+  }
+
+  @strain = strain
+  for k in 0..lanes {
+    @sliding[k] = clock[k] - samples + (if clock[k] < samples { slide + 1 } else { 0 })
+  }
+
+  masks.bitmask_x16(k => clock[k] < samples)
+}
+
+// Whether each lane has got to its clock, and can go no more than `left` samples further.
+spec fn Strains.is_within(
+  self,
+  left: Int,
+  clock: [Wait; lanes],
+  strain: Row,
+  samples: Int,
+) -> Bool {
+  every k in 0..lanes {
+    @reaches(k, clock[k], strain[k], samples) and @stops_by(k, clock[k] + left, samples)
+  }
+}
+
+// Takes a stride in each lane that has room for it, and holds the strain at its end.
+inline fn Strains.go_if_it_holds(
+  self,
+  stride: Wait,
+  ahead: Row,
+  edit clock: [Wait; lanes],
+  edit strain: Row,
+  samples: Wait,
+  left: ProofOnly<Int>,
+) {
+  proved require left > 0 and stride == (left + 1) / 2 and @is_within(left, clock, strain, samples)
+  proved require every k in 0..lanes { identical(ahead[k], strained(strain[k], @pull[k], stride)) }
+
+  claim @is_within(left - stride, clock, strain, samples)
+
+  for k in 0..lanes {
+    invariant every j in 0..lanes {
+      if j < k {
+        @reaches(j, clock[j], strain[j], samples)
+          and @stops_by(j, clock[j] + left - stride, samples)
+      } else {
+        clock[j] == old clock[j] and identical(strain[j], old strain[j])
+      }
+    }
+
+    spec done = clock[k] - @sliding[k]
+    proof rubbing.strains_add_up(@strain[k], @pull[k], done, stride)
+    proof rubbing.strain_only_grows(@strain[k], @pull[k], done + stride, done + left - stride + 1)
+    holds = (clock[k] <= samples - stride) & (ahead[k] <= @hold[k])
+    strain[k] = if holds { ahead[k] } else { strain[k] }
+    clock[k] = if holds { clock[k] + stride } else { clock[k] }
+  }
+}
+
 // How hard a slip struck the tones, and at which sample of its run.
 pub data Strike { size: F32, sample: Offset }
 
+pub spec fn Friction.is_ready_to_slip(self, slipped: Voices, slide: Int, samples: Int) -> Bool {
+  every voice in 0..max_voices {
+    if slipped.has(voice) {
+      voice < @voices()
+        and not @plain(voice).is_at_rest()
+        and 0 <= @plain(voice).slip_sample(samples, slide) < samples
+    }
+  }
+}
+
 // Finishes a voice's slip in the last run, by catching its surfaces on a new spot.
 pub inline fn Friction.slip(edit self, voice: Voice, slide: Wait, samples: Wait) -> Strike {
+  require voice < @voices()
+  proved require not @plain(voice).is_at_rest()
+  proved require 0 <= @plain(voice).slip_sample(samples, slide) < samples <= tick
+  spec before = (old self).plain(voice)
+
+  claim @differs_only_at(voice, old self)
+    and identical(@plain(voice), before.slipped(before.sliding))
+  claim identical(result.size, before.strike())
+    and result.sample == before.slip_sample(samples, slide)
+
   edit surface = @surfaces[voice]
   edit row = @rows[voice / lanes]
   lane = voice % lanes

@@ -3,7 +3,7 @@ const voice = 101
 
 fn surfaces(roughness: F32) -> Friction {
   var friction = Friction(voice + 1)
-  friction.put(voice, Contact { seed: 1 }, roughness)
+  friction.put(voice, Contact(seed: 1), roughness)
   friction
 }
 
