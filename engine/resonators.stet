@@ -8,7 +8,10 @@
 // gaps, so a free voice or a tone that a material lacks takes no time. The order is what makes the
 // mix round the same way, however the voices were taken and freed.
 
+part proofs/resonators
+
 import ./materials { Mode, max_tones }
+import ./ringing { Ring }
 import ./rows { Lane, Row, lanes, tick, zeros }
 import ./voices { Voice, max_voices }
 
@@ -17,6 +20,9 @@ import ./voices { Voice, max_voices }
 const faintest: F32 = 0.000001
 
 const not_struck: [i32; lanes] = [tick; lanes]
+
+// Voice v is at level `v / lanes` of its lane.
+const levels = max_voices / lanes
 
 // One mode in each lane. A lane that has none is all zeros.
 type Modes {
@@ -29,54 +35,235 @@ type Modes {
   struck_at: [i32; lanes] = not_struck,  // The sample of this tick at which `strike` lands.
 }
 
+spec fn Modes.ring(self, lane: Int) -> Ring {
+  require 0 <= lane < lanes
+
+  Ring {
+    mode: Mode { cosine: @cosine[lane], sine: @sine[lane], gain: @gain[lane] },
+    real: @real[lane],
+    imaginary: @imaginary[lane],
+  }
+}
+
+spec fn Modes.is_blank(self, lane: Int) -> Bool {
+  require 0 <= lane < lanes
+
+  @ring(lane).is_silent() and @ring(lane).mode == Mode {} and @struck_at[lane] == tick
+}
+
+type Starts = [[u8; lanes]; levels + 1]
+
 pub type Resonators {
   rows: List<Modes>,
   height: u8 = 0,  // The tallest stack. The rows above it are empty.
 
-  // A voice's modes are in the rows from its start up to that of the next voice in its lane.
-  starts: [u8; max_voices + lanes] = [0; max_voices + lanes],
+  // A voice's modes are in the rows from its level's start up to that of the next, in its lane.
+  starts: Starts = [[0; lanes]; levels + 1],
+}
+  claim @height <= @rows.size <= levels * max_tones
+  claim every lane in 0..lanes {
+    is_stacked(@starts, lane, @rows.size) and @starts[levels][lane] <= @height
+  }
+  claim @height == 0 or any lane in 0..lanes { @starts[levels][lane] != 0 }
+
+  // What belongs to no voice is all zeros.
+  claim every lane in 0..lanes {
+    every row in @starts[levels][lane]..@rows.size { @rows[row].is_blank(lane) }
+  }
+
+// Whether a lane's voices are in order from the bottom, and each has no more than its share of
+// rows.
+spec fn is_stacked(starts: Starts, lane: Int, rows: Int) -> Bool {
+  require 0 <= lane < lanes
+
+  starts[0][lane] == 0 and every high in 0..levels + 1 {
+    every low in 0..high {
+      0
+        <= starts[high][lane] - starts[low][lane]
+        <= max(min(high * max_tones, rows) - low * max_tones, 0)
+    }
+  }
+}
+
+pub fn Resonators.has_room_for(self, voice: Voice) -> Bool {
+  (voice / lanes + 1) * max_tones <= @rows.size
+}
+
+// How many tones a voice has. One that's free has none.
+pub spec fn Resonators.tones(self, voice: Int) -> Int {
+  require 0 <= voice < max_voices
+
+  @starts[voice / lanes + 1][voice % lanes] - @starts[voice / lanes][voice % lanes]
+}
+
+spec fn Resonators.row_of(self, voice: Int, tone: Int) -> Modes {
+  require 0 <= voice < max_voices
+
+  @rows.get(@starts[voice / lanes][voice % lanes] + tone) else Modes {}
+}
+
+// One of a voice's tones, as the plain version has it.
+pub spec fn Resonators.ring(self, voice: Int, tone: Int) -> Ring {
+  require 0 <= voice < max_voices
+
+  @row_of(voice, tone).ring(voice % lanes)
+}
+
+// The sample of this tick at which a tone was last struck, or `tick`, and how hard.
+pub spec fn Resonators.last_strike(self, voice: Int, tone: Int) -> (Int, F32) {
+  require 0 <= voice < max_voices
+
+  (@row_of(voice, tone).struck_at[voice % lanes], @row_of(voice, tone).strike[voice % lanes])
+}
+
+// Whether no strike is waiting for this sample of the tick, or for a later one.
+pub spec fn Resonators.has_no_strike_from(self, sample: Int) -> Bool {
+  every row in @rows {
+    every lane in 0..lanes { row.struck_at[lane] < sample or row.struck_at[lane] == tick }
+  }
+}
+
+pub spec fn Resonators.has_same_room(self, other: Resonators) -> Bool {
+  @rows.size == other.rows.size
+}
+
+pub spec fn Resonators.has_same_tones(self, voice: Int, other: Resonators) -> Bool {
+  require 0 <= voice < max_voices
+
+  @tones(voice) == other.tones(voice)
+    and every tone in 0..@tones(voice) { identical(@ring(voice, tone), other.ring(voice, tone)) }
 }
 
 pub fn Resonators.new(voices: Size) -> Resonators {
   require voices <= max_voices
 
+  claim every voice in 0..voices { result.has_room_for(voice) }
+  claim every voice in 0..max_voices { result.tones(voice) == 0 }
+  claim result.has_no_strike_from(0)
+
   Resonators { rows: List.filled(voices.ceil_div(lanes) * max_tones, Modes {}) }
 }
 
-pub fn Resonators.is_empty(self) -> Bool { @height == 0 }
+pub fn Resonators.is_empty(self) -> Bool {
+  claim result == every voice in 0..max_voices { @tones(voice) == 0 }
+
+  prove if every voice in 0..max_voices { @tones(voice) == 0 } {
+    every lane in 0..lanes { @starts[levels][lane] == 0 }
+  } by {
+    prove every lane in 0..lanes { @starts[levels][lane] == 0 } by {
+      has_no_tones(self, lane, levels)
+    }
+  }
+
+  @height == 0
+}
 
 // Gives a voice these modes, all silent, in place of those that it had.
 pub fn Resonators.put(edit self, voice: Voice, modes: [Mode]) {
-  require modes.size <= max_tones
+  require @has_room_for(voice), modes.size <= max_tones
 
-  lane = voice % lanes
-  (end, top) = (Int(@starts[voice + lanes]), Int(@starts[max_voices + lane]))
-  growth = @starts[voice] + modes.size - end
-  if growth > 0 {
-    for row in reverse end..top { @shift(lane, row, row + growth) }
-  } else if growth < 0 {
-    for row in end..top { @shift(lane, row, row + growth) }
-    for row in top + growth..top { @rows[row].put(lane, Mode {}) }
+  claim @tones(voice) == modes.size
+  claim every tone, mode in modes { identical(@ring(voice, tone), Ring { mode }) }
+
+  // The other voices' tones may move to other rows, but they ring as they did.
+  claim every other in 0..max_voices { other == voice or @has_same_tones(other, old self) }
+  claim every sample in 0..tick {
+    if (old self).has_no_strike_from(sample) { @has_no_strike_from(sample) }
   }
 
-  for index, mode in modes { @rows[@starts[voice] + index].put(lane, mode) }
-  for later in voice + lanes..max_voices + lanes by lanes {
-    @starts[later] = u8(@starts[later] + growth)
-  }
+  claim @has_same_room(old self)
+
+  (level, lane) = (voice / lanes, voice % lanes)
+  (start, end) = (Int(@starts[level][lane]), Int(@starts[level + 1][lane]))
+  restack(edit @rows, lane, start, end, @starts[levels][lane], modes)
+  growth = start + modes.size - end
+  for later in level + 1..levels + 1 { @starts[later][lane] = u8(@starts[later][lane] + growth) }
 
   @height = 0
-  for height in @starts[max_voices..] { @height = max(@height, height) }
+  for height in @starts[levels] { @height = max(@height, height) }
 }
 
-inline fn Resonators.shift(edit self, lane: Lane, from: Int, to: Int) {
-  (real, imaginary) = (@rows[from].real[lane], @rows[from].imaginary[lane])
-  mode = Mode {
-    cosine: @rows[from].cosine[lane],
-    sine: @rows[from].sine[lane],
-    gain: @rows[from].gain[lane],
+// Puts these modes in place of a lane's rows from `start` to `end`, and moves the rest of its stack
+// up or down to meet them.
+inline fn restack(
+  edit rows: [Modes],
+  lane: Lane,
+  start: Size,
+  end: Size,
+  top: Size,
+  modes: [Mode],
+) {
+  proved require start <= end <= top <= rows.size and top + start + modes.size - end <= rows.size
+  spec rise = start + modes.size - end
+
+  claim differ_only_in(rows, old rows, lane)
+  claim every row in 0..rows.size {
+    if start <= row < start + modes.size {
+      rows[row].has(lane, Ring { mode: modes[row - start] })
+    } else if rise != 0 and end + rise <= row < top + rise {
+      rows[row].has(lane, (old rows)[row - rise].ring(lane))
+    } else if top + rise <= row < top {
+      rows[row].is_blank(lane)
+    } else {
+      rows[row].is_same_in(lane, (old rows)[row])
+    }
   }
 
-  @rows[to].put(lane, mode, real, imaginary)
+  growth = start + modes.size - end
+  if growth > 0 {
+    for from in reverse end..top {
+      invariant differ_only_in(rows, old rows, lane)
+      invariant has_shifted(rows, old rows, lane, from, top, growth)
+
+      shift(edit rows, lane, from, from + growth)
+    }
+  } else if growth < 0 {
+    for from in end..top {
+      invariant differ_only_in(rows, old rows, lane)
+      invariant has_shifted(rows, old rows, lane, end, from, growth)
+
+      shift(edit rows, lane, from, from + growth)
+    }
+
+    spec shifted = rows
+    for next in top + growth..top {
+      invariant differ_only_in(rows, old rows, lane)
+      invariant every row in 0..rows.size {
+        if top + growth <= row < next {
+          rows[row].is_blank(lane)
+        } else {
+          identical(rows[row], shifted[row])
+        }
+      }
+
+      rows[next].put(lane, Mode {})
+    }
+  }
+
+  spec spaced = rows
+  for index, mode in modes {
+    invariant differ_only_in(rows, old rows, lane)
+    invariant every row in 0..rows.size {
+      if start <= row < start + index {
+        rows[row].has(lane, Ring { mode: modes[row - start] })
+      } else {
+        identical(rows[row], spaced[row])
+      }
+    }
+
+    rows[start + index].put(lane, mode)
+  }
+}
+
+inline fn shift(edit rows: [Modes], lane: Lane, from: Int, to: Int) {
+  (real, imaginary) = (rows[from].real[lane], rows[from].imaginary[lane])
+  mode = Mode {
+    cosine: rows[from].cosine[lane],
+    sine: rows[from].sine[lane],
+    gain: rows[from].gain[lane],
+  }
+
+  rows[to].put(lane, mode, real, imaginary)
 }
 
 // This happens between runs, so any strike has landed. It's forgotten here because the row may now
@@ -92,27 +279,150 @@ inline fn Modes.put(edit self, lane: Lane, mode: Mode, real: F32 = 0.0, imaginar
 
 // Strikes a voice that has modes, at a sample of this tick which is in the next run.
 pub inline fn Resonators.strike(edit self, voice: Voice, sample: i32, size: F32) {
-  // The last mode is struck again in place of those that it lacks, to save a branch.
-  edit rows = @rows[@starts[voice]..@starts[voice + lanes]]
-  if rows.is_empty() { panic("a voice that slips is in use") }
-  for index in 0..max_tones {
-    edit row = rows[min(index, rows.size - 1)]
-    row.strike[voice % lanes] = size
-    row.struck_at[voice % lanes] = sample
+  claim @has_same_room(old self)
+  claim every other in 0..max_voices { @has_same_tones(other, old self) }
+  claim every other in 0..max_voices {
+    every tone in 0..@tones(other) {
+      identical(
+        @last_strike(other, tone),
+        if other == voice { (Int(sample), size) } else { (old self).last_strike(other, tone) },
+      )
+    }
   }
+
+  claim every later in sample + 1..tick + 1 {
+    if (old self).has_no_strike_from(later) { @has_no_strike_from(later) }
+  }
+
+  (level, lane) = (voice / lanes, voice % lanes)
+  strike_all(edit @rows[@starts[level][lane]..@starts[level + 1][lane]], lane, sample, size)
+}
+
+inline fn strike_all(edit rows: [Modes], lane: Lane, sample: i32, size: F32) {
+  require not rows.is_empty()
+  proved require rows.size <= max_tones
+
+  claim differ_only_in(rows, old rows, lane)
+  claim every at, row in rows {
+    identical(row.ring(lane), (old rows)[at].ring(lane))
+      and row.struck_at[lane] == sample
+      and identical(row.strike[lane], size)
+  }
+
+  // The last mode is struck again in place of those that it lacks, to save a branch.
+  for index in 0..max_tones {
+    invariant differ_only_in(rows, old rows, lane)
+    invariant every at, row in rows {
+      identical(row.ring(lane), (old rows)[at].ring(lane))
+        and if at < index {
+          row.struck_at[lane] == sample and identical(row.strike[lane], size)
+        }
+    }
+
+    edit row = rows[min(index, rows.size - 1)]
+    row.strike[lane] = size
+    row.struck_at[lane] = sample
+  }
+}
+
+// A lane's tone after some samples of a run that starts at this sample of the tick.
+spec fn Modes.rung(self, lane: Int, start: Int, samples: Int) -> Ring {
+  require 0 <= lane < lanes
+
+  @ring(lane).after(samples, @struck_at[lane] - start, @strike[lane])
+}
+
+// What a lane of the mix comes to at a sample of a run, once the lowest rows have been added to it.
+spec fn mixed(rows: [Modes], height: Int, lane: Int, start: Int, sample: Int, under: F32) -> F32 {
+  require 0 <= lane < lanes, height <= rows.size
+
+  if height <= 0 { return under }
+  row = rows[height - 1]
+  row.rung(lane, start, sample + 1).real
+    .mul_add(row.gain[lane], mixed(rows, height - 1, lane, start, sample, under))
+}
+
+// What a lane of the mix comes to at a sample of a run, with its own voices' tones and nothing
+// else.
+pub spec fn Resonators.sound(self, lane: Int, start: Int, sample: Int, under: F32) -> F32 {
+  require 0 <= lane < lanes
+
+  mixed(@rows[..@height], @starts[levels][lane], lane, start, sample, under)
 }
 
 // Runs one sample for each row of `mix`, starting at a sample of this tick, and adds each lane's
 // sound to it. A strike is heard in its own sample, where it adds itself times each mode's gain.
-pub simd fn Resonators.run(edit self, start: Size, edit mix: [Row]) {
+pub fn Resonators.run(edit self, start: Size, edit mix: [Row]) {
   require start + mix.size <= tick
+
+  // Each tone rings as it does in the plain version.
+  claim every voice in 0..max_voices {
+    @tones(voice) == (old self).tones(voice) and every tone in 0..@tones(voice) {
+      (struck_at, strike) = (old self).last_strike(voice, tone)
+      identical(
+        @ring(voice, tone),
+        (old self).ring(voice, tone).after(mix.size, struck_at - start, strike),
+      )
+    }
+  }
+
+  // The rows that a free voice has left, or that a shorter stack doesn't reach, add exactly 0.
+  claim every sample in 0..mix.size {
+    every lane in 0..lanes {
+      sound = (old self).sound(lane, start, sample, (old mix)[sample][lane])
+      if sound.abs() <= F32.max_value() { mix[sample][lane] == sound }
+    }
+  }
+
+  claim every sample in 0..tick + 1 {
+    if (old self).has_no_strike_from(sample) { @has_no_strike_from(sample) }
+  }
+
+  claim @has_same_room(old self)
+
+  ring_rows(edit @rows[..@height], start, edit mix)
+  prove every lane in 0..lanes {
+    every row in @starts[levels][lane]..@rows.size { @rows[row].is_blank(lane) }
+  } by {
+    blank_stays_blank(old @rows[row], lane, start, mix.size)
+  }
+
+  prove every sample in 0..mix.size {
+    every lane in 0..lanes {
+      sound = (old self).sound(lane, start, sample, (old mix)[sample][lane])
+      if sound.abs() <= F32.max_value() { mix[sample][lane] == sound }
+    }
+  } by {
+    blanks_add_nothing(old self, @height, lane, start, sample, (old mix)[sample][lane])
+  }
+}
+
+simd fn ring_rows(edit rows: [Modes], start: Size, edit mix: [Row]) {
+  require start + mix.size <= tick
+
+  claim every at, row in rows { row.has_rung((old rows)[at], start, mix.size) }
+  claim every sample, sum in mix {
+    is_mixed(sum, old rows, rows.size, start, sample, (old mix)[sample])
+  }
 
   // This is the hot loop. With two samples at a time, the multipliers never wait for a load or for
   // each other, and AVX2 still has enough registers.
-  edit rows = @rows[..@height]
   for pair in 0..mix.size / 2 {
+    invariant have_rung(rows, old rows, 0, start, 2 * pair, 0)
+    invariant every sample, sum in mix {
+      if sample < 2 * pair {
+        is_mixed(sum, old rows, rows.size, start, sample, (old mix)[sample])
+      } else {
+        identical(sum, (old mix)[sample])
+      }
+    }
+
     var first = mix[2 * pair], second = mix[2 * pair + 1]
-    for edit row in rows {
+    for at, edit row in rows {
+      invariant have_rung(rows, old rows, at, start, 2 * pair, 2)
+      invariant is_mixed(first, old rows, at, start, 2 * pair, (old mix)[2 * pair])
+      invariant is_mixed(second, old rows, at, start, 2 * pair + 1, (old mix)[2 * pair + 1])
+
       var real = row.real, imaginary = row.imaginary
       row.step(i32(start + 2 * pair), edit real, edit imaginary, edit first)
       row.step(i32(start + 2 * pair + 1), edit real, edit imaginary, edit second)
@@ -126,7 +436,10 @@ pub simd fn Resonators.run(edit self, start: Size, edit mix: [Row]) {
 
   if mix.size % 2 == 1 {
     var last = mix[mix.size - 1]
-    for edit row in rows {
+    for at, edit row in rows {
+      invariant have_rung(rows, old rows, at, start, mix.size - 1, 1)
+      invariant is_mixed(last, old rows, at, start, mix.size - 1, (old mix)[mix.size - 1])
+
       var real = row.real, imaginary = row.imaginary
       row.step(i32(start + mix.size - 1), edit real, edit imaginary, edit last)
       row.real = real
@@ -139,6 +452,14 @@ pub simd fn Resonators.run(edit self, start: Size, edit mix: [Row]) {
 
 // The state is passed apart from its row, so that it stays in registers between samples.
 inline fn Modes.step(self, sample: i32, edit real: Row, edit imaginary: Row, edit sum: Row) {
+  claim every k in 0..lanes {
+    before = Ring { ..@ring(k), real: old real[k], imaginary: old imaginary[k] }
+    after = before.next(if @struck_at[k] == sample { @strike[k] } else { 0.0 })
+    identical(real[k], after.real)
+      and identical(imaginary[k], after.imaginary)
+      and identical(sum[k], after.real.mul_add(@gain[k], old sum[k]))
+  }
+
   for k in 0..lanes {
     strike = if @struck_at[k] == sample { @strike[k] } else { 0.0 }
     turned = real[k] * @sine[k]
@@ -150,7 +471,22 @@ inline fn Modes.step(self, sample: i32, edit real: Row, edit imaginary: Row, edi
 
 // Forgets the tick's strikes, and silences the modes that are too faint to hear.
 pub simd fn Resonators.end_tick(edit self) {
-  for edit row in @rows[..@height] {
+  claim @has_no_strike_from(0) and @has_same_room(old self)
+  claim every voice in 0..max_voices {
+    @tones(voice) == (old self).tones(voice) and every tone in 0..@tones(voice) {
+      identical(@ring(voice, tone), (old self).ring(voice, tone).unless_faint())
+    }
+  }
+
+  for done, edit row in @rows[..@height] {
+    invariant @rows.size == old @rows.size and every at in 0..@rows.size {
+      if at < done {
+        @rows[at].has_ended_tick(old @rows[at])
+      } else {
+        identical(@rows[at], old @rows[at])
+      }
+    }
+
     row.struck_at = not_struck
     for k in 0..lanes {
       is_faint = row.real[k].abs() + row.imaginary[k].abs() < faintest
@@ -161,10 +497,13 @@ pub simd fn Resonators.end_tick(edit self) {
 }
 
 inline fn Resonators.rows_of(self, voice: Voice) -> [Modes] {
-  @rows[@starts[voice]..@starts[voice + lanes]]
+  (level, lane) = (voice / lanes, voice % lanes)
+  @rows[@starts[level][lane]..@starts[level + 1][lane]]
 }
 
 pub fn Resonators.is_silent(self, voice: Voice) -> Bool {
+  claim result == every tone in 0..@tones(voice) { @ring(voice, tone).is_silent() }
+
   lane = voice % lanes
   @rows_of(voice).all(row => row.real[lane] == 0.0 and row.imaginary[lane] == 0.0)
 }
@@ -176,32 +515,81 @@ pub fn Resonators.last_sample(self, voice: Voice) -> F32 {
   sample
 }
 
-// Finds the sum of the squares of each voice's amplitudes, with voice v in row `v / lanes`.
+// The sum of the squares of the amplitudes of a voice's first tones.
+pub spec fn Resonators.power(self, voice: Int, tones: Int) -> F32 {
+  require 0 <= voice < max_voices
+
+  if tones <= 0 { 0.0 } else { @power(voice, tones - 1) + @ring(voice, tones - 1).power() }
+}
+
+// Finds each voice's power, with voice v in row `v / lanes`.
 pub simd fn Resonators.measure(self, edit powers: [Row]) {
-  require powers.size <= max_voices / lanes
+  require powers.size <= levels
+
+  claim every voice in 0..powers.size * lanes {
+    identical(powers[voice / lanes][voice % lanes], @power(voice, @tones(voice)))
+  }
 
   for level, edit power in powers {
-    var start = [i32(0); lanes], end = [i32(0); lanes], sum = zeros
-    for k in 0..lanes {
-      start[k] = @starts[level * lanes + k]
-      end[k] = @starts[(level + 1) * lanes + k]
+    invariant every voice in 0..level * lanes {
+      identical(powers[voice / lanes][voice % lanes], @power(voice, @tones(voice)))
     }
 
-    var lowest = i32(@height), highest: i32 = 0
-    for k in 0..lanes {
-      lowest = min(lowest, start[k])
-      highest = max(highest, end[k])
-    }
-
-    for index in lowest..highest {
-      row = @rows[index]
-      for k in 0..lanes {
-        size = row.real[k] * row.real[k] + row.imaginary[k] * row.imaginary[k]
-        is_own = (start[k] <= index) & (index < end[k])
-        sum[k] = if is_own { sum[k] + row.gain[k] * row.gain[k] * size } else { sum[k] }
-      }
-    }
-
-    power = sum
+    power = @measure_level(level)
   }
+}
+
+inline fn Resonators.measure_level(self, level: Size) -> Row {
+  require level < levels
+
+  claim every k in 0..lanes {
+    identical(result[k], @power(level * lanes + k, @tones(level * lanes + k)))
+  }
+
+  var start = [i32(0); lanes], end = [i32(0); lanes], sum = zeros
+  for k in 0..lanes {
+    start[k] = @starts[level][k]
+    end[k] = @starts[level + 1][k]
+  }
+
+  prove every k in 0..lanes {
+    start[k] == @starts[level][k] and end[k] == @starts[level + 1][k]
+  }
+
+  var lowest = i32(@height), highest: i32 = 0
+  for k in 0..lanes {
+    invariant 0 <= lowest
+      and highest <= @height
+      and every j in 0..k { lowest <= start[j] and end[j] <= highest }
+
+    lowest = min(lowest, start[k])
+    highest = max(highest, end[k])
+  }
+
+  for index in lowest..highest {
+    invariant every k in 0..lanes {
+      identical(sum[k], @power(level * lanes + k, min(index, end[k]) - start[k]))
+    }
+
+    row = @rows[index]
+    spec below = sum
+    for k in 0..lanes {
+      invariant every j in 0..lanes {
+        identical(
+          sum[j],
+          if j < k and start[j] <= index < end[j] {
+            below[j] + row.ring(j).power()
+          } else {
+            below[j]
+          },
+        )
+      }
+
+      size = row.real[k] * row.real[k] + row.imaginary[k] * row.imaginary[k]
+      is_own = (start[k] <= index) & (index < end[k])
+      sum[k] = if is_own { sum[k] + row.gain[k] * row.gain[k] * size } else { sum[k] }
+    }
+  }
+
+  sum
 }
