@@ -238,10 +238,11 @@ fn Mixer.run(edit self, edit audio: [F32], hear: fn(Noise)) {
   }
 
   for sample, row in mix { audio[sample] = rows.total(row) }
-  @slips.drain(audio.size, slip => {
+  count = @slips.sort(audio.size)
+  for slip in @slips.sorted[..count] {
     object = @roster.owners[slip.voice] else panic("a free voice is at rest")
     hear(Noise { object, sample: @now + slip.sample, loudness: slip.loudness })
-  })
+  }
 }
 
 // Returns none if the object isn't in this mixer.

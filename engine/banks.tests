@@ -20,7 +20,10 @@ fn Bank.play(edit self, edit mix: [Row; tick]) -> List<(Int, Int, F32)> {
   var found = List<(Int, Int, F32)>(), slips = Slips(max_voices)
   for start in 0..tick by slide {
     @run(slide, start, edit mix[start..start + slide], edit slips)
-    slips.drain(slide, slip => found.push((start + slip.sample, slip.voice, slip.loudness)))
+    count = slips.sort(slide)
+    for slip in slips.sorted[..count] {
+      found.push((start + slip.sample, slip.voice, slip.loudness))
+    }
   }
 
   found

@@ -6,9 +6,8 @@ test "slips are heard earliest first, and at one sample in the order that they w
 
   // The second run shows that the first left nothing behind.
   for _ in 0..2 {
-    var heard = List<Slip>()
     for slip in found { slips.add(slip) }
-    slips.drain(Int(samples.max() else 0) + 1, slip => heard.push(slip))
-    expect heard == found.sorted_by(slip => slip.sample)
+    count = slips.sort(Int(samples.max() else 0) + 1)
+    expect slips.sorted[..count] == found.sorted_by(slip => slip.sample)
   }
 }
