@@ -10,7 +10,7 @@ import ./engine/friction { Contact, Motion, Pace, Pressure, Speed }
 import ./engine/materials { Body }
 import ./engine/rosters { Roster }
 import ./engine/rows { Row, tick, zeros }
-import ./engine/shelves { BodyId, Shelf }
+import ./engine/shelves { BodyId, Shelf, Sound }
 import ./engine/slips { Slips }
 import ./engine/tails { Tail }
 import ./engine/voices { max_groups, max_voices }
@@ -61,6 +61,7 @@ pub type Mixer {
   tags: List<Tag> = [],
   entries: List<Entry> = [],
   shelf: Shelf,
+  bodies: ProofOnly<List<BodyId?>> = proof_only([]),  // Each slot's, if it has an object.
   spare_slots: List<u32> = [],
   objects_added: Int = 0,
   roster: Roster<Object>,
@@ -89,6 +90,27 @@ pub type Mixer {
   claim every slot in @spare_slots { slot < @tags.size and @tags[slot].generation % 2 == 0 }
   claim every slot in @spare_slots { @spare_slots.count(other => other == slot) == 1 }
 
+  // The shelf knows how many objects have each body.
+  claim @entries.size == @tags.size and @bodies.size == @tags.size
+  claim every slot, tag in @tags {
+    @bodies[slot] == if tag.generation % 2 == 1 { some(@entries[slot].body) } else { none }
+  }
+  claim every id: BodyId { @shelf.users(id) == @bodies.count(body => body == id) }
+
+  // An object keeps its own material for as long as it's in the mixer.
+  claim every method {
+    every object: Object {
+      if (old self).sound_of(object) is some(sound) and @tag_of(object) is not none {
+        identical(@sound_of(object), some(sound))
+      }
+    }
+  }
+
+spec fn Mixer.sound_of(self, object: Object) -> Sound? {
+  _ = try @tag_of(object)
+  @shelf.sound_of((try @entries.get(object.slot)).body)
+}
+
 // `voices` is the most objects that can sound at once. Any number can be added.
 pub fn Mixer.new(sample_rate: SampleRate, voices: Size) -> Mixer {
   Mixer {
@@ -106,6 +128,12 @@ pub fn Mixer.new(sample_rate: SampleRate, voices: Size) -> Mixer {
 
 // Adds an object, at rest. It takes no voice until it moves.
 pub fn Mixer.add(edit self, material: Material) -> Object fails BadMaterial {
+  claim succeeds == material.is_allowed(@sample_rate)
+  claim if fails { identical(self, old self) }
+  claim if succeeds {
+    @sound_of(result) is some(sound) and sound.is_of(Body(material, @sample_rate))
+  }
+
   // The object is a new one, and the others are left as they were.
   claim if succeeds {
     (old self).tag_of(result) is none and @tag_of(result) is not none
@@ -122,12 +150,14 @@ pub fn Mixer.add(edit self, material: Material) -> Object fails BadMaterial {
   entry = Entry { body, contact: Contact(seed: u32.wrap(@objects_added) *% 0x9e37_79b9) }
   if @spare_slots.pop() is some(slot) {
     @entries[slot] = entry
+    @bodies = proof_only(@bodies.with_item_at(slot, body))
     @tags[slot].generation += 1
     return Object { slot, generation: @tags[slot].generation }
   }
 
-  object = Object { slot: u32(@tags.size), generation: 1 }
+  object = Object { slot: u32.of(@tags.size) else shelves.out_of_room(), generation: 1 }
   @entries.push(entry)
+  @bodies = proof_only(@bodies + [some(body)])
   @tags.push(Tag { generation: 1 })
   object
 }
@@ -142,6 +172,7 @@ pub fn Mixer.remove(edit self, object: Object) -> Bool {
   tag = @tag_of(object) else return false
   if tag.voice is some(voice) { @free(voice) }
   @shelf.remove(@entries[object.slot].body)
+  @bodies = proof_only(@bodies.with_item_at(object.slot, none))
 
   // A slot that has used up its generations is never used again.
   next = tag.generation.checked_add(1)

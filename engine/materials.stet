@@ -44,20 +44,39 @@ pub type Body {
   pub readonly modes: List<Mode>,
   pub readonly energy: F32,  // The power that a strike of 1 rings with, added up over all samples.
 }
+  claim 0.0 <= @roughness <= 1.0 and 0.0 <= @energy <= max_energy
+  claim 1 <= @modes.size <= max_tones and every mode in @modes { 0.0 <= mode.gain <= 1.0 }
+
+// Six tones at full gain, with the longest decay and at the highest rate, have less than this.
+pub const max_energy: F32 = 1_000_000.0
+
+// Power falls by a factor of a million in a tone's decay.
+const log_of_fall = F32(1_000_000).ln()
+
+// These are the README's limits.
+pub spec fn Material.is_allowed(self, rate: Int) -> Bool {
+  0.0 <= @roughness <= 1.0 and 1 <= @tones.size <= 6 and every tone in @tones {
+    20.0 <= tone.hertz < F32(rate) / 2.0 and 0.001 <= tone.decay <= 10.0 and 0.0 <= tone.gain <= 1.0
+  }
+}
 
 pub fn Body.new(material: Material, rate: SampleRate) -> Body fails BadMaterial {
+  claim succeeds == material.is_allowed(rate)
+
   if not 0.0 <= material.roughness <= 1.0 { fail :roughness }
   if not 1 <= material.tones.size <= max_tones { fail :tone_count }
 
   var modes = List<Mode>(), energy: F32 = 0.0
   for index, tone in material.tones {
+    invariant 0.0 <= energy <= 150_000.0 * F32(index)
+
     if not 20.0 <= tone.hertz < F32(rate) / 2.0 { fail :hertz(index) }
     if not 0.001 <= tone.decay <= 10.0 { fail :decay(index) }
     if not 0.0 <= tone.gain <= 1.0 { fail :gain(index) }
     modes.push(mode_of(tone, rate))
 
-    // Power falls by a factor of a million in the decay, and this is the area under that curve.
-    energy += tone.gain * tone.gain * tone.decay * F32(rate) / F32(1_000_000).ln()
+    // This is the area under the curve of its falling power.
+    energy += tone.gain * tone.gain * tone.decay * F32(rate) / log_of_fall
   }
 
   Body { roughness: material.roughness, modes, energy }

@@ -1,7 +1,7 @@
 // The bodies of a mixer's objects. Objects of one material usually share a body, and a body takes
 // room only for the tones that it has.
 
-import ./materials { Body, Mode, max_tones }
+import ./materials { Body, Mode, max_energy, max_tones }
 
 // Names a body on a shelf.
 pub type BodyId = u32
@@ -18,15 +18,75 @@ pub type Shelf {
   // for its next user, which costs less room than an index of them all would.
   recent: [BodyId; 256] = [0; 256],
 }
+  claim every place in @places {
+    1 <= place.tones <= max_tones
+      and place.first_mode + place.tones <= @modes.size
+      and 0.0 <= place.roughness <= 1.0
+      and 0.0 <= place.energy <= max_energy
+  }
+  claim every mode in @modes { 0.0 <= mode.gain <= 1.0 }
 
-pub fn Shelf.new() -> Shelf { Shelf {} }
+  // No two bodies have a mode in common.
+  claim every later in 0..@places.size {
+    every id in 0..later {
+      @places[id].first_mode + @places[id].tones <= @places[later].first_mode
+    }
+  }
+
+  // A spare has no users, and is only listed once.
+  claim every index, ids in @spares {
+    every at, id in ids {
+      id < @places.size
+        and @places[id].users == 0
+        and @places[id].tones == index + 1
+        and every earlier in 0..at { ids[earlier] != id }
+    }
+  }
+
+pub spec fn Shelf.users(self, id: Int) -> Int {
+  if 0 <= id < @places.size { @places[id].users } else { 0 }
+}
+
+// What an object sounds like.
+pub spec data Sound { roughness: F32, energy: F32, modes: List<Mode> }
+
+pub spec fn Shelf.sound_of(self, id: Int) -> Sound? {
+  if @users(id) == 0 { return none }
+  place = @places[id]
+  Sound {
+    roughness: place.roughness,
+    energy: place.energy,
+    modes: @modes[place.first_mode..place.first_mode + place.tones],
+  }
+}
+
+// One that's shared may differ in the sign of a zero, and so be equal but not identical.
+pub spec fn Sound.is_of(self, body: Body) -> Bool {
+  @roughness == body.roughness
+    and @energy == body.energy
+    and (identical(@modes, body.modes) or @modes == body.modes)
+}
+
+pub fn Shelf.new() -> Shelf {
+  claim every id: BodyId { result.users(id) == 0 }
+
+  Shelf {}
+}
 
 // Keeps a body for one more object.
 pub fn Shelf.add(edit self, body: Body) -> BodyId {
+  claim @sound_of(result) is some(sound) and sound.is_of(body)
+  claim every id: BodyId { @users(id) == (old self).users(id) + Int(id == result) }
+
+  // A body that's in use is never written over.
+  claim every id: BodyId {
+    if (old self).users(id) > 0 { identical(@sound_of(id), (old self).sound_of(id)) }
+  }
+
   hash = hash_of(body)
   known = @recent[hash]
   if @is_using(known, body) {
-    @places[known].users += 1
+    @places[known].users = @places[known].users.checked_add(1) else out_of_room()
     return known
   }
 
@@ -40,16 +100,33 @@ pub fn Shelf.add(edit self, body: Body) -> BodyId {
 
 // Notes that a body has one user fewer.
 pub fn Shelf.remove(edit self, id: BodyId) {
+  proved require @users(id) > 0
+
+  claim every other: BodyId { @users(other) == (old self).users(other) - Int(other == id) }
+  claim every other: BodyId {
+    if @users(other) > 0 { identical(@sound_of(other), (old self).sound_of(other)) }
+  }
+
   edit place = @places[id]
   place.users -= 1
   if place.users == 0 { @spares[place.tones - 1].push(id) }
 }
 
-pub inline fn Shelf.roughness(self, id: BodyId) -> F32 { @places[id].roughness }
+pub inline fn Shelf.roughness(self, id: BodyId) -> F32 {
+  claim if @sound_of(id) is some(sound) { identical(result, sound.roughness) }
 
-pub inline fn Shelf.energy(self, id: BodyId) -> F32 { @places[id].energy }
+  @places[id].roughness
+}
+
+pub inline fn Shelf.energy(self, id: BodyId) -> F32 {
+  claim if @sound_of(id) is some(sound) { identical(result, sound.energy) }
+
+  @places[id].energy
+}
 
 pub fn Shelf.modes_of(self, id: BodyId) -> [Mode] {
+  claim if @sound_of(id) is some(sound) { identical(result, sound.modes) }
+
   first = Int(@places[id].first_mode)
   @modes[first..first + @places[id].tones]
 }
@@ -63,16 +140,18 @@ fn Shelf.is_using(self, id: BodyId, body: Body) -> Bool {
 }
 
 fn Shelf.make_room(edit self, tones: Size) -> BodyId {
-  @places.push(Place {
-    roughness: 0.0,
-    energy: 0.0,
-    first_mode: u32(@modes.size),
-    tones: u8(tones),
-    users: 0,
-  })
+  require 1 <= tones <= max_tones
 
+  id = u32.of(@places.size) else out_of_room()
+  first_mode = u32.of(@modes.size) else out_of_room()
+  @places.push(Place { roughness: 0.0, energy: 0.0, first_mode, tones: u8(tones), users: 0 })
   @modes.grow_by(tones, Mode {})
-  u32(@places.size - 1)
+  id
+}
+
+// It takes over 50 GB of objects to get here.
+pub fn out_of_room() -> never {
+  panic("a mixer has room for 2^32 objects, and as many tones")
 }
 
 fn hash_of(body: Body) -> u8 {
