@@ -1,7 +1,12 @@
 // A bank is up to 256 voices that run together, from their motion to their sound.
 
+part proofs/banks
+
 import ./friction { Contact, Friction, Motion, Pace, Wait }
 import ./materials { Mode }
+import ./playing { Playing }
+import ./ringing { Ring }
+import ./rubbing { Rubbing }
 import ./resonators { Resonators }
 import ./rows { Row, greater, lanes, tick, zeros }
 import ./slips { Slip, Slips }
@@ -15,18 +20,70 @@ type Response {
 }
 
 pub type Bank {
-  first_voice: Size,
+  pub readonly first_voice: Size,
   friction: Friction,
   responses: List<Response>,
-  resonators: Resonators,
+  pub readonly resonators: Resonators,
   ringing_power: List<Row>,  // As it was last measured. Voice v is in row `v / lanes`.
   in_use: Voices = Voices {},
   resting: Voices = Voices {},  // Those in use whose objects are at rest.
 }
+  claim @responses.size == @friction.voices()
+    and @ringing_power.size == @responses.size.ceil_div(lanes)
+  claim @first_voice + @responses.size <= u32.max_value()
+  claim every voice in 0..@responses.size { @resonators.has_room_for(voice) }
+
+  // A free voice has no tones, and is at rest.
+  claim every voice in 0..max_voices { @in_use.has(voice) == (@resonators.tones(voice) > 0) }
+  claim every voice in 0..max_voices {
+    if @in_use.has(voice) {
+      voice < @responses.size and @resting.has(voice) == @friction.plain(voice).is_at_rest()
+    } else {
+      not @resting.has(voice) and (voice >= @responses.size or @friction.plain(voice).is_at_rest())
+    }
+  }
+
+pub spec fn Bank.voices(self) -> Int { @responses.size }
+
+// A voice as the plain version has it.
+pub spec fn Bank.plain(self, voice: Int) -> Playing {
+  require 0 <= voice < @voices()
+
+  Playing {
+    is_in_use: @in_use.has(voice),
+    rubbing: @friction.plain(voice),
+    total_gain: @responses[voice].total_gain,
+    energy: @responses[voice].energy,
+    expected_power: @responses[voice].expected_power,
+    ringing_power: @resonators.power(voice, @resonators.tones(voice)),
+    measured_power: @ringing_power[voice / lanes][voice % lanes],
+  }
+}
+
+pub spec fn Bank.has_same_voices(self, other: Bank) -> Bool {
+  @first_voice == other.first_voice and @voices() == other.voices()
+}
+
+// Whether the other voices are as they were, and nothing has been struck.
+pub spec fn Bank.differs_only_at(self, voice: Int, before: Bank) -> Bool {
+  @has_same_voices(before)
+    and every other in 0..@voices() {
+      other == voice
+        or (identical(@plain(other), before.plain(other))
+          and @resonators.has_same_tones(other, before.resonators))
+    }
+    and every sample in 0..tick {
+      if before.resonators.has_no_strike_from(sample) { @resonators.has_no_strike_from(sample) }
+    }
+}
 
 // `first_voice` is the number that the mixer has for this bank's voice 0.
 pub fn Bank.new(first_voice: Size, voices: Size) -> Bank {
-  require voices <= max_voices
+  require voices <= max_voices, first_voice + voices <= u32.max_value()
+
+  claim result.first_voice == first_voice and result.voices() == voices
+  claim every voice in 0..voices { not result.plain(voice).is_in_use }
+  claim result.resonators.has_no_strike_from(0)
 
   Bank {
     first_voice,
@@ -37,7 +94,11 @@ pub fn Bank.new(first_voice: Size, voices: Size) -> Bank {
   }
 }
 
-pub fn Bank.is_idle(self) -> Bool { @resonators.is_empty() }
+pub fn Bank.is_idle(self) -> Bool {
+  claim result == every voice in 0..@voices() { not @plain(voice).is_in_use }
+
+  @resonators.is_empty()
+}
 
 // Gives a voice to an object, in place of any that had it. It starts silent and at rest.
 pub fn Bank.start(
@@ -48,6 +109,20 @@ pub fn Bank.start(
   energy: F32,
   modes: [Mode],
 ) {
+  proved require voice < @voices() and 1 <= modes.size <= materials.max_tones
+  proved require every mode in modes { 0.0 <= mode.gain <= 1.0 }
+
+  claim never panics
+  claim @differs_only_at(voice, old self)
+  claim @plain(voice).is_in_use and @plain(voice).is_measured()
+  claim contact.is_of(@plain(voice).rubbing) and @plain(voice).rubbing.is_at_rest()
+  claim identical(@plain(voice).rubbing.roughness, roughness)
+  claim identical(@plain(voice).total_gain, materials.total_gain(modes))
+  claim identical(@plain(voice).energy, energy)
+  claim identical(@plain(voice).ringing_power, 0.0) and identical(@plain(voice).expected_power, 0.0)
+  claim @resonators.tones(voice) == modes.size
+  claim every tone, mode in modes { identical(@resonators.ring(voice, tone), Ring { mode }) }
+
   @friction.put(voice, contact, roughness)
   @responses[voice] = Response { total_gain: materials.total_gain(modes), energy }
   @resonators.put(voice, modes)
@@ -58,15 +133,46 @@ pub fn Bank.start(
 
 // Silences a voice at once.
 pub fn Bank.stop(edit self, voice: Voice) {
+  proved require voice < @voices()
+
+  claim never panics
+  claim @differs_only_at(voice, old self) and not @plain(voice).is_in_use
+
   @friction.rest(voice)
   @resonators.put(voice, [])
   @in_use.remove(voice)
   @resting.remove(voice)
 }
 
-pub fn Bank.contact(self, voice: Voice) -> Contact { @friction.contact(voice) }
+pub fn Bank.contact(self, voice: Voice) -> Contact {
+  proved require voice < @voices()
+
+  claim never panics
+  claim result.is_of(@plain(voice).rubbing)
+
+  @friction.contact(voice)
+}
+
+// What a voice is once it's been given a motion.
+pub spec fn moved(voice: Playing, motion: Motion, pace: Pace) -> Playing {
+  if motion.is_rest() {
+    return Playing { ..voice, rubbing: Rubbing { ..voice.rubbing, pull: 0.0 }, expected_power: 0.0 }
+  }
+
+  Playing {
+    ..voice,
+    rubbing: voice.rubbing.moved(motion.speed, motion.pressure, pace.rate),
+    expected_power: motion.drive(voice.rubbing.roughness, pace).power * voice.energy,
+  }
+}
 
 pub inline fn Bank.move(edit self, voice: Voice, motion: Motion, pace: Pace) {
+  proved require voice < @voices() and @plain(voice).is_in_use
+
+  claim never panics
+  claim @differs_only_at(voice, old self) and identical(@resonators, old @resonators)
+  claim identical(@plain(voice), moved((old self).plain(voice), motion, pace))
+
   edit response = @responses[voice]
   if motion.is_rest() {
     @friction.rest(voice)
@@ -83,48 +189,230 @@ pub fn Bank.last_sample(self, voice: Voice) -> F32 { @resonators.last_sample(voi
 // How loud a voice counts as when they run out. Its ringing alone wouldn't do, since a door that's
 // just been flung hasn't slipped yet, and objects would keep taking the voice from one another.
 pub inline fn Bank.power(self, voice: Voice) -> F32 {
+  proved require voice < @voices()
+
+  claim if @plain(voice).is_measured() { identical(result, @plain(voice).power()) }
+
   greater(@ringing_power[voice / lanes][voice % lanes], @responses[voice].expected_power)
 }
 
 // Brings each voice's power up to date with its ringing.
-pub fn Bank.measure(edit self) { @resonators.measure(edit @ringing_power) }
+pub fn Bank.measure(edit self) {
+  claim never panics
+  claim @has_same_voices(old self) and identical(@resonators, old @resonators)
+  claim every voice in 0..@voices() {
+    before = (old self).plain(voice)
+    identical(@plain(voice), Playing { ..before, measured_power: before.ringing_power })
+  }
+
+  @resonators.measure(edit @ringing_power)
+}
+
+// Whether the plain version has this slip in the coming samples, and it can be heard.
+pub spec fn Bank.is_due(self, slip: Slip, samples: Int, slide: Int) -> Bool {
+  voice = slip.voice - @first_voice
+  0 <= voice < @voices()
+    and @plain(voice).is_in_use
+    and slip.sample < samples
+    and slip.loudness > 0.0
+    and identical(slip.loudness, @plain(voice).loudness_at(slip.sample, slide))
+}
+
+// Whether each voice is what the plain version makes of `before` in some samples of one tick. So
+// each slip has struck its voice's tones, at its sample and its size, and nothing else has.
+pub spec fn Bank.has_run(self, before: Bank, samples: Int, slide: Int) -> Bool {
+  @has_same_voices(before) and every voice in 0..@voices() {
+    @plain(voice).is_in_use == before.plain(voice).is_in_use
+      and (not @plain(voice).is_in_use
+        or @plain(voice).follows(before.plain(voice), samples, slide))
+      and @resonators.tones(voice) == before.resonators.tones(voice)
+      and every tone in 0..@resonators.tones(voice) {
+        identical(
+          @resonators.ring(voice, tone),
+          playing.struck(
+            before.resonators.ring(voice, tone),
+            before.plain(voice).rubbing,
+            samples,
+            slide,
+          ),
+        )
+      }
+  }
+}
 
 // Runs one sample for each row of `mix`, starting at a sample of this tick, and adds each lane's
 // sound to it.
-pub fn Bank.run(edit self, slide: Wait, start: Size, edit mix: [Row], edit slips: Slips) {
+pub fn Bank.run(edit self, slide: Wait, start: Size, edit mix: [Row], edit found: Slips) {
   require mix.size <= slide + 1, start + mix.size <= tick
+  proved require @resonators.has_no_strike_from(start)
+  proved require slips.are_of_voices_below(found.waiting(), @first_voice)
+  proved require @first_voice + @voices() <= found.sorted.size
 
-  samples = i32(mix.size)
-  var slipped = @friction.run(@in_use, slide, samples)
-  for group in 0..max_groups {
-    invariant @friction.is_ready_to_slip(slipped, slide, samples)
+  claim never panics
+  claim @has_run(old self, mix.size, slide) and @resonators.has_no_strike_from(start + mix.size)
+  claim found.sorted.size == (old found).sorted.size
 
-    while slipped.pop_from(group) is some(voice) {
-      invariant @friction.is_ready_to_slip(slipped, slide, samples)
-      decreases slipped.groups[group]
+  // Each of the plain version's slips is added once, and nothing else is.
+  claim slips.extends(found.waiting(), (old found).waiting())
+  claim slips.are_of_voices_below(found.waiting(), @first_voice + @voices())
+  claim every at in (old found).waiting().size..found.waiting().size {
+    (old self).is_due(found.waiting()[at], mix.size, slide)
+  }
 
-      strike = @friction.slip(voice, slide, samples)
-      @resonators.strike(voice, i32(start + strike.sample), strike.size)
-
-      // A slip that makes no sound, because every tone is muted, isn't reported.
-      loudness = strike.size * @responses[voice].total_gain
-      if loudness > 0.0 {
-        slips.add(Slip { voice: u32(@first_voice + voice), loudness, sample: strike.sample })
+  claim every voice in 0..@voices() {
+    every sample in 0..mix.size {
+      if (old self).plain(voice).loudness_at(sample, slide) > 0.0 {
+        slips.has_one_at(found.waiting(), @first_voice + voice, sample)
       }
     }
+  }
+
+  samples = i32(mix.size)
+  slipped = @friction.run(@in_use, slide, samples)
+  @finish_slips(slipped, slide, start, samples, edit found)
+  prove every voice in 0..@voices() {
+    every tone in 0..@resonators.tones(voice) {
+      (at, size) = @resonators.last_strike(voice, tone)
+      ring = (old self).resonators.ring(voice, tone)
+      identical(
+        ring.after(samples, at - start, size),
+        playing.struck(ring, (old self).plain(voice).rubbing, samples, slide),
+      )
+    }
+  } by {
+    playing.is_struck_once(
+      (old self).resonators.ring(voice, tone),
+      (old self).plain(voice).rubbing,
+      samples,
+      slide,
+      @resonators.last_strike(voice, tone).0 - start,
+      @resonators.last_strike(voice, tone).1,
+    )
   }
 
   @resonators.run(start, edit mix)
 }
 
-// Silences what's too faint to hear. Returns the voices whose objects are now at rest and silent,
-// and so have no more use for them.
+inline fn Bank.finish_slips(
+  edit self,
+  slipped: Voices,
+  slide: Wait,
+  start: Size,
+  samples: Wait,
+  edit found: Slips,
+) {
+  proved require @friction.is_ready_to_slip(slipped, slide, samples) and start + samples <= tick
+  proved require slips.are_of_voices_below(found.waiting(), @first_voice)
+  proved require @first_voice + @voices() <= found.sorted.size
+  spec earlier = (old found).waiting()
+
+  claim never panics
+  claim found.sorted.size == (old found).sorted.size
+  claim @has_slipped_below(@voices(), slipped, old self, slide, start, samples)
+  claim (old self).has_listed_below(@voices(), slipped, found.waiting(), earlier, slide, samples)
+
+  var left = copy slipped
+  spec var next = 0
+  for group in 0..max_groups {
+    invariant 0 <= next <= min(@voices(), group * voices.group_size)
+      and found.sorted.size == (old found).sorted.size
+    invariant every voice in 0..max_voices {
+      left.has(voice) == (slipped.has(voice) and voice >= next)
+    }
+
+    invariant every voice in 0..group * voices.group_size { not left.has(voice) }
+    invariant @has_slipped_below(next, slipped, old self, slide, start, samples)
+    invariant (old self).has_listed_below(next, slipped, found.waiting(), earlier, slide, samples)
+
+    while left.pop_from(group) is some(voice) {
+      invariant 0 <= next <= min(@voices(), (group + 1) * voices.group_size)
+        and found.sorted.size == (old found).sorted.size
+      invariant every other in 0..max_voices {
+        left.has(other) == (slipped.has(other) and other >= next)
+      }
+
+      invariant every other in 0..group * voices.group_size { not left.has(other) }
+      invariant @has_slipped_below(next, slipped, old self, slide, start, samples)
+      invariant (old self).has_listed_below(next, slipped, found.waiting(), earlier, slide, samples)
+      decreases left.groups[group]
+
+      strike = @slip(voice, slide, start, samples)
+
+      // A slip that makes no sound, because every tone is muted, isn't reported.
+      loudness = strike.size * @responses[voice].total_gain
+      if loudness > 0.0 {
+        found.add(Slip { voice: u32(@first_voice + voice), loudness, sample: strike.sample })
+      }
+
+      spec next = voice + 1
+    }
+  }
+}
+
+inline fn Bank.slip(
+  edit self,
+  voice: Voice,
+  slide: Wait,
+  start: Size,
+  samples: Wait,
+) -> friction.Strike {
+  proved require voice < @voices() and not @friction.plain(voice).is_at_rest()
+  proved require 0 <= @friction.plain(voice).slip_sample(samples, slide) < samples <= tick - start
+  spec slipping = (old self).friction.plain(voice)
+
+  claim never panics
+  claim @is_only_struck(old self, start + samples)
+    and @has_slipped(voice, old self, slide, start, samples)
+  claim every other in 0..@voices() { other == voice or @has_not_slipped(other, old self) }
+  claim identical(result.size, slipping.strike())
+    and result.sample == slipping.slip_sample(samples, slide)
+
+  strike = @friction.slip(voice, slide, samples)
+  @resonators.strike(voice, i32(start + strike.sample), strike.size)
+  strike
+}
+
+// Whether a voice's object is at rest and silent, and so has no more use for it.
+pub spec fn Bank.is_finished(self, voice: Int) -> Bool {
+  0 <= voice < @voices()
+    and @plain(voice).is_in_use
+    and @plain(voice).rubbing.is_at_rest()
+    and every tone in 0..@resonators.tones(voice) { @resonators.ring(voice, tone).is_silent() }
+}
+
+// Silences what's too faint to hear, and returns the voices that are then finished.
 pub fn Bank.end_tick(edit self) -> Voices {
+  claim never panics
+  claim @has_same_voices(old self) and @resonators.has_no_strike_from(0)
+  claim every voice in 0..max_voices { result.has(voice) == @is_finished(voice) }
+  claim every voice in 0..@voices() {
+    identical(@plain(voice), Playing {
+      ..(old self).plain(voice),
+      ringing_power: @plain(voice).ringing_power,
+    })
+      and @resonators.tones(voice) == (old self).resonators.tones(voice)
+      and every tone in 0..@resonators.tones(voice) {
+        identical(
+          @resonators.ring(voice, tone),
+          (old self).resonators.ring(voice, tone).unless_faint(),
+        )
+      }
+  }
+
   @resonators.end_tick()
+  @finished_voices()
+}
+
+inline fn Bank.finished_voices(self) -> Voices {
+  claim never panics
+  claim every voice in 0..max_voices { result.has(voice) == @is_finished(voice) }
 
   var finished = Voices {}, left = copy @resting
   for group in 0..max_groups {
+    invariant @has_sorted_out(finished, left, group)
+
     while left.pop_from(group) is some(voice) {
+      invariant @has_sorted_out(finished, left, group)
       decreases left.groups[group]
 
       if @resonators.is_silent(voice) { finished.add(voice) }

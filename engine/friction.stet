@@ -36,7 +36,7 @@ const max_jitter: F32 = 0.3
 pub type Wait = i32 where 0 <= it <= 96
 
 // What the model needs to know of the sample rate.
-pub type Pace { rate: F32, pub readonly slide: Wait } where slide > 0
+pub type Pace { pub readonly rate: F32, pub readonly slide: Wait } where slide > 0
   claim 8000.0 <= @rate <= 192_000.0
 
 pub fn Pace.new(rate: SampleRate) -> Pace {
@@ -253,6 +253,7 @@ pub fn Friction.rest(edit self, voice: Voice) {
 pub simd fn Friction.run(edit self, in_use: Voices, slide: Wait, samples: Wait) -> Voices {
   require samples <= slide + 1, samples <= tick
 
+  claim never panics
   claim @voices() == (old self).voices()
   claim every voice in 0..@voices() { identical(@plain(voice).pull, (old self).plain(voice).pull) }
 

@@ -162,11 +162,24 @@ pub fn Resonators.is_empty(self) -> Bool {
 pub fn Resonators.put(edit self, voice: Voice, modes: [Mode]) {
   require @has_room_for(voice), modes.size <= max_tones
 
+  claim never panics
   claim @tones(voice) == modes.size
   claim every tone, mode in modes { identical(@ring(voice, tone), Ring { mode }) }
+  claim if every mode in modes { 0.0 <= mode.gain <= 1.0 } {
+    identical(@power(voice, modes.size), 0.0)
+  } by {
+    new_tones_have_no_power(self, voice, modes, modes.size)
+  }
 
   // The other voices' tones may move to other rows, but they ring as they did.
   claim every other in 0..max_voices { other == voice or @has_same_tones(other, old self) }
+  claim every other in 0..max_voices {
+    other == voice
+      or identical(@power(other, @tones(other)), (old self).power(other, @tones(other)))
+  } by {
+    same_tones_have_same_power(self, old self, other, @tones(other))
+  }
+
   claim every sample in 0..tick {
     if (old self).has_no_strike_from(sample) { @has_no_strike_from(sample) }
   }
@@ -355,6 +368,8 @@ pub spec fn Resonators.sound(self, lane: Int, start: Int, sample: Int, under: F3
 pub fn Resonators.run(edit self, start: Size, edit mix: [Row]) {
   require start + mix.size <= tick
 
+  claim never panics
+
   // Each tone rings as it does in the plain version.
   claim every voice in 0..max_voices {
     @tones(voice) == (old self).tones(voice) and every tone in 0..@tones(voice) {
@@ -471,6 +486,7 @@ inline fn Modes.step(self, sample: i32, edit real: Row, edit imaginary: Row, edi
 
 // Forgets the tick's strikes, and silences the modes that are too faint to hear.
 pub simd fn Resonators.end_tick(edit self) {
+  claim never panics
   claim @has_no_strike_from(0) and @has_same_room(old self)
   claim every voice in 0..max_voices {
     @tones(voice) == (old self).tones(voice) and every tone in 0..@tones(voice) {

@@ -64,6 +64,9 @@ pub spec fn Rubbing.next(self, slide: Int) -> Rubbing {
 }
 
 pub spec fn Rubbing.after(self, samples: Int, slide: Int) -> Rubbing {
+  // What's at rest stays at rest, and so never slips.
+  claim identical(result.pull, @pull) and identical(result.roughness, @roughness)
+
   if samples <= 0 { self } else { @after(samples - 1, slide).next(slide) }
 }
 
@@ -80,12 +83,6 @@ pub proof fn cuts_make_no_difference(start: Rubbing, first: Int, second: Int, sl
     start.after(first, slide).after(second, slide),
     start.after(first + second, slide),
   )
-}
-
-// What's at rest stays at rest, and so never slips.
-pub proof fn motion_lasts(start: Rubbing, samples: Int, slide: Int) {
-  claim identical(start.after(samples, slide).pull, start.pull)
-  claim identical(start.after(samples, slide).roughness, start.roughness)
 }
 
 // The rest of this file is why the search in strides finds the plain version's slips.

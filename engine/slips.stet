@@ -31,6 +31,19 @@ pub spec fn are_in_order_of_voice(slips: [Slip]) -> Bool {
   }
 }
 
+// Whether they're in order of voice, and all from voices below this one.
+pub spec fn are_of_voices_below(slips: [Slip], end: Int) -> Bool {
+  are_in_order_of_voice(slips) and slips.size <= end and every slip in slips { slip.voice < end }
+}
+
+pub spec fn has_one_at(slips: [Slip], voice: Int, sample: Int) -> Bool {
+  any slip in slips { slip.voice == voice and slip.sample == sample }
+}
+
+pub spec fn extends(slips: [Slip], before: [Slip]) -> Bool {
+  before.size <= slips.size and every at, slip in before { identical(slips[at], slip) }
+}
+
 // This is a strict order, so none is there twice.
 pub spec fn are_in_order_of_time(slips: [Slip]) -> Bool {
   every j in 0..slips.size {
@@ -52,6 +65,7 @@ pub fn Slips.new(voices: Size) -> Slips {
 pub inline fn Slips.add(edit self, slip: Slip) {
   require @count < @found.size
 
+  claim never panics
   claim identical(@waiting(), (old self).waiting() + [slip]) and @sorted.size == old @sorted.size
 
   @found[@count] = slip
@@ -67,6 +81,7 @@ pub fn Slips.sort(edit self, samples: Size) -> Size {
   proved require every slip in @waiting() { slip.sample < samples }
   spec found = (old self).waiting()
 
+  claim never panics
   claim result == found.size and @waiting().is_empty() and @sorted.size == old @sorted.size
 
   // None is lost, and none is made up.

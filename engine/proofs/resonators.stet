@@ -126,11 +126,35 @@ spec fn Modes.has_ended_tick(self, before: Modes) -> Bool {
   every k in 0..lanes { @has(k, before.ring(k).unless_faint()) }
 }
 
-pub proof fn same_tones_have_same_power(a: Resonators, b: Resonators, voice: Int, tones: Int) {
+proof fn same_tones_have_same_power(a: Resonators, b: Resonators, voice: Int, tones: Int) {
   require 0 <= voice < max_voices, tones <= a.tones(voice)
   decreases max(tones, 0)
 
   claim if a.has_same_tones(voice, b) { identical(a.power(voice, tones), b.power(voice, tones)) }
 
   if tones > 0 { same_tones_have_same_power(a, b, voice, tones - 1) }
+}
+
+proof fn new_tones_have_no_power(resonators: Resonators, voice: Int, modes: [Mode], tones: Int) {
+  require 0 <= voice < max_voices, tones <= modes.size
+  decreases max(tones, 0)
+
+  claim if every tone, mode in modes {
+    0.0 <= mode.gain <= 1.0 and identical(resonators.ring(voice, tone), Ring { mode })
+  } {
+    identical(resonators.power(voice, tones), 0.0)
+  }
+
+  if tones > 0 {
+    new_tones_have_no_power(resonators, voice, modes, tones - 1)
+    new_tone_adds_no_power(modes[tones - 1])
+  }
+}
+
+proof fn new_tone_adds_no_power(mode: Mode) {
+  spec power = Ring { mode }.power()
+
+  claim if 0.0 <= mode.gain <= 1.0 { power == 0.0 and identical(0.0 + power, 0.0) }
+
+  prove if 0.0 <= mode.gain <= 1.0 { power == 0.0 }
 }

@@ -1,0 +1,65 @@
+// The plain version of a voice, for claims to use. It's never built.
+
+import ./ringing { Ring }
+import ./rubbing { Rubbing }
+
+pub spec data Playing {
+  is_in_use: Bool,
+  rubbing: Rubbing,
+  total_gain: F32,
+  energy: F32,
+  expected_power: F32,  // What its motion would keep it ringing with, on average.
+  ringing_power: F32,   // What its tones are ringing with now.
+  measured_power: F32,  // What they were ringing with when they were last measured.
+}
+
+// How loud it counts as when voices run out.
+pub spec fn Playing.power(self) -> F32 {
+  if @ringing_power > @expected_power { @ringing_power } else { @expected_power }
+}
+
+pub spec fn Playing.is_measured(self) -> Bool { identical(@measured_power, @ringing_power) }
+
+// The loudness of its noise at one of the coming samples, or 0 if it makes none there.
+pub spec fn Playing.loudness_at(self, sample: Int, slide: Int) -> F32 {
+  rubbing = @rubbing.after(sample, slide)
+  if rubbing.slips() { rubbing.strike() * @total_gain } else { 0.0 }
+}
+
+// Whether it's what `before` would be after some samples, apart from how its tones are ringing.
+pub spec fn Playing.follows(self, before: Playing, samples: Int, slide: Int) -> Bool {
+  identical(@rubbing, before.rubbing.after(samples, slide))
+    and identical(@total_gain, before.total_gain)
+    and identical(@energy, before.energy)
+    and identical(@expected_power, before.expected_power)
+}
+
+// What a tone is after some samples of one tick, in which each of these surfaces' slips strikes it.
+pub spec fn struck(ring: Ring, rubbing: Rubbing, samples: Int, slide: Int) -> Ring {
+  claim identical(result.mode, ring.mode)
+
+  if samples <= 0 { return ring }
+  last = rubbing.after(samples - 1, slide)
+  struck(ring, rubbing, samples - 1, slide).next(if last.slips() { last.strike() } else { 0.0 })
+}
+
+// If there's at most one slip, a tone only has to be told when and how hard that is.
+pub proof fn is_struck_once(
+  ring: Ring,
+  rubbing: Rubbing,
+  samples: Int,
+  slide: Int,
+  at: Int,
+  size: F32,
+) {
+  decreases max(samples, 0)
+
+  claim if every sample in 0..samples {
+    rubbing.after(sample, slide).slips() == (sample == at)
+      and if sample == at { identical(rubbing.after(sample, slide).strike(), size) }
+  } {
+    identical(struck(ring, rubbing, samples, slide), ring.after(samples, at, size))
+  }
+
+  if samples > 0 { is_struck_once(ring, rubbing, samples - 1, slide, at, size) }
+}
