@@ -5,9 +5,16 @@
 
 pub module
 
+// A panic would stop a game in its audio callback, so every index and sum has to be proved.
+must only panic explicitly
+
+part terms
+
 import ./engine/banks { Bank }
 import ./engine/friction { Contact, Motion, Pace, Pressure, Speed }
 import ./engine/materials { Body }
+import ./engine/playing { Playing }
+import ./engine/racks
 import ./engine/rosters { Roster }
 import ./engine/rows { Row, tick, zeros }
 import ./engine/shelves { BodyId, Shelf, Sound }
@@ -63,7 +70,7 @@ pub type Mixer {
   shelf: Shelf,
   bodies: ProofOnly<List<BodyId?>> = proof_only([]),  // Each slot's, if it has an object.
   spare_slots: List<u32> = [],
-  objects_added: Int = 0,
+  objects_added: u32 = 0,  // It only makes seeds, so it may wrap.
   roster: Roster<Object>,
   measured_at: Int = 0,  // The time for which the roster's loudnesses are right.
   banks: List<Bank>,     // Voice v is voice `v % max_voices` of bank `v / max_voices`.
@@ -72,6 +79,20 @@ pub type Mixer {
   recent_noises: Size = 0,           // How many the last `render` returned.
   mix: [Row; tick] = [zeros; tick],  // Scratch space for the sum of the banks.
 }
+  // The banks share out the voices, and no slip or strike is left over from an earlier run.
+  claim @banks.size == @roster.owners.size.ceil_div(max_voices) and 0 <= @measured_at <= @now
+  claim every index, bank in @banks {
+    bank.first_voice == index * max_voices
+      and bank.voices() == min(@roster.owners.size - index * max_voices, max_voices)
+      and bank.resonators.has_no_strike_from(@now % tick)
+  }
+  claim @slips.sorted.size == @roster.owners.size and @slips.waiting().is_empty()
+
+  // A voice plays just while it has an owner.
+  claim every voice, owner in @roster.owners {
+    @is_voice(voice) and @plain(voice).is_in_use == (owner is not none)
+  }
+
   // Each voice's owner is in the mixer and knows its voice, so no object has two.
   claim every voice, owner in @roster.owners {
     if owner is some(object) {
@@ -96,6 +117,9 @@ pub type Mixer {
     @bodies[slot] == if tag.generation % 2 == 1 { some(@entries[slot].body) } else { none }
   }
   claim every id: BodyId { @shelf.users(id) == @bodies.count(body => body == id) }
+  claim every slot, tag in @tags {
+    tag.generation % 2 == 0 or @shelf.users(@entries[slot].body) > 0
+  }
 
   // An object keeps its own material for as long as it's in the mixer.
   claim every method {
@@ -106,13 +130,9 @@ pub type Mixer {
     }
   }
 
-spec fn Mixer.sound_of(self, object: Object) -> Sound? {
-  _ = try @tag_of(object)
-  @shelf.sound_of((try @entries.get(object.slot)).body)
-}
-
 // `voices` is the most objects that can sound at once. Any number can be added.
 pub fn Mixer.new(sample_rate: SampleRate, voices: Size) -> Mixer {
+  if voices > u32.max_value() { shelves.out_of_room() }
   Mixer {
     sample_rate,
     pace: Pace(sample_rate),
@@ -144,10 +164,10 @@ pub fn Mixer.add(edit self, material: Material) -> Object fails BadMaterial {
   }
 
   body = @shelf.add(Body(material, @sample_rate))
-  @objects_added += 1
+  @objects_added +%= 1
 
   // Each object has its own seed, so that two doors of one material don't creak in unison.
-  entry = Entry { body, contact: Contact(seed: u32.wrap(@objects_added) *% 0x9e37_79b9) }
+  entry = Entry { body, contact: Contact(seed: @objects_added *% 0x9e37_79b9) }
   if @spare_slots.pop() is some(slot) {
     @entries[slot] = entry
     @bodies = proof_only(@bodies.with_item_at(slot, body))
@@ -164,6 +184,7 @@ pub fn Mixer.add(edit self, material: Material) -> Object fails BadMaterial {
 
 // Forgets an object, and cuts off its sound. Returns false if it had already been removed.
 pub fn Mixer.remove(edit self, object: Object) -> Bool {
+  claim never panics
   claim not @has_voice(object) and @tag_of(object) is none
   claim every other: Object {
     other == object or @tag_of(other) == (old self).tag_of(other)
@@ -190,6 +211,8 @@ pub fn Mixer.move(edit self, object: Object, speed: F32, pressure: F32) fails Ba
   claim succeeds
     == ((old self).tag_of(object) is not none and -1.0 <= speed <= 1.0 and 0.0 <= pressure <= 1.0)
   claim if fails { identical(self, old self) }
+  claim never panics
+  claim terminates
   claim never allocates
   claim never frees
 
@@ -234,6 +257,12 @@ pub fn Mixer.render(edit self, edit audio: [F32]) -> List<Noise> {
 
 // The same as `render`, but it passes each noise to `hear`, and so needs no list.
 pub fn Mixer.render_with(edit self, edit audio: [F32], hear: fn(Noise)) {
+  claim never panics except [out_of_time]
+  claim terminates
+  claim @now == old @now + audio.size and @roster.has_only_lost_owners(old @roster)
+
+  if @now.checked_add(audio.size) is none { out_of_time() }
+
   // A run can be one sample longer than a slide, and is quickest if its length is even.
   longest_run = (Int(@pace.slide) + 1) / 2 * 2
 
@@ -242,38 +271,60 @@ pub fn Mixer.render_with(edit self, edit audio: [F32], hear: fn(Noise)) {
   var done: Size = 0
   while done < audio.size {
     invariant @roster.has_only_lost_owners(old @roster) and @now == old @now + done
+    invariant done <= audio.size
     decreases audio.size - done
 
-    size = min(min(audio.size - done, longest_run), tick - @now.floor_mod(tick))
-    @run(edit audio[done..done + size], hear)
-    @tail.mix_into(edit audio[done..done + size])
+    start = @now
+    size = min(min(audio.size - done, longest_run), tick - start.floor_mod(tick))
+    count = @run(edit audio[done..done + size])
+    for index in 0..count { hear(@noise(index, start)) }
     done += size
-    @now += size
-    if @now.floor_mod(tick) == 0 { @free_silent_voices() }
+    if @now.floor_mod(tick) == 0 { @free_finished_voices() }
   }
 }
 
-fn Mixer.run(edit self, edit audio: [F32], hear: fn(Noise)) {
+// One of the slips of the last run, which began at `start`.
+inline fn Mixer.noise(self, index: Size, start: Int) -> Noise {
+  proved require @slips.sorted.get(index) is some(slip)
+    and start + slip.sample < @now
+    and slip.voice < @roster.owners.size
+    and @roster.owners[slip.voice] is not none
+
+  slip = @slips.sorted[index]
+  object = @roster.owners[slip.voice] else never
+  Noise { object, sample: start + slip.sample, loudness: slip.loudness }
+}
+
+// It takes over a million years of audio to get here.
+fn out_of_time() -> never { panic("a mixer can render 2^63 samples") }
+
+// Renders some samples of one tick. Their slips are left at the start of `slips.sorted`, and it
+// returns how many there are.
+fn Mixer.run(edit self, edit audio: [F32]) -> Size {
   require audio.size <= tick
+  proved require 0 < audio.size <= min(@pace.slide + 1, tick - @now % tick)
+  proved require @now + audio.size <= Int.max_value()
 
-  if @banks.all(bank => bank.is_idle()) {
-    audio.fill(0.0)
-    return
+  claim never panics
+  claim @now == old @now + audio.size and result <= @slips.sorted.size
+  claim every slip in @slips.sorted[..result] {
+    slip.sample < audio.size
+      and slip.voice < @roster.owners.size
+      and @roster.owners[slip.voice] is not none
   }
 
-  edit mix = @mix[..audio.size]
-  mix.fill(zeros)
-  for edit bank in @banks {
-    if bank.is_idle() { continue }
-    bank.run(@pace.slide, @now.floor_mod(tick), edit mix, edit @slips)
-  }
-
-  for sample, row in mix { audio[sample] = rows.total(row) }
-  count = @slips.sort(audio.size)
-  for slip in @slips.sorted[..count] {
-    object = @roster.owners[slip.voice] else panic("a free voice is at rest")
-    hear(Noise { object, sample: @now + slip.sample, loudness: slip.loudness })
-  }
+  racks.run(
+    edit @banks,
+    @pace.slide,
+    @now.floor_mod(tick),
+    edit @mix[..audio.size],
+    edit audio,
+    edit @slips,
+  )
+  @tail.mix_into(edit audio)
+  @now += audio.size
+  if @now.floor_mod(tick) == 0 { racks.end_tick(edit @banks) }
+  @slips.sort(audio.size)
 }
 
 // Returns none if the object isn't in this mixer.
@@ -283,6 +334,11 @@ inline fn Mixer.tag_of(self, object: Object) -> Tag? {
 }
 
 fn Mixer.steer(edit self, voice: Size, motion: Motion) {
+  proved require voice < @roster.owners.size and @roster.owners[voice] is not none
+
+  claim never panics
+  claim identical(@roster.owners, old @roster.owners)
+
   edit bank = @banks[voice / max_voices]
   bank.move(voice % max_voices, motion, @pace)
   @roster.update(voice, rosters.loudness_of(bank.power(voice % max_voices)))
@@ -297,40 +353,76 @@ fn Mixer.ask_for_voice(edit self, object: Object, motion: Motion) {
   loudness = rosters.loudness_of(motion.drive(roughness, @pace).power * energy)
   if @measured_at != @now { @measure_all() }
   voice = @roster.choose(loudness) else return
-  if @roster.owners[voice] is not none { @evict(voice) }
-
-  contact = @entries[object.slot].contact
-  @tags[object.slot].voice = u32(voice)
-  @roster.put(voice, object, loudness)
-  @banks[voice / max_voices].start(
-    voice % max_voices,
-    contact,
-    roughness,
-    energy,
-    @shelf.modes_of(body),
-  )
+  @hand_over(voice, object)
   @steer(voice, motion)
 }
 
+// Starts an object in a voice, silent and at rest. It takes the place of any that was there, so
+// that the tones are only restacked once.
+fn Mixer.hand_over(edit self, voice: Size, object: Object) {
+  proved require voice < @roster.owners.size and @tag_of(object) is some(tag) and tag.voice is none
+
+  claim never panics
+  claim @roster.differs_only_at(voice, old @roster) and @roster.owners[voice] == object
+
+  if @roster.owners[voice] is some(owner) {
+    @cut_off(voice, owner)
+    @tags[owner.slot].voice = none
+  }
+
+  entry = @entries[object.slot]
+  @tags[object.slot].voice = u32(voice)
+  @roster.put(voice, object, rosters.loudness_of(0.0))
+  @banks[voice / max_voices].start(
+    voice % max_voices,
+    entry.contact,
+    @shelf.roughness(entry.body),
+    @shelf.energy(entry.body),
+    @shelf.modes_of(entry.body),
+  )
+}
+
 fn Mixer.measure_all(edit self) {
+  claim never panics
   claim @roster.owners == old @roster.owners and identical(@tags, old @tags)
 
-  for edit bank in @banks { bank.measure() }
+  racks.measure(edit @banks)
   for voice in 0..@roster.owners.size {
+    invariant identical(@roster.owners, old @roster.owners)
+
     @roster.update(voice, rosters.loudness_of(@banks[voice / max_voices].power(voice % max_voices)))
   }
 
   @measured_at = @now
 }
 
-fn Mixer.free_silent_voices(edit self) {
+fn Mixer.free_finished_voices(edit self) {
+  claim never panics
   claim @roster.has_only_lost_owners(old @roster)
 
   for index in 0..@banks.size {
+    invariant @roster.has_only_lost_owners(old @roster)
+
     if @banks[index].is_idle() { continue }
-    var finished = @banks[index].end_tick()
+    var finished = @banks[index].finished_voices()
     for group in 0..max_groups {
+      invariant @roster.has_only_lost_owners(old @roster)
+      invariant every other in 0..max_voices {
+        if finished.has(other) {
+          index * max_voices + other < @roster.owners.size
+            and @roster.owners[index * max_voices + other] is not none
+        }
+      }
+
       while finished.pop_from(group) is some(voice) {
+        invariant @roster.has_only_lost_owners(old @roster)
+        invariant every other in 0..max_voices {
+          if finished.has(other) {
+            index * max_voices + other < @roster.owners.size
+              and @roster.owners[index * max_voices + other] is not none
+          }
+        }
+
         decreases finished.groups[group]
 
         @free(index * max_voices + voice)
@@ -340,20 +432,22 @@ fn Mixer.free_silent_voices(edit self) {
 }
 
 fn Mixer.free(edit self, voice: Size) {
-  claim @roster.has_only_lost_owners(old @roster) and @roster.owners[voice] is none
+  proved require voice < @roster.owners.size and @roster.owners[voice] is not none
 
-  @evict(voice)
+  claim never panics
+  claim @roster.differs_only_at(voice, old @roster) and @roster.owners[voice] is none
+
+  owner = @roster.owners[voice] else never
+  @cut_off(voice, owner)
+  @tags[owner.slot].voice = none
+  @roster.free(voice)
   @banks[voice / max_voices].stop(voice % max_voices)
 }
 
-// Takes a voice from its owner. The caller then stops it or starts another object in it, so that
-// the tones are only restacked once.
-fn Mixer.evict(edit self, voice: Size) {
-  claim @roster.has_only_lost_owners(old @roster) and @roster.owners[voice] is none
+// Before an object loses its voice, this leaves its sound to the tail, and keeps its surfaces.
+fn Mixer.cut_off(edit self, voice: Size, owner: Object) {
+  proved require voice < @roster.owners.size and @roster.owners[voice] == owner
 
-  owner = @roster.owners[voice] else panic("a voice that's in use has an owner")
-  @roster.free(voice)
-  @tags[owner.slot].voice = none
   bank = @banks[voice / max_voices]
   @tail.add(bank.last_sample(voice % max_voices), @sample_rate)
   @entries[owner.slot].contact = bank.contact(voice % max_voices)

@@ -196,16 +196,32 @@ pub inline fn Bank.power(self, voice: Voice) -> F32 {
   greater(@ringing_power[voice / lanes][voice % lanes], @responses[voice].expected_power)
 }
 
+pub spec fn Bank.has_measured(self, before: Bank) -> Bool {
+  @has_same_voices(before)
+    and identical(@resonators, before.resonators)
+    and every voice in 0..@voices() {
+      plain = before.plain(voice)
+      identical(@plain(voice), Playing { ..plain, measured_power: plain.ringing_power })
+    }
+}
+
 // Brings each voice's power up to date with its ringing.
 pub fn Bank.measure(edit self) {
   claim never panics
-  claim @has_same_voices(old self) and identical(@resonators, old @resonators)
-  claim every voice in 0..@voices() {
-    before = (old self).plain(voice)
-    identical(@plain(voice), Playing { ..before, measured_power: before.ringing_power })
-  }
+  claim @has_measured(old self)
 
   @resonators.measure(edit @ringing_power)
+}
+
+// Whether each of the plain version's slips in the coming samples is listed, if it can be heard.
+pub spec fn Bank.has_its_slips_in(self, found: [Slip], samples: Int, slide: Int) -> Bool {
+  every voice in 0..@voices() {
+    every sample in 0..samples {
+      if @plain(voice).loudness_at(sample, slide) > 0.0 {
+        slips.has_one_at(found, @first_voice + voice, sample)
+      }
+    }
+  }
 }
 
 // Whether the plain version has this slip in the coming samples, and it can be heard.
@@ -220,24 +236,26 @@ pub spec fn Bank.is_due(self, slip: Slip, samples: Int, slide: Int) -> Bool {
 
 // Whether each voice is what the plain version makes of `before` in some samples of one tick. So
 // each slip has struck its voice's tones, at its sample and its size, and nothing else has.
-pub spec fn Bank.has_run(self, before: Bank, samples: Int, slide: Int) -> Bool {
-  @has_same_voices(before) and every voice in 0..@voices() {
-    @plain(voice).is_in_use == before.plain(voice).is_in_use
-      and (not @plain(voice).is_in_use
-        or @plain(voice).follows(before.plain(voice), samples, slide))
-      and @resonators.tones(voice) == before.resonators.tones(voice)
-      and every tone in 0..@resonators.tones(voice) {
-        identical(
-          @resonators.ring(voice, tone),
-          playing.struck(
-            before.resonators.ring(voice, tone),
-            before.plain(voice).rubbing,
-            samples,
-            slide,
-          ),
-        )
-      }
-  }
+pub spec fn Bank.has_run(self, before: Bank, start: Int, samples: Int, slide: Int) -> Bool {
+  @has_same_voices(before)
+    and @resonators.has_no_strike_from(start + samples)
+    and every voice in 0..@voices() {
+      @plain(voice).is_in_use == before.plain(voice).is_in_use
+        and (not @plain(voice).is_in_use
+          or @plain(voice).follows(before.plain(voice), samples, slide))
+        and @resonators.tones(voice) == before.resonators.tones(voice)
+        and every tone in 0..@resonators.tones(voice) {
+          identical(
+            @resonators.ring(voice, tone),
+            playing.struck(
+              before.resonators.ring(voice, tone),
+              before.plain(voice).rubbing,
+              samples,
+              slide,
+            ),
+          )
+        }
+    }
 }
 
 // Runs one sample for each row of `mix`, starting at a sample of this tick, and adds each lane's
@@ -249,7 +267,7 @@ pub fn Bank.run(edit self, slide: Wait, start: Size, edit mix: [Row], edit found
   proved require @first_voice + @voices() <= found.sorted.size
 
   claim never panics
-  claim @has_run(old self, mix.size, slide) and @resonators.has_no_strike_from(start + mix.size)
+  claim @has_run(old self, start, mix.size, slide)
   claim found.sorted.size == (old found).sorted.size
 
   // Each of the plain version's slips is added once, and nothing else is.
@@ -259,13 +277,7 @@ pub fn Bank.run(edit self, slide: Wait, start: Size, edit mix: [Row], edit found
     (old self).is_due(found.waiting()[at], mix.size, slide)
   }
 
-  claim every voice in 0..@voices() {
-    every sample in 0..mix.size {
-      if (old self).plain(voice).loudness_at(sample, slide) > 0.0 {
-        slips.has_one_at(found.waiting(), @first_voice + voice, sample)
-      }
-    }
-  }
+  claim (old self).has_its_slips_in(found.waiting(), mix.size, slide)
 
   samples = i32(mix.size)
   slipped = @friction.run(@in_use, slide, samples)
@@ -380,30 +392,26 @@ pub spec fn Bank.is_finished(self, voice: Int) -> Bool {
     and every tone in 0..@resonators.tones(voice) { @resonators.ring(voice, tone).is_silent() }
 }
 
-// Silences what's too faint to hear, and returns the voices that are then finished.
-pub fn Bank.end_tick(edit self) -> Voices {
-  claim never panics
-  claim @has_same_voices(old self) and @resonators.has_no_strike_from(0)
-  claim every voice in 0..max_voices { result.has(voice) == @is_finished(voice) }
-  claim every voice in 0..@voices() {
-    identical(@plain(voice), Playing {
-      ..(old self).plain(voice),
-      ringing_power: @plain(voice).ringing_power,
-    })
-      and @resonators.tones(voice) == (old self).resonators.tones(voice)
+pub spec fn Bank.has_ended_tick(self, before: Bank) -> Bool {
+  @has_same_voices(before) and @resonators.has_no_strike_from(0) and every voice in 0..@voices() {
+    plain = @plain(voice)
+    identical(plain, Playing { ..before.plain(voice), ringing_power: plain.ringing_power })
+      and @resonators.tones(voice) == before.resonators.tones(voice)
       and every tone in 0..@resonators.tones(voice) {
-        identical(
-          @resonators.ring(voice, tone),
-          (old self).resonators.ring(voice, tone).unless_faint(),
-        )
+        identical(@resonators.ring(voice, tone), before.resonators.ring(voice, tone).unless_faint())
       }
   }
-
-  @resonators.end_tick()
-  @finished_voices()
 }
 
-inline fn Bank.finished_voices(self) -> Voices {
+// Silences what's too faint to hear.
+pub fn Bank.end_tick(edit self) {
+  claim never panics
+  claim @has_ended_tick(old self)
+
+  @resonators.end_tick()
+}
+
+pub fn Bank.finished_voices(self) -> Voices {
   claim never panics
   claim every voice in 0..max_voices { result.has(voice) == @is_finished(voice) }
 

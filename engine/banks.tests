@@ -45,20 +45,23 @@ test "a slip that makes no sound isn't reported" {
 
 test "a lane is finished only when it's both at rest and silent" {
   var bank = bank_with(3, 0.25), mix = [zeros; tick]
-  expect bank.end_tick().groups[0] == 0
+  bank.end_tick()
+  expect bank.finished_voices().groups[0] == 0
 
   _ = bank.play(edit mix)
   bank.move(3, Motion { speed: 0.0, pressure: 0.0 }, Pace(8000))
-  expect bank.end_tick().groups[0] == 0
+  bank.end_tick()
+  expect bank.finished_voices().groups[0] == 0
 
   _ = bank.play(edit mix)
-  expect bank.end_tick().groups[0] == 1 << 3
+  bank.end_tick()
+  expect bank.finished_voices().groups[0] == 1 << 3
 }
 
 test "a lane that's stopped neither rings nor slips" {
   var bank = bank_with(3, 0.25), before = [zeros; tick], after = [zeros; tick]
   _ = bank.play(edit before)
-  _ = bank.end_tick()
+  bank.end_tick()
   bank.stop(3)
   expect bank.is_idle() and bank.play(edit after) == [] and after == [zeros; tick]
 }

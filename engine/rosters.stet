@@ -92,7 +92,7 @@ pub fn Roster.free(edit self, voice: Size) {
   @floor = 0
 }
 
-spec fn Roster.differs_only_at(self, voice: Int, before: Roster<Owner>) -> Bool {
+pub spec fn Roster.differs_only_at(self, voice: Int, before: Roster<Owner>) -> Bool {
   @owners.size == before.owners.size and every other in 0..@owners.size {
     other == voice
       or (identical(@owners[other], before.owners[other])

@@ -113,19 +113,25 @@ pub fn Shelf.remove(edit self, id: BodyId) {
 }
 
 pub inline fn Shelf.roughness(self, id: BodyId) -> F32 {
-  claim if @sound_of(id) is some(sound) { identical(result, sound.roughness) }
+  proved require @users(id) > 0
+
+  claim @sound_of(id) is some(sound) and identical(result, sound.roughness)
 
   @places[id].roughness
 }
 
 pub inline fn Shelf.energy(self, id: BodyId) -> F32 {
-  claim if @sound_of(id) is some(sound) { identical(result, sound.energy) }
+  proved require @users(id) > 0
+
+  claim @sound_of(id) is some(sound) and identical(result, sound.energy)
 
   @places[id].energy
 }
 
 pub fn Shelf.modes_of(self, id: BodyId) -> [Mode] {
-  claim if @sound_of(id) is some(sound) { identical(result, sound.modes) }
+  proved require @users(id) > 0
+
+  claim @sound_of(id) is some(sound) and identical(result, sound.modes)
 
   first = Int(@places[id].first_mode)
   @modes[first..first + @places[id].tones]
@@ -149,9 +155,9 @@ fn Shelf.make_room(edit self, tones: Size) -> BodyId {
   id
 }
 
-// It takes over 50 GB of objects to get here.
+// It takes over 50 GB to get here.
 pub fn out_of_room() -> never {
-  panic("a mixer has room for 2^32 objects, and as many tones")
+  panic("a mixer has room for 2^32 objects, and as many tones and voices")
 }
 
 fn hash_of(body: Body) -> u8 {

@@ -1,0 +1,80 @@
+// A rack is all of a mixer's banks. Its voice v is voice `v % max_voices` of bank `v / max_voices`.
+
+import ./banks { Bank }
+import ./friction { Wait }
+import ./rows { Row, tick, zeros }
+import ./slips { Slip, Slips }
+import ./voices { max_voices }
+
+// Whether these are the plain version's slips in the coming samples, for the first `count` banks.
+pub spec fn are_slips_of(
+  found: [Slip],
+  rack: [Bank],
+  count: Int,
+  samples: Int,
+  slide: Int,
+) -> Bool {
+  require count <= rack.size
+
+  slips.are_of_voices_below(found, count * max_voices)
+    and every slip in found { rack[slip.voice / max_voices].is_due(slip, samples, slide) }
+    and every index in 0..count { rack[index].has_its_slips_in(found, samples, slide) }
+}
+
+// Fills `audio` with the next samples, which start at this one of a tick. `mix` is scratch space.
+pub inline fn run(
+  edit rack: [Bank],
+  slide: Wait,
+  start: Size,
+  edit mix: [Row],
+  edit audio: [F32],
+  edit found: Slips,
+) {
+  require mix.size == audio.size
+  proved require audio.size <= min(slide + 1, tick - start) and found.waiting().is_empty()
+  proved require every index, bank in rack {
+    bank.first_voice == index * max_voices
+      and bank.first_voice + bank.voices() <= found.sorted.size
+      and bank.resonators.has_no_strike_from(start)
+  }
+
+  claim never panics
+  claim every index, bank in rack { bank.has_run((old rack)[index], start, audio.size, slide) }
+  claim are_slips_of(found.waiting(), old rack, rack.size, audio.size, slide)
+  claim found.sorted.size == (old found).sorted.size
+
+  if rack.all(bank => bank.is_idle()) {
+    audio.fill(0.0)
+    return
+  }
+
+  mix.fill(zeros)
+  for done, edit bank in rack {
+    invariant every index in 0..rack.size {
+      if index < done {
+        rack[index].has_run((old rack)[index], start, audio.size, slide)
+      } else {
+        identical(rack[index], (old rack)[index])
+      }
+    }
+
+    invariant are_slips_of(found.waiting(), old rack, done, audio.size, slide)
+    invariant found.sorted.size == (old found).sorted.size
+
+    if not bank.is_idle() { bank.run(slide, start, edit mix, edit found) }
+  }
+
+  for sample, row in mix { audio[sample] = rows.total(row) }
+}
+
+pub inline fn end_tick(edit rack: [Bank]) {
+  claim every index, bank in rack { bank.has_ended_tick((old rack)[index]) }
+
+  for edit bank in rack { bank.end_tick() }
+}
+
+pub inline fn measure(edit rack: [Bank]) {
+  claim every index, bank in rack { bank.has_measured((old rack)[index]) }
+
+  for edit bank in rack { bank.measure() }
+}
