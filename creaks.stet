@@ -15,8 +15,10 @@ import ./engine/friction { Contact, Motion, Pace, Pressure, Speed }
 import ./engine/materials { Body }
 import ./engine/playing { Playing }
 import ./engine/racks
+import ./engine/ringing { Ring }
 import ./engine/rosters { Roster }
 import ./engine/rows { Row, tick, zeros }
+import ./engine/rubbing { Rubbing }
 import ./engine/shelves { BodyId, Shelf, Sound }
 import ./engine/slips { Slips }
 import ./engine/tails { Tail }
@@ -79,6 +81,8 @@ pub type Mixer {
   recent_noises: Size = 0,           // How many the last `render` returned.
   mix: [Row; tick] = [zeros; tick],  // Scratch space for the sum of the banks.
 }
+  claim @pace.rate == F32(@sample_rate) and @pace.slide == @sample_rate.ceil_div(2000)
+
   // The banks share out the voices, and no slip or strike is left over from an earlier run.
   claim @banks.size == @roster.owners.size.ceil_div(max_voices) and 0 <= @measured_at <= @now
   claim every index, bank in @banks {
@@ -119,6 +123,22 @@ pub type Mixer {
   claim every id: BodyId { @shelf.users(id) == @bodies.count(body => body == id) }
   claim every slot, tag in @tags {
     tag.generation % 2 == 0 or @shelf.users(@entries[slot].body) > 0
+  }
+
+  // A voice plays its owner's material.
+  claim every voice, owner in @roster.owners {
+    if owner is some(object) { @sound_of(object) is some(sound) and @plays(voice, sound) }
+  }
+
+  // Once the voices have been measured, the roster's record is current until the next sample.
+  claim every voice, owner in @roster.owners {
+    if owner is not none and @measured_at == @now {
+      @plain(voice).is_measured()
+        and @roster.loudness[voice] == rosters.loudness_of(@plain(voice).power())
+    }
+  }
+  claim every voice, owner in @roster.owners {
+    owner is none or @plain(voice).expected_power >= 0.0
   }
 
   // An object keeps its own material for as long as it's in the mixer.
@@ -185,6 +205,7 @@ pub fn Mixer.add(edit self, material: Material) -> Object fails BadMaterial {
 // Forgets an object, and cuts off its sound. Returns false if it had already been removed.
 pub fn Mixer.remove(edit self, object: Object) -> Bool {
   claim never panics
+  claim @differs_only_at((old self).voice_of(object), old self)
   claim not @has_voice(object) and @tag_of(object) is none
   claim every other: Object {
     other == object or @tag_of(other) == (old self).tag_of(other)
@@ -215,6 +236,19 @@ pub fn Mixer.move(edit self, object: Object, speed: F32, pressure: F32) fails Ba
   claim terminates
   claim never allocates
   claim never frees
+
+  // The object has its motion, and no other voice is touched.
+  claim if succeeds { @has_moved(object, Motion { speed, pressure }, old self) }
+  claim @differs_only_at(@voice_of(object), old self)
+
+  // Nobody is dropped while a voice is free, or while somebody quieter has one.
+  claim every lost, owner in old @roster.owners {
+    if owner is some(dropped) and not @has_voice(dropped) {
+      every voice, keeper in @roster.owners {
+        keeper is not none and (old self).plain(lost).power() <= @plain(voice).power()
+      }
+    }
+  }
 
   tag = @tag_of(object) else fail :unknown_object
 
@@ -338,6 +372,8 @@ fn Mixer.steer(edit self, voice: Size, motion: Motion) {
 
   claim never panics
   claim identical(@roster.owners, old @roster.owners)
+  claim @differs_only_at(voice, old self) and @has_same_tones(voice, old self)
+  claim identical(@plain(voice), banks.moved((old self).plain(voice), motion, @pace))
 
   edit bank = @banks[voice / max_voices]
   bank.move(voice % max_voices, motion, @pace)
@@ -347,14 +383,49 @@ fn Mixer.steer(edit self, voice: Size, motion: Motion) {
 // Gives a voice to an object that has none, unless they're all in use and it would be the quietest.
 fn Mixer.ask_for_voice(edit self, object: Object, motion: Motion) {
   proved require @tag_of(object) is some(tag) and tag.voice is none
+  proved require not motion.is_rest()
+
+  claim never panics
+  claim @differs_only_at(@voice_of(object), old self) and @has_moved(object, motion, old self)
 
   body = @entries[object.slot].body
   (roughness, energy) = (@shelf.roughness(body), @shelf.energy(body))
-  loudness = rosters.loudness_of(motion.drive(roughness, @pace).power * energy)
-  if @measured_at != @now { @measure_all() }
-  voice = @roster.choose(loudness) else return
+  voice = @choose_voice(motion.drive(roughness, @pace).power * energy) else return
   @hand_over(voice, object)
   @steer(voice, motion)
+}
+
+inline fn Mixer.choose_voice(edit self, newcomer: F32) -> Size? {
+  proved require newcomer >= 0.0
+
+  claim never panics
+  claim @differs_only_at(none, old self)
+  claim (old self).should_give(
+    if result is some(voice) { some(Int(voice)) } else { none },
+    newcomer,
+  )
+
+  if @measured_at != @now { @measure_all() }
+  prove every voice, owner in @roster.owners {
+    if owner is not none {
+      (@roster.loudness[voice] < rosters.loudness_of(newcomer))
+        == (@plain(voice).power() < newcomer)
+    }
+  } by {
+    rosters.loudness_is_in_order(@plain(voice).power(), newcomer)
+  }
+
+  prove every a in 0..@roster.owners.size {
+    every b in 0..@roster.owners.size {
+      if @roster.owners[a] is not none and @roster.owners[b] is not none {
+        (@roster.loudness[a] < @roster.loudness[b]) == (@plain(a).power() < @plain(b).power())
+      }
+    }
+  } by {
+    rosters.loudness_is_in_order(@plain(a).power(), @plain(b).power())
+  }
+
+  @roster.choose(rosters.loudness_of(newcomer))
 }
 
 // Starts an object in a voice, silent and at rest. It takes the place of any that was there, so
@@ -363,7 +434,9 @@ fn Mixer.hand_over(edit self, voice: Size, object: Object) {
   proved require voice < @roster.owners.size and @tag_of(object) is some(tag) and tag.voice is none
 
   claim never panics
-  claim @roster.differs_only_at(voice, old @roster) and @roster.owners[voice] == object
+  claim @differs_only_at(voice, old self) and @roster.owners[voice] == object
+  claim identical(some(@plain(voice).rubbing), (old self).kept_rubbing(object))
+  claim every tone in 0..@tones(voice) { @ring(voice, tone).is_silent() }
 
   if @roster.owners[voice] is some(owner) {
     @cut_off(voice, owner)
@@ -385,10 +458,16 @@ fn Mixer.hand_over(edit self, voice: Size, object: Object) {
 fn Mixer.measure_all(edit self) {
   claim never panics
   claim @roster.owners == old @roster.owners and identical(@tags, old @tags)
+  claim @differs_only_at(none, old self) and @measured_at == @now
 
   racks.measure(edit @banks)
   for voice in 0..@roster.owners.size {
     invariant identical(@roster.owners, old @roster.owners)
+    invariant every done in 0..voice {
+      @roster.owners[done] is none
+        or @roster.loudness[done]
+          == rosters.loudness_of(@banks[done / max_voices].plain(done % max_voices).power())
+    }
 
     @roster.update(voice, rosters.loudness_of(@banks[voice / max_voices].power(voice % max_voices)))
   }
@@ -435,7 +514,7 @@ fn Mixer.free(edit self, voice: Size) {
   proved require voice < @roster.owners.size and @roster.owners[voice] is not none
 
   claim never panics
-  claim @roster.differs_only_at(voice, old @roster) and @roster.owners[voice] is none
+  claim @differs_only_at(voice, old self) and @roster.owners[voice] is none
 
   owner = @roster.owners[voice] else never
   @cut_off(voice, owner)

@@ -17,3 +17,91 @@ spec fn Mixer.plain(self, voice: Int) -> Playing {
 
   @banks[voice / max_voices].plain(voice % max_voices)
 }
+
+spec fn Mixer.tones(self, voice: Int) -> Int {
+  require @is_voice(voice)
+
+  @banks[voice / max_voices].resonators.tones(voice % max_voices)
+}
+
+spec fn Mixer.ring(self, voice: Int, tone: Int) -> Ring {
+  require @is_voice(voice)
+
+  @banks[voice / max_voices].resonators.ring(voice % max_voices, tone)
+}
+
+spec fn Mixer.voice_of(self, object: Object) -> Int? { Int(try @tag_of(object)?.voice) }
+
+// Whether a voice has the same owner, surfaces, motion and tones as it had.
+spec fn Mixer.is_same_at(self, voice: Int, before: Mixer) -> Bool {
+  0 <= voice < @roster.owners.size == before.roster.owners.size
+    and @roster.owners[voice] == before.roster.owners[voice]
+    and @plain(voice).is_same_as(before.plain(voice))
+    and @has_same_tones(voice, before)
+}
+
+spec fn Mixer.has_same_tones(self, voice: Int, before: Mixer) -> Bool {
+  @is_voice(voice)
+    and before.is_voice(voice)
+    and @tones(voice) == before.tones(voice)
+    and every tone in 0..@tones(voice) { identical(@ring(voice, tone), before.ring(voice, tone)) }
+}
+
+spec fn Mixer.differs_only_at(self, voice: Int?, before: Mixer) -> Bool {
+  @now == before.now
+    and @roster.owners.size == before.roster.owners.size
+    and every other in 0..@roster.owners.size { other == voice or @is_same_at(other, before) }
+}
+
+// The power that a motion would keep an object ringing with, on average.
+spec fn Mixer.expected_power(self, object: Object, motion: Motion) -> F32 {
+  sound = @sound_of(object) else return 0.0
+  motion.drive(sound.roughness, @pace).power * sound.energy
+}
+
+// Whether a newcomer of this power should get this voice, or go without if it's none.
+spec fn Mixer.should_give(self, chosen: Int?, newcomer: F32) -> Bool {
+  owners = @roster.owners
+  voice = chosen else return every other, owner in owners {
+    owner is not none and newcomer <= @plain(other).power()
+  }
+
+  0 <= voice < owners.size
+    and (owners[voice] is none
+      or (@plain(voice).power() < newcomer and every other, owner in owners {
+        owner is not none and @plain(voice).power() <= @plain(other).power()
+      }))
+}
+
+spec fn Mixer.plays(self, voice: Int, sound: Sound) -> Bool {
+  @is_voice(voice)
+    and identical(@plain(voice).rubbing.roughness, sound.roughness)
+    and identical(@plain(voice).energy, sound.energy)
+    and 1 <= sound.modes.size <= materials.max_tones
+    and identical(@plain(voice).total_gain, materials.total_gain(sound.modes))
+    and @tones(voice) == sound.modes.size
+    and every tone, mode in sound.modes { identical(@ring(voice, tone).mode, mode) }
+}
+
+// The surfaces of an object that has no voice.
+spec fn Mixer.kept_rubbing(self, object: Object) -> Rubbing? {
+  (try @entries.get(object.slot)).contact.plain((try @sound_of(object)).roughness)
+}
+
+// Whether an object has been given a motion, and a voice if it should have one.
+spec fn Mixer.has_moved(self, object: Object, motion: Motion, before: Mixer) -> Bool {
+  if before.voice_of(object) is some(held) {
+    return @voice_of(object) == held
+      and @has_same_tones(held, before)
+      and identical(@plain(held), banks.moved(before.plain(held), motion, @pace))
+  }
+
+  if motion.is_rest() { return identical(self, before) }
+  before.should_give(@voice_of(object), before.expected_power(object, motion))
+    and if @voice_of(object) is some(voice) {
+      before.kept_rubbing(object) is some(kept)
+        and identical(@plain(voice).rubbing, kept.moved(motion.speed, motion.pressure, @pace.rate))
+        and identical(@plain(voice).expected_power, before.expected_power(object, motion))
+        and every tone in 0..@tones(voice) { @ring(voice, tone).is_silent() }
+    }
+}

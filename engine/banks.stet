@@ -115,8 +115,7 @@ pub fn Bank.start(
   claim never panics
   claim @differs_only_at(voice, old self)
   claim @plain(voice).is_in_use and @plain(voice).is_measured()
-  claim contact.is_of(@plain(voice).rubbing) and @plain(voice).rubbing.is_at_rest()
-  claim identical(@plain(voice).rubbing.roughness, roughness)
+  claim identical(@plain(voice).rubbing, contact.plain(roughness))
   claim identical(@plain(voice).total_gain, materials.total_gain(modes))
   claim identical(@plain(voice).energy, energy)
   claim identical(@plain(voice).ringing_power, 0.0) and identical(@plain(voice).expected_power, 0.0)

@@ -49,7 +49,11 @@ pub data Motion { speed: Speed, pressure: Pressure }
 
 pub fn is_still(speed: F32) -> Bool { speed.abs() < least_speed }
 
-pub fn Motion.is_rest(self) -> Bool { is_still(@speed) or @pressure < least_pressure }
+pub fn Motion.is_rest(self) -> Bool {
+  claim result == (-0.0001 < @speed < 0.0001 or @pressure < 0.001)
+
+  is_still(@speed) or @pressure < least_pressure
+}
 
 // What a motion does to an object's surfaces.
 pub data Drive {
@@ -62,6 +66,7 @@ pub data Drive {
 // This is for a motion that isn't rest.
 pub inline fn Motion.drive(self, roughness: F32, pace: Pace) -> Drive {
   claim if not @is_rest() { 0.0 < result.pull <= 1.0 }
+  claim if not @is_rest() and 0.0 <= roughness <= 1.0 { 0.0 <= result.power <= 1.0 }
 
   pull = @speed.abs() * strain_a_second / pace.rate
   load = @pressure * (1.0 + 3.0 * roughness)
@@ -84,11 +89,27 @@ pub type Contact {
 
 pub fn Contact.new(seed: u32) -> Contact { Contact { seed } }
 
-// The same surfaces in the plain version, with no motion.
+// Whether it's what these surfaces keep when they lose their voice.
 pub spec fn Contact.is_of(self, plain: Rubbing) -> Bool {
   identical((@seed, @strain, @grip, @drift), (plain.seed, plain.strain, plain.grip, plain.drift))
     and @sliding == plain.sliding
     and @is_backward == (plain.direction < 0.0)
+}
+
+// The surfaces in the plain version, at rest.
+pub spec fn Contact.plain(self, roughness: F32) -> Rubbing {
+  Rubbing {
+    strain: @strain,
+    sliding: @sliding,
+    seed: @seed,
+    grip: @grip,
+    drift: @drift,
+    direction: if @is_backward { -1.0 } else { 1.0 },
+    roughness,
+    pull: 0.0,
+    load: F32.infinity(),
+    force: 0.0,
+  }
 }
 
 // No strain is enough to slip under this load, so a lane at rest needs no test of its own.
@@ -180,8 +201,7 @@ pub fn Friction.new(voices: Size) -> Friction {
 pub fn Friction.put(edit self, voice: Voice, contact: Contact, roughness: F32) {
   require voice < @voices()
 
-  claim @differs_only_at(voice, old self) and contact.is_of(@plain(voice))
-  claim @plain(voice).is_at_rest() and identical(@plain(voice).roughness, roughness)
+  claim @differs_only_at(voice, old self) and identical(@plain(voice), contact.plain(roughness))
 
   @rest(voice)
   @rows[voice / lanes].strain[voice % lanes] = contact.strain

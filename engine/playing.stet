@@ -20,6 +20,11 @@ pub spec fn Playing.power(self) -> F32 {
 
 pub spec fn Playing.is_measured(self) -> Bool { identical(@measured_power, @ringing_power) }
 
+// Measuring a voice doesn't change it.
+pub spec fn Playing.is_same_as(self, other: Playing) -> Bool {
+  identical(self, Playing { ..other, measured_power: @measured_power })
+}
+
 // The loudness of its noise at one of the coming samples, or 0 if it makes none there.
 pub spec fn Playing.loudness_at(self, sample: Int, slide: Int) -> F32 {
   rubbing = @rubbing.after(sample, slide)

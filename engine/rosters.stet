@@ -6,10 +6,14 @@ pub type Loudness = u32 where it > 0
 // `power` isn't negative, so its bits are in its order, and the top one is spare.
 pub inline fn loudness_of(power: F32) -> Loudness { power.bits() | 0x8000_0000 }
 
+pub proof fn loudness_is_in_order(a: F32, b: F32) {
+  claim if a >= 0.0 and b >= 0.0 { (loudness_of(a) < loudness_of(b)) == (a < b) }
+}
+
 // A free voice has a loudness of 0, so one search finds a free voice or else the quietest.
 pub type Roster<Owner: Plain> {
   pub readonly owners: List<Owner?>,
-  loudness: List<u32>,
+  pub readonly loudness: List<u32>,
   floor: u32 = 0,  // Most who ask again are still too quiet, and this turns them away unsearched.
 }
   claim every other in @loudness { @floor <= other }
@@ -92,7 +96,7 @@ pub fn Roster.free(edit self, voice: Size) {
   @floor = 0
 }
 
-pub spec fn Roster.differs_only_at(self, voice: Int, before: Roster<Owner>) -> Bool {
+spec fn Roster.differs_only_at(self, voice: Int, before: Roster<Owner>) -> Bool {
   @owners.size == before.owners.size and every other in 0..@owners.size {
     other == voice
       or (identical(@owners[other], before.owners[other])

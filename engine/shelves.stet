@@ -51,6 +51,10 @@ pub spec fn Shelf.users(self, id: Int) -> Int {
 pub spec data Sound { roughness: F32, energy: F32, modes: List<Mode> }
 
 pub spec fn Shelf.sound_of(self, id: Int) -> Sound? {
+  claim if result is some(sound) {
+    0.0 <= sound.roughness <= 1.0 and 0.0 <= sound.energy <= max_energy
+  }
+
   if @users(id) == 0 { return none }
   place = @places[id]
   Sound {
