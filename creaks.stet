@@ -8,7 +8,7 @@ pub module
 // A panic would stop a game in its audio callback, so every index and sum has to be proved.
 must only panic explicitly
 
-part terms
+part terms, lemmas
 
 import ./engine/banks { Bank }
 import ./engine/friction { Contact, Motion, Pace, Pressure, Speed }
@@ -20,9 +20,9 @@ import ./engine/rosters { Roster }
 import ./engine/rows { Row, tick, zeros }
 import ./engine/rubbing { Rubbing }
 import ./engine/shelves { BodyId, Shelf, Sound }
-import ./engine/slips { Slips }
+import ./engine/slips { Slip, Slips }
 import ./engine/tails { Tail }
-import ./engine/voices { max_groups, max_voices }
+import ./engine/voices { Voices, max_groups, max_voices }
 
 pub type Material = materials.Material
 pub type Tone = materials.Tone
@@ -80,6 +80,9 @@ pub type Mixer {
   slips: Slips,
   recent_noises: Size = 0,           // How many the last `render` returned.
   mix: [Row; tick] = [zeros; tick],  // Scratch space for the sum of the banks.
+
+  // What the last `render_with` passed to its closure. A claim of `render` shows that it is.
+  heard: ProofOnly<List<Noise>> = proof_only([]),
 }
   claim @pace.rate == F32(@sample_rate) and @pace.slide == @sample_rate.ceil_div(2000)
 
@@ -240,6 +243,7 @@ pub fn Mixer.move(edit self, object: Object, speed: F32, pressure: F32) fails Ba
   // The object has its motion, and no other voice is touched.
   claim if succeeds { @has_moved(object, Motion { speed, pressure }, old self) }
   claim @differs_only_at(@voice_of(object), old self)
+  claim if succeeds and (speed.abs() < 0.0001 or pressure < 0.001) { @is_at_rest(object) }
 
   // Nobody is dropped while a voice is free, or while somebody quieter has one.
   claim every lost, owner in old @roster.owners {
@@ -275,12 +279,15 @@ pub fn Mixer.has_voice(self, object: Object) -> Bool { @tag_of(object)?.voice is
 pub fn Mixer.render(edit self, edit audio: [F32]) -> List<Noise> {
   // An object that's been dropped or removed alerts nobody.
   claim every noise in result { (old self).has_voice(noise.object) }
+  claim identical(result, @heard)
+  claim (old self).will_make(result, audio.size)
+  claim @follows(old self) and @now == old @now + audio.size
 
   // A block usually has about as many noises as the last one.
   var noises = List<Noise>()
   noises.reserve(@recent_noises + @recent_noises / 4)
   @render_with(edit audio, noise => {
-    invariant every earlier in noises { (old self).has_voice(earlier.object) }
+    invariant identical(noises, @heard)
 
     noises.push(noise)
   })
@@ -293,9 +300,18 @@ pub fn Mixer.render(edit self, edit audio: [F32]) -> List<Noise> {
 pub fn Mixer.render_with(edit self, edit audio: [F32], hear: fn(Noise)) {
   claim never panics except [out_of_time]
   claim terminates
-  claim @now == old @now + audio.size and @roster.has_only_lost_owners(old @roster)
+
+  // The noises are the plain version's, and the mixer is left as that would leave it.
+  claim (old self).will_make(@heard, audio.size)
+  claim @follows(old self) and @now == old @now + audio.size
+
+  // An object that's been dropped or removed, or is at rest, alerts nobody.
+  claim every noise in @heard {
+    (old self).has_voice(noise.object) and not (old self).is_at_rest(noise.object)
+  }
 
   if @now.checked_add(audio.size) is none { out_of_time() }
+  @heard = proof_only([])
 
   // A run can be one sample longer than a slide, and is quickest if its length is even.
   longest_run = (Int(@pace.slide) + 1) / 2 * 2
@@ -304,17 +320,43 @@ pub fn Mixer.render_with(edit self, edit audio: [F32], hear: fn(Noise)) {
   // done at the end of a block, the sound would depend on the block's size.
   var done: Size = 0
   while done < audio.size {
-    invariant @roster.has_only_lost_owners(old @roster) and @now == old @now + done
-    invariant done <= audio.size
+    invariant done <= audio.size and @now == old @now + done
+    invariant @follows(old self) and (old self).will_make(@heard, done)
     decreases audio.size - done
 
-    start = @now
-    size = min(min(audio.size - done, longest_run), tick - start.floor_mod(tick))
-    count = @run(edit audio[done..done + size])
-    for index in 0..count { hear(@noise(index, start)) }
+    spec before = self
+    size = min(min(audio.size - done, longest_run), tick - @now.floor_mod(tick))
+    @play(edit audio[done..done + size], hear)
     done += size
-    if @now.floor_mod(tick) == 0 { @free_finished_voices() }
+    proof following_adds_up(old self, before, self)
+    proof noises_add_up(old self, before, before.heard, @heard[before.heard.size..], size)
   }
+}
+
+// Does all that `render_with` does, for a block that fits in one run.
+inline fn Mixer.play(edit self, edit audio: [F32], hear: fn(Noise)) {
+  require audio.size <= tick
+  proved require @can_run(audio.size)
+  spec earlier = old @heard
+
+  claim never panics
+  claim @follows(old self) and @now == old @now + audio.size
+  claim earlier.size <= @heard.size
+    and identical(@heard, earlier + @heard[earlier.size..])
+    and (old self).will_make(@heard[earlier.size..], audio.size)
+
+  start = @now
+  count = @run(edit audio)
+  for index in 0..count {
+    invariant adds_noises(@heard, earlier, @slips.sorted[..index], @roster.owners, start)
+
+    noise = @noise(index, start)
+    hear(noise)
+    @heard = proof_only(@heard + [noise])
+  }
+
+  proof slips_are_noises(old self, @slips.sorted[..count], earlier, @heard, audio.size)
+  if @now.floor_mod(tick) == 0 { @free_finished_voices() }
 }
 
 // One of the slips of the last run, which began at `start`.
@@ -336,16 +378,11 @@ fn out_of_time() -> never { panic("a mixer can render 2^63 samples") }
 // returns how many there are.
 fn Mixer.run(edit self, edit audio: [F32]) -> Size {
   require audio.size <= tick
-  proved require 0 < audio.size <= min(@pace.slide + 1, tick - @now % tick)
-  proved require @now + audio.size <= Int.max_value()
+  proved require @can_run(audio.size)
 
   claim never panics
-  claim @now == old @now + audio.size and result <= @slips.sorted.size
-  claim every slip in @slips.sorted[..result] {
-    slip.sample < audio.size
-      and slip.voice < @roster.owners.size
-      and @roster.owners[slip.voice] is not none
-  }
+  claim @follows(old self) and @now == old @now + audio.size
+  claim result <= @slips.sorted.size and (old self).will_find(@slips.sorted[..result], audio.size)
 
   racks.run(
     edit @banks,
@@ -477,32 +514,19 @@ fn Mixer.measure_all(edit self) {
 
 fn Mixer.free_finished_voices(edit self) {
   claim never panics
-  claim @roster.has_only_lost_owners(old @roster)
+  claim @has_freed(@banks.size, Voices {}, old self)
 
   for index in 0..@banks.size {
-    invariant @roster.has_only_lost_owners(old @roster)
+    invariant @has_freed(index, Voices {}, old self)
 
     if @banks[index].is_idle() { continue }
-    var finished = @banks[index].finished_voices()
+    var left = @banks[index].finished_voices()
     for group in 0..max_groups {
-      invariant @roster.has_only_lost_owners(old @roster)
-      invariant every other in 0..max_voices {
-        if finished.has(other) {
-          index * max_voices + other < @roster.owners.size
-            and @roster.owners[index * max_voices + other] is not none
-        }
-      }
+      invariant @has_freed(index + 1, left, old self) and left.has_none_before(group)
 
-      while finished.pop_from(group) is some(voice) {
-        invariant @roster.has_only_lost_owners(old @roster)
-        invariant every other in 0..max_voices {
-          if finished.has(other) {
-            index * max_voices + other < @roster.owners.size
-              and @roster.owners[index * max_voices + other] is not none
-          }
-        }
-
-        decreases finished.groups[group]
+      while left.pop_from(group) is some(voice) {
+        invariant @has_freed(index + 1, left, old self) and left.has_none_before(group)
+        decreases left.groups[group]
 
         @free(index * max_voices + voice)
       }

@@ -32,6 +32,11 @@ spec fn Mixer.ring(self, voice: Int, tone: Int) -> Ring {
 
 spec fn Mixer.voice_of(self, object: Object) -> Int? { Int(try @tag_of(object)?.voice) }
 
+spec fn Mixer.is_at_rest(self, object: Object) -> Bool {
+  voice = @voice_of(object) else return true
+  @plain(voice).rubbing.is_at_rest()
+}
+
 // Whether a voice has the same owner, surfaces, motion and tones as it had.
 spec fn Mixer.is_same_at(self, voice: Int, before: Mixer) -> Bool {
   0 <= voice < @roster.owners.size == before.roster.owners.size
@@ -103,5 +108,63 @@ spec fn Mixer.has_moved(self, object: Object, motion: Motion, before: Mixer) -> 
         and identical(@plain(voice).rubbing, kept.moved(motion.speed, motion.pressure, @pace.rate))
         and identical(@plain(voice).expected_power, before.expected_power(object, motion))
         and every tone in 0..@tones(voice) { @ring(voice, tone).is_silent() }
+    }
+}
+
+// The loudness of the noise that the plain version has a voice make at one of the coming samples,
+// or 0 if there's none.
+spec fn Mixer.loudness_at(self, voice: Int, sample: Int) -> F32 {
+  if @is_voice(voice) { @plain(voice).loudness_at(sample, @pace.slide) } else { 0.0 }
+}
+
+// Whether these are just the plain version's noises in the coming samples, each once and in order.
+spec fn Mixer.will_make(self, noises: [Noise], samples: Int) -> Bool {
+  @are_due(noises, samples) and @are_complete(noises, samples) and @are_in_order(noises)
+}
+
+spec fn Mixer.are_due(self, noises: [Noise], samples: Int) -> Bool {
+  every noise in noises {
+    @voice_of(noise.object) is some(voice)
+      and @now <= noise.sample < @now + samples
+      and noise.loudness > 0.0
+      and identical(noise.loudness, @loudness_at(voice, noise.sample - @now))
+  }
+}
+
+spec fn Mixer.are_complete(self, noises: [Noise], samples: Int) -> Bool {
+  every voice, owner in @roster.owners {
+    every sample in 0..samples {
+      if @loudness_at(voice, sample) > 0.0 { has_noise(noises, owner, @now + sample) }
+    }
+  }
+}
+
+spec fn has_noise(noises: [Noise], object: Object?, sample: Int) -> Bool {
+  any noise in noises { noise.object == object and noise.sample == sample }
+}
+
+// This is a strict order, so none is there twice.
+spec fn Mixer.are_in_order(self, noises: [Noise]) -> Bool {
+  every j in 0..noises.size {
+    every i in 0..j { @is_before(noises[i], noises[j]) }
+  }
+}
+
+spec fn Mixer.is_before(self, first: Noise, second: Noise) -> Bool {
+  if first.sample != second.sample { return first.sample < second.sample }
+  @voice_of(first.object) is some(a) and @voice_of(second.object) is some(b) and a < b
+}
+
+// Whether it's what the plain version makes of `before`, in the samples since then.
+spec fn Mixer.follows(self, before: Mixer) -> Bool {
+  @roster.has_only_lost_owners(before.roster)
+    and @pace.slide == before.pace.slide
+    and @now >= before.now
+    and every voice, owner in @roster.owners {
+      if owner is none {
+        before.plain(voice).rubbing.is_at_rest()
+      } else {
+        @plain(voice).follows(before.plain(voice), @now - before.now, @pace.slide)
+      }
     }
 }

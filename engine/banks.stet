@@ -331,7 +331,7 @@ inline fn Bank.finish_slips(
       left.has(voice) == (slipped.has(voice) and voice >= next)
     }
 
-    invariant every voice in 0..group * voices.group_size { not left.has(voice) }
+    invariant left.has_none_before(group)
     invariant @has_slipped_below(next, slipped, old self, slide, start, samples)
     invariant (old self).has_listed_below(next, slipped, found.waiting(), earlier, slide, samples)
 
@@ -342,7 +342,7 @@ inline fn Bank.finish_slips(
         left.has(other) == (slipped.has(other) and other >= next)
       }
 
-      invariant every other in 0..group * voices.group_size { not left.has(other) }
+      invariant left.has_none_before(group)
       invariant @has_slipped_below(next, slipped, old self, slide, start, samples)
       invariant (old self).has_listed_below(next, slipped, found.waiting(), earlier, slide, samples)
       decreases left.groups[group]

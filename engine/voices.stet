@@ -19,6 +19,10 @@ pub spec fn Voices.has(self, voice: Int) -> Bool {
   0 <= voice < max_voices and has_bit(@groups[voice / group_size], voice % group_size)
 }
 
+pub spec fn Voices.has_none_before(self, group: Int) -> Bool {
+  every voice in 0..group * group_size { not @has(voice) }
+}
+
 pub inline fn Voices.add(edit self, voice: Voice) {
   claim every other in 0..max_voices { @has(other) == (other == voice or (old self).has(other)) }
 

@@ -1,0 +1,169 @@
+// Why a block comes out the same, however it's cut into runs.
+
+part of creaks
+
+spec fn Mixer.can_run(self, samples: Int) -> Bool {
+  0 < samples <= min(@pace.slide + 1, tick - @now % tick) and @now + samples <= Int.max_value()
+}
+
+spec fn Mixer.is_finished(self, voice: Int) -> Bool {
+  @is_voice(voice) and @banks[voice / max_voices].is_finished(voice % max_voices)
+}
+
+// Whether just the finished voices of the first `count` banks have been freed, but for those of the
+// last that are `left`.
+spec fn Mixer.has_freed(self, count: Int, left: Voices, before: Mixer) -> Bool {
+  first = (count - 1) * max_voices
+  @roster.owners.size == before.roster.owners.size
+    and every voice in 0..max_voices {
+      if left.has(voice) { before.is_finished(first + voice) }
+    }
+    and every voice, owner in @roster.owners {
+      if voice < count * max_voices and before.is_finished(voice) and not left.has(voice - first) {
+        owner is none
+      } else {
+        @is_same_at(voice, before)
+      }
+    }
+}
+
+// Whether these are just the plain version's slips in the coming samples, each once and in order.
+spec fn Mixer.will_find(self, found: [Slip], samples: Int) -> Bool {
+  slips.are_in_order_of_time(found)
+    and @can_report(found, samples)
+    and every slip in found {
+      slip.loudness > 0.0 and identical(slip.loudness, @loudness_at(slip.voice, slip.sample))
+    }
+    and every voice in 0..@roster.owners.size {
+      every sample in 0..samples {
+        if @loudness_at(voice, sample) > 0.0 { slips.has_one_at(found, voice, sample) }
+      }
+    }
+}
+
+spec fn Mixer.can_report(self, found: [Slip], samples: Int) -> Bool {
+  every slip in found {
+    slip.sample < samples
+      and slip.voice < @roster.owners.size
+      and @roster.owners[slip.voice] is not none
+  }
+}
+
+spec fn is_noise_of(noise: Noise, slip: Slip, owners: [Object?], start: Int) -> Bool {
+  slip.voice < owners.size
+    and noise.object == owners[slip.voice]
+    and noise.sample == start + slip.sample
+    and identical(noise.loudness, slip.loudness)
+}
+
+// Whether `noises` is `earlier`, and then a noise for each slip of a run that began at `start`.
+spec fn adds_noises(
+  noises: [Noise],
+  earlier: [Noise],
+  found: [Slip],
+  owners: [Object?],
+  start: Int,
+) -> Bool {
+  noises.size == earlier.size + found.size and every at, noise in noises {
+    if at < earlier.size {
+      identical(noise, earlier[at])
+    } else {
+      is_noise_of(noise, found[at - earlier.size], owners, start)
+    }
+  }
+}
+
+proof fn following_adds_up(first: Mixer, second: Mixer, third: Mixer) {
+  require second.follows(first), third.follows(second)
+
+  claim third.follows(first)
+
+  (gap, rest, slide) = (second.now - first.now, third.now - second.now, first.pace.slide)
+  prove every voice, owner in third.roster.owners {
+    owner is none or third.plain(voice).follows(first.plain(voice), gap + rest, slide)
+  } by {
+    rubbing.cuts_make_no_difference(first.plain(voice).rubbing, gap, rest, slide)
+  }
+}
+
+proof fn noises_stay_due(first: Mixer, second: Mixer, voice: Int, sample: Int) {
+  require second.follows(first)
+
+  claim if 0 <= voice < first.roster.owners.size and sample >= 0 {
+    identical(
+      second.loudness_at(voice, sample),
+      first.loudness_at(voice, second.now - first.now + sample),
+    )
+  }
+
+  if 0 <= voice < first.roster.owners.size and sample >= 0 {
+    gap = second.now - first.now
+    rubbing.cuts_make_no_difference(first.plain(voice).rubbing, gap, sample, first.pace.slide)
+  }
+}
+
+// A run's slips are its noises.
+proof fn slips_are_noises(
+  mixer: Mixer,
+  found: [Slip],
+  earlier: [Noise],
+  noises: [Noise],
+  samples: Int,
+) {
+  require mixer.will_find(found, samples)
+  require adds_noises(noises, earlier, found, mixer.roster.owners, mixer.now)
+
+  spec later = noises[earlier.size..]
+
+  claim mixer.will_make(later, samples) and identical(noises, earlier + later)
+
+  prove every at, slip in found { is_noise_of(later[at], slip, mixer.roster.owners, mixer.now) }
+  prove every at, noise in later { mixer.voice_of(noise.object) == Int(found[at].voice) }
+  prove mixer.are_due(later, samples)
+  prove mixer.are_complete(later, samples)
+  prove mixer.are_in_order(later)
+}
+
+// The noises of one stretch of samples, and then those of the next, are the noises of both.
+proof fn noises_add_up(
+  first: Mixer,
+  second: Mixer,
+  earlier: [Noise],
+  later: [Noise],
+  samples: Int,
+) {
+  spec gap = second.now - first.now
+
+  require second.follows(first), samples >= 0
+  require first.will_make(earlier, gap), second.will_make(later, samples)
+
+  claim first.will_make(earlier + later, gap + samples)
+
+  prove every noise in later {
+    second.voice_of(noise.object) is some(voice)
+      and first.voice_of(noise.object) == voice
+      and identical(noise.loudness, first.loudness_at(voice, noise.sample - first.now))
+  } by {
+    noises_stay_due(first, second, second.voice_of(noise.object) else 0, noise.sample - second.now)
+  }
+
+  prove every voice, owner in first.roster.owners {
+    every sample in 0..gap + samples {
+      if first.loudness_at(voice, sample) > 0.0 {
+        has_noise(earlier + later, owner, first.now + sample)
+      }
+    }
+  } by {
+    noises_stay_due(first, second, voice, sample - gap)
+    joining_loses_none(earlier, later, owner, first.now + sample)
+  }
+
+  prove first.are_due(earlier + later, gap + samples)
+  prove first.are_in_order(earlier + later)
+}
+
+proof fn joining_loses_none(earlier: [Noise], later: [Noise], object: Object?, sample: Int) {
+  claim if has_noise(earlier, object, sample) or has_noise(later, object, sample) {
+    has_noise(earlier + later, object, sample)
+  }
+}
