@@ -101,7 +101,7 @@ pub fn Bank.is_idle(self) -> Bool {
 }
 
 // Gives a voice to an object, in place of any that had it. It starts silent and at rest.
-pub fn Bank.start(
+internal fn Bank.start(
   edit self,
   voice: Voice,
   contact: Contact,
@@ -131,7 +131,7 @@ pub fn Bank.start(
 }
 
 // Silences a voice at once.
-pub fn Bank.stop(edit self, voice: Voice) {
+internal fn Bank.stop(edit self, voice: Voice) {
   proved require voice < @voices()
 
   claim never panics
@@ -143,7 +143,7 @@ pub fn Bank.stop(edit self, voice: Voice) {
   @resting.remove(voice)
 }
 
-pub fn Bank.contact(self, voice: Voice) -> Contact {
+internal fn Bank.contact(self, voice: Voice) -> Contact {
   proved require voice < @voices()
 
   claim never panics
@@ -165,7 +165,7 @@ pub spec fn moved(voice: Playing, motion: Motion, pace: Pace) -> Playing {
   }
 }
 
-pub inline fn Bank.move(edit self, voice: Voice, motion: Motion, pace: Pace) {
+internal inline fn Bank.move(edit self, voice: Voice, motion: Motion, pace: Pace) {
   proved require voice < @voices() and @plain(voice).is_in_use
 
   claim never panics
@@ -187,7 +187,7 @@ pub fn Bank.last_sample(self, voice: Voice) -> F32 { @resonators.last_sample(voi
 
 // How loud a voice counts as when they run out. Its ringing alone wouldn't do, since a door that's
 // just been flung hasn't slipped yet, and objects would keep taking the voice from one another.
-pub inline fn Bank.power(self, voice: Voice) -> F32 {
+internal inline fn Bank.power(self, voice: Voice) -> F32 {
   proved require voice < @voices()
 
   claim if @plain(voice).is_measured() { identical(result, @plain(voice).power()) }
@@ -259,7 +259,7 @@ pub spec fn Bank.has_run(self, before: Bank, start: Int, samples: Int, slide: In
 
 // Runs one sample for each row of `mix`, starting at a sample of this tick, and adds each lane's
 // sound to it.
-pub fn Bank.run(edit self, slide: Wait, start: Size, edit mix: [Row], edit found: Slips) {
+internal fn Bank.run(edit self, slide: Wait, start: Size, edit mix: [Row], edit found: Slips) {
   require mix.size <= slide + 1, start + mix.size <= tick
   proved require @resonators.has_no_strike_from(start)
   proved require slips.are_of_voices_below(found.waiting(), @first_voice)

@@ -232,7 +232,7 @@ pub fn Friction.contact(self, voice: Voice) -> Contact {
 }
 
 // Sets a motion that isn't rest, and returns the power of the strikes that it will make.
-pub inline fn Friction.move(edit self, voice: Voice, motion: Motion, pace: Pace) -> F32 {
+internal inline fn Friction.move(edit self, voice: Voice, motion: Motion, pace: Pace) -> F32 {
   require voice < @voices()
   proved require not motion.is_rest()
 
@@ -471,7 +471,7 @@ pub spec fn Friction.is_ready_to_slip(self, slipped: Voices, slide: Int, samples
 }
 
 // Finishes a voice's slip in the last run, by catching its surfaces on a new spot.
-pub inline fn Friction.slip(edit self, voice: Voice, slide: Wait, samples: Wait) -> Strike {
+internal inline fn Friction.slip(edit self, voice: Voice, slide: Wait, samples: Wait) -> Strike {
   require voice < @voices()
   proved require not @plain(voice).is_at_rest()
   proved require 0 <= @plain(voice).slip_sample(samples, slide) < samples <= tick

@@ -22,7 +22,7 @@ pub spec fn are_slips_of(
 }
 
 // Fills `audio` with the next samples, which start at this one of a tick. `mix` is scratch space.
-pub inline fn run(
+internal inline fn run(
   edit rack: [Bank],
   slide: Wait,
   start: Size,

@@ -291,7 +291,7 @@ inline fn Modes.put(edit self, lane: Lane, mode: Mode, real: F32 = 0.0, imaginar
 }
 
 // Strikes a voice that has modes, at a sample of this tick which is in the next run.
-pub inline fn Resonators.strike(edit self, voice: Voice, sample: i32, size: F32) {
+internal inline fn Resonators.strike(edit self, voice: Voice, sample: i32, size: F32) {
   proved require @tones(voice) > 0
 
   claim @has_same_room(old self)

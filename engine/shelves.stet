@@ -103,7 +103,7 @@ pub fn Shelf.add(edit self, body: Body) -> BodyId {
 }
 
 // Notes that a body has one user fewer.
-pub fn Shelf.remove(edit self, id: BodyId) {
+internal fn Shelf.remove(edit self, id: BodyId) {
   proved require @users(id) > 0
 
   claim every other: BodyId { @users(other) == (old self).users(other) - Int(other == id) }
@@ -116,7 +116,7 @@ pub fn Shelf.remove(edit self, id: BodyId) {
   if place.users == 0 { @spares[place.tones - 1].push(id) }
 }
 
-pub inline fn Shelf.roughness(self, id: BodyId) -> F32 {
+internal inline fn Shelf.roughness(self, id: BodyId) -> F32 {
   proved require @users(id) > 0
 
   claim @sound_of(id) is some(sound) and identical(result, sound.roughness)
@@ -124,7 +124,7 @@ pub inline fn Shelf.roughness(self, id: BodyId) -> F32 {
   @places[id].roughness
 }
 
-pub inline fn Shelf.energy(self, id: BodyId) -> F32 {
+internal inline fn Shelf.energy(self, id: BodyId) -> F32 {
   proved require @users(id) > 0
 
   claim @sound_of(id) is some(sound) and identical(result, sound.energy)
@@ -132,7 +132,7 @@ pub inline fn Shelf.energy(self, id: BodyId) -> F32 {
   @places[id].energy
 }
 
-pub fn Shelf.modes_of(self, id: BodyId) -> [Mode] {
+internal fn Shelf.modes_of(self, id: BodyId) -> [Mode] {
   proved require @users(id) > 0
 
   claim @sound_of(id) is some(sound) and identical(result, sound.modes)

@@ -76,7 +76,7 @@ pub inline fn Slips.add(edit self, slip: Slip) {
 // Moves the slips to the start of `sorted`, earliest first, and returns how many there are. Those
 // at one sample stay in the order that they were added. This is a counting sort, which has no
 // branch that the data decides.
-pub fn Slips.sort(edit self, samples: Size) -> Size {
+internal fn Slips.sort(edit self, samples: Size) -> Size {
   require samples <= tick
   proved require every slip in @waiting() { slip.sample < samples }
   spec found = (old self).waiting()

@@ -1,4 +1,5 @@
-import creaks { Material, Mixer, Object }
+import creaks { Material, Object }
+import ../engine/mixers { Mixer }
 import ./helpers { chime, record }
 
 fn Mixer.push(edit self, object: Object) { @move(object, speed: 0.5, pressure: 1.0) }

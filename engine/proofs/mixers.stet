@@ -1,6 +1,6 @@
 // Why a block comes out the same, however it's cut into runs.
 
-part of creaks
+part of mixers
 
 spec fn Mixer.can_run(self, samples: Int) -> Bool {
   0 < samples <= min(@pace.slide + 1, tick - @now % tick) and @now + samples <= Int.max_value()
@@ -99,6 +99,32 @@ proof fn noises_stay_due(first: Mixer, second: Mixer, voice: Int, sample: Int) {
   if 0 <= voice < first.roster.owners.size and sample >= 0 {
     gap = second.now - first.now
     rubbing.cuts_make_no_difference(first.plain(voice).rubbing, gap, sample, first.pace.slide)
+  }
+}
+
+proof fn sorting_keeps_the_slips(mixer: Mixer, found: [Slip], sorted: [Slip], samples: Int) {
+  require racks.are_slips_of(found, mixer.banks, mixer.banks.size, samples, mixer.pace.slide)
+  require every slip in found { slips.has(sorted, slip) }
+  require every slip in sorted { slips.has(found, slip) }
+  require slips.are_in_order_of_time(sorted)
+
+  claim mixer.will_find(sorted, samples)
+
+  // Without these steps, the search is so long that it can be lost on another machine.
+  prove every slip in sorted {
+    slip.voice < mixer.banks.size * max_voices
+      and mixer.banks[slip.voice / max_voices].is_due(slip, samples, mixer.pace.slide)
+  }
+
+  prove every voice in 0..mixer.roster.owners.size {
+    every sample in 0..samples {
+      if mixer.loudness_at(voice, sample) > 0.0 { slips.has_one_at(sorted, voice, sample) }
+    }
+  } by {
+    bank = mixer.banks[voice / max_voices]
+    prove bank.has_its_slips_in(found, samples, mixer.pace.slide)
+    prove slips.has_one_at(found, bank.first_voice + voice % max_voices, sample)
+    prove slips.has_one_at(found, voice, sample)
   }
 }
 

@@ -1,6 +1,6 @@
-// The terms in which creaks.stet makes its claims. None of this is built.
+// The terms in which mixers.stet makes its claims. None of this is built.
 
-part of creaks
+part of mixers
 
 spec fn Mixer.sound_of(self, object: Object) -> Sound? {
   _ = try @tag_of(object)

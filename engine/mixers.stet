@@ -1,0 +1,548 @@
+// The mixer, which gives objects their voices, and runs those for each block.
+
+part mixer_terms, proofs/mixers
+
+import ./banks { Bank }
+import ./friction { Contact, Motion, Pace, Pressure, Speed }
+import ./materials { BadMaterial, Body, Material, SampleRate }
+import ./playing { Playing }
+import ./racks
+import ./ringing { Ring }
+import ./rosters { Roster }
+import ./rows { Row, tick, zeros }
+import ./rubbing { Rubbing }
+import ./shelves { BodyId, Shelf, Sound }
+import ./slips { Slip, Slips }
+import ./tails { Tail }
+import ./voices { Voices, max_groups, max_voices }
+
+// Names a door, a board or a rope. Use it only with the Mixer that it came from.
+pub type Object { slot: u32, generation: u32 }
+  claim @generation % 2 == 1
+
+Object is Equal
+
+// One slip, as the player heard it.
+pub data Noise {
+  object: Object,
+  sample: Int,    // When it was heard, counting from the Mixer's first sample.
+  loudness: F32,  // The jump that it made in the audio, where 1 is full scale. It's more than 0.
+}
+
+// Why a motion was refused.
+pub type BadMotion = speed | pressure | unknown_object
+
+BadMotion is Shown {
+  fn text(self) -> Text {
+    match self {
+      :speed => "speed must be from -1 to 1"
+      :pressure => "pressure must be from 0 to 1"
+      :unknown_object => "the object isn't in this mixer"
+    }
+  }
+}
+
+// What every `move` has to know of a slot. It's apart from the Entry because most objects are at
+// rest, and then nothing else is read. The generation is odd while the slot has an object, and goes
+// up each time that one comes or goes, so that a removed object is never taken for a later one.
+type Tag { generation: u32, voice: u32? = none }
+
+// `contact` is current while the object has no voice.
+type Entry { body: BodyId, contact: Contact }
+
+pub type Mixer {
+  pub readonly sample_rate: SampleRate,
+  pub readonly now: Int = 0,  // The number of samples that have been rendered.
+  pace: Pace,
+  tags: List<Tag> = [],
+  entries: List<Entry> = [],
+  shelf: Shelf,
+  bodies: ProofOnly<List<BodyId?>> = proof_only([]),  // Each slot's, if it has an object.
+  spare_slots: List<u32> = [],
+  objects_added: u32 = 0,  // It only makes seeds, so it may wrap.
+  roster: Roster<Object>,
+  measured_at: Int = 0,  // The time for which the roster's loudnesses are right.
+  banks: List<Bank>,     // Voice v is voice `v % max_voices` of bank `v / max_voices`.
+  tail: Tail,
+  slips: Slips,
+  recent_noises: Size = 0,           // How many the last `render` returned.
+  mix: [Row; tick] = [zeros; tick],  // Scratch space for the sum of the banks.
+
+  // What the last `render_with` passed to its closure. A claim of `render` shows that it is.
+  heard: ProofOnly<List<Noise>> = proof_only([]),
+}
+  claim @pace.rate == F32(@sample_rate) and @pace.slide == @sample_rate.ceil_div(2000)
+
+  // The banks share out the voices, and no slip or strike is left over from an earlier run.
+  claim @banks.size == @roster.owners.size.ceil_div(max_voices) and 0 <= @measured_at <= @now
+  claim every index, bank in @banks {
+    bank.first_voice == index * max_voices
+      and bank.voices() == min(@roster.owners.size - index * max_voices, max_voices)
+      and bank.resonators.has_no_strike_from(@now % tick)
+  }
+  claim @slips.sorted.size == @roster.owners.size and @slips.waiting().is_empty()
+
+  // A voice plays just while it has an owner.
+  claim every voice, owner in @roster.owners {
+    @is_voice(voice) and @plain(voice).is_in_use == (owner is not none)
+  }
+
+  // Each voice's owner is in the mixer and knows its voice, so no object has two.
+  claim every voice, owner in @roster.owners {
+    if owner is some(object) {
+      @tag_of(object) is some(tag) and tag.voice is some(held) and held == voice
+    }
+  }
+
+  // An object that thinks it has a voice is that voice's owner, so no two share one.
+  claim every slot, tag in @tags {
+    if tag.voice is some(voice) {
+      voice < @roster.owners.size and @roster.owners[voice] is some(owner) and owner.slot == slot
+    }
+  }
+
+  // A spare slot has no object, and is only listed once.
+  claim every slot in @spare_slots { slot < @tags.size and @tags[slot].generation % 2 == 0 }
+  claim every slot in @spare_slots { @spare_slots.count(other => other == slot) == 1 }
+
+  // The shelf knows how many objects have each body.
+  claim @entries.size == @tags.size and @bodies.size == @tags.size
+  claim every slot, tag in @tags {
+    @bodies[slot] == if tag.generation % 2 == 1 { some(@entries[slot].body) } else { none }
+  }
+  claim every id: BodyId { @shelf.users(id) == @bodies.count(body => body == id) }
+  claim every slot, tag in @tags {
+    tag.generation % 2 == 0 or @shelf.users(@entries[slot].body) > 0
+  }
+
+  // A voice plays its owner's material.
+  claim every voice, owner in @roster.owners {
+    if owner is some(object) { @sound_of(object) is some(sound) and @plays(voice, sound) }
+  }
+
+  // Once the voices have been measured, the roster's record is current until the next sample.
+  claim every voice, owner in @roster.owners {
+    if owner is not none and @measured_at == @now {
+      @plain(voice).is_measured()
+        and @roster.loudness[voice] == rosters.loudness_of(@plain(voice).power())
+    }
+  }
+  claim every voice, owner in @roster.owners {
+    owner is none or @plain(voice).expected_power >= 0.0
+  }
+
+  // An object keeps its own material for as long as it's in the mixer.
+  claim every method {
+    every object: Object {
+      if (old self).sound_of(object) is some(sound) and @tag_of(object) is not none {
+        identical(@sound_of(object), some(sound))
+      }
+    }
+  }
+
+// `voices` is the most objects that can sound at once. Any number can be added.
+pub fn Mixer.new(sample_rate: SampleRate, voices: Size) -> Mixer {
+  if voices > u32.max_value() { shelves.out_of_room() }
+  Mixer {
+    sample_rate,
+    pace: Pace(sample_rate),
+    shelf: Shelf(),
+    roster: Roster<Object>.new(voices),
+    banks: List.filled_by(voices.ceil_div(max_voices), index => {
+      Bank(index * max_voices, min(voices - index * max_voices, max_voices))
+    }),
+    tail: Tail(),
+    slips: Slips(voices),
+  }
+}
+
+// Adds an object, at rest. It takes no voice until it moves.
+pub fn Mixer.add(edit self, material: Material) -> Object fails BadMaterial {
+  claim succeeds == material.is_allowed(@sample_rate)
+  claim if fails { identical(self, old self) }
+  claim if succeeds {
+    @sound_of(result) is some(sound) and sound.is_of(Body(material, @sample_rate))
+  }
+
+  // The object is a new one, and the others are left as they were.
+  claim if succeeds {
+    (old self).tag_of(result) is none and @tag_of(result) is not none
+  }
+
+  claim every other: Object {
+    (succeeds and other == result) or @tag_of(other) == (old self).tag_of(other)
+  }
+
+  body = @shelf.add(Body(material, @sample_rate))
+  @objects_added +%= 1
+
+  // Each object has its own seed, so that two doors of one material don't creak in unison.
+  entry = Entry { body, contact: Contact(seed: @objects_added *% 0x9e37_79b9) }
+  if @spare_slots.pop() is some(slot) {
+    @entries[slot] = entry
+    @bodies = proof_only(@bodies.with_item_at(slot, body))
+    @tags[slot].generation += 1
+    return Object { slot, generation: @tags[slot].generation }
+  }
+
+  object = Object { slot: u32.of(@tags.size) else shelves.out_of_room(), generation: 1 }
+  @entries.push(entry)
+  @bodies = proof_only(@bodies + [some(body)])
+  @tags.push(Tag { generation: 1 })
+  object
+}
+
+// Forgets an object, and cuts off its sound. Returns false if it had already been removed.
+pub fn Mixer.remove(edit self, object: Object) -> Bool {
+  claim never panics
+  claim @differs_only_at((old self).voice_of(object), old self)
+  claim not @has_voice(object) and @tag_of(object) is none
+  claim every other: Object {
+    other == object or @tag_of(other) == (old self).tag_of(other)
+  }
+
+  tag = @tag_of(object) else return false
+  if tag.voice is some(voice) { @free(voice) }
+  @shelf.remove(@entries[object.slot].body)
+  @bodies = proof_only(@bodies.with_item_at(object.slot, none))
+
+  // A slot that has used up its generations is never used again.
+  next = tag.generation.checked_add(1)
+  @tags[object.slot] = Tag { generation: next else 0 }
+  if next is not none { @spare_slots.push(object.slot) }
+  true
+}
+
+// Sets an object's motion, from the next sample until it's set again. `speed` is from -1 to 1, and
+// its sign is the direction. `pressure` is from 0 to 1. If either is 0, the object is at rest.
+//
+// If it needs a voice and none is free, the quietest object is dropped, which may be this one. A
+// dropped object asks again the next time that it's moved.
+pub fn Mixer.move(edit self, object: Object, speed: F32, pressure: F32) fails BadMotion {
+  claim succeeds
+    == ((old self).tag_of(object) is not none and -1.0 <= speed <= 1.0 and 0.0 <= pressure <= 1.0)
+  claim if fails { identical(self, old self) }
+  claim never panics
+  claim terminates
+  claim never allocates
+  claim never frees
+
+  // The object has its motion, and no other voice is touched.
+  claim if succeeds { @has_moved(object, Motion { speed, pressure }, old self) }
+  claim @differs_only_at(@voice_of(object), old self)
+  claim if succeeds and (speed.abs() < 0.0001 or pressure < 0.001) { @is_at_rest(object) }
+
+  // Nobody is dropped while a voice is free, or while somebody quieter has one.
+  claim every lost, owner in old @roster.owners {
+    if owner is some(dropped) and not @has_voice(dropped) {
+      every voice, keeper in @roster.owners {
+        keeper is not none and (old self).plain(lost).power() <= @plain(voice).power()
+      }
+    }
+  }
+
+  tag = @tag_of(object) else fail :unknown_object
+
+  // This is most calls, so it's spared the comparisons that a speed near 0 is sure to pass.
+  if tag.voice is none and friction.is_still(speed) and Pressure.of(pressure) is not none { return }
+
+  motion = Motion {
+    speed: Speed.of(speed) else fail :speed,
+    pressure: Pressure.of(pressure) else fail :pressure,
+  }
+
+  if tag.voice is some(voice) {
+    @steer(voice, motion)
+  } else if not motion.is_rest() {
+    @ask_for_voice(object, motion)
+  }
+}
+
+// Whether the object has a voice. Without one, it's silent and makes no noises.
+pub fn Mixer.has_voice(self, object: Object) -> Bool { @tag_of(object)?.voice is not none }
+
+// Fills `audio` with the next samples, in mono, and returns the noises in them, earliest first.
+// The mix isn't clipped, so many loud objects can take it past 1.
+pub fn Mixer.render(edit self, edit audio: [F32]) -> List<Noise> {
+  // An object that's been dropped or removed alerts nobody.
+  claim every noise in result { (old self).has_voice(noise.object) }
+  claim identical(result, @heard)
+  claim (old self).will_make(result, audio.size)
+  claim @follows(old self) and @now == old @now + audio.size
+
+  // A block usually has about as many noises as the last one.
+  var noises = List<Noise>()
+  noises.reserve(@recent_noises + @recent_noises / 4)
+  @render_with(edit audio, noise => {
+    invariant identical(noises, @heard)
+
+    noises.push(noise)
+  })
+
+  @recent_noises = noises.size
+  noises
+}
+
+// The same as `render`, but it passes each noise to `hear`, and so needs no list.
+pub fn Mixer.render_with(edit self, edit audio: [F32], hear: fn(Noise)) {
+  claim never panics except [out_of_time]
+  claim terminates
+
+  // The noises are the plain version's, and the mixer is left as that would leave it.
+  claim (old self).will_make(@heard, audio.size)
+  claim @follows(old self) and @now == old @now + audio.size
+
+  // An object that's been dropped or removed, or is at rest, alerts nobody.
+  claim every noise in @heard {
+    (old self).has_voice(noise.object) and not (old self).is_at_rest(noise.object)
+  }
+
+  if @now.checked_add(audio.size) is none { out_of_time() }
+  @heard = proof_only([])
+
+  // A run can be one sample longer than a slide, and is quickest if its length is even.
+  longest_run = (Int(@pace.slide) + 1) / 2 * 2
+
+  // Voices are silenced and freed only at every 64th sample of the Mixer's own count. If that were
+  // done at the end of a block, the sound would depend on the block's size.
+  var done: Size = 0
+  while done < audio.size {
+    invariant done <= audio.size and @now == old @now + done
+    invariant @follows(old self) and (old self).will_make(@heard, done)
+    decreases audio.size - done
+
+    spec before = self
+    size = min(min(audio.size - done, longest_run), tick - @now.floor_mod(tick))
+    @play(edit audio[done..done + size], hear)
+    done += size
+    proof following_adds_up(old self, before, self)
+    proof noises_add_up(old self, before, before.heard, @heard[before.heard.size..], size)
+  }
+}
+
+// Does all that `render_with` does, for a block that fits in one run.
+inline fn Mixer.play(edit self, edit audio: [F32], hear: fn(Noise)) {
+  require audio.size <= tick
+  proved require @can_run(audio.size)
+  spec earlier = old @heard
+
+  claim never panics
+  claim @follows(old self) and @now == old @now + audio.size
+  claim earlier.size <= @heard.size
+    and identical(@heard, earlier + @heard[earlier.size..])
+    and (old self).will_make(@heard[earlier.size..], audio.size)
+
+  start = @now
+  count = @run(edit audio)
+  for index in 0..count {
+    invariant adds_noises(@heard, earlier, @slips.sorted[..index], @roster.owners, start)
+
+    noise = @noise(index, start)
+    hear(noise)
+    @heard = proof_only(@heard + [noise])
+  }
+
+  proof slips_are_noises(old self, @slips.sorted[..count], earlier, @heard, audio.size)
+  if @now.floor_mod(tick) == 0 { @free_finished_voices() }
+}
+
+// One of the slips of the last run, which began at `start`.
+inline fn Mixer.noise(self, index: Size, start: Int) -> Noise {
+  proved require @slips.sorted.get(index) is some(slip)
+    and start + slip.sample < @now
+    and slip.voice < @roster.owners.size
+    and @roster.owners[slip.voice] is not none
+
+  slip = @slips.sorted[index]
+  object = @roster.owners[slip.voice] else never
+  Noise { object, sample: start + slip.sample, loudness: slip.loudness }
+}
+
+// It takes over a million years of audio to get here.
+fn out_of_time() -> never { panic("a mixer can render 2^63 samples") }
+
+// Renders some samples of one tick. Their slips are left at the start of `slips.sorted`, and it
+// returns how many there are.
+fn Mixer.run(edit self, edit audio: [F32]) -> Size {
+  require audio.size <= tick
+  proved require @can_run(audio.size)
+
+  claim never panics
+  claim @follows(old self) and @now == old @now + audio.size
+  claim result <= @slips.sorted.size and (old self).will_find(@slips.sorted[..result], audio.size)
+
+  racks.run(
+    edit @banks,
+    @pace.slide,
+    @now.floor_mod(tick),
+    edit @mix[..audio.size],
+    edit audio,
+    edit @slips,
+  )
+  spec found = @slips.waiting()
+  count = @slips.sort(audio.size)
+  proof sorting_keeps_the_slips(old self, found, @slips.sorted[..count], audio.size)
+
+  @tail.mix_into(edit audio)
+  @now += audio.size
+  if @now.floor_mod(tick) == 0 { racks.end_tick(edit @banks) }
+  count
+}
+
+// Returns none if the object isn't in this mixer.
+inline fn Mixer.tag_of(self, object: Object) -> Tag? {
+  tag = try @tags.get(object.slot)
+  if tag.generation == object.generation { tag } else { none }
+}
+
+fn Mixer.steer(edit self, voice: Size, motion: Motion) {
+  proved require voice < @roster.owners.size and @roster.owners[voice] is not none
+
+  claim never panics
+  claim identical(@roster.owners, old @roster.owners)
+  claim @differs_only_at(voice, old self) and @has_same_tones(voice, old self)
+  claim identical(@plain(voice), banks.moved((old self).plain(voice), motion, @pace))
+
+  edit bank = @banks[voice / max_voices]
+  bank.move(voice % max_voices, motion, @pace)
+  @roster.update(voice, rosters.loudness_of(bank.power(voice % max_voices)))
+}
+
+// Gives a voice to an object that has none, unless they're all in use and it would be the quietest.
+fn Mixer.ask_for_voice(edit self, object: Object, motion: Motion) {
+  proved require @tag_of(object) is some(tag) and tag.voice is none
+  proved require not motion.is_rest()
+
+  claim never panics
+  claim @differs_only_at(@voice_of(object), old self) and @has_moved(object, motion, old self)
+
+  body = @entries[object.slot].body
+  (roughness, energy) = (@shelf.roughness(body), @shelf.energy(body))
+  voice = @choose_voice(motion.drive(roughness, @pace).power * energy) else return
+  @hand_over(voice, object)
+  @steer(voice, motion)
+}
+
+inline fn Mixer.choose_voice(edit self, newcomer: F32) -> Size? {
+  proved require newcomer >= 0.0
+
+  claim never panics
+  claim @differs_only_at(none, old self)
+  claim (old self).should_give(
+    if result is some(voice) { some(Int(voice)) } else { none },
+    newcomer,
+  )
+
+  if @measured_at != @now { @measure_all() }
+  prove every voice, owner in @roster.owners {
+    if owner is not none {
+      (@roster.loudness[voice] < rosters.loudness_of(newcomer))
+        == (@plain(voice).power() < newcomer)
+    }
+  } by {
+    rosters.loudness_is_in_order(@plain(voice).power(), newcomer)
+  }
+
+  prove every a in 0..@roster.owners.size {
+    every b in 0..@roster.owners.size {
+      if @roster.owners[a] is not none and @roster.owners[b] is not none {
+        (@roster.loudness[a] < @roster.loudness[b]) == (@plain(a).power() < @plain(b).power())
+      }
+    }
+  } by {
+    rosters.loudness_is_in_order(@plain(a).power(), @plain(b).power())
+  }
+
+  @roster.choose(rosters.loudness_of(newcomer))
+}
+
+// Starts an object in a voice, silent and at rest. It takes the place of any that was there, so
+// that the tones are only restacked once.
+fn Mixer.hand_over(edit self, voice: Size, object: Object) {
+  proved require voice < @roster.owners.size and @tag_of(object) is some(tag) and tag.voice is none
+
+  claim never panics
+  claim @differs_only_at(voice, old self) and @roster.owners[voice] == object
+  claim identical(some(@plain(voice).rubbing), (old self).kept_rubbing(object))
+  claim every tone in 0..@tones(voice) { @ring(voice, tone).is_silent() }
+
+  if @roster.owners[voice] is some(owner) {
+    @cut_off(voice, owner)
+    @tags[owner.slot].voice = none
+  }
+
+  entry = @entries[object.slot]
+  @tags[object.slot].voice = u32(voice)
+  @roster.put(voice, object, rosters.loudness_of(0.0))
+  @banks[voice / max_voices].start(
+    voice % max_voices,
+    entry.contact,
+    @shelf.roughness(entry.body),
+    @shelf.energy(entry.body),
+    @shelf.modes_of(entry.body),
+  )
+}
+
+fn Mixer.measure_all(edit self) {
+  claim never panics
+  claim @roster.owners == old @roster.owners and identical(@tags, old @tags)
+  claim @differs_only_at(none, old self) and @measured_at == @now
+
+  racks.measure(edit @banks)
+  for voice in 0..@roster.owners.size {
+    invariant identical(@roster.owners, old @roster.owners)
+    invariant every done in 0..voice {
+      @roster.owners[done] is none
+        or @roster.loudness[done]
+          == rosters.loudness_of(@banks[done / max_voices].plain(done % max_voices).power())
+    }
+
+    @roster.update(voice, rosters.loudness_of(@banks[voice / max_voices].power(voice % max_voices)))
+  }
+
+  @measured_at = @now
+}
+
+fn Mixer.free_finished_voices(edit self) {
+  claim never panics
+  claim @has_freed(@banks.size, Voices {}, old self)
+
+  for index in 0..@banks.size {
+    invariant @has_freed(index, Voices {}, old self)
+
+    if @banks[index].is_idle() { continue }
+    var left = @banks[index].finished_voices()
+    for group in 0..max_groups {
+      invariant @has_freed(index + 1, left, old self) and left.has_none_before(group)
+
+      while left.pop_from(group) is some(voice) {
+        invariant @has_freed(index + 1, left, old self) and left.has_none_before(group)
+        decreases left.groups[group]
+
+        @free(index * max_voices + voice)
+      }
+    }
+  }
+}
+
+fn Mixer.free(edit self, voice: Size) {
+  proved require voice < @roster.owners.size and @roster.owners[voice] is not none
+
+  claim never panics
+  claim @differs_only_at(voice, old self) and @roster.owners[voice] is none
+
+  owner = @roster.owners[voice] else never
+  @cut_off(voice, owner)
+  @tags[owner.slot].voice = none
+  @roster.free(voice)
+  @banks[voice / max_voices].stop(voice % max_voices)
+}
+
+// Before an object loses its voice, this leaves its sound to the tail, and keeps its surfaces.
+fn Mixer.cut_off(edit self, voice: Size, owner: Object) {
+  proved require voice < @roster.owners.size and @roster.owners[voice] == owner
+
+  bank = @banks[voice / max_voices]
+  @tail.add(bank.last_sample(voice % max_voices), @sample_rate)
+  @entries[owner.slot].contact = bank.contact(voice % max_voices)
+}
