@@ -155,8 +155,9 @@ spec fn Mixer.is_before(self, first: Noise, second: Noise) -> Bool {
   @voice_of(first.object) is some(a) and @voice_of(second.object) is some(b) and a < b
 }
 
-// Whether it's what the plain version makes of `before`, in the samples since then.
-spec fn Mixer.follows(self, before: Mixer) -> Bool {
+// Whether its voices' surfaces are what the plain version makes of `before`, in the samples since
+// then.
+spec fn Mixer.rubs_on_from(self, before: Mixer) -> Bool {
   @roster.has_only_lost_owners(before.roster)
     and @pace.slide == before.pace.slide
     and @now >= before.now
@@ -167,4 +168,74 @@ spec fn Mixer.follows(self, before: Mixer) -> Bool {
         @plain(voice).follows(before.plain(voice), @now - before.now, @pace.slide)
       }
     }
+}
+
+// One of a voice's tones after some samples, in the plain version.
+spec fn Mixer.ring_after(self, voice: Int, tone: Int, samples: Int) -> Ring {
+  require @is_voice(voice)
+
+  playing.rung(@ring(voice, tone), @plain(voice).rubbing, @now, samples, @pace.slide)
+}
+
+// Whether the plain version has a voice at rest and silent after some samples, as a tick ends.
+spec fn Mixer.is_done_after(self, voice: Int, samples: Int) -> Bool {
+  @is_voice(voice)
+    and (@now + samples) % 64 == 0
+    and @plain(voice).rubbing.is_at_rest()
+    and every tone in 0..@tones(voice) { @ring_after(voice, tone, samples).is_silent() }
+}
+
+// After how many samples the plain version frees a voice, if it does in these.
+spec fn Mixer.freed_after(self, voice: Int, samples: Int) -> Int? {
+  claim if result is some(count) { 0 < count <= samples }
+
+  if samples <= 0 { return none }
+  if @freed_after(voice, samples - 1) is some(sooner) { return sooner }
+  if @is_done_after(voice, samples) { samples } else { none }
+}
+
+spec fn Mixer.has_rung(self, voice: Int, before: Mixer) -> Bool {
+  @is_voice(voice)
+    and before.is_voice(voice)
+    and @tones(voice) == before.tones(voice)
+    and every tone in 0..@tones(voice) {
+      identical(@ring(voice, tone), before.ring_after(voice, tone, @now - before.now))
+    }
+}
+
+// Whether a voice's tones are the plain version's since `before`, or it was freed when that frees
+// it.
+spec fn Mixer.has_rung_or_faded(self, voice: Int, before: Mixer) -> Bool {
+  require 0 <= voice < @roster.owners.size == before.roster.owners.size
+
+  owner = before.roster.owners[voice] else return @roster.owners[voice] is none
+  samples = before.freed_after(voice, @now - before.now)
+    else return @roster.owners[voice] == owner and @has_rung(voice, before)
+
+  @roster.owners[voice] is none
+    and @has_kept(owner, before.plain(voice).rubbing.after(samples, before.pace.slide))
+}
+
+// Whether an object that has no voice has kept these surfaces.
+spec fn Mixer.has_kept(self, object: Object, surfaces: Rubbing) -> Bool {
+  @tag_of(object) is some(tag)
+    and tag.voice is none
+    and @entries[object.slot].contact.is_of(surfaces)
+}
+
+// Whether the objects are the same, and those that had no voice are as they were.
+spec fn Mixer.keeps_objects_of(self, before: Mixer) -> Bool {
+  @tags.size == before.tags.size and every slot, tag in before.tags {
+    @tags[slot].generation == tag.generation
+      and if tag.voice is none {
+        @tags[slot].voice is none and identical(@entries[slot], before.entries[slot])
+      }
+  }
+}
+
+// Whether its tones, and who has a voice, are what the plain version makes of `before`.
+spec fn Mixer.rings_on_from(self, before: Mixer) -> Bool {
+  @keeps_objects_of(before)
+    and @roster.owners.size == before.roster.owners.size
+    and every voice in 0..@roster.owners.size { @has_rung_or_faded(voice, before) }
 }

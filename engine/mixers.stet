@@ -268,7 +268,7 @@ pub fn Mixer.render(edit self, edit audio: [F32]) -> List<Noise> {
   claim every noise in result { (old self).has_voice(noise.object) }
   claim identical(result, @heard)
   claim (old self).will_make(result, audio.size)
-  claim @follows(old self) and @now == old @now + audio.size
+  claim @now == old @now + audio.size and @rubs_on_from(old self) and @rings_on_from(old self)
 
   // A block usually has about as many noises as the last one.
   var noises = List<Noise>()
@@ -290,7 +290,7 @@ pub fn Mixer.render_with(edit self, edit audio: [F32], hear: fn(Noise)) {
 
   // The noises are the plain version's, and the mixer is left as that would leave it.
   claim (old self).will_make(@heard, audio.size)
-  claim @follows(old self) and @now == old @now + audio.size
+  claim @now == old @now + audio.size and @rubs_on_from(old self) and @rings_on_from(old self)
 
   // An object that's been dropped or removed, or is at rest, alerts nobody.
   claim every noise in @heard {
@@ -308,14 +308,16 @@ pub fn Mixer.render_with(edit self, edit audio: [F32], hear: fn(Noise)) {
   var done: Size = 0
   while done < audio.size {
     invariant done <= audio.size and @now == old @now + done
-    invariant @follows(old self) and (old self).will_make(@heard, done)
+    invariant @rubs_on_from(old self) and @rings_on_from(old self)
+    invariant (old self).will_make(@heard, done)
     decreases audio.size - done
 
     spec before = self
     size = min(min(audio.size - done, longest_run), tick - @now.floor_mod(tick))
     @play(edit audio[done..done + size], hear)
     done += size
-    proof following_adds_up(old self, before, self)
+    proof rubbing_adds_up(old self, before, self)
+    proof ringing_adds_up(old self, before, self)
     proof noises_add_up(old self, before, before.heard, @heard[before.heard.size..], size)
   }
 }
@@ -327,7 +329,7 @@ inline fn Mixer.play(edit self, edit audio: [F32], hear: fn(Noise)) {
   spec earlier = old @heard
 
   claim never panics
-  claim @follows(old self) and @now == old @now + audio.size
+  claim @now == old @now + audio.size and @rubs_on_from(old self) and @rings_on_from(old self)
   claim earlier.size <= @heard.size
     and identical(@heard, earlier + @heard[earlier.size..])
     and (old self).will_make(@heard[earlier.size..], audio.size)
@@ -343,7 +345,10 @@ inline fn Mixer.play(edit self, edit audio: [F32], hear: fn(Noise)) {
   }
 
   proof slips_are_noises(old self, @slips.sorted[..count], earlier, @heard, audio.size)
+
+  spec ran = self
   if @now.floor_mod(tick) == 0 { @free_finished_voices() }
+  proof freeing_ends_a_run(old self, ran, self)
 }
 
 // One of the slips of the last run, which began at `start`.
@@ -368,7 +373,8 @@ fn Mixer.run(edit self, edit audio: [F32]) -> Size {
   proved require @can_run(audio.size)
 
   claim never panics
-  claim @follows(old self) and @now == old @now + audio.size
+  claim @rubs_on_from(old self) and @now == old @now + audio.size
+  claim every voice in 0..@roster.owners.size { @has_rung(voice, old self) }
   claim result <= @slips.sorted.size and (old self).will_find(@slips.sorted[..result], audio.size)
 
   racks.run(
@@ -386,6 +392,20 @@ fn Mixer.run(edit self, edit audio: [F32]) -> Size {
   @tail.mix_into(edit audio)
   @now += audio.size
   if @now.floor_mod(tick) == 0 { racks.end_tick(edit @banks) }
+  prove every voice in 0..@roster.owners.size {
+    every tone in 0..@tones(voice) {
+      identical(@ring(voice, tone), (old self).ring_after(voice, tone, audio.size))
+    }
+  } by {
+    playing.rings_for_one_tick(
+      (old self).ring(voice, tone),
+      (old self).plain(voice).rubbing,
+      old @now,
+      audio.size,
+      @pace.slide,
+    )
+  }
+
   count
 }
 
@@ -530,6 +550,7 @@ fn Mixer.free(edit self, voice: Size) {
 
   claim never panics
   claim @differs_only_at(voice, old self) and @roster.owners[voice] is none
+  claim @keeps_objects_of(old self) and @has_kept_surfaces_of(voice, old self)
 
   owner = @roster.owners[voice] else never
   @cut_off(voice, owner)

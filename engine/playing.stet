@@ -68,3 +68,55 @@ pub proof fn is_struck_once(
 
   if samples > 0 { is_struck_once(ring, rubbing, samples - 1, slide, at, size) }
 }
+
+// What a tone is after any number of samples, from the mixer's sample `now`.
+pub spec fn rung(ring: Ring, rubbing: Rubbing, now: Int, samples: Int, slide: Int) -> Ring {
+  if samples <= 0 { return ring }
+  last = rubbing.after(samples - 1, slide)
+  next = rung(ring, rubbing, now, samples - 1, slide)
+    .next(if last.slips() { last.strike() } else { 0.0 })
+  if (now + samples) % 64 == 0 { next.unless_faint() } else { next }
+}
+
+pub proof fn rings_for_one_tick(ring: Ring, rubbing: Rubbing, now: Int, samples: Int, slide: Int) {
+  require now >= 0, 0 < samples <= 64 - now % 64
+  decreases samples
+
+  spec end = struck(ring, rubbing, samples, slide)
+
+  claim identical(
+    rung(ring, rubbing, now, samples, slide),
+    if (now + samples) % 64 == 0 { end.unless_faint() } else { end },
+  )
+
+  if samples > 1 { rings_for_one_tick(ring, rubbing, now, samples - 1, slide) }
+}
+
+// It makes no difference where a stretch of samples is cut in two.
+pub proof fn cuts_make_no_difference(
+  ring: Ring,
+  start: Rubbing,
+  now: Int,
+  first: Int,
+  second: Int,
+  slide: Int,
+) {
+  require first >= 0, second >= 0
+  decreases second
+
+  claim identical(
+    rung(
+      rung(ring, start, now, first, slide),
+      start.after(first, slide),
+      now + first,
+      second,
+      slide,
+    ),
+    rung(ring, start, now, first + second, slide),
+  )
+
+  if second > 0 {
+    cuts_make_no_difference(ring, start, now, first, second - 1, slide)
+    rubbing.cuts_make_no_difference(start, first, second - 1, slide)
+  }
+}

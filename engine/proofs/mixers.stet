@@ -10,17 +10,26 @@ spec fn Mixer.is_finished(self, voice: Int) -> Bool {
   @is_voice(voice) and @banks[voice / max_voices].is_finished(voice % max_voices)
 }
 
+spec fn Mixer.has_kept_surfaces_of(self, voice: Int, before: Mixer) -> Bool {
+  0 <= voice < before.roster.owners.size
+    and before.roster.owners[voice] is some(owner)
+    and @has_kept(owner, before.plain(voice).rubbing)
+}
+
 // Whether just the finished voices of the first `count` banks have been freed, but for those of the
 // last that are `left`.
 spec fn Mixer.has_freed(self, count: Int, left: Voices, before: Mixer) -> Bool {
   first = (count - 1) * max_voices
-  @roster.owners.size == before.roster.owners.size
+  @keeps_objects_of(before)
+    and @now == before.now
+    and @pace.slide == before.pace.slide
+    and @roster.owners.size == before.roster.owners.size
     and every voice in 0..max_voices {
       if left.has(voice) { before.is_finished(first + voice) }
     }
     and every voice, owner in @roster.owners {
       if voice < count * max_voices and before.is_finished(voice) and not left.has(voice - first) {
-        owner is none
+        owner is none and @has_kept_surfaces_of(voice, before)
       } else {
         @is_same_at(voice, before)
       }
@@ -73,10 +82,10 @@ spec fn adds_noises(
   }
 }
 
-proof fn following_adds_up(first: Mixer, second: Mixer, third: Mixer) {
-  require second.follows(first), third.follows(second)
+proof fn rubbing_adds_up(first: Mixer, second: Mixer, third: Mixer) {
+  require second.rubs_on_from(first), third.rubs_on_from(second)
 
-  claim third.follows(first)
+  claim third.rubs_on_from(first)
 
   (gap, rest, slide) = (second.now - first.now, third.now - second.now, first.pace.slide)
   prove every voice, owner in third.roster.owners {
@@ -87,7 +96,7 @@ proof fn following_adds_up(first: Mixer, second: Mixer, third: Mixer) {
 }
 
 proof fn noises_stay_due(first: Mixer, second: Mixer, voice: Int, sample: Int) {
-  require second.follows(first)
+  require second.rubs_on_from(first)
 
   claim if 0 <= voice < first.roster.owners.size and sample >= 0 {
     identical(
@@ -160,7 +169,7 @@ proof fn noises_add_up(
 ) {
   spec gap = second.now - first.now
 
-  require second.follows(first), samples >= 0
+  require second.rubs_on_from(first), samples >= 0
   require first.will_make(earlier, gap), second.will_make(later, samples)
 
   claim first.will_make(earlier + later, gap + samples)
@@ -191,5 +200,130 @@ proof fn noises_add_up(
 proof fn joining_loses_none(earlier: [Noise], later: [Noise], object: Object?, sample: Int) {
   claim if has_noise(earlier, object, sample) or has_noise(later, object, sample) {
     has_noise(earlier + later, object, sample)
+  }
+}
+
+proof fn is_not_freed_within_a_tick(mixer: Mixer, voice: Int, samples: Int) {
+  require 0 <= samples < tick - mixer.now % tick
+  decreases samples
+
+  claim mixer.freed_after(voice, samples) is none
+
+  if samples > 0 { is_not_freed_within_a_tick(mixer, voice, samples - 1) }
+}
+
+// A voice is freed at the end of a run just if the plain version frees it there.
+proof fn is_freed_on_time(before: Mixer, ran: Mixer, voice: Int) {
+  spec samples = ran.now - before.now
+
+  require 0 <= voice < before.roster.owners.size, before.can_run(samples)
+  require ran.rubs_on_from(before), ran.has_rung(voice, before)
+
+  claim if ran.roster.owners[voice] is not none {
+    before.freed_after(voice, samples)
+      == if ran.now % tick == 0 and ran.is_finished(voice) { some(samples) } else { none }
+  }
+
+  is_not_freed_within_a_tick(before, voice, samples - 1)
+}
+
+proof fn freeing_ends_a_run(before: Mixer, ran: Mixer, after: Mixer) {
+  require before.can_run(ran.now - before.now),
+    ran.rubs_on_from(before),
+    ran.keeps_objects_of(before)
+  require ran.roster.owners == before.roster.owners
+  require every voice in 0..ran.roster.owners.size { ran.has_rung(voice, before) }
+  require if ran.now % tick == 0 {
+    after.has_freed(ran.banks.size, Voices {}, ran)
+  } else {
+    identical(after, ran)
+  }
+
+  claim after.rubs_on_from(before) and after.rings_on_from(before)
+
+  prove every voice in 0..after.roster.owners.size { after.has_rung_or_faded(voice, before) } by {
+    is_freed_on_time(before, ran, voice)
+  }
+}
+
+proof fn tones_stay_due(first: Mixer, second: Mixer, voice: Int, samples: Int) {
+  require second.rubs_on_from(first), second.has_rung(voice, first), samples >= 0
+  require 0 <= voice < second.roster.owners.size, second.roster.owners[voice] is not none
+
+  spec gap = second.now - first.now
+
+  claim every tone in 0..first.tones(voice) {
+    identical(second.ring_after(voice, tone, samples), first.ring_after(voice, tone, gap + samples))
+  } by {
+    playing.cuts_make_no_difference(
+      first.ring(voice, tone),
+      first.plain(voice).rubbing,
+      first.now,
+      gap,
+      samples,
+      first.pace.slide,
+    )
+  }
+}
+
+proof fn freeing_stays_due(first: Mixer, second: Mixer, voice: Int, samples: Int) {
+  spec gap = second.now - first.now
+
+  require second.rubs_on_from(first), second.has_rung(voice, first), samples >= 0
+  require 0 <= voice < second.roster.owners.size, second.roster.owners[voice] is not none
+  require first.freed_after(voice, gap) is none
+  decreases samples
+
+  claim first.freed_after(voice, gap + samples)
+    == if second.freed_after(voice, samples) is some(count) { some(gap + count) } else { none }
+
+  if samples > 0 {
+    freeing_stays_due(first, second, voice, samples - 1)
+    tones_stay_due(first, second, voice, samples)
+    prove second.is_done_after(voice, samples) == first.is_done_after(voice, gap + samples)
+  }
+}
+
+proof fn stays_freed(mixer: Mixer, voice: Int, samples: Int, more: Int) {
+  require more >= 0
+  decreases more
+
+  claim if mixer.freed_after(voice, samples) is some(count) {
+    mixer.freed_after(voice, samples + more) == count
+  }
+
+  if more > 0 { stays_freed(mixer, voice, samples, more - 1) }
+}
+
+proof fn one_voice_rings_on(first: Mixer, second: Mixer, third: Mixer, voice: Int) {
+  require second.rubs_on_from(first), third.rubs_on_from(second), third.keeps_objects_of(second)
+  require 0 <= voice < first.roster.owners.size
+  require second.has_rung_or_faded(voice, first), third.has_rung_or_faded(voice, second)
+
+  claim third.has_rung_or_faded(voice, first)
+
+  (gap, rest) = (second.now - first.now, third.now - second.now)
+  if second.roster.owners[voice] is none {
+    stays_freed(first, voice, gap, rest)
+    return
+  }
+
+  freeing_stays_due(first, second, voice, rest)
+  if second.freed_after(voice, rest) is some(count) {
+    rubbing.cuts_make_no_difference(first.plain(voice).rubbing, gap, count, first.pace.slide)
+  } else {
+    tones_stay_due(first, second, voice, rest)
+    prove third.has_rung(voice, first)
+  }
+}
+
+proof fn ringing_adds_up(first: Mixer, second: Mixer, third: Mixer) {
+  require second.rubs_on_from(first), third.rubs_on_from(second)
+  require second.rings_on_from(first), third.rings_on_from(second)
+
+  claim third.rings_on_from(first)
+
+  prove every voice in 0..third.roster.owners.size { third.has_rung_or_faded(voice, first) } by {
+    one_voice_rings_on(first, second, third, voice)
   }
 }
