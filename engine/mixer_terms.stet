@@ -239,3 +239,13 @@ spec fn Mixer.rings_on_from(self, before: Mixer) -> Bool {
     and @roster.owners.size == before.roster.owners.size
     and every voice in 0..@roster.owners.size { @has_rung_or_faded(voice, before) }
 }
+
+// Whether the audio since `before` is exactly 0 once the tail has ended.
+spec fn Mixer.has_fallen_silent(self, audio: [F32], before: Mixer) -> Bool {
+  @tail.samples_left <= max(before.tail.samples_left - audio.size, 0)
+    and every at in before.tail.samples_left..audio.size { identical(audio[at], 0.0) }
+}
+
+spec fn Mixer.is_idle(self) -> Bool {
+  every owner in @roster.owners { owner is none }
+}

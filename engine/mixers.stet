@@ -72,6 +72,7 @@ pub type Mixer {
   heard: ProofOnly<List<Noise>> = proof_only([]),
 }
   claim @pace.rate == F32(@sample_rate) and @pace.slide == @sample_rate.ceil_div(2000)
+  claim @tail.samples_left * 500 <= @sample_rate
 
   // The banks share out the voices, and no slip or strike is left over from an earlier run.
   claim @banks.size == @roster.owners.size.ceil_div(max_voices) and 0 <= @measured_at <= @now
@@ -142,6 +143,9 @@ pub type Mixer {
 
 // `voices` is the most objects that can sound at once. Any number can be added.
 pub fn Mixer.new(sample_rate: SampleRate, voices: Size) -> Mixer {
+  claim result.roster.owners.size == voices and result.is_idle() and result.tail.samples_left == 0
+  claim result.sample_rate == sample_rate and result.now == 0
+
   if voices > u32.max_value() { shelves.out_of_room() }
   Mixer {
     sample_rate,
@@ -173,6 +177,8 @@ pub fn Mixer.add(edit self, material: Material) -> Object fails BadMaterial {
     (succeeds and other == result) or @tag_of(other) == (old self).tag_of(other)
   }
 
+  claim @differs_only_at(none, old self)
+
   body = @shelf.add(Body(material, @sample_rate))
   @objects_added +%= 1
 
@@ -196,6 +202,7 @@ pub fn Mixer.add(edit self, material: Material) -> Object fails BadMaterial {
 pub fn Mixer.remove(edit self, object: Object) -> Bool {
   claim never panics
   claim @differs_only_at((old self).voice_of(object), old self)
+  claim result == ((old self).tag_of(object) is not none)
   claim not @has_voice(object) and @tag_of(object) is none
   claim every other: Object {
     other == object or @tag_of(other) == (old self).tag_of(other)
@@ -259,7 +266,11 @@ pub fn Mixer.move(edit self, object: Object, speed: F32, pressure: F32) fails Ba
 }
 
 // Whether the object has a voice. Without one, it's silent and makes no noises.
-pub fn Mixer.has_voice(self, object: Object) -> Bool { @tag_of(object)?.voice is not none }
+pub fn Mixer.has_voice(self, object: Object) -> Bool {
+  claim result == @roster.owners.has(object)
+
+  @tag_of(object)?.voice is not none
+}
 
 // Fills `audio` with the next samples, in mono, and returns the noises in them, earliest first.
 // The mix isn't clipped, so many loud objects can take it past 1.
@@ -269,6 +280,7 @@ pub fn Mixer.render(edit self, edit audio: [F32]) -> List<Noise> {
   claim identical(result, @heard)
   claim (old self).will_make(result, audio.size)
   claim @now == old @now + audio.size and @rubs_on_from(old self) and @rings_on_from(old self)
+  claim if (old self).is_idle() { @has_fallen_silent(audio, old self) }
 
   // A block usually has about as many noises as the last one.
   var noises = List<Noise>()
@@ -297,6 +309,9 @@ pub fn Mixer.render_with(edit self, edit audio: [F32], hear: fn(Noise)) {
     (old self).has_voice(noise.object) and not (old self).is_at_rest(noise.object)
   }
 
+  // Once no object has a voice, nothing is left of any that did, after a tail of at most 2 ms.
+  claim if (old self).is_idle() { @has_fallen_silent(audio, old self) }
+
   if @now.checked_add(audio.size) is none { out_of_time() }
   @heard = proof_only([])
 
@@ -310,6 +325,7 @@ pub fn Mixer.render_with(edit self, edit audio: [F32], hear: fn(Noise)) {
     invariant done <= audio.size and @now == old @now + done
     invariant @rubs_on_from(old self) and @rings_on_from(old self)
     invariant (old self).will_make(@heard, done)
+    invariant if (old self).is_idle() { @has_fallen_silent(audio[..done], old self) }
     decreases audio.size - done
 
     spec before = self
@@ -333,6 +349,7 @@ inline fn Mixer.play(edit self, edit audio: [F32], hear: fn(Noise)) {
   claim earlier.size <= @heard.size
     and identical(@heard, earlier + @heard[earlier.size..])
     and (old self).will_make(@heard[earlier.size..], audio.size)
+  claim if (old self).is_idle() { @has_fallen_silent(audio, old self) }
 
   start = @now
   count = @run(edit audio)
@@ -376,6 +393,15 @@ fn Mixer.run(edit self, edit audio: [F32]) -> Size {
   claim @rubs_on_from(old self) and @now == old @now + audio.size
   claim every voice in 0..@roster.owners.size { @has_rung(voice, old self) }
   claim result <= @slips.sorted.size and (old self).will_find(@slips.sorted[..result], audio.size)
+  claim if (old self).is_idle() { @has_fallen_silent(audio, old self) }
+
+  prove if @is_idle() {
+    every index, bank in @banks {
+      every voice in 0..bank.voices() {
+        @roster.owners[index * max_voices + voice] is none and not bank.plain(voice).is_in_use
+      }
+    }
+  }
 
   racks.run(
     edit @banks,

@@ -42,6 +42,9 @@ internal inline fn run(
   claim every index, bank in rack { bank.has_run((old rack)[index], start, audio.size, slide) }
   claim are_slips_of(found.waiting(), old rack, rack.size, audio.size, slide)
   claim found.sorted.size == (old found).sorted.size
+  claim if every bank in old rack { bank.is_idle() } {
+    every sample in audio { identical(sample, 0.0) }
+  }
 
   if rack.all(bank => bank.is_idle()) {
     audio.fill(0.0)

@@ -4,11 +4,13 @@
 
 import ./materials { SampleRate }
 
-pub type Tail { slope: F32 = 0.0, samples_left: Size = 0 }
+pub type Tail { slope: F32 = 0.0, pub readonly samples_left: Size = 0 }
 
 pub fn Tail.new() -> Tail { Tail {} }
 
 pub fn Tail.add(edit self, last_sample: F32, rate: SampleRate) {
+  claim @samples_left <= max(old @samples_left, rate / 500)
+
   if last_sample == 0.0 { return }
   height = @slope * F32(@samples_left) + last_sample
   @samples_left = rate / 500
@@ -16,7 +18,13 @@ pub fn Tail.add(edit self, last_sample: F32, rate: SampleRate) {
 }
 
 pub fn Tail.mix_into(edit self, edit audio: [F32]) {
-  for edit sample in audio {
+  claim @samples_left == max(old @samples_left - audio.size, 0)
+  claim every at in old @samples_left..audio.size { identical(audio[at], (old audio)[at]) }
+
+  for done, edit sample in audio {
+    invariant @samples_left == old @samples_left - done
+    invariant every at in done..audio.size { identical(audio[at], (old audio)[at]) }
+
     if @samples_left == 0 { return }
     @samples_left -= 1
     sample += @slope * F32(@samples_left)

@@ -21,6 +21,7 @@ spec fn Mixer.has_kept_surfaces_of(self, voice: Int, before: Mixer) -> Bool {
 spec fn Mixer.has_freed(self, count: Int, left: Voices, before: Mixer) -> Bool {
   first = (count - 1) * max_voices
   @keeps_objects_of(before)
+    and (not before.is_idle() or @tail.samples_left == before.tail.samples_left)
     and @now == before.now
     and @pace.slide == before.pace.slide
     and @roster.owners.size == before.roster.owners.size
