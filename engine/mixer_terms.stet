@@ -71,11 +71,16 @@ spec fn Mixer.should_give(self, chosen: Int?, newcomer: F32) -> Bool {
     owner is not none and newcomer <= @plain(other).power()
   }
 
-  0 <= voice < owners.size
-    and (owners[voice] is none
-      or (@plain(voice).power() < newcomer and every other, owner in owners {
-        owner is not none and @plain(voice).power() <= @plain(other).power()
-      }))
+  if not 0 <= voice < owners.size { return false }
+  if owners[voice] is none {
+    return every lower in 0..voice { owners[lower] is not none }
+  }
+
+  least = @plain(voice).power()
+  least < newcomer and every other, owner in owners {
+    power = @plain(other).power()
+    owner is not none and if other < voice { least < power } else { least <= power }
+  }
 }
 
 spec fn Mixer.plays(self, voice: Int, sound: Sound) -> Bool {
@@ -221,6 +226,19 @@ spec fn Mixer.has_kept(self, object: Object, surfaces: Rubbing) -> Bool {
   @tag_of(object) is some(tag)
     and tag.voice is none
     and @entries[object.slot].contact.is_of(surfaces)
+}
+
+// Whether each other object that has no voice has the surfaces that it had, with one or without.
+spec fn Mixer.keeps_surfaces_but_for(self, object: Object, before: Mixer) -> Bool {
+  before.tags.size <= @tags.size and every slot, tag in before.tags {
+    if slot != object.slot and @tags[slot].voice is none {
+      if tag.voice is some(voice) {
+        @entries[slot].contact.is_of(before.plain(voice).rubbing)
+      } else {
+        identical(@entries[slot], before.entries[slot])
+      }
+    }
+  }
 }
 
 // Whether the objects are the same, and those that had no voice are as they were.

@@ -178,6 +178,9 @@ pub fn Mixer.add(edit self, material: Material) -> Object fails BadMaterial {
   }
 
   claim @differs_only_at(none, old self)
+  claim if succeeds {
+    @keeps_surfaces_but_for(result, old self) and not @has_voice(result)
+  }
 
   body = @shelf.add(Body(material, @sample_rate))
   @objects_added +%= 1
@@ -202,6 +205,7 @@ pub fn Mixer.add(edit self, material: Material) -> Object fails BadMaterial {
 pub fn Mixer.remove(edit self, object: Object) -> Bool {
   claim never panics
   claim @differs_only_at((old self).voice_of(object), old self)
+  claim @keeps_surfaces_but_for(object, old self)
   claim result == ((old self).tag_of(object) is not none)
   claim not @has_voice(object) and @tag_of(object) is none
   claim every other: Object {
@@ -237,6 +241,7 @@ pub fn Mixer.move(edit self, object: Object, speed: F32, pressure: F32) fails Ba
   // The object has its motion, and no other voice is touched.
   claim if succeeds { @has_moved(object, Motion { speed, pressure }, old self) }
   claim @differs_only_at(@voice_of(object), old self)
+  claim @keeps_surfaces_but_for(object, old self)
   claim if succeeds and (speed.abs() < 0.0001 or pressure < 0.001) { @is_at_rest(object) }
 
   // Nobody is dropped while a voice is free, or while somebody quieter has one.
@@ -461,6 +466,7 @@ fn Mixer.ask_for_voice(edit self, object: Object, motion: Motion) {
 
   claim never panics
   claim @differs_only_at(@voice_of(object), old self) and @has_moved(object, motion, old self)
+  claim @keeps_surfaces_but_for(object, old self)
 
   body = @entries[object.slot].body
   (roughness, energy) = (@shelf.roughness(body), @shelf.energy(body))
@@ -509,6 +515,7 @@ fn Mixer.hand_over(edit self, voice: Size, object: Object) {
 
   claim never panics
   claim @differs_only_at(voice, old self) and @roster.owners[voice] == object
+  claim @keeps_surfaces_but_for(object, old self)
   claim identical(some(@plain(voice).rubbing), (old self).kept_rubbing(object))
   claim every tone in 0..@tones(voice) { @ring(voice, tone).is_silent() }
 

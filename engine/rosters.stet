@@ -37,6 +37,11 @@ pub fn Roster.choose(edit self, newcomer: Loudness) -> Size? {
       and every other in @loudness { @loudness[chosen] <= other }
   }
 
+  // Of those that are equally quiet, it's the lowest.
+  claim if result is some(chosen) {
+    every lower in 0..chosen { @loudness[chosen] < @loudness[lower] }
+  }
+
   // A newcomer goes without only if no voice is quieter than it is.
   claim if result is none {
     every other in @loudness { newcomer <= other }
