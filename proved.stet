@@ -6,9 +6,13 @@ import ./creaks { Mixer, Noise }
 pub fn render_in_a_callback(edit mixer: Mixer, edit audio: [F32]) -> Noise? {
   claim never allocates
   claim never frees
+  claim terminates
+  claim if result is some(noise) { (old mixer).has_voice(noise.object) }
 
   var loudest: Noise? = none
   mixer.render_with(edit audio, noise => {
+    invariant if loudest is some(earlier) { (old mixer).has_voice(earlier.object) }
+
     if noise.loudness > (loudest?.loudness else 0.0) { loudest = noise }
   })
 

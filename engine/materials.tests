@@ -31,3 +31,18 @@ test "a material has one to six tones" {
   expect Body(Material { roughness: 0.5, tones }, 48_000) fails :tone_count
   expect Body(Material { roughness: 0.5, tones: List.filled(6, fine) }, 48_000).modes[5].gain == 0.5
 }
+
+type Step = Int where 0 <= it <= 100_000
+
+// No proof reaches through `pow` and `cos`, so this is what shows that every tone fades. A sample's
+// rounding can add no more than 2 parts in ten million.
+test "every tone that's allowed shrinks by far more than rounding can add" (
+  rate: SampleRate,
+  pitch: Step,
+  length: Step,
+) {
+  hertz = 20.0 + (F32(rate) / 2.0 - 20.01) * (F32(pitch) / 100_000.0)
+  decay: F32 = each(10.0, 0.001 + 9.99 * F32(length) / 100_000.0)
+  mode = Body(Material { roughness: 0.0, tones: [Tone { hertz, decay, gain: 1.0 }] }, rate).modes[0]
+  expect F64(mode.sine).hypot(F64(mode.cosine)) < 1.0 - 0.000003
+}

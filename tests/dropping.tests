@@ -134,3 +134,53 @@ test "a removed object falls silent, and is never mistaken for a later one" {
   expect mixer.push(gone) fails :unknown_object
   expect mixer.has_voice(later)
 }
+
+type Crowd = Int where 1 <= it <= 300
+
+// The crowd shares the door's lane, and may fill a second bank.
+test "once a crowd has gone, a door sounds as it would have alone, to the bit" (
+  size: Crowd,
+  is_removed: Bool,
+) {
+  var alone = Mixer(8000, voices: 301)
+  door = alone.add(creaks.door)
+  var crowded = copy alone
+  below = List.filled_by(size / 2, _ => crowded.start(chime(1.0, decay: 0.002)))
+  alone.push(door)
+  crowded.push(door)
+  above = List.filled_by(size - size / 2, _ => crowded.start(chime(1.0, decay: 0.002)))
+  expect record(edit crowded, 64) != record(edit alone, 64)
+
+  for object in below + above {
+    if is_removed {
+      _ = crowded.remove(object)
+    } else {
+      crowded.move(object, speed: 0.0, pressure: 1.0)
+    }
+  }
+
+  // Those that were removed take 2 ms, and those at rest have faded by the end of the next tick.
+  fading = if is_removed { 16 } else { 64 }
+  expect record(edit crowded, fading).noises == record(edit alone, fading).noises
+  expect record(edit crowded, 100) == record(edit alone, 100)
+}
+
+test "an audio callback is passed what `render` returns, and nothing of a dropped object" {
+  var mixer = Mixer(8000, voices: 1)
+  _ = mixer.start(chime(0.1))
+  _ = record(edit mixer, 16)
+  loud = mixer.start(chime(0.5))
+
+  var in_callback = copy mixer, audio = [F32(9); 120], noises = List<creaks.Noise>()
+  block = each(1, 3, 40, 120)
+  for index in 0..audio.size / block {
+    in_callback.render_with(
+      edit audio[index * block..(index + 1) * block],
+      noise => noises.push(noise),
+    )
+  }
+
+  expected = record(edit mixer, audio.size)
+  expect noises == expected.noises and audio[..] == expected.audio
+  expect noises.size == 6 and noises.all(noise => noise.object == loud)
+}
