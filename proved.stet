@@ -11,6 +11,7 @@ pub fn render_in_a_callback(edit mixer: Mixer, edit audio: [F32]) -> Noise? {
 
   var loudest: Noise? = none
   mixer.render_with(edit audio, noise => {
+    // Each noise that the closure is passed has to keep this true.
     invariant if loudest is some(earlier) { (old mixer).has_voice(earlier.object) }
 
     if noise.loudness > (loudest?.loudness else 0.0) { loudest = noise }

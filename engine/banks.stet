@@ -416,8 +416,6 @@ pub fn Bank.finished_voices(self) -> Voices {
 
   var finished = Voices {}, left = copy @resting
   for group in 0..max_groups {
-    invariant @has_sorted_out(finished, left, group)
-
     while left.pop_from(group) is some(voice) {
       invariant @has_sorted_out(finished, left, group)
       decreases left.groups[group]

@@ -439,6 +439,7 @@ inline fn Strains.go_if_it_holds(
   claim @is_within(left - stride, clock, strain, samples)
 
   for k in 0..lanes {
+    // Whether a lane goes or stays, its slip is then no more than `left - stride` samples ahead.
     invariant every j in 0..lanes {
       if j < k {
         @reaches(j, clock[j], strain[j], samples)

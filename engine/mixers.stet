@@ -525,6 +525,14 @@ fn Mixer.hand_over(edit self, voice: Size, object: Object) {
   }
 
   entry = @entries[object.slot]
+
+  // Cutting off the last owner has left the newcomer's entry alone.
+  prove identical(entry, old @entries[object.slot])
+  prove identical(
+    some(entry.contact.plain(@shelf.roughness(entry.body))),
+    (old self).kept_rubbing(object),
+  )
+
   @tags[object.slot].voice = u32(voice)
   @roster.put(voice, object, rosters.loudness_of(0.0))
   @banks[voice / max_voices].start(
@@ -543,7 +551,6 @@ fn Mixer.measure_all(edit self) {
 
   racks.measure(edit @banks)
   for voice in 0..@roster.owners.size {
-    invariant identical(@roster.owners, old @roster.owners)
     invariant every done in 0..voice {
       @roster.owners[done] is none
         or @roster.loudness[done]

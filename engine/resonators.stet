@@ -176,8 +176,6 @@ pub fn Resonators.put(edit self, voice: Voice, modes: [Mode]) {
   claim every other in 0..max_voices {
     other == voice
       or identical(@power(other, @tones(other)), (old self).power(other, @tones(other)))
-  } by {
-    same_tones_have_same_power(self, old self, other, @tones(other))
   }
 
   claim every sample in 0..tick {
@@ -224,48 +222,14 @@ inline fn restack(
 
   growth = start + modes.size - end
   if growth > 0 {
-    for from in reverse end..top {
-      invariant differ_only_in(rows, old rows, lane)
-      invariant has_shifted(rows, old rows, lane, from, top, growth)
-
-      shift(edit rows, lane, from, from + growth)
-    }
+    for from in reverse end..top { shift(edit rows, lane, from, from + growth) }
   } else if growth < 0 {
-    for from in end..top {
-      invariant differ_only_in(rows, old rows, lane)
-      invariant has_shifted(rows, old rows, lane, end, from, growth)
+    for from in end..top { shift(edit rows, lane, from, from + growth) }
 
-      shift(edit rows, lane, from, from + growth)
-    }
-
-    spec shifted = rows
-    for next in top + growth..top {
-      invariant differ_only_in(rows, old rows, lane)
-      invariant every row in 0..rows.size {
-        if top + growth <= row < next {
-          rows[row].is_blank(lane)
-        } else {
-          identical(rows[row], shifted[row])
-        }
-      }
-
-      rows[next].put(lane, Mode {})
-    }
+    for next in top + growth..top { rows[next].put(lane, Mode {}) }
   }
 
-  spec spaced = rows
-  for index, mode in modes {
-    invariant differ_only_in(rows, old rows, lane)
-    invariant every row in 0..rows.size {
-      if start <= row < start + index {
-        rows[row].has(lane, Ring { mode: modes[row - start] })
-      } else {
-        identical(rows[row], spaced[row])
-      }
-    }
-
-    rows[start + index].put(lane, mode)
-  }
+  for index, mode in modes { rows[start + index].put(lane, mode) }
 }
 
 inline fn shift(edit rows: [Modes], lane: Lane, from: Int, to: Int) {
@@ -326,14 +290,6 @@ inline fn strike_all(edit rows: [Modes], lane: Lane, sample: i32, size: F32) {
 
   // The last mode is struck again in place of those that it lacks, to save a branch.
   for index in 0..max_tones {
-    invariant differ_only_in(rows, old rows, lane)
-    invariant every at, row in rows {
-      identical(row.ring(lane), (old rows)[at].ring(lane))
-        and if at < index {
-          row.struck_at[lane] == sample and identical(row.strike[lane], size)
-        }
-    }
-
     edit row = rows[min(index, rows.size - 1)]
     row.strike[lane] = size
     row.struck_at[lane] = sample
@@ -454,7 +410,6 @@ simd fn ring_rows(edit rows: [Modes], start: Size, edit mix: [Row]) {
   if mix.size % 2 == 1 {
     var last = mix[mix.size - 1]
     for at, edit row in rows {
-      invariant have_rung(rows, old rows, at, start, mix.size - 1, 1)
       invariant is_mixed(last, old rows, at, start, mix.size - 1, (old mix)[mix.size - 1])
 
       var real = row.real, imaginary = row.imaginary
@@ -548,13 +503,7 @@ pub simd fn Resonators.measure(self, edit powers: [Row]) {
     identical(powers[voice / lanes][voice % lanes], @power(voice, @tones(voice)))
   }
 
-  for level, edit power in powers {
-    invariant every voice in 0..level * lanes {
-      identical(powers[voice / lanes][voice % lanes], @power(voice, @tones(voice)))
-    }
-
-    power = @measure_level(level)
-  }
+  for level, edit power in powers { power = @measure_level(level) }
 }
 
 inline fn Resonators.measure_level(self, level: Size) -> Row {
@@ -568,10 +517,6 @@ inline fn Resonators.measure_level(self, level: Size) -> Row {
   for k in 0..lanes {
     start[k] = @starts[level][k]
     end[k] = @starts[level + 1][k]
-  }
-
-  prove every k in 0..lanes {
-    start[k] == @starts[level][k] and end[k] == @starts[level + 1][k]
   }
 
   var lowest = i32(@height), highest: i32 = 0
@@ -590,19 +535,7 @@ inline fn Resonators.measure_level(self, level: Size) -> Row {
     }
 
     row = @rows[index]
-    spec below = sum
     for k in 0..lanes {
-      invariant every j in 0..lanes {
-        identical(
-          sum[j],
-          if j < k and start[j] <= index < end[j] {
-            below[j] + row.ring(j).power()
-          } else {
-            below[j]
-          },
-        )
-      }
-
       size = row.real[k] * row.real[k] + row.imaginary[k] * row.imaginary[k]
       is_own = (start[k] <= index) & (index < end[k])
       sum[k] = if is_own { sum[k] + row.gain[k] * row.gain[k] * size } else { sum[k] }

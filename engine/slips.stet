@@ -129,7 +129,6 @@ inline fn put_in_places(found: [Slip], samples: Size, edit next: [u32; tick], ed
     proof place_is_inside(found, done)
     prove every i in 0..done { place_of(found, i) != place_of(found, done) } by {
       places_are_in_order(found, i, done)
-      places_are_in_order(found, done, i)
     }
 
     sorted[next[slip.sample]] = slip

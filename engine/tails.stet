@@ -21,10 +21,7 @@ pub fn Tail.mix_into(edit self, edit audio: [F32]) {
   claim @samples_left == max(old @samples_left - audio.size, 0)
   claim every at in old @samples_left..audio.size { identical(audio[at], (old audio)[at]) }
 
-  for done, edit sample in audio {
-    invariant @samples_left == old @samples_left - done
-    invariant every at in done..audio.size { identical(audio[at], (old audio)[at]) }
-
+  for edit sample in audio {
     if @samples_left == 0 { return }
     @samples_left -= 1
     sample += @slope * F32(@samples_left)

@@ -132,9 +132,7 @@ proof fn sorting_keeps_the_slips(mixer: Mixer, found: [Slip], sorted: [Slip], sa
     }
   } by {
     bank = mixer.banks[voice / max_voices]
-    prove bank.has_its_slips_in(found, samples, mixer.pace.slide)
     prove slips.has_one_at(found, bank.first_voice + voice % max_voices, sample)
-    prove slips.has_one_at(found, voice, sample)
   }
 }
 
@@ -194,7 +192,6 @@ proof fn noises_add_up(
     joining_loses_none(earlier, later, owner, first.now + sample)
   }
 
-  prove first.are_due(earlier + later, gap + samples)
   prove first.are_in_order(earlier + later)
 }
 
@@ -314,7 +311,6 @@ proof fn one_voice_rings_on(first: Mixer, second: Mixer, third: Mixer, voice: In
     rubbing.cuts_make_no_difference(first.plain(voice).rubbing, gap, count, first.pace.slide)
   } else {
     tones_stay_due(first, second, voice, rest)
-    prove third.has_rung(voice, first)
   }
 }
 

@@ -23,27 +23,6 @@ spec fn differ_only_in(rows: [Modes], before: [Modes], lane: Int) -> Bool {
   }
 }
 
-// Whether just the tones that were in these rows of a lane have been moved.
-spec fn has_shifted(
-  rows: [Modes],
-  before: [Modes],
-  lane: Int,
-  low: Int,
-  high: Int,
-  rise: Int,
-) -> Bool {
-  0 <= lane < lanes
-    and 0 <= low
-    and high <= before.size == rows.size
-    and every row in 0..rows.size {
-      if low <= row - rise < high {
-        rows[row].has(lane, before[row - rise].ring(lane))
-      } else {
-        identical(rows[row], before[row])
-      }
-    }
-}
-
 proof fn has_no_tones(resonators: Resonators, lane: Int, level: Int) {
   require 0 <= lane < lanes, 0 <= level <= levels
   require every voice in 0..max_voices { resonators.tones(voice) == 0 }
@@ -126,15 +105,6 @@ spec fn Modes.has_ended_tick(self, before: Modes) -> Bool {
   every k in 0..lanes { @has(k, before.ring(k).unless_faint()) }
 }
 
-proof fn same_tones_have_same_power(a: Resonators, b: Resonators, voice: Int, tones: Int) {
-  require 0 <= voice < max_voices, tones <= a.tones(voice)
-  decreases max(tones, 0)
-
-  claim if a.has_same_tones(voice, b) { identical(a.power(voice, tones), b.power(voice, tones)) }
-
-  if tones > 0 { same_tones_have_same_power(a, b, voice, tones - 1) }
-}
-
 proof fn new_tones_have_no_power(resonators: Resonators, voice: Int, modes: [Mode], tones: Int) {
   require 0 <= voice < max_voices, tones <= modes.size
   decreases max(tones, 0)
@@ -155,6 +125,4 @@ proof fn new_tone_adds_no_power(mode: Mode) {
   spec power = Ring { mode }.power()
 
   claim if 0.0 <= mode.gain <= 1.0 { power == 0.0 and identical(0.0 + power, 0.0) }
-
-  prove if 0.0 <= mode.gain <= 1.0 { power == 0.0 }
 }

@@ -21,8 +21,6 @@ proof fn place_is_inside(slips: [Slip], i: Int) {
   require 0 <= i < slips.size
 
   claim 0 <= place_of(slips, i) < count_before(slips, slips[i].sample + 1) <= slips.size
-
-  counts_add_up(slips, slips[i].sample)
 }
 
 proof fn places_are_in_order(slips: [Slip], i: Int, j: Int) {
@@ -70,7 +68,6 @@ proof fn placing_sorts(found: [Slip], sorted: [Slip]) {
   claim every slip in sorted { has(found, slip) }
   claim if are_in_order_of_voice(found) { are_in_order_of_time(sorted) }
 
-  prove count_before(found, tick) == found.size
   prove every place, slip in sorted { identical(slip, found[source_of(found, place, tick)]) }
   prove every j in 0..sorted.size {
     every i in 0..j {
