@@ -5,10 +5,10 @@ part proofs/banks
 import ./friction { Contact, Friction, Motion, Pace, Wait }
 import ./materials { Mode }
 import ./playing { Playing }
-import ./ringing { Ring }
-import ./rubbing { Rubbing }
 import ./resonators { Resonators }
+import ./ringing { Ring }
 import ./rows { Row, greater, lanes, tick, zeros }
+import ./rubbing { Rubbing }
 import ./slips { Slip, Slips }
 import ./voices { Voice, Voices, max_groups, max_voices }
 

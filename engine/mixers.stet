@@ -244,6 +244,13 @@ pub fn Mixer.move(edit self, object: Object, speed: F32, pressure: F32) fails Ba
   claim @keeps_surfaces_but_for(object, old self)
   claim if succeeds and (speed.abs() < 0.0001 or pressure < 0.001) { @is_at_rest(object) }
 
+  // No object is forgotten, and one that goes without a voice keeps its strain.
+  claim every other: Object {
+    (@tag_of(other) is none) == ((old self).tag_of(other) is none)
+  }
+
+  claim @has_voice(object) or identical(@kept_rubbing(object), (old self).kept_rubbing(object))
+
   // Nobody is dropped while a voice is free, or while somebody quieter has one.
   claim every lost, owner in old @roster.owners {
     if owner is some(dropped) and not @has_voice(dropped) {
@@ -282,6 +289,8 @@ pub fn Mixer.has_voice(self, object: Object) -> Bool {
 pub fn Mixer.render(edit self, edit audio: [F32]) -> List<Noise> {
   // An object that's been dropped or removed alerts nobody.
   claim every noise in result { (old self).has_voice(noise.object) }
+
+  // It returns just what `render_with` passes on, so the same is true of both.
   claim identical(result, @heard)
   claim (old self).will_make(result, audio.size)
   claim @now == old @now + audio.size and @rubs_on_from(old self) and @rings_on_from(old self)
@@ -475,6 +484,7 @@ fn Mixer.ask_for_voice(edit self, object: Object, motion: Motion) {
   @steer(voice, motion)
 }
 
+// Returns the voice for a newcomer of this power, or none if it's the newcomer that's dropped.
 inline fn Mixer.choose_voice(edit self, newcomer: F32) -> Size? {
   proved require newcomer >= 0.0
 
