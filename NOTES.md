@@ -22,6 +22,8 @@
 5. A dropped voice never alerts a creature.
 6. No number that my game sends can wreck the audio. A bad one is refused, and changes nothing.
 7. Moving objects and rendering audio needn't touch the heap, so they can run in an audio callback.
+8. Moving objects and rendering audio never stop my game with a panic.
+9. An object sounds of its own material, whatever other objects come and go.
 
 ## Other rules
 - A speed under 0.0001 or a pressure under 0.001 is rest, so that a game's damping can't hold a voice
@@ -32,7 +34,7 @@
 - A tone is silenced once it's 120 dB below a full strike. A resting object's voice is freed when all
   its tones are. Both happen only at every 64th sample of the mixer's count.
 - A voice that's dropped or removed glides to zero in 2 ms, in place of a click. That makes no noise
-  event.
+  event. If another is cut off meanwhile, what's left of the first joins its glide.
 - Of voices that are equally quiet, the lowest numbered is dropped.
 - A dropped object doesn't come back by itself when a voice is freed, but at its next `move`.
 - A slip of a material whose gains are all 0 isn't reported.

@@ -79,25 +79,50 @@ materials with fewer tones cost less. A voice takes about 260 bytes and an objec
 takes 17, and 12 for each tone, and objects of the same material usually share those.
 
 ## What's proved
-- Every noise that `render` returns is from an object that had a voice when the call began. No object
-  has two voices, no two share one, and a removed object has none.
-- An object is known from its `add`, and unknown after its `remove`. Adding or removing one doesn't
-  change which of the others are known, or which voices they have.
-- The voice that's chosen for a newcomer is a free one if there is one. Otherwise it's the one with the
-  least loudness on record, and only if that's under the newcomer's. Measuring loudness, and acting on
-  the choice, are only tested.
-- `move` fails exactly when the object is unknown or a number is out of range, and then changes nothing.
-- `move` never allocates or frees memory. Nor does `render_with`, which is proved with one sample
-  closure that doesn't either.
+The claims are in engine/mixers.stet. The *plain version* that they speak of runs one object, one
+sample at a time, and is in engine/rubbing.stet, ringing.stet and playing.stet.
+
+- **Nothing stops a game in its audio callback.** `move` and `remove` never panic, and `move` and
+  `render_with` always end. No index or sum in the package can fail. Its only two panics are for a
+  mixer that's asked for 2^32 objects, tones or voices, or for its 2^63rd sample.
+- **The noises are the plain version's, whatever the block size.** Each of its slips that has any
+  loudness is reported once, in order, with its object, sample and loudness, and nothing else is. A
+  block also leaves each voice's surfaces and tones as the plain version does, and frees the same
+  voices at the same samples.
+- **A voice's tones are struck by just its own slips,** at their samples and sizes.
+- **A dropped, removed or resting object alerts nobody,** in `render` or in `render_with`.
+- **When voices run out, the quietest is dropped.** `move` gives a newcomer a free voice if there is
+  one. Otherwise it takes the voice that's quietest at that moment, if and only if that's quieter
+  than the newcomer. Loudness is as NOTES.md defines it.
+- **One object doesn't disturb another.** Apart from that dropping, `add`, `move` and `remove` leave
+  every other object's voice, surfaces and tones as they were. An object that loses its voice keeps
+  its strain. No object has two voices, and no two share one.
+- **An object keeps its own material** from its `add` to its `remove`, and that's what its voice
+  plays.
+- **A free voice has no tones,** and the room that it left adds exactly 0 to its lane, as long as
+  the lane's sound is finite. Once no object has had a voice for 2 ms, every sample is exactly zero.
+- **`move` and `add` fail exactly when** the object is unknown or a number is outside the limits
+  above, and then change nothing.
+- **`move` and `render_with` never allocate** or free memory.
+
+What's said of `render_with` is proved with the closures that this package, proved.stet and the
+benchmark pass it. Whether your own closure panics, ends or allocates is up to you. Running out of
+memory, in `Mixer`, `add`, `remove` or `render`, isn't covered.
 
 ## What's only tested
-- Slips fall on the same samples, with the same loudness, as in the plain version (tests/plain.stet),
-  and the audio matches it to 0.0001. The built vector code is compared too, with up to 2048 voices.
-- The audio and the noises are the same, bit for bit, whatever the block size.
-- Four minutes of the storm give the same digests of audio and noises as before the package was tuned.
-- While no voice is cut off, the audio can be rebuilt from the noises and the materials alone.
-- An object at rest never slips, and fades to exact zeros. A dropped one is silent within 2 ms.
-- An object keeps its own material while others come and go.
-- A bad material is refused, and the audio is always finite.
-
-Indexes, and that a voice which slips has an owner, are checked at run time.
+- **Adding up the audio.** The proofs stop at each lane's sum of its tones. Tests show that the
+  audio matches a second plain version (tests/plain.stet) to 0.0001, with the same noises, and that
+  it's the same, bit for bit, whatever the block size. While no voice is cut off, it can be rebuilt
+  from the noises and the materials alone, and a noise's loudness is the jump that it made.
+- **That an object at rest does fade.** It's proved to be silenced and freed once it's faint enough.
+  That every allowed tone shrinks, and that the longest ring ends, is tested.
+- **A dropped voice's glide to zero,** and that it leaves no trace in the audio while others play
+  on.
+- **The formulas that the claims share with the code:** a tone's pitch and decay, a material's total
+  gain, and the estimate of how loud a motion will be. An object that would sound 3 dB louder gets
+  the voice.
+- **That the audio is always finite.**
+- **The built vector code,** which is compared with the plain version, with up to 2048 voices. Four
+  minutes of the storm give the same digests of audio and noises as before the package was tuned.
+- **That a game can add the package** and release the example above, without proving the engine
+  again.
