@@ -1,7 +1,8 @@
 // A game's physics keeps many objects trembling, too little to slip. These tests judge who should
 // have a voice by what can be heard, and not by the mixer's own idea of loudness.
-import creaks { Mixer }
-import ./helpers { record }
+import creaks { Material, Mixer, Object }
+import random { Rng }
+import ./helpers { Take, chime, record }
 
 test "a door that's eased open is heard, though another trembles in silence" {
   var mixer = Mixer(8000, voices: 1), heard = List<creaks.Noise>()
@@ -13,4 +14,99 @@ test "a door that's eased open is heard, though another trembles in silence" {
   }
 
   expect heard.size >= 3 and heard.all(noise => noise.object == eased)
+}
+
+// One voice, and two objects that want it.
+type Contest { mixer: Mixer, shaken: Object, rival: Object }
+
+fn Contest.new(shaken: Material, rival: Material) -> Contest {
+  var mixer = Mixer(8000, voices: 1)
+  objects = (mixer.add(shaken), mixer.add(rival))
+  Contest { mixer, shaken: objects.0, rival: objects.1 }
+}
+
+// What the shaken object does in one frame.
+data Frame { speed: F32, pressure: F32 = 1.0, samples: Size = 8 }
+
+fn Contest.play(edit self, frames: [Frame], rival_speed: F32) -> Take {
+  var whole = Take { audio: [], noises: [] }
+  for frame in frames {
+    @mixer.move(@shaken, frame.speed, frame.pressure)
+    @mixer.move(@rival, rival_speed, pressure: 1.0)
+    block = record(edit @mixer, frame.samples)
+    whole.audio.extend(block.audio)
+    whole.noises.extend(block.noises)
+  }
+
+  whole
+}
+
+fn repeated(frames: [Frame], times: Size) -> List<Frame> {
+  List.filled_by(times * frames.size, index => frames[index % frames.size])
+}
+
+// Goes out by 0.375 and comes back, which is less than any of these pressures holds. Each leg has
+// its own speed and pressure, and may be followed by a rest, or by a motion that lasts for no
+// samples.
+fn tremor(edit rng: Rng) -> List<Frame> {
+  var frames = List<Frame>()
+  outward: F32 = if rng.chance(0.5) { 1.0 } else { -1.0 }
+  for leg in 0..6 {
+    samples = 1 << rng.below(4)
+    frames.push(Frame {
+      speed: (if leg < 3 { outward } else { -outward }) / F32(samples),
+      pressure: F32(0.4 + 0.6 * rng.float()),
+      samples,
+    })
+
+    if rng.chance(0.2) { frames.push(Frame { speed: 0.0 }) }
+    if rng.chance(0.1) { frames.push(Frame { speed: 1.0, pressure: 0.0 }) }
+    if rng.chance(0.1) { frames.push(Frame { speed: 1.0, samples: 0 }) }
+  }
+
+  frames
+}
+
+test "however an object has been trembling in silence, a quiet one is heard as if it were alone" (
+  seed: u32,
+) {
+  set_time_limit(120s)
+  var rng = random.new(seed)
+  material = Material { ..chime(0.5), roughness: F32(rng.float()) }
+  var alone = Contest(material, rival: chime(0.5))
+  var crowded = copy alone
+  tremble = tremor(edit rng)
+  expect crowded.play(repeated(tremble, 60), rival_speed: 0.0).is_silent()
+
+  frames = repeated(tremble, 8)
+  expected = alone.play(frames.map(frame => Frame { ..frame, speed: 0.0 }), rival_speed: 0.2)
+  expect not expected.is_silent() and crowded.play(frames, rival_speed: 0.2) == expected
+}
+
+fn Take.power(self) -> F32 { @audio.sum(sample => sample * sample) / F32(@audio.size) }
+
+// One rattles so hard that it slips both ways, and the others get somewhere as they tremble.
+test "an object that keeps turning back, but does sound, keeps its voice from a quieter one" {
+  (forth, back, samples) =
+    each((F32(1), F32(-1), 24), (F32(0.2), F32(-0.1), 8), (F32(0.2), F32(-0.18), 8))
+  frames = repeated([Frame { speed: forth, samples }, Frame { speed: back, samples }], 200)
+  var alone = Contest(chime(0.5), rival: chime(0.04))
+  var crowded = copy alone, rival_alone = copy alone
+  expected = alone.play(frames, rival_speed: 0.0)
+  rival = rival_alone.play([Frame { speed: 0.0, samples: 2000 }], rival_speed: 0.2)
+  expect expected.power() > 2.0 * rival.power() > 0.0
+  expect crowded.play(frames, rival_speed: 0.2) == expected
+}
+
+test "an object that has lost its voice by trembling wins it back once it gets going" {
+  var contest = Contest(chime(0.5), rival: chime(0.25))
+  _ = contest.play(
+    repeated([Frame { speed: 0.25 }, Frame { speed: -0.25 }], 100),
+    rival_speed: 0.25,
+  )
+  expect contest.mixer.has_voice(contest.rival)
+
+  // It takes four of these frames to reach a slip, and one more to pass it.
+  _ = contest.play(repeated([Frame { speed: each(0.25, -0.25) }], 6), rival_speed: 0.25)
+  expect contest.mixer.has_voice(contest.shaken)
 }
