@@ -30,6 +30,9 @@
   forever.
 - An object keeps its strain at rest and without a voice, so small nudges add up to a slip. One that
   turns back has to undo its strain first, so trembling is silent.
+- An object that has turned back twice since it last slipped, or would have with a voice, is
+  trembling. When voices run out, it's expected to go as far for each slip as it has trembled without
+  one, so it counts as ever quieter. It counts in full again once it has gone far enough to slip.
 - An object slips fewer than 2000 times a second, however fast it moves.
 - A tone is silenced once it's 120 dB below a full strike. A resting object's voice is freed when all
   its tones are. Both happen only at every 64th sample of the mixer's count.

@@ -62,20 +62,20 @@ This writes nine seconds of a door, a board and a rope, and prints which of them
     stet build bench/main.stet -o tmp/bench && tmp/bench
 
 The first plays ten minutes of a large house in a storm, with 2000 objects on 256 voices, and takes
-about 2.2 seconds. The second gives this table, which is the share of one core of a 3.4 GHz EPYC that
+about 2.4 seconds. The second gives this table, which is the share of one core of a 3.4 GHz EPYC that
 `move` and `render_with` took, at 48 kHz. The plain version took 8% for 256 voices. On x86-64, expect
 it to be far slower without AVX2.
 
 | Objects | Voices | AVX-512 | AVX2 |
 |-:|-:|-:|-:|
 | 64 | 64 | 0.13% | 0.2% |
-| 256 | 256 | 0.4% | 0.65% |
-| 2000, in the storm | 256 | 0.4% | 0.65% |
-| 2000, mostly moving | 256 | 0.7% | 1.0% |
-| 2048 | 2048 | 3.3% | 5.2% |
+| 256 | 256 | 0.4% | 0.7% |
+| 2000, in the storm | 256 | 0.4% | 0.7% |
+| 2000, mostly moving | 256 | 0.7% | 1.1% |
+| 2048 | 2048 | 3.5% | 5.8% |
 
 About two thirds of the storm's time goes to ringing the tones of the objects that have a voice, so
-materials with fewer tones cost less. A voice takes about 260 bytes and an object about 30. A material
+materials with fewer tones cost less. A voice takes about 260 bytes and an object about 60. A material
 takes 17, and 12 for each tone, and objects of the same material usually share those.
 
 ## What's proved
@@ -121,6 +121,8 @@ memory, in `Mixer`, `add`, `remove` or `render`, isn't covered.
 - **The formulas that the claims share with the code:** a tone's pitch and decay, a material's total
   gain, and the estimate of how loud a motion will be. An object that would sound 3 dB louder gets
   the voice.
+- **That an object which trembles in silence gives way** to one that can be heard, and that one which
+  rattles aloud or gets going doesn't.
 - **That the audio is always finite.**
 - **The built vector code,** which is compared with the plain version, with up to 2048 voices. Four
   minutes of the storm give the same digests of audio and noises as before the package was tuned.

@@ -45,7 +45,11 @@ pub fn Pace.new(rate: SampleRate) -> Pace {
   Pace { rate: F32(rate), slide: i32(rate.ceil_div(slides_a_second)) }
 }
 
-pub data Motion { speed: Speed, pressure: Pressure }
+pub data Motion {
+  speed: Speed,
+  pressure: Pressure,
+  trembled: F32 = 0.0,  // How far the object has gone to and fro without a slip, in strain.
+}
 
 pub fn is_still(speed: F32) -> Bool { speed.abs() < least_speed }
 
@@ -71,7 +75,13 @@ pub inline fn Motion.drive(self, roughness: F32, pace: Pace) -> Drive {
   pull = @speed.abs() * strain_a_second / pace.rate
   load = @pressure * (1.0 + 3.0 * roughness)
   force = @pressure * @speed.abs().sqrt()
-  power = force * force / (F32(pace.slide) + load / pull)
+
+  // An object that's trembling is expected to go as far for each slip as it has gone without one.
+  straining = greater(@trembled, load) / pull
+  prove if not @is_rest() and 0.0 <= roughness <= 1.0 { straining >= 0.0 }
+  prove 0.0 <= force * force <= 1.0
+  proof spreading_only_weakens(force * force, F32(pace.slide), straining)
+  power = force * force / (F32(pace.slide) + straining)
   Drive { pull, load, force, power }
 }
 
@@ -80,8 +90,8 @@ pub inline fn Motion.drive(self, roughness: F32, pace: Pace) -> Drive {
 pub type Contact {
   seed: u32,
   is_backward: Bool = false,
-  strain: F32 = 0.0,  // In the direction of the last motion.
-  grip: F32 = 1.0,
+  pub readonly strain: F32 = 0.0,  // In the direction of the last motion.
+  pub readonly grip: F32 = 1.0,
   drift: F32 = 0.0,
   sliding: u8 = 0,  // The samples until the surfaces catch again.
 }

@@ -106,7 +106,10 @@ spec fn Mixer.has_moved(self, object: Object, motion: Motion, before: Mixer) -> 
       and identical(@plain(held), banks.moved(before.plain(held), motion, @pace))
   }
 
-  if motion.is_rest() { return identical(self, before) }
+  if motion.is_rest() {
+    return identical(self, Mixer { ..before, tremors: @tremors })
+  }
+
   before.should_give(@voice_of(object), before.expected_power(object, motion))
     and if @voice_of(object) is some(voice) {
       before.kept_rubbing(object) is some(kept)

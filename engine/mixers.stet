@@ -14,6 +14,7 @@ import ./rubbing { Rubbing }
 import ./shelves { BodyId, Shelf, Sound }
 import ./slips { Slip, Slips }
 import ./tails { Tail }
+import ./tremors { Tremor }
 import ./voices { Voices, max_groups, max_voices }
 
 // Names a door, a board or a rope. Use it only with the Mixer that it came from.
@@ -43,7 +44,7 @@ BadMotion is Shown {
 }
 
 // What every `move` has to know of a slot. It's apart from the Entry because most objects are at
-// rest, and then nothing else is read. The generation is odd while the slot has an object, and goes
+// rest, and then that isn't read. The generation is odd while the slot has an object, and goes
 // up each time that one comes or goes, so that a removed object is never taken for a later one.
 type Tag { generation: u32, voice: u32? = none }
 
@@ -56,6 +57,7 @@ pub type Mixer {
   pace: Pace,
   tags: List<Tag> = [],
   entries: List<Entry> = [],
+  tremors: List<Tremor> = [],
   shelf: Shelf,
   bodies: ProofOnly<List<BodyId?>> = proof_only([]),  // Each slot's, if it has an object.
   spare_slots: List<u32> = [],
@@ -106,8 +108,8 @@ pub type Mixer {
   claim every slot in @spare_slots { slot < @tags.size and @tags[slot].generation % 2 == 0 }
   claim every slot in @spare_slots { @spare_slots.count(other => other == slot) == 1 }
 
-  // The shelf knows how many objects have each body.
-  claim @entries.size == @tags.size and @bodies.size == @tags.size
+  // Each slot is in all of the lists, and the shelf knows how many objects have each body.
+  claim @entries.size == @tags.size and @tremors.size == @tags.size and @bodies.size == @tags.size
   claim every slot, tag in @tags {
     @bodies[slot] == if tag.generation % 2 == 1 { some(@entries[slot].body) } else { none }
   }
@@ -189,6 +191,7 @@ pub fn Mixer.add(edit self, material: Material) -> Object fails BadMaterial {
   entry = Entry { body, contact: Contact(seed: @objects_added *% 0x9e37_79b9) }
   if @spare_slots.pop() is some(slot) {
     @entries[slot] = entry
+    @tremors[slot] = Tremor()
     @bodies = proof_only(@bodies.with_item_at(slot, body))
     @tags[slot].generation += 1
     return Object { slot, generation: @tags[slot].generation }
@@ -196,6 +199,7 @@ pub fn Mixer.add(edit self, material: Material) -> Object fails BadMaterial {
 
   object = Object { slot: u32.of(@tags.size) else shelves.out_of_room(), generation: 1 }
   @entries.push(entry)
+  @tremors.push(Tremor())
   @bodies = proof_only(@bodies + [some(body)])
   @tags.push(Tag { generation: 1 })
   object
@@ -239,10 +243,26 @@ pub fn Mixer.move(edit self, object: Object, speed: F32, pressure: F32) fails Ba
   claim never frees
 
   // The object has its motion, and no other voice is touched.
-  claim if succeeds { @has_moved(object, Motion { speed, pressure }, old self) }
+  claim if succeeds {
+    @has_moved(
+      object,
+      Motion { speed, pressure, trembled: @tremors[object.slot].distance },
+      old self,
+    )
+  }
+
   claim @differs_only_at(@voice_of(object), old self)
   claim @keeps_surfaces_but_for(object, old self)
   claim if succeeds and (speed.abs() < 0.0001 or pressure < 0.001) { @is_at_rest(object) }
+
+  // It counts as trembling only if it has turned back twice, and no other object's count changes.
+  claim if succeeds and (old self).tremors[object.slot].is_steady_at(speed) {
+    identical(@tremors[object.slot].distance, 0.0)
+  }
+
+  claim every slot, tremor in @tremors {
+    slot == object.slot or identical(tremor, old @tremors[slot])
+  }
 
   // No object is forgotten, and one that goes without a voice keeps its strain.
   claim every other: Object {
@@ -263,13 +283,15 @@ pub fn Mixer.move(edit self, object: Object, speed: F32, pressure: F32) fails Ba
   tag = @tag_of(object) else fail :unknown_object
 
   // This is most calls, so it's spared the comparisons that a speed near 0 is sure to pass.
-  if tag.voice is none and friction.is_still(speed) and Pressure.of(pressure) is not none { return }
+  was_at_rest = tag.voice is none and @tremors[object.slot].is_at_rest()
+  if was_at_rest and friction.is_still(speed) and Pressure.of(pressure) is not none { return }
 
-  motion = Motion {
+  var motion = Motion {
     speed: Speed.of(speed) else fail :speed,
     pressure: Pressure.of(pressure) else fail :pressure,
   }
 
+  motion.trembled = @follow_tremor(object, motion)
   if tag.voice is some(voice) {
     @steer(voice, motion)
   } else if not motion.is_rest() {
@@ -453,6 +475,26 @@ fn Mixer.run(edit self, edit audio: [F32]) -> Size {
 inline fn Mixer.tag_of(self, object: Object) -> Tag? {
   tag = try @tags.get(object.slot)
   if tag.generation == object.generation { tag } else { none }
+}
+
+// Notes an object's new motion, and returns how far it has trembled.
+inline fn Mixer.follow_tremor(edit self, object: Object, motion: Motion) -> F32 {
+  proved require @tag_of(object) is not none
+
+  (held, entry) = (@tags[object.slot].voice, @entries[object.slot])
+  contact = if held is some(voice) {
+    @banks[voice / max_voices].contact(voice % max_voices)
+  } else {
+    entry.contact
+  }
+
+  edit tremor = @tremors[object.slot]
+  tremor.stop(@now, contact, has_voice: held is not none)
+  if not motion.is_rest() {
+    tremor.start(motion, contact.grip, @shelf.roughness(entry.body), @pace)
+  }
+
+  tremor.distance
 }
 
 fn Mixer.steer(edit self, voice: Size, motion: Motion) {

@@ -21,6 +21,19 @@ type Thing {
   grip: F32 = 1.0,
   drift: F32 = 0.0,
   sliding: Int = 0,
+  course: Course = Course {},
+}
+
+// How a thing has been moved since it last slipped, or would have if it had had a voice. Unlike its
+// strain, the position and the velocity are negative when they're backward.
+type Course {
+  position: F32 = 0.0,
+  velocity: F32 = 0.0,
+  direction: F32 = 1.0,
+  reach: F32 = 0.0,
+  moved_at: Int = 0,
+  turns: Int = 0,
+  trembled: F32 = 0.0,
 }
 
 pub type PlainMixer {
@@ -61,12 +74,15 @@ pub fn PlainMixer.remove(edit self, object: Int) {
 pub fn PlainMixer.has_voice(self, object: Int) -> Bool { @voices.has(object) }
 
 pub fn PlainMixer.move(edit self, object: Int, speed: F32, pressure: F32) {
+  has_voice = @has_voice(object)
+  @things[object].catch_up(@now, has_voice)
   if speed.abs() < 0.0001 or pressure < 0.001 {
     @things[object].is_moving = false
     return
   }
 
-  if not @has_voice(object) {
+  @things[object].set_out(speed, pressure, @rate)
+  if not has_voice {
     power = @things[object].expected_power(speed, pressure, @rate)
     voice = @voices.find(none) else @drop_quieter_than(power) else return
     @voices[voice] = object
@@ -77,6 +93,27 @@ pub fn PlainMixer.move(edit self, object: Int, speed: F32, pressure: F32) {
   thing.is_moving = true
   thing.speed = speed
   thing.pressure = pressure
+}
+
+fn Thing.catch_up(edit self, now: Int, has_voice: Bool) {
+  edit course = @course
+  gone = course.velocity * F32(now - course.moved_at)
+  course.position += gone
+  if course.turns >= 2 { course.trembled += gone.abs() }
+  if gone != 0.0 and course.position * course.direction > course.reach {
+    course = Course { direction: course.direction }
+  }
+
+  if has_voice { course.position = @strain * course.direction }
+  course.velocity = 0.0
+  course.moved_at = now
+}
+
+fn Thing.set_out(edit self, speed: F32, pressure: F32, rate: Int) {
+  if speed.sign() != @course.direction { @course.turns += 1 }
+  @course.direction = speed.sign()
+  @course.velocity = speed * 1000.0 / F32(rate)
+  @course.reach = @grip * (pressure * (1.0 + 3.0 * @roughness))
 }
 
 // Drops the quietest object if it's under this power, and returns the voice that it had.
@@ -115,7 +152,8 @@ fn Thing.power(self, rate: Int) -> F32 {
 
 fn Thing.expected_power(self, speed: F32, pressure: F32, rate: Int) -> F32 {
   strike = pressure * speed.abs().sqrt()
-  straining = pressure * (1.0 + 3.0 * @roughness) / (speed.abs() * 1000.0 / F32(rate))
+  distance = max(pressure * (1.0 + 3.0 * @roughness), @course.trembled)
+  straining = distance / (speed.abs() * 1000.0 / F32(rate))
   strike * strike / (F32(rate.ceil_div(2000)) + straining) * @energy
 }
 

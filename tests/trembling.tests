@@ -76,11 +76,26 @@ test "however an object has been trembling in silence, a quiet one is heard as i
   var alone = Contest(material, rival: chime(0.5))
   var crowded = copy alone
   tremble = tremor(edit rng)
+  still = tremble.map(frame => Frame { ..frame, speed: 0.0 })
   expect crowded.play(repeated(tremble, 60), rival_speed: 0.0).is_silent()
+  _ = alone.play(repeated(still, 60), rival_speed: 0.0)
 
-  frames = repeated(tremble, 8)
-  expected = alone.play(frames.map(frame => Frame { ..frame, speed: 0.0 }), rival_speed: 0.2)
-  expect not expected.is_silent() and crowded.play(frames, rival_speed: 0.2) == expected
+  expected = alone.play(repeated(still, 8), rival_speed: 0.2)
+  expect not expected.is_silent()
+  expect crowded.play(repeated(tremble, 8), rival_speed: 0.2) == expected
+}
+
+// A rough surface slips at first, until it catches on a spot that holds the whole sway.
+test "so it is when a wide sway has settled into silence" {
+  var contest = Contest(Material { ..chime(0.5), roughness: 1.0 }, rival: chime(0.05))
+  samples = each(5, 6, 7, 8)
+  forth = Frame { speed: 1.0, pressure: 0.125, samples }
+  frames = repeated([forth, Frame { ..forth, speed: -1.0 }], 100)
+  expect not contest.play(frames, rival_speed: 0.0).is_silent()
+  expect contest.play(frames, rival_speed: 0.0).is_silent()
+
+  heard = contest.play(frames, rival_speed: 0.5).noises
+  expect heard.size == 10 * samples and heard.all(noise => noise.object == contest.rival)
 }
 
 fn Take.power(self) -> F32 { @audio.sum(sample => sample * sample) / F32(@audio.size) }

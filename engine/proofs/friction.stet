@@ -105,3 +105,10 @@ proof fn has_run_as_plain(
     }
   }
 }
+
+// A strike's power is spread over the samples from one slip to the next.
+proof fn spreading_only_weakens(power: F32, sliding: F32, straining: F32) {
+  claim if 0.0 <= power <= 1.0 and sliding >= 1.0 and straining >= 0.0 {
+    0.0 <= power / (sliding + straining) <= 1.0
+  }
+}
