@@ -99,6 +99,10 @@ pub type Contact {
 
 pub fn Contact.new(seed: u32) -> Contact { Contact { seed } }
 
+pub spec fn Contact.is_fresh(self) -> Bool {
+  @strain == 0.0 and @grip == 1.0 and @drift == 0.0 and @sliding == 0
+}
+
 // Whether it's what these surfaces keep when they lose their voice.
 pub spec fn Contact.is_of(self, plain: Rubbing) -> Bool {
   identical((@seed, @strain, @grip, @drift), (plain.seed, plain.strain, plain.grip, plain.drift))

@@ -62,6 +62,13 @@ pub spec fn Material.is_allowed(self, rate: Int) -> Bool {
 
 pub fn Body.new(material: Material, rate: SampleRate) -> Body fails BadMaterial {
   claim succeeds == material.is_allowed(rate)
+  claim if succeeds {
+    identical(result.roughness, material.roughness)
+      and result.modes.size == material.tones.size
+      and every index, tone in material.tones {
+        identical(result.modes[index], Mode { ..mode_of(tone, rate), gain: tone.gain })
+      }
+  }
 
   if not 0.0 <= material.roughness <= 1.0 { fail :roughness }
   if not 1 <= material.tones.size <= max_tones { fail :tone_count }

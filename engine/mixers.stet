@@ -184,6 +184,11 @@ pub fn Mixer.add(edit self, material: Material) -> Object fails BadMaterial {
     @keeps_surfaces_but_for(result, old self) and not @has_voice(result)
   }
 
+  // Nothing is left of an object that had its slot before.
+  claim if succeeds {
+    @entries[result.slot].contact.is_fresh() and identical(@tremors[result.slot], Tremor())
+  }
+
   body = @shelf.add(Body(material, @sample_rate))
   @objects_added +%= 1
 
@@ -211,6 +216,7 @@ pub fn Mixer.remove(edit self, object: Object) -> Bool {
   claim @differs_only_at((old self).voice_of(object), old self)
   claim @keeps_surfaces_but_for(object, old self)
   claim result == ((old self).tag_of(object) is not none)
+  claim result or identical(self, old self)
   claim not @has_voice(object) and @tag_of(object) is none
   claim every other: Object {
     other == object or @tag_of(other) == (old self).tag_of(other)
