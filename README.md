@@ -100,7 +100,8 @@ sample at a time, and is in engine/rubbing.stet, ringing.stet and playing.stet.
 - **An object keeps its own material** from its `add` to its `remove`, and that's what its voice
   plays.
 - **A free voice has no tones,** and the room that it left adds exactly 0 to its lane, as long as
-  the lane's sound is finite. Once no object has had a voice for 2 ms, every sample is exactly zero.
+  the lane's sound is finite. Once no object has had a voice for 2 ms, every sample is exactly zero,
+  even in the middle of a block. Only a voice that's dropped or removed starts a glide.
 - **`move` and `add` fail exactly when** the object is unknown or a number is outside the limits
   above, and then change nothing.
 - **`move` and `render_with` never allocate** or free memory.

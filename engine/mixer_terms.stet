@@ -270,3 +270,15 @@ spec fn Mixer.has_fallen_silent(self, audio: [F32], before: Mixer) -> Bool {
 spec fn Mixer.is_idle(self) -> Bool {
   every owner in @roster.owners { owner is none }
 }
+
+// Whether the plain version has freed every voice after some samples.
+spec fn Mixer.is_idle_after(self, samples: Int) -> Bool {
+  every voice, owner in @roster.owners { owner is none or @freed_after(voice, samples) is not none }
+}
+
+// Whether the coming audio is exactly 0 once the tail has ended and every voice has been freed.
+spec fn Mixer.fades_out_in(self, audio: [F32]) -> Bool {
+  every at in @tail.samples_left..audio.size {
+    if @is_idle_after(at) { identical(audio[at], 0.0) }
+  }
+}

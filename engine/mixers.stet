@@ -179,7 +179,7 @@ pub fn Mixer.add(edit self, material: Material) -> Object fails BadMaterial {
     (succeeds and other == result) or @tag_of(other) == (old self).tag_of(other)
   }
 
-  claim @differs_only_at(none, old self)
+  claim @differs_only_at(none, old self) and identical(@tail, old @tail)
   claim if succeeds {
     @keeps_surfaces_but_for(result, old self) and not @has_voice(result)
   }
@@ -217,6 +217,7 @@ pub fn Mixer.remove(edit self, object: Object) -> Bool {
   claim @keeps_surfaces_but_for(object, old self)
   claim result == ((old self).tag_of(object) is not none)
   claim result or identical(self, old self)
+  claim (old self).has_voice(object) or identical(@tail, old @tail)
   claim not @has_voice(object) and @tag_of(object) is none
   claim every other: Object {
     other == object or @tag_of(other) == (old self).tag_of(other)
@@ -286,6 +287,12 @@ pub fn Mixer.move(edit self, object: Object, speed: F32, pressure: F32) fails Ba
     }
   }
 
+  // Only a drop adds to the tail.
+  claim identical(@tail, old @tail)
+    or (@voice_of(object) is some(taken)
+      and (old self).roster.owners[taken] is some(dropped)
+      and dropped != object)
+
   tag = @tag_of(object) else fail :unknown_object
 
   // This is most calls, so it's spared the comparisons that a speed near 0 is sure to pass.
@@ -323,6 +330,7 @@ pub fn Mixer.render(edit self, edit audio: [F32]) -> List<Noise> {
   claim (old self).will_make(result, audio.size)
   claim @now == old @now + audio.size and @rubs_on_from(old self) and @rings_on_from(old self)
   claim if (old self).is_idle() { @has_fallen_silent(audio, old self) }
+  claim (old self).fades_out_in(audio) and @tail.has_run_down_from(old @tail, audio.size)
 
   // A block usually has about as many noises as the last one.
   var noises = List<Noise>()
@@ -354,6 +362,9 @@ pub fn Mixer.render_with(edit self, edit audio: [F32], hear: fn(Noise)) {
   // Once no object has a voice, nothing is left of any that did, after a tail of at most 2 ms.
   claim if (old self).is_idle() { @has_fallen_silent(audio, old self) }
 
+  // That's so from the very sample at which the last voice is freed, even in the middle of a block.
+  claim (old self).fades_out_in(audio) and @tail.has_run_down_from(old @tail, audio.size)
+
   if @now.checked_add(audio.size) is none { out_of_time() }
   @heard = proof_only([])
 
@@ -368,10 +379,12 @@ pub fn Mixer.render_with(edit self, edit audio: [F32], hear: fn(Noise)) {
     invariant @rubs_on_from(old self) and @rings_on_from(old self)
     invariant (old self).will_make(@heard, done)
     invariant if (old self).is_idle() { @has_fallen_silent(audio[..done], old self) }
+    invariant (old self).fades_out_in(audio[..done]) and @tail.has_run_down_from(old @tail, done)
     decreases audio.size - done
 
     spec before = self
     size = min(min(audio.size - done, longest_run), tick - @now.floor_mod(tick))
+    proof no_voice_fades_within_a_run(old self, before, size)
     @play(edit audio[done..done + size], hear)
     done += size
     proof rubbing_adds_up(old self, before, self)
@@ -392,6 +405,7 @@ inline fn Mixer.play(edit self, edit audio: [F32], hear: fn(Noise)) {
     and identical(@heard, earlier + @heard[earlier.size..])
     and (old self).will_make(@heard[earlier.size..], audio.size)
   claim if (old self).is_idle() { @has_fallen_silent(audio, old self) }
+  claim @tail.has_run_down_from(old @tail, audio.size)
 
   start = @now
   count = @run(edit audio)
@@ -436,6 +450,7 @@ fn Mixer.run(edit self, edit audio: [F32]) -> Size {
   claim every voice in 0..@roster.owners.size { @has_rung(voice, old self) }
   claim result <= @slips.sorted.size and (old self).will_find(@slips.sorted[..result], audio.size)
   claim if (old self).is_idle() { @has_fallen_silent(audio, old self) }
+  claim @tail.has_run_down_from(old @tail, audio.size)
 
   prove if @is_idle() {
     every index, bank in @banks {
@@ -649,6 +664,7 @@ fn Mixer.free(edit self, voice: Size) {
   claim never panics
   claim @differs_only_at(voice, old self) and @roster.owners[voice] is none
   claim @keeps_objects_of(old self) and @has_kept_surfaces_of(voice, old self)
+  claim if (old self).is_finished(voice) { identical(@tail, old @tail) }
 
   owner = @roster.owners[voice] else never
   @cut_off(voice, owner)
@@ -661,7 +677,11 @@ fn Mixer.free(edit self, voice: Size) {
 fn Mixer.cut_off(edit self, voice: Size, owner: Object) {
   proved require voice < @roster.owners.size and @roster.owners[voice] == owner
 
+  claim if (old self).is_finished(voice) { identical(@tail, old @tail) }
+
+  proof gains_are_allowed(self, voice)
   bank = @banks[voice / max_voices]
+  prove if @is_finished(voice) { bank.resonators.is_mute(voice % max_voices) }
   @tail.add(bank.last_sample(voice % max_voices), @sample_rate)
   @entries[owner.slot].contact = bank.contact(voice % max_voices)
 }

@@ -481,10 +481,26 @@ pub fn Resonators.is_silent(self, voice: Voice) -> Bool {
   @rows_of(voice).all(row => row.real[lane] == 0.0 and row.imaginary[lane] == 0.0)
 }
 
+// Whether a voice's tones are silent, and have gains that keep them so.
+pub spec fn Resonators.is_mute(self, voice: Int) -> Bool {
+  require 0 <= voice < max_voices
+
+  every tone in 0..@tones(voice) {
+    @ring(voice, tone).is_silent() and 0.0 <= @ring(voice, tone).mode.gain <= 1.0
+  }
+}
+
 // What a voice added to the last sample.
 pub fn Resonators.last_sample(self, voice: Voice) -> F32 {
+  claim if @is_mute(voice) { result == 0.0 }
+
   var sample: F32 = 0.0
-  for row in @rows_of(voice) { sample += row.real[voice % lanes] * row.gain[voice % lanes] }
+  for row in @rows_of(voice) {
+    invariant if @is_mute(voice) { sample == 0.0 }
+
+    sample += row.real[voice % lanes] * row.gain[voice % lanes]
+  }
+
   sample
 }
 

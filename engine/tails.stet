@@ -8,8 +8,13 @@ pub type Tail { slope: F32 = 0.0, pub readonly samples_left: Size = 0 }
 
 pub fn Tail.new() -> Tail { Tail {} }
 
+pub spec fn Tail.has_run_down_from(self, before: Tail, samples: Int) -> Bool {
+  @samples_left == max(before.samples_left - samples, 0)
+}
+
 pub fn Tail.add(edit self, last_sample: F32, rate: SampleRate) {
   claim @samples_left <= max(old @samples_left, rate / 500)
+  claim if last_sample == 0.0 { identical(self, old self) }
 
   if last_sample == 0.0 { return }
   height = @slope * F32(@samples_left) + last_sample
@@ -18,7 +23,7 @@ pub fn Tail.add(edit self, last_sample: F32, rate: SampleRate) {
 }
 
 pub fn Tail.mix_into(edit self, edit audio: [F32]) {
-  claim @samples_left == max(old @samples_left - audio.size, 0)
+  claim @has_run_down_from(old self, audio.size)
   claim every at in old @samples_left..audio.size { identical(audio[at], (old audio)[at]) }
 
   for edit sample in audio {

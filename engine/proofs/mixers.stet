@@ -21,7 +21,7 @@ spec fn Mixer.has_kept_surfaces_of(self, voice: Int, before: Mixer) -> Bool {
 spec fn Mixer.has_freed(self, count: Int, left: Voices, before: Mixer) -> Bool {
   first = (count - 1) * max_voices
   @keeps_objects_of(before)
-    and (not before.is_idle() or @tail.samples_left == before.tail.samples_left)
+    and identical(@tail, before.tail)
     and @now == before.now
     and @pace.slide == before.pace.slide
     and @roster.owners.size == before.roster.owners.size
@@ -322,5 +322,48 @@ proof fn ringing_adds_up(first: Mixer, second: Mixer, third: Mixer) {
 
   prove every voice in 0..third.roster.owners.size { third.has_rung_or_faded(voice, first) } by {
     one_voice_rings_on(first, second, third, voice)
+  }
+}
+
+proof fn lasts_out_a_run(first: Mixer, second: Mixer, voice: Int, samples: Int) {
+  require second.rubs_on_from(first), second.rings_on_from(first)
+  require 0 <= voice < second.roster.owners.size, 0 <= samples < tick - second.now % tick
+
+  claim second.roster.owners[voice] is none
+    or first.freed_after(voice, second.now - first.now + samples) is none
+
+  if second.roster.owners[voice] is not none {
+    is_not_freed_within_a_tick(second, voice, samples)
+    freeing_stays_due(first, second, voice, samples)
+  }
+}
+
+// If no voice is left at some sample of a run, none was left at its start.
+proof fn no_voice_fades_within_a_run(first: Mixer, second: Mixer, samples: Int) {
+  spec gap = second.now - first.now
+
+  require second.rubs_on_from(first), second.rings_on_from(first), second.can_run(samples)
+
+  claim every at in gap..gap + samples {
+    if first.is_idle_after(at) { second.is_idle() }
+  } by {
+    prove every voice, owner in second.roster.owners {
+      owner is none or first.freed_after(voice, at) is none
+    } by {
+      lasts_out_a_run(first, second, voice, at - gap)
+    }
+  }
+}
+
+proof fn gains_are_allowed(mixer: Mixer, voice: Int) {
+  require 0 <= voice < mixer.roster.owners.size, mixer.roster.owners[voice] is not none
+
+  claim every tone in 0..mixer.tones(voice) { 0.0 <= mixer.ring(voice, tone).mode.gain <= 1.0 }
+
+  if mixer.roster.owners[voice] is some(owner) and mixer.sound_of(owner) is some(sound) {
+    prove every mode in sound.modes { 0.0 <= mode.gain <= 1.0 }
+    prove every tone in 0..mixer.tones(voice) {
+      identical(mixer.ring(voice, tone).mode, sound.modes[tone])
+    }
   }
 }
