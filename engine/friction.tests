@@ -83,3 +83,18 @@ test "a contact carries on where it left off" {
   second.put(voice, first.contact(voice), 0.7)
   expect second.slips(-0.9, 0.2, 100) == first.slips(-0.9, 0.2, 100)
 }
+
+// If so small a pull were lost in rounding, the plain version would stick for good too.
+test "the slowest motion at the highest rate still overcomes the strongest grip" {
+  fine = Pace(192_000)
+  grip = 1.0 + max_drift + max_jitter
+  creep = Motion { speed: least_speed, pressure: 1.0 }
+  strain = grip * creep.drive(1.0, fine).load - 0.00001
+
+  var friction = Friction(voice + 1), in_use = Voices {}
+  in_use.add(voice)
+  friction.put(voice, Contact { seed: 1, strain, grip }, 1.0)
+  _ = friction.move(voice, creep, fine)
+  expect friction.run(in_use, fine.slide, 10) == Voices {}
+  expect friction.run(in_use, fine.slide, 20) == in_use
+}
