@@ -5,6 +5,22 @@
   so by its sound alone it would always be the next to go. Here an object's loudness is the greater
   of how hard it's ringing and how hard its present motion would keep it ringing, on average. The
   object that asks for a voice is judged with the rest, and loses a tie.
+- **Is the estimate of a motion's loudness good enough?** It adds up the slips' energies, as if their
+  ringing never reinforced or cancelled. In steady motion at 48 kHz, the object that's dropped can
+  then be the louder, by 11 dB among the stock materials, 27 dB with the README's gate, and 37 dB
+  with a smooth tone that rings for 2 seconds. An estimate that allows for it is within 6 dB in steady
+  motion. But it follows each resonance as a pitch sweeps through it, so in the storm it cut voices
+  off 1.3 to 4 times as often, and lost more of the sound. This one loses at most 1.4 dB more there
+  than the best choice would.
+- **Should a frame's moves be judged together?** Each `move` is judged at once, against the motions
+  that the others last had. So of two doors that swell together on one voice, the quieter can cut off
+  the louder's ringing in most frames, if it's moved first. Choosing in `render` would end that, but
+  `has_voice` would then be out of date between a move and the next block.
+- **Should each voice that's cut off have its own glide?** They share one, so with a cut every 32
+  samples at 48 kHz, the first takes 11 ms to fall by 60 dB. It alerts nobody. Separate glides would
+  each end in 2 ms, but would change the audio of a crowded scene.
+- **Should a mixer refuse another mixer's object?** It can't tell one from its own. To do so, it would
+  need an id from the game, or a port.
 - **Does distance count?** The spec has no listener, so the audio is mono, and loudness is as it is
   at the object. The game knows where each object is, and decides how far a noise carries.
 - **How many tones is "a few"?** One to six.
@@ -18,7 +34,8 @@
 2. A creature hears exactly what the player heard: each slip in the audio is reported once, at its
    sample and its size, and nothing else is reported.
 3. An object at rest never slips, and fades to samples that are exactly zero.
-4. When voices run out, the quietest is dropped, and nothing is dropped while a voice is free.
+4. When voices run out, the quietest is dropped, and nothing is dropped while a voice is free. An
+   object that trembles in silence comes to give way to one that I can hear.
 5. A dropped voice never alerts a creature.
 6. No number that my game sends can wreck the audio. A bad one is refused, and changes nothing.
 7. Moving objects and rendering audio needn't touch the heap, so they can run in an audio callback.
@@ -29,7 +46,7 @@
 - A speed under 0.0001 or a pressure under 0.001 is rest, so that a game's damping can't hold a voice
   forever.
 - An object keeps its strain at rest and without a voice, so small nudges add up to a slip. One that
-  turns back has to undo its strain first, so trembling is silent.
+  turns back has to undo its strain first, so slight trembling is silent.
 - An object that has turned back twice since it last slipped, or would have with a voice, is
   trembling. When voices run out, it's expected to go as far for each slip as it has trembled without
   one, so it counts as ever quieter. It counts in full again once it has gone far enough to slip.

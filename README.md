@@ -50,7 +50,12 @@ fn main() {
   is the jump that it made in the audio. A squeal is hundreds of them a second. Distance is up to you.
 - **When voices run out,** the quietest object is dropped, which may be the one that's asking. It
   makes no noises until it has a voice again, and it asks each time that it's moved. So call `move`
-  for each moving object in every frame.
+  for each moving object in every frame. Each call is judged by itself, so move those that have a
+  voice first. Otherwise one may be cut off on the strength of its last frame's motion.
+- **How loud an object counts** is partly an estimate, which leaves out how one slip's ringing adds
+  to the next one's, or cancels it. So among fast squeals, or materials that are smooth and ring
+  long, the one that's dropped can be much the louder. NOTES.md has the figures.
+- **An object's name is for its own mixer.** Another mixer may take it for one of its own objects.
 
 ## The demo
     stet build demo/main.stet -o tmp/demo && tmp/demo tmp/house.wav
@@ -91,14 +96,15 @@ sample at a time, and is in engine/rubbing.stet, ringing.stet and playing.stet.
   voices at the same samples.
 - **A voice's tones are struck by just its own slips,** at their samples and sizes.
 - **A dropped, removed or resting object alerts nobody,** in `render` or in `render_with`.
-- **When voices run out, the quietest is dropped.** `move` gives a newcomer a free voice if there is
-  one. Otherwise it takes the voice that's quietest at that moment, if and only if that's quieter
-  than the newcomer. Loudness is as NOTES.md defines it.
+- **When voices run out, the one that counts as quietest is dropped.** `move` gives a newcomer a
+  free voice if there is one. Otherwise it takes the voice that's quietest at that moment, if and
+  only if that's quieter than the newcomer. Loudness is as NOTES.md defines it, and isn't proved to
+  match what's heard.
 - **One object doesn't disturb another.** Apart from that dropping, `add`, `move` and `remove` leave
   every other object's voice, surfaces and tones as they were. An object that loses its voice keeps
   its strain. No object has two voices, and no two share one.
 - **An object keeps its own material** from its `add` to its `remove`, and that's what its voice
-  plays.
+  plays. It starts with no strain, whatever was removed before it.
 - **A free voice has no tones,** and the room that it left adds exactly 0 to its lane, as long as
   the lane's sound is finite. Once no object has had a voice for 2 ms, every sample is exactly zero,
   even in the middle of a block. Only a voice that's dropped or removed starts a glide.
@@ -117,11 +123,11 @@ memory, in `Mixer`, `add`, `remove` or `render`, isn't covered.
   from the noises and the materials alone, and a noise's loudness is the jump that it made.
 - **That an object at rest does fade.** It's proved to be silenced and freed once it's faint enough.
   That every allowed tone shrinks, and that the longest ring ends, is tested.
-- **A dropped voice's glide to zero,** and that it leaves no trace in the audio while others play
-  on.
+- **A dropped voice's glide to zero,** and that it then leaves no trace in the audio while others
+  play on.
 - **The formulas that the claims share with the code:** a tone's pitch and decay, a material's total
-  gain, and the estimate of how loud a motion will be. An object that would sound 3 dB louder gets
-  the voice.
+  gain, and the estimate of how loud a motion will be. For the stock materials at five speeds, one
+  pressure and 8000 Hz, an object that would sound 3 dB louder gets the voice. That isn't so of all.
 - **That an object which trembles in silence gives way** to one that can be heard, and that one which
   rattles aloud or gets going doesn't.
 - **That the audio is always finite.**

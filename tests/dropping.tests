@@ -62,6 +62,19 @@ test "equally loud objects don't keep taking the voice from each other" {
   }
 }
 
+test "if those with a voice are moved first, a swelling door isn't cut off by a quieter one" {
+  var alone = Mixer(8000, voices: 1)
+  (loud, quiet) = (alone.add(creaks.door), alone.add(creaks.door))
+  var crowded = copy alone
+  for frame in 1..=30 {
+    speed = F32(frame) / 30.0
+    alone.move(loud, speed, pressure: 0.7)
+    crowded.move(loud, speed, pressure: 0.7)
+    crowded.move(quiet, 0.98 * speed, pressure: 0.7)
+    expect record(edit crowded, 133) == record(edit alone, 133)
+  }
+}
+
 test "a bang keeps its voice while it rings louder than a newcomer, and then gives way" {
   var mixer = Mixer(8000, voices: 1)
   bang = mixer.start(chime(1.0, decay: 0.1))
@@ -83,8 +96,9 @@ fn mean_square(material: Material, speed: F32) -> F32 {
   total / 8000.0
 }
 
-// This judges by the audio alone, and not by the mixer's own idea of loudness.
-test "an object that would sound 3 dB louder always gets the voice" {
+// This judges by the audio alone, and not by the mixer's own idea of loudness. It isn't so of every
+// material and motion, as NOTES.md says.
+test "of the stock materials at five speeds, one that would sound 3 dB louder gets the voice" {
   var sounds = List<(Material, F32, F32)>(), pairs = 0
   for material in [creaks.door, creaks.floorboard, creaks.rope] {
     for speed in [F32(0.02), 0.05, 0.1, 0.3, 1.0] {
