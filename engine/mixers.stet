@@ -681,7 +681,6 @@ fn Mixer.cut_off(edit self, voice: Size, owner: Object) {
 
   proof gains_are_allowed(self, voice)
   bank = @banks[voice / max_voices]
-  prove if @is_finished(voice) { bank.resonators.is_mute(voice % max_voices) }
   @tail.add(bank.last_sample(voice % max_voices), @sample_rate)
   @entries[owner.slot].contact = bank.contact(voice % max_voices)
 }

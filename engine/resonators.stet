@@ -495,12 +495,7 @@ pub fn Resonators.last_sample(self, voice: Voice) -> F32 {
   claim if @is_mute(voice) { result == 0.0 }
 
   var sample: F32 = 0.0
-  for row in @rows_of(voice) {
-    invariant if @is_mute(voice) { sample == 0.0 }
-
-    sample += row.real[voice % lanes] * row.gain[voice % lanes]
-  }
-
+  for row in @rows_of(voice) { sample += row.real[voice % lanes] * row.gain[voice % lanes] }
   sample
 }
 

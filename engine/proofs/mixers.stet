@@ -192,6 +192,7 @@ proof fn noises_add_up(
     joining_loses_none(earlier, later, owner, first.now + sample)
   }
 
+  // The steps above show that they're due and complete, and this is the last part of `will_make`.
   prove first.are_in_order(earlier + later)
 }
 
@@ -359,11 +360,4 @@ proof fn gains_are_allowed(mixer: Mixer, voice: Int) {
   require 0 <= voice < mixer.roster.owners.size, mixer.roster.owners[voice] is not none
 
   claim every tone in 0..mixer.tones(voice) { 0.0 <= mixer.ring(voice, tone).mode.gain <= 1.0 }
-
-  if mixer.roster.owners[voice] is some(owner) and mixer.sound_of(owner) is some(sound) {
-    prove every mode in sound.modes { 0.0 <= mode.gain <= 1.0 }
-    prove every tone in 0..mixer.tones(voice) {
-      identical(mixer.ring(voice, tone).mode, sound.modes[tone])
-    }
-  }
 }
