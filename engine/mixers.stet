@@ -44,7 +44,7 @@ BadMotion is Shown {
 }
 
 // What every `move` has to know of a slot. It's apart from the Entry because most objects are at
-// rest, and then that isn't read. The generation is odd while the slot has an object, and goes
+// rest, and then no Entry is read. The generation is odd while the slot has an object, and goes
 // up each time that one comes or goes, so that a removed object is never taken for a later one.
 type Tag { generation: u32, voice: u32? = none }
 
