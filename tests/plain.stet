@@ -21,20 +21,12 @@ type Thing {
   grip: F32 = 1.0,
   drift: F32 = 0.0,
   sliding: Int = 0,
+  cut_off_at: Int = 0,
   course: Course = Course {},
 }
 
-// How a thing has been moved since it last slipped, or would have if it had had a voice. Unlike its
-// strain, the position and the velocity are negative when they're backward.
-type Course {
-  position: F32 = 0.0,
-  velocity: F32 = 0.0,
-  direction: F32 = 1.0,
-  reach: F32 = 0.0,
-  moved_at: Int = 0,
-  turns: Int = 0,
-  trembled: F32 = 0.0,
-}
+// How a thing has been moved since it last slipped, with a voice or without.
+type Course { has_slipped: Bool = false, moved_at: Int = 0, turns: Int = 0, trembled: F32 = 0.0 }
 
 pub type PlainMixer {
   rate: Int,
@@ -75,45 +67,62 @@ pub fn PlainMixer.has_voice(self, object: Int) -> Bool { @voices.has(object) }
 
 pub fn PlainMixer.move(edit self, object: Int, speed: F32, pressure: F32) {
   has_voice = @has_voice(object)
-  @things[object].catch_up(@now, has_voice)
+  if not has_voice { @things[object].rub_unheard(@now, @rate) }
+  @things[object].catch_up(@now, @rate)
   if speed.abs() < 0.0001 or pressure < 0.001 {
     @things[object].is_moving = false
     return
   }
 
-  @things[object].set_out(speed, pressure, @rate)
+  @things[object].set_out(speed, pressure)
   if not has_voice {
-    power = @things[object].expected_power(speed, pressure, @rate)
+    power = @things[object].expected_power(@rate)
     voice = @voices.find(none) else @drop_quieter_than(power) else return
     @voices[voice] = object
   }
-
-  edit thing = @things[object]
-  if (speed < 0.0) != (thing.speed < 0.0) { thing.strain = -thing.strain }
-  thing.is_moving = true
-  thing.speed = speed
-  thing.pressure = pressure
 }
 
-fn Thing.catch_up(edit self, now: Int, has_voice: Bool) {
-  edit course = @course
-  gone = course.velocity * F32(now - course.moved_at)
-  course.position += gone
-  if course.turns >= 2 { course.trembled += gone.abs() }
-  if gone != 0.0 and course.position * course.direction > course.reach {
-    course = Course { direction: course.direction }
+fn Thing.pull(self, rate: Int) -> F32 { @speed.abs() * 1000.0 / F32(rate) }
+
+fn Thing.load(self) -> F32 { @pressure * (1.0 + 3.0 * @roughness) }
+
+// Runs the surfaces of a thing that has no voice up to now. Its strain is added all at once, to
+// round as the package's does.
+fn Thing.rub_unheard(edit self, now: Int, rate: Int) {
+  if not @is_moving { return }
+
+  var samples = now - max(@cut_off_at, @course.moved_at)
+  while samples > 0 and @sliding > 0 {
+    samples -= 1
+    @sliding -= 1
   }
 
-  if has_voice { course.position = @strain * course.direction }
-  course.velocity = 0.0
-  course.moved_at = now
+  if samples == 0 { return }
+  @strain += @pull(rate) * F32(samples)
+  if @strain > @grip * @load() {
+    @strain = 0.0
+    @course.has_slipped = true
+  }
 }
 
-fn Thing.set_out(edit self, speed: F32, pressure: F32, rate: Int) {
-  if speed.sign() != @course.direction { @course.turns += 1 }
-  @course.direction = speed.sign()
-  @course.velocity = speed * 1000.0 / F32(rate)
-  @course.reach = @grip * (pressure * (1.0 + 3.0 * @roughness))
+fn Thing.catch_up(edit self, now: Int, rate: Int) {
+  if @course.has_slipped { @course = Course {} }
+  if @is_moving and @course.turns >= 2 {
+    @course.trembled += @pull(rate) * F32(now - @course.moved_at)
+  }
+
+  @course.moved_at = now
+}
+
+fn Thing.set_out(edit self, speed: F32, pressure: F32) {
+  if (speed < 0.0) != (@speed < 0.0) {
+    @strain = -@strain
+    @course.turns += 1
+  }
+
+  @is_moving = true
+  @speed = speed
+  @pressure = pressure
 }
 
 // Drops the quietest object if it's under this power, and returns the voice that it had.
@@ -127,7 +136,7 @@ fn PlainMixer.drop_quieter_than(edit self, power: F32) -> Size? {
 
 fn PlainMixer.cut_off(edit self, object: Int) {
   edit thing = @things[object]
-  thing.is_moving = false
+  thing.cut_off_at = @now
 
   var last_sample: F32 = 0.0
   for edit ring in thing.rings {
@@ -147,13 +156,12 @@ fn Thing.power(self, rate: Int) -> F32 {
     ringing += ring.gain * ring.gain * (ring.real * ring.real + ring.imaginary * ring.imaginary)
   }
 
-  if @is_moving { max(ringing, @expected_power(@speed, @pressure, rate)) } else { ringing }
+  if @is_moving { max(ringing, @expected_power(rate)) } else { ringing }
 }
 
-fn Thing.expected_power(self, speed: F32, pressure: F32, rate: Int) -> F32 {
-  strike = pressure * speed.abs().sqrt()
-  distance = max(pressure * (1.0 + 3.0 * @roughness), @course.trembled)
-  straining = distance / (speed.abs() * 1000.0 / F32(rate))
+fn Thing.expected_power(self, rate: Int) -> F32 {
+  strike = @pressure * @speed.abs().sqrt()
+  straining = max(@load(), @course.trembled) / @pull(rate)
   strike * strike / (F32(rate.ceil_div(2000)) + straining) * @energy
 }
 
@@ -216,14 +224,14 @@ fn Thing.rub(edit self, rate: Int) -> F32 {
 
   if not @is_moving { return 0.0 }
 
-  pull = @speed.abs() * 1000.0 / F32(rate)
-  hold = @grip * (@pressure * (1.0 + 3.0 * @roughness))
+  (pull, hold) = (@pull(rate), @grip * @load())
   @strain += pull
   if @strain <= hold { return 0.0 }
 
   strike = @grip * (@pressure * @speed.abs().sqrt())
   @strain = min(@strain - hold, pull)
   @sliding = rate.ceil_div(2000)
+  @course.has_slipped = true
   @seed = @seed *% 1_664_525 +% 1_013_904_223
   bump = F32(i32.wrap(@seed)) / 2_147_483_648.0 * @roughness
   @drift = (@drift + 0.15 * bump).clamp(-0.4, 0.4)

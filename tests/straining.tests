@@ -1,5 +1,6 @@
 // An object's strain follows its motion while it has no voice.
-import creaks { Mixer, Object }
+import creaks { Material, Mixer, Object }
+import random { Rng }
 import ./helpers { chime, record }
 
 test "a rope that sways in silence makes no noise beside a door that's eased open" {
@@ -60,4 +61,92 @@ test "strain that's gathered without a voice is kept at rest" {
   expect pair.render(10) == []
   pair.mixer.move(pair.quiet, speed: 0.0, pressure: 1.0)
   expect pair.render(100) == [] and pair.push_quiet_alone() == [116, 136]
+}
+
+// An object in a crowd, and its twin, which has a voice to itself.
+type Twins {
+  rng: Rng,
+  material: Material,
+  crowd: Mixer,
+  solitude: Mixer,
+  object: Object,
+  twin: Object,
+  bully: Object? = none,
+  has_lost_a_slip: Bool = false,
+  noises: Int = 0,
+}
+
+fn Twins.new(seed: u32, material: Material) -> Twins {
+  var crowd = Mixer(8000, voices: 1), solitude = Mixer(8000, voices: 1)
+  (object, twin) = (crowd.add(material), solitude.add(material))
+  Twins { rng: random.new(seed), material, crowd, solitude, object, twin }
+}
+
+// Once a slip has been lost, the twin is replaced by one that has no strain.
+fn Twins.move(edit self, speed: F32, pressure: F32) {
+  if replace(edit @has_lost_a_slip, false) {
+    expect @solitude.remove(@twin)
+    @twin = @solitude.add(@material)
+  }
+
+  @crowd.move(@object, speed, pressure)
+  @solitude.move(@twin, speed, pressure)
+}
+
+// The object makes just its twin's noises while it has a voice, and none while it hasn't.
+fn Twins.render(edit self, samples: Size) {
+  has_voice = @crowd.has_voice(@object)
+  heard = record(edit @crowd, samples).noises.filter(noise => noise.object == @object)
+  due = record(edit @solitude, samples).noises
+    .map(noise => creaks.Noise { ..noise, object: @object })
+  expect heard == if has_voice { due } else { [] }
+  if not has_voice and not due.is_empty() { @has_lost_a_slip = true }
+  @noises += due.size
+}
+
+// Something much louder may come and take the voice, or go and leave it free.
+fn Twins.jostle(edit self) {
+  if not @rng.chance(0.3) { return }
+  if @bully.take() is some(bully) {
+    expect @crowd.remove(bully)
+    return
+  }
+
+  bully = @crowd.add(chime(1.0, decay: 0.1))
+  @crowd.move(bully, speed: 1.0, pressure: 1.0)
+  @bully = bully
+}
+
+test "any sway that's silent with a voice to itself is silent in a crowd" (seed: u32) {
+  var twins = Twins(seed, Material { ..chime(0.1), roughness: each(0.0, 0.1) })
+  var position = 0.0
+  for _ in 0..40 {
+    // A pressure of 1 holds at least 1, and full speed goes an eighth of that in a sample.
+    target = if twins.rng.chance(0.2) { position } else { 1.98 * twins.rng.float() - 0.99 }
+    twins.move(speed: F32((target - position) / 2.0), pressure: 1.0)
+    position = target
+
+    early = twins.rng.below(17)
+    twins.render(early)
+    twins.jostle()
+    twins.render(16 - early)
+  }
+
+  expect twins.noises == 0
+}
+
+// These speeds and pressures are in eighths, so nothing is rounded, and the surface is smooth, so
+// every grip is the same. A block outlasts a slide, which would wait at rest without a voice.
+test "however its voice comes and goes, an object slips as it would alone, but for what's lost" (
+  seed: u32,
+) {
+  var twins = Twins(seed, chime(0.1))
+  for _ in 0..40 {
+    twins.move(F32(twins.rng.between(-6, 6)) / 8.0, pressure: F32(twins.rng.between(0, 8)) / 8.0)
+    twins.render(twins.rng.between(4, 12))
+    twins.jostle()
+    twins.render(twins.rng.between(4, 12))
+  }
+
+  expect twins.noises > 0
 }
