@@ -36,17 +36,23 @@
 3. An object at rest never slips, and fades to samples that are exactly zero.
 4. When voices run out, the quietest is dropped, and nothing is dropped while a voice is free. An
    object that trembles in silence comes to give way to one that I can hear.
-5. A dropped voice never alerts a creature.
+5. A dropped voice never alerts a creature. Nor does a slip that's lost without a voice, then or
+   later.
 6. No number that my game sends can wreck the audio. A bad one is refused, and changes nothing.
 7. Moving objects and rendering audio needn't touch the heap, so they can run in an audio callback.
 8. Moving objects and rendering audio never stop my game with a panic.
 9. An object sounds of its own material, whatever other objects come and go.
+10. An object that would never slip with a voice to itself makes no noise in a crowd, but for
+    rounding.
 
 ## Other rules
 - A speed under 0.0001 or a pressure under 0.001 is rest, so that a game's damping can't hold a voice
   forever.
-- An object keeps its strain at rest and without a voice, so small nudges add up to a slip. One that
-  turns back has to undo its strain first, so slight trembling is silent.
+- An object keeps its strain at rest, so small nudges add up to a slip. One that turns back has to
+  undo its strain first, so slight trembling is silent.
+- A slip that's lost leaves the object's grip as it was, and has no slide. An object that's dropped
+  in the half millisecond of a slide finishes it before it strains again. Without a voice, only time
+  in motion counts toward that.
 - An object that has turned back twice since it last slipped, or would have with a voice, is
   trembling. When voices run out, it's expected to go as far for each slip as it has trembled without
   one, so it counts as ever quieter. It counts in full again once it has gone far enough to slip.

@@ -52,6 +52,9 @@ fn main() {
   makes no noises until it has a voice again, and it asks each time that it's moved. So call `move`
   for each moving object in every frame. Each call is judged by itself, so move those that have a
   voice first. Otherwise one may be cut off on the strength of its last frame's motion.
+- **Without a voice,** an object's strain still follows its motion, though it may differ from the
+  plain version's by rounding. If it has gone far enough to slip by its next `move`, that slip is
+  lost. It makes no sound and no noise, and the object goes on from no strain at that `move`.
 - **How loud an object counts** is partly an estimate, which leaves out how one slip's ringing adds
   to the next one's, or cancels it. So among fast squeals, or materials that are smooth and ring
   long, the one that's dropped can be much the louder. NOTES.md has the figures.
@@ -80,7 +83,7 @@ it to be far slower without AVX2.
 | 2048 | 2048 | 3.5% | 5.8% |
 
 About two thirds of the storm's time goes to ringing the tones of the objects that have a voice, so
-materials with fewer tones cost less. A voice takes about 260 bytes and an object about 60. A material
+materials with fewer tones cost less. A voice takes about 260 bytes and an object about 70. A material
 takes 17, and 12 for each tone, and objects of the same material usually share those.
 
 ## What's proved
@@ -101,8 +104,11 @@ sample at a time, and is in engine/rubbing.stet, ringing.stet and playing.stet.
   only if that's quieter than the newcomer. Loudness is as NOTES.md defines it, and isn't proved to
   match what's heard.
 - **One object doesn't disturb another.** Apart from that dropping, `add`, `move` and `remove` leave
-  every other object's voice, surfaces and tones as they were. An object that loses its voice keeps
-  its strain. No object has two voices, and no two share one.
+  every other object's voice, surfaces and tones as they were. No object has two voices, and no two
+  share one.
+- **An object that loses its voice goes on with the strain and the motion that it had.** Its next
+  `move` finds it with what it has gathered since, worked out in one sum, or with no strain if that
+  was enough to slip. Turning back undoes strain as it does with a voice, and rest keeps it.
 - **An object keeps its own material** from its `add` to its `remove`, and that's what its voice
   plays. It starts with no strain, whatever was removed before it.
 - **A free voice has no tones,** and the room that it left adds exactly 0 to its lane, as long as
@@ -130,8 +136,10 @@ memory, in `Mixer`, `add`, `remove` or `render`, isn't covered.
   pressure and 8000 Hz, an object that would sound 3 dB louder gets the voice. That isn't so of all.
 - **That an object which trembles in silence gives way** to one that can be heard, and that one which
   rattles aloud or gets going doesn't.
+- **That a sway which is silent alone is silent in a crowd.** How close that one sum comes to adding
+  each sample's strain isn't proved.
 - **That the audio is always finite.**
 - **The built vector code,** which is compared with the plain version, with up to 2048 voices. Four
-  minutes of the storm give the same digests of audio and noises as before the package was tuned.
+  minutes of the storm have to give fixed digests of audio and noises, with 256 voices and with 2000.
 - **That a game can add the package** and release the example above, without proving the engine
   again.

@@ -6,13 +6,21 @@ import ./weather { Storm }
 const sample_rate = 48_000
 const frame_size = sample_rate / weather.frames_a_second
 
+fn minutes_and_voices() -> (Int, Size)? {
+  match Env.args() {
+    [minutes] => (try minutes.to_int(), 256)
+    [minutes, voices] => (try minutes.to_int(), try Size.of(try voices.to_int()))
+    else => none
+  }
+}
+
 fn main() -> u8 {
-  minutes = Env.args().first()?.to_int() else {
-    Log.line("usage: storm MINUTES")
+  (minutes, voices) = minutes_and_voices() else {
+    Log.line("usage: storm MINUTES [VOICES]")
     return 2
   }
 
-  var storm = Storm(), mixer = Mixer(sample_rate, voices: 256)
+  var storm = Storm(), mixer = Mixer(sample_rate, voices)
   objects = List.filled_by(weather.object_count, _ => mixer.add(storm.next_material()))
 
   var audio = [F32(0); 256], next_frame = 0

@@ -85,27 +85,32 @@ pub inline fn Motion.drive(self, roughness: F32, pace: Pace) -> Drive {
   Drive { pull, load, force, power }
 }
 
-// The state of one object's surfaces. The object keeps it while it has no voice, so that many small
-// nudges add up to a slip.
+// The state of one object's surfaces, and what its motion is doing to them. The object keeps it
+// while it has no voice, so that its strain can go on following its motion.
 pub type Contact {
-  seed: u32,
+  pub readonly seed: u32,  // It changes at each slip that has a voice, and at no other time.
   is_backward: Bool = false,
-  pub readonly strain: F32 = 0.0,  // In the direction of the last motion.
-  pub readonly grip: F32 = 1.0,
+  strain: F32 = 0.0,  // In the direction of the last motion.
+  grip: F32 = 1.0,
   drift: F32 = 0.0,
   sliding: u8 = 0,  // The samples until the surfaces catch again.
+  pub readonly pull: F32 = 0.0,
+  load: F32 = resting_load,
 }
   claim not @strain.is_nan() and @sliding <= 96
 
 pub fn Contact.new(seed: u32) -> Contact { Contact { seed } }
 
 pub spec fn Contact.is_fresh(self) -> Bool {
-  @strain == 0.0 and @grip == 1.0 and @drift == 0.0 and @sliding == 0
+  @strain == 0.0 and @grip == 1.0 and @drift == 0.0 and @sliding == 0 and @is_at_rest()
 }
+
+pub inline fn Contact.is_at_rest(self) -> Bool { @pull == 0.0 }
 
 // Whether it's what these surfaces keep when they lose their voice.
 pub spec fn Contact.is_of(self, plain: Rubbing) -> Bool {
   identical((@seed, @strain, @grip, @drift), (plain.seed, plain.strain, plain.grip, plain.drift))
+    and identical((@pull, @load), (plain.pull, plain.load))
     and @sliding == plain.sliding
     and @is_backward == (plain.direction < 0.0)
 }
@@ -124,6 +129,46 @@ pub spec fn Contact.plain(self, roughness: F32) -> Rubbing {
     load: F32.infinity(),
     force: 0.0,
   }
+}
+
+// The same, with their motion. They have no force, since there's nothing for a slip to strike.
+pub spec fn Contact.moving(self, roughness: F32) -> Rubbing {
+  Rubbing { ..@plain(roughness), pull: @pull, load: @load }
+}
+
+// Sets the motion of an object that has no voice.
+pub inline fn Contact.move(edit self, motion: Motion, roughness: F32, pace: Pace) {
+  if motion.is_rest() {
+    @pull = 0.0
+    return
+  }
+
+  if @is_backward != (motion.speed < 0.0) {
+    @is_backward = not @is_backward
+    @strain = -@strain
+  }
+
+  drive = motion.drive(roughness, pace)
+  @pull = drive.pull
+  @load = drive.load
+}
+
+// Follows that motion for some samples, and returns whether it went far enough to slip. The slip is
+// then lost, and leaves no strain.
+pub inline fn Contact.run(edit self, samples: Int) -> Bool {
+  require samples >= 0
+
+  if @is_at_rest() { return false }
+  if samples <= @sliding {
+    @sliding -= u8(samples)
+    return false
+  }
+
+  strain = @strain + @pull * F32(samples - @sliding)
+  holds = strain <= @grip * @load
+  @strain = if holds { strain } else { 0.0 }
+  @sliding = 0
+  not holds
 }
 
 // No strain is enough to slip under this load, so a lane at rest needs no test of its own.
@@ -242,6 +287,8 @@ pub fn Friction.contact(self, voice: Voice) -> Contact {
     grip: surface.grip,
     drift: surface.drift,
     sliding: u8(@rows[voice / lanes].sliding[voice % lanes]),
+    pull: @rows[voice / lanes].pull[voice % lanes],
+    load: surface.load,
   }
 }
 

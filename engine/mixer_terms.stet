@@ -93,8 +93,14 @@ spec fn Mixer.plays(self, voice: Int, sound: Sound) -> Bool {
     and every tone, mode in sound.modes { identical(@ring(voice, tone).mode, mode) }
 }
 
-// The surfaces of an object that has no voice.
+// The surfaces of an object that has no voice, as a move would find them now.
 spec fn Mixer.kept_rubbing(self, object: Object) -> Rubbing? {
+  entry = try @entries.get(object.slot)
+  entry.contact.moving((try @sound_of(object)).roughness).unheard(@now - entry.kept_at)
+}
+
+// The same as they were last kept, and at rest.
+spec fn Mixer.resting_rubbing(self, object: Object) -> Rubbing? {
   (try @entries.get(object.slot)).contact.plain((try @sound_of(object)).roughness)
 }
 
@@ -106,15 +112,28 @@ spec fn Mixer.has_moved(self, object: Object, motion: Motion, before: Mixer) -> 
       and identical(@plain(held), banks.moved(before.plain(held), motion, @pace))
   }
 
+  kept = before.kept_rubbing(object) else return false
   if motion.is_rest() {
-    return identical(self, Mixer { ..before, tremors: @tremors })
+    return identical(self, Mixer { ..before, entries: @entries, tremors: @tremors })
+      and @kept_rubbing(object) is some(resting)
+      and resting.is_at_rest()
+      and identical(resting, Rubbing { ..kept, pull: resting.pull })
   }
 
+  moved = kept.moved(motion.speed, motion.pressure, @pace.rate)
+  @has_asked(object, motion, before)
+    and if @voice_of(object) is some(voice) {
+      identical(@plain(voice).rubbing, moved)
+    } else {
+      identical(@kept_rubbing(object), some(Rubbing { ..moved, force: 0.0 }))
+    }
+}
+
+// Whether an object that had no voice has been given a silent one, just if it should have been.
+spec fn Mixer.has_asked(self, object: Object, motion: Motion, before: Mixer) -> Bool {
   before.should_give(@voice_of(object), before.expected_power(object, motion))
     and if @voice_of(object) is some(voice) {
-      before.kept_rubbing(object) is some(kept)
-        and identical(@plain(voice).rubbing, kept.moved(motion.speed, motion.pressure, @pace.rate))
-        and identical(@plain(voice).expected_power, before.expected_power(object, motion))
+      identical(@plain(voice).expected_power, before.expected_power(object, motion))
         and every tone in 0..@tones(voice) { @ring(voice, tone).is_silent() }
     }
 }
@@ -231,12 +250,13 @@ spec fn Mixer.has_kept(self, object: Object, surfaces: Rubbing) -> Bool {
     and @entries[object.slot].contact.is_of(surfaces)
 }
 
-// Whether each other object that has no voice has the surfaces that it had, with one or without.
+// Whether each other object that has no voice has the surfaces and the motion that it had, with one
+// or without.
 spec fn Mixer.keeps_surfaces_but_for(self, object: Object, before: Mixer) -> Bool {
   before.tags.size <= @tags.size and every slot, tag in before.tags {
     if slot != object.slot and @tags[slot].voice is none {
       if tag.voice is some(voice) {
-        @entries[slot].contact.is_of(before.plain(voice).rubbing)
+        @entries[slot].contact.is_of(before.plain(voice).rubbing) and @entries[slot].kept_at == @now
       } else {
         identical(@entries[slot], before.entries[slot])
       }

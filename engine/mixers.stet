@@ -14,7 +14,7 @@ import ./rubbing { Rubbing }
 import ./shelves { BodyId, Shelf, Sound }
 import ./slips { Slip, Slips }
 import ./tails { Tail }
-import ./tremors { Tremor }
+import ./tremors { Time, Tremor }
 import ./voices { Voices, max_groups, max_voices }
 
 // Names a door, a board or a rope. Use it only with the Mixer that it came from.
@@ -43,13 +43,13 @@ BadMotion is Shown {
   }
 }
 
-// What every `move` has to know of a slot. It's apart from the Entry because most objects are at
-// rest, and then no Entry is read. The generation is odd while the slot has an object, and goes
-// up each time that one comes or goes, so that a removed object is never taken for a later one.
+// Who is in a slot, and which voice it has. The generation is odd while the slot has an object, and
+// goes up each time that one comes or goes, so that a removed object is never taken for a later
+// one.
 type Tag { generation: u32, voice: u32? = none }
 
-// `contact` is current while the object has no voice.
-type Entry { body: BodyId, contact: Contact }
+// While the object has no voice, `contact` is its surfaces as they were at `kept_at`.
+type Entry { body: BodyId, contact: Contact, kept_at: Time = 0 }
 
 pub type Mixer {
   pub readonly sample_rate: SampleRate,
@@ -117,6 +117,8 @@ pub type Mixer {
   claim every slot, tag in @tags {
     tag.generation % 2 == 0 or @shelf.users(@entries[slot].body) > 0
   }
+
+  claim every entry in @entries { entry.kept_at <= @now }
 
   // A voice plays its owner's material.
   claim every voice, owner in @roster.owners {
@@ -186,17 +188,19 @@ pub fn Mixer.add(edit self, material: Material) -> Object fails BadMaterial {
 
   // Nothing is left of an object that had its slot before.
   claim if succeeds {
-    @entries[result.slot].contact.is_fresh() and identical(@tremors[result.slot], Tremor())
+    contact = @entries[result.slot].contact
+    contact.is_fresh() and identical(@tremors[result.slot], Tremor(contact.seed))
   }
 
   body = @shelf.add(Body(material, @sample_rate))
   @objects_added +%= 1
 
   // Each object has its own seed, so that two doors of one material don't creak in unison.
-  entry = Entry { body, contact: Contact(seed: @objects_added *% 0x9e37_79b9) }
+  seed = @objects_added *% 0x9e37_79b9
+  entry = Entry { body, contact: Contact(seed) }
   if @spare_slots.pop() is some(slot) {
     @entries[slot] = entry
-    @tremors[slot] = Tremor()
+    @tremors[slot] = Tremor(seed)
     @bodies = proof_only(@bodies.with_item_at(slot, body))
     @tags[slot].generation += 1
     return Object { slot, generation: @tags[slot].generation }
@@ -204,7 +208,7 @@ pub fn Mixer.add(edit self, material: Material) -> Object fails BadMaterial {
 
   object = Object { slot: u32.of(@tags.size) else shelves.out_of_room(), generation: 1 }
   @entries.push(entry)
-  @tremors.push(Tremor())
+  @tremors.push(Tremor(seed))
   @bodies = proof_only(@bodies + [some(body)])
   @tags.push(Tag { generation: 1 })
   object
@@ -239,7 +243,8 @@ pub fn Mixer.remove(edit self, object: Object) -> Bool {
 // its sign is the direction. `pressure` is from 0 to 1. If either is 0, the object is at rest.
 //
 // If it needs a voice and none is free, the quietest object is dropped, which may be this one. A
-// dropped object asks again the next time that it's moved.
+// dropped object asks again the next time that it's moved. Its strain follows its motion meanwhile,
+// but if that's far enough to slip, the slip is lost.
 pub fn Mixer.move(edit self, object: Object, speed: F32, pressure: F32) fails BadMotion {
   claim succeeds
     == ((old self).tag_of(object) is not none and -1.0 <= speed <= 1.0 and 0.0 <= pressure <= 1.0)
@@ -249,7 +254,7 @@ pub fn Mixer.move(edit self, object: Object, speed: F32, pressure: F32) fails Ba
   claim never allocates
   claim never frees
 
-  // The object has its motion, and no other voice is touched.
+  // The object has its motion, with a voice or without, and no other voice is touched.
   claim if succeeds {
     @has_moved(
       object,
@@ -271,12 +276,10 @@ pub fn Mixer.move(edit self, object: Object, speed: F32, pressure: F32) fails Ba
     slot == object.slot or identical(tremor, old @tremors[slot])
   }
 
-  // No object is forgotten, and one that goes without a voice keeps its strain.
+  // No object is forgotten.
   claim every other: Object {
     (@tag_of(other) is none) == ((old self).tag_of(other) is none)
   }
-
-  claim @has_voice(object) or identical(@kept_rubbing(object), (old self).kept_rubbing(object))
 
   // Nobody is dropped while a voice is free, or while somebody quieter has one.
   claim every lost, owner in old @roster.owners {
@@ -296,7 +299,7 @@ pub fn Mixer.move(edit self, object: Object, speed: F32, pressure: F32) fails Ba
   tag = @tag_of(object) else fail :unknown_object
 
   // This is most calls, so it's spared the comparisons that a speed near 0 is sure to pass.
-  was_at_rest = tag.voice is none and @tremors[object.slot].is_at_rest()
+  was_at_rest = tag.voice is none and @entries[object.slot].contact.is_at_rest()
   if was_at_rest and friction.is_still(speed) and Pressure.of(pressure) is not none { return }
 
   var motion = Motion {
@@ -304,11 +307,12 @@ pub fn Mixer.move(edit self, object: Object, speed: F32, pressure: F32) fails Ba
     pressure: Pressure.of(pressure) else fail :pressure,
   }
 
-  motion.trembled = @follow_tremor(object, motion)
+  motion.trembled = @catch_up(object, motion)
   if tag.voice is some(voice) {
     @steer(voice, motion)
-  } else if not motion.is_rest() {
-    @ask_for_voice(object, motion)
+  } else {
+    @steer_unheard(object, motion)
+    if not motion.is_rest() { @ask_for_voice(object, motion) }
   }
 }
 
@@ -498,24 +502,31 @@ inline fn Mixer.tag_of(self, object: Object) -> Tag? {
   if tag.generation == object.generation { tag } else { none }
 }
 
-// Notes an object's new motion, and returns how far it has trembled.
-inline fn Mixer.follow_tremor(edit self, object: Object, motion: Motion) -> F32 {
+// Follows an object's last motion up to now, notes its new one, and returns how far it has
+// trembled.
+inline fn Mixer.catch_up(edit self, object: Object, motion: Motion) -> F32 {
   proved require @tag_of(object) is not none
 
-  (held, entry) = (@tags[object.slot].voice, @entries[object.slot])
-  contact = if held is some(voice) {
-    @banks[voice / max_voices].contact(voice % max_voices)
-  } else {
-    entry.contact
-  }
-
   edit tremor = @tremors[object.slot]
-  tremor.stop(@now, contact, has_voice: held is not none)
-  if not motion.is_rest() {
-    tremor.start(motion, contact.grip, @shelf.roughness(entry.body), @pace)
+  if @tags[object.slot].voice is some(voice) {
+    contact = @banks[voice / max_voices].contact(voice % max_voices)
+    tremor.stop(@now, contact, has_lost_a_slip: false)
+  } else {
+    edit entry = @entries[object.slot]
+    has_lost_a_slip = entry.contact.run(@now - entry.kept_at)
+    entry.kept_at = @now
+    tremor.stop(@now, entry.contact, has_lost_a_slip)
   }
 
+  if not motion.is_rest() { tremor.start(motion.speed) }
   tremor.distance
+}
+
+inline fn Mixer.steer_unheard(edit self, object: Object, motion: Motion) {
+  proved require @tag_of(object) is not none
+
+  edit entry = @entries[object.slot]
+  entry.contact.move(motion, @shelf.roughness(entry.body), @pace)
 }
 
 fn Mixer.steer(edit self, voice: Size, motion: Motion) {
@@ -537,7 +548,13 @@ fn Mixer.ask_for_voice(edit self, object: Object, motion: Motion) {
   proved require not motion.is_rest()
 
   claim never panics
-  claim @differs_only_at(@voice_of(object), old self) and @has_moved(object, motion, old self)
+  claim @differs_only_at(@voice_of(object), old self) and @has_asked(object, motion, old self)
+  claim identical(@entries[object.slot], old @entries[object.slot])
+  claim if @voice_of(object) is some(voice) {
+    (old self).resting_rubbing(object) is some(kept)
+      and identical(@plain(voice).rubbing, kept.moved(motion.speed, motion.pressure, @pace.rate))
+  }
+
   claim @keeps_surfaces_but_for(object, old self)
 
   body = @entries[object.slot].body
@@ -589,7 +606,7 @@ fn Mixer.hand_over(edit self, voice: Size, object: Object) {
   claim never panics
   claim @differs_only_at(voice, old self) and @roster.owners[voice] == object
   claim @keeps_surfaces_but_for(object, old self)
-  claim identical(some(@plain(voice).rubbing), (old self).kept_rubbing(object))
+  claim identical(some(@plain(voice).rubbing), (old self).resting_rubbing(object))
   claim every tone in 0..@tones(voice) { @ring(voice, tone).is_silent() }
 
   if @roster.owners[voice] is some(owner) {
@@ -603,7 +620,7 @@ fn Mixer.hand_over(edit self, voice: Size, object: Object) {
   prove identical(entry, old @entries[object.slot])
   prove identical(
     some(entry.contact.plain(@shelf.roughness(entry.body))),
-    (old self).kept_rubbing(object),
+    (old self).resting_rubbing(object),
   )
 
   @tags[object.slot].voice = u32(voice)
@@ -683,4 +700,5 @@ fn Mixer.cut_off(edit self, voice: Size, owner: Object) {
   bank = @banks[voice / max_voices]
   @tail.add(bank.last_sample(voice % max_voices), @sample_rate)
   @entries[owner.slot].contact = bank.contact(voice % max_voices)
+  @entries[owner.slot].kept_at = @now
 }

@@ -70,6 +70,15 @@ pub spec fn Rubbing.after(self, samples: Int, slide: Int) -> Rubbing {
   if samples <= 0 { self } else { @after(samples - 1, slide).next(slide) }
 }
 
+// What it is at a move, after some samples without a voice. It finishes its slide, and its strain
+// follows its motion, all in one sum. If that takes it far enough to slip, it has no strain.
+pub spec fn Rubbing.unheard(self, samples: Int) -> Rubbing {
+  if @is_at_rest() { return self }
+  if samples <= @sliding { return Rubbing { ..self, sliding: @sliding - samples } }
+  strain = @strain + @pull * F32(samples - @sliding)
+  Rubbing { ..self, sliding: 0, strain: if strain <= @grip * @load { strain } else { 0.0 } }
+}
+
 // Whether, of the coming samples, it slips in the one that's given and no other.
 pub spec fn Rubbing.slips_only_at(self, at: Int?, samples: Int, slide: Int) -> Bool {
   every sample in 0..samples { @after(sample, slide).slips() == (at == sample) }

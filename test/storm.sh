@@ -1,11 +1,14 @@
 #!/bin/sh
-# Plays the storm, and checks that it sounds the same, to the bit, as before the package was tuned.
+# Plays the storm, and checks that its sound hasn't changed by a bit: first with a voice for every
+# object, and then with too few.
 set -e
 work=$(mktemp -d)
 trap 'rm -rf "$work"' EXIT
 
 stet build bench/storm.stet -o "$work/storm"
-"$work/storm" 4 > "$work/heard"
+"$work/storm" 4 2000 > "$work/heard"
+"$work/storm" 4 256 >> "$work/heard"
 diff - "$work/heard" <<'END'
-6375269 noises, with digest 364197205, and audio with digest 3989221272
+6951069 noises, with digest 3550575602, and audio with digest 3130535767
+6382049 noises, with digest 3213033095, and audio with digest 4264408327
 END
