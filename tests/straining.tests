@@ -3,8 +3,8 @@ import creaks { Material, Mixer, Object }
 import random { Rng }
 import ./helpers { chime, record }
 
-test "a rope that sways in silence makes no noise beside a door that's eased open" {
-  var mixer = Mixer(48_000, voices: 1)
+test "a rope that sways in silence makes no noise, and gives way to a door that's eased open" {
+  var mixer = Mixer(48_000, voices: 1), heard = List<creaks.Noise>()
   (rope, door) = (mixer.add(creaks.rope), mixer.add(creaks.door))
   is_door_first = each(false, true)
   sway = [F32(0.09), 0.0, -0.09, -0.09, 0.0, 0.09]
@@ -12,8 +12,11 @@ test "a rope that sways in silence makes no noise beside a door that's eased ope
     if is_door_first { mixer.move(door, speed: 0.005, pressure: 0.7) }
     mixer.move(rope, sway[frame % sway.size], pressure: 0.5)
     if not is_door_first { mixer.move(door, speed: 0.005, pressure: 0.7) }
-    expect record(edit mixer, 800).noises.all(noise => noise.object == door)
+    heard.extend(record(edit mixer, 800).noises)
+    if frame >= 120 { expect mixer.has_voice(door) }
   }
+
+  expect heard.size >= 43 and heard.all(noise => noise.object == door)
 }
 
 // One voice, and two objects that want it.

@@ -16,6 +16,36 @@ test "a door that's eased open is heard, though another trembles in silence" {
   expect heard.size >= 3 and heard.all(noise => noise.object == eased)
 }
 
+// Two doors on one voice, at 60 frames a second.
+type Doors { mixer: Mixer, trembling: Object, eased: Object }
+
+fn Doors.new() -> Doors {
+  var mixer = Mixer(48_000, voices: 1)
+  (trembling, eased) = (mixer.add(creaks.door), mixer.add(creaks.door))
+  Doors { mixer, trembling, eased }
+}
+
+// Plays a frame, and returns who made each noise.
+fn Doors.play(edit self, trembling_speed: F32) -> List<Object> {
+  @mixer.move(@trembling, trembling_speed, pressure: 1.0)
+  @mixer.move(@eased, speed: 0.002, pressure: 0.7)
+  record(edit @mixer, 800).noises.map(noise => noise.object)
+}
+
+test "a door that trembles widely gives way in a second, until it goes far enough to slip" {
+  var doors = Doors(), heard = List<Object>()
+  for frame in 0..600 {
+    heard.extend(doors.play(if frame % 2 == 0 { 0.05 } else { -0.05 }))
+    if frame >= 65 { expect doors.mixer.has_voice(doors.eased) }
+  }
+
+  expect heard.size >= 18 and not heard.has(doors.trembling)
+  for frame in 600..=603 {
+    expect doors.play(0.05).has(doors.trembling) == (frame == 603)
+    expect doors.mixer.has_voice(doors.trembling) == (frame >= 602)
+  }
+}
+
 // One voice, and two objects that want it.
 type Contest { mixer: Mixer, shaken: Object, rival: Object }
 
