@@ -61,7 +61,10 @@ fn Game.move(edit self, index: Int) {
   }
 
   speed = if @rng.chance(0.25) { 0.0 } else { @between(-1.0, 1.0) }
-  pressure = @between(0.0, 1.0) * @between(0.001, 1.0)
+  @move_all_three(index, speed, pressure: @between(0.0, 1.0) * @between(0.001, 1.0))
+}
+
+fn Game.move_all_three(edit self, index: Int, speed: F32, pressure: F32) {
   @mixer.move(@objects[index], speed, pressure)
   @chopped.move(@objects[index], speed, pressure)
   @plain.move(index, speed, pressure)
@@ -104,8 +107,12 @@ fn Game.play(edit self, frames: Size) {
     if @rng.chance(0.3) { @add() }
     if @rng.chance(0.3) and @objects.size > 0 { @remove(@rng.below(@objects.size)) }
     @render(@rng.below(150))
-    for index, object in @objects { expect @mixer.has_voice(object) == @plain.has_voice(index) }
+    @compare_voices()
   }
+}
+
+fn Game.compare_voices(self) {
+  for index, object in @objects { expect @mixer.has_voice(object) == @plain.has_voice(index) }
 }
 
 type Few = Int where 0 <= it <= 36
@@ -124,6 +131,21 @@ test "so does a long, crowded game" {
   var game = Game(7, each(8000, 44_100), voices: each(3, 17, 50), objects: 60)
   game.play(60)
   expect game.slips > 100
+}
+
+test "so does one whose objects tremble for seconds, and seldom slip" {
+  set_time_limit(120s)
+  var game = Game(each(1, 2), 8000, voices: 3, objects: 12)
+  for _ in 0..300 {
+    for index in 0..12 {
+      game.move_all_three(index, game.between(-0.01, 0.01), pressure: 0.5)
+    }
+
+    game.render(100)
+    game.compare_voices()
+  }
+
+  expect game.slips > 0
 }
 
 test "so does one with hundreds of voices" {

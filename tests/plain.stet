@@ -26,7 +26,13 @@ type Thing {
 }
 
 // How a thing has been moved since it last slipped, with a voice or without.
-type Course { has_slipped: Bool = false, moved_at: Int = 0, turns: Int = 0, trembled: F32 = 0.0 }
+type Course {
+  has_slipped: Bool = false,
+  moved_at: Int = 0,
+  turns: Int = 0,
+  trembled: F32 = 0.0,
+  samples_trembled: Int = 0,
+}
 
 pub type PlainMixer {
   rate: Int,
@@ -109,6 +115,7 @@ fn Thing.catch_up(edit self, now: Int, rate: Int) {
   if @course.has_slipped { @course = Course {} }
   if @is_moving and @course.turns >= 2 {
     @course.trembled += @pull(rate) * F32(now - @course.moved_at)
+    @course.samples_trembled += now - @course.moved_at
   }
 
   @course.moved_at = now
@@ -160,6 +167,8 @@ fn Thing.power(self, rate: Int) -> F32 {
 }
 
 fn Thing.expected_power(self, rate: Int) -> F32 {
+  if @course.samples_trembled >= rate { return 0.0 }
+
   strike = @pressure * @speed.abs().sqrt()
   straining = max(@load(), @course.trembled) / @pull(rate)
   strike * strike / (F32(rate.ceil_div(2000)) + straining) * @energy

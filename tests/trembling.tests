@@ -1,6 +1,6 @@
 // A game's physics keeps many objects trembling, too little to slip. These tests judge who should
 // have a voice by what can be heard, and not by the mixer's own idea of loudness.
-import creaks { Material, Mixer, Object }
+import creaks { Material, Mixer, Object, SampleRate }
 import random { Rng }
 import ./helpers { Take, chime, record }
 
@@ -49,8 +49,8 @@ test "a door that trembles widely gives way in a second, until it goes far enoug
 // One voice, and two objects that want it.
 type Contest { mixer: Mixer, shaken: Object, rival: Object }
 
-fn Contest.new(shaken: Material, rival: Material) -> Contest {
-  var mixer = Mixer(8000, voices: 1)
+fn Contest.new(shaken: Material, rival: Material, rate: SampleRate = 8000) -> Contest {
+  var mixer = Mixer(rate, voices: 1)
   objects = (mixer.add(shaken), mixer.add(rival))
   Contest { mixer, shaken: objects.0, rival: objects.1 }
 }
@@ -113,6 +113,74 @@ test "however an object has been trembling in silence, a quiet one is heard as i
   expected = alone.play(repeated(still, 8), rival_speed: 0.2)
   expect not expected.is_silent()
   expect crowded.play(repeated(tremble, 8), rival_speed: 0.2) == expected
+}
+
+// These take no time, and leave an object trembling.
+const shiver: List<Frame> = [
+  Frame { speed: 1.0, samples: 0 },
+  Frame { speed: -1.0, samples: 0 },
+  Frame { speed: 1.0, samples: 0 },
+]
+
+// The rival is so faint that it only wins when the other counts for nothing.
+test "any silent tremor gives way to the faintest rival, after just a second of motion" (
+  seed: u32,
+) {
+  set_time_limit(120s)
+  var rng = random.new(seed), in_motion = 0
+  material = Material { ..chime(0.5), roughness: F32(rng.float()) }
+  var contest = Contest(material, rival: chime(0.00001))
+  _ = contest.play(shiver, rival_speed: 0.5)
+  while in_motion < 9000 {
+    for quick in tremor(edit rng) {
+      frame = Frame { ..quick, speed: quick.speed / 64.0, samples: quick.samples * 64 }
+      is_moving = frame.speed != 0.0 and frame.pressure != 0.0
+      heard = contest.play([frame], rival_speed: 0.5).noises
+      expect heard.all(noise => noise.object == contest.rival)
+      expect contest.mixer.has_voice(contest.rival) == (not is_moving or in_motion >= 8000)
+      if is_moving { in_motion += frame.samples }
+    }
+  }
+}
+
+test "the second is exact at any rate, and passes with a voice or without" {
+  rate = each(8000, 44_100)
+  var contest = Contest(chime(0.5), rival: chime(0.00001), rate)
+  bully = contest.mixer.add(chime(1.0))
+  _ = contest.play(shiver, rival_speed: 0.5)
+  contest.mixer.move(bully, speed: each(0.0, 1.0), pressure: 1.0)
+  _ = contest.play([Frame { speed: 0.0005, samples: rate - 1 }], rival_speed: 0.5)
+  expect contest.mixer.remove(bully)
+
+  _ = contest.play([Frame { speed: -0.0005, samples: 1 }], rival_speed: 0.5)
+  expect contest.mixer.has_voice(contest.shaken)
+  _ = contest.play([Frame { speed: 0.0005, samples: 1 }], rival_speed: 0.5)
+  expect contest.mixer.has_voice(contest.rival)
+}
+
+// A second of trembling, with a strain that's always less than a half.
+const long_tremor: List<Frame> = shiver
+  + repeated([Frame { speed: 0.005, samples: 500 }, Frame { speed: -0.005, samples: 500 }], 8)
+
+test "an object that's trembled for a second may take a free voice, and counts in full once it slips" {
+  var contest = Contest(chime(0.5), rival: chime(0.25))
+  _ = contest.play(long_tremor + [Frame { speed: 0.0, samples: 64 }], rival_speed: 0.0)
+  expect not contest.mixer.has_voice(contest.shaken)
+  expect contest.play([Frame { speed: 0.5, samples: 20 }], rival_speed: 0.0).noises.size == 1
+
+  // Its ringing has died away by the end of this, so only its motion keeps the voice.
+  _ = contest.play([Frame { speed: 0.001, samples: 1000 }], rival_speed: 0.0)
+  _ = contest.play([Frame { speed: 0.5 }], rival_speed: 0.5)
+  expect contest.mixer.has_voice(contest.shaken)
+}
+
+test "an object that's trembled for a second is still as loud as its ringing" {
+  (rival_gain, keeps_voice) = each((F32(0.1), true), (F32(1), false))
+  var contest = Contest(chime(0.5, decay: 10.0), rival: chime(rival_gain))
+  expect contest.play([Frame { speed: 0.5, samples: 21 }], rival_speed: 0.0).noises.size == 1
+  expect contest.play(long_tremor, rival_speed: 0.0).noises == []
+  _ = contest.play([Frame { speed: 0.5 }], rival_speed: 0.5)
+  expect contest.mixer.has_voice(contest.shaken) == keeps_voice
 }
 
 // A rough surface slips at first, until it catches on a spot that holds the whole sway.
