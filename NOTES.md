@@ -35,7 +35,8 @@
    sample and its size, and nothing else is reported.
 3. An object at rest never slips, and fades to samples that are exactly zero.
 4. When voices run out, the quietest is dropped, and nothing is dropped while a voice is free. An
-   object that trembles in silence comes to give way to one that I can hear.
+   object that has trembled in silence for a second of motion doesn't keep or take a voice from one
+   that I can hear.
 5. A dropped voice never alerts a creature. Nor does a slip that's lost without a voice, then or
    later.
 6. No number that my game sends can wreck the audio. A bad one is refused, and changes nothing.
@@ -53,9 +54,9 @@
 - A slip that's lost leaves the object's grip as it was, and has no slide. An object that's dropped
   in the half millisecond of a slide finishes it before it strains again. Without a voice, only time
   in motion counts toward that.
-- An object that has turned back twice since it last slipped, or would have with a voice, is
-  trembling. When voices run out, it's expected to go as far for each slip as it has trembled without
-  one, so it counts as ever quieter. It counts in full again once it has gone far enough to slip.
+- An object that has turned back twice since its last slip, heard or lost, is trembling. A new one
+  faces forward, so a first move backward is a turn. Until its second is up, it's expected to go as far
+  for each slip as it has trembled without one. That second passes with a voice or without.
 - An object slips fewer than 2000 times a second, however fast it moves.
 - A tone is silenced once it's 120 dB below a full strike. A resting object's voice is freed when all
   its tones are. Both happen only at every 64th sample of the mixer's count.

@@ -55,6 +55,11 @@ fn main() {
 - **Without a voice,** an object's strain still follows its motion, though it may differ from the
   plain version's by rounding. If it has gone far enough to slip by its next `move`, that slip is
   lost. It makes no sound and no noise, and the object goes on from no strain at that `move`.
+- **An object that's trembling,** having turned back twice without a slip, counts as ever quieter.
+  Once it has spent a second in motion like that, its motion counts for nothing from its next `move`,
+  and it's only as loud as its ringing. Time at rest neither adds to that second nor restarts it. It
+  may still take a free voice, and it counts in full again once it has gone far enough to slip. So in
+  a crowd, such an object can lose its first slip.
 - **How loud an object counts** is partly an estimate, which leaves out how one slip's ringing adds
   to the next one's, or cancels it. So among fast squeals, or materials that are smooth and ring
   long, the one that's dropped can be much the louder. NOTES.md has the figures.
@@ -83,7 +88,7 @@ it to be far slower without AVX2.
 | 2048 | 2048 | 3.5% | 5.8% |
 
 About two thirds of the storm's time goes to ringing the tones of the objects that have a voice, so
-materials with fewer tones cost less. A voice takes about 260 bytes and an object about 70. A material
+materials with fewer tones cost less. A voice takes about 260 bytes and an object about 80. A material
 takes 17, and 12 for each tone, and objects of the same material usually share those.
 
 ## What's proved
@@ -103,6 +108,8 @@ sample at a time, and is in engine/rubbing.stet, ringing.stet and playing.stet.
   free voice if there is one. Otherwise it takes the voice that's quietest at that moment, if and
   only if that's quieter than the newcomer. Loudness is as NOTES.md defines it, and isn't proved to
   match what's heard.
+- **An object that's counted as having trembled for a second drops nobody** when it's moved, and is
+  then only as loud as its ringing.
 - **One object doesn't disturb another.** Apart from that dropping, `add`, `move` and `remove` leave
   every other object's voice, surfaces and tones as they were. No object has two voices, and no two
   share one.
@@ -134,8 +141,8 @@ memory, in `Mixer`, `add`, `remove` or `render`, isn't covered.
 - **The formulas that the claims share with the code:** a tone's pitch and decay, a material's total
   gain, and the estimate of how loud a motion will be. For the stock materials at five speeds, one
   pressure and 8000 Hz, an object that would sound 3 dB louder gets the voice. That isn't so of all.
-- **That an object which trembles in silence gives way** to one that can be heard, and that one which
-  rattles aloud or gets going doesn't.
+- **Counting a trembling object's second,** with a voice or without, so that it gives way on time to
+  one that can be heard, while one that rattles aloud or gets going doesn't.
 - **That a sway which is silent alone is silent in a crowd.** How close that one sum comes to adding
   each sample's strain isn't proved.
 - **That the audio is always finite.**

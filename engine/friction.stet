@@ -48,7 +48,10 @@ pub fn Pace.new(rate: SampleRate) -> Pace {
 pub data Motion {
   speed: Speed,
   pressure: Pressure,
-  trembled: F32 = 0.0,  // How far the object has gone to and fro without a slip, in strain.
+
+  // How far the object has gone to and fro without a slip, in strain. After a second, it's
+  // infinite.
+  trembled: F32 = 0.0,
 }
 
 pub fn is_still(speed: F32) -> Bool { speed.abs() < least_speed }

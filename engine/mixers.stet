@@ -118,7 +118,9 @@ pub type Mixer {
     tag.generation % 2 == 0 or @shelf.users(@entries[slot].body) > 0
   }
 
+  // No object has been followed past the present.
   claim every entry in @entries { entry.kept_at <= @now }
+  claim every tremor in @tremors { tremor.until <= @now }
 
   // A voice plays its owner's material.
   claim every voice, owner in @roster.owners {
@@ -258,7 +260,7 @@ pub fn Mixer.move(edit self, object: Object, speed: F32, pressure: F32) fails Ba
   claim if succeeds {
     @has_moved(
       object,
-      Motion { speed, pressure, trembled: @tremors[object.slot].distance },
+      Motion { speed, pressure, trembled: @tremors[object.slot].reach(@sample_rate) },
       old self,
     )
   }
@@ -269,11 +271,19 @@ pub fn Mixer.move(edit self, object: Object, speed: F32, pressure: F32) fails Ba
 
   // It counts as trembling only if it has turned back twice, and no other object's count changes.
   claim if succeeds and (old self).tremors[object.slot].is_steady_at(speed) {
-    identical(@tremors[object.slot].distance, 0.0)
+    identical(@tremors[object.slot].reach(@sample_rate), 0.0)
   }
 
   claim every slot, tremor in @tremors {
     slot == object.slot or identical(tremor, old @tremors[slot])
+  }
+
+  // Once it has trembled for a second, it's only as loud as its ringing, and drops nobody.
+  claim if succeeds and @tremors[object.slot].samples >= @sample_rate {
+    if @voice_of(object) is some(voice) {
+      @plain(voice).expected_power == 0.0
+        and ((old self).roster.owners[voice] else object) == object
+    }
   }
 
   // No object is forgotten.
@@ -519,7 +529,7 @@ inline fn Mixer.catch_up(edit self, object: Object, motion: Motion) -> F32 {
   }
 
   if not motion.is_rest() { tremor.start(motion.speed) }
-  tremor.distance
+  tremor.reach(@sample_rate)
 }
 
 inline fn Mixer.steer_unheard(edit self, object: Object, motion: Motion) {
