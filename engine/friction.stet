@@ -49,8 +49,7 @@ pub data Motion {
   speed: Speed,
   pressure: Pressure,
 
-  // How far the object has gone to and fro without a slip, in strain. After a second, it's
-  // infinite.
+  // How far the object has gone to and fro without a slip, in strain, or infinity after a second.
   trembled: F32 = 0.0,
 }
 
@@ -74,6 +73,9 @@ pub data Drive {
 pub inline fn Motion.drive(self, roughness: F32, pace: Pace) -> Drive {
   claim if not @is_rest() { 0.0 < result.pull <= 1.0 }
   claim if not @is_rest() and 0.0 <= roughness <= 1.0 { 0.0 <= result.power <= 1.0 }
+  claim if not @is_rest() and 0.0 <= roughness <= 1.0 and @trembled == F32.infinity() {
+    result.power == 0.0
+  }
 
   pull = @speed.abs() * strain_a_second / pace.rate
   load = @pressure * (1.0 + 3.0 * roughness)
@@ -146,14 +148,16 @@ pub inline fn Contact.move(edit self, motion: Motion, roughness: F32, pace: Pace
     return
   }
 
-  if @is_backward != (motion.speed < 0.0) {
-    @is_backward = not @is_backward
-    @strain = -@strain
-  }
-
   drive = motion.drive(roughness, pace)
+  is_backward = motion.speed < 0.0
+  @strain *= direction_of(@is_backward) * direction_of(is_backward)
+  @is_backward = is_backward
   @pull = drive.pull
   @load = drive.load
+}
+
+inline fn direction_of(is_backward: Bool) -> F32 {
+  if is_backward { -1.0 } else { 1.0 }
 }
 
 // Follows that motion for some samples, and returns whether it went far enough to slip. The slip is
@@ -270,7 +274,7 @@ pub fn Friction.put(edit self, voice: Voice, contact: Contact, roughness: F32) {
   @rows[voice / lanes].sliding[voice % lanes] = contact.sliding
   @surfaces[voice] = Surface {
     seed: contact.seed,
-    direction: if contact.is_backward { -1.0 } else { 1.0 },
+    direction: direction_of(contact.is_backward),
     grip: contact.grip,
     drift: contact.drift,
     roughness,

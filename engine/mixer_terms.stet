@@ -112,29 +112,42 @@ spec fn Mixer.has_moved(self, object: Object, motion: Motion, before: Mixer) -> 
       and identical(@plain(held), banks.moved(before.plain(held), motion, @pace))
   }
 
-  kept = before.kept_rubbing(object) else return false
   if motion.is_rest() {
-    return identical(self, Mixer { ..before, entries: @entries, tremors: @tremors })
-      and @kept_rubbing(object) is some(resting)
-      and resting.is_at_rest()
-      and identical(resting, Rubbing { ..kept, pull: resting.pull })
+    return @differs_only_in_slot(object.slot, before) and @has_moved_unheard(object, motion, before)
   }
 
-  moved = kept.moved(motion.speed, motion.pressure, @pace.rate)
-  @has_asked(object, motion, before)
+  before.should_give(@voice_of(object), before.expected_power(object, motion))
     and if @voice_of(object) is some(voice) {
-      identical(@plain(voice).rubbing, moved)
+      before.kept_rubbing(object) is some(kept)
+        and identical(@plain(voice).rubbing, kept.moved(motion.speed, motion.pressure, @pace.rate))
+        and identical(@plain(voice).expected_power, before.expected_power(object, motion))
+        and every tone in 0..@tones(voice) { @ring(voice, tone).is_silent() }
     } else {
-      identical(@kept_rubbing(object), some(Rubbing { ..moved, force: 0.0 }))
+      @has_moved_unheard(object, motion, before)
     }
 }
 
-// Whether an object that had no voice has been given a silent one, just if it should have been.
-spec fn Mixer.has_asked(self, object: Object, motion: Motion, before: Mixer) -> Bool {
-  before.should_give(@voice_of(object), before.expected_power(object, motion))
-    and if @voice_of(object) is some(voice) {
-      identical(@plain(voice).expected_power, before.expected_power(object, motion))
-        and every tone in 0..@tones(voice) { @ring(voice, tone).is_silent() }
+// Whether an object's surfaces have been given a motion, as they would be with a voice.
+spec fn Mixer.has_moved_unheard(self, object: Object, motion: Motion, before: Mixer) -> Bool {
+  was = before.kept_rubbing(object) else return false
+  kept = @kept_rubbing(object) else return false
+  if motion.is_rest() {
+    return kept.is_at_rest() and identical(kept, Rubbing { ..was, pull: kept.pull })
+  }
+
+  identical(kept, Rubbing { ..was.moved(motion.speed, motion.pressure, @pace.rate), force: 0.0 })
+}
+
+// Whether nothing has changed but one object's tremor and the surfaces that it keeps.
+spec fn Mixer.differs_only_in_slot(self, slot: Int, before: Mixer) -> Bool {
+  identical(self, Mixer { ..before, entries: @entries, tremors: @tremors })
+    and every other in 0..@tags.size {
+      if other == slot {
+        @entries[slot].body == before.entries[slot].body
+      } else {
+        identical(@entries[other], before.entries[other])
+          and identical(@tremors[other], before.tremors[other])
+      }
     }
 }
 

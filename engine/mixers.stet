@@ -284,6 +284,13 @@ pub fn Mixer.move(edit self, object: Object, speed: F32, pressure: F32) fails Ba
       @plain(voice).expected_power == 0.0
         and ((old self).roster.owners[voice] else object) == object
     }
+  } by {
+    motion_counts_for_nothing(
+      self,
+      object,
+      Motion { speed, pressure, trembled: @tremors[object.slot].reach(@sample_rate) },
+      old self,
+    )
   }
 
   // No object is forgotten.
@@ -320,9 +327,10 @@ pub fn Mixer.move(edit self, object: Object, speed: F32, pressure: F32) fails Ba
   motion.trembled = @catch_up(object, motion)
   if tag.voice is some(voice) {
     @steer(voice, motion)
-  } else {
+  } else if motion.is_rest() {
     @steer_unheard(object, motion)
-    if not motion.is_rest() { @ask_for_voice(object, motion) }
+  } else {
+    @ask_for_voice(object, motion)
   }
 }
 
@@ -517,6 +525,14 @@ inline fn Mixer.tag_of(self, object: Object) -> Tag? {
 inline fn Mixer.catch_up(edit self, object: Object, motion: Motion) -> F32 {
   proved require @tag_of(object) is not none
 
+  claim @differs_only_in_slot(object.slot, old self)
+  claim identical(result, @tremors[object.slot].reach(@sample_rate))
+  claim if (old self).tremors[object.slot].is_steady_at(motion.speed) { identical(result, 0.0) }
+  claim if @tags[object.slot].voice is none {
+    @entries[object.slot].kept_at == @now
+      and identical(@kept_rubbing(object), (old self).kept_rubbing(object))
+  }
+
   edit tremor = @tremors[object.slot]
   if @tags[object.slot].voice is some(voice) {
     contact = @banks[voice / max_voices].contact(voice % max_voices)
@@ -533,7 +549,10 @@ inline fn Mixer.catch_up(edit self, object: Object, motion: Motion) -> F32 {
 }
 
 inline fn Mixer.steer_unheard(edit self, object: Object, motion: Motion) {
-  proved require @tag_of(object) is not none
+  proved require @tag_of(object) is not none and @entries[object.slot].kept_at == @now
+
+  claim @differs_only_in_slot(object.slot, old self) and identical(@tremors, old @tremors)
+  claim @has_moved_unheard(object, motion, old self)
 
   edit entry = @entries[object.slot]
   entry.contact.move(motion, @shelf.roughness(entry.body), @pace)
@@ -555,21 +574,19 @@ fn Mixer.steer(edit self, voice: Size, motion: Motion) {
 // Gives a voice to an object that has none, unless they're all in use and it would be the quietest.
 fn Mixer.ask_for_voice(edit self, object: Object, motion: Motion) {
   proved require @tag_of(object) is some(tag) and tag.voice is none
-  proved require not motion.is_rest()
+  proved require not motion.is_rest() and @entries[object.slot].kept_at == @now
 
   claim never panics
-  claim @differs_only_at(@voice_of(object), old self) and @has_asked(object, motion, old self)
-  claim identical(@entries[object.slot], old @entries[object.slot])
-  claim if @voice_of(object) is some(voice) {
-    (old self).resting_rubbing(object) is some(kept)
-      and identical(@plain(voice).rubbing, kept.moved(motion.speed, motion.pressure, @pace.rate))
-  }
-
+  claim @differs_only_at(@voice_of(object), old self) and @has_moved(object, motion, old self)
   claim @keeps_surfaces_but_for(object, old self)
 
   body = @entries[object.slot].body
   (roughness, energy) = (@shelf.roughness(body), @shelf.energy(body))
-  voice = @choose_voice(motion.drive(roughness, @pace).power * energy) else return
+  voice = @choose_voice(motion.drive(roughness, @pace).power * energy) else {
+    @steer_unheard(object, motion)
+    return
+  }
+
   @hand_over(voice, object)
   @steer(voice, motion)
 }

@@ -361,3 +361,24 @@ proof fn gains_are_allowed(mixer: Mixer, voice: Int) {
 
   claim every tone in 0..mixer.tones(voice) { 0.0 <= mixer.ring(voice, tone).mode.gain <= 1.0 }
 }
+
+proof fn motion_counts_for_nothing(after: Mixer, object: Object, motion: Motion, before: Mixer) {
+  require after.has_moved(object, motion, before), motion.trembled == F32.infinity()
+  require before.tag_of(object) is not none, after.roster.owners.size == before.roster.owners.size
+
+  claim if after.voice_of(object) is some(voice) {
+    after.plain(voice).expected_power == 0.0 and (before.roster.owners[voice] else object) == object
+  }
+
+  prove motion.is_rest() or before.expected_power(object, motion) == 0.0
+
+  if before.voice_of(object) is some(held) and not motion.is_rest() {
+    prove before.roster.owners[held] == object
+    plain = before.plain(held)
+    prove before.sound_of(object) is some(sound) and before.plays(held, sound)
+    prove 0.0 <= plain.rubbing.roughness <= 1.0 and 0.0 <= plain.energy <= materials.max_energy
+    prove motion.drive(plain.rubbing.roughness, after.pace).power == 0.0
+    prove motion.drive(plain.rubbing.roughness, after.pace).power * plain.energy == 0.0
+    prove after.plain(held).expected_power == 0.0
+  }
+}
