@@ -54,7 +54,8 @@ fn main() {
   voice first. Otherwise one may be cut off on the strength of its last frame's motion.
 - **Without a voice,** an object's strain still follows its motion, though it may differ from the
   plain version's by rounding. If it has gone far enough to slip by its next `move`, that slip is
-  lost. It makes no sound and no noise, and the object goes on from no strain at that `move`.
+  lost. It makes no sound and no noise, and the object goes on from no strain at that `move`. A
+  sway that turns back within rounding of a slip may therefore slip in a crowd, and not alone.
 - **An object that's trembling,** having turned back twice without a slip, counts as ever quieter.
   Once it has spent a second in motion like that, its motion counts for nothing from its next `move`,
   and it's only as loud as its ringing. Time at rest neither adds to that second nor restarts it. It
@@ -62,7 +63,9 @@ fn main() {
   a crowd, such an object can lose its first slip.
 - **How loud an object counts** is partly an estimate, which leaves out how one slip's ringing adds
   to the next one's, or cancels it. So among fast squeals, or materials that are smooth and ring
-  long, the one that's dropped can be much the louder. NOTES.md has the figures.
+  long, the one that's dropped can be much the louder. In steady motion at 48 kHz, it has been
+  louder by 11 dB among the stock materials, 27 dB with the gate above, and 37 dB with a smooth tone
+  that rings for 2 seconds.
 - **An object's name is for its own mixer.** Another mixer may take it for one of its own objects.
 
 ## The demo
