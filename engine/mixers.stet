@@ -399,7 +399,11 @@ pub fn Mixer.render_with(edit self, edit audio: [F32], hear: fn(Noise)) {
   while done < audio.size {
     invariant done <= audio.size and @now == old @now + done
     invariant @rubs_on_from(old self) and @rings_on_from(old self)
+
+    // The noises so far are the plain version's.
     invariant (old self).will_make(@heard, done)
+
+    // So is the silence so far.
     invariant if (old self).is_idle() { @has_fallen_silent(audio[..done], old self) }
     invariant (old self).fades_out_in(audio[..done]) and @tail.has_run_down_from(old @tail, done)
     decreases audio.size - done
