@@ -1,21 +1,16 @@
 # Notes
 
 ## Open questions
-- **May a sway that turns back within rounding of a slip keep a voice?** Without a voice, its strain
-  can round past what it holds. It has then lost a slip, and counts in full again, though it would be
-  silent alone. Rule 10 allows for rounding, but rule 4 doesn't. Of 6157 silent sways at round
-  speeds and pressures, 7 kept a rival from being heard for a time, and all 7 just touched their limit.
-  Six of them made noises, and one stayed silent. Adding up each sample's strain without a voice too
-  would end that, but a crowd would cost more.
+None.
 
 ## Rules that must always hold
 1. Every slip falls on the same sample as in the plain version, however I cut the audio into blocks.
 2. A creature hears exactly what the player heard: each slip in the audio is reported once, at its
-   sample and its size, and nothing else is reported.
+   sample and its size in the mono audio, and nothing else is reported.
 3. An object at rest never slips, and fades to samples that are exactly zero.
 4. When voices run out, the quietest is dropped, and nothing is dropped while a voice is free. An
    object that has trembled in silence for a second of motion doesn't keep or take a voice from one
-   that I can hear.
+   that I can hear, unless it turns back within rounding of a slip.
 5. A dropped voice never alerts a creature. Nor does a slip that's lost without a voice, then or
    later.
 6. No number that my game sends can wreck the audio. A bad one is refused, and changes nothing.
@@ -24,6 +19,14 @@
 9. An object sounds of its own material, whatever other objects come and go.
 10. An object that would never slip with a voice to itself makes no noise in a crowd, but for
     rounding.
+11. A game that places nothing gets the mono audio and the noises that it got before there were
+    places, to the bit, and about as fast.
+12. Moving the listener or an object never makes a click or a noise, drops nobody, and doesn't change
+    when or how hard an object slips while it keeps its voice.
+13. Stereo audio and its noises are the same at any block size, and fade to exact zeros in both ears.
+    Whether a block is mono or stereo changes no noise and no later sample.
+14. Placing, moving the listener and rendering in stereo can run in my audio callback, with no heap
+    and no panic.
 
 ## Other rules
 - A speed under 0.0001 or a pressure under 0.001 is rest, so that a game's damping can't hold a voice
@@ -34,17 +37,23 @@
   in the half millisecond of a slide finishes it before it strains again. Without a voice, only time
   in motion counts toward that.
 - When voices run out, an object's loudness is the greater of how hard it's ringing and how hard its
-  present motion would keep it ringing, on average. The object that asks for a voice is judged with
-  the rest, and loses a tie.
+  present motion would keep it ringing, on average, with its sound multiplied by the level that it's
+  heading for. Its side doesn't count. The object that asks for a voice is judged with the rest, and
+  loses a tie.
 - An object that has turned back twice since its last slip, heard or lost, is trembling. A new one
   faces forward, so a first move backward is a turn. Until its second is up, it's expected to go as
   far for each slip as it has trembled without one. That second passes with a voice or without.
 - An object slips fewer than 2000 times a second, however fast it moves.
 - A tone is silenced once it's 120 dB below a full strike. A resting object's voice is freed when all
   its tones are. Both happen only at every 64th sample of the mixer's count.
-- A voice that's dropped or removed glides to zero in 2 ms, in place of a click. That makes no noise
-  event. If another is cut off meanwhile, what's left of the first joins its glide. So with a cut
-  every 32 samples at 48 kHz, the first takes 11 ms to fall by 60 dB.
+- A voice that's dropped or removed glides to zero in 2 ms, in place of a click, in each ear from what
+  that ear last heard. That makes no noise event. If another is cut off meanwhile, what's left of the
+  first joins its glide. So with a cut every 32 samples at 48 kHz, the first takes 11 ms to fall by
+  60 dB.
+- When an object with a voice gets new gains, each glides there in a straight line from where it is,
+  over 20 ms, rounded down to whole samples. The next sample takes the first step. A call that leaves
+  it heading for the same three gains doesn't restart the glide. An object that gains a voice starts
+  at its gains.
 - Of voices that are equally quiet, the lowest numbered is dropped.
 - A dropped object doesn't come back by itself when a voice is freed, but at its next `move`.
 - A slip of a material whose gains are all 0 isn't reported.
