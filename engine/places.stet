@@ -75,10 +75,12 @@ pub fn Direction.new(x: F32, y: F32, z: F32) -> Direction fails BadPlace {
 }
 
 // What an object's sound is multiplied by.
-pub data Gains { mono: Level = 1.0, left: F32 = 1.0, right: F32 = 1.0 }
+pub data Gains { mono: F32 = 1.0, left: F32 = 1.0, right: F32 = 1.0 }
 
 // An ear gets from 0.2 to 1.4 times the level.
-pub spec fn Gains.are_allowed(self) -> Bool { 0.0 < @left <= 1.5 and 0.0 < @right <= 1.5 }
+pub spec fn Gains.are_allowed(self) -> Bool {
+  0.000001 <= @mono <= 1.0 and 0.0 <= @left <= 1.5 and 0.0 <= @right <= 1.5
+}
 
 // The share of its power that the far ear loses, and the near one gains, for an object at one side.
 const separation = 0.96

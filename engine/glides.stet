@@ -1,0 +1,79 @@
+// A gain that jumped would click. So a voice's gains go to their new values in a straight line, in
+// 20 ms. Where they are depends only on how many samples are left, and so not on any block's size.
+
+import ./materials { SampleRate }
+import ./places { Gains }
+
+const glides_a_second = 50
+
+pub type Glide {
+  from: Gains = Gains {},
+  pub readonly to: Gains = Gains {},
+  length: i32 = 1,
+  pub readonly samples_left: i32 = 0,
+}
+  claim @from.are_allowed() and @to.are_allowed()
+  claim 0 <= @samples_left <= @length and 1 <= @length <= 3840
+
+// Starts at these gains, with no glide.
+internal fn Glide.new(gains: Gains) -> Glide {
+  proved require gains.are_allowed()
+
+  claim identical(result.to, gains) and result.samples_left == 0
+
+  Glide { to: gains }
+}
+
+// Heads for these gains from where it is, unless it's heading for them already.
+internal inline fn Glide.aim(edit self, gains: Gains, rate: SampleRate) {
+  proved require gains.are_allowed()
+
+  if gains == @to { return }
+  length = i32(rate / glides_a_second)
+  self = Glide { from: @gains(), to: gains, length, samples_left: length }
+}
+
+// What it is some samples later.
+pub inline fn Glide.after(self, samples: Size) -> Glide {
+  Glide { ..self, samples_left: i32(max(@samples_left - samples, 0)) }
+}
+
+// The gains of the last sample, or those that a new glide begins with.
+pub inline fn Glide.gains(self) -> Gains {
+  claim result.are_allowed()
+
+  if @samples_left == 0 { return @to }
+  share = F64(@samples_left) / F64(@length)
+  prove 0.0 <= share <= 1.0
+  Gains {
+    mono: between(@from.mono, @to.mono, share),
+    left: between(@from.left, @to.left, share),
+    right: between(@from.right, @to.right, share),
+  }
+}
+
+// It's exactly `from` when the share is 1, so aiming again and again can't make a gain drift.
+inline fn between(from: F32, to: F32, share: F64) -> F32 {
+  proved require 0.0 <= from <= 1.5 and 0.0 <= to <= 1.5 and 0.0 <= share <= 1.0
+
+  claim 0.0 <= result <= 1.5
+  claim if 0.000001 <= from <= 1.0 and 0.000001 <= to <= 1.0 { 0.000001 <= result <= 1.0 }
+
+  gain = F64(from) * share + F64(to) * (1.0 - share)
+  prove 0.0 <= gain <= 1.50000001
+  prove if 0.000001 <= from <= 1.0 and 0.000001 <= to <= 1.0 {
+    0.00000099999999 <= gain <= 1.00000001
+  }
+
+  F32(gain)
+}
+
+// How much each gain is above `to`, for each sample that's left.
+pub inline fn Glide.slopes(self) -> Gains {
+  length = F32(@length)
+  Gains {
+    mono: (@from.mono - @to.mono) / length,
+    left: (@from.left - @to.left) / length,
+    right: (@from.right - @to.right) / length,
+  }
+}
