@@ -10,11 +10,17 @@ must only panic explicitly
 
 import ./engine/materials
 import ./engine/mixers
+import ./engine/places
 
 pub type Mixer = mixers.Mixer
 pub type Object = mixers.Object
 pub type Noise = mixers.Noise
 pub type BadMotion = mixers.BadMotion
+
+pub type Place = places.Place
+pub type Coordinate = places.Coordinate
+pub type Direction = places.Direction
+pub type BadPlace = places.BadPlace
 
 pub type Material = materials.Material
 pub type Tone = materials.Tone

@@ -3,7 +3,10 @@
 part proofs/banks
 
 import ./friction { Contact, Friction, Motion, Pace, Wait }
-import ./materials { Mode }
+import ./glides { Glide }
+import ./materials { Mode, SampleRate }
+import ./panners { Panner }
+import ./places { Gains }
 import ./playing { Playing }
 import ./resonators { Resonators }
 import ./ringing { Ring }
@@ -24,6 +27,7 @@ pub type Bank {
   friction: Friction,
   responses: List<Response>,
   pub readonly resonators: Resonators,
+  panner: Panner,
   ringing_power: List<Row>,  // As it was last measured. Voice v is in row `v / lanes`.
   in_use: Voices = Voices {},
   resting: Voices = Voices {},  // Those in use whose objects are at rest.
@@ -85,11 +89,13 @@ pub fn Bank.new(first_voice: Size, voices: Size) -> Bank {
   claim every voice in 0..voices { not result.plain(voice).is_in_use }
   claim result.resonators.has_no_strike_from(0)
 
+  tones = Resonators(voices)
   Bank {
     first_voice,
     friction: Friction(voices),
     responses: List.filled(voices, Response {}),
-    resonators: Resonators(voices),
+    panner: Panner(voices, tones),
+    resonators: tones,
     ringing_power: List.filled(voices.ceil_div(lanes), zeros),
   }
 }
@@ -100,7 +106,8 @@ pub fn Bank.is_idle(self) -> Bool {
   @resonators.is_empty()
 }
 
-// Gives a voice to an object, in place of any that had it. It starts silent and at rest.
+// Gives a voice to an object, in place of any that had it. It starts silent and at rest, and
+// at its gains.
 internal fn Bank.start(
   edit self,
   voice: Voice,
@@ -108,6 +115,7 @@ internal fn Bank.start(
   roughness: F32,
   energy: F32,
   modes: [Mode],
+  gains: Gains,
 ) {
   proved require voice < @voices() and 1 <= modes.size <= materials.max_tones
   proved require every mode in modes { 0.0 <= mode.gain <= 1.0 }
@@ -125,6 +133,7 @@ internal fn Bank.start(
   @friction.put(voice, contact, roughness)
   @responses[voice] = Response { total_gain: materials.total_gain(modes), energy }
   @resonators.put(voice, modes)
+  @panner.put(voice, Glide(gains))
   @ringing_power[voice / lanes][voice % lanes] = 0.0
   @in_use.add(voice)
   @resting.add(voice)
@@ -139,6 +148,7 @@ internal fn Bank.stop(edit self, voice: Voice) {
 
   @friction.rest(voice)
   @resonators.put(voice, [])
+  @panner.put(voice, Glide(Gains {}))
   @in_use.remove(voice)
   @resting.remove(voice)
 }
@@ -183,7 +193,19 @@ internal inline fn Bank.move(edit self, voice: Voice, motion: Motion, pace: Pace
   }
 }
 
-pub fn Bank.last_sample(self, voice: Voice) -> F32 { @resonators.last_sample(voice) }
+// Has a voice glide to these gains.
+internal inline fn Bank.aim(edit self, voice: Voice, gains: Gains, rate: SampleRate) {
+  var glide = copy @panner.glides[voice]
+  glide.aim(gains, rate)
+  @panner.put(voice, glide)
+}
+
+// What a voice's tones came to in the last sample, and the gains that it was heard at.
+pub fn Bank.last_sample(self, voice: Voice) -> (F32, Gains) {
+  require voice < @responses.size
+
+  (@resonators.last_sample(voice), @panner.glides[voice].gains())
+}
 
 // How loud a voice counts as when they run out. Its ringing alone wouldn't do, since a door that's
 // just been flung hasn't slipped yet, and objects would keep taking the voice from one another.
@@ -301,7 +323,7 @@ internal fn Bank.run(edit self, slide: Wait, start: Size, edit mix: [Row], edit 
     )
   }
 
-  @resonators.run(start, edit mix)
+  @panner.run(edit @resonators, start, edit mix)
 }
 
 inline fn Bank.finish_slips(
@@ -350,7 +372,8 @@ inline fn Bank.finish_slips(
       strike = @slip(voice, slide, start, samples)
 
       // A slip that makes no sound, because every tone is muted, isn't reported.
-      loudness = strike.size * @responses[voice].total_gain
+      strength = strike.size * @responses[voice].total_gain
+      loudness = strength * @panner.glides[voice].after(strike.sample + 1).gains().mono
       if loudness > 0.0 {
         found.add(Slip { voice: u32(@first_voice + voice), loudness, sample: strike.sample })
       }

@@ -10,7 +10,7 @@ fn bank_with(voice: Voice, gain: F32) -> Bank {
   tones = List.filled(2, Tone { hertz: 500.0, decay: 0.002, gain })
   var bank = Bank(first_voice: 0, max_voices)
   body = Body(Material { roughness: 0.0, tones }, 8000)
-  bank.start(voice, Contact(seed: 1), body.roughness, body.energy, body.modes)
+  bank.start(voice, Contact(seed: 1), body.roughness, body.energy, body.modes, Gains {})
   bank.move(voice, push, Pace(8000))
   bank
 }

@@ -5,6 +5,7 @@ part mixer_terms, proofs/mixers
 import ./banks { Bank }
 import ./friction { Contact, Motion, Pace, Pressure, Speed }
 import ./materials { BadMaterial, Body, Material, SampleRate }
+import ./places { BadPlace, Direction, Gains, Listener, Place }
 import ./playing { Playing }
 import ./racks
 import ./ringing { Ring }
@@ -27,7 +28,7 @@ Object is Equal
 pub data Noise {
   object: Object,
   sample: Int,    // When it was heard, counting from the Mixer's first sample.
-  loudness: F32,  // The jump that it made in the audio, where 1 is full scale. It's more than 0.
+  loudness: F32,  // The jump that it made in the mono audio, where 1 is full scale. It's above 0.
 }
 
 // Why a motion was refused.
@@ -58,6 +59,8 @@ pub type Mixer {
   tags: List<Tag> = [],
   entries: List<Entry> = [],
   tremors: List<Tremor> = [],
+  places: List<Place?> = [],
+  listener: Listener = Listener {},
   shelf: Shelf,
   bodies: ProofOnly<List<BodyId?>> = proof_only([]),  // Each slot's, if it has an object.
   spare_slots: List<u32> = [],
@@ -166,7 +169,7 @@ pub fn Mixer.new(sample_rate: SampleRate, voices: Size) -> Mixer {
   }
 }
 
-// Adds an object, at rest. It takes no voice until it moves.
+// Adds an object, at rest and with no place. It takes no voice until it moves.
 pub fn Mixer.add(edit self, material: Material) -> Object fails BadMaterial {
   claim succeeds == material.is_allowed(@sample_rate)
   claim if fails { identical(self, old self) }
@@ -203,6 +206,7 @@ pub fn Mixer.add(edit self, material: Material) -> Object fails BadMaterial {
   if @spare_slots.pop() is some(slot) {
     @entries[slot] = entry
     @tremors[slot] = Tremor(seed)
+    @places[slot] = none
     @bodies = proof_only(@bodies.with_item_at(slot, body))
     @tags[slot].generation += 1
     return Object { slot, generation: @tags[slot].generation }
@@ -211,6 +215,7 @@ pub fn Mixer.add(edit self, material: Material) -> Object fails BadMaterial {
   object = Object { slot: u32.of(@tags.size) else shelves.out_of_room(), generation: 1 }
   @entries.push(entry)
   @tremors.push(Tremor(seed))
+  @places.push(none)
   @bodies = proof_only(@bodies + [some(body)])
   @tags.push(Tag { generation: 1 })
   object
@@ -331,6 +336,27 @@ pub fn Mixer.move(edit self, object: Object, speed: F32, pressure: F32) fails Ba
     @steer_unheard(object, motion)
   } else {
     @ask_for_voice(object, motion)
+  }
+}
+
+// Gives an object a place, or takes it away. With none, it's always where the listener is. If it
+// has a voice, its gains glide to those of the new place.
+pub fn Mixer.place(edit self, object: Object, place: Place?) fails BadPlace {
+  tag = @tag_of(object) else fail :unknown_object
+  @places[object.slot] = place
+  if tag.voice is some(voice) {
+    @banks[voice / max_voices].aim(voice % max_voices, @listener.gains_of(place), @sample_rate)
+  }
+}
+
+// Sets where the listener is, and which way its right ear points. Each voice glides to its new
+// gains.
+pub fn Mixer.move_listener(edit self, place: Place, right_ear: Direction) {
+  @listener = Listener { place, right_ear }
+  for voice in 0..@roster.owners.size {
+    owner = @roster.owners[voice] else continue
+    gains = @listener.gains_of(@places[owner.slot])
+    @banks[voice / max_voices].aim(voice % max_voices, gains, @sample_rate)
   }
 }
 
@@ -662,6 +688,7 @@ fn Mixer.hand_over(edit self, voice: Size, object: Object) {
     @shelf.roughness(entry.body),
     @shelf.energy(entry.body),
     @shelf.modes_of(entry.body),
+    @listener.gains_of(@places[object.slot]),
   )
 }
 
@@ -729,7 +756,8 @@ fn Mixer.cut_off(edit self, voice: Size, owner: Object) {
 
   proof gains_are_allowed(self, voice)
   bank = @banks[voice / max_voices]
-  @tail.add(bank.last_sample(voice % max_voices), @sample_rate)
+  (last_sample, gains) = bank.last_sample(voice % max_voices)
+  @tail.add(last_sample, gains, @sample_rate)
   @entries[owner.slot].contact = bank.contact(voice % max_voices)
   @entries[owner.slot].kept_at = @now
 }

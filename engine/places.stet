@@ -54,7 +54,7 @@ inline fn Place.vector_to(self, other: Place) -> Vector {
 pub type Level = F32 where 0.000001 <= it <= 1.0
 
 // It's 1 within a metre, and beyond that 1 divided by the distance.
-pub inline fn Place.level_at(self, other: Place) -> Level { F32(level_of(@vector_to(other))) }
+internal inline fn Place.level_at(self, other: Place) -> Level { F32(level_of(@vector_to(other))) }
 
 inline fn level_of(offset: Vector) -> F64 {
   distance = offset.length()

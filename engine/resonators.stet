@@ -11,6 +11,7 @@
 part proofs/resonators
 
 import ./materials { Mode, max_tones }
+import ./pans { Pans }
 import ./ringing { Ring }
 import ./rows { Lane, Row, lanes, tick, zeros }
 import ./voices { Voice, max_voices }
@@ -87,6 +88,14 @@ spec fn is_stacked(starts: Starts, lane: Int, rows: Int) -> Bool {
 
 pub fn Resonators.has_room_for(self, voice: Voice) -> Bool {
   (voice / lanes + 1) * max_tones <= @rows.size
+}
+
+pub fn Resonators.row_count(self) -> Size { @rows.size }
+
+// The row at which a voice's modes start, and the one after their last.
+pub inline fn Resonators.span_of(self, voice: Voice) -> (Size, Size) {
+  (level, lane) = (voice / lanes, voice % lanes)
+  (@starts[level][lane], @starts[level + 1][lane])
 }
 
 // How many tones a voice has. One that's free has none.
@@ -422,7 +431,33 @@ simd fn ring_rows(edit rows: [Modes], start: Size, edit mix: [Row]) {
   }
 }
 
-// The state is passed apart from its row, so that it stays in registers between samples.
+// The same as `run`, but each mode's sound is multiplied by the gain that's beside it in `gains`.
+pub fn Resonators.run_panned(edit self, start: Size, edit gains: [Pans], edit mix: [Row]) {
+  require start + mix.size <= tick, gains.size == @rows.size
+
+  ring_panned_rows(edit @rows[..@height], start, edit gains[..@height], edit mix)
+}
+
+// A row and its gains are too much to load again for each pair of samples, so this takes one row
+// through the whole run. The rows are still added up in the same order.
+simd fn ring_panned_rows(edit rows: [Modes], start: Size, edit gains: [Pans], edit mix: [Row]) {
+  require start + mix.size <= tick, gains.size == rows.size
+
+  for at, edit row in rows {
+    ramps = gains[at].mono.times(row.gain)
+    var real = row.real, imaginary = row.imaginary, samples_left = gains[at].samples_left
+    for sample, edit sum in mix {
+      row.turn(i32(start + sample), edit real, edit imaginary)
+      pans.count_down(edit samples_left)
+      ramps.mix_into(edit sum, real, samples_left)
+    }
+
+    row.real = real
+    row.imaginary = imaginary
+    gains[at].samples_left = samples_left
+  }
+}
+
 inline fn Modes.step(self, sample: i32, edit real: Row, edit imaginary: Row, edit sum: Row) {
   claim every k in 0..lanes {
     before = Ring { ..@ring(k), real: old real[k], imaginary: old imaginary[k] }
@@ -432,12 +467,17 @@ inline fn Modes.step(self, sample: i32, edit real: Row, edit imaginary: Row, edi
       and identical(sum[k], after.real.mul_add(@gain[k], old sum[k]))
   }
 
+  @turn(sample, edit real, edit imaginary)
+  for k in 0..lanes { sum[k] = real[k].mul_add(@gain[k], sum[k]) }
+}
+
+// The state is passed apart from its row, so that it stays in registers between samples.
+inline fn Modes.turn(self, sample: i32, edit real: Row, edit imaginary: Row) {
   for k in 0..lanes {
     strike = if @struck_at[k] == sample { @strike[k] } else { 0.0 }
     turned = real[k] * @sine[k]
     real[k] = real[k].mul_add(@cosine[k], (-imaginary[k]).mul_add(@sine[k], strike))
     imaginary[k] = imaginary[k].mul_add(@cosine[k], turned)
-    sum[k] = real[k].mul_add(@gain[k], sum[k])
   }
 }
 
@@ -470,8 +510,8 @@ pub simd fn Resonators.end_tick(edit self) {
 }
 
 inline fn Resonators.rows_of(self, voice: Voice) -> [Modes] {
-  (level, lane) = (voice / lanes, voice % lanes)
-  @rows[@starts[level][lane]..@starts[level + 1][lane]]
+  (start, end) = @span_of(voice)
+  @rows[start..end]
 }
 
 pub fn Resonators.is_silent(self, voice: Voice) -> Bool {

@@ -3,6 +3,7 @@
 // that are cut off share one such tail, which takes no lane.
 
 import ./materials { SampleRate }
+import ./places { Gains }
 
 pub type Tail { slope: F32 = 0.0, pub readonly samples_left: Size = 0 }
 
@@ -12,12 +13,12 @@ pub spec fn Tail.has_run_down_from(self, before: Tail, samples: Int) -> Bool {
   @samples_left == max(before.samples_left - samples, 0)
 }
 
-pub fn Tail.add(edit self, last_sample: F32, rate: SampleRate) {
+pub fn Tail.add(edit self, last_sample: F32, gains: Gains, rate: SampleRate) {
   claim @samples_left <= max(old @samples_left, rate / 500)
   claim if last_sample == 0.0 { identical(self, old self) }
 
   if last_sample == 0.0 { return }
-  height = @slope * F32(@samples_left) + last_sample
+  height = @slope * F32(@samples_left) + last_sample * gains.mono
   @samples_left = rate / 500
   @slope = height / F32(@samples_left)
 }

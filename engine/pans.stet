@@ -1,0 +1,46 @@
+// The glides of one row of modes, laid out for the vector code. Each lane has a copy of the glide
+// of the voice whose mode is there.
+
+import ./glides { Glide }
+import ./rows { Lane, Row, greater, lanes, zeros }
+
+// One gain in each lane, which is `to + slope * samples_left`.
+pub data Ramps { to: Row = zeros, slope: Row = zeros }
+
+pub data Pans { samples_left: Row = zeros, mono: Ramps = Ramps {} }
+
+pub inline fn put_all(edit rows: [Pans], lane: Lane, glide: Glide) {
+  slopes = glide.slopes()
+  for edit row in rows {
+    row.samples_left[lane] = F32(glide.samples_left)
+    row.mono.put(lane, glide.to.mono, slopes.mono)
+  }
+}
+
+inline fn Ramps.put(edit self, lane: Lane, to: F32, slope: F32) {
+  @to[lane] = to
+  @slope[lane] = slope
+}
+
+// A gain of 1 that isn't gliding leaves a mode's own gain as it was, to the bit.
+pub inline fn Ramps.times(self, gain: Row) -> Ramps {
+  var product = Ramps {}
+  for k in 0..lanes {
+    product.to[k] = @to[k] * gain[k]
+    product.slope[k] = @slope[k] * gain[k]
+  }
+
+  product
+}
+
+// These are small whole numbers, so nothing is rounded.
+pub inline fn count_down(edit samples_left: Row) {
+  for k in 0..lanes { samples_left[k] = greater(samples_left[k] - 1.0, 0.0) }
+}
+
+// Adds one sample of a row's sound to a mix.
+pub inline fn Ramps.mix_into(self, edit sum: Row, sound: Row, samples_left: Row) {
+  for k in 0..lanes {
+    sum[k] = sound[k].mul_add(@slope[k].mul_add(samples_left[k], @to[k]), sum[k])
+  }
+}
