@@ -345,7 +345,7 @@ pub fn Mixer.place(edit self, object: Object, place: Place?) fails BadPlace {
   tag = @tag_of(object) else fail :unknown_object
   @places[object.slot] = place
   if tag.voice is some(voice) {
-    @banks[voice / max_voices].aim(voice % max_voices, @listener.gains_of(place), @sample_rate)
+    aim(edit @banks, edit @roster, voice, @listener.gains_of(place), @sample_rate)
   }
 }
 
@@ -355,9 +355,21 @@ pub fn Mixer.move_listener(edit self, place: Place, right_ear: Direction) {
   @listener = Listener { place, right_ear }
   for voice in 0..@roster.owners.size {
     owner = @roster.owners[voice] else continue
-    gains = @listener.gains_of(@places[owner.slot])
-    @banks[voice / max_voices].aim(voice % max_voices, gains, @sample_rate)
+    aim(edit @banks, edit @roster, voice, @listener.gains_of(@places[owner.slot]), @sample_rate)
   }
+}
+
+// Has a voice glide to these gains, and count as loud as it will be there.
+inline fn aim(
+  edit rack: [Bank],
+  edit roster: Roster<Object>,
+  voice: Size,
+  gains: Gains,
+  rate: SampleRate,
+) {
+  edit bank = rack[voice / max_voices]
+  bank.aim(voice % max_voices, gains, rate)
+  roster.update(voice, rosters.loudness_of(bank.power(voice % max_voices)))
 }
 
 // Whether the object has a voice. Without one, it's silent and makes no noises.
@@ -612,7 +624,8 @@ fn Mixer.ask_for_voice(edit self, object: Object, motion: Motion) {
 
   body = @entries[object.slot].body
   (roughness, energy) = (@shelf.roughness(body), @shelf.energy(body))
-  voice = @choose_voice(motion.drive(roughness, @pace).power * energy) else {
+  power = motion.drive(roughness, @pace).power * energy
+  voice = @choose_voice(places.power_at(@listener.level_of(@places[object.slot]), power)) else {
     @steer_unheard(object, motion)
     return
   }

@@ -61,6 +61,9 @@ inline fn level_of(offset: Vector) -> F64 {
   if distance > 1.0 { 1.0 / distance } else { 1.0 }
 }
 
+// The power of a sound that's multiplied by a level.
+pub inline fn power_at(level: F32, power: F32) -> F32 { power * (level * level) }
+
 pub type Direction { unit: Vector }
   claim @unit.is_short()
 

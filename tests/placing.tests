@@ -108,3 +108,94 @@ test "a bad place or direction is refused, and the sound goes on as it was" {
   heard = record(edit mixer, 100)
   expect heard == record(edit untouched, 100) and heard.noises.size == 2
 }
+
+test "a near object takes the voice from a far one, but only when it's moved" {
+  var (mixer, loud) = loud_one()
+  quiet = mixer.add(chime(0.1))
+  mixer.place(loud, Place(0.0, 0.0, 10.0))
+  mixer.place(quiet, Place(0.0, 0.0, 1.0))
+  mixer.push(loud)
+  mixer.push(quiet)
+  [near] = record(edit mixer, 40).noises else panic("there should be one noise")
+  expect near.object == quiet and near.sample == 32 and near.loudness.is_near(0.05, 0.00001)
+
+  mixer.move_listener(Place(0.0, 0.0, 10.0), right_ear: Direction(1.0, 0.0, 0.0))
+  expect mixer.has_voice(quiet)
+  mixer.push(loud)
+  expect mixer.has_voice(loud)
+  [reached] = record(edit mixer, 40).noises else panic("there should be one noise")
+  expect reached.object == loud and reached.sample == 72 and reached.loudness == 0.25
+}
+
+// The loud one has five times the gain, so the two are as loud when it's five metres away.
+test "an object counts at the level that it's heading for, whichever side it's on" {
+  var (mixer, loud) = loud_one()
+  quiet = mixer.add(chime(0.1))
+  mixer.push(loud)
+  _ = record(edit mixer, 10)
+  mixer.push(quiet)
+  expect not mixer.has_voice(quiet)
+
+  (distance, side) = (each(F32(4.9), 5.1), each(F32(-1), 0.0, 1.0))
+  far = Place(distance * side, distance * (1.0 - side.abs()), 0.0)
+  if each(true, false) {
+    mixer.place(loud, far)
+  } else {
+    mixer.place(loud, Place(0.0, 0.0, 0.0))
+    mixer.move_listener(far, right_ear: Direction(1.0, 0.0, 0.0))
+  }
+
+  expect mixer.has_voice(loud)
+  mixer.push(quiet)
+  expect mixer.has_voice(quiet) == (distance > 5.0)
+}
+
+test "a bang that's carried away gives way, though it's still ringing" {
+  var mixer = Mixer(8000, voices: 1)
+  (bang, whisper) = (mixer.add(chime(1.0, decay: 0.1)), mixer.add(chime(0.05)))
+  mixer.push(bang)
+  _ = record(edit mixer, 33)
+  mixer.move(bang, speed: 0.0, pressure: 0.0)
+  mixer.push(whisper)
+  expect mixer.has_voice(bang)
+
+  mixer.place(bang, Place(0.0, 0.0, 100.0))
+  mixer.push(whisper)
+  expect mixer.has_voice(whisper)
+}
+
+// Returns after how many frames the door had a voice, and the samples of its noises.
+fn door_among_ropes(ropes: Size, are_placed: Bool) -> (Int, List<Int>) {
+  var mixer = Mixer(48_000, voices: 8), voiced = 0, heard = List<Int>()
+  door = mixer.add(creaks.door)
+  loft = List.filled_by(ropes, _ => mixer.add(creaks.rope))
+  if are_placed {
+    mixer.place(door, Place(1.0, 0.0, 0.0))
+    for rope in loft { mixer.place(rope, Place(0.0, 0.0, 30.0)) }
+  }
+
+  for frame in 0..180 {
+    mixer.move(door, speed: 0.01, pressure: 0.7)
+    for index, rope in loft {
+      mixer.move(rope, F32(0.4 * (0.05 * F64(frame) + F64(index + 1)).sin()), pressure: 1.0)
+    }
+
+    for noise in record(edit mixer, 800).noises {
+      if noise.object == door { heard.push(noise.sample) }
+    }
+
+    if mixer.has_voice(door) { voiced += 1 }
+  }
+
+  (voiced, heard)
+}
+
+test "ropes in the attic don't take the voice of the door under the player's hand" {
+  set_time_limit(120s)
+  alone = door_among_ropes(0, are_placed: true)
+  expect alone.0 == 180 and alone.1.size == 33
+  expect door_among_ropes(8, are_placed: true) == alone
+
+  (voiced, heard) = door_among_ropes(8, are_placed: false)
+  expect voiced == 26 and heard.size == 5
+}
