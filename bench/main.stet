@@ -72,19 +72,19 @@ fn time(scene: Scene) -> Text {
 
     middle = Clock.monotonic()
     for index, motion in motions { plain.move(index, motion.speed, motion.pressure) }
-    for edit sample in plain_audio { sample = plain.next(edit slips) }
+    for edit sample in plain_audio { sample = plain.next(edit slips)[0] }
 
     slow += Clock.monotonic() - middle
     fast += middle - start
     count += noises.size
 
-    expected = slips.map(slip => Noise {
-      object: objects[slip.object],
-      sample: slip.sample,
-      loudness: slip.loudness,
-    })
+    if noises.size != slips.size { fail Disagreement { frame } }
+    for index, slip in slips {
+      if not slip.is_heard_as(noises[index], objects, are_placed: false) {
+        fail Disagreement { frame }
+      }
+    }
 
-    if noises != expected { fail Disagreement { frame } }
     for index, sample in audio {
       if not F64(sample).is_near(plain_audio[index], 0.0001) { fail Disagreement { frame } }
     }

@@ -377,7 +377,12 @@ inline fn Bank.finish_slips(
       strength = strike.size * @responses[voice].total_gain
       loudness = strength * @panner.glides[voice].after(strike.sample + 1).gains().mono
       if loudness > 0.0 {
-        found.add(Slip { voice: u32(@first_voice + voice), loudness, sample: strike.sample })
+        found.add(Slip {
+          voice: u32(@first_voice + voice),
+          loudness,
+          strength,
+          sample: strike.sample,
+        })
       }
 
       spec next = voice + 1

@@ -29,7 +29,12 @@ pub data Noise {
   object: Object,
   sample: Int,    // When it was heard, counting from the Mixer's first sample.
   loudness: F32,  // The jump that it made in the mono audio, where 1 is full scale. It's above 0.
+  strength: F32,  // Its loudness within a metre of it.
+  place: Place,   // The place that its object had then, or else the listener's.
 }
+
+// How loud it is at a place, such as a creature's.
+pub fn Noise.loudness_at(self, place: Place) -> F32 { @strength * @place.level_at(place) }
 
 // Why a motion was refused.
 pub type BadMotion = speed | pressure | unknown_object
@@ -497,7 +502,13 @@ inline fn Mixer.noise(self, index: Size, start: Int) -> Noise {
 
   slip = @slips.sorted[index]
   object = @roster.owners[slip.voice] else never
-  Noise { object, sample: start + slip.sample, loudness: slip.loudness }
+  Noise {
+    object,
+    sample: start + slip.sample,
+    loudness: slip.loudness,
+    strength: slip.strength,
+    place: @places[object.slot] else @listener.place,
+  }
 }
 
 // It takes over a million years of audio to get here.

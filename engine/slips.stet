@@ -4,7 +4,7 @@ part proofs/slips
 
 import ./rows { Offset, tick }
 
-pub data Slip { voice: u32 = 0, loudness: F32 = 0.0, sample: Offset = 0 }
+pub data Slip { voice: u32 = 0, loudness: F32 = 0.0, strength: F32 = 0.0, sample: Offset = 0 }
 
 // Both lists have room for a slip of every voice, so that a run never allocates.
 pub type Slips {

@@ -1,8 +1,8 @@
 // Plays made-up games through the package and the plain version, and compares them.
-import creaks { Material, Mixer, Object, SampleRate, Tone }
+import creaks { Direction, Material, Mixer, Object, Place, SampleRate, Tone }
 import random { Rng }
 import ./helpers { record }
-import ./plain { PlainMixer, Slip }
+import ./plain { PlainMixer, Point, Slip }
 
 // `mixer` renders each frame whole, and `chopped` renders it in blocks of any size.
 type Game {
@@ -13,6 +13,7 @@ type Game {
   objects: List<Object> = [],
   removed: Set<Int> = Set(),
   slips: Int = 0,
+  has_places: Bool = false,
 }
 
 fn Game.new(seed: u32, rate: SampleRate, voices: Size, objects: Size) -> Game {
@@ -70,6 +71,39 @@ fn Game.move_all_three(edit self, index: Int, speed: F32, pressure: F32) {
   @plain.move(index, speed, pressure)
 }
 
+// The room is often so small that an object is within a metre, or is given the same gains again.
+fn Game.point(edit self) -> Point {
+  reach = [F32(0), 0.5, 3.0, 3.0, 30.0, 100_000.0][@rng.below(6)]
+  [@between(-reach, reach), @between(-reach, reach), @between(-reach, reach)]
+}
+
+fn Game.place(edit self, index: Int) {
+  point = if @rng.chance(0.2) { none } else { some(@point()) }
+  place = if point is some([x, y, z]) { some(Place(x, y, z)) } else { none }
+  if @removed.has(index) {
+    expect @mixer.place(@objects[index], place) fails :unknown_object
+    return
+  }
+
+  @mixer.place(@objects[index], place)
+  @chopped.place(@objects[index], place)
+  @plain.place(index, point)
+}
+
+fn Game.move_listener(edit self) {
+  [x, y, z] = @point()
+  ear = [@between(-1.1, 1.1), @between(-1.1, 1.1), @between(-1.1, 1.1)]
+  right_ear = Direction(ear[0], ear[1], ear[2]) catch _ { return }
+  @mixer.move_listener(Place(x, y, z), right_ear)
+  @chopped.move_listener(Place(x, y, z), right_ear)
+  @plain.move_listener([x, y, z], ear)
+}
+
+fn Game.rearrange(edit self) {
+  for _ in 0..@rng.below(@objects.size / 2 + 1) { @place(@rng.below(@objects.size)) }
+  if @rng.chance(0.2) { @move_listener() }
+}
+
 fn Game.render(edit self, samples: Size) {
   voiced = @objects.filter(object => @mixer.has_voice(object))
   whole = record(edit @mixer, samples)
@@ -78,14 +112,13 @@ fn Game.render(edit self, samples: Size) {
   var slips = List<Slip>()
   for played in whole.audio {
     // Only the order in which the voices are added up differs.
-    expect F64(played).is_near(@plain.next(edit slips), 0.0001)
+    expect F64(played).is_near(@plain.next(edit slips)[0], 0.0001)
   }
 
-  expect whole.noises == slips.map(slip => creaks.Noise {
-    object: @objects[slip.object],
-    sample: slip.sample,
-    loudness: slip.loudness,
-  })
+  expect whole.noises.size == slips.size
+  for at, slip in slips {
+    expect slip.is_heard_as(whole.noises[at], @objects, @has_places)
+  }
 
   @slips += slips.size
 
@@ -103,7 +136,9 @@ fn Game.render(edit self, samples: Size) {
 
 fn Game.play(edit self, frames: Size) {
   for _ in 0..frames {
+    if @has_places { @rearrange() }
     for _ in 0..@rng.below(@objects.size + 1) { @move(@rng.below(@objects.size)) }
+    if @has_places { @rearrange() }
     if @rng.chance(0.3) { @add() }
     if @rng.chance(0.3) and @objects.size > 0 { @remove(@rng.below(@objects.size)) }
     @render(@rng.below(150))
@@ -124,11 +159,13 @@ test "a game sounds the same as in the plain version, whatever the block size" (
   objects: Few,
 ) {
   var game = Game(seed, rate, voices, objects)
+  game.has_places = each(false, true)
   game.play(8)
 }
 
 test "so does a long, crowded game" {
   var game = Game(7, each(8000, 44_100), voices: each(3, 17, 50), objects: 60)
+  game.has_places = each(false, true)
   game.play(60)
   expect game.slips > 100
 }
@@ -151,6 +188,7 @@ test "so does one whose objects tremble for seconds, and seldom slip" {
 test "so does one with hundreds of voices" {
   set_time_limit(120s)
   var game = Game(11, each(8000, 48_000, 192_000), voices: 300, objects: 450)
+  game.has_places = each(false, true)
   for index in 0..450 { game.move(index) }
   game.play(12)
   expect game.objects.count(object => game.mixer.has_voice(object)) > 256

@@ -1,6 +1,6 @@
 import creaks { Material, Object }
 import ../engine/mixers { Mixer }
-import ./helpers { chime, record }
+import ./helpers { chime, record, unplaced_noise }
 
 fn Mixer.push(edit self, object: Object) { @move(object, speed: 0.5, pressure: 1.0) }
 
@@ -37,7 +37,7 @@ test "an object that's dropped one sample before its slip alerts nobody" {
   loud = mixer.start(chime(0.5))
   expect record(edit mixer, 16).is_silent()
   expect record(edit mixer, 1).noises
-    == [creaks.Noise { object: loud, sample: 32, loudness: 0.5 * F32(0.5).sqrt() }]
+    == [unplaced_noise(loud, sample: 32, loudness: 0.5 * F32(0.5).sqrt())]
 }
 
 test "an object that never gets a voice leaves no trace in the audio or the noises" {

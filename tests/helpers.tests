@@ -1,4 +1,4 @@
-import creaks { Material, Mixer, Noise, Tone }
+import creaks { Material, Mixer, Noise, Object, Place, Tone }
 
 pub data Take { audio: List<F32>, noises: List<Noise> }
 
@@ -11,6 +11,11 @@ pub fn record(edit mixer: Mixer, samples: Size) -> Take {
 
 pub fn Take.is_silent(self) -> Bool {
   @noises.is_empty() and @audio.all(sample => sample.bits() == 0)
+}
+
+// A noise in a game that places nothing.
+pub fn unplaced_noise(object: Object, sample: Int, loudness: F32) -> Noise {
+  Noise { object, sample, loudness, strength: loudness, place: Place(0.0, 0.0, 0.0) }
 }
 
 // A smooth object with one tone. At 8000 Hz, a speed of 0.5 and a pressure of 1, it slips at sample

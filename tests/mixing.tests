@@ -1,6 +1,6 @@
 import creaks { Material, Mixer, Noise, Object, Tone }
 import math { tau }
-import ./helpers { chime, record }
+import ./helpers { chime, record, unplaced_noise }
 
 test "a new mixer is silent, and so are objects that haven't moved" {
   var mixer = Mixer(48_000, voices: each(0, 1, 40))
@@ -15,7 +15,7 @@ test "a noise is timed from the mixer's first sample, and is the jump in the aud
   _ = record(edit mixer, 100)
   mixer.move(object, speed: 0.25, pressure: 0.5)
   heard = record(edit mixer, 20)
-  expect heard.noises == [Noise { object, sample: 116, loudness: 0.125 }]
+  expect heard.noises == [unplaced_noise(object, sample: 116, loudness: 0.125)]
   expect heard.audio[..16].all(sample => sample == 0.0) and heard.audio[16] == 0.125
 }
 

@@ -1,5 +1,5 @@
 // Places and the listener. Most of these use 8000 Hz and one voice, so a glide takes 160 samples.
-import creaks { Direction, Object, Place }
+import creaks { Direction, Noise, Object, Place }
 import ../engine/mixers { Mixer }
 import ./helpers { chime, record }
 
@@ -24,7 +24,16 @@ test "an object with no place is where the listener is" {
   mixer.move_listener(Place(7.0, 0.0, 0.0), right_ear: Direction(0.0, 0.0, 1.0))
   mixer.push(loud)
   heard = record(edit mixer, 33)
-  expect heard.audio[32] == 0.25 and heard.noises.map(noise => noise.loudness) == [0.25]
+  expect heard.audio[32] == 0.25
+    and heard.noises == [
+      Noise {
+        object: loud,
+        sample: 32,
+        loudness: 0.25,
+        strength: 0.25,
+        place: Place(7.0, 0.0, 0.0),
+      },
+    ]
 }
 
 test "an object five metres away is a fifth as loud, from its first sample" {
@@ -33,6 +42,17 @@ test "an object five metres away is a fifth as loud, from its first sample" {
   mixer.push(loud)
   heard = record(edit mixer, 33)
   expect are_near([heard.audio[32], heard.noises[0].loudness], [0.05, 0.05])
+}
+
+test "a noise says how loud it is at any place, wherever the listener is" {
+  var (mixer, loud) = loud_one()
+  mixer.place(loud, Place(3.0, 0.0, 4.0))
+  mixer.move_listener(Place(each(0.0, 3.0, -100_000.0), 0.0, 0.0), Direction(1.0, 0.0, 0.0))
+  mixer.push(loud)
+  noise = record(edit mixer, 33).noises[0]
+  expect noise.strength == 0.25 and noise.place == Place(3.0, 0.0, 4.0)
+  expect noise.loudness_at(Place(3.0, 2.0, 4.0)) == 0.125
+  expect noise.loudness_at(Place(3.0, 0.0, each(4.0, 4.5))) == 0.25
 }
 
 test "an object that's placed while it sounds glides there, however often it's told" {
@@ -46,6 +66,8 @@ test "an object that's placed while it sounds glides there, however often it's t
   expect are_near(heard.noises.map(noise => noise.loudness), [
     0.246875, 0.21875, 0.190625, 0.1625, 0.134375, 0.125,
   ])
+
+  expect heard.noises.all(noise => noise.strength == 0.25 and noise.place == Place(2.0, 0.0, 0.0))
 
   first = record(edit told_again, 20)
   told_again.place(loud, Place(2.0, 0.0, 0.0))

@@ -1,11 +1,27 @@
 // The plain version: one object and one sample at a time, with branches and no blocks. It calls
 // nothing of the package's. Its sums are in F32 and in the package's order, because a slip that's
 // a hair from its threshold has to round the same way to fall on the same sample.
-import creaks { Material }
+import arrays
+import creaks { Material, Noise, Object }
 import math { tau }
 
+pub type Point = [F32; 3]
+
 // An object is known by the order in which it was added, from 0.
-pub data Slip { object: Int, sample: Int, loudness: F32 }
+pub data Slip { object: Int, sample: Int, loudness: F32, strength: F32, place: Point }
+
+// A gain of 1 rounds nothing. Any other is worked out another way here, so its last bits may
+// differ.
+pub fn Slip.is_heard_as(self, noise: Noise, objects: [Object], are_placed: Bool) -> Bool {
+  noise.object == objects[@object]
+    and noise.sample == @sample
+    and noise.loudness.is_near(@loudness, if are_placed { 0.000001 * @loudness } else { 0.0 })
+    and noise.strength == @strength
+    and [noise.place.x, noise.place.y, noise.place.z] == @place
+}
+
+// Mono, left and right.
+pub type Channels = [F64; 3]
 
 type Ring { cosine: F32, sine: F32, gain: F32, real: F32 = 0.0, imaginary: F32 = 0.0 }
 
@@ -23,6 +39,10 @@ type Thing {
   sliding: Int = 0,
   cut_off_at: Int = 0,
   course: Course = Course {},
+  place: Point? = none,
+  gains: Channels = [1.0; 3],
+  heading_for: [F32; 3] = [1.0; 3],
+  steps_left: Int = 0,
 }
 
 // How a thing has been moved since it last slipped, with a voice or without.
@@ -39,7 +59,9 @@ pub type PlainMixer {
   voices: List<Int?>,
   things: List<Thing> = [],
   now: Int = 0,
-  tail: F64 = 0.0,
+  listener: Point = [0.0; 3],
+  right_ear: Point = [1.0, 0.0, 0.0],
+  tail: Channels = [0.0; 3],
   tail_samples: Int = 0,
 }
 
@@ -82,10 +104,47 @@ pub fn PlainMixer.move(edit self, object: Int, speed: F32, pressure: F32) {
 
   @things[object].set_out(speed, pressure)
   if not has_voice {
-    power = @things[object].expected_power(@rate)
+    gains = @gains_for(object)
+    power = @things[object].expected_power(@rate) * (gains[0] * gains[0])
     voice = @voices.find(none) else @drop_quieter_than(power) else return
     @voices[voice] = object
+    @things[object].heading_for = gains
+    @things[object].gains = arrays.map(gains, gain => F64(gain))
+    @things[object].steps_left = 0
   }
+}
+
+pub fn PlainMixer.place(edit self, object: Int, place: Point?) {
+  @things[object].place = place
+  if @has_voice(object) { @head_for_gains(object) }
+}
+
+pub fn PlainMixer.move_listener(edit self, place: Point, right_ear: Point) {
+  @listener = place
+  @right_ear = right_ear
+  for object in @voices.filter_map(voice => voice) { @head_for_gains(object) }
+}
+
+fn PlainMixer.head_for_gains(edit self, object: Int) {
+  gains = @gains_for(object)
+  if gains == @things[object].heading_for { return }
+  @things[object].heading_for = gains
+  @things[object].steps_left = @rate * 20 / 1000
+}
+
+fn PlainMixer.gains_for(self, object: Int) -> [F32; 3] {
+  place = @things[object].place else @listener
+  var distance_squared = 0.0, ear_squared = 0.0, along_ear = 0.0
+  for axis in 0..3 {
+    (gap, ear) = (F64(place[axis]) - F64(@listener[axis]), F64(@right_ear[axis]))
+    distance_squared += gap * gap
+    ear_squared += ear * ear
+    along_ear += gap * ear
+  }
+
+  level = 1.0 / max(distance_squared.sqrt(), 1.0)
+  side = along_ear / ear_squared.sqrt() * level
+  [F32(level), F32(level * (1.0 - 0.96 * side).sqrt()), F32(level * (1.0 + 0.96 * side).sqrt())]
 }
 
 fn Thing.pull(self, rate: Int) -> F32 { @speed.abs() * 1000.0 / F32(rate) }
@@ -152,7 +211,7 @@ fn PlainMixer.cut_off(edit self, object: Int) {
   }
 
   if last_sample != 0.0 {
-    @tail += F64(last_sample)
+    for channel in 0..3 { @tail[channel] += F64(last_sample) * thing.gains[channel] }
     @tail_samples = @rate / 500
   }
 }
@@ -163,7 +222,8 @@ fn Thing.power(self, rate: Int) -> F32 {
     ringing += ring.gain * ring.gain * (ring.real * ring.real + ring.imaginary * ring.imaginary)
   }
 
-  if @is_moving { max(ringing, @expected_power(rate)) } else { ringing }
+  power = if @is_moving { max(ringing, @expected_power(rate)) } else { ringing }
+  power * (@heading_for[0] * @heading_for[0])
 }
 
 fn Thing.expected_power(self, rate: Int) -> F32 {
@@ -175,9 +235,9 @@ fn Thing.expected_power(self, rate: Int) -> F32 {
 }
 
 // Returns the next sample, and adds its slips to the list.
-pub fn PlainMixer.next(edit self, edit slips: List<Slip>) -> F64 {
+pub fn PlainMixer.next(edit self, edit slips: List<Slip>) -> Channels {
   if @tail_samples > 0 {
-    @tail -= @tail / F64(@tail_samples)
+    for edit height in @tail { height -= height / F64(@tail_samples) }
     @tail_samples -= 1
   }
 
@@ -186,18 +246,25 @@ pub fn PlainMixer.next(edit self, edit slips: List<Slip>) -> F64 {
     object = voice else continue
     edit thing = @things[object]
     strike = thing.rub(@rate)
+    thing.glide()
+
+    var own = 0.0
     for edit ring in thing.rings {
       real = ring.real.mul_add(ring.cosine, (-ring.imaginary).mul_add(ring.sine, strike))
       ring.imaginary = ring.imaginary.mul_add(ring.cosine, ring.real * ring.sine)
       ring.real = real
-      sound += F64(real) * F64(ring.gain)
+      own += F64(real) * F64(ring.gain)
     }
+
+    for channel in 0..3 { sound[channel] += own * thing.gains[channel] }
 
     if strike > 0.0 {
       var gain: F32 = 0.0
       for ring in thing.rings { gain += ring.gain }
-      if strike * gain > 0.0 {
-        slips.push(Slip { object, sample: @now, loudness: strike * gain })
+      (strength, place) = (strike * gain, thing.place else @listener)
+      loudness = strength * F32(thing.gains[0])
+      if loudness > 0.0 {
+        slips.push(Slip { object, sample: @now, loudness, strength, place })
       }
     }
   }
@@ -205,6 +272,15 @@ pub fn PlainMixer.next(edit self, edit slips: List<Slip>) -> F64 {
   @now += 1
   if @now % 64 == 0 { @free_silent_voices() }
   sound
+}
+
+fn Thing.glide(edit self) {
+  if @steps_left == 0 { return }
+  for channel, edit gain in @gains {
+    gain += (F64(@heading_for[channel]) - gain) / F64(@steps_left)
+  }
+
+  @steps_left -= 1
 }
 
 fn PlainMixer.free_silent_voices(edit self) {
