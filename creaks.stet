@@ -11,11 +11,15 @@ must only panic explicitly
 import ./engine/materials
 import ./engine/mixers
 import ./engine/places
+import ./engine/samples
 
 pub type Mixer = mixers.Mixer
 pub type Object = mixers.Object
 pub type Noise = mixers.Noise
 pub type BadMotion = mixers.BadMotion
+
+pub type Stereo = samples.Stereo
+pub trait Sample = samples.Sample
 
 pub type Place = places.Place
 pub type Coordinate = places.Coordinate

@@ -282,9 +282,17 @@ pub spec fn Bank.has_run(self, before: Bank, start: Int, samples: Int, slide: In
 }
 
 // Runs one sample for each row of `mix`, starting at a sample of this tick, and adds each lane's
-// sound to it.
-internal fn Bank.run(edit self, slide: Wait, start: Size, edit mix: [Row], edit found: Slips) {
+// sound to it. In stereo, `mix` is the left ear's. In mono, `right_mix` is empty.
+internal fn Bank.run(
+  edit self,
+  slide: Wait,
+  start: Size,
+  edit mix: [Row],
+  edit right_mix: [Row],
+  edit found: Slips,
+) {
   require mix.size <= slide + 1, start + mix.size <= tick
+  require right_mix.is_empty() or right_mix.size == mix.size
   proved require @resonators.has_no_strike_from(start)
   proved require slips.are_of_voices_below(found.waiting(), @first_voice)
   proved require @first_voice + @voices() <= found.sorted.size
@@ -325,7 +333,7 @@ internal fn Bank.run(edit self, slide: Wait, start: Size, edit mix: [Row], edit 
     )
   }
 
-  @panner.run(edit @resonators, start, edit mix)
+  @panner.run(edit @resonators, start, edit mix, edit right_mix)
 }
 
 inline fn Bank.finish_slips(

@@ -17,9 +17,9 @@ fn bank_with(voice: Voice, gain: F32) -> Bank {
 
 // Runs a tick, and returns the sample, the voice and the loudness of each slip.
 fn Bank.play(edit self, edit mix: [Row; tick]) -> List<(Int, Int, F32)> {
-  var found = List<(Int, Int, F32)>(), slips = Slips(max_voices)
+  var found = List<(Int, Int, F32)>(), slips = Slips(max_voices), no_right = List<Row>()
   for start in 0..tick by slide {
-    @run(slide, start, edit mix[start..start + slide], edit slips)
+    @run(slide, start, edit mix[start..start + slide], edit no_right, edit slips)
     count = slips.sort(slide)
     for slip in slips.sorted[..count] {
       found.push((start + slip.sample, slip.voice, slip.loudness))

@@ -12,6 +12,7 @@ import ./ringing { Ring }
 import ./rosters { Roster }
 import ./rows { Row, tick, zeros }
 import ./rubbing { Rubbing }
+import ./samples { Sample }
 import ./shelves { BodyId, Shelf, Sound }
 import ./slips { Slip, Slips }
 import ./tails { Tail }
@@ -75,8 +76,11 @@ pub type Mixer {
   banks: List<Bank>,     // Voice v is voice `v % max_voices` of bank `v / max_voices`.
   tail: Tail,
   slips: Slips,
-  recent_noises: Size = 0,           // How many the last `render` returned.
-  mix: [Row; tick] = [zeros; tick],  // Scratch space for the sum of the banks.
+  recent_noises: Size = 0,  // How many the last `render` returned.
+
+  // Scratch space for the sum of the banks. In stereo, `mix` is the left ear's.
+  mix: [Row; tick] = [zeros; tick],
+  right_mix: [Row; tick] = [zeros; tick],
 
   // What the last `render_with` passed to its closure. A claim of `render` shows that it is.
   heard: ProofOnly<List<Noise>> = proof_only([]),
@@ -384,9 +388,10 @@ pub fn Mixer.has_voice(self, object: Object) -> Bool {
   @tag_of(object)?.voice is not none
 }
 
-// Fills `audio` with the next samples, in mono, and returns the noises in them, earliest first.
-// The mix isn't clipped, so many loud objects can take it past 1.
-pub fn Mixer.render(edit self, edit audio: [F32]) -> List<Noise> {
+// Fills `audio` with the next samples, and returns the noises in them, earliest first. It's mono
+// for a block of F32s, and stereo for one of Stereo pairs. The mix isn't clipped, so many loud
+// objects can take it past 1.
+pub fn Mixer.render<S: Sample>(edit self, edit audio: [S]) -> List<Noise> {
   // An object that's been dropped or removed alerts nobody.
   claim every noise in result { (old self).has_voice(noise.object) }
 
@@ -411,7 +416,7 @@ pub fn Mixer.render(edit self, edit audio: [F32]) -> List<Noise> {
 }
 
 // The same as `render`, but it passes each noise to `hear`, and so needs no list.
-pub fn Mixer.render_with(edit self, edit audio: [F32], hear: fn(Noise)) {
+pub fn Mixer.render_with<S: Sample>(edit self, edit audio: [S], hear: fn(Noise)) {
   claim never panics except [out_of_time]
   claim terminates
 
@@ -463,7 +468,7 @@ pub fn Mixer.render_with(edit self, edit audio: [F32], hear: fn(Noise)) {
 }
 
 // Does all that `render_with` does, for a block that fits in one run.
-inline fn Mixer.play(edit self, edit audio: [F32], hear: fn(Noise)) {
+inline fn Mixer.play<S: Sample>(edit self, edit audio: [S], hear: fn(Noise)) {
   require audio.size <= tick
   proved require @can_run(audio.size)
   spec earlier = old @heard
@@ -516,7 +521,7 @@ fn out_of_time() -> never { panic("a mixer can render 2^63 samples") }
 
 // Renders some samples of one tick. Their slips are left at the start of `slips.sorted`, and it
 // returns how many there are.
-fn Mixer.run(edit self, edit audio: [F32]) -> Size {
+fn Mixer.run<S: Sample>(edit self, edit audio: [S]) -> Size {
   require audio.size <= tick
   proved require @can_run(audio.size)
 
@@ -540,6 +545,7 @@ fn Mixer.run(edit self, edit audio: [F32]) -> Size {
     @pace.slide,
     @now.floor_mod(tick),
     edit @mix[..audio.size],
+    edit @right_mix[..if S.is_stereo { audio.size } else { 0 }],
     edit audio,
     edit @slips,
   )

@@ -15,7 +15,7 @@ pub type Panner {
   // The lanes whose copies have to be made again, which is done once, before they're next used.
   is_stale: [Bool; lanes] = [false; lanes],
 
-  // Until a gain has been other than 1, the voices are mixed the quick way, without them.
+  // Until a gain has been other than 1, mono is mixed the quick way, without them.
   is_needed: Bool = false,
 }
   claim @glides.size <= max_voices
@@ -39,17 +39,25 @@ pub inline fn Panner.put(edit self, voice: Voice, glide: Glide) {
 }
 
 // Runs the resonators for one sample for each row of `mix`, starting at a sample of this tick, and
-// adds each voice's sound to it, times its gain.
-pub inline fn Panner.run(edit self, edit resonators: Resonators, start: Size, edit mix: [Row]) {
+// adds each voice's sound to it, times its gain. In stereo, `mix` is the left ear's. In mono,
+// `right_mix` is empty.
+pub inline fn Panner.run(
+  edit self,
+  edit resonators: Resonators,
+  start: Size,
+  edit mix: [Row],
+  edit right_mix: [Row],
+) {
   require start + mix.size <= tick
+  require right_mix.is_empty() or right_mix.size == mix.size
 
-  if not @is_needed {
+  if right_mix.is_empty() and not @is_needed {
     resonators.run(start, edit mix)
     return
   }
 
   @copy_glides(resonators)
-  resonators.run_panned(start, edit @pans, edit mix)
+  resonators.run_panned(start, edit @pans, edit mix, edit right_mix)
   for edit glide in @glides { glide = glide.after(mix.size) }
 }
 

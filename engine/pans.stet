@@ -7,13 +7,20 @@ import ./rows { Lane, Row, greater, lanes, zeros }
 // One gain in each lane, which is `to + slope * samples_left`.
 pub data Ramps { to: Row = zeros, slope: Row = zeros }
 
-pub data Pans { samples_left: Row = zeros, mono: Ramps = Ramps {} }
+pub data Pans {
+  samples_left: Row = zeros,
+  mono: Ramps = Ramps {},
+  left: Ramps = Ramps {},
+  right: Ramps = Ramps {},
+}
 
 pub inline fn put_all(edit rows: [Pans], lane: Lane, glide: Glide) {
   slopes = glide.slopes()
   for edit row in rows {
     row.samples_left[lane] = F32(glide.samples_left)
     row.mono.put(lane, glide.to.mono, slopes.mono)
+    row.left.put(lane, glide.to.left, slopes.left)
+    row.right.put(lane, glide.to.right, slopes.right)
   }
 }
 

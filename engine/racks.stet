@@ -3,6 +3,7 @@
 import ./banks { Bank }
 import ./friction { Wait }
 import ./rows { Row, tick, zeros }
+import ./samples { Sample }
 import ./slips { Slip, Slips }
 import ./voices { max_voices }
 
@@ -21,16 +22,18 @@ pub spec fn are_slips_of(
     and every index in 0..count { rack[index].has_its_slips_in(found, samples, slide) }
 }
 
-// Fills `audio` with the next samples, which start at this one of a tick. `mix` is scratch space.
-internal inline fn run(
+// Fills `audio` with the next samples, which start at this one of a tick. The mixes are scratch
+// space.
+internal inline fn run<S: Sample>(
   edit rack: [Bank],
   slide: Wait,
   start: Size,
   edit mix: [Row],
-  edit audio: [F32],
+  edit right_mix: [Row],
+  edit audio: [S],
   edit found: Slips,
 ) {
-  require mix.size == audio.size
+  require mix.size == audio.size, right_mix.size == if S.is_stereo { audio.size } else { 0 }
   proved require audio.size <= min(slide + 1, tick - start) and found.waiting().is_empty()
   proved require every index, bank in rack {
     bank.first_voice == index * max_voices
@@ -43,15 +46,16 @@ internal inline fn run(
   claim are_slips_of(found.waiting(), old rack, rack.size, audio.size, slide)
   claim found.sorted.size == (old found).sorted.size
   claim if every bank in old rack { bank.is_idle() } {
-    every sample in audio { identical(sample, 0.0) }
+    every sample in audio { sample.is_zero() }
   }
 
   if rack.all(bank => bank.is_idle()) {
-    audio.fill(0.0)
+    audio.fill(S.of(0.0, 0.0))
     return
   }
 
   mix.fill(zeros)
+  right_mix.fill(zeros)
   for done, edit bank in rack {
     invariant every index in 0..rack.size {
       if index < done {
@@ -64,10 +68,13 @@ internal inline fn run(
     invariant are_slips_of(found.waiting(), old rack, done, audio.size, slide)
     invariant found.sorted.size == (old found).sorted.size
 
-    if not bank.is_idle() { bank.run(slide, start, edit mix, edit found) }
+    if not bank.is_idle() { bank.run(slide, start, edit mix, edit right_mix, edit found) }
   }
 
-  for sample, row in mix { audio[sample] = rows.total(row) }
+  for sample, row in mix {
+    right: F32 = if S.is_stereo { rows.total(right_mix[sample]) } else { 0.0 }
+    audio[sample] = S.of(rows.total(row), right)
+  }
 }
 
 pub inline fn end_tick(edit rack: [Bank]) {

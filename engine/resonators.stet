@@ -432,24 +432,42 @@ simd fn ring_rows(edit rows: [Modes], start: Size, edit mix: [Row]) {
 }
 
 // The same as `run`, but each mode's sound is multiplied by the gain that's beside it in `gains`.
-pub fn Resonators.run_panned(edit self, start: Size, edit gains: [Pans], edit mix: [Row]) {
+// In stereo, `mix` is the left ear's. In mono, `right_mix` is empty.
+pub fn Resonators.run_panned(
+  edit self,
+  start: Size,
+  edit gains: [Pans],
+  edit mix: [Row],
+  edit right_mix: [Row],
+) {
   require start + mix.size <= tick, gains.size == @rows.size
+  require right_mix.is_empty() or right_mix.size == mix.size
 
-  ring_panned_rows(edit @rows[..@height], start, edit gains[..@height], edit mix)
+  ring_panned_rows(edit @rows[..@height], start, edit gains[..@height], edit mix, edit right_mix)
 }
 
 // A row and its gains are too much to load again for each pair of samples, so this takes one row
 // through the whole run. The rows are still added up in the same order.
-simd fn ring_panned_rows(edit rows: [Modes], start: Size, edit gains: [Pans], edit mix: [Row]) {
+simd fn ring_panned_rows(
+  edit rows: [Modes],
+  start: Size,
+  edit gains: [Pans],
+  edit mix: [Row],
+  edit right_mix: [Row],
+) {
   require start + mix.size <= tick, gains.size == rows.size
+  require right_mix.is_empty() or right_mix.size == mix.size
 
+  is_stereo = not right_mix.is_empty()
   for at, edit row in rows {
-    ramps = gains[at].mono.times(row.gain)
+    first = (if is_stereo { gains[at].left } else { gains[at].mono }).times(row.gain)
+    right = gains[at].right.times(row.gain)
     var real = row.real, imaginary = row.imaginary, samples_left = gains[at].samples_left
     for sample, edit sum in mix {
       row.turn(i32(start + sample), edit real, edit imaginary)
       pans.count_down(edit samples_left)
-      ramps.mix_into(edit sum, real, samples_left)
+      first.mix_into(edit sum, real, samples_left)
+      if is_stereo { right.mix_into(edit right_mix[sample], real, samples_left) }
     }
 
     row.real = real

@@ -1,10 +1,11 @@
 // Plays made-up games through the package and the plain version, and compares them.
 import creaks { Direction, Material, Mixer, Object, Place, SampleRate, Tone }
 import random { Rng }
-import ./helpers { record }
+import ./helpers { record, record_stereo }
 import ./plain { PlainMixer, Point, Slip }
 
-// `mixer` renders each frame whole, and `chopped` renders it in blocks of any size.
+// `mixer` renders each frame whole, in mono, and a copy of it does so in stereo. `chopped` renders
+// it in blocks of any size, each of which may be either.
 type Game {
   rng: Rng,
   mixer: Mixer,
@@ -104,15 +105,22 @@ fn Game.rearrange(edit self) {
   if @rng.chance(0.2) { @move_listener() }
 }
 
+fn bits_of(pair: creaks.Stereo) -> (u32, u32) { (pair.left.bits(), pair.right.bits()) }
+
 fn Game.render(edit self, samples: Size) {
   voiced = @objects.filter(object => @mixer.has_voice(object))
-  whole = record(edit @mixer, samples)
+  var twin = copy @mixer
+  (whole, stereo) = (record(edit @mixer, samples), record_stereo(edit twin, samples))
+  expect stereo.noises == whole.noises
   expect whole.noises.all(noise => voiced.has(noise.object))
 
   var slips = List<Slip>()
-  for played in whole.audio {
+  for at, played in whole.audio {
     // Only the order in which the voices are added up differs.
-    expect F64(played).is_near(@plain.next(edit slips)[0], 0.0001)
+    [mono, left, right] = @plain.next(edit slips)
+    expect F64(played).is_near(mono, 0.0001)
+    expect F64(stereo.audio[at].left).is_near(left, 0.0001)
+    expect F64(stereo.audio[at].right).is_near(right, 0.0001)
   }
 
   expect whole.noises.size == slips.size
@@ -122,15 +130,23 @@ fn Game.render(edit self, samples: Size) {
 
   @slips += slips.size
 
-  var audio = List<F32>(), noises = List<creaks.Noise>()
-  while audio.size < samples {
-    size = @rng.below(if @rng.chance(0.5) { 3 } else { 90 })
-    block = record(edit @chopped, min(size, samples - audio.size))
-    audio.extend(block.audio)
-    noises.extend(block.noises)
+  var done = 0, noises = List<creaks.Noise>()
+  while done < samples {
+    size = min(@rng.below(if @rng.chance(0.5) { 3 } else { 90 }), samples - done)
+    if @rng.chance(0.5) {
+      block = record_stereo(edit @chopped, size)
+      expect block.audio.map(bits_of) == stereo.audio[done..done + size].map(bits_of)
+      noises.extend(block.noises)
+    } else {
+      block = record(edit @chopped, size)
+      expect block.audio.map(sample => sample.bits())
+        == whole.audio[done..done + size].map(sample => sample.bits())
+      noises.extend(block.noises)
+    }
+
+    done += size
   }
 
-  expect audio.map(sample => sample.bits()) == whole.audio.map(sample => sample.bits())
   expect noises == whole.noises
 }
 

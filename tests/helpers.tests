@@ -1,4 +1,4 @@
-import creaks { Material, Mixer, Noise, Object, Place, Tone }
+import creaks { Material, Mixer, Noise, Object, Place, Stereo, Tone }
 
 pub data Take { audio: List<F32>, noises: List<Noise> }
 
@@ -11,6 +11,18 @@ pub fn record(edit mixer: Mixer, samples: Size) -> Take {
 
 pub fn Take.is_silent(self) -> Bool {
   @noises.is_empty() and @audio.all(sample => sample.bits() == 0)
+}
+
+pub data StereoTake { audio: List<Stereo>, noises: List<Noise> }
+
+pub fn record_stereo(edit mixer: Mixer, samples: Size) -> StereoTake {
+  var audio = List.filled(samples, Stereo { left: 9.0, right: 9.0 })
+  noises = mixer.render(edit audio)
+  StereoTake { audio, noises }
+}
+
+pub fn StereoTake.is_silent(self) -> Bool {
+  @noises.is_empty() and @audio.all(pair => pair.left.bits() == 0 and pair.right.bits() == 0)
 }
 
 // A noise in a game that places nothing.
