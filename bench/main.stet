@@ -1,6 +1,6 @@
 // Times the package beside the plain version, on scenes whose frames are 800 samples long. It also
 // compares their noises, since the tests run vector code a lane at a time and this doesn't.
-import creaks { Mixer, Noise }
+import creaks { Direction, Mixer, Noise, Place, Stereo }
 import ../tests/plain { PlainMixer, Slip }
 import ./weather { Motion, Storm }
 
@@ -15,6 +15,8 @@ data Scene {
   rate: creaks.SampleRate = 48_000,
   seconds: Int = 5,
   is_stormy: Bool = false,
+  is_placed: Bool = false,  // Every object is placed in every frame, and the listener walks.
+  is_stereo: Bool = false,
 }
 
 const scenes: List<Scene> = [
@@ -28,6 +30,23 @@ const scenes: List<Scene> = [
   Scene { objects: 2000, voices: 256 },
   Scene { objects: 2048, voices: 2048 },
   Scene { objects: weather.object_count, voices: 256, seconds: 30, is_stormy: true },
+  Scene {
+    objects: weather.object_count,
+    voices: 256,
+    seconds: 15,
+    is_stormy: true,
+    is_placed: true,
+  },
+  Scene {
+    objects: weather.object_count,
+    voices: 256,
+    seconds: 15,
+    is_stormy: true,
+    is_placed: true,
+    is_stereo: true,
+  },
+  Scene { objects: 256, voices: 256, block: 1, seconds: 2, is_placed: true, is_stereo: true },
+  Scene { objects: 2048, voices: 2048, seconds: 2, is_placed: true, is_stereo: true },
 ]
 
 data Disagreement { frame: Int }
@@ -52,7 +71,8 @@ fn time(scene: Scene) -> Text {
     plain.add(material)
   }
 
-  var audio = [F32(0); frame_size], plain_audio = [0.0; frame_size]
+  var audio = [F32(0); frame_size], pairs = [Stereo {}; frame_size]
+  var plain_audio = [[0.0; 3]; frame_size]
   var noises = List<Noise>(), slips = List<Slip>(), count = 0, fast = 0s, slow = 0s
   for frame in 0..scene.seconds * scene.rate / frame_size {
     if scene.is_stormy { storm.advance() }
@@ -61,18 +81,34 @@ fn time(scene: Scene) -> Text {
       Motion { speed: speed_of(index, frame), pressure: 0.7 }
     })
 
+    places = List.filled_by(
+      if scene.is_placed { scene.objects } else { 0 },
+      index => weather.place_of(index, frame),
+    )
+    ([x, y, z], ear) = weather.player_at(frame)
     noises.clear()
     slips.clear()
 
     start = Clock.monotonic()
+    if scene.is_placed {
+      mixer.move_listener(Place(x, y, z), Direction(ear[0], ear[1], ear[2]))
+    }
+
+    for index, place in places { mixer.place(objects[index], place) }
     for index, motion in motions { mixer.move(objects[index], motion.speed, motion.pressure) }
     for at in 0..frame_size by scene.block {
-      mixer.render_with(edit audio[at..at + scene.block], noise => noises.push(noise))
+      if scene.is_stereo {
+        mixer.render_with(edit pairs[at..at + scene.block], noise => noises.push(noise))
+      } else {
+        mixer.render_with(edit audio[at..at + scene.block], noise => noises.push(noise))
+      }
     }
 
     middle = Clock.monotonic()
+    if scene.is_placed { plain.move_listener([x, y, z], ear) }
+    for index, place in places { plain.place(index, [place.x, place.y, place.z]) }
     for index, motion in motions { plain.move(index, motion.speed, motion.pressure) }
-    for edit sample in plain_audio { sample = plain.next(edit slips)[0] }
+    for edit sample in plain_audio { sample = plain.next(edit slips) }
 
     slow += Clock.monotonic() - middle
     fast += middle - start
@@ -80,13 +116,20 @@ fn time(scene: Scene) -> Text {
 
     if noises.size != slips.size { fail Disagreement { frame } }
     for index, slip in slips {
-      if not slip.is_heard_as(noises[index], objects, are_placed: false) {
+      if not slip.is_heard_as(noises[index], objects, scene.is_placed) {
         fail Disagreement { frame }
       }
     }
 
-    for index, sample in audio {
-      if not F64(sample).is_near(plain_audio[index], 0.0001) { fail Disagreement { frame } }
+    for index, [mono, left, right] in plain_audio {
+      agrees = if scene.is_stereo {
+        F64(pairs[index].left).is_near(left, 0.0001)
+          and F64(pairs[index].right).is_near(right, 0.0001)
+      } else {
+        F64(audio[index]).is_near(mono, 0.0001)
+      }
+
+      if not agrees { fail Disagreement { frame } }
     }
   }
 
@@ -97,7 +140,10 @@ fn time(scene: Scene) -> Text {
 
 fn main() {
   for scene in scenes {
-    cast = "{scene.objects} objects{if scene.is_stormy { " in a storm" } else { "" }}"
+    var cast: Text = "{scene.objects} objects"
+    if scene.is_stormy { cast += " in a storm" }
+    if scene.is_placed { cast += ", placed" }
+    if scene.is_stereo { cast += ", in stereo" }
     Console.print(
       "{cast}, {scene.voices} voices, {scene.rate} Hz, blocks of {scene.block}: {time(scene)}"
     )

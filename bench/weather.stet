@@ -1,6 +1,6 @@
 // A large house in a storm, as a game's physics would move it. About 300 of its 2000 objects are
 // moving at a time, but that's nearer 40 in a lull and 480 in a gust.
-import creaks { Material, Tone }
+import creaks { Material, Place, Tone }
 import random { Rng }
 
 pub const object_count = 2000
@@ -83,4 +83,18 @@ fn Storm.begin_creak(edit self) {
     top_speed: if @rng.chance(0.5) { speed } else { -speed },
     pressure: @between(0.3, 1.0),
   })
+}
+
+// The house is 40 metres square and has four floors. Each object has a spot in it, and sways there.
+pub fn place_of(object: Int, frame: Int) -> Place {
+  sway = F32(((frame + object) % 100 - 50).abs()) / 500.0
+  (x, z) = (F32(object * 37 % 400) / 10.0 - 20.0, F32(object * 91 % 401) / 10.0 - 20.0)
+  Place(x + sway, 3.0 * F32(object % 4), z)
+}
+
+// The player walks in a circle on the ground floor, at 1.5 metres a second, facing ahead. This
+// returns the player's place, and the direction of their right ear.
+pub fn player_at(frame: Int) -> ([F32; 3], [F32; 3]) {
+  angle = F32(frame) / F32(frames_a_second) * 0.15
+  ([10.0 * angle.cos(), 1.7, 10.0 * angle.sin()], [angle.cos(), 0.0, angle.sin()])
 }

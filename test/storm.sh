@@ -1,6 +1,6 @@
 #!/bin/sh
 # Plays the storm, and checks that its sound hasn't changed by a bit: first with a voice for every
-# object, and then with too few.
+# object, then with too few, and then in stereo, with everything placed.
 set -e
 work=$(mktemp -d)
 trap 'rm -rf "$work"' EXIT
@@ -8,7 +8,9 @@ trap 'rm -rf "$work"' EXIT
 stet build bench/storm.stet -o "$work/storm"
 "$work/storm" 4 2000 > "$work/heard"
 "$work/storm" 4 256 >> "$work/heard"
+"$work/storm" 4 256 stereo >> "$work/heard"
 diff - "$work/heard" <<'END'
 6951069 noises, with digest 3550575602, and audio with digest 3130535767
 6382049 noises, with digest 3213033095, and audio with digest 4264408327
+6315297 noises, with digest 780421085, and audio with digest 1638537172
 END
