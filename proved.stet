@@ -1,9 +1,27 @@
 // This file is only here for its proofs. A function that takes a closure is proved for the closures
 // that it's given, so this gives it one that a game's audio callback might.
-import ./creaks { Mixer, Noise }
+import ./creaks { Mixer, Noise, Stereo }
 
 // Renders a block, and returns the loudest noise in it.
 pub fn render_in_a_callback(edit mixer: Mixer, edit audio: [F32]) -> Noise? {
+  claim never allocates
+  claim never frees
+  claim terminates
+  claim if result is some(noise) { (old mixer).has_voice(noise.object) }
+
+  var loudest: Noise? = none
+  mixer.render_with(edit audio, noise => {
+    // Each noise that the closure is passed has to keep this true.
+    invariant if loudest is some(earlier) { (old mixer).has_voice(earlier.object) }
+
+    if noise.loudness > (loudest?.loudness else 0.0) { loudest = noise }
+  })
+
+  loudest
+}
+
+// The same in stereo.
+pub fn render_stereo_in_a_callback(edit mixer: Mixer, edit audio: [Stereo]) -> Noise? {
   claim never allocates
   claim never frees
   claim terminates

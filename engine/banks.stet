@@ -34,6 +34,7 @@ pub type Bank {
 }
   claim @responses.size == @friction.voices()
     and @ringing_power.size == @responses.size.ceil_div(lanes)
+  claim @panner.glides.size == @responses.size and @panner.fits(@resonators)
   claim @first_voice + @responses.size <= u32.max_value()
   claim every voice in 0..@responses.size { @resonators.has_room_for(voice) }
 
@@ -56,6 +57,7 @@ pub spec fn Bank.plain(self, voice: Int) -> Playing {
   Playing {
     is_in_use: @in_use.has(voice),
     rubbing: @friction.plain(voice),
+    gliding: @panner.glides[voice].plain(),
     total_gain: @responses[voice].total_gain,
     energy: @responses[voice].energy,
     expected_power: @responses[voice].expected_power,
@@ -119,13 +121,14 @@ internal fn Bank.start(
 ) {
   proved require voice < @voices() and 1 <= modes.size <= materials.max_tones
   proved require every mode in modes { 0.0 <= mode.gain <= 1.0 }
+  proved require gains.are_allowed()
 
   claim never panics
   claim @differs_only_at(voice, old self)
   claim @plain(voice).is_in_use and @plain(voice).is_measured()
   claim identical(@plain(voice).rubbing, contact.plain(roughness))
   claim identical(@plain(voice).total_gain, materials.total_gain(modes))
-  claim identical(@plain(voice).energy, energy)
+  claim identical(@plain(voice).energy, energy) and @plain(voice).gliding.stands_at(gains)
   claim identical(@plain(voice).ringing_power, 0.0) and identical(@plain(voice).expected_power, 0.0)
   claim @resonators.tones(voice) == modes.size
   claim every tone, mode in modes { identical(@resonators.ring(voice, tone), Ring { mode }) }
@@ -195,6 +198,13 @@ internal inline fn Bank.move(edit self, voice: Voice, motion: Motion, pace: Pace
 
 // Has a voice glide to these gains.
 internal inline fn Bank.aim(edit self, voice: Voice, gains: Gains, rate: SampleRate) {
+  proved require voice < @voices() and gains.are_allowed()
+  spec before = (old self).plain(voice)
+
+  claim never panics
+  claim @differs_only_at(voice, old self) and identical(@resonators, old @resonators)
+  claim identical(@plain(voice), Playing { ..before, gliding: before.gliding.aimed(gains, rate) })
+
   var glide = copy @panner.glides[voice]
   glide.aim(gains, rate)
   @panner.put(voice, glide)
@@ -203,6 +213,9 @@ internal inline fn Bank.aim(edit self, voice: Voice, gains: Gains, rate: SampleR
 // What a voice's tones came to in the last sample, and the gains that it was heard at.
 pub fn Bank.last_sample(self, voice: Voice) -> (F32, Gains) {
   require voice < @responses.size
+
+  claim if @resonators.is_mute(voice) { result.0 == 0.0 }
+  claim identical(result.1, @plain(voice).gliding.gains())
 
   (@resonators.last_sample(voice), @panner.glides[voice].gains())
 }
@@ -255,6 +268,7 @@ pub spec fn Bank.is_due(self, slip: Slip, samples: Int, slide: Int) -> Bool {
     and slip.sample < samples
     and slip.loudness > 0.0
     and identical(slip.loudness, @plain(voice).loudness_at(slip.sample, slide))
+    and identical(slip.strength, @plain(voice).strength_at(slip.sample, slide))
 }
 
 // Whether each voice is what the plain version makes of `before` in some samples of one tick. So

@@ -1,6 +1,7 @@
 // A gain that jumped would click. So a voice's gains go to their new values in a straight line, in
 // 20 ms. Where they are depends only on how many samples are left, and so not on any block's size.
 
+import ./gliding { Gliding }
 import ./materials { SampleRate }
 import ./places { Gains }
 
@@ -9,11 +10,15 @@ const glides_a_second = 50
 pub type Glide {
   from: Gains = Gains {},
   pub readonly to: Gains = Gains {},
-  length: i32 = 1,
+  length: i32 = 160,
   pub readonly samples_left: i32 = 0,
 }
   claim @from.are_allowed() and @to.are_allowed()
-  claim 0 <= @samples_left <= @length and 1 <= @length <= 3840
+  claim 0 <= @samples_left <= @length and 160 <= @length <= 3840
+
+pub spec fn Glide.plain(self) -> Gliding {
+  Gliding { from: @from, to: @to, length: @length, samples_left: @samples_left }
+}
 
 // Starts at these gains, with no glide.
 internal fn Glide.new(gains: Gains) -> Glide {
@@ -28,6 +33,11 @@ internal fn Glide.new(gains: Gains) -> Glide {
 internal inline fn Glide.aim(edit self, gains: Gains, rate: SampleRate) {
   proved require gains.are_allowed()
 
+  claim identical(@plain(), (old self).plain().aimed(gains, rate))
+
+  // It doesn't jump.
+  claim identical(@plain().gains(), (old self).plain().gains())
+
   if gains == @to { return }
   length = i32(rate / glides_a_second)
   self = Glide { from: @gains(), to: gains, length, samples_left: length }
@@ -35,14 +45,17 @@ internal inline fn Glide.aim(edit self, gains: Gains, rate: SampleRate) {
 
 // What it is some samples later.
 pub inline fn Glide.after(self, samples: Size) -> Glide {
+  claim identical(result.plain(), @plain().after(samples))
+
   Glide { ..self, samples_left: i32(max(@samples_left - samples, 0)) }
 }
 
 // The gains of the last sample, or those that a new glide begins with.
 pub inline fn Glide.gains(self) -> Gains {
-  claim result.are_allowed()
+  claim result.are_allowed() and identical(result, @plain().gains())
 
   if @samples_left == 0 { return @to }
+  if @samples_left == @length { return @from }
   share = F64(@samples_left) / F64(@length)
   prove 0.0 <= share <= 1.0
   Gains {
@@ -52,7 +65,6 @@ pub inline fn Glide.gains(self) -> Gains {
   }
 }
 
-// It's exactly `from` when the share is 1, so aiming again and again can't make a gain drift.
 inline fn between(from: F32, to: F32, share: F64) -> F32 {
   proved require 0.0 <= from <= 1.5 and 0.0 <= to <= 1.5 and 0.0 <= share <= 1.0
 
@@ -76,4 +88,43 @@ pub inline fn Glide.slopes(self) -> Gains {
     left: (@from.left - @to.left) / length,
     right: (@from.right - @to.right) / length,
   }
+}
+
+// No gain changes by more than a hundredth from one sample to the next, so no glide is a click.
+pub proof fn never_jumps(glide: Glide) {
+  spec (last, next) = (glide.plain().gains(), glide.plain().after(1).gains())
+
+  claim (next.mono - last.mono).abs() <= 0.01
+  claim (next.left - last.left).abs() <= 0.01
+  claim (next.right - last.right).abs() <= 0.01
+
+  if glide.samples_left > 0 {
+    takes_a_small_step(glide.from.mono, glide.to.mono, glide.samples_left, glide.length)
+    takes_a_small_step(glide.from.left, glide.to.left, glide.samples_left, glide.length)
+    takes_a_small_step(glide.from.right, glide.to.right, glide.samples_left, glide.length)
+  }
+}
+
+proof fn takes_a_small_step(from: F32, to: F32, samples_left: Int, length: Int) {
+  require 0.0 <= from <= 1.5, 0.0 <= to <= 1.5, 0 < samples_left <= length, 160 <= length <= 3840
+
+  spec last = gliding.gain(from, to, samples_left, length)
+  spec next = gliding.gain(from, to, samples_left - 1, length)
+
+  claim (next - last).abs() <= 0.01
+
+  is_on_the_line(from, to, samples_left, length)
+  is_on_the_line(from, to, samples_left - 1, length)
+  prove (F64(samples_left) / F64(length) - F64(samples_left - 1) / F64(length)).abs() <= 0.0063
+}
+
+proof fn is_on_the_line(from: F32, to: F32, samples_left: Int, length: Int) {
+  require 0.0 <= from <= 1.5, 0.0 <= to <= 1.5, 0 <= samples_left <= length, 160 <= length <= 3840
+
+  spec exact = F64(to) + (F64(from) - F64(to)) * (F64(samples_left) / F64(length))
+  spec gain = gliding.gain(from, to, samples_left, length)
+
+  claim 0.0 <= gain <= 1.6 and (F64(gain) - exact).abs() <= 0.000001
+
+  prove 0.0 <= F64(samples_left) / F64(length) <= 1.0
 }

@@ -64,6 +64,42 @@ spec fn Mixer.expected_power(self, object: Object, motion: Motion) -> F32 {
   motion.drive(sound.roughness, @pace).power * sound.energy
 }
 
+// The gains that an object should be heading for.
+spec fn Mixer.gains_of(self, object: Object) -> Gains {
+  @listener.plain_gains(@places.get(object.slot) else none)
+}
+
+// How loud an object that has no voice counts as, when it asks for one.
+spec fn Mixer.asking_power(self, object: Object, motion: Motion) -> F32 {
+  playing.at_level(@expected_power(object, motion), @gains_of(object).mono)
+}
+
+// Whether each voice has been aimed at its object's gains, and nothing else has happened to it.
+spec fn Mixer.has_only_aimed(self, before: Mixer) -> Bool {
+  identical(self, Mixer {
+    ..before,
+    places: @places,
+    listener: @listener,
+    banks: @banks,
+    roster: @roster,
+  })
+    and identical(@roster.owners, before.roster.owners)
+    and every voice in 0..@roster.owners.size { @has_aimed(voice, before) }
+}
+
+spec fn Mixer.has_aimed(self, voice: Int, before: Mixer) -> Bool {
+  require 0 <= voice < @roster.owners.size == before.roster.owners.size
+
+  plain = before.plain(voice)
+  gliding = if @roster.owners[voice] is some(owner) {
+    plain.gliding.aimed(@gains_of(owner), @sample_rate)
+  } else {
+    plain.gliding
+  }
+
+  identical(@plain(voice), Playing { ..plain, gliding }) and @has_same_tones(voice, before)
+}
+
 // Whether a newcomer of this power should get this voice, or go without if it's none.
 spec fn Mixer.should_give(self, chosen: Int?, newcomer: F32) -> Bool {
   owners = @roster.owners
@@ -116,11 +152,13 @@ spec fn Mixer.has_moved(self, object: Object, motion: Motion, before: Mixer) -> 
     return @differs_only_in_slot(object.slot, before) and @has_moved_unheard(object, motion, before)
   }
 
-  before.should_give(@voice_of(object), before.expected_power(object, motion))
+  before.should_give(@voice_of(object), before.asking_power(object, motion))
     and if @voice_of(object) is some(voice) {
       before.kept_rubbing(object) is some(kept)
         and identical(@plain(voice).rubbing, kept.moved(motion.speed, motion.pressure, @pace.rate))
         and identical(@plain(voice).expected_power, before.expected_power(object, motion))
+        and identical(@plain(voice).power(), before.asking_power(object, motion))
+        and @plain(voice).gliding.stands_at(before.gains_of(object))
         and every tone in 0..@tones(voice) { @ring(voice, tone).is_silent() }
     } else {
       @has_moved_unheard(object, motion, before)
@@ -157,6 +195,15 @@ spec fn Mixer.loudness_at(self, voice: Int, sample: Int) -> F32 {
   if @is_voice(voice) { @plain(voice).loudness_at(sample, @pace.slide) } else { 0.0 }
 }
 
+spec fn Mixer.strength_at(self, voice: Int, sample: Int) -> F32 {
+  if @is_voice(voice) { @plain(voice).strength_at(sample, @pace.slide) } else { 0.0 }
+}
+
+// The place that an object's noises are given.
+spec fn Mixer.place_of(self, object: Object) -> Place {
+  (@places.get(object.slot) else none) else @listener.place
+}
+
 // Whether these are just the plain version's noises in the coming samples, each once and in order.
 spec fn Mixer.will_make(self, noises: [Noise], samples: Int) -> Bool {
   @are_due(noises, samples) and @are_complete(noises, samples) and @are_in_order(noises)
@@ -168,6 +215,8 @@ spec fn Mixer.are_due(self, noises: [Noise], samples: Int) -> Bool {
       and @now <= noise.sample < @now + samples
       and noise.loudness > 0.0
       and identical(noise.loudness, @loudness_at(voice, noise.sample - @now))
+      and identical(noise.strength, @strength_at(voice, noise.sample - @now))
+      and identical(noise.place, @place_of(noise.object))
   }
 }
 
@@ -201,6 +250,7 @@ spec fn Mixer.rubs_on_from(self, before: Mixer) -> Bool {
   @roster.has_only_lost_owners(before.roster)
     and @pace.slide == before.pace.slide
     and @now >= before.now
+    and identical((@places, @listener), (before.places, before.listener))
     and every voice, owner in @roster.owners {
       if owner is none {
         before.plain(voice).rubbing.is_at_rest()

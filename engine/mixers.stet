@@ -35,7 +35,11 @@ pub data Noise {
 }
 
 // How loud it is at a place, such as a creature's.
-pub fn Noise.loudness_at(self, place: Place) -> F32 { @strength * @place.level_at(place) }
+pub fn Noise.loudness_at(self, place: Place) -> F32 {
+  claim identical(result, @strength * Listener { place }.plain_gains(@place).mono)
+
+  @strength * place.level_at(@place)
+}
 
 // Why a motion was refused.
 pub type BadMotion = speed | pressure | unknown_object
@@ -122,6 +126,7 @@ pub type Mixer {
 
   // Each slot is in all of the lists, and the shelf knows how many objects have each body.
   claim @entries.size == @tags.size and @tremors.size == @tags.size and @bodies.size == @tags.size
+  claim @places.size == @tags.size
   claim every slot, tag in @tags {
     @bodies[slot] == if tag.generation % 2 == 1 { some(@entries[slot].body) } else { none }
   }
@@ -137,6 +142,11 @@ pub type Mixer {
   // A voice plays its owner's material.
   claim every voice, owner in @roster.owners {
     if owner is some(object) { @sound_of(object) is some(sound) and @plays(voice, sound) }
+  }
+
+  // A voice is heading for the gains that its owner's place and the listener give it.
+  claim every voice, owner in @roster.owners {
+    if owner is some(object) { @plain(voice).gliding.to == @gains_of(object) }
   }
 
   // Once the voices have been measured, the roster's record is current until the next sample.
@@ -204,6 +214,14 @@ pub fn Mixer.add(edit self, material: Material) -> Object fails BadMaterial {
   claim if succeeds {
     contact = @entries[result.slot].contact
     contact.is_fresh() and identical(@tremors[result.slot], Tremor(contact.seed))
+  }
+
+  claim every slot, place in @places {
+    if succeeds and slot == result.slot {
+      place is none
+    } else {
+      identical(place, old @places[slot])
+    }
   }
 
   body = @shelf.add(Body(material, @sample_rate))
@@ -351,6 +369,18 @@ pub fn Mixer.move(edit self, object: Object, speed: F32, pressure: F32) fails Ba
 // Gives an object a place, or takes it away. With none, it's always where the listener is. If it
 // has a voice, its gains glide to those of the new place.
 pub fn Mixer.place(edit self, object: Object, place: Place?) fails BadPlace {
+  claim succeeds == ((old self).tag_of(object) is not none)
+  claim if fails { identical(self, old self) }
+  claim never panics
+  claim terminates
+  claim never allocates
+  claim never frees
+  claim if succeeds {
+    identical(@places, (old @places).with_item_at(object.slot, place))
+  }
+
+  claim identical(@listener, old @listener) and @has_only_aimed(old self)
+
   tag = @tag_of(object) else fail :unknown_object
   @places[object.slot] = place
   if tag.voice is some(voice) {
@@ -361,8 +391,35 @@ pub fn Mixer.place(edit self, object: Object, place: Place?) fails BadPlace {
 // Sets where the listener is, and which way its right ear points. Each voice glides to its new
 // gains.
 pub fn Mixer.move_listener(edit self, place: Place, right_ear: Direction) {
+  claim never panics
+  claim terminates
+  claim never allocates
+  claim never frees
+  claim identical(@listener, Listener { place, right_ear })
+  claim identical(@places, old @places) and @has_only_aimed(old self)
+
   @listener = Listener { place, right_ear }
   for voice in 0..@roster.owners.size {
+    invariant identical(@roster.owners, old @roster.owners) and @banks.size == old @banks.size
+    invariant every index, bank in @banks {
+      bank.has_same_voices(old @banks[index])
+        and identical(bank.resonators, old @banks[index].resonators)
+    }
+
+    invariant every other, holder in @roster.owners {
+      plain = (old self).plain(other)
+      gliding = if other < voice and holder is some(object) {
+        plain.gliding.aimed(@listener.plain_gains(@places[object.slot]), @sample_rate)
+      } else {
+        plain.gliding
+      }
+
+      identical(@banks[other / max_voices].plain(other % max_voices), Playing { ..plain, gliding })
+        and if holder is not none and @measured_at == @now {
+          @roster.loudness[other] == rosters.loudness_of(Playing { ..plain, gliding }.power())
+        }
+    }
+
     owner = @roster.owners[voice] else continue
     aim(edit @banks, edit @roster, voice, @listener.gains_of(@places[owner.slot]), @sample_rate)
   }
@@ -484,7 +541,7 @@ inline fn Mixer.play<S: Sample>(edit self, edit audio: [S], hear: fn(Noise)) {
   start = @now
   count = @run(edit audio)
   for index in 0..count {
-    invariant adds_noises(@heard, earlier, @slips.sorted[..index], @roster.owners, start)
+    invariant adds_noises(@heard, earlier, @slips.sorted[..index], old self)
 
     noise = @noise(index, start)
     hear(noise)
@@ -695,6 +752,8 @@ fn Mixer.hand_over(edit self, voice: Size, object: Object) {
   claim @keeps_surfaces_but_for(object, old self)
   claim identical(some(@plain(voice).rubbing), (old self).resting_rubbing(object))
   claim every tone in 0..@tones(voice) { @ring(voice, tone).is_silent() }
+  claim identical(@plain(voice).ringing_power, 0.0)
+  claim @plain(voice).gliding.stands_at(@gains_of(object))
 
   if @roster.owners[voice] is some(owner) {
     @cut_off(voice, owner)

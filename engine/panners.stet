@@ -19,9 +19,14 @@ pub type Panner {
   is_needed: Bool = false,
 }
   claim @glides.size <= max_voices
+  claim @is_needed or every glide in @glides { glide.plain().stands_at(Gains {}) }
+
+pub fn Panner.fits(self, resonators: Resonators) -> Bool { @pans.size == resonators.row_count() }
 
 pub fn Panner.new(voices: Size, resonators: Resonators) -> Panner {
   require voices <= max_voices
+
+  claim result.glides.size == voices and result.fits(resonators)
 
   Panner {
     glides: List.filled(voices, Glide(Gains {})),
@@ -35,7 +40,7 @@ pub inline fn Panner.put(edit self, voice: Voice, glide: Glide) {
 
   @glides[voice] = glide
   @is_stale[voice % lanes] = true
-  if glide.to != Gains {} { @is_needed = true }
+  if glide.to != Gains {} or glide.samples_left > 0 { @is_needed = true }
 }
 
 // Runs the resonators for one sample for each row of `mix`, starting at a sample of this tick, and
@@ -48,8 +53,14 @@ pub inline fn Panner.run(
   edit mix: [Row],
   edit right_mix: [Row],
 ) {
-  require start + mix.size <= tick
+  require start + mix.size <= tick, @fits(resonators)
   require right_mix.is_empty() or right_mix.size == mix.size
+
+  claim never panics
+  claim resonators.has_run(old resonators, start, mix.size) and @fits(resonators)
+  claim @glides.size == old @glides.size and every voice, glide in @glides {
+    identical(glide.plain(), (old @glides)[voice].plain().after(mix.size))
+  }
 
   if right_mix.is_empty() and not @is_needed {
     resonators.run(start, edit mix)
@@ -62,6 +73,11 @@ pub inline fn Panner.run(
 }
 
 fn Panner.copy_glides(edit self, resonators: Resonators) {
+  require @fits(resonators)
+
+  claim never panics
+  claim @fits(resonators)
+
   for lane in 0..lanes {
     if not replace(edit @is_stale[lane], false) { continue }
     for voice in lane..@glides.size by lanes {

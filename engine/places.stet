@@ -50,11 +50,9 @@ inline fn Place.vector_to(self, other: Place) -> Vector {
   Vector { x: F64(other.x) - F64(@x), y: F64(other.y) - F64(@y), z: F64(other.z) - F64(@z) }
 }
 
-// What distance leaves of a sound. No two places are so far apart that it's 0.
-pub type Level = F32 where 0.000001 <= it <= 1.0
-
-// It's 1 within a metre, and beyond that 1 divided by the distance.
-internal inline fn Place.level_at(self, other: Place) -> Level { F32(level_of(@vector_to(other))) }
+// What distance leaves of a sound. It's 1 within a metre, and beyond that 1 divided by the
+// distance.
+internal inline fn Place.level_at(self, other: Place) -> F32 { F32(level_of(@vector_to(other))) }
 
 inline fn level_of(offset: Vector) -> F64 {
   distance = offset.length()
@@ -69,6 +67,10 @@ pub type Direction { unit: Vector }
 
 // The length has to be from 0.5 to 2, and is otherwise ignored.
 pub fn Direction.new(x: F32, y: F32, z: F32) -> Direction fails BadPlace {
+  spec square = F64(x) * F64(x) + F64(y) * F64(y) + F64(z) * F64(z)
+
+  claim succeeds == (0.5 <= F32(square.sqrt()) <= 2.0)
+
   given = Vector { x, y, z }
   length = given.length()
 
@@ -94,12 +96,14 @@ pub data Listener {
 }
 
 // An object that has no place is where the listener is.
-pub inline fn Listener.level_of(self, place: Place?) -> Level {
+pub inline fn Listener.level_of(self, place: Place?) -> F32 {
+  claim identical(result, @plain_gains(place).mono)
+
   @place.level_at(place else return 1.0)
 }
 
 pub fn Listener.gains_of(self, place: Place?) -> Gains {
-  claim identical(result.mono, @level_of(place))
+  claim identical(result, @plain_gains(place)) and identical(result.mono, @level_of(place))
   claim result.are_allowed()
   claim if place is none { identical(result, Gains {}) }
 
@@ -113,6 +117,26 @@ pub fn Listener.gains_of(self, place: Place?) -> Gains {
     mono: F32(level),
     left: F32(level * (1.0 - separation * side).sqrt()),
     right: F32(level * (1.0 + separation * side).sqrt()),
+  }
+}
+
+// The plain version of the gains, for claims to use.
+pub spec fn Listener.plain_gains(self, place: Place?) -> Gains {
+  opaque
+
+  claim 0.000001 <= result.mono <= 1.0
+
+  there = place else return Gains { mono: 1.0, left: 1.0, right: 1.0 }
+  (x, y, z) =
+    (F64(there.x) - F64(@place.x), F64(there.y) - F64(@place.y), F64(there.z) - F64(@place.z))
+  distance = (x * x + y * y + z * z).sqrt()
+  level = if distance > 1.0 { 1.0 / distance } else { 1.0 }
+  ear = @right_ear.unit
+  side = x * level * ear.x + y * level * ear.y + z * level * ear.z
+  Gains {
+    mono: F32(level),
+    left: F32(level * (1.0 - 0.96 * side).sqrt()),
+    right: F32(level * (1.0 + 0.96 * side).sqrt()),
   }
 }
 

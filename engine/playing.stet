@@ -1,11 +1,13 @@
 // The plain version of a voice, for claims to use. It's never built.
 
+import ./gliding { Gliding }
 import ./ringing { Ring }
 import ./rubbing { Rubbing }
 
 pub spec data Playing {
   is_in_use: Bool,
   rubbing: Rubbing,
+  gliding: Gliding,
   total_gain: F32,
   energy: F32,
   expected_power: F32,  // What its motion would keep it ringing with, on average.
@@ -15,7 +17,18 @@ pub spec data Playing {
 
 // How loud it counts as when voices run out.
 pub spec fn Playing.power(self) -> F32 {
-  if @ringing_power > @expected_power { @ringing_power } else { @expected_power }
+  power = if @ringing_power > @expected_power { @ringing_power } else { @expected_power }
+  at_level(power, @gliding.to.mono)
+}
+
+// The power of a sound that's multiplied by a level.
+pub spec fn at_level(power: F32, level: F32) -> F32 {
+  opaque
+
+  claim if 0.000001 <= level <= 1.0 and power >= 0.0 { result >= 0.0 }
+  claim if 0.000001 <= level <= 1.0 and power == 0.0 { identical(result, power) }
+
+  power * (level * level)
 }
 
 pub spec fn Playing.is_measured(self) -> Bool { identical(@measured_power, @ringing_power) }
@@ -28,12 +41,22 @@ pub spec fn Playing.is_same_as(self, other: Playing) -> Bool {
 // The loudness of its noise at one of the coming samples, or 0 if it makes none there.
 pub spec fn Playing.loudness_at(self, sample: Int, slide: Int) -> F32 {
   rubbing = @rubbing.after(sample, slide)
-  if rubbing.slips() { rubbing.strike() * @total_gain } else { 0.0 }
+  if rubbing.slips() {
+    @strength_at(sample, slide) * @gliding.after(sample + 1).gains().mono
+  } else {
+    0.0
+  }
+}
+
+// The strength of a noise that it makes at one of the coming samples.
+pub spec fn Playing.strength_at(self, sample: Int, slide: Int) -> F32 {
+  @rubbing.after(sample, slide).strike() * @total_gain
 }
 
 // Whether it's what `before` would be after some samples, apart from how its tones are ringing.
 pub spec fn Playing.follows(self, before: Playing, samples: Int, slide: Int) -> Bool {
   identical(@rubbing, before.rubbing.after(samples, slide))
+    and identical(@gliding, before.gliding.after(samples))
     and identical(@total_gain, before.total_gain)
     and identical(@energy, before.energy)
     and identical(@expected_power, before.expected_power)

@@ -94,6 +94,8 @@ pub fn Resonators.row_count(self) -> Size { @rows.size }
 
 // The row at which a voice's modes start, and the one after their last.
 pub inline fn Resonators.span_of(self, voice: Voice) -> (Size, Size) {
+  claim result.0 <= result.1 <= @row_count()
+
   (level, lane) = (voice / lanes, voice % lanes)
   (@starts[level][lane], @starts[level + 1][lane])
 }
@@ -330,23 +332,30 @@ pub spec fn Resonators.sound(self, lane: Int, start: Int, sample: Int, under: F3
   mixed(@rows[..@height], @starts[levels][lane], lane, start, sample, under)
 }
 
+// Whether each tone has rung as it does in the plain version, and no strike has been added.
+pub spec fn Resonators.has_run(self, before: Resonators, start: Int, samples: Int) -> Bool {
+  @has_same_room(before)
+    and every voice in 0..max_voices {
+      @tones(voice) == before.tones(voice) and every tone in 0..@tones(voice) {
+        (struck_at, strike) = before.last_strike(voice, tone)
+        identical(
+          @ring(voice, tone),
+          before.ring(voice, tone).after(samples, struck_at - start, strike),
+        )
+      }
+    }
+    and every sample in 0..tick + 1 {
+      if before.has_no_strike_from(sample) { @has_no_strike_from(sample) }
+    }
+}
+
 // Runs one sample for each row of `mix`, starting at a sample of this tick, and adds each lane's
 // sound to it. A strike is heard in its own sample, where it adds itself times each mode's gain.
 pub fn Resonators.run(edit self, start: Size, edit mix: [Row]) {
   require start + mix.size <= tick
 
   claim never panics
-
-  // Each tone rings as it does in the plain version.
-  claim every voice in 0..max_voices {
-    @tones(voice) == (old self).tones(voice) and every tone in 0..@tones(voice) {
-      (struck_at, strike) = (old self).last_strike(voice, tone)
-      identical(
-        @ring(voice, tone),
-        (old self).ring(voice, tone).after(mix.size, struck_at - start, strike),
-      )
-    }
-  }
+  claim @has_run(old self, start, mix.size)
 
   // The rows that a free voice has left, or that a shorter stack doesn't reach, add exactly 0.
   claim every sample in 0..mix.size {
@@ -355,12 +364,6 @@ pub fn Resonators.run(edit self, start: Size, edit mix: [Row]) {
       if sound.abs() <= F32.max_value() { mix[sample][lane] == sound }
     }
   }
-
-  claim every sample in 0..tick + 1 {
-    if (old self).has_no_strike_from(sample) { @has_no_strike_from(sample) }
-  }
-
-  claim @has_same_room(old self)
 
   ring_rows(edit @rows[..@height], start, edit mix)
   prove every lane in 0..lanes {
@@ -443,7 +446,15 @@ pub fn Resonators.run_panned(
   require start + mix.size <= tick, gains.size == @rows.size
   require right_mix.is_empty() or right_mix.size == mix.size
 
+  claim never panics
+  claim @has_run(old self, start, mix.size)
+
   ring_panned_rows(edit @rows[..@height], start, edit gains[..@height], edit mix, edit right_mix)
+  prove every lane in 0..lanes {
+    every row in @starts[levels][lane]..@rows.size { @rows[row].is_blank(lane) }
+  } by {
+    blank_stays_blank(old @rows[row], lane, start, mix.size)
+  }
 }
 
 // A row and its gains are too much to load again for each pair of samples, so this takes one row
@@ -458,12 +469,21 @@ simd fn ring_panned_rows(
   require start + mix.size <= tick, gains.size == rows.size
   require right_mix.is_empty() or right_mix.size == mix.size
 
+  claim every at, row in rows { row.has_rung((old rows)[at], start, mix.size) }
+
   is_stereo = not right_mix.is_empty()
   for at, edit row in rows {
+    invariant have_rung(rows, old rows, at, start, 0, mix.size)
+
     first = (if is_stereo { gains[at].left } else { gains[at].mono }).times(row.gain)
     right = gains[at].right.times(row.gain)
     var real = row.real, imaginary = row.imaginary, samples_left = gains[at].samples_left
     for sample, edit sum in mix {
+      invariant every k in 0..lanes {
+        ring = row.rung(k, start, sample)
+        identical(real[k], ring.real) and identical(imaginary[k], ring.imaginary)
+      }
+
       row.turn(i32(start + sample), edit real, edit imaginary)
       pans.count_down(edit samples_left)
       first.mix_into(edit sum, real, samples_left)
@@ -491,6 +511,12 @@ inline fn Modes.step(self, sample: i32, edit real: Row, edit imaginary: Row, edi
 
 // The state is passed apart from its row, so that it stays in registers between samples.
 inline fn Modes.turn(self, sample: i32, edit real: Row, edit imaginary: Row) {
+  claim every k in 0..lanes {
+    before = Ring { ..@ring(k), real: old real[k], imaginary: old imaginary[k] }
+    after = before.next(if @struck_at[k] == sample { @strike[k] } else { 0.0 })
+    identical(real[k], after.real) and identical(imaginary[k], after.imaginary)
+  }
+
   for k in 0..lanes {
     strike = if @struck_at[k] == sample { @strike[k] } else { 0.0 }
     turned = real[k] * @sine[k]

@@ -15,9 +15,8 @@ pub type Roster<Owner: Plain> {
   pub readonly owners: List<Owner?>,
   pub readonly loudness: List<u32>,
   floor: u32 = 0,  // Most who ask again are still too quiet, and this turns them away unsearched.
-}
+} where loudness.size == owners.size
   claim every other in @loudness { @floor <= other }
-  claim @loudness.size == @owners.size
   claim every voice in 0..@owners.size { (@owners[voice] is none) == (@loudness[voice] == 0) }
 
 pub fn Roster.new(voices: Size) -> Roster<Owner> {

@@ -6,8 +6,16 @@ pub data Stereo { left: F32 = 0.0, right: F32 = 0.0 }
 // `first` is the mono sound, or else the left ear's. `right` is ignored in mono.
 pub trait Sample: Plain {
   const is_stereo: Bool
+
   of(first: F32, right: F32) -> Self
+    claim never panics
+    claim terminates
+    claim if identical((first, right), (0.0, 0.0)) { result.is_zero() }
+
   plus(self, first: F32, right: F32) -> Self
+    claim never panics
+    claim terminates
+
   spec is_zero(self) -> Bool
 }
 

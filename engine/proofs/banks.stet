@@ -55,16 +55,24 @@ spec fn Bank.has_slipped_below(
 spec fn Bank.is_only_struck(self, before: Bank, end: Int) -> Bool {
   @has_same_voices(before)
     and identical(@responses, before.responses)
+    and identical(@panner, before.panner)
     and @in_use == before.in_use
     and (@resonators.has_no_strike_from(end) or not before.resonators.has_no_strike_from(end))
     and every voice in 0..@voices() { @resonators.has_same_tones(voice, before.resonators) }
 }
 
-// The loudness of a voice's unfinished slip.
-spec fn Bank.loudness(self, voice: Int) -> F32 {
+// The strength of a voice's unfinished slip.
+spec fn Bank.strength(self, voice: Int) -> F32 {
   require 0 <= voice < @voices()
 
   @friction.plain(voice).strike() * @responses[voice].total_gain
+}
+
+spec fn Bank.loudness(self, voice: Int, slide: Int, samples: Int) -> F32 {
+  require 0 <= voice < @voices()
+
+  sample = @friction.plain(voice).slip_sample(samples, slide)
+  @strength(voice) * @panner.glides[voice].plain().after(sample + 1).gains().mono
 }
 
 // Whether the unfinished slips of the voices below `next` have been listed after those in `before`.
@@ -84,11 +92,12 @@ spec fn Bank.has_listed_below(
       0 <= voice < @voices()
         and slipped.has(voice)
         and listed[at].sample == @friction.plain(voice).slip_sample(samples, slide)
-        and identical(listed[at].loudness, @loudness(voice))
+        and identical(listed[at].loudness, @loudness(voice, slide, samples))
+        and identical(listed[at].strength, @strength(voice))
         and listed[at].loudness > 0.0
     }
     and every voice in 0..@voices() {
-      if voice < next and slipped.has(voice) and @loudness(voice) > 0.0 {
+      if voice < next and slipped.has(voice) and @loudness(voice, slide, samples) > 0.0 {
         slips.has_one_at(
           listed,
           @first_voice + voice,

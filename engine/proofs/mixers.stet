@@ -22,6 +22,7 @@ spec fn Mixer.has_freed(self, count: Int, left: Voices, before: Mixer) -> Bool {
   first = (count - 1) * max_voices
   @keeps_objects_of(before)
     and identical(@tail, before.tail)
+    and identical((@places, @listener), (before.places, before.listener))
     and @now == before.now
     and @pace.slide == before.pace.slide
     and @roster.owners.size == before.roster.owners.size
@@ -42,7 +43,9 @@ spec fn Mixer.will_find(self, found: [Slip], samples: Int) -> Bool {
   slips.are_in_order_of_time(found)
     and @can_report(found, samples)
     and every slip in found {
-      slip.loudness > 0.0 and identical(slip.loudness, @loudness_at(slip.voice, slip.sample))
+      slip.loudness > 0.0
+        and identical(slip.loudness, @loudness_at(slip.voice, slip.sample))
+        and identical(slip.strength, @strength_at(slip.voice, slip.sample))
     }
     and every voice in 0..@roster.owners.size {
       every sample in 0..samples {
@@ -59,26 +62,21 @@ spec fn Mixer.can_report(self, found: [Slip], samples: Int) -> Bool {
   }
 }
 
-spec fn is_noise_of(noise: Noise, slip: Slip, owners: [Object?], start: Int) -> Bool {
-  slip.voice < owners.size
-    and noise.object == owners[slip.voice]
-    and noise.sample == start + slip.sample
-    and identical(noise.loudness, slip.loudness)
+spec fn is_noise_of(noise: Noise, slip: Slip, before: Mixer) -> Bool {
+  slip.voice < before.roster.owners.size
+    and noise.object == before.roster.owners[slip.voice]
+    and noise.sample == before.now + slip.sample
+    and identical((noise.loudness, noise.strength), (slip.loudness, slip.strength))
+    and identical(noise.place, before.place_of(noise.object))
 }
 
-// Whether `noises` is `earlier`, and then a noise for each slip of a run that began at `start`.
-spec fn adds_noises(
-  noises: [Noise],
-  earlier: [Noise],
-  found: [Slip],
-  owners: [Object?],
-  start: Int,
-) -> Bool {
+// Whether `noises` is `earlier`, and then a noise for each slip of a run that began with `before`.
+spec fn adds_noises(noises: [Noise], earlier: [Noise], found: [Slip], before: Mixer) -> Bool {
   noises.size == earlier.size + found.size and every at, noise in noises {
     if at < earlier.size {
       identical(noise, earlier[at])
     } else {
-      is_noise_of(noise, found[at - earlier.size], owners, start)
+      is_noise_of(noise, found[at - earlier.size], before)
     }
   }
 }
@@ -103,6 +101,15 @@ proof fn noises_stay_due(first: Mixer, second: Mixer, voice: Int, sample: Int) {
     identical(
       second.loudness_at(voice, sample),
       first.loudness_at(voice, second.now - first.now + sample),
+    )
+  }
+
+  claim if 0 <= voice < first.roster.owners.size
+      and sample >= 0
+      and second.roster.owners[voice] is not none {
+    identical(
+      second.strength_at(voice, sample),
+      first.strength_at(voice, second.now - first.now + sample),
     )
   }
 
@@ -145,13 +152,13 @@ proof fn slips_are_noises(
   samples: Int,
 ) {
   require mixer.will_find(found, samples)
-  require adds_noises(noises, earlier, found, mixer.roster.owners, mixer.now)
+  require adds_noises(noises, earlier, found, mixer)
 
   spec later = noises[earlier.size..]
 
   claim mixer.will_make(later, samples) and identical(noises, earlier + later)
 
-  prove every at, slip in found { is_noise_of(later[at], slip, mixer.roster.owners, mixer.now) }
+  prove every at, slip in found { is_noise_of(later[at], slip, mixer) }
   prove every at, noise in later { mixer.voice_of(noise.object) == Int(found[at].voice) }
   prove mixer.are_due(later, samples)
   prove mixer.are_complete(later, samples)
@@ -177,6 +184,7 @@ proof fn noises_add_up(
     second.voice_of(noise.object) is some(voice)
       and first.voice_of(noise.object) == voice
       and identical(noise.loudness, first.loudness_at(voice, noise.sample - first.now))
+      and identical(noise.strength, first.strength_at(voice, noise.sample - first.now))
   } by {
     noises_stay_due(first, second, second.voice_of(noise.object) else 0, noise.sample - second.now)
   }
@@ -371,6 +379,7 @@ proof fn motion_counts_for_nothing(after: Mixer, object: Object, motion: Motion,
   }
 
   prove motion.is_rest() or before.expected_power(object, motion) == 0.0
+  prove motion.is_rest() or before.asking_power(object, motion) == 0.0
 
   if before.voice_of(object) is some(held) and not motion.is_rest() {
     prove before.roster.owners[held] == object
