@@ -7,7 +7,7 @@ that's flung squeals. With the audio comes a timed noise for each slip, for your
 Add the package with `stet add PATH/TO/THIS/FOLDER game/creaks`.
 
 ```stet
-import game/creaks { Material, Mixer, Tone }
+import game/creaks { Direction, Material, Mixer, Place, Stereo, Tone }
 
 fn main() {
   var mixer = Mixer(48_000, voices: 64)
@@ -20,12 +20,17 @@ fn main() {
     ],
   })
 
-  var audio = [F32(0); 800]  // One frame, at 60 a second.
-  for _ in 0..60 {
+  mixer.place(door, Place(1.0, 0.0, 2.0))
+  mixer.place(gate, Place(-8.0, 0.0, 20.0))
+  creature = Place(0.0, -3.0, 6.0)
+
+  var audio = [Stereo {}; 800]  // One frame, at 60 a second. For mono, use [F32(0); 800].
+  for frame in 0..60 {
+    mixer.move_listener(Place(0.0, 0.0, F32(frame) / 60.0), right_ear: Direction(1.0, 0.0, 0.0))
     mixer.move(door, speed: 0.005, pressure: 0.7)
     mixer.move(gate, speed: 0.0, pressure: 0.5)
     for noise in mixer.render(edit audio) {
-      if noise.object == door { Console.print("a creak of {noise.loudness} at {noise.sample}") }
+      Console.print("a creak of {noise.loudness_at(creature)} at {noise.sample}")
     }
 
     // Send `audio` to the speakers here.

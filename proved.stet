@@ -37,3 +37,10 @@ pub fn render_stereo_in_a_callback(edit mixer: Mixer, edit audio: [Stereo]) -> N
 
   loudest
 }
+
+// `render` is generic too, so this gives it each kind of sample.
+pub fn render_each_kind(edit mixer: Mixer, edit mono: [F32], edit stereo: [Stereo]) -> List<Noise> {
+  claim mixer.now == old mixer.now + mono.size + stereo.size
+
+  mixer.render(edit mono) + mixer.render(edit stereo)
+}

@@ -12,7 +12,7 @@ import ./ringing { Ring }
 import ./rosters { Roster }
 import ./rows { Row, tick, zeros }
 import ./rubbing { Rubbing }
-import ./samples { Sample }
+import ./samples { Sample, Stereo }
 import ./shelves { BodyId, Shelf, Sound }
 import ./slips { Slip, Slips }
 import ./tails { Tail }
@@ -32,6 +32,14 @@ pub data Noise {
   loudness: F32,  // The jump that it made in the mono audio, where 1 is full scale. It's above 0.
   strength: F32,  // Its loudness within a metre of it.
   place: Place,   // The place that its object had then, or else the listener's.
+}
+
+const no_noise = Noise {
+  object: Object { slot: 0, generation: 1 },
+  sample: 0,
+  loudness: 0.0,
+  strength: 0.0,
+  place: Listener {}.place,
 }
 
 // How loud it is at a place, such as a creature's.
@@ -80,6 +88,7 @@ pub type Mixer {
   banks: List<Bank>,     // Voice v is voice `v % max_voices` of bank `v / max_voices`.
   tail: Tail,
   slips: Slips,
+  noises: List<Noise>,      // Room for a run's, which is one for each voice.
   recent_noises: Size = 0,  // How many the last `render` returned.
 
   // Scratch space for the sum of the banks. In stereo, `mix` is the left ear's.
@@ -99,6 +108,7 @@ pub type Mixer {
       and bank.voices() == min(@roster.owners.size - index * max_voices, max_voices)
       and bank.resonators.has_no_strike_from(@now % tick)
   }
+  claim @noises.size == @roster.owners.size
   claim @slips.sorted.size == @roster.owners.size and @slips.waiting().is_empty()
 
   // A voice plays just while it has an owner.
@@ -185,6 +195,7 @@ pub fn Mixer.new(sample_rate: SampleRate, voices: Size) -> Mixer {
     }),
     tail: Tail(),
     slips: Slips(voices),
+    noises: List.filled(voices, no_noise),
   }
 }
 
@@ -473,6 +484,9 @@ pub fn Mixer.render<S: Sample>(edit self, edit audio: [S]) -> List<Noise> {
 }
 
 // The same as `render`, but it passes each noise to `hear`, and so needs no list.
+//
+// A game's release builds these two for its own samples and closure, and can't use the package's
+// claims for that. So every index, sum and `require` in them has to be plainly safe without any.
 pub fn Mixer.render_with<S: Sample>(edit self, edit audio: [S], hear: fn(Noise)) {
   claim never panics except [out_of_time]
   claim terminates
@@ -492,7 +506,6 @@ pub fn Mixer.render_with<S: Sample>(edit self, edit audio: [S], hear: fn(Noise))
   // That's so from the very sample at which the last voice is freed, even in the middle of a block.
   claim (old self).fades_out_in(audio) and @tail.has_run_down_from(old @tail, audio.size)
 
-  if @now.checked_add(audio.size) is none { out_of_time() }
   @heard = proof_only([])
 
   // A run can be one sample longer than a slide, and is quickest if its length is even.
@@ -500,7 +513,7 @@ pub fn Mixer.render_with<S: Sample>(edit self, edit audio: [S], hear: fn(Noise))
 
   // Voices are silenced and freed only at every 64th sample of the Mixer's own count. If that were
   // done at the end of a block, the sound would depend on the block's size.
-  var done: Size = 0
+  var done: Size = 0, pairs = [Stereo {}; tick]
   while done < audio.size {
     invariant done <= audio.size and @now == old @now + done
     invariant @rubs_on_from(old self) and @rings_on_from(old self)
@@ -511,48 +524,64 @@ pub fn Mixer.render_with<S: Sample>(edit self, edit audio: [S], hear: fn(Noise))
     // So is the silence so far.
     invariant if (old self).is_idle() { @has_fallen_silent(audio[..done], old self) }
     invariant (old self).fades_out_in(audio[..done]) and @tail.has_run_down_from(old @tail, done)
+    invariant every voice, owner in @roster.owners {
+      if owner is some(object) { @sound_of(object) is some(sound) and @plays(voice, sound) }
+    }
+
     decreases audio.size - done
 
     spec before = self
     size = min(min(audio.size - done, longest_run), tick - @now.floor_mod(tick))
+    count = @play(edit pairs[..size], S.is_stereo)
+    spec made = @noises[..count]
     proof no_voice_fades_within_a_run(old self, before, size)
-    @play(edit audio[done..done + size], hear)
-    done += size
     proof rubbing_adds_up(old self, before, self)
     proof ringing_adds_up(old self, before, self)
-    proof noises_add_up(old self, before, before.heard, @heard[before.heard.size..], size)
+    proof noises_add_up(old self, before, before.heard, made, size)
+
+    for at in 0..size { audio[done + at] = S.of(pairs[at]) }
+    done += size
+
+    // This changes nothing, but a caller's proof about its closure needs to see that.
+    @heard = proof_only(before.heard)
+    spec played = self
+    for index, noise in @noises.first_items(count) {
+      invariant identical(self, Mixer { ..played, heard: @heard })
+      invariant identical(@heard, before.heard + made[..index])
+
+      hear(noise)
+      @heard = proof_only(@heard + [noise])
+    }
   }
 }
 
-// Does all that `render_with` does, for a block that fits in one run.
-inline fn Mixer.play<S: Sample>(edit self, edit audio: [S], hear: fn(Noise)) {
-  require audio.size <= tick
-  proved require @can_run(audio.size)
-  spec earlier = old @heard
+// Renders a block that fits in one run. Its noises are left at the start of `noises`, and it
+// returns how many there are.
+fn Mixer.play(edit self, edit audio: [Stereo], is_stereo: Bool) -> Size {
+  require 0 < audio.size <= min(Int(@pace.slide) + 1, tick - @now.floor_mod(tick))
 
-  claim never panics
+  claim never panics except [out_of_time]
   claim @now == old @now + audio.size and @rubs_on_from(old self) and @rings_on_from(old self)
-  claim earlier.size <= @heard.size
-    and identical(@heard, earlier + @heard[earlier.size..])
-    and (old self).will_make(@heard[earlier.size..], audio.size)
+  claim result <= @noises.size and (old self).will_make(@noises[..result], audio.size)
   claim if (old self).is_idle() { @has_fallen_silent(audio, old self) }
   claim @tail.has_run_down_from(old @tail, audio.size)
 
+  if @now.checked_add(audio.size) is none { out_of_time() }
   start = @now
-  count = @run(edit audio)
+  count = @run(edit audio, is_stereo)
   for index in 0..count {
-    invariant adds_noises(@heard, earlier, @slips.sorted[..index], old self)
+    invariant @noises.size == old @noises.size
+    invariant are_noises_of(@noises[..index], @slips.sorted[..index], old self)
 
-    noise = @noise(index, start)
-    hear(noise)
-    @heard = proof_only(@heard + [noise])
+    @noises[index] = @noise(index, start)
   }
 
-  proof slips_are_noises(old self, @slips.sorted[..count], earlier, @heard, audio.size)
+  proof slips_are_noises(old self, @slips.sorted[..count], @noises[..count], audio.size)
 
   spec ran = self
   if @now.floor_mod(tick) == 0 { @free_finished_voices() }
   proof freeing_ends_a_run(old self, ran, self)
+  count
 }
 
 // One of the slips of the last run, which began at `start`.
@@ -578,7 +607,7 @@ fn out_of_time() -> never { panic("a mixer can render 2^63 samples") }
 
 // Renders some samples of one tick. Their slips are left at the start of `slips.sorted`, and it
 // returns how many there are.
-fn Mixer.run<S: Sample>(edit self, edit audio: [S]) -> Size {
+fn Mixer.run(edit self, edit audio: [Stereo], is_stereo: Bool) -> Size {
   require audio.size <= tick
   proved require @can_run(audio.size)
 
@@ -602,7 +631,7 @@ fn Mixer.run<S: Sample>(edit self, edit audio: [S]) -> Size {
     @pace.slide,
     @now.floor_mod(tick),
     edit @mix[..audio.size],
-    edit @right_mix[..if S.is_stereo { audio.size } else { 0 }],
+    edit @right_mix[..if is_stereo { audio.size } else { 0 }],
     edit audio,
     edit @slips,
   )
@@ -610,7 +639,7 @@ fn Mixer.run<S: Sample>(edit self, edit audio: [S]) -> Size {
   count = @slips.sort(audio.size)
   proof sorting_keeps_the_slips(old self, found, @slips.sorted[..count], audio.size)
 
-  @tail.mix_into(edit audio)
+  @tail.mix_into(edit audio, is_stereo)
   @now += audio.size
   if @now.floor_mod(tick) == 0 { racks.end_tick(edit @banks) }
   prove every voice in 0..@roster.owners.size {

@@ -3,7 +3,7 @@
 import ./banks { Bank }
 import ./friction { Wait }
 import ./rows { Row, tick, zeros }
-import ./samples { Sample }
+import ./samples { Stereo }
 import ./slips { Slip, Slips }
 import ./voices { max_voices }
 
@@ -23,17 +23,17 @@ pub spec fn are_slips_of(
 }
 
 // Fills `audio` with the next samples, which start at this one of a tick. The mixes are scratch
-// space.
-internal inline fn run<S: Sample>(
+// space. In mono, `right_mix` is empty, and the sound is left in `left`.
+internal inline fn run(
   edit rack: [Bank],
   slide: Wait,
   start: Size,
   edit mix: [Row],
   edit right_mix: [Row],
-  edit audio: [S],
+  edit audio: [Stereo],
   edit found: Slips,
 ) {
-  require mix.size == audio.size, right_mix.size == if S.is_stereo { audio.size } else { 0 }
+  require mix.size == audio.size, right_mix.is_empty() or right_mix.size == audio.size
   proved require audio.size <= min(slide + 1, tick - start) and found.waiting().is_empty()
   proved require every index, bank in rack {
     bank.first_voice == index * max_voices
@@ -46,11 +46,11 @@ internal inline fn run<S: Sample>(
   claim are_slips_of(found.waiting(), old rack, rack.size, audio.size, slide)
   claim found.sorted.size == (old found).sorted.size
   claim if every bank in old rack { bank.is_idle() } {
-    every sample in audio { sample.is_zero() }
+    every sample in audio { identical(sample, Stereo {}) }
   }
 
   if rack.all(bank => bank.is_idle()) {
-    audio.fill(S.of(0.0, 0.0))
+    audio.fill(Stereo {})
     return
   }
 
@@ -72,8 +72,8 @@ internal inline fn run<S: Sample>(
   }
 
   for sample, row in mix {
-    right: F32 = if S.is_stereo { rows.total(right_mix[sample]) } else { 0.0 }
-    audio[sample] = S.of(rows.total(row), right)
+    right: F32 = if right_mix.is_empty() { 0.0 } else { rows.total(right_mix[sample]) }
+    audio[sample] = Stereo { left: rows.total(row), right }
   }
 }
 

@@ -3,36 +3,26 @@
 // A left and right pair, which counts as one sample.
 pub data Stereo { left: F32 = 0.0, right: F32 = 0.0 }
 
-// `first` is the mono sound, or else the left ear's. `right` is ignored in mono.
+// The engine always works in pairs. In mono, it leaves the sound in `left`.
 pub trait Sample: Plain {
   const is_stereo: Bool
 
-  of(first: F32, right: F32) -> Self
+  of(pair: Stereo) -> Self
     claim never panics
     claim terminates
-    claim if identical((first, right), (0.0, 0.0)) { result.is_zero() }
-
-  plus(self, first: F32, right: F32) -> Self
-    claim never panics
-    claim terminates
+    claim if identical(pair, Stereo {}) { result.is_zero() }
 
   spec is_zero(self) -> Bool
 }
 
 F32 is Sample {
   is_stereo = false
-  fn of(first: F32, _right: F32) -> F32 { first }
-  fn plus(self, first: F32, _right: F32) -> F32 { self + first }
+  fn of(pair: Stereo) -> F32 { pair.left }
   spec fn is_zero(self) -> Bool { identical(self, 0.0) }
 }
 
 pub Stereo is Sample {
   is_stereo = true
-  fn of(first: F32, right: F32) -> Stereo { Stereo { left: first, right } }
-
-  fn plus(self, first: F32, right: F32) -> Stereo {
-    Stereo { left: @left + first, right: @right + right }
-  }
-
+  fn of(pair: Stereo) -> Stereo { pair }
   spec fn is_zero(self) -> Bool { identical(@left, 0.0) and identical(@right, 0.0) }
 }

@@ -5,7 +5,7 @@
 
 import ./materials { SampleRate }
 import ./places { Gains }
-import ./samples { Sample }
+import ./samples { Stereo }
 
 pub type Tail {
   mono_slope: F32 = 0.0,
@@ -32,14 +32,16 @@ pub fn Tail.add(edit self, last_sample: F32, gains: Gains, rate: SampleRate) {
   @samples_left = rate / 500
 }
 
-pub fn Tail.mix_into<S: Sample>(edit self, edit audio: [S]) {
+// In mono, the sound is in `left`.
+pub fn Tail.mix_into(edit self, edit audio: [Stereo], is_stereo: Bool) {
   claim @has_run_down_from(old self, audio.size)
   claim every at in old @samples_left..audio.size { identical(audio[at], (old audio)[at]) }
 
-  first_slope = if S.is_stereo { @left_slope } else { @mono_slope }
+  first_slope = if is_stereo { @left_slope } else { @mono_slope }
   for edit sample in audio {
     if @samples_left == 0 { return }
     @samples_left -= 1
-    sample = sample.plus(first_slope * F32(@samples_left), @right_slope * F32(@samples_left))
+    sample.left += first_slope * F32(@samples_left)
+    sample.right += @right_slope * F32(@samples_left)
   }
 }

@@ -1,5 +1,6 @@
 #!/bin/sh
-# Adds the package to a new program, as a game would, and releases the README's example.
+# Adds the package to a new program, as a game would, and releases the README's example, with
+# a block of each kind rendered as an audio callback would.
 set -e
 package=$PWD
 work=$(mktemp -d)
@@ -9,6 +10,17 @@ stet new "$work/game" tool empty
 cd "$work/game"
 rm -f src/main.tests
 sed -n '/^```stet$/,/^```$/{/^```/!p}' "$package/README.md" > src/main.stet
+sed -i 's/^fn main() {$/&\n  call_back()/' src/main.stet
+cat >> src/main.stet <<'END'
+
+fn call_back() {
+  var mixer = Mixer(8000, voices: 1), mono = [F32(0); 40], stereo = [Stereo {}; 40], last = 0
+  mixer.move(mixer.add(creaks.door), speed: 1.0, pressure: 1.0)
+  mixer.render_with(edit mono, noise => { last = noise.sample })
+  mixer.render_with(edit stereo, noise => { last = noise.sample })
+  if last >= 40 { Console.print("called back") }
+}
+END
 
 # A game is warned of the README's two panics, and of no unproved guard.
 stet add "$package" game/creaks > "$work/added" 2>&1
@@ -21,3 +33,4 @@ stet release > "$work/released" 2>&1 || { cat "$work/released"; exit 1; }
 if grep '^Proved' "$work/released"; then exit 1; fi
 out/main > "$work/heard"
 grep -q '^a creak of ' "$work/heard"
+grep -q '^called back$' "$work/heard"

@@ -70,15 +70,9 @@ spec fn is_noise_of(noise: Noise, slip: Slip, before: Mixer) -> Bool {
     and identical(noise.place, before.place_of(noise.object))
 }
 
-// Whether `noises` is `earlier`, and then a noise for each slip of a run that began with `before`.
-spec fn adds_noises(noises: [Noise], earlier: [Noise], found: [Slip], before: Mixer) -> Bool {
-  noises.size == earlier.size + found.size and every at, noise in noises {
-    if at < earlier.size {
-      identical(noise, earlier[at])
-    } else {
-      is_noise_of(noise, found[at - earlier.size], before)
-    }
-  }
+// Whether there's a noise for each slip of a run that began with `before`.
+spec fn are_noises_of(noises: [Noise], found: [Slip], before: Mixer) -> Bool {
+  noises.size == found.size and every at, noise in noises { is_noise_of(noise, found[at], before) }
 }
 
 proof fn rubbing_adds_up(first: Mixer, second: Mixer, third: Mixer) {
@@ -144,25 +138,16 @@ proof fn sorting_keeps_the_slips(mixer: Mixer, found: [Slip], sorted: [Slip], sa
 }
 
 // A run's slips are its noises.
-proof fn slips_are_noises(
-  mixer: Mixer,
-  found: [Slip],
-  earlier: [Noise],
-  noises: [Noise],
-  samples: Int,
-) {
-  require mixer.will_find(found, samples)
-  require adds_noises(noises, earlier, found, mixer)
+proof fn slips_are_noises(mixer: Mixer, found: [Slip], noises: [Noise], samples: Int) {
+  require mixer.will_find(found, samples), are_noises_of(noises, found, mixer)
 
-  spec later = noises[earlier.size..]
+  claim mixer.will_make(noises, samples)
 
-  claim mixer.will_make(later, samples) and identical(noises, earlier + later)
-
-  prove every at, slip in found { is_noise_of(later[at], slip, mixer) }
-  prove every at, noise in later { mixer.voice_of(noise.object) == Int(found[at].voice) }
-  prove mixer.are_due(later, samples)
-  prove mixer.are_complete(later, samples)
-  prove mixer.are_in_order(later)
+  prove every at, slip in found { is_noise_of(noises[at], slip, mixer) }
+  prove every at, noise in noises { mixer.voice_of(noise.object) == Int(found[at].voice) }
+  prove mixer.are_due(noises, samples)
+  prove mixer.are_complete(noises, samples)
+  prove mixer.are_in_order(noises)
 }
 
 // The noises of one stretch of samples, and then those of the next, are the noises of both.
