@@ -1,5 +1,5 @@
-import creaks { Material, Mixer, Tone }
-import ./helpers { record }
+import creaks { Direction, Material, Mixer, Place, Tone }
+import ./helpers { record, record_stereo }
 
 // The slips land on the tones' own period, so the ringing builds up with each one.
 test "the longest ring that's allowed, driven at its own pitch, still ends in exact silence" {
@@ -53,4 +53,25 @@ test "a material of any floats is either refused, or plays finite audio" (
   object = mixer.add(Material { roughness: each(roughness, 0.5), tones: [tone] }) catch _ { return }
   mixer.move(object, speed: 1.0, pressure: 1.0)
   expect record(edit mixer, 200).audio.all(sample => sample.is_finite())
+}
+
+test "whatever places a game sends, the audio is finite and no noise is louder than its strength" (
+  steps: List<(Bool, [F32; 3], [F32; 3])>,
+) {
+  var mixer = Mixer(8000, voices: 1)
+  door = mixer.add(creaks.door)
+  mixer.move(door, speed: 1.0, pressure: 1.0)
+  for (is_listener, [x, y, z], ear) in steps {
+    place = Place(x, y, z) catch _ { Place(100_000.0, -100_000.0, 100_000.0) }
+    right_ear = Direction(ear[0], ear[1], ear[2]) catch _ { Direction(1.0, -1.0, 1.0) }
+    if is_listener { mixer.move_listener(place, right_ear) } else { mixer.place(door, place) }
+
+    heard = record_stereo(edit mixer, 60)
+    expect heard.audio.all(pair => pair.left.is_finite() and pair.right.is_finite())
+    expect not heard.noises.is_empty()
+    for noise in heard.noises {
+      expect 0.0 < noise.loudness <= noise.strength
+        and 0.0 < noise.loudness_at(place) <= noise.strength
+    }
+  }
 }

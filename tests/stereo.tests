@@ -127,3 +127,24 @@ test "an audio callback is passed what `render` returns, in stereo too" {
   expected = record_stereo(edit mixer, audio.size)
   expect noises == expected.noises and audio[..] == expected.audio and noises.size == 6
 }
+
+type Crowd = Int where 1 <= it <= 300
+
+// The crowd shares the object's lane, so its modes move up and down in the middle of its glide.
+test "once a crowd has gone, a gliding object sounds as it would have alone, to the bit" (
+  size: Crowd,
+) {
+  var alone = Mixer(8000, voices: 301)
+  door = alone.add(creaks.door)
+  var crowded = copy alone
+  below = List.filled_by(size, index => crowded.start_at(Place(F32(index), 1.0, 0.0)))
+  alone.move(door, speed: 1.0, pressure: 1.0)
+  crowded.move(door, speed: 1.0, pressure: 1.0)
+  alone.place(door, Place(-3.0, 0.0, 1.0))
+  crowded.place(door, Place(-3.0, 0.0, 1.0))
+  expect record_stereo(edit crowded, 40).audio != record_stereo(edit alone, 40).audio
+
+  for object in below { expect crowded.remove(object) }
+  expect record_stereo(edit crowded, 16).noises == record_stereo(edit alone, 16).noises
+  expect record_stereo(edit crowded, 150) == record_stereo(edit alone, 150)
+}
