@@ -1,6 +1,6 @@
 // This file is only here for its proofs. A function that takes a closure is proved for the closures
 // that it's given, so this gives it one that a game's audio callback might.
-import ./creaks { Mixer, Noise, Stereo }
+import ./creaks { Direction, Mixer, Noise, Object, Place, Stereo }
 
 // Renders a block, and returns the loudest noise in it.
 pub fn render_in_a_callback(edit mixer: Mixer, edit audio: [F32]) -> Noise? {
@@ -36,6 +36,25 @@ pub fn render_stereo_in_a_callback(edit mixer: Mixer, edit audio: [Stereo]) -> N
   })
 
   loudest
+}
+
+// A callback can make its places too, and ask how loud a noise is at one.
+pub fn place_in_a_callback(
+  edit mixer: Mixer,
+  object: Object,
+  noise: Noise,
+  x: F32,
+  y: F32,
+  z: F32,
+) -> F32 {
+  claim never allocates
+  claim never frees
+  claim never panics
+  claim terminates
+
+  mixer.place(object, Place(x, y, z))
+  mixer.move_listener(Place(x, y, z), right_ear: Direction(x, y, z))
+  noise.loudness_at(Place(x, y, z))
 }
 
 // `render` is generic too, so this gives it each kind of sample.
