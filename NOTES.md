@@ -56,6 +56,8 @@ None.
   at its gains.
 - Of voices that are equally quiet, the lowest numbered is dropped.
 - A dropped object doesn't come back by itself when a voice is freed, but at its next `move`.
-- A slip of a material whose gains are all 0 isn't reported.
+- A slip of a material whose gains are all 0 isn't reported. One that's only far away is, however
+  faint, unless its loudness rounds to 0.
+- A direction's length is rounded to an F32 before it's judged, so (0, 1.2, 1.6) is accepted.
 - The same calls give the same sound. An object's randomness comes from the order in which it was
   added, so adding objects in another order changes their creaks.

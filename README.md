@@ -2,6 +2,7 @@
 Creaking doors, floorboards and ropes, synthesized from a game's motion. Each sounding object runs
 its own stick-and-slip model in one SIMD lane, so a door that's eased open pops and groans, and one
 that's flung squeals. With the audio comes a timed noise for each slip, for your creatures to hear.
+Objects and the listener can have places, and the audio can be mono or stereo.
 
 ## Using it
 Add the package with `stet add PATH/TO/THIS/FOLDER game/creaks`.
@@ -43,7 +44,9 @@ fn main() {
 | `Mixer(sample_rate, voices)` | Makes a mixer, at 8000 to 192,000 Hz. `voices` is the most objects that can sound at once. |
 | `add(material)` | Adds an object, and returns its name in this mixer. You can add more objects than there are voices. |
 | `move(object, speed, pressure)` | Sets its motion until the next `move`. Speed is from -1 to 1, and pressure from 0 to 1, so scale and clamp what your physics gives you. Anything else fails. |
-| `render(edit audio)` | Fills a block of any size with mono audio, which isn't clipped, and returns its noises, earliest first. |
+| `place(object, place)` | Gives it a place, or takes that away with `none`. It fails for an object that's been removed. |
+| `move_listener(place, right_ear)` | Sets the listener's place, and the direction of its right ear. They start as (0, 0, 0) and (1, 0, 0). |
+| `render(edit audio)` | Fills a block of any size with audio, which isn't clipped, and returns its noises, earliest first. A block of `F32`s is mono, and one of `Stereo` pairs is stereo. Each pair counts as one sample, and any block may be either. |
 | `render_with(edit audio, hear)` | Does the same for an audio callback. It passes each noise to a closure, and doesn't allocate. |
 | `remove(object)` | Forgets an object, and cuts off its sound. |
 | `has_voice(object)`, `now` | Say whether an object has a voice, and how many samples have been rendered. |
@@ -51,12 +54,25 @@ fn main() {
 - **A material** has a `roughness` from 0, which sings, to 1, which crackles, and one to six tones.
   A tone has a pitch in `hertz` from 20 to under half the sample rate, a `decay` of 0.001 to 10
   seconds in which it falls by 60 dB, and a `gain` from 0 to 1.
+- **A place** is `Place(x, y, z)`, in metres, which fails unless each is from -100,000 to 100,000.
+  `Direction(x, y, z)` fails unless its length is from 0.5 to 2, which is otherwise ignored. An object
+  starts with no place, and is then always where the listener is.
+- **An object's level** is 1 within a metre of the listener, and beyond that 1 divided by its
+  distance. Its *side* is how many metres it lies toward the right ear, times its level. Its gain is
+  the level in mono, level × √(1 − 0.96 × side) on the left, and level × √(1 + 0.96 × side) on the
+  right.
+- **Gains glide** to their new values in 20 ms, so nothing clicks. An object that gains a voice starts
+  at its gains. So in each frame, move the listener and place the objects before you `move` them.
 - **A noise** is one slip: its `object`, its `sample` on the mixer's count, and its `loudness`, which
-  is the jump that it made in the audio. A squeal is hundreds of them a second. Distance is up to you.
+  is the jump that it made, or would have made, in the mono audio. A squeal is hundreds of them a
+  second. Its `strength` is its loudness at level 1, and its `place` is the one that its object had
+  then, or else the listener's. `loudness_at(place)` says how loud it is to a creature there.
 - **When voices run out,** the quietest object is dropped, which may be the one that's asking. It
   makes no noises until it has a voice again, and it asks each time that it's moved. So call `move`
   for each moving object in every frame. Each call is judged by itself, so move those that have a
-  voice first. Otherwise one may be cut off on the strength of its last frame's motion.
+  voice first. Otherwise one may be cut off on the strength of its last frame's motion. Objects are
+  judged at their level for the listener, so one that's far from the player may be dropped, and make
+  no noises, though a creature is beside it.
 - **Without a voice,** an object's strain still follows its motion, though it may differ from the
   plain version's by rounding. If it has gone far enough to slip by its next `move`, that slip is
   lost. It makes no sound and no noise, and the object goes on from no strain at that `move`. A
@@ -76,7 +92,8 @@ fn main() {
 ## The demo
     stet build demo/main.stet -o tmp/demo && tmp/demo tmp/house.wav
 
-This writes nine seconds of a door, a board and a rope, and prints which of them woke the creature.
+This writes nine seconds of stereo, in which the player walks past a door, a board and a rope, and
+prints which of them woke the creature in the cellar.
 
 ## Speed
     stet build bench/storm.stet -o tmp/storm && time tmp/storm 10
@@ -96,26 +113,36 @@ it to be far slower without AVX2.
 | 2048 | 2048 | 3.5% | 5.8% |
 
 About two thirds of the storm's time goes to ringing the tones of the objects that have a voice, so
-materials with fewer tones cost less. A voice takes about 260 bytes and an object about 80. A material
+materials with fewer tones cost less. A voice takes about 510 bytes and an object about 100. A material
 takes 17, and 12 for each tone, and objects of the same material usually share those.
+
+Those times are for mono, with nothing placed. `tmp/storm 10 256 stereo` plays the storm in stereo,
+with everything placed and a walking listener. On a Xeon, that took about 1.8 times as long with
+AVX-512, and 1.9 times with AVX2. Mono costs about 1.4 times as much once objects are placed.
 
 ## What's proved
 The claims are in engine/mixers.stet. The *plain version* that they speak of runs one object, one
-sample at a time, and is in engine/rubbing.stet, ringing.stet and playing.stet.
+sample at a time, and is in engine/rubbing.stet, ringing.stet, gliding.stet and playing.stet.
 
-- **Nothing stops a game in its audio callback.** `move` and `remove` never panic, and `move` and
-  `render_with` always end. No index or sum in the package can fail. Its only two panics are for a
-  mixer that's asked for 2^32 objects, tones or voices, or for its 2^63rd sample.
-- **The noises are the plain version's, whatever the block size.** Each of its slips that has any
-  loudness is reported once, in order, with its object, sample and loudness, and nothing else is. A
-  block also leaves each voice's surfaces and tones as the plain version does, and frees the same
-  voices at the same samples.
+- **Nothing stops a game in its audio callback.** `move`, `place`, `move_listener` and `remove` never
+  panic. The first three and `render_with` always end. No index or sum in the package can fail. Its
+  only two panics are for a mixer that's asked for 2^32 objects, tones or voices, or for its 2^63rd
+  sample.
+- **The noises are the plain version's, whatever the block size, in mono or stereo.** Each of its
+  slips that has any loudness is reported once, in order, with its object, sample, loudness, strength
+  and place, and nothing else is. A block also leaves each voice's surfaces, tones and gains as the
+  plain version does, and frees the same voices at the same samples.
+- **`place` and `move_listener` only start glides.** They drop nobody, and leave every object's
+  surfaces and tones as they were. Each voice is always heading for the gains that its object's place
+  and the listener give it, and starts at them. A glide begins where the gains are, isn't restarted
+  by the same gains, and changes none by more than 0.01 in a sample.
+- **A noise's loudness at a place** is its strength times its level from there.
 - **A voice's tones are struck by just its own slips,** at their samples and sizes.
 - **A dropped, removed or resting object alerts nobody,** in `render` or in `render_with`.
 - **When voices run out, the one that counts as quietest is dropped.** `move` gives a newcomer a
   free voice if there is one. Otherwise it takes the voice that's quietest at that moment, if and
-  only if that's quieter than the newcomer. Loudness is as NOTES.md defines it, and isn't proved to
-  match what's heard.
+  only if that's quieter than the newcomer. Loudness is as NOTES.md defines it, at the level that
+  each is heading for, and isn't proved to match what's heard.
 - **An object that's counted as having trembled for a second drops nobody** when it's moved, and is
   then only as loud as its ringing.
 - **One object doesn't disturb another.** Apart from that dropping, `add`, `move` and `remove` leave
@@ -125,29 +152,35 @@ sample at a time, and is in engine/rubbing.stet, ringing.stet and playing.stet.
   `move` finds it with what it has gathered since, worked out in one sum, or with no strain if that
   was enough to slip. Turning back undoes strain as it does with a voice, and rest keeps it.
 - **An object keeps its own material** from its `add` to its `remove`, and that's what its voice
-  plays. It starts with no strain, whatever was removed before it.
-- **A free voice has no tones,** and the room that it left adds exactly 0 to its lane, as long as
-  the lane's sound is finite. Once no object has had a voice for 2 ms, every sample is exactly zero,
-  even in the middle of a block. Only a voice that's dropped or removed starts a glide.
-- **`move` and `add` fail exactly when** the object is unknown or a number is outside the limits
-  above, and then change nothing.
-- **`move` and `render_with` never allocate** or free memory.
+  plays. It starts with no strain and no place, whatever was removed before it.
+- **A free voice has no tones,** and in mono with nothing placed, the room that it left adds exactly
+  0 to its lane, as long as the lane's sound is finite. Once no object has had a voice for 2 ms, every
+  sample is exactly zero, in mono or in both ears, even in the middle of a block. Only a voice that's
+  dropped or removed starts a glide to zero.
+- **`move`, `add`, `place`, `Place` and `Direction` fail exactly when** the object is unknown or a
+  number is outside the limits above, and then change nothing.
+- **`move`, `place`, `move_listener` and `render_with` never allocate** or free memory. Nor do
+  `Place`, `Direction` and `loudness_at`.
 
-What's said of `render_with` is proved with the closures that this package, proved.stet and the
-benchmark pass it. Whether your own closure panics, ends or allocates is up to you. Running out of
+What's said of `render_with` is proved for `F32` and `Stereo`, with the closures that this package,
+proved.stet and the benchmark pass it. Whether your own closure panics, ends or allocates is up to you. Running out of
 memory, in `Mixer`, `add`, `remove` or `render`, isn't covered.
 
 ## What's only tested
-- **Adding up the audio.** The proofs stop at each lane's sum of its tones. Tests show that the
-  audio matches a second plain version (tests/plain.stet) to 0.0001, with the same noises, and that
-  it's the same, bit for bit, whatever the block size. While no voice is cut off, it can be rebuilt
-  from the noises and the materials alone, and a noise's loudness is the jump that it made.
+- **Adding up the audio, and multiplying it by the gains.** The proofs stop at each voice's tones and
+  gains, or in mono with nothing placed, at each lane's sum of its tones. Tests show that the audio
+  matches a second plain version (tests/plain.stet) to 0.0001, in mono and in each ear, with the same
+  noises. It's the same, bit for bit, whatever the block size, and whichever earlier blocks were
+  stereo. No leap of an object or the listener makes it click. While nothing is placed and no voice
+  is cut off, it can be rebuilt from the noises and the materials alone, and a noise's loudness is
+  the jump that it made.
 - **That an object at rest does fade.** It's proved to be silenced and freed once it's faint enough.
   That every allowed tone shrinks, and that the longest ring ends, is tested.
-- **A dropped voice's glide to zero,** and that it then leaves no trace in the audio while others
-  play on.
+- **A dropped voice's glide to zero** in each ear, and that it then leaves no trace in the audio while
+  others play on.
 - **The formulas that the claims share with the code:** a tone's pitch and decay, a material's total
-  gain, and the estimate of how loud a motion will be. For the stock materials at five speeds, one
+  gain, scaling the right ear's direction to a length of 1, and the estimate of how loud a motion
+  will be. For the stock materials at five speeds, one
   pressure and 8000 Hz, an object that would sound 3 dB louder gets the voice. That isn't so of all.
 - **Counting a trembling object's second,** with a voice or without, so that it gives way on time to
   one that can be heard, while one that rattles aloud or gets going doesn't.
@@ -156,5 +189,6 @@ memory, in `Mixer`, `add`, `remove` or `render`, isn't covered.
 - **That the audio is always finite.**
 - **The built vector code,** which is compared with the plain version, with up to 2048 voices. Four
   minutes of the storm have to give fixed digests of audio and noises, with 256 voices and with 2000.
-- **That a game can add the package** and release the example above, without proving the engine
-  again.
+  Those are the digests from before there were places. The stereo storm has its own.
+- **That a game can add the package** and release the example above, or an audio callback, without
+  proving the engine again.
