@@ -118,7 +118,8 @@ takes 17, and 12 for each tone, and objects of the same material usually share t
 
 Those times are for mono, with nothing placed. `tmp/storm 10 256 stereo` plays the storm in stereo,
 with everything placed and a walking listener. On a Xeon, that took about 1.8 times as long with
-AVX-512, and 1.9 times with AVX2. Mono costs about 1.4 times as much once objects are placed.
+AVX-512, and 1.9 times with AVX2. Once objects are placed, mono costs more too, though less than
+stereo.
 
 ## What's proved
 The claims are in engine/mixers.stet. The *plain version* that they speak of runs one object, one

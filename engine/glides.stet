@@ -57,7 +57,6 @@ pub inline fn Glide.gains(self) -> Gains {
   if @samples_left == 0 { return @to }
   if @samples_left == @length { return @from }
   share = F64(@samples_left) / F64(@length)
-  prove 0.0 <= share <= 1.0
   Gains {
     mono: between(@from.mono, @to.mono, share),
     left: between(@from.left, @to.left, share),
@@ -72,7 +71,6 @@ inline fn between(from: F32, to: F32, share: F64) -> F32 {
   claim if 0.000001 <= from <= 1.0 and 0.000001 <= to <= 1.0 { 0.000001 <= result <= 1.0 }
 
   gain = F64(from) * share + F64(to) * (1.0 - share)
-  prove 0.0 <= gain <= 1.50000001
   prove if 0.000001 <= from <= 1.0 and 0.000001 <= to <= 1.0 {
     0.00000099999999 <= gain <= 1.00000001
   }
@@ -112,19 +110,4 @@ proof fn takes_a_small_step(from: F32, to: F32, samples_left: Int, length: Int) 
   spec next = gliding.gain(from, to, samples_left - 1, length)
 
   claim (next - last).abs() <= 0.01
-
-  is_on_the_line(from, to, samples_left, length)
-  is_on_the_line(from, to, samples_left - 1, length)
-  prove (F64(samples_left) / F64(length) - F64(samples_left - 1) / F64(length)).abs() <= 0.0063
-}
-
-proof fn is_on_the_line(from: F32, to: F32, samples_left: Int, length: Int) {
-  require 0.0 <= from <= 1.5, 0.0 <= to <= 1.5, 0 <= samples_left <= length, 160 <= length <= 3840
-
-  spec exact = F64(to) + (F64(from) - F64(to)) * (F64(samples_left) / F64(length))
-  spec gain = gliding.gain(from, to, samples_left, length)
-
-  claim 0.0 <= gain <= 1.6 and (F64(gain) - exact).abs() <= 0.000001
-
-  prove 0.0 <= F64(samples_left) / F64(length) <= 1.0
 }

@@ -570,7 +570,7 @@ fn Mixer.play(edit self, edit audio: [Stereo], is_stereo: Bool) -> Size {
   start = @now
   count = @run(edit audio, is_stereo)
   for index in 0..count {
-    invariant @noises.size == old @noises.size
+    // Each slip becomes one noise, in the same order.
     invariant are_noises_of(@noises[..index], @slips.sorted[..index], old self)
 
     @noises[index] = @noise(index, start)

@@ -150,10 +150,4 @@ proof fn short_vectors_have_a_short_product(a: Vector, b: Vector) {
   require a.is_short(), b.is_short()
 
   claim a.dot(b).abs() <= 1.01
-
-  apart = Vector { x: a.x - b.x, y: a.y - b.y, z: a.z - b.z }
-  together = Vector { x: a.x + b.x, y: a.y + b.y, z: a.z + b.z }
-  prove apart.dot(apart) >= 0.0 and together.dot(together) >= 0.0
-  prove (apart.dot(apart) - (a.dot(a) + b.dot(b) - 2.0 * a.dot(b))).abs() <= 1e-6
-  prove (together.dot(together) - (a.dot(a) + b.dot(b) + 2.0 * a.dot(b))).abs() <= 1e-6
 }

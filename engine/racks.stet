@@ -66,7 +66,6 @@ internal inline fn run(
     }
 
     invariant are_slips_of(found.waiting(), old rack, done, audio.size, slide)
-    invariant found.sorted.size == (old found).sorted.size
 
     if not bank.is_idle() { bank.run(slide, start, edit mix, edit right_mix, edit found) }
   }

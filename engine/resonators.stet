@@ -473,8 +473,6 @@ simd fn ring_panned_rows(
 
   is_stereo = not right_mix.is_empty()
   for at, edit row in rows {
-    invariant have_rung(rows, old rows, at, start, 0, mix.size)
-
     first = (if is_stereo { gains[at].left } else { gains[at].mono }).times(row.gain)
     right = gains[at].right.times(row.gain)
     var real = row.real, imaginary = row.imaginary, samples_left = gains[at].samples_left

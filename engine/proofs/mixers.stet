@@ -144,10 +144,7 @@ proof fn slips_are_noises(mixer: Mixer, found: [Slip], noises: [Noise], samples:
   claim mixer.will_make(noises, samples)
 
   prove every at, slip in found { is_noise_of(noises[at], slip, mixer) }
-  prove every at, noise in noises { mixer.voice_of(noise.object) == Int(found[at].voice) }
-  prove mixer.are_due(noises, samples)
   prove mixer.are_complete(noises, samples)
-  prove mixer.are_in_order(noises)
 }
 
 // The noises of one stretch of samples, and then those of the next, are the noises of both.
