@@ -1,7 +1,6 @@
 // The plain version: one object and one sample at a time, with branches and no blocks. It calls
 // nothing of the package's. Its sums are in F32 and in the package's order, because a slip that's
 // a hair from its threshold has to round the same way to fall on the same sample.
-import arrays
 import creaks { Material, Noise, Object }
 import math { tau }
 
@@ -109,7 +108,7 @@ pub fn PlainMixer.move(edit self, object: Int, speed: F32, pressure: F32) {
     voice = @voices.find(none) else @drop_quieter_than(power) else return
     @voices[voice] = object
     @things[object].heading_for = gains
-    @things[object].gains = arrays.map(gains, gain => F64(gain))
+    @things[object].gains = [F64(gains[0]), F64(gains[1]), F64(gains[2])]
     @things[object].steps_left = 0
   }
 }
