@@ -192,4 +192,4 @@ memory, in `Mixer`, `add`, `remove` or `render`, isn't covered.
   minutes of the storm have to give fixed digests of audio and noises, with 256 voices and with 2000.
   Those are the digests from before there were places. The stereo storm has its own.
 - **That a game can add the package** and release the example above, or an audio callback, without
-  proving the engine again.
+  proving the engine again. That takes two minutes, so run `sh slow/import.sh` by hand.
