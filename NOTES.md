@@ -1,7 +1,10 @@
 # Notes
 
 ## Open questions
-None.
+- **May an object that's ringing as it goes out of range take 20 ms to fall silent?** Out of range
+  is to be silent, with no noises. But stopping in the middle of a wave is a click, which rule 12
+  forbids. So it glides to silence, and by rule 2 its slips are reported while they can be heard. A
+  change of range does the same, or the player would hear a click that no creature did.
 
 ## Rules that must always hold
 1. Every slip falls on the same sample as in the plain version, however I cut the audio into blocks.
@@ -27,6 +30,10 @@ None.
     Whether a block is mono or stereo changes no noise and no later sample.
 14. Placing, moving the listener and rendering in stereo can run in my audio callback, with no heap
     and no panic.
+15. A game that sets no range gets the audio and the noises that it got before there were ranges, to
+    the bit, and about as fast.
+16. An object that's out of range never takes a voice from another object.
+17. I can set the range in my audio callback, with no heap and no panic.
 
 ## Other rules
 - A speed under 0.0001 or a pressure under 0.001 is rest, so that a game's damping can't hold a voice
@@ -38,8 +45,8 @@ None.
   in motion counts toward that.
 - When voices run out, an object's loudness is the greater of how hard it's ringing and how hard its
   present motion would keep it ringing, on average, with its sound multiplied by the level that it's
-  heading for. Its side doesn't count. The object that asks for a voice is judged with the rest, and
-  loses a tie.
+  heading for, which is 0 out of range. Its side doesn't count. The object that asks for a voice is
+  judged with the rest, and loses a tie.
 - An object that has turned back twice since its last slip, heard or lost, is trembling. A new one
   faces forward, so a first move backward is a turn. Until its second is up, it's expected to go as
   far for each slip as it has trembled without one. That second passes with a voice or without.
@@ -49,15 +56,19 @@ None.
 - A voice that's dropped or removed glides to zero in 2 ms, in place of a click, in each ear from what
   that ear last heard. That makes no noise event. If another is cut off meanwhile, what's left of the
   first joins its glide. So with a cut every 32 samples at 48 kHz, the first takes 11 ms to fall by
-  60 dB.
+  60 dB. Cutting off a voice that the range has silenced leaves that glide alone.
 - When an object with a voice gets new gains, each glides there in a straight line from where it is,
   over 20 ms, rounded down to whole samples. The next sample takes the first step. A call that leaves
   it heading for the same three gains doesn't restart the glide. An object that gains a voice starts
   at its gains.
+- An object that's ringing glides in and out of range like that too. Each call counts, so one that's
+  brought into range and out again between two samples starts a new 20 ms, from where its gains are.
+  One whose tones are all silent can't click, and crosses at once, either way.
 - Of voices that are equally quiet, the lowest numbered is dropped.
 - A dropped object doesn't come back by itself when a voice is freed, but at its next `move`.
-- A slip of a material whose gains are all 0 isn't reported. One that's only far away is, however
-  faint, unless its loudness rounds to 0.
-- A direction's length is rounded to an F32 before it's judged, so (0, 1.2, 1.6) is accepted.
+- A slip of a material whose gains are all 0 isn't reported. One that's far away but in range is,
+  however faint, unless its loudness rounds to 0.
+- A direction's length is rounded to an F32 before it's judged, so (0, 1.2, 1.6) is accepted. So is
+  a distance that's compared with the range, so that place is within a range of 2.
 - The same calls give the same sound. An object's randomness comes from the order in which it was
   added, so adding objects in another order changes their creaks.
