@@ -25,6 +25,7 @@ pub type Place = places.Place
 pub type Coordinate = places.Coordinate
 pub type Direction = places.Direction
 pub type BadPlace = places.BadPlace
+pub type BadRange = places.BadRange
 
 pub type Material = materials.Material
 pub type Tone = materials.Tone

@@ -5,7 +5,7 @@ part mixer_terms, proofs/mixers
 import ./banks { Bank }
 import ./friction { Contact, Motion, Pace, Pressure, Speed }
 import ./materials { BadMaterial, Body, Material, SampleRate }
-import ./places { BadPlace, Direction, Gains, Listener, Place }
+import ./places { BadPlace, BadRange, Direction, Gains, Listener, Place, Range }
 import ./playing { Playing }
 import ./racks
 import ./ringing { Ring }
@@ -400,16 +400,41 @@ pub fn Mixer.place(edit self, object: Object, place: Place?) fails BadPlace {
 }
 
 // Sets where the listener is, and which way its right ear points. Each voice glides to its new
-// gains.
+// gains. The listener keeps its range.
 pub fn Mixer.move_listener(edit self, place: Place, right_ear: Direction) {
   claim never panics
   claim terminates
   claim never allocates
   claim never frees
-  claim identical(@listener, Listener { place, right_ear })
+  claim identical(@listener, Listener { place, right_ear, range: old @listener.range })
   claim identical(@places, old @places) and @has_only_aimed(old self)
 
-  @listener = Listener { place, right_ear }
+  @set_listener(Listener { ..@listener, place, right_ear })
+}
+
+// Gives the listener a range, from 1 to 100,000 metres, or takes it away. An object that's farther
+// off than that has gains of 0, so it's silent and makes no noises once it has glided there.
+pub fn Mixer.set_range(edit self, metres: F32?) fails BadRange {
+  claim fails == (metres is some(given) and not 1.0 <= given <= 100_000.0)
+  claim if fails { identical(self, old self) }
+  claim never panics
+  claim terminates
+  claim never allocates
+  claim never frees
+  claim if succeeds { @listener.range == metres and @has_only_aimed(old self) }
+  claim identical(@listener, Listener { ..old @listener, range: @listener.range })
+  claim identical(@places, old @places)
+
+  range = if metres is some(given) { some(Range.of(given) else fail BadRange {}) } else { none }
+  @set_listener(Listener { ..@listener, range })
+}
+
+fn Mixer.set_listener(edit self, listener: Listener) {
+  claim never panics
+  claim identical(@listener, listener)
+  claim identical(@places, old @places) and @has_only_aimed(old self)
+
+  @listener = listener
   for voice in 0..@roster.owners.size {
     invariant identical(@roster.owners, old @roster.owners) and @banks.size == old @banks.size
     invariant every index, bank in @banks {

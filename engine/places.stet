@@ -59,8 +59,10 @@ inline fn level_of(offset: Vector) -> F64 {
   if distance > 1.0 { 1.0 / distance } else { 1.0 }
 }
 
-// The power of a sound that's multiplied by a level.
-pub inline fn power_at(level: F32, power: F32) -> F32 { power * (level * level) }
+// The power of a sound that's multiplied by a level. A level of 0 leaves nothing of any power.
+pub inline fn power_at(level: F32, power: F32) -> F32 {
+  if level == 0.0 { 0.0 } else { power * (level * level) }
+}
 
 pub type Direction { unit: Vector }
   claim @unit.is_short()
@@ -82,24 +84,45 @@ pub fn Direction.new(x: F32, y: F32, z: F32) -> Direction fails BadPlace {
 // What an object's sound is multiplied by.
 pub data Gains { mono: F32 = 1.0, left: F32 = 1.0, right: F32 = 1.0 }
 
+// The gains of an object that's out of range.
+pub const silence = Gains { mono: 0.0, left: 0.0, right: 0.0 }
+
 // An ear gets from 0.2 to 1.4 times the level.
 pub spec fn Gains.are_allowed(self) -> Bool {
-  0.000001 <= @mono <= 1.0 and 0.0 <= @left <= 1.5 and 0.0 <= @right <= 1.5
+  0.0 <= @mono <= 1.0 and 0.0 <= @left <= 1.5 and 0.0 <= @right <= 1.5
 }
 
 // The share of its power that the far ear loses, and the near one gains, for an object at one side.
 const separation = 0.96
 
+// How far the listener hears, in metres.
+pub type Range = F32 where 1.0 <= it <= 100_000.0
+
+// A range was refused.
+pub data BadRange {}
+
+BadRange is Shown {
+  fn text(self) -> Text { "a range must be from 1 to 100,000" }
+}
+
 pub data Listener {
   place: Place = Place { x: 0.0, y: 0.0, z: 0.0 },
   right_ear: Direction = Direction { unit: Vector { x: 1.0, y: 0.0, z: 0.0 } },
+  range: Range? = none,
+}
+
+// The distance is judged as an F32, or the rounding of 1.2 and 1.6 would put them beyond 2.
+inline fn Listener.reaches(self, offset: Vector) -> Bool {
+  range = @range else return true
+  F32(offset.length()) <= range
 }
 
 // An object that has no place is where the listener is.
 pub inline fn Listener.level_of(self, place: Place?) -> F32 {
   claim identical(result, @plain_gains(place).mono)
 
-  @place.level_at(place else return 1.0)
+  offset = @place.vector_to(place else return 1.0)
+  if @reaches(offset) { F32(level_of(offset)) } else { 0.0 }
 }
 
 pub fn Listener.gains_of(self, place: Place?) -> Gains {
@@ -108,6 +131,8 @@ pub fn Listener.gains_of(self, place: Place?) -> Gains {
   claim if place is none { identical(result, Gains {}) }
 
   offset = @place.vector_to(place else return Gains {})
+  if not @reaches(offset) { return silence }
+
   level = level_of(offset)
   toward = offset.times(level)
   prove toward.is_short()
@@ -120,12 +145,26 @@ pub fn Listener.gains_of(self, place: Place?) -> Gains {
   }
 }
 
+// Whether a place is farther from the listener than its range.
+pub spec fn Listener.is_out_of_range(self, place: Place?) -> Bool {
+  there = place else return false
+  range = @range else return false
+  (x, y, z) =
+    (F64(there.x) - F64(@place.x), F64(there.y) - F64(@place.y), F64(there.z) - F64(@place.z))
+  F32((x * x + y * y + z * z).sqrt()) > range
+}
+
 // The plain version of the gains, for claims to use.
 pub spec fn Listener.plain_gains(self, place: Place?) -> Gains {
   opaque
 
-  claim 0.000001 <= result.mono <= 1.0
+  claim if @is_out_of_range(place) {
+    identical(result, silence)
+  } else {
+    0.000001 <= result.mono <= 1.0
+  }
 
+  if @is_out_of_range(place) { return Gains { mono: 0.0, left: 0.0, right: 0.0 } }
   there = place else return Gains { mono: 1.0, left: 1.0, right: 1.0 }
   (x, y, z) =
     (F64(there.x) - F64(@place.x), F64(there.y) - F64(@place.y), F64(there.z) - F64(@place.z))

@@ -27,8 +27,9 @@ pub spec fn at_level(power: F32, level: F32) -> F32 {
 
   claim if 0.000001 <= level <= 1.0 and power >= 0.0 { result >= 0.0 }
   claim if 0.000001 <= level <= 1.0 and power == 0.0 { identical(result, power) }
+  claim if level == 0.0 { identical(result, 0.0) }
 
-  power * (level * level)
+  if level == 0.0 { 0.0 } else { power * (level * level) }
 }
 
 pub spec fn Playing.is_measured(self) -> Bool { identical(@measured_power, @ringing_power) }

@@ -1,0 +1,141 @@
+// The listener's range. Most of these use 8000 Hz and one voice, so a glide takes 160 samples.
+import creaks { BadRange, Direction, Object, Place }
+import ../engine/mixers { Mixer }
+import ./helpers { Take, chime, record, record_stereo }
+
+const loud = chime(0.5)
+const quiet = chime(0.1)
+
+fn mixer_with(range: F32?, voices: Size = 1) -> Mixer {
+  var mixer = Mixer(8000, voices)
+  mixer.set_range(range)
+  mixer
+}
+
+fn ahead(metres: F32) -> Place { Place(0.0, 0.0, metres) }
+
+// Pushed from sample 0, a chime slips at 32, and then every 36.
+fn Mixer.push(edit self, object: Object) { @move(object, speed: 0.25, pressure: 1.0) }
+
+fn Mixer.start(edit self, material: creaks.Material, place: Place?) -> Object {
+  object = @add(material)
+  @place(object, place)
+  @push(object)
+  object
+}
+
+// Whether the next 220 samples would be exact zeros, in mono and in stereo, with no noises.
+fn Mixer.stays_silent(self) -> Bool {
+  var mono = copy self, stereo = copy self
+  record(edit mono, 220).is_silent() and record_stereo(edit stereo, 220).is_silent()
+}
+
+test "an object that's out of range may have a voice, but is silent and makes no noises" {
+  var mixer = mixer_with(range: 10.0)
+  far = mixer.start(loud, ahead(20.0))
+  expect mixer.stays_silent()
+  _ = record(edit mixer, 220)
+  expect mixer.has_voice(far)
+}
+
+test "an object at exactly the range is heard in full, and its noise carries beyond it" {
+  var mixer = mixer_with(range: 5.0)
+  _ = mixer.start(loud, Place(3.0, 0.0, 4.0))
+  var twin = copy mixer
+  (mono, pair) = (record(edit mixer, 33), record_stereo(edit twin, 33).audio[32])
+  expect mono.audio[32].is_near(0.05, 0.00001)
+  expect pair.left.is_near(0.032558, 0.00001) and pair.right.is_near(0.062769, 0.00001)
+
+  [noise] = mono.noises else panic("there should be one noise")
+  expect noise.loudness.is_near(0.05, 0.00001) and noise.strength == 0.25
+  expect noise.loudness_at(Place(3.0, 0.0, 24.0)).is_near(0.0125, 0.00001)
+}
+
+test "an object just beyond the range isn't heard" {
+  var mixer = mixer_with(range: each(F32(4.99), 4.9999995))
+  _ = mixer.start(loud, Place(3.0, 0.0, 4.0))
+  expect mixer.stays_silent()
+}
+
+test "a distance is judged as an F32" {
+  var mixer = mixer_with(range: 2.0)
+  _ = mixer.start(loud, Place(0.0, 1.2, 1.6))
+  expect record(edit mixer, 33).audio[32].is_near(0.125, 0.00001)
+}
+
+test "the listener takes its range along, and always hears an object that has no place" {
+  var mixer = mixer_with(range: 10.0)
+  mixer.move_listener(Place(50.0, 0.0, 0.0), right_ear: Direction(1.0, 0.0, 0.0))
+  var near = copy mixer, unplaced = copy mixer
+  _ = near.start(loud, Place(50.0, 0.0, 8.0))
+  _ = unplaced.start(loud, none)
+  _ = mixer.start(loud, Place(0.0, 0.0, 0.0))
+  expect record(edit near, 33).audio[32] == 0.03125
+  expect record(edit unplaced, 33).audio[32] == 0.25
+  expect mixer.stays_silent()
+}
+
+test "an object that's out of range gives way to one that would be quieter" {
+  has_range = each(true, false)
+  var mixer = mixer_with(range: if has_range { some(F32(3)) } else { none })
+  far = mixer.start(loud, ahead(4.0))
+  near = mixer.start(quiet, ahead(1.0))
+  [noise] = record(edit mixer, 40).noises else panic("there should be one noise")
+  (object, loudness) = if has_range { (near, F32(0.05)) } else { (far, F32(0.0625)) }
+  expect noise.object == object and noise.sample == 32 and noise.loudness.is_near(loudness, 0.00001)
+
+  mixer.push(far)
+  expect mixer.has_voice(far) == not has_range
+}
+
+test "an object that's out of range doesn't take the voice of another that is" {
+  var mixer = mixer_with(range: 10.0)
+  first = mixer.start(quiet, ahead(30.0))
+  second = mixer.start(loud, ahead(11.0))
+  expect mixer.has_voice(first) and not mixer.has_voice(second)
+}
+
+test "a range can be taken away" {
+  var mixer = mixer_with(range: 10.0)
+  mixer.set_range(none)
+  _ = mixer.start(loud, ahead(20.0))
+  heard = record(edit mixer, 33)
+  expect heard.audio[32].is_near(0.0125, 0.00001)
+  expect heard.noises[0].loudness.is_near(0.0125, 0.00001)
+}
+
+fn harbour(ropes: Size, range: F32?) -> Take {
+  var mixer = Mixer(48_000, voices: 128)
+  mixer.set_range(range)
+  door = mixer.add(creaks.door)
+  mixer.place(door, ahead(5.0))
+  mixer.move(door, speed: 0.01, pressure: 0.7)
+  for _ in 0..ropes {
+    rope = mixer.add(creaks.rope)
+    mixer.place(rope, ahead(60.0))
+    mixer.move(rope, speed: 0.4, pressure: 1.0)
+  }
+
+  record(edit mixer, 144_000)
+}
+
+test "a hundred ropes that are out of range leave a door sounding as it does alone" {
+  set_time_limit(120s)
+  alone = harbour(ropes: 0, range: none)
+  expect harbour(ropes: 100, range: 40.0) == alone and alone.noises.size == 33
+  expect harbour(ropes: 100, range: none).noises.size == 31_257
+}
+
+test "a range is from 1 to 100,000, and any other leaves it as it was" {
+  range = each(F32(1), 100_000.0)
+  var mixer = mixer_with(range, voices: 2)
+  inside = mixer.start(loud, ahead(range))
+  _ = mixer.start(loud, Place(0.0, range / 1000.0, range))
+  var untouched = copy mixer
+
+  bad = each(F32(0.99), 0.0, -5.0, 100_001.0, F32.infinity(), F32.nan())
+  expect mixer.set_range(bad) fails BadRange {}
+  heard = record(edit mixer, 100)
+  expect heard == record(edit untouched, 100)
+  expect heard.noises.map(noise => noise.object) == [inside, inside]
+}
