@@ -4,7 +4,7 @@
 // since any block may be either.
 
 import ./materials { SampleRate }
-import ./places { Gains }
+import ./places { Gains, silence }
 import ./samples { Stereo }
 
 pub type Tail {
@@ -22,9 +22,10 @@ pub spec fn Tail.has_run_down_from(self, before: Tail, samples: Int) -> Bool {
 
 pub fn Tail.add(edit self, last_sample: F32, gains: Gains, rate: SampleRate) {
   claim @samples_left <= max(old @samples_left, rate / 500)
-  claim if last_sample == 0.0 { identical(self, old self) }
+  claim if last_sample == 0.0 or gains == silence { identical(self, old self) }
 
-  if last_sample == 0.0 { return }
+  // A voice that wasn't heard mustn't start the 2 ms again for those that were.
+  if last_sample == 0.0 or gains == silence { return }
   (before, after) = (F32(@samples_left), F32(rate / 500))
   @mono_slope = (@mono_slope * before + last_sample * gains.mono) / after
   @left_slope = (@left_slope * before + last_sample * gains.left) / after

@@ -139,3 +139,16 @@ test "a range is from 1 to 100,000, and any other leaves it as it was" {
   expect heard == record(edit untouched, 100)
   expect heard.noises.map(noise => noise.object) == [inside, inside]
 }
+
+test "cutting off a voice that's out of range doesn't draw out another's glide to zero" {
+  var mixer = mixer_with(range: 10.0, voices: 2)
+  (near, far) = (mixer.start(loud, ahead(2.0)), mixer.start(loud, ahead(20.0)))
+  _ = record(edit mixer, 33)
+  expect mixer.remove(near)
+  _ = record(edit mixer, 8)
+
+  var untouched = copy mixer
+  expect mixer.remove(far)
+  heard = record_stereo(edit mixer, 20)
+  expect heard == record_stereo(edit untouched, 20) and not heard.is_silent()
+}
