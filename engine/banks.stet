@@ -4,9 +4,10 @@ part proofs/banks
 
 import ./friction { Contact, Friction, Motion, Pace, Wait }
 import ./glides { Glide }
+import ./gliding { Gliding }
 import ./materials { Mode, SampleRate }
 import ./panners { Panner }
-import ./places { Gains }
+import ./places { Gains, silence }
 import ./playing { Playing }
 import ./resonators { Resonators }
 import ./ringing { Ring }
@@ -196,17 +197,34 @@ internal inline fn Bank.move(edit self, voice: Voice, motion: Motion, pace: Pace
   }
 }
 
-// Has a voice glide to these gains.
+// What a voice's gains are doing once it's been given these.
+pub spec fn Bank.aimed(self, voice: Int, gains: Gains, rate: Int) -> Gliding {
+  require 0 <= voice < @voices()
+
+  before = @plain(voice).gliding
+  crosses_at_once = (gains == silence) != (before.to == silence)
+    and every tone in 0..@resonators.tones(voice) { @resonators.ring(voice, tone).is_silent() }
+  aimed = before.aimed(gains, rate)
+  Gliding { ..aimed, samples_left: if crosses_at_once { 0 } else { aimed.samples_left } }
+}
+
+// Has a voice glide to these gains. One that isn't ringing can't click, so it goes in or out of
+// range at once.
 internal inline fn Bank.aim(edit self, voice: Voice, gains: Gains, rate: SampleRate) {
   proved require voice < @voices() and gains.are_allowed()
   spec before = (old self).plain(voice)
 
   claim never panics
   claim @differs_only_at(voice, old self) and identical(@resonators, old @resonators)
-  claim identical(@plain(voice), Playing { ..before, gliding: before.gliding.aimed(gains, rate) })
+  claim identical(@plain(voice), Playing {
+    ..before,
+    gliding: (old self).aimed(voice, gains, rate),
+  })
 
   var glide = copy @panner.glides[voice]
+  is_crossing = (gains == silence) != (glide.to == silence)
   glide.aim(gains, rate)
+  if is_crossing and @resonators.is_silent(voice) { glide = glide.after(glide.samples_left) }
   @panner.put(voice, glide)
 }
 

@@ -74,6 +74,12 @@ spec fn Mixer.asking_power(self, object: Object, motion: Motion) -> F32 {
   playing.at_level(@expected_power(object, motion), @gains_of(object).mono)
 }
 
+spec fn Mixer.aimed(self, voice: Int, gains: Gains) -> Gliding {
+  require @is_voice(voice)
+
+  @banks[voice / max_voices].aimed(voice % max_voices, gains, @sample_rate)
+}
+
 // Whether each voice has been aimed at its object's gains, and nothing else has happened to it.
 spec fn Mixer.has_only_aimed(self, before: Mixer) -> Bool {
   identical(self, Mixer {
@@ -92,7 +98,7 @@ spec fn Mixer.has_aimed(self, voice: Int, before: Mixer) -> Bool {
 
   plain = before.plain(voice)
   gliding = if @roster.owners[voice] is some(owner) {
-    plain.gliding.aimed(@gains_of(owner), @sample_rate)
+    before.aimed(voice, @gains_of(owner))
   } else {
     plain.gliding
   }

@@ -4,6 +4,7 @@ part mixer_terms, proofs/mixers
 
 import ./banks { Bank }
 import ./friction { Contact, Motion, Pace, Pressure, Speed }
+import ./gliding { Gliding }
 import ./materials { BadMaterial, Body, Material, SampleRate }
 import ./places { BadPlace, BadRange, Direction, Gains, Listener, Place, Range }
 import ./playing { Playing }
@@ -413,7 +414,8 @@ pub fn Mixer.move_listener(edit self, place: Place, right_ear: Direction) {
 }
 
 // Gives the listener a range, from 1 to 100,000 metres, or takes it away. An object that's farther
-// off than that has gains of 0, so it's silent and makes no noises once it has glided there.
+// off than that is silent and makes no noises. If it's ringing, it first glides to silence, so as
+// not to click.
 pub fn Mixer.set_range(edit self, metres: F32?) fails BadRange {
   claim fails == (metres is some(given) and not 1.0 <= given <= 100_000.0)
   claim if fails { identical(self, old self) }
@@ -445,7 +447,7 @@ fn Mixer.set_listener(edit self, listener: Listener) {
     invariant every other, holder in @roster.owners {
       plain = (old self).plain(other)
       gliding = if other < voice and holder is some(object) {
-        plain.gliding.aimed(@listener.plain_gains(@places[object.slot]), @sample_rate)
+        (old self).aimed(other, @listener.plain_gains(@places[object.slot]))
       } else {
         plain.gliding
       }

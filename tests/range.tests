@@ -152,3 +152,91 @@ test "cutting off a voice that's out of range doesn't draw out another's glide t
   heard = record_stereo(edit mixer, 20)
   expect heard == record_stereo(edit untouched, 20) and not heard.is_silent()
 }
+
+type Way = object | listener | range
+
+// Takes an object that's 2 metres ahead out of a range of 10, or brings it back.
+fn Mixer.cross(edit self, object: Object, way: Way, is_leaving: Bool) {
+  gap: F32 = if is_leaving { 9.0 } else { 0.0 }
+  match way {
+    :object => @place(object, ahead(2.0 + gap))
+    :listener => @move_listener(ahead(-gap), right_ear: Direction(1.0, 0.0, 0.0))
+    :range => @set_range(10.0 - gap)
+  }
+}
+
+test "a ringing object glides out of range, and is reported for just as long as it's heard" {
+  var mixer = mixer_with(range: 10.0)
+  object = mixer.start(loud, ahead(2.0))
+  _ = record(edit mixer, 52)
+  var twin = copy mixer
+
+  // Being told again doesn't put off the silence.
+  way = each(Way.all)
+  for step in 1..=160 {
+    mixer.cross(object, way, is_leaving: true)
+    (fading, whole) = (record(edit mixer, 1), record(edit twin, 1))
+    share = 1.0 - F32(step) / 160.0
+    expect fading.audio[0].is_near(whole.audio[0] * share, 1e-7)
+
+    // The slip at 212 falls on the last step, which is silent.
+    expect fading.noises.size == if step < 160 { whole.noises.size } else { 0 }
+    for noise in fading.noises { expect noise.loudness.is_near(0.125 * share, 1e-7) }
+  }
+
+  expect mixer.stays_silent() and mixer.has_voice(object)
+}
+
+test "an object goes on slipping and ringing out of range, and glides back in" {
+  var mixer = mixer_with(range: 10.0)
+  (object, way) = (mixer.start(loud, ahead(2.0)), each(Way.all))
+  var twin = copy mixer
+  mixer.cross(object, way, is_leaving: true)
+  expect record(edit mixer, 300).is_silent() and not record(edit twin, 300).is_silent()
+
+  // A visit between two samples isn't heard.
+  mixer.cross(object, way, is_leaving: false)
+  mixer.cross(object, way, is_leaving: true)
+  expect mixer.stays_silent()
+
+  mixer.cross(object, way, is_leaving: false)
+  (gliding, whole) = (record(edit mixer, 160), record(edit twin, 160))
+  expect gliding.noises.map(noise => noise.sample) == whole.noises.map(noise => noise.sample)
+  for at, sample in gliding.audio {
+    expect sample.is_near(whole.audio[at] * F32(at + 1) / 160.0, 1e-7)
+  }
+
+  expect record_stereo(edit mixer, 100) == record_stereo(edit twin, 100)
+}
+
+test "an object that isn't ringing goes out of range at once, and comes back at once" {
+  var mixer = mixer_with(range: 10.0)
+  (object, way) = (mixer.start(loud, ahead(2.0)), each(Way.all))
+  _ = record(edit mixer, each(0, 32))
+  var twin = copy mixer
+  mixer.cross(object, way, is_leaving: true)
+  expect mixer.stays_silent()
+
+  mixer.cross(object, way, is_leaving: false)
+  expect record_stereo(edit mixer, 100) == record_stereo(edit twin, 100)
+}
+
+test "a ringing object counts for nothing as soon as it's out of range, and is cut off with no click" {
+  var mixer = mixer_with(range: 10.0)
+  object = mixer.start(loud, ahead(2.0))
+  expect record(edit mixer, 33).audio[32] == 0.125
+  mixer.cross(object, each(Way.all), is_leaving: true)
+  expect mixer.has_voice(object)
+
+  whisper = mixer.start(chime(0.0001), none)
+  expect mixer.has_voice(whisper)
+  expect record(edit mixer, 1).audio[0].is_near(0.125 * 15.0 / 16.0, 1e-7)
+}
+
+test "an object that comes to rest out of range gives up its voice" {
+  var mixer = mixer_with(range: 10.0)
+  far = mixer.start(loud, ahead(20.0))
+  _ = record(edit mixer, 64)
+  mixer.move(far, speed: 0.0, pressure: 0.0)
+  expect record(edit mixer, 128).is_silent() and not mixer.has_voice(far)
+}
