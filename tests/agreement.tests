@@ -15,6 +15,7 @@ type Game {
   removed: Set<Int> = Set(),
   slips: Int = 0,
   has_places: Bool = false,
+  has_ranges: Bool = false,
 }
 
 fn Game.new(seed: u32, rate: SampleRate, voices: Size, objects: Size) -> Game {
@@ -100,9 +101,18 @@ fn Game.move_listener(edit self) {
   @plain.move_listener([x, y, z], ear)
 }
 
+fn Game.set_range(edit self) {
+  metres = [F32(1), 3.0, 30.0, 100_000.0, @between(1.0, 50.0)][@rng.below(5)]
+  range = if @rng.chance(0.2) { none } else { some(metres) }
+  @mixer.set_range(range)
+  @chopped.set_range(range)
+  @plain.set_range(range)
+}
+
 fn Game.rearrange(edit self) {
   for _ in 0..@rng.below(@objects.size / 2 + 1) { @place(@rng.below(@objects.size)) }
   if @rng.chance(0.2) { @move_listener() }
+  if @has_ranges and @rng.chance(0.3) { @set_range() }
 }
 
 fn bits_of(pair: creaks.Stereo) -> (u32, u32) { (pair.left.bits(), pair.right.bits()) }
@@ -166,6 +176,11 @@ fn Game.compare_voices(self) {
   for index, object in @objects { expect @mixer.has_voice(object) == @plain.has_voice(index) }
 }
 
+fn Game.try_each_kind(edit self) {
+  @has_places = each(false, true)
+  @has_ranges = @has_places and each(false, true)
+}
+
 type Few = Int where 0 <= it <= 36
 
 test "a game sounds the same as in the plain version, whatever the block size" (
@@ -175,13 +190,13 @@ test "a game sounds the same as in the plain version, whatever the block size" (
   objects: Few,
 ) {
   var game = Game(seed, rate, voices, objects)
-  game.has_places = each(false, true)
+  game.try_each_kind()
   game.play(8)
 }
 
 test "so does a long, crowded game" {
   var game = Game(7, each(8000, 44_100), voices: each(3, 17, 50), objects: 60)
-  game.has_places = each(false, true)
+  game.try_each_kind()
   game.play(60)
   expect game.slips > 100
 }
@@ -204,7 +219,7 @@ test "so does one whose objects tremble for seconds, and seldom slip" {
 test "so does one with hundreds of voices" {
   set_time_limit(120s)
   var game = Game(11, each(8000, 48_000, 192_000), voices: 300, objects: 450)
-  game.has_places = each(false, true)
+  game.try_each_kind()
   for index in 0..450 { game.move(index) }
   game.play(12)
   expect game.objects.count(object => game.mixer.has_voice(object)) > 256

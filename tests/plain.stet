@@ -60,6 +60,7 @@ pub type PlainMixer {
   now: Int = 0,
   listener: Point = [0.0; 3],
   right_ear: Point = [1.0, 0.0, 0.0],
+  range: F32? = none,
   tail: Channels = [0.0; 3],
   tail_samples: Int = 0,
 }
@@ -107,10 +108,14 @@ pub fn PlainMixer.move(edit self, object: Int, speed: F32, pressure: F32) {
     power = @things[object].expected_power(@rate) * (gains[0] * gains[0])
     voice = @voices.find(none) else @drop_quieter_than(power) else return
     @voices[voice] = object
-    @things[object].heading_for = gains
-    @things[object].gains = [F64(gains[0]), F64(gains[1]), F64(gains[2])]
-    @things[object].steps_left = 0
+    @things[object].stand_at(gains)
   }
+}
+
+fn Thing.stand_at(edit self, gains: [F32; 3]) {
+  @heading_for = gains
+  @gains = [F64(gains[0]), F64(gains[1]), F64(gains[2])]
+  @steps_left = 0
 }
 
 pub fn PlainMixer.place(edit self, object: Int, place: Point?) {
@@ -124,11 +129,21 @@ pub fn PlainMixer.move_listener(edit self, place: Point, right_ear: Point) {
   for object in @voices.filter_map(voice => voice) { @head_for_gains(object) }
 }
 
+pub fn PlainMixer.set_range(edit self, range: F32?) {
+  @range = range
+  for object in @voices.filter_map(voice => voice) { @head_for_gains(object) }
+}
+
 fn PlainMixer.head_for_gains(edit self, object: Int) {
   gains = @gains_for(object)
-  if gains == @things[object].heading_for { return }
-  @things[object].heading_for = gains
-  @things[object].steps_left = @rate * 20 / 1000
+  edit thing = @things[object]
+  if gains == thing.heading_for { return }
+  if thing.is_silent() and (gains[0] == 0.0 or thing.heading_for[0] == 0.0) {
+    thing.stand_at(gains)
+  } else {
+    thing.heading_for = gains
+    thing.steps_left = @rate * 20 / 1000
+  }
 }
 
 fn PlainMixer.gains_for(self, object: Int) -> [F32; 3] {
@@ -140,6 +155,8 @@ fn PlainMixer.gains_for(self, object: Int) -> [F32; 3] {
     ear_squared += ear * ear
     along_ear += gap * ear
   }
+
+  if @range is some(range) and F32(distance_squared.sqrt()) > range { return [0.0; 3] }
 
   level = 1.0 / max(distance_squared.sqrt(), 1.0)
   side = along_ear / ear_squared.sqrt() * level
@@ -209,7 +226,7 @@ fn PlainMixer.cut_off(edit self, object: Int) {
     ring.silence()
   }
 
-  if last_sample != 0.0 {
+  if last_sample != 0.0 and thing.gains[0] != 0.0 {
     for channel in 0..3 { @tail[channel] += F64(last_sample) * thing.gains[channel] }
     @tail_samples = @rate / 500
   }
@@ -289,9 +306,12 @@ fn PlainMixer.free_silent_voices(edit self) {
       if ring.real.abs() + ring.imaginary.abs() < 0.000001 { ring.silence() }
     }
 
-    is_silent = thing.rings.all(ring => ring.real == 0.0 and ring.imaginary == 0.0)
-    if is_silent and not thing.is_moving { voice = none }
+    if thing.is_silent() and not thing.is_moving { voice = none }
   }
+}
+
+fn Thing.is_silent(self) -> Bool {
+  @rings.all(ring => ring.real == 0.0 and ring.imaginary == 0.0)
 }
 
 fn Ring.silence(edit self) {

@@ -240,3 +240,43 @@ test "an object that comes to rest out of range gives up its voice" {
   mixer.move(far, speed: 0.0, pressure: 0.0)
   expect record(edit mixer, 128).is_silent() and not mixer.has_voice(far)
 }
+
+// The twin is never placed, so the ratio of the two is the gain. This doesn't depend on what that
+// should be.
+test "however a ringing object crosses the range, there's no click, and what's heard is reported" (
+  leaps: List<(Way, u8, u8)>,
+) {
+  var mixer = mixer_with(range: 4.0), last: F32 = 1.0, unseen = 0
+  object = mixer.start(loud, none)
+  _ = record(edit mixer, 33)
+  var twin = copy mixer
+  for (way, number, samples) in leaps {
+    metres = 1.0 + F32(number % 8)
+    match way {
+      :object => mixer.place(object, ahead(metres))
+      :listener => mixer.move_listener(ahead(metres), right_ear: Direction(1.0, 0.0, 0.0))
+      :range => mixer.set_range(metres)
+    }
+
+    for _ in 0..samples {
+      (heard, whole) = (record(edit mixer, 1), record(edit twin, 1))
+      unseen += 1
+      if whole.audio[0] == 0.0 { continue }
+      gain = heard.audio[0] / whole.audio[0]
+      expect gain.is_near(last, 1.001 / 160.0 * F32(replace(edit unseen, 0)))
+      expect heard.noises.size == if gain > 0.0 { whole.noises.size } else { 0 }
+      last = gain
+    }
+  }
+}
+
+test "a range that reaches everything changes nothing" (steps: List<([i8; 3], u8)>) {
+  var ranged = mixer_with(range: 222.0), unranged = mixer_with(range: none)
+  (first, second) = (ranged.start(loud, none), unranged.start(loud, none))
+  for ([x, y, z], samples) in steps {
+    ranged.place(first, Place(F32(x), F32(y), F32(z)))
+    unranged.place(second, Place(F32(x), F32(y), F32(z)))
+    expect record_stereo(edit ranged, samples) == record_stereo(edit unranged, samples)
+    ranged.set_range(222.0 + F32(samples))
+  }
+}
