@@ -38,7 +38,7 @@ pub fn render_stereo_in_a_callback(edit mixer: Mixer, edit audio: [Stereo]) -> N
   loudest
 }
 
-// A callback can make its places too, and ask how loud a noise is at one.
+// A callback can make its places and set the range too, and ask how loud a noise is at a place.
 pub fn place_in_a_callback(
   edit mixer: Mixer,
   object: Object,
@@ -54,6 +54,7 @@ pub fn place_in_a_callback(
 
   mixer.place(object, Place(x, y, z))
   mixer.move_listener(Place(x, y, z), right_ear: Direction(x, y, z))
+  mixer.set_range(x)
   noise.loudness_at(Place(x, y, z))
 }
 

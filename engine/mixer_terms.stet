@@ -69,6 +69,10 @@ spec fn Mixer.gains_of(self, object: Object) -> Gains {
   @listener.plain_gains(@places.get(object.slot) else none)
 }
 
+spec fn Mixer.is_out_of_range(self, object: Object) -> Bool {
+  @listener.is_out_of_range(@places.get(object.slot) else none)
+}
+
 // How loud an object that has no voice counts as, when it asks for one.
 spec fn Mixer.asking_power(self, object: Object, motion: Motion) -> F32 {
   playing.at_level(@expected_power(object, motion), @gains_of(object).mono)

@@ -337,6 +337,11 @@ pub fn Mixer.move(edit self, object: Object, speed: F32, pressure: F32) fails Ba
     )
   }
 
+  // An object that's out of range never takes a voice from another.
+  claim if (old self).is_out_of_range(object) {
+    every voice, owner in old @roster.owners { owner is none or @roster.owners[voice] == owner }
+  }
+
   // No object is forgotten.
   claim every other: Object {
     (@tag_of(other) is none) == ((old self).tag_of(other) is none)
@@ -429,6 +434,33 @@ pub fn Mixer.set_range(edit self, metres: F32?) fails BadRange {
 
   range = if metres is some(given) { some(Range.of(given) else fail BadRange {}) } else { none }
   @set_listener(Listener { ..@listener, range })
+}
+
+// An object that's out of range counts as having no loudness, however hard it's ringing.
+pub proof fn out_of_range_counts_for_nothing(mixer: Mixer, object: Object) {
+  claim if mixer.is_out_of_range(object) and mixer.voice_of(object) is some(voice) {
+    mixer.plain(voice).power() == 0.0
+  }
+}
+
+// It alerts nobody once its glide has ended. `render` and `render_with` claim what this requires.
+pub proof fn out_of_range_alerts_nobody(mixer: Mixer, noises: [Noise], samples: Int) {
+  require mixer.will_make(noises, samples)
+
+  claim every noise in noises {
+    if mixer.is_out_of_range(noise.object) {
+      mixer.voice_of(noise.object) is some(voice)
+        and noise.sample + 1 < mixer.now + mixer.plain(voice).gliding.samples_left
+    }
+  } by {
+    if mixer.voice_of(noise.object) is some(voice) {
+      playing.makes_no_noise_in_silence(
+        mixer.plain(voice),
+        noise.sample - mixer.now,
+        mixer.pace.slide,
+      )
+    }
+  }
 }
 
 fn Mixer.set_listener(edit self, listener: Listener) {

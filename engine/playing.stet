@@ -49,6 +49,13 @@ pub spec fn Playing.loudness_at(self, sample: Int, slide: Int) -> F32 {
   }
 }
 
+// A voice makes no noise once its gain has come down to 0.
+pub proof fn makes_no_noise_in_silence(voice: Playing, sample: Int, slide: Int) {
+  claim if voice.gliding.to.mono == 0.0 and sample + 1 >= voice.gliding.samples_left {
+    not voice.loudness_at(sample, slide) > 0.0
+  }
+}
+
 // The strength of a noise that it makes at one of the coming samples.
 pub spec fn Playing.strength_at(self, sample: Int, slide: Int) -> F32 {
   @rubbing.after(sample, slide).strike() * @total_gain
