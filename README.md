@@ -2,7 +2,8 @@
 Creaking doors, floorboards and ropes, synthesized from a game's motion. Each sounding object runs
 its own stick-and-slip model in one SIMD lane, so a door that's eased open pops and groans, and one
 that's flung squeals. With the audio comes a timed noise for each slip, for your creatures to hear.
-Objects and the listener can have places, and the audio can be mono or stereo.
+Objects and the listener can have places, the listener can have a range, and the audio can be mono or
+stereo.
 
 ## Using it
 Add the package with `stet add PATH/TO/THIS/FOLDER game/creaks`.
@@ -23,6 +24,7 @@ fn main() {
 
   mixer.place(door, Place(1.0, 0.0, 2.0))
   mixer.place(gate, Place(-8.0, 0.0, 20.0))
+  mixer.set_range(40.0)
   creature = Place(0.0, -3.0, 6.0)
 
   var audio = [Stereo {}; 800]  // One frame, at 60 a second. For mono, use [F32(0); 800].
@@ -46,6 +48,7 @@ fn main() {
 | `move(object, speed, pressure)` | Sets its motion until the next `move`. Speed is from -1 to 1, and pressure from 0 to 1, so scale and clamp what your physics gives you. Anything else fails. |
 | `place(object, place)` | Gives it a place, or takes that away with `none`. It fails for an object that's been removed. |
 | `move_listener(place, right_ear)` | Sets the listener's place, and the direction of its right ear. They start as (0, 0, 0) and (1, 0, 0). |
+| `set_range(metres)` | Gives the listener a range, from 1 to 100,000, or takes it away with `none`. Any other number fails with `BadRange`. The listener starts with none, and keeps its range when it's moved. |
 | `render(edit audio)` | Fills a block of any size with audio, which isn't clipped, and returns its noises, earliest first. A block of `F32`s is mono, and one of `Stereo` pairs is stereo. Each pair counts as one sample, and any block may be either. |
 | `render_with(edit audio, hear)` | Does the same for an audio callback. It passes each noise to a closure, and doesn't allocate. |
 | `remove(object)` | Forgets an object, and cuts off its sound. |
@@ -63,6 +66,12 @@ fn main() {
   right.
 - **Gains glide** to their new values in 20 ms, so nothing clicks. An object that gains a voice starts
   at its gains. So in each frame, move the listener and place the objects before you `move` them.
+- **An object that's out of range,** being farther from the listener than its range, has gains of 0.
+  It's silent and makes no noises, even for a creature beside it. Its surfaces go on as usual, and it
+  may have a voice, which costs as much as any other. But it counts as having no loudness when they
+  run out. Nothing fades toward the edge, and `loudness_at` takes no notice of the range.
+- **Crossing the range** is a glide if the object is ringing, and is otherwise instant. So one that
+  leaves can be heard for 20 ms more, and its slips in that time are still noises.
 - **A noise** is one slip: its `object`, its `sample` on the mixer's count, and its `loudness`, which
   is the jump that it made, or would have made, in the mono audio. A squeal is hundreds of them a
   second. Its `strength` is its loudness at level 1, and its `place` is the one that its object had
@@ -125,18 +134,22 @@ stereo.
 The claims are in engine/mixers.stet. The *plain version* that they speak of runs one object, one
 sample at a time, and is in engine/rubbing.stet, ringing.stet, gliding.stet and playing.stet.
 
-- **Nothing stops a game in its audio callback.** `move`, `place`, `move_listener` and `remove` never
-  panic. The first three and `render_with` always end. No index or sum in the package can fail. Its
-  only two panics are for a mixer that's asked for 2^32 objects, tones or voices, or for its 2^63rd
-  sample.
+- **Nothing stops a game in its audio callback.** `move`, `place`, `move_listener`, `set_range` and
+  `remove` never panic. The first four and `render_with` always end. No index or sum in the package
+  can fail. Its only two panics are for a mixer that's asked for 2^32 objects, tones or voices, or for
+  its 2^63rd sample.
 - **The noises are the plain version's, whatever the block size, in mono or stereo.** Each of its
   slips that has any loudness is reported once, in order, with its object, sample, loudness, strength
   and place, and nothing else is. A block also leaves each voice's surfaces, tones and gains as the
   plain version does, and frees the same voices at the same samples.
-- **`place` and `move_listener` only start glides.** They drop nobody, and leave every object's
-  surfaces and tones as they were. Each voice is always heading for the gains that its object's place
-  and the listener give it, and starts at them. A glide begins where the gains are, isn't restarted
-  by the same gains, and changes none by more than 0.01 in a sample.
+- **`place`, `move_listener` and `set_range` only change gains.** They drop nobody, and leave every
+  object's surfaces and tones as they were. Each voice is always heading for the gains that its
+  object's place and the listener give it, and starts at them. It glides to new ones, unless it crosses
+  the range with all its tones silent. A glide begins where the gains are, isn't restarted by the same
+  gains, and changes none by more than 0.01 in a sample. Moving the listener keeps its range.
+- **An object that's out of range never takes a voice from another.** It counts as having no
+  loudness, and once its glide has ended, its gains are 0 and it makes no noises. One that's in range
+  heads for the gains that it would with no range.
 - **A noise's loudness at a place** is its strength times its level from there.
 - **A voice's tones are struck by just its own slips,** at their samples and sizes.
 - **A dropped, removed or resting object alerts nobody,** in `render` or in `render_with`.
@@ -158,10 +171,10 @@ sample at a time, and is in engine/rubbing.stet, ringing.stet, gliding.stet and 
   0 to its lane, as long as the lane's sound is finite. Once no object has had a voice for 2 ms, every
   sample is exactly zero, in mono or in both ears, even in the middle of a block. Only a voice that's
   dropped or removed starts a glide to zero.
-- **`move`, `add`, `place`, `Place` and `Direction` fail exactly when** the object is unknown or a
-  number is outside the limits above, and then change nothing.
-- **`move`, `place`, `move_listener` and `render_with` never allocate** or free memory. Nor do
-  `Place`, `Direction` and `loudness_at`.
+- **`move`, `add`, `place`, `set_range`, `Place` and `Direction` fail exactly when** the object is
+  unknown or a number is outside the limits above, and then change nothing.
+- **`move`, `place`, `move_listener`, `set_range` and `render_with` never allocate** or free memory.
+  Nor do `Place`, `Direction` and `loudness_at`.
 
 What's said of `render_with` is proved for `F32` and `Stereo`, with the closures that this package,
 proved.stet and the benchmark pass it. Whether your own closure panics, ends or allocates is up to you. Running out of
@@ -175,6 +188,8 @@ memory, in `Mixer`, `add`, `remove` or `render`, isn't covered.
   stereo. No leap of an object or the listener makes it click. While nothing is placed and no voice
   is cut off, it can be rebuilt from the noises and the materials alone, and a noise's loudness is
   the jump that it made.
+- **That an object out of range adds exact zeros to the audio,** in mono and in both ears, and that
+  crossing the range doesn't click.
 - **That an object at rest does fade.** It's proved to be silenced and freed once it's faint enough.
   That every allowed tone shrinks, and that the longest ring ends, is tested.
 - **A dropped voice's glide to zero** in each ear, and that it then leaves no trace in the audio while
@@ -190,6 +205,7 @@ memory, in `Mixer`, `add`, `remove` or `render`, isn't covered.
 - **That the audio is always finite.**
 - **The built vector code,** which is compared with the plain version, with up to 2048 voices. Four
   minutes of the storm have to give fixed digests of audio and noises, with 256 voices and with 2000.
-  Those are the digests from before there were places. The stereo storm has its own.
+  Those are the digests from before there were places. The stereo storm has its own, from before
+  there were ranges.
 - **That a game can add the package** and release the example above, or an audio callback, without
   proving the engine again. That takes two minutes, so run `sh slow/import.sh` by hand.
