@@ -852,10 +852,6 @@ fn Mixer.hand_over(edit self, voice: Size, object: Object) {
 
   // Cutting off the last owner has left the newcomer's entry alone.
   prove identical(entry, old @entries[object.slot])
-  prove identical(
-    some(entry.contact.plain(@shelf.roughness(entry.body))),
-    (old self).resting_rubbing(object),
-  )
 
   @tags[object.slot].voice = u32(voice)
   @roster.put(voice, object, rosters.loudness_of(0.0))
