@@ -17,6 +17,7 @@ fn call_back() {
   var mixer = Mixer(8000, voices: 1), mono = [F32(0); 40], stereo = [Stereo {}; 40], last = 0
   mixer.move(mixer.add(creaks.door), speed: 1.0, pressure: 1.0)
   mixer.render_with(edit mono, noise => { last = noise.sample })
+  mixer.set_range(10.0)
   mixer.render_with(edit stereo, noise => { last = noise.sample })
   if last >= 40 { Console.print("called back") }
 }
