@@ -131,28 +131,40 @@ AVX-512, and 1.9 times with AVX2. Once objects are placed, mono costs more too, 
 stereo.
 
 ## What's proved
-The claims are in engine/mixers.stet. The *plain version* that they speak of runs one object, one
-sample at a time, and is in engine/rubbing.stet, ringing.stet, gliding.stet and playing.stet.
+The *plain version* runs one object, one sample at a time. It's in engine/rubbing.stet, ringing.stet,
+gliding.stet and playing.stet, and most of the claims are in engine/mixers.stet. Of the audio itself,
+only the final silence is proved. The rest of this list is about noises, voices, tones and gains.
 
 - **Nothing stops a game in its audio callback.** `move`, `place`, `move_listener`, `set_range` and
   `remove` never panic. The first four and `render_with` always end. No index or sum in the package
   can fail. Its only two panics are for a mixer that's asked for 2^32 objects, tones or voices, or for
-  its 2^63rd sample.
-- **The noises are the plain version's, whatever the block size, in mono or stereo.** Each of its
-  slips that has any loudness is reported once, in order, with its object, sample, loudness, strength
-  and place, and nothing else is. A block also leaves each voice's surfaces, tones and gains as the
-  plain version does, and frees the same voices at the same samples.
-- **`place`, `move_listener` and `set_range` only change gains.** They drop nobody, and leave every
-  object's surfaces and tones as they were. Each voice is always heading for the gains that its
-  object's place and the listener give it, and starts at them. It glides to new ones, unless it crosses
-  the range with all its tones silent. A glide begins where the gains are, isn't restarted by the same
-  gains, and changes none by more than 0.01 in a sample. Moving the listener keeps its range.
-- **An object that's out of range never takes a voice from another.** It counts as having no
-  loudness, and once its glide has ended, its gains are 0 and it makes no noises. One that's in range
-  heads for the gains that it would with no range.
-- **A noise's loudness at a place** is its strength times its level from there.
+  its 2^63rd sample. But your call of `Mixer` panics on a bad sample rate or a negative number of
+  voices, so check those first.
+- **`move`, `place`, `move_listener`, `set_range` and `render_with` never allocate** or free memory.
+  Nor do `Place`, `Direction` and `loudness_at`.
+- **`move`, `add`, `place`, `set_range`, `Place` and `Direction` fail exactly when** the object is
+  unknown or a number is outside the limits above, and then change nothing.
+- **An object with a voice makes the plain version's noises, whatever the block size, in mono or
+  stereo.** Each slip that has any loudness, even too little to show in the audio, is reported once,
+  in order, with its object, sample, loudness, strength and place. Nothing else is. A block also leaves
+  each voice's surfaces, tones and gains as the plain version does, and frees the same voices at the
+  same samples.
 - **A voice's tones are struck by just its own slips,** at their samples and sizes.
+- **A noise's loudness at a place** is its strength times its level from there.
 - **A dropped, removed or resting object alerts nobody,** in `render` or in `render_with`.
+- **Once no object has had a voice for 2 ms, every sample is exactly zero,** in mono or in both ears,
+  even in the middle of a block. A free voice has no tones left. Only dropping or removing an object
+  starts the 2 ms glide to zero.
+- **`place`, `move_listener` and `set_range` drop nobody,** and leave every object's surfaces and tones
+  as they were. Moving the listener keeps its range.
+- **Gains follow the object's place and the listener.** A voice starts at its gains, and glides to new
+  ones, unless it crosses the range with all its tones silent. A glide begins where the gains are, and
+  changes none by more than 0.01 in a sample. A call that gives it the same gains doesn't restart it.
+- **An object that's out of range never takes a voice from another,** and counts as having no loudness.
+  One that's in range heads for the gains that it would with no range.
+- **An object that's out of range makes no noises once its glide has ended.** It isn't proved that the
+  glide ends. Calls that take it into range and out again in every frame can keep its noises coming
+  after the audio is silent, which is a bug (see REVIEWS.md).
 - **When voices run out, the one that counts as quietest is dropped.** `move` gives a newcomer a
   free voice if there is one. Otherwise it takes the voice that's quietest at that moment, if and
   only if that's quieter than the newcomer. Loudness is as NOTES.md defines it, at the level that
@@ -163,31 +175,24 @@ sample at a time, and is in engine/rubbing.stet, ringing.stet, gliding.stet and 
   every other object's voice, surfaces and tones as they were. No object has two voices, and no two
   share one.
 - **An object that loses its voice goes on with the strain and the motion that it had.** Its next
-  `move` finds it with what it has gathered since, worked out in one sum, or with no strain if that
-  was enough to slip. Turning back undoes strain as it does with a voice, and rest keeps it.
+  `move` adds all the strain since then in one sum, or leaves it with none if that was enough to slip.
+  Turning back undoes strain as it does with a voice, and rest keeps it.
 - **An object keeps its own material** from its `add` to its `remove`, and that's what its voice
   plays. It starts with no strain and no place, whatever was removed before it.
-- **A free voice has no tones,** and in mono with nothing placed, the room that it left adds exactly
-  0 to its lane, as long as the lane's sound is finite. Once no object has had a voice for 2 ms, every
-  sample is exactly zero, in mono or in both ears, even in the middle of a block. Only a voice that's
-  dropped or removed starts a glide to zero.
-- **`move`, `add`, `place`, `set_range`, `Place` and `Direction` fail exactly when** the object is
-  unknown or a number is outside the limits above, and then change nothing.
-- **`move`, `place`, `move_listener`, `set_range` and `render_with` never allocate** or free memory.
-  Nor do `Place`, `Direction` and `loudness_at`.
 
 What's said of `render_with` is proved for `F32` and `Stereo`, with the closures that this package,
-proved.stet and the benchmark pass it. Whether your own closure panics, ends or allocates is up to you. Running out of
-memory, in `Mixer`, `add`, `remove` or `render`, isn't covered.
+proved.stet and the benchmark pass it. Whether your own closure panics, ends or allocates is up to you.
+Running out of memory, in `Mixer`, `add`, `remove` or `render`, isn't covered.
 
 ## What's only tested
-- **Adding up the audio, and multiplying it by the gains.** The proofs stop at each voice's tones and
-  gains, or in mono with nothing placed, at each lane's sum of its tones. Tests show that the audio
-  matches a second plain version (tests/plain.stet) to 0.0001, in mono and in each ear, with the same
-  noises. It's the same, bit for bit, whatever the block size, and whichever earlier blocks were
-  stereo. No leap of an object or the listener makes it click. While nothing is placed and no voice
-  is cut off, it can be rebuilt from the noises and the materials alone, and a noise's loudness is
-  the jump that it made.
+- **Adding up the audio, and multiplying it by each ear's gains.** Tests show that the audio matches a
+  second plain version (tests/plain.stet) to 0.0001, in mono and in each ear, with the same noises.
+  It's the same, bit for bit, whatever the block size, and whichever earlier blocks were stereo. No
+  leap of an object or the listener makes it click. While nothing is placed and no voice is cut off,
+  it can be rebuilt from the noises and the materials alone, and a noise's loudness is the jump that
+  it made.
+- **That a removed object stays unknown,** and its name is never taken for a later object's.
+- **That an object without a voice keeps its place** while objects are moved or removed.
 - **That an object out of range adds exact zeros to the audio,** in mono and in both ears, and that
   crossing the range doesn't click.
 - **That an object at rest does fade.** It's proved to be silenced and freed once it's faint enough.
