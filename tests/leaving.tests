@@ -1,7 +1,8 @@
 // An object that has been out of range at every sample for 20 ms is silent, and alerts nobody.
 import creaks { Direction, Object, Place }
+import random { Rng }
 import ../engine/mixers { Mixer }
-import ./helpers { Take, record }
+import ./helpers { Take, chime, record, record_stereo }
 
 fn ahead(metres: F32) -> Place { Place(0.0, 0.0, metres) }
 
@@ -58,4 +59,76 @@ test "so does one that's within a range which is overridden in each frame" {
   }
 
   expect heard == [4966, 5144, 5320, 5497, 5677]
+}
+
+// Objects that were ringing aloud, and are now out of range at every sample.
+type Exiles { rng: Rng, mixer: Mixer, objects: List<Object> = [] }
+
+fn Exiles.new(seed: u32, voices: Size) -> Exiles {
+  var exiles = Exiles { rng: random.new(seed), mixer: Mixer(8000, voices) }
+  for gain in [F32(0.1), 0.3, 1.0] {
+    object = exiles.mixer.add(chime(gain, decay: if exiles.rng.chance(0.5) { 0.002 } else { 0.1 }))
+    exiles.mixer.fling(object)
+    exiles.objects.push(object)
+  }
+
+  _ = record(edit exiles.mixer, 22)
+  exiles.banish()
+  exiles
+}
+
+fn Exiles.banish(edit self) {
+  @mixer.set_range(4.0)
+  @mixer.listen_at(0.0)
+  for object in @objects { @mixer.place(object, ahead(5.0)) }
+}
+
+fn Exiles.make_any_call(edit self) {
+  (object, metres) = (@rng.choice(@objects) else return, F32(@rng.between(1, 8)))
+  match @rng.below(4) {
+    0 => @mixer.place(object, ahead(metres))
+    1 => @mixer.listen_at(metres)
+    2 => @mixer.set_range(metres)
+    else => @mixer.move(object, speed: F32(@rng.between(-2, 2)) / 2.0, pressure: 0.5)
+  }
+}
+
+test "whatever is called between the samples, 20 ms out of range ends in silence" (seed: u32) {
+  var exiles = Exiles(seed, voices: 3)
+  silent_from = exiles.mixer.now + 160
+  while exiles.mixer.now < silent_from + 100 {
+    for _ in 0..exiles.rng.below(6) { exiles.make_any_call() }
+    exiles.banish()
+
+    var twin = copy exiles.mixer
+    (start, samples) = (twin.now, exiles.rng.below(20))
+    (mono, stereo) = (record(edit exiles.mixer, samples), record_stereo(edit twin, samples))
+    expect mono.noises.all(noise => noise.sample < silent_from)
+    for at in max(silent_from - start, 0)..samples {
+      expect mono.audio[at] == 0.0 and stereo.audio[at] == creaks.Stereo {}
+    }
+  }
+}
+
+test "a visit between two samples leaves a ringing object's fade as it was, to the bit" (
+  seed: u32,
+) {
+  var rng = random.new(seed), mixer = Mixer(8000, voices: 1)
+  door = mixer.add(creaks.door)
+  mixer.fling(door)
+  _ = record(edit mixer, 50)
+  mixer.set_range(4.0)
+  mixer.place(door, ahead(5.0))
+
+  var untouched = copy mixer
+  while mixer.now < 250 {
+    for _ in 0..rng.below(4) {
+      mixer.place(door, Place(F32(rng.between(-6, 6)), 0.0, 0.0))
+      _ = record(edit mixer, 0)
+    }
+
+    mixer.place(door, ahead(5.0))
+    samples = rng.below(40)
+    expect record_stereo(edit mixer, samples) == record_stereo(edit untouched, samples)
+  }
 }
