@@ -1,10 +1,7 @@
 # Notes
 
 ## Open questions
-- **May an object that's ringing as it goes out of range take 20 ms to fall silent?** Out of range
-  is to be silent, with no noises. But stopping in the middle of a wave is a click, which rule 12
-  forbids. So it glides to silence, and by rule 2 its slips are reported while they can be heard. A
-  change of range does the same, or the player would hear a click that no creature did.
+None.
 
 ## Rules that must always hold
 1. Every slip falls on the same sample as in the plain version, however I cut the audio into blocks.
@@ -34,6 +31,8 @@
     the bit, and about as fast.
 16. An object that's out of range never takes a voice from another object.
 17. I can set the range in my audio callback, with no heap and no panic.
+18. An object that has been out of range at every sample for 20 ms is silent and alerts nobody,
+    whatever I call between those samples.
 
 ## Other rules
 - A speed under 0.0001 or a pressure under 0.001 is rest, so that a game's damping can't hold a voice
@@ -61,8 +60,9 @@
   over 20 ms, rounded down to whole samples. The next sample takes the first step. A call that leaves
   it heading for the same three gains doesn't restart the glide. An object that gains a voice starts
   at its gains.
-- An object that's ringing glides in and out of range like that too. Each call counts, so one that's
-  brought into range and out again between two samples starts a new 20 ms, from where its gains are.
+- An object that's ringing glides in and out of range like that too. One that's brought into range and
+  out again between two samples goes on with its fade. Otherwise each call counts, so one that's taken
+  out and in again starts a new 20 ms, from where its gains are.
   One whose tones are all silent can't click, and crosses at once, either way.
 - Of voices that are equally quiet, the lowest numbered is dropped.
 - A dropped object doesn't come back by itself when a voice is freed, but at its next `move`.

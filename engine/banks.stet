@@ -224,7 +224,7 @@ internal inline fn Bank.aim(edit self, voice: Voice, gains: Gains, rate: SampleR
   var glide = copy @panner.glides[voice]
   is_crossing = (gains == silence) != (glide.to == silence)
   glide.aim(gains, rate)
-  if is_crossing and @resonators.is_silent(voice) { glide = glide.after(glide.samples_left) }
+  if is_crossing and @resonators.is_silent(voice) { glide.finish() }
   @panner.put(voice, glide)
 }
 

@@ -3,51 +3,91 @@
 
 import ./gliding { Gliding }
 import ./materials { SampleRate }
-import ./places { Gains }
+import ./places { Gains, silence }
 
 const glides_a_second = 50
+
+// A glide to silence, which an object begins as it goes out of range.
+data Fade { from: Gains, length: i32, samples_left: i32 }
 
 pub type Glide {
   from: Gains = Gains {},
   pub readonly to: Gains = Gains {},
   length: i32 = 160,
   pub readonly samples_left: i32 = 0,
+
+  // If it has come into range since the last sample, this is the fade that it left.
+  interrupted: Fade? = none,
 }
   claim @from.are_allowed() and @to.are_allowed()
   claim 0 <= @samples_left <= @length and 160 <= @length <= 3840
+  claim if @interrupted is some(fade) {
+    fade.from.are_allowed() and 0 <= fade.samples_left <= fade.length and 160 <= fade.length <= 3840
+  }
+  claim @interrupted is none or @to != silence
 
 pub spec fn Glide.plain(self) -> Gliding {
-  Gliding { from: @from, to: @to, length: @length, samples_left: @samples_left }
+  plain = Gliding { from: @from, to: @to, length: @length, samples_left: @samples_left }
+  Fade { from, length, samples_left } = @interrupted else return plain
+  Gliding { ..plain, interrupted: gliding.Fading { from, length, samples_left } }
 }
 
 // Starts at these gains, with no glide.
 internal fn Glide.new(gains: Gains) -> Glide {
   proved require gains.are_allowed()
 
-  claim identical(result.to, gains) and result.samples_left == 0
+  claim result.plain().stands_at(gains)
 
   Glide { to: gains }
 }
 
-// Heads for these gains from where it is, unless it's heading for them already.
+// Whether the passing of samples would leave it as it is.
+pub inline fn Glide.is_settled(self) -> Bool { @samples_left == 0 and @interrupted is none }
+
+// Heads for these gains from where it is, unless it's heading for them already. One that comes into
+// range and leaves again between two samples goes on with its fade, or that might never end.
 internal inline fn Glide.aim(edit self, gains: Gains, rate: SampleRate) {
   proved require gains.are_allowed()
 
   claim identical(@plain(), (old self).plain().aimed(gains, rate))
 
-  // It doesn't jump.
-  claim identical(@plain().gains(), (old self).plain().gains())
+  // It doesn't jump, but goes on from where it was, or where its fade was.
+  spec before = (old self).plain()
+  claim identical(
+    @plain().gains(),
+    if gains == silence { before.resumed().gains() } else { before.gains() },
+  )
 
+  if gains == silence { self = @resumed() }
   if gains == @to { return }
+
+  interrupted = if @to == silence {
+    some(Fade { from: @from, length: @length, samples_left: @samples_left })
+  } else {
+    @interrupted
+  }
+
   length = i32(rate / glides_a_second)
-  self = Glide { from: @gains(), to: gains, length, samples_left: length }
+  self = Glide { from: @gains(), to: gains, length, samples_left: length, interrupted }
 }
+
+// What it would be, had it not come into range since the last sample.
+inline fn Glide.resumed(self) -> Glide {
+  claim identical(result.plain(), @plain().resumed())
+
+  Fade { from, length, samples_left } = @interrupted else return self
+  Glide { from, to: silence, length, samples_left }
+}
+
+// Goes straight to the gains that it's heading for.
+pub inline fn Glide.finish(edit self) { @samples_left = 0 }
 
 // What it is some samples later.
 pub inline fn Glide.after(self, samples: Size) -> Glide {
   claim identical(result.plain(), @plain().after(samples))
 
-  Glide { ..self, samples_left: i32(max(@samples_left - samples, 0)) }
+  if samples == 0 { return self }
+  Glide { ..self, samples_left: i32(max(@samples_left - samples, 0)), interrupted: none }
 }
 
 // The gains of the last sample, or those that a new glide begins with.

@@ -1,22 +1,49 @@
 // The plain version of a voice's gains, for claims to use. It's never built.
 
-import ./places { Gains }
+import ./places { Gains, silence }
 
-pub spec data Gliding { from: Gains, to: Gains, length: Int, samples_left: Int }
+pub spec data Fading { from: Gains, length: Int, samples_left: Int }
+
+pub spec data Gliding {
+  from: Gains,
+  to: Gains,
+  length: Int,
+  samples_left: Int,
+  interrupted: Fading? = none,  // The glide to silence that it has left since the last sample.
+}
 
 // Whether it's at these gains, with no glide.
 pub spec fn Gliding.stands_at(self, gains: Gains) -> Bool {
-  identical(@to, gains) and @samples_left == 0
+  identical(@to, gains) and @samples_left == 0 and @interrupted is none
 }
 
 // What it is once it's been given these gains, at a sample rate.
 pub spec fn Gliding.aimed(self, gains: Gains, rate: Int) -> Gliding {
   if gains == @to { return self }
-  Gliding { from: @gains(), to: gains, length: rate * 20 / 1000, samples_left: rate * 20 / 1000 }
+  if gains == silence and @interrupted is not none { return @resumed() }
+
+  fading = Fading { from: @from, length: @length, samples_left: @samples_left }
+  Gliding {
+    from: @gains(),
+    to: gains,
+    length: rate * 20 / 1000,
+    samples_left: rate * 20 / 1000,
+    interrupted: if @to == silence { some(fading) } else { @interrupted },
+  }
+}
+
+// What it would be, had it not come into range since the last sample.
+pub spec fn Gliding.resumed(self) -> Gliding {
+  Fading { from, length, samples_left } = @interrupted else return self
+  Gliding { from, to: silence, length, samples_left }
 }
 
 pub spec fn Gliding.after(self, samples: Int) -> Gliding {
-  Gliding { ..self, samples_left: max(@samples_left - samples, 0) }
+  Gliding {
+    ..self,
+    samples_left: max(@samples_left - samples, 0),
+    interrupted: if samples > 0 { none } else { @interrupted },
+  }
 }
 
 // The gains of the last sample.

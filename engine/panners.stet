@@ -40,7 +40,7 @@ pub inline fn Panner.put(edit self, voice: Voice, glide: Glide) {
 
   @glides[voice] = glide
   @is_stale[voice % lanes] = true
-  if glide.to != Gains {} or glide.samples_left > 0 { @is_needed = true }
+  if glide.to != Gains {} or not glide.is_settled() { @is_needed = true }
 }
 
 // Runs the resonators for one sample for each row of `mix`, starting at a sample of this tick, and

@@ -42,6 +42,7 @@ type Thing {
   gains: Channels = [1.0; 3],
   heading_for: [F32; 3] = [1.0; 3],
   steps_left: Int = 0,
+  silent_at: Int? = none,  // When its fade ends, unless it has since played a sample in range.
 }
 
 // How a thing has been moved since it last slipped, with a voice or without.
@@ -108,14 +109,16 @@ pub fn PlainMixer.move(edit self, object: Int, speed: F32, pressure: F32) {
     power = @things[object].expected_power(@rate) * (gains[0] * gains[0])
     voice = @voices.find(none) else @drop_quieter_than(power) else return
     @voices[voice] = object
-    @things[object].stand_at(gains)
+    @things[object].silent_at = none
+    @things[object].stand_at(gains, @now)
   }
 }
 
-fn Thing.stand_at(edit self, gains: [F32; 3]) {
+fn Thing.stand_at(edit self, gains: [F32; 3], now: Int) {
   @heading_for = gains
   @gains = [F64(gains[0]), F64(gains[1]), F64(gains[2])]
   @steps_left = 0
+  if gains[0] == 0.0 { @silent_at = now }
 }
 
 pub fn PlainMixer.place(edit self, object: Int, place: Point?) {
@@ -139,11 +142,18 @@ fn PlainMixer.head_for_gains(edit self, object: Int) {
   edit thing = @things[object]
   if gains == thing.heading_for { return }
   if thing.is_silent() and (gains[0] == 0.0 or thing.heading_for[0] == 0.0) {
-    thing.stand_at(gains)
-  } else {
-    thing.heading_for = gains
-    thing.steps_left = @rate * 20 / 1000
+    thing.stand_at(gains, @now)
+    return
   }
+
+  var arrives_at = @now + @rate * 20 / 1000
+  if gains[0] == 0.0 {
+    arrives_at = thing.silent_at else arrives_at
+    thing.silent_at = arrives_at
+  }
+
+  thing.heading_for = gains
+  thing.steps_left = max(arrives_at - @now, 0)
 }
 
 fn PlainMixer.gains_for(self, object: Int) -> [F32; 3] {
@@ -291,6 +301,7 @@ pub fn PlainMixer.next(edit self, edit slips: List<Slip>) -> Channels {
 }
 
 fn Thing.glide(edit self) {
+  if @heading_for[0] > 0.0 { @silent_at = none }
   if @steps_left == 0 { return }
   for channel, edit gain in @gains {
     gain += (F64(@heading_for[channel]) - gain) / F64(@steps_left)
