@@ -96,6 +96,12 @@ fn Exiles.banish(edit self) {
 
 fn Exiles.make_any_call(edit self) {
   (object, metres) = (@rng.choice(@objects) else return, F32(@rng.between(1, 8)))
+  if @rng.chance(0.03) {
+    expect @mixer.remove(object)
+    @objects.retain(other => other != object)
+    return
+  }
+
   match @rng.below(4) {
     0 => @mixer.place(object, ahead(metres))
     1 => @mixer.listen_at(metres)
@@ -105,7 +111,7 @@ fn Exiles.make_any_call(edit self) {
 }
 
 test "whatever is called between the samples, 20 ms out of range ends in silence" (seed: u32) {
-  var exiles = Exiles(seed, voices: 3)
+  var exiles = Exiles(seed, voices: each(2, 3))
   silent_from = exiles.mixer.now + 160
   while exiles.mixer.now < silent_from + 100 {
     for _ in 0..exiles.rng.below(6) { exiles.make_any_call() }
