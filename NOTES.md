@@ -55,7 +55,9 @@ None.
 - A voice that's dropped or removed glides to zero in 2 ms, in place of a click, in each ear from what
   that ear last heard. That makes no noise event. If another is cut off meanwhile, what's left of the
   first joins its glide. So with a cut every 32 samples at 48 kHz, the first takes 11 ms to fall by
-  60 dB. Cutting off a voice that the range has silenced leaves that glide alone.
+  60 dB.
+- A voice that's out of range when it's cut off, or has been since the last sample, leaves that shared
+  glide alone. It has one of its own, which takes 2 ms or the rest of its fade, whichever is less.
 - When an object with a voice gets new gains, each glides there in a straight line from where it is,
   over 20 ms, rounded down to whole samples. The next sample takes the first step. A call that leaves
   it heading for the same three gains doesn't restart the glide. An object that gains a voice starts

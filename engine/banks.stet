@@ -228,14 +228,14 @@ internal inline fn Bank.aim(edit self, voice: Voice, gains: Gains, rate: SampleR
   @panner.put(voice, glide)
 }
 
-// What a voice's tones came to in the last sample, and the gains that it was heard at.
-pub fn Bank.last_sample(self, voice: Voice) -> (F32, Gains) {
+// What a voice's tones came to in the last sample, and the glide that it was heard on.
+pub fn Bank.last_sample(self, voice: Voice) -> (F32, Glide) {
   require voice < @responses.size
 
   claim if @resonators.is_mute(voice) { result.0 == 0.0 }
-  claim identical(result.1, @plain(voice).gliding.gains())
+  claim identical(result.1.plain(), @plain(voice).gliding.resumed())
 
-  (@resonators.last_sample(voice), @panner.glides[voice].gains())
+  (@resonators.last_sample(voice), @panner.glides[voice].resumed())
 }
 
 // How loud a voice counts as when they run out. Its ringing alone wouldn't do, since a door that's

@@ -72,7 +72,7 @@ internal inline fn Glide.aim(edit self, gains: Gains, rate: SampleRate) {
 }
 
 // What it would be, had it not come into range since the last sample.
-inline fn Glide.resumed(self) -> Glide {
+pub inline fn Glide.resumed(self) -> Glide {
   claim identical(result.plain(), @plain().resumed())
 
   Fade { from, length, samples_left } = @interrupted else return self

@@ -356,8 +356,8 @@ spec fn Mixer.rings_on_from(self, before: Mixer) -> Bool {
 
 // Whether the audio since `before` is exactly 0 once the tail has ended.
 spec fn Mixer.has_fallen_silent<S: Sample>(self, audio: [S], before: Mixer) -> Bool {
-  @tail.samples_left <= max(before.tail.samples_left - audio.size, 0)
-    and every at in before.tail.samples_left..audio.size { audio[at].is_zero() }
+  @tail.samples_left() <= max(before.tail.samples_left() - audio.size, 0)
+    and every at in before.tail.samples_left()..audio.size { audio[at].is_zero() }
 }
 
 spec fn Mixer.is_idle(self) -> Bool {
@@ -371,7 +371,7 @@ spec fn Mixer.is_idle_after(self, samples: Int) -> Bool {
 
 // Whether the coming audio is exactly 0 once the tail has ended and every voice has been freed.
 spec fn Mixer.fades_out_in<S: Sample>(self, audio: [S]) -> Bool {
-  every at in @tail.samples_left..audio.size {
+  every at in @tail.samples_left()..audio.size {
     if @is_idle_after(at) { audio[at].is_zero() }
   }
 }

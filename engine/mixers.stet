@@ -100,7 +100,7 @@ pub type Mixer {
   heard: ProofOnly<List<Noise>> = proof_only([]),
 }
   claim @pace.rate == F32(@sample_rate) and @pace.slide == @sample_rate.ceil_div(2000)
-  claim @tail.samples_left * 500 <= @sample_rate
+  claim @tail.samples_left() * 500 <= @sample_rate
 
   // The banks share out the voices, and no slip or strike is left over from an earlier run.
   claim @banks.size == @roster.owners.size.ceil_div(max_voices) and 0 <= @measured_at <= @now
@@ -182,7 +182,7 @@ pub type Mixer {
 
 // `voices` is the most objects that can sound at once. Any number can be added.
 pub fn Mixer.new(sample_rate: SampleRate, voices: Size) -> Mixer {
-  claim result.roster.owners.size == voices and result.is_idle() and result.tail.samples_left == 0
+  claim result.roster.owners.size == voices and result.is_idle() and result.tail.samples_left() == 0
   claim result.sample_rate == sample_rate and result.now == 0
 
   if voices > u32.max_value() { shelves.out_of_room() }
@@ -194,7 +194,7 @@ pub fn Mixer.new(sample_rate: SampleRate, voices: Size) -> Mixer {
     banks: List.filled_by(voices.ceil_div(max_voices), index => {
       Bank(index * max_voices, min(voices - index * max_voices, max_voices))
     }),
-    tail: Tail(),
+    tail: Tail(sample_rate),
     slips: Slips(voices),
     noises: List.filled(voices, no_noise),
   }
@@ -929,8 +929,8 @@ fn Mixer.cut_off(edit self, voice: Size, owner: Object) {
 
   proof gains_are_allowed(self, voice)
   bank = @banks[voice / max_voices]
-  (last_sample, gains) = bank.last_sample(voice % max_voices)
-  @tail.add(last_sample, gains, @sample_rate)
+  (last_sample, glide) = bank.last_sample(voice % max_voices)
+  @tail.add(last_sample, glide, @sample_rate)
   @entries[owner.slot].contact = bank.contact(voice % max_voices)
   @entries[owner.slot].kept_at = @now
 }

@@ -64,7 +64,11 @@ pub type PlainMixer {
   range: F32? = none,
   tail: Channels = [0.0; 3],
   tail_samples: Int = 0,
+  own_tails: List<OwnTail> = [],
 }
+
+// What's left of a thing that was cut off as it faded out of range.
+type OwnTail { heights: Channels, samples: Int }
 
 pub fn PlainMixer.new(rate: Int, voices: Size) -> PlainMixer {
   PlainMixer { rate, voices: List.filled(voices, none) }
@@ -236,7 +240,11 @@ fn PlainMixer.cut_off(edit self, object: Int) {
     ring.silence()
   }
 
-  if last_sample != 0.0 and thing.gains[0] != 0.0 {
+  if thing.silent_at is some(silent_at) {
+    var heights = thing.gains
+    for edit height in heights { height *= F64(last_sample) }
+    @own_tails.push(OwnTail { heights, samples: min(silent_at - @now, @rate / 500) })
+  } else if last_sample != 0.0 and thing.gains[0] != 0.0 {
     for channel in 0..3 { @tail[channel] += F64(last_sample) * thing.gains[channel] }
     @tail_samples = @rate / 500
   }
@@ -268,6 +276,16 @@ pub fn PlainMixer.next(edit self, edit slips: List<Slip>) -> Channels {
   }
 
   var sound = @tail
+  @own_tails.retain(tail => tail.samples > 0)
+  for edit tail in @own_tails {
+    for channel, edit height in tail.heights {
+      height -= height / F64(tail.samples)
+      sound[channel] += height
+    }
+
+    tail.samples -= 1
+  }
+
   for voice in @voices {
     object = voice else continue
     edit thing = @things[object]
