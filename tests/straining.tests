@@ -1,5 +1,6 @@
 // An object's strain follows its motion while it has no voice.
 import creaks { Material, Mixer, Object }
+import math { pi }
 import random { Rng }
 import ./helpers { chime, record }
 
@@ -19,12 +20,27 @@ test "a rope that sways in silence makes no noise, and gives way to a door that'
   expect heard.size >= 43 and heard.all(noise => noise.object == door)
 }
 
+test "so does one that would slip just once with a voice to itself" {
+  set_time_limit(120s)
+  (sway, speed, least) = each((0.012, F32(0.002), 39), (0.014, F32(0.004), 82))
+  var mixer = Mixer(48_000, voices: 1), heard = List<creaks.Noise>()
+  (rope, door) = (mixer.add(creaks.rope), mixer.add(creaks.door))
+  for frame in 0..1200 {
+    mixer.move(rope, F32(sway * (pi * F64(frame) / 15.0).sin()), pressure: 0.5)
+    mixer.move(door, speed, pressure: 0.7)
+    heard.extend(record(edit mixer, 800).noises)
+    if frame >= 120 { expect mixer.has_voice(door) }
+  }
+
+  expect heard.size >= least and heard.all(noise => noise.object == door)
+}
+
 // One voice, and two objects that want it.
 type Pair { mixer: Mixer, quiet: Object, loud: Object }
 
-fn Pair.new() -> Pair {
+fn Pair.new(roughness: F32 = 0.0) -> Pair {
   var mixer = Mixer(8000, voices: 1)
-  (quiet, loud) = (mixer.add(chime(0.1)), mixer.add(chime(0.5)))
+  (quiet, loud) = (mixer.add(Material { ..chime(0.1), roughness }), mixer.add(chime(0.5)))
   Pair { mixer, quiet, loud }
 }
 
@@ -36,10 +52,10 @@ fn Pair.render(edit self, samples: Size) -> List<Int> {
   noises.filter(noise => noise.object == @quiet).map(noise => noise.sample)
 }
 
-fn Pair.push_quiet_alone(edit self) -> List<Int> {
+fn Pair.push_quiet_alone(edit self, samples: Size = 40) -> List<Int> {
   expect @mixer.remove(@loud)
   @push(@quiet)
-  @render(40)
+  @render(samples)
 }
 
 test "an object that's had to wait for a voice slips when it would have with one" {
@@ -49,12 +65,22 @@ test "an object that's had to wait for a voice slips when it would have with one
   expect pair.render(10) == [] and pair.push_quiet_alone() == [16, 36]
 }
 
-test "a slip without a voice is lost, and the object goes on from no strain at its next move" {
-  var pair = Pair()
+fn noises_after_waiting(samples: Size, roughness: F32) -> List<Int> {
+  var pair = Pair(roughness)
   pair.push(pair.quiet)
   expect pair.render(10) == []
   pair.push(pair.loud)
-  expect pair.render(15) == [] and pair.push_quiet_alone() == [41, 61]
+  expect pair.render(samples) == []
+  pair.push_quiet_alone(45)
+}
+
+test "a slip without a voice is lost, and the object goes on from the strain beyond it" {
+  expect noises_after_waiting(15, roughness: 0.0) == [32, 52]
+}
+
+test "if that's more than its new grip holds, it goes on from no strain, with that grip" {
+  expect noises_after_waiting(30, roughness: 0.0) == [56, 76]
+  expect noises_after_waiting(40, roughness: 0.5) == [84]
 }
 
 test "strain that's gathered without a voice is kept at rest" {
