@@ -71,12 +71,18 @@ pub spec fn Rubbing.after(self, samples: Int, slide: Int) -> Rubbing {
 }
 
 // What it is at a move, after some samples without a voice. It finishes its slide, and its strain
-// follows its motion, all in one sum. If that takes it far enough to slip, it has no strain.
+// follows its motion, all in one sum. If that takes it far enough to slip, it catches on the spot
+// that a heard slip would, and keeps the strain that it has gathered since, if that spot holds it.
 pub spec fn Rubbing.unheard(self, samples: Int) -> Rubbing {
   if @is_at_rest() { return self }
   if samples <= @sliding { return Rubbing { ..self, sliding: @sliding - samples } }
-  strain = @strain + @pull * F32(samples - @sliding)
-  Rubbing { ..self, sliding: 0, strain: if strain <= @grip * @load { strain } else { 0.0 } }
+  gathered = @pull * F32(samples - @sliding)
+  strain = @strain + gathered
+  if strain <= @grip * @load { return Rubbing { ..self, sliding: 0, strain } }
+
+  (caught, excess) = (@slipped(0), strain - @grip * @load)
+  beyond = if excess < gathered { excess } else { gathered }
+  Rubbing { ..caught, strain: if beyond <= caught.grip * @load { beyond } else { 0.0 } }
 }
 
 // Whether, of the coming samples, it slips in the one that's given and no other.

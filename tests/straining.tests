@@ -92,6 +92,30 @@ test "strain that's gathered without a voice is kept at rest" {
   expect pair.render(100) == [] and pair.push_quiet_alone() == [116, 136]
 }
 
+// In steady motion, a noise's strength shows the grip that it slipped from.
+test "a lost slip changes the grip as a heard one does, and only once between two moves" (
+  seed: u32,
+) {
+  var rng = random.new(seed)
+  var pair = Pair(roughness: F32(rng.between(1, 8)) / 8.0)
+  var alone = copy pair
+  alone.push(alone.quiet)
+  due = record(edit alone.mixer, 1000).noises
+
+  // It's heard for some slips, and then waits for a voice until at least one more is past.
+  (heard, wait) = (rng.below(3), rng.between(2, 200))
+  pair.push(pair.quiet)
+  expect pair.render(due[heard].sample - rng.below(8)).size == heard
+  pair.push(pair.loud)
+  expect pair.render(due[heard].sample + wait - pair.mixer.now) == []
+
+  expect pair.mixer.remove(pair.loud)
+  pair.push(pair.quiet)
+  later = record(edit pair.mixer, 400).noises
+  expect later[..3].map(noise => noise.strength)
+    == due[heard + 1..heard + 4].map(noise => noise.strength)
+}
+
 // An object in a crowd, and its twin, which has a voice to itself.
 type Twins {
   rng: Rng,
@@ -101,7 +125,7 @@ type Twins {
   object: Object,
   twin: Object,
   bully: Object? = none,
-  has_lost_a_slip: Bool = false,
+  lost_slips: Int = 0,
   noises: Int = 0,
 }
 
@@ -111,9 +135,11 @@ fn Twins.new(seed: u32, material: Material) -> Twins {
   Twins { rng: random.new(seed), material, crowd, solitude, object, twin }
 }
 
-// Once a slip has been lost, the twin is replaced by one that has no strain.
+// A lost slip has no slide, so the twin is given that time back. If it has slipped again by then,
+// it's replaced by one that has no strain.
 fn Twins.move(edit self, speed: F32, pressure: F32) {
-  if replace(edit @has_lost_a_slip, false) {
+  if @lost_slips > 0 { @lost_slips += record(edit @solitude, 4).noises.size }
+  if replace(edit @lost_slips, 0) > 1 {
     expect @solitude.remove(@twin)
     @twin = @solitude.add(@material)
   }
@@ -124,12 +150,12 @@ fn Twins.move(edit self, speed: F32, pressure: F32) {
 
 // The object makes just its twin's noises while it has a voice, and none while it hasn't.
 fn Twins.render(edit self, samples: Size) {
-  has_voice = @crowd.has_voice(@object)
+  (has_voice, lead) = (@crowd.has_voice(@object), @solitude.now - @crowd.now)
   heard = record(edit @crowd, samples).noises.filter(noise => noise.object == @object)
   due = record(edit @solitude, samples).noises
-    .map(noise => creaks.Noise { ..noise, object: @object })
+    .map(noise => creaks.Noise { ..noise, object: @object, sample: noise.sample - lead })
   expect heard == if has_voice { due } else { [] }
-  if not has_voice and not due.is_empty() { @has_lost_a_slip = true }
+  if not has_voice { @lost_slips += due.size }
   @noises += due.size
 }
 
