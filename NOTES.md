@@ -19,29 +19,31 @@ None.
 9. An object sounds of its own material, whatever other objects come and go.
 10. An object that would never slip with a voice to itself makes no noise in a crowd, but for
     rounding.
-11. A game that places nothing gets the mono audio and the noises that it got before there were
-    places, to the bit, and about as fast.
+11. A game that places nothing, sets no range and loses no slip gets the mono audio and the noises
+    that it got before there were places, to the bit, and about as fast.
 12. Moving the listener or an object never makes a click or a noise, drops nobody, and doesn't change
     when or how hard an object slips while it keeps its voice.
 13. Stereo audio and its noises are the same at any block size, and fade to exact zeros in both ears.
     Whether a block is mono or stereo changes no noise and no later sample.
 14. Placing, moving the listener and rendering in stereo can run in my audio callback, with no heap
     and no panic.
-15. A game that sets no range gets the audio and the noises that it got before there were ranges, to
-    the bit, and about as fast.
+15. A game that sets no range and loses no slip gets the audio and the noises that it got before there
+    were ranges, to the bit, and about as fast.
 16. An object that's out of range never takes a voice from another object.
 17. I can set the range in my audio callback, with no heap and no panic.
 18. An object that has been out of range at every sample for 20 ms is silent and alerts nobody,
     whatever I call between those samples.
+19. A lost slip changes an object's grip just as a heard one does, and still alerts nobody.
 
 ## Other rules
 - A speed under 0.0001 or a pressure under 0.001 is rest, so that a game's damping can't hold a voice
   forever.
 - An object keeps its strain at rest, so small nudges add up to a slip. One that turns back has to
   undo its strain first, so slight trembling is silent.
-- A slip that's lost leaves the object's grip as it was, and has no slide. An object that's dropped
-  in the half millisecond of a slide finishes it before it strains again. Without a voice, only time
-  in motion counts toward that.
+- The strain beyond a lost slip is only what the object gathered after it. So a slip that comes of
+  letting off the pressure frees all the earlier strain, whether it's heard or lost.
+- An object that's dropped in the half millisecond of a slide finishes it before it strains again.
+  Without a voice, only time in motion counts toward that.
 - When voices run out, an object's loudness is the greater of how hard it's ringing and how hard its
   present motion would keep it ringing, on average, with its sound multiplied by the level that it's
   heading for, which is 0 out of range. Its side doesn't count. The object that asks for a voice is

@@ -93,7 +93,7 @@ pub inline fn Motion.drive(self, roughness: F32, pace: Pace) -> Drive {
 // The state of one object's surfaces, and what its motion is doing to them. The object keeps it
 // while it has no voice, so that its strain can go on following its motion.
 pub type Contact {
-  pub readonly seed: u32,  // It changes at each slip that has a voice, and at no other time.
+  pub readonly seed: u32,  // It changes at each slip, heard or lost, and at no other time.
   is_backward: Bool = false,
   strain: F32 = 0.0,  // In the direction of the last motion.
   grip: F32 = 1.0,
@@ -160,22 +160,34 @@ inline fn direction_of(is_backward: Bool) -> F32 {
   if is_backward { -1.0 } else { 1.0 }
 }
 
-// Follows that motion for some samples, and returns whether it went far enough to slip. The slip is
-// then lost, and leaves no strain.
-pub inline fn Contact.run(edit self, samples: Int) -> Bool {
+// Follows that motion for some samples. If it goes far enough to slip, the slip is lost, but the
+// surfaces still catch on a new spot.
+pub inline fn Contact.run(edit self, samples: Int, roughness: F32) {
   require samples >= 0
 
-  if @is_at_rest() { return false }
+  if @is_at_rest() { return }
   if samples <= @sliding {
     @sliding -= u8(samples)
-    return false
+    return
   }
 
-  strain = @strain + @pull * F32(samples - @sliding)
-  holds = strain <= @grip * @load
-  @strain = if holds { strain } else { 0.0 }
+  (gathered, hold) = (@pull * F32(samples - @sliding), @grip * @load)
+  @strain += gathered
   @sliding = 0
-  not holds
+  if @strain <= hold { return }
+
+  // If the pressure has been let off, it slipped at once, and that freed all its earlier strain.
+  beyond = lesser(@strain - hold, gathered)
+  @grip = next_grip(edit @seed, edit @drift, roughness)
+  @strain = if beyond <= @grip * @load { beyond } else { 0.0 }
+}
+
+// The grip of the spot that surfaces catch on after a slip.
+inline fn next_grip(edit seed: u32, edit drift: F32, roughness: F32) -> F32 {
+  seed = seed *% 1_664_525 +% 1_013_904_223
+  bump = F32(i32.wrap(seed)) / 2_147_483_648.0 * roughness
+  drift = greater(lesser(drift + drift_step * bump, max_drift), -max_drift)
+  1.0 + drift + max_jitter * bump
 }
 
 // No strain is enough to slip under this load, so a lane at rest needs no test of its own.
@@ -563,10 +575,7 @@ internal inline fn Friction.slip(edit self, voice: Voice, slide: Wait, samples: 
   // would move in steps, from one whole number of samples to the next.
   row.strain[lane] = lesser(row.strain[lane] + row.pull[lane] - row.hold[lane], row.pull[lane])
 
-  surface.seed = surface.seed *% 1_664_525 +% 1_013_904_223
-  bump = F32(i32.wrap(surface.seed)) / 2_147_483_648.0 * surface.roughness
-  surface.drift = greater(lesser(surface.drift + drift_step * bump, max_drift), -max_drift)
-  surface.grip = 1.0 + surface.drift + max_jitter * bump
+  surface.grip = next_grip(edit surface.seed, edit surface.drift, surface.roughness)
   row.hold[lane] = surface.grip * surface.load
   strike
 }

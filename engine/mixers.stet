@@ -740,12 +740,12 @@ inline fn Mixer.catch_up(edit self, object: Object, motion: Motion) -> F32 {
   edit tremor = @tremors[object.slot]
   if @tags[object.slot].voice is some(voice) {
     contact = @banks[voice / max_voices].contact(voice % max_voices)
-    tremor.stop(@now, contact, has_lost_a_slip: false)
+    tremor.stop(@now, contact)
   } else {
     edit entry = @entries[object.slot]
-    has_lost_a_slip = entry.contact.run(@now - entry.kept_at)
+    entry.contact.run(@now - entry.kept_at, @shelf.roughness(entry.body))
     entry.kept_at = @now
-    tremor.stop(@now, entry.contact, has_lost_a_slip)
+    tremor.stop(@now, entry.contact)
   }
 
   if not motion.is_rest() { tremor.start(motion.speed) }

@@ -34,12 +34,12 @@ pub spec fn Tremor.is_steady_at(self, speed: F32) -> Bool {
 }
 
 // Ends the last motion, which has brought the object's surfaces to `contact`.
-pub inline fn Tremor.stop(edit self, now: Time, contact: Contact, has_lost_a_slip: Bool) {
+pub inline fn Tremor.stop(edit self, now: Time, contact: Contact) {
   require @until <= now
 
   claim @turns <= old @turns
 
-  if has_lost_a_slip or contact.seed != @seed {
+  if contact.seed != @seed {
     @turns = 0
     @distance = 0.0
     @samples = 0

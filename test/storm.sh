@@ -13,6 +13,6 @@ stet build bench/storm.stet -o "$work/storm"
 diff - "$work/heard" <<'END'
 6951069 noises, with digest 3550575602, and audio with digest 3130535767
 6951069 noises, with digest 608953643, and audio with digest 3772828741
-6382049 noises, with digest 3213033095, and audio with digest 4264408327
-6315297 noises, with digest 780421085, and audio with digest 1638537172
+6387177 noises, with digest 2397969802, and audio with digest 1474629792
+6319754 noises, with digest 619564976, and audio with digest 3016449598
 END

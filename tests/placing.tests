@@ -146,7 +146,7 @@ test "a near object takes the voice from a far one, but only when it's moved" {
   mixer.push(loud)
   expect mixer.has_voice(loud)
   [reached] = record(edit mixer, 40).noises else panic("there should be one noise")
-  expect reached.object == loud and reached.sample == 72 and reached.loudness == 0.25
+  expect reached.object == loud and reached.sample == 64 and reached.loudness == 0.25
 }
 
 // The loud one has five times the gain, so the two are as loud when it's five metres away.
@@ -219,5 +219,5 @@ test "ropes in the attic don't take the voice of the door under the player's han
   expect door_among_ropes(8, are_placed: true) == alone
 
   (voiced, heard) = door_among_ropes(8, are_placed: false)
-  expect voiced == 26 and heard.size == 5
+  expect voiced == 26 and heard.size == 4
 }

@@ -193,10 +193,12 @@ fn Thing.rub_unheard(edit self, now: Int, rate: Int) {
   }
 
   if samples == 0 { return }
-  @strain += @pull(rate) * F32(samples)
+  gathered = @pull(rate) * F32(samples)
+  @strain += gathered
   if @strain > @grip * @load() {
-    @strain = 0.0
-    @course.has_slipped = true
+    @strain = min(@strain - @grip * @load(), gathered)
+    @catch_again()
+    if @strain > @grip * @load() { @strain = 0.0 }
   }
 }
 
@@ -364,10 +366,14 @@ fn Thing.rub(edit self, rate: Int) -> F32 {
   strike = @grip * (@pressure * @speed.abs().sqrt())
   @strain = min(@strain - hold, pull)
   @sliding = rate.ceil_div(2000)
+  @catch_again()
+  strike
+}
+
+fn Thing.catch_again(edit self) {
   @course.has_slipped = true
   @seed = @seed *% 1_664_525 +% 1_013_904_223
   bump = F32(i32.wrap(@seed)) / 2_147_483_648.0 * @roughness
   @drift = (@drift + 0.15 * bump).clamp(-0.4, 0.4)
   @grip = 1.0 + @drift + 0.3 * bump
-  strike
 }

@@ -83,6 +83,21 @@ test "if that's more than its new grip holds, it goes on from no strain, with th
   expect noises_after_waiting(40, roughness: 0.5) == [84]
 }
 
+test "letting off the pressure frees the earlier strain, whether that slip is heard or lost" {
+  var pair = Pair()
+  pair.push(pair.quiet)
+  expect pair.render(14) == []
+  pair.mixer.move(pair.quiet, speed: 0.5, pressure: 0.5)
+
+  // A slide takes 4 samples.
+  var heard = copy pair
+  expect heard.render(15) == [14, 26]
+  pair.push(pair.loud)
+  expect pair.render(1) == [] and pair.mixer.remove(pair.loud)
+  pair.mixer.move(pair.quiet, speed: 0.5, pressure: 0.5)
+  expect pair.render(14) == [22]
+}
+
 test "strain that's gathered without a voice is kept at rest" {
   var pair = Pair()
   pair.push(pair.loud)
