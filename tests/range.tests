@@ -95,6 +95,37 @@ test "an object that's out of range doesn't take the voice of another that is" {
   expect mixer.has_voice(first) and not mixer.has_voice(second)
 }
 
+// Returns the samples of all the noises.
+fn jittery_door(ropes: Size) -> List<Int> {
+  var mixer = Mixer(48_000, voices: 8), heard = List<Int>()
+  mixer.set_range(40.0)
+  door = mixer.add(creaks.door)
+  far = List.filled_by(ropes, _ => mixer.add(creaks.rope))
+  for rope in far { mixer.place(rope, ahead(60.0)) }
+  for frame in 0..1800 {
+    for rope in far { mixer.move(rope, speed: 0.4, pressure: 1.0) }
+    mixer.move(door, [F32(0.02), -0.018, 0.0][frame % 3], pressure: 1.0)
+    heard.extend(record(edit mixer, 800).noises.map(noise => noise.sample))
+  }
+
+  heard
+}
+
+test "a jittery door loses no creak to ropes that are out of range" {
+  set_time_limit(120s)
+  alone = jittery_door(ropes: 0)
+  expect alone.size == 15 and jittery_door(ropes: 8) == alone
+}
+
+test "an object that's out of range is dropped before a muted one that isn't" {
+  var mixer = Mixer(48_000, voices: 2)
+  mixer.set_range(10.0)
+  objects = [mixer.add(chime(0.0)), mixer.add(creaks.rope), mixer.add(creaks.door)]
+  mixer.place(objects[1], ahead(20.0))
+  for object in objects { mixer.move(object, speed: 0.4, pressure: 1.0) }
+  expect objects.map(object => mixer.has_voice(object)) == [true, false, true]
+}
+
 test "a range can be taken away" {
   var mixer = mixer_with(range: 10.0)
   mixer.set_range(none)
