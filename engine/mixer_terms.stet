@@ -73,6 +73,12 @@ spec fn Mixer.is_out_of_range(self, object: Object) -> Bool {
   @listener.is_out_of_range(@places.get(object.slot) else none)
 }
 
+spec fn Mixer.has_all_voices_in_range(self) -> Bool {
+  every owner in @roster.owners {
+    if owner is some(object) { not @is_out_of_range(object) }
+  }
+}
+
 // How loud an object that has no voice counts as, when it asks for one.
 spec fn Mixer.asking_power(self, object: Object, motion: Motion) -> F32 {
   playing.at_level(@expected_power(object, motion), @gains_of(object).mono)

@@ -342,6 +342,17 @@ pub fn Mixer.move(edit self, object: Object, speed: F32, pressure: F32) fails Ba
     every voice, owner in old @roster.owners { owner is none or @roster.owners[voice] == owner }
   }
 
+  // No object in range is dropped or refused a voice while one that's out of range has one.
+  claim every owner in old @roster.owners {
+    if owner is some(dropped) and not @has_voice(dropped) and not @is_out_of_range(dropped) {
+      (old self).has_all_voices_in_range()
+    }
+  }
+
+  claim if succeeds and speed.abs() >= 0.0001 and pressure >= 0.001 {
+    @has_voice(object) or @is_out_of_range(object) or (old self).has_all_voices_in_range()
+  }
+
   // No object is forgotten.
   claim every other: Object {
     (@tag_of(other) is none) == ((old self).tag_of(other) is none)
