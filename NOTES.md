@@ -34,6 +34,7 @@ None.
 18. An object that has been out of range at every sample for 20 ms is silent and alerts nobody,
     whatever I call between those samples.
 19. A lost slip changes an object's grip just as a heard one does, and still alerts nobody.
+20. No object in range is dropped or refused a voice while one that's out of range has one.
 
 ## Other rules
 - A speed under 0.0001 or a pressure under 0.001 is rest, so that a game's damping can't hold a voice
@@ -46,8 +47,8 @@ None.
   Without a voice, only time in motion counts toward that.
 - When voices run out, an object's loudness is the greater of how hard it's ringing and how hard its
   present motion would keep it ringing, on average, with its sound multiplied by the level that it's
-  heading for, which is 0 out of range. Its side doesn't count. The object that asks for a voice is
-  judged with the rest, and loses a tie.
+  heading for. Its side doesn't count. Objects that are out of range all tie, below any that's in
+  range. The object that asks for a voice is judged with the rest, and loses a tie.
 - An object that has turned back twice since its last slip, heard or lost, is trembling. A new one
   faces forward, so a first move backward is a turn. Until its second is up, it's expected to go as
   far for each slip as it has trembled without one. That second passes with a voice or without.

@@ -240,11 +240,11 @@ pub fn Bank.last_sample(self, voice: Voice) -> (F32, Glide) {
 
 // How loud a voice counts as when they run out. Its ringing alone wouldn't do, since a door that's
 // just been flung hasn't slipped yet, and objects would keep taking the voice from one another.
-// For the same reason, it's judged at the level that it's heading for.
-internal inline fn Bank.power(self, voice: Voice) -> F32 {
+// For the same reason, it's judged at the level that it's heading for. It's none out of range.
+internal inline fn Bank.power(self, voice: Voice) -> F32? {
   proved require voice < @voices()
 
-  claim if @plain(voice).is_measured() { identical(result, @plain(voice).power()) }
+  claim if @plain(voice).is_measured() { identical(result, @plain(voice).bid()) }
 
   power = greater(@ringing_power[voice / lanes][voice % lanes], @responses[voice].expected_power)
   places.power_at(@panner.glides[voice].to.mono, power)

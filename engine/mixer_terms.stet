@@ -84,6 +84,17 @@ spec fn Mixer.asking_power(self, object: Object, motion: Motion) -> F32 {
   playing.at_level(@expected_power(object, motion), @gains_of(object).mono)
 }
 
+spec fn Mixer.bid_of(self, object: Object, motion: Motion) -> F32? {
+  if @is_out_of_range(object) { none } else { @asking_power(object, motion) }
+}
+
+// Whether an object could have this voice without dropping another that's in range.
+spec fn Mixer.is_for_the_taking(self, voice: Int, object: Object) -> Bool {
+  if not 0 <= voice < @roster.owners.size { return false }
+  owner = @roster.owners[voice] else return true
+  owner == object or @is_out_of_range(owner)
+}
+
 spec fn Mixer.aimed(self, voice: Int, gains: Gains) -> Gliding {
   require @is_voice(voice)
 
@@ -116,11 +127,11 @@ spec fn Mixer.has_aimed(self, voice: Int, before: Mixer) -> Bool {
   identical(@plain(voice), Playing { ..plain, gliding }) and @has_same_tones(voice, before)
 }
 
-// Whether a newcomer of this power should get this voice, or go without if it's none.
-spec fn Mixer.should_give(self, chosen: Int?, newcomer: F32) -> Bool {
+// Whether a newcomer with this bid should get this voice, or go without if it's none.
+spec fn Mixer.should_give(self, chosen: Int?, newcomer: F32?) -> Bool {
   owners = @roster.owners
   voice = chosen else return every other, owner in owners {
-    owner is not none and newcomer <= @plain(other).power()
+    owner is not none and not playing.loses_to(@plain(other).bid(), newcomer)
   }
 
   if not 0 <= voice < owners.size { return false }
@@ -128,10 +139,15 @@ spec fn Mixer.should_give(self, chosen: Int?, newcomer: F32) -> Bool {
     return every lower in 0..voice { owners[lower] is not none }
   }
 
-  least = @plain(voice).power()
-  least < newcomer and every other, owner in owners {
-    power = @plain(other).power()
-    owner is not none and if other < voice { least < power } else { least <= power }
+  least = @plain(voice).bid()
+  playing.loses_to(least, newcomer) and every other, owner in owners {
+    bid = @plain(other).bid()
+    owner is not none
+      and if other < voice {
+        playing.loses_to(least, bid)
+      } else {
+        not playing.loses_to(bid, least)
+      }
   }
 }
 
@@ -168,7 +184,7 @@ spec fn Mixer.has_moved(self, object: Object, motion: Motion, before: Mixer) -> 
     return @differs_only_in_slot(object.slot, before) and @has_moved_unheard(object, motion, before)
   }
 
-  before.should_give(@voice_of(object), before.asking_power(object, motion))
+  before.should_give(@voice_of(object), before.bid_of(object, motion))
     and if @voice_of(object) is some(voice) {
       before.kept_rubbing(object) is some(kept)
         and identical(@plain(voice).rubbing, kept.moved(motion.speed, motion.pressure, @pace.rate))

@@ -164,7 +164,7 @@ pub type Mixer {
   claim every voice, owner in @roster.owners {
     if owner is not none and @measured_at == @now {
       @plain(voice).is_measured()
-        and @roster.loudness[voice] == rosters.loudness_of(@plain(voice).power())
+        and @roster.loudness[voice] == rosters.loudness_of(@plain(voice).bid())
     }
   }
   claim every voice, owner in @roster.owners {
@@ -288,9 +288,10 @@ pub fn Mixer.remove(edit self, object: Object) -> Bool {
 // Sets an object's motion, from the next sample until it's set again. `speed` is from -1 to 1, and
 // its sign is the direction. `pressure` is from 0 to 1. If either is 0, the object is at rest.
 //
-// If it needs a voice and none is free, the quietest object is dropped, which may be this one. A
-// dropped object asks again the next time that it's moved. Its strain follows its motion meanwhile,
-// but if that's far enough to slip, the slip is lost.
+// If it needs a voice and none is free, the quietest object is dropped, which may be this one. Any
+// that's out of range goes before any that isn't. A dropped object asks again the next time that
+// it's moved. Its strain follows its motion meanwhile, but if that's far enough to slip, the slip
+// is lost.
 pub fn Mixer.move(edit self, object: Object, speed: F32, pressure: F32) fails BadMotion {
   claim succeeds
     == ((old self).tag_of(object) is not none and -1.0 <= speed <= 1.0 and 0.0 <= pressure <= 1.0)
@@ -322,11 +323,10 @@ pub fn Mixer.move(edit self, object: Object, speed: F32, pressure: F32) fails Ba
     slot == object.slot or identical(tremor, old @tremors[slot])
   }
 
-  // Once it has trembled for a second, it's only as loud as its ringing, and drops nobody.
+  // Once it has trembled for a second, it's only as loud as its ringing, and drops nobody in range.
   claim if succeeds and @tremors[object.slot].samples >= @sample_rate {
     if @voice_of(object) is some(voice) {
-      @plain(voice).expected_power == 0.0
-        and ((old self).roster.owners[voice] else object) == object
+      @plain(voice).expected_power == 0.0 and (old self).is_for_the_taking(voice, object)
     }
   } by {
     motion_counts_for_nothing(
@@ -497,7 +497,7 @@ fn Mixer.set_listener(edit self, listener: Listener) {
 
       identical(@banks[other / max_voices].plain(other % max_voices), Playing { ..plain, gliding })
         and if holder is not none and @measured_at == @now {
-          @roster.loudness[other] == rosters.loudness_of(Playing { ..plain, gliding }.power())
+          @roster.loudness[other] == rosters.loudness_of(Playing { ..plain, gliding }.bid())
         }
     }
 
@@ -808,8 +808,8 @@ fn Mixer.ask_for_voice(edit self, object: Object, motion: Motion) {
 }
 
 // Returns the voice for a newcomer of this power, or none if it's the newcomer that's dropped.
-inline fn Mixer.choose_voice(edit self, newcomer: F32) -> Size? {
-  proved require newcomer >= 0.0
+inline fn Mixer.choose_voice(edit self, newcomer: F32?) -> Size? {
+  proved require (newcomer else 0.0) >= 0.0
 
   claim never panics
   claim @differs_only_at(none, old self)
@@ -822,20 +822,21 @@ inline fn Mixer.choose_voice(edit self, newcomer: F32) -> Size? {
   prove every voice, owner in @roster.owners {
     if owner is not none {
       (@roster.loudness[voice] < rosters.loudness_of(newcomer))
-        == (@plain(voice).power() < newcomer)
+        == playing.loses_to(@plain(voice).bid(), newcomer)
     }
   } by {
-    rosters.loudness_is_in_order(@plain(voice).power(), newcomer)
+    rosters.loudness_is_in_order(@plain(voice).bid(), newcomer)
   }
 
   prove every a in 0..@roster.owners.size {
     every b in 0..@roster.owners.size {
       if @roster.owners[a] is not none and @roster.owners[b] is not none {
-        (@roster.loudness[a] < @roster.loudness[b]) == (@plain(a).power() < @plain(b).power())
+        (@roster.loudness[a] < @roster.loudness[b])
+          == playing.loses_to(@plain(a).bid(), @plain(b).bid())
       }
     }
   } by {
-    rosters.loudness_is_in_order(@plain(a).power(), @plain(b).power())
+    rosters.loudness_is_in_order(@plain(a).bid(), @plain(b).bid())
   }
 
   @roster.choose(rosters.loudness_of(newcomer))
@@ -864,15 +865,16 @@ fn Mixer.hand_over(edit self, voice: Size, object: Object) {
   // Cutting off the last owner has left the newcomer's entry alone.
   prove identical(entry, old @entries[object.slot])
 
+  gains = @listener.gains_of(@places[object.slot])
   @tags[object.slot].voice = u32(voice)
-  @roster.put(voice, object, rosters.loudness_of(0.0))
+  @roster.put(voice, object, rosters.loudness_of(places.power_at(gains.mono, 0.0)))
   @banks[voice / max_voices].start(
     voice % max_voices,
     entry.contact,
     @shelf.roughness(entry.body),
     @shelf.energy(entry.body),
     @shelf.modes_of(entry.body),
-    @listener.gains_of(@places[object.slot]),
+    gains,
   )
 }
 
@@ -886,7 +888,7 @@ fn Mixer.measure_all(edit self) {
     invariant every done in 0..voice {
       @roster.owners[done] is none
         or @roster.loudness[done]
-          == rosters.loudness_of(@banks[done / max_voices].plain(done % max_voices).power())
+          == rosters.loudness_of(@banks[done / max_voices].plain(done % max_voices).bid())
     }
 
     @roster.update(voice, rosters.loudness_of(@banks[voice / max_voices].power(voice % max_voices)))

@@ -59,9 +59,10 @@ inline fn level_of(offset: Vector) -> F64 {
   if distance > 1.0 { 1.0 / distance } else { 1.0 }
 }
 
-// The power of a sound that's multiplied by a level. A level of 0 leaves nothing of any power.
-pub inline fn power_at(level: F32, power: F32) -> F32 {
-  if level == 0.0 { 0.0 } else { power * (level * level) }
+// The power of a sound that's multiplied by a level, or none at a level of 0, which is out of
+// range.
+pub inline fn power_at(level: F32, power: F32) -> F32? {
+  if level == 0.0 { none } else { power * (level * level) }
 }
 
 pub type Direction { unit: Vector }

@@ -21,6 +21,18 @@ pub spec fn Playing.power(self) -> F32 {
   at_level(power, @gliding.to.mono)
 }
 
+// What it competes for a voice with: its power, or none if it's out of range.
+pub spec fn Playing.bid(self) -> F32? {
+  if @gliding.to.mono == 0.0 { none } else { @power() }
+}
+
+// Any object that's in range beats any that isn't, and otherwise the louder wins.
+pub spec fn loses_to(bid: F32?, rival: F32?) -> Bool {
+  theirs = rival else return false
+  ours = bid else return true
+  ours < theirs
+}
+
 // The power of a sound that's multiplied by a level.
 pub spec fn at_level(power: F32, level: F32) -> F32 {
   opaque

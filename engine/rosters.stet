@@ -1,13 +1,22 @@
 // Who has each voice, and who loses one when they run out.
 
+import ./playing
+
 // Only its order matters. It's an integer so that the search for the least is vector code.
 pub type Loudness = u32 where it > 0
 
-// `power` isn't negative, so its bits are in its order, and the top one is spare.
-pub inline fn loudness_of(power: F32) -> Loudness { power.bits() | 0x8000_0000 }
+const out_of_range: Loudness = 1
 
-pub proof fn loudness_is_in_order(a: F32, b: F32) {
-  claim if a >= 0.0 and b >= 0.0 { (loudness_of(a) < loudness_of(b)) == (a < b) }
+// An object that's out of range has no power, and comes below one whose power is 0. A power isn't
+// negative, so its bits are in its order, and the top one is spare.
+pub inline fn loudness_of(power: F32?) -> Loudness {
+  (power else return out_of_range).bits() | 0x8000_0000
+}
+
+pub proof fn loudness_is_in_order(a: F32?, b: F32?) {
+  claim if (a else 0.0) >= 0.0 and (b else 0.0) >= 0.0 {
+    (loudness_of(a) < loudness_of(b)) == playing.loses_to(a, b)
+  }
 }
 
 // A free voice has a loudness of 0, so one search finds a free voice or else the quietest.

@@ -111,7 +111,7 @@ pub fn PlainMixer.move(edit self, object: Int, speed: F32, pressure: F32) {
   if not has_voice {
     gains = @gains_for(object)
     power = @things[object].expected_power(@rate) * (gains[0] * gains[0])
-    voice = @voices.find(none) else @drop_quieter_than(power) else return
+    voice = @voices.find(none) else @drop_weaker_than((gains[0] > 0.0, power)) else return
     @voices[voice] = object
     @things[object].silent_at = none
     @things[object].stand_at(gains, @now)
@@ -223,11 +223,16 @@ fn Thing.set_out(edit self, speed: F32, pressure: F32) {
   @pressure = pressure
 }
 
-// Drops the quietest object if it's under this power, and returns the voice that it had.
-fn PlainMixer.drop_quieter_than(edit self, power: F32) -> Size? {
+// Whether a thing is in range, and then its power.
+type Rank = (Bool, F32)
+
+fn Thing.rank(self, rate: Int) -> Rank { (@heading_for[0] > 0.0, @power(rate)) }
+
+// Drops the lowest object if it's under this rank, and returns the voice that it had.
+fn PlainMixer.drop_weaker_than(edit self, rank: Rank) -> Size? {
   objects = @voices.filter_map(voice => voice)
-  voice = try objects.find_min_by(object => @things[object].power(@rate))
-  if @things[objects[voice]].power(@rate) >= power { return none }
+  voice = try objects.find_min_by(object => @things[object].rank(@rate))
+  if @things[objects[voice]].rank(@rate) >= rank { return none }
   @cut_off(objects[voice])
   voice
 }

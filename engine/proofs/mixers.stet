@@ -357,7 +357,7 @@ proof fn motion_counts_for_nothing(after: Mixer, object: Object, motion: Motion,
   require before.tag_of(object) is not none, after.roster.owners.size == before.roster.owners.size
 
   claim if after.voice_of(object) is some(voice) {
-    after.plain(voice).expected_power == 0.0 and (before.roster.owners[voice] else object) == object
+    after.plain(voice).expected_power == 0.0 and before.is_for_the_taking(voice, object)
   }
 
   prove motion.is_rest() or before.expected_power(object, motion) == 0.0
