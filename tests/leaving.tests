@@ -1,4 +1,4 @@
-// An object that has been out of range at every sample for 20 ms is silent, and alerts nobody.
+// How soon an object that leaves the range falls silent, and stops alerting creatures.
 import creaks { Direction, Object, Place }
 import random { Rng }
 import ../engine/mixers { Mixer }
@@ -70,6 +70,27 @@ test "one that's cut off near the end of its fade glides to zero in the time tha
   glide = record(edit mixer, 30)
   expect record(edit mixer, 100).is_silent()
   for at, sample in glide.audio { expect sample.is_near(last * F32(29 - at) / 30.0, 1e-7) }
+}
+
+// What's heard of an object that's stopped for some samples, and is then flung far out of range.
+fn flung_away(material: creaks.Material, stopped_for: Size) -> Take {
+  var (mixer, object) = squealing(material, 1.0, range: 10.0)
+  mixer.move(object, speed: 0.0, pressure: 0.0)
+  _ = record(edit mixer, stopped_for)
+  mixer.place(object, ahead(5000.0))
+  mixer.fling(object)
+  record(edit mixer, 4800)
+}
+
+test "an object that's ringing only with a muted tone isn't heard from out of range" {
+  var material = chime(0.5)
+  material.tones.push(creaks.Tone { hertz: 300.0, decay: 10.0, gain: 0.0 })
+  expect flung_away(material, stopped_for: 480_000).is_silent()
+}
+
+test "nor is a door that's ringing too faintly to hear, but one that's ringing aloud fades" {
+  expect flung_away(creaks.door, stopped_for: 9600).is_silent()
+  expect flung_away(creaks.door, stopped_for: 2400).samples() == [7349, 7527, 7703, 7880, 8060]
 }
 
 // Objects that were ringing aloud, and are now out of range at every sample.
