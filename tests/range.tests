@@ -1,5 +1,6 @@
 // The listener's range. Most of these use 8000 Hz and one voice, so a glide takes 160 samples.
 import creaks { BadRange, Direction, Object, Place }
+import random
 import ../engine/mixers { Mixer }
 import ./helpers { Take, chime, record, record_stereo }
 
@@ -250,6 +251,48 @@ test "an object that isn't ringing goes out of range at once, and comes back at 
 
   mixer.cross(object, way, is_leaving: false)
   expect record_stereo(edit mixer, 100) == record_stereo(edit twin, 100)
+}
+
+// How hard a material rings, some samples after the one slip of a push. This goes by its tones
+// alone.
+fn amplitude_of(material: creaks.Material, samples: Int) -> F64 {
+  material.tones
+    .sum(tone => {
+      fall = F64(0.001).pow(F64(samples) / 8000.0 / F64(tone.decay))
+      (0.5 * F64(tone.gain) * fall).powi(2)
+    })
+    .sqrt()
+}
+
+test "any object crosses the range at once, either way, just if it's ringing at under 0.0001" (
+  seed: u32,
+  way: Way,
+) {
+  var rng = random.new(seed)
+  tones = List.filled_by(rng.between(1, 6), index => creaks.Tone {
+    hertz: F32(rng.between(20, 3999)),
+    decay: F32(rng.between(10, 14)) / 100.0,
+    gain: if index > 0 and rng.chance(0.3) { 0.0 } else { F32(rng.between(1, 100)) / 100.0 },
+  })
+
+  material = creaks.Material { roughness: 0.0, tones }
+  (is_leaving, is_faint) = (each(true, false), each(true, false))
+  var wait = 0
+  while amplitude_of(material, wait) > (if is_faint { 0.000099 } else { 0.000102 }) { wait += 1 }
+
+  var mixer = mixer_with(range: 10.0)
+  object = mixer.start(material, ahead(2.0))
+  mixer.cross(object, way, not is_leaving)
+  _ = record(edit mixer, 33)
+  mixer.move(object, speed: 0.0, pressure: 0.0)
+  _ = record(edit mixer, wait)
+
+  mixer.cross(object, way, is_leaving)
+  mixer.push(object)
+  expect mixer.stays_silent() == (is_leaving and is_faint)
+  for noise in record(edit mixer, 40).noises {
+    expect (noise.loudness == 0.5 * noise.strength) == is_faint
+  }
 }
 
 test "a ringing object counts for nothing as soon as it's out of range, and is cut off with no click" {
