@@ -65,10 +65,9 @@ None.
   over 20 ms, rounded down to whole samples. The next sample takes the first step. A call that leaves
   it heading for the same three gains doesn't restart the glide. An object that gains a voice starts
   at its gains.
-- An object that's ringing glides in and out of range like that too. One that's brought into range and
-  out again between two samples goes on with its fade. Otherwise each call counts, so one that's taken
-  out and in again starts a new 20 ms, from where its gains are.
-  One whose tones are all silent can't click, and crosses at once, either way.
+- An object that's ringing aloud glides in and out of range like that too. One that's brought into
+  range and out again between two samples goes on with its fade, unless it's now too faint to hear,
+  which ends the fade. One that's taken out and in again starts a new 20 ms, from where its gains are.
 - Of voices that are equally quiet, the lowest numbered is dropped.
 - A dropped object doesn't come back by itself when a voice is freed, but at its next `move`.
 - A slip of a material whose gains are all 0 isn't reported. One that's far away but in range is,

@@ -16,6 +16,9 @@ import ./rubbing { Rubbing }
 import ./slips { Slip, Slips }
 import ./voices { Voice, Voices, max_groups, max_voices }
 
+// The least amplitude that can be heard, at level 1.
+const least_audible: F32 = 0.0001
+
 // How loudly a voice's material answers its strikes.
 type Response {
   total_gain: F32 = 0.0,
@@ -202,14 +205,14 @@ pub spec fn Bank.aimed(self, voice: Int, gains: Gains, rate: Int) -> Gliding {
   require 0 <= voice < @voices()
 
   before = @plain(voice).gliding
-  crosses_at_once = (gains == silence) != (before.to == silence)
-    and every tone in 0..@resonators.tones(voice) { @resonators.ring(voice, tone).is_silent() }
+  crosses_at_once =
+    (gains == silence) != (before.to == silence) and @plain(voice).ringing_power.sqrt() < 0.0001
   aimed = before.aimed(gains, rate)
   Gliding { ..aimed, samples_left: if crosses_at_once { 0 } else { aimed.samples_left } }
 }
 
-// Has a voice glide to these gains. One that isn't ringing can't click, so it goes in or out of
-// range at once.
+// Has a voice glide to these gains. One that's too faint to hear can't click, so it goes in or out
+// of range at once.
 internal inline fn Bank.aim(edit self, voice: Voice, gains: Gains, rate: SampleRate) {
   proved require voice < @voices() and gains.are_allowed()
   spec before = (old self).plain(voice)
@@ -224,7 +227,7 @@ internal inline fn Bank.aim(edit self, voice: Voice, gains: Gains, rate: SampleR
   var glide = copy @panner.glides[voice]
   is_crossing = (gains == silence) != (glide.to == silence)
   glide.aim(gains, rate)
-  if is_crossing and @resonators.is_silent(voice) { glide.finish() }
+  if is_crossing and @resonators.amplitude(voice) < least_audible { glide.finish() }
   @panner.put(voice, glide)
 }
 

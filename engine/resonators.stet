@@ -588,6 +588,13 @@ pub spec fn Resonators.power(self, voice: Int, tones: Int) -> F32 {
   if tones <= 0 { 0.0 } else { @power(voice, tones - 1) + @ring(voice, tones - 1).power() }
 }
 
+// The root of a voice's power.
+pub fn Resonators.amplitude(self, voice: Voice) -> F32 {
+  claim identical(result, @power(voice, @tones(voice)).sqrt())
+
+  @measure_level(voice / lanes)[voice % lanes].sqrt()
+}
+
 // Finds each voice's power, with voice v in row `v / lanes`.
 pub simd fn Resonators.measure(self, edit powers: [Row]) {
   require powers.size <= levels

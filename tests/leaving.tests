@@ -93,6 +93,14 @@ test "nor is a door that's ringing too faintly to hear, but one that's ringing a
   expect flung_away(creaks.door, stopped_for: 2400).samples() == [7349, 7527, 7703, 7880, 8060]
 }
 
+test "a faint object that comes into range, and is removed before a sample, is never heard" {
+  var (mixer, door) = squealing(creaks.door, 20.0, range: 10.0)
+  mixer.move(door, speed: 0.0, pressure: 0.0)
+  expect record(edit mixer, 9600).is_silent() and mixer.has_voice(door)
+  mixer.place(door, none)
+  expect mixer.remove(door) and record(edit mixer, 100).is_silent()
+}
+
 // Objects that were ringing aloud, and are now out of range at every sample.
 type Exiles { rng: Rng, mixer: Mixer, objects: List<Object> = [] }
 

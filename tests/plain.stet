@@ -145,7 +145,7 @@ fn PlainMixer.head_for_gains(edit self, object: Int) {
   gains = @gains_for(object)
   edit thing = @things[object]
   if gains == thing.heading_for { return }
-  if thing.is_silent() and (gains[0] == 0.0 or thing.heading_for[0] == 0.0) {
+  if thing.ringing_power().sqrt() < 0.0001 and (gains[0] == 0.0 or thing.heading_for[0] == 0.0) {
     thing.stand_at(gains, @now)
     return
   }
@@ -257,12 +257,17 @@ fn PlainMixer.cut_off(edit self, object: Int) {
   }
 }
 
-fn Thing.power(self, rate: Int) -> F32 {
+fn Thing.ringing_power(self) -> F32 {
   var ringing: F32 = 0.0
   for ring in @rings {
     ringing += ring.gain * ring.gain * (ring.real * ring.real + ring.imaginary * ring.imaginary)
   }
 
+  ringing
+}
+
+fn Thing.power(self, rate: Int) -> F32 {
+  ringing = @ringing_power()
   power = if @is_moving { max(ringing, @expected_power(rate)) } else { ringing }
   power * (@heading_for[0] * @heading_for[0])
 }
