@@ -9,6 +9,19 @@ test "a new mixer is silent, and so are objects that haven't moved" {
   expect mixer.now == 100
 }
 
+// What a game makes of numbers that it reads as it runs.
+fn set_up(rate: Int, voices: Int) -> Text {
+  mixer = Mixer(rate, voices)
+  "{mixer.sample_rate} Hz"
+}
+
+test "a bad sample rate or number of voices is refused and named, and the game goes on" {
+  expect set_up(each(7999, 192_001, 384_000, 0), 1)
+    == "the sample rate must be from 8000 to 192,000"
+  expect set_up(48_000, -1) == "the number of voices can't be negative"
+  expect set_up(8000, 0) == "8000 Hz" and set_up(192_000, 1) == "192000 Hz"
+}
+
 test "a noise is timed from the mixer's first sample, and is the jump in the audio" {
   var mixer = Mixer(8000, voices: 1)
   object = mixer.add(chime(0.5))
