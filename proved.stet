@@ -58,6 +58,17 @@ pub fn place_in_a_callback(
   noise.loudness_at(Place(x, y, z))
 }
 
+// No number that a game reads as it runs can stop it, short of asking for 2^32 voices. A parameter
+// with a ranged type would, by leaving its test to the caller.
+pub fn start_with_any_numbers(sample_rate: Int, voices: Int) -> Mixer {
+  require voices <= u32.max_value()
+
+  claim never panics
+  claim succeeds == (8000 <= sample_rate <= 192_000 and voices >= 0)
+
+  Mixer(sample_rate, voices)
+}
+
 // `render` is generic too, so this gives it each kind of sample.
 pub fn render_each_kind(edit mixer: Mixer, edit mono: [F32], edit stereo: [Stereo]) -> List<Noise> {
   claim mixer.now == old mixer.now + mono.size + stereo.size
