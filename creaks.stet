@@ -16,6 +16,7 @@ import ./engine/samples
 pub type Mixer = mixers.Mixer
 pub type Object = mixers.Object
 pub type Noise = mixers.Noise
+pub type BadMixer = mixers.BadMixer
 pub type BadMotion = mixers.BadMotion
 
 pub type Stereo = samples.Stereo

@@ -50,6 +50,18 @@ pub fn Noise.loudness_at(self, place: Place) -> F32 {
   @strength * place.level_at(@place)
 }
 
+// Why a mixer was refused.
+pub type BadMixer = sample_rate | voices
+
+BadMixer is Shown {
+  fn text(self) -> Text {
+    match self {
+      :sample_rate => "the sample rate must be from 8000 to 192,000"
+      :voices => "the number of voices can't be negative"
+    }
+  }
+}
+
 // Why a motion was refused.
 pub type BadMotion = speed | pressure | unknown_object
 
@@ -180,21 +192,35 @@ pub type Mixer {
     }
   }
 
-// `voices` is the most objects that can sound at once. Any number can be added.
-pub fn Mixer.new(sample_rate: SampleRate, voices: Size) -> Mixer {
-  claim result.roster.owners.size == voices and result.is_idle() and result.tail.samples_left() == 0
-  claim result.sample_rate == sample_rate and result.now == 0
+// `sample_rate` is from 8000 to 192,000. `voices` is the most objects that can sound at once. Any
+// number can be added.
+pub fn Mixer.new(sample_rate: Int, voices: Int) -> Mixer fails BadMixer {
+  claim if not 8000 <= sample_rate <= 192_000 {
+    fails :sample_rate
+  } else if voices < 0 {
+    fails :voices
+  } else {
+    succeeds
+  }
 
+  claim if succeeds {
+    result.roster.owners.size == voices and result.is_idle() and result.tail.samples_left() == 0
+  }
+
+  claim if succeeds { result.sample_rate == sample_rate and result.now == 0 }
+
+  rate = SampleRate.of(sample_rate) else fail :sample_rate
+  if voices < 0 { fail :voices }
   if voices > u32.max_value() { shelves.out_of_room() }
   Mixer {
-    sample_rate,
-    pace: Pace(sample_rate),
+    sample_rate: rate,
+    pace: Pace(rate),
     shelf: Shelf(),
     roster: Roster<Object>.new(voices),
     banks: List.filled_by(voices.ceil_div(max_voices), index => {
       Bank(index * max_voices, min(voices - index * max_voices, max_voices))
     }),
-    tail: Tail(sample_rate),
+    tail: Tail(rate),
     slips: Slips(voices),
     noises: List.filled(voices, no_noise),
   }

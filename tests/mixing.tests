@@ -11,7 +11,7 @@ test "a new mixer is silent, and so are objects that haven't moved" {
 
 // What a game makes of numbers that it reads as it runs.
 fn set_up(rate: Int, voices: Int) -> Text {
-  mixer = Mixer(rate, voices)
+  mixer = Mixer(rate, voices) catch creaks.BadMixer(why) { return "{why}" }
   "{mixer.sample_rate} Hz"
 }
 
