@@ -101,6 +101,12 @@ spec fn Mixer.aimed(self, voice: Int, gains: Gains) -> Gliding {
   @banks[voice / max_voices].aimed(voice % max_voices, gains, @sample_rate)
 }
 
+// How many samples an object would take to fade, if it were out of range from now on.
+spec fn Mixer.fade_left(self, object: Object) -> Int {
+  voice = @voice_of(object) else return 0
+  if @is_voice(voice) { @aimed(voice, places.silence).samples_left } else { 0 }
+}
+
 // Whether each voice has been aimed at its object's gains, and nothing else has happened to it.
 spec fn Mixer.has_only_aimed(self, before: Mixer) -> Bool {
   identical(self, Mixer {
@@ -191,6 +197,7 @@ spec fn Mixer.has_moved(self, object: Object, motion: Motion, before: Mixer) -> 
         and identical(@plain(voice).expected_power, before.expected_power(object, motion))
         and identical(@plain(voice).power(), before.asking_power(object, motion))
         and @plain(voice).gliding.stands_at(before.gains_of(object))
+        and identical(@plain(voice).ringing_power, 0.0)
         and every tone in 0..@tones(voice) { @ring(voice, tone).is_silent() }
     } else {
       @has_moved_unheard(object, motion, before)

@@ -1,6 +1,6 @@
 // The mixer, which gives objects their voices, and runs those for each block.
 
-part mixer_terms, proofs/mixers
+part fade_laws, mixer_terms, proofs/mixers
 
 import ./banks { Bank }
 import ./friction { Contact, Motion, Pace, Pressure, Speed }
@@ -477,26 +477,6 @@ pub fn Mixer.set_range(edit self, metres: F32?) fails BadRange {
 pub proof fn out_of_range_counts_for_nothing(mixer: Mixer, object: Object) {
   claim if mixer.is_out_of_range(object) and mixer.voice_of(object) is some(voice) {
     mixer.plain(voice).power() == 0.0
-  }
-}
-
-// It alerts nobody once its glide has ended. `render` and `render_with` claim what this requires.
-pub proof fn out_of_range_alerts_nobody(mixer: Mixer, noises: [Noise], samples: Int) {
-  require mixer.will_make(noises, samples)
-
-  claim every noise in noises {
-    if mixer.is_out_of_range(noise.object) {
-      mixer.voice_of(noise.object) is some(voice)
-        and noise.sample + 1 < mixer.now + mixer.plain(voice).gliding.samples_left
-    }
-  } by {
-    if mixer.voice_of(noise.object) is some(voice) {
-      playing.makes_no_noise_in_silence(
-        mixer.plain(voice),
-        noise.sample - mixer.now,
-        mixer.pace.slide,
-      )
-    }
   }
 }
 
