@@ -1,7 +1,13 @@
 # Notes
 
 ## Open questions
-None.
+- **May a silent trembler take the voice of an object that's still fading out of range?** Rule 20
+  says that it must, and by the letter rule 4 says that it mustn't, since the fade can be heard. It
+  does take it, so up to 20 ms of that fade is cut to 2 ms.
+- **Does rule 18 cover an object that's cut off while it's in range, and leaves afterward?** Its last
+  sample is then part of the shared glide, which rule 15 keeps as it is. If other voices go on being
+  cut off less than 2 ms apart, a trace of it stays in their sound after 20 ms, over 85 dB down. It
+  makes no noise.
 
 ## Rules that must always hold
 1. Every slip falls on the same sample as in the plain version, however I cut the audio into blocks.

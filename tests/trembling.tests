@@ -183,6 +183,17 @@ test "an object that's trembled for a second is still as loud as its ringing" {
   expect contest.mixer.has_voice(contest.shaken) == keeps_voice
 }
 
+test "one that's trembled for a second still beats one that's fading out of range" {
+  var contest = Contest(chime(0.5), rival: chime(0.25))
+  _ = contest.play(long_tremor + [Frame { speed: 0.005, samples: 50 }], rival_speed: 0.5)
+  expect contest.mixer.has_voice(contest.rival)
+
+  contest.mixer.set_range(10.0)
+  contest.mixer.place(contest.rival, creaks.Place(0.0, 0.0, 20.0))
+  _ = contest.play([Frame { speed: -0.005 }], rival_speed: 0.5)
+  expect contest.mixer.has_voice(contest.shaken)
+}
+
 // A rough surface slips at first, until it catches on a spot that holds the whole sway.
 test "so it is when a wide sway has settled into silence" {
   var contest = Contest(Material { ..chime(0.5), roughness: 1.0 }, rival: chime(0.05))
