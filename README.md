@@ -43,7 +43,7 @@ fn main() {
 
 | Call | What it does |
 |-|-|
-| `Mixer(sample_rate, voices)` | Makes a mixer, at 8000 to 192,000 Hz. `voices` is the most objects that can sound at once. |
+| `Mixer(sample_rate, voices)` | Makes a mixer, at 8000 to 192,000 Hz. `voices` is the most objects that can sound at once. Any other rate, or a negative number of voices, fails with a `BadMixer`, which is `sample_rate` or else `voices`. |
 | `add(material)` | Adds an object, and returns its name in this mixer. You can add more objects than there are voices. |
 | `move(object, speed, pressure)` | Sets its motion until the next `move`. Speed is from -1 to 1, and pressure from 0 to 1, so scale and clamp what your physics gives you. Anything else fails. |
 | `place(object, place)` | Gives it a place, or takes that away with `none`. It fails for an object that's been removed. |
@@ -68,14 +68,22 @@ fn main() {
   at its gains. So in each frame, move the listener and place the objects before you `move` them.
 - **An object that's out of range,** being farther from the listener than its range, has gains of 0.
   It's silent and makes no noises, even for a creature beside it. Its surfaces go on as usual, and it
-  may have a voice, which costs as much as any other. But it counts as having no loudness when they
-  run out. Nothing fades toward the edge, and `loudness_at` takes no notice of the range.
-- **Crossing the range** is a glide if the object is ringing, and is otherwise instant. So one that
-  leaves can be heard for 20 ms more, and its slips in that time are still noises.
+  may have a voice, which costs as much as any other. But when they run out, it loses to any object
+  that's in range, even a silent one. Nothing fades toward the edge, and `loudness_at` takes no notice
+  of the range.
+- **Crossing the range** is instant if the object is too faint to hear. That's when the root of the
+  sum of the squares of its tones' amplitudes is under 0.0001, at level 1 and with each tone's gain
+  counted. Otherwise it's a glide. So one that's ringing aloud as it leaves, by moving or by a change
+  of range, fades for 20 ms, and its slips meanwhile are noises at full strength. Bringing it into
+  range and out again between two samples doesn't restart that fade.
+- **An object that slipped out of range** may be heard ringing when it comes in, with no noise for
+  that slip.
 - **A noise** is one slip: its `object`, its `sample` on the mixer's count, and its `loudness`, which
   is the jump that it made, or would have made, in the mono audio. A squeal is hundreds of them a
-  second. Its `strength` is its loudness at level 1, and its `place` is the one that its object had
-  then, or else the listener's. `loudness_at(place)` says how loud it is to a creature there.
+  second, and each is only its own jump, however the ringing builds up. So a squeal that builds to
+  full scale can be quieter to a creature than one that stays faint. A noise's `strength` is its
+  loudness at level 1, and its `place` is the one that its object had then, or else the listener's.
+  `loudness_at(place)` says how loud it is to a creature there.
 - **When voices run out,** the quietest object is dropped, which may be the one that's asking. It
   makes no noises until it has a voice again, and it asks each time that it's moved. So call `move`
   for each moving object in every frame. Each call is judged by itself, so move those that have a
@@ -84,13 +92,17 @@ fn main() {
   no noises, though a creature is beside it.
 - **Without a voice,** an object's strain still follows its motion, though it may differ from the
   plain version's by rounding. If it has gone far enough to slip by its next `move`, that slip is
-  lost. It makes no sound and no noise, and the object goes on from no strain at that `move`. A
-  sway that turns back within rounding of a slip may therefore slip in a crowd, and not alone.
+  lost. It makes no sound and no noise, but gives the new grip that a heard slip would. The object goes
+  on from the strain that it gathered beyond that slip, with no slide. If that's more than its new grip
+  holds at the same pressure, it goes on from no strain, and its grip still changes only once.
+- **A sway that turns back within rounding of a slip** may slip in a crowd, and not alone. At the
+  slowest speeds, rounding can be a tenth of the way to a slip.
 - **An object that's trembling,** having turned back twice without a slip, counts as ever quieter.
   Once it has spent a second in motion like that, its motion counts for nothing from its next `move`,
   and it's only as loud as its ringing. Time at rest neither adds to that second nor restarts it. It
-  may still take a free voice, and it counts in full again once it has gone far enough to slip. So in
-  a crowd, such an object can lose its first slip.
+  may still take a voice that's free or out of range, and it counts in full again once it has gone far
+  enough to slip. So in a crowd, such an object can lose its first slip. One that does go on slipping,
+  but trembles in between, may take a voice and lose it again before each slip.
 - **How loud an object counts** is partly an estimate, which leaves out how one slip's ringing adds
   to the next one's, or cancels it. So among fast squeals, or materials that are smooth and ring
   long, the one that's dropped can be much the louder. In steady motion at 48 kHz, it has been
@@ -122,7 +134,7 @@ it to be far slower without AVX2.
 | 2048 | 2048 | 3.5% | 5.8% |
 
 About two thirds of the storm's time goes to ringing the tones of the objects that have a voice, so
-materials with fewer tones cost less. A voice takes about 510 bytes and an object about 100. A material
+materials with fewer tones cost less. A voice takes about 530 bytes and an object about 100. A material
 takes 17, and 12 for each tone, and objects of the same material usually share those.
 
 Those times are for mono, with nothing placed. `tmp/storm 10 256 stereo` plays the storm in stereo,
@@ -138,12 +150,11 @@ only the final silence is proved. The rest of this list is about noises, voices,
 - **Nothing stops a game in its audio callback.** `move`, `place`, `move_listener`, `set_range` and
   `remove` never panic. The first four and `render_with` always end. No index or sum in the package
   can fail. Its only two panics are for a mixer that's asked for 2^32 objects, tones or voices, or for
-  its 2^63rd sample. But your call of `Mixer` panics on a bad sample rate or a negative number of
-  voices, so check those first.
+  its 2^63rd sample.
 - **`move`, `place`, `move_listener`, `set_range` and `render_with` never allocate** or free memory.
   Nor do `Place`, `Direction` and `loudness_at`.
-- **`move`, `add`, `place`, `set_range`, `Place` and `Direction` fail exactly when** the object is
-  unknown or a number is outside the limits above, and then change nothing.
+- **`Mixer`, `move`, `add`, `place`, `set_range`, `Place` and `Direction` fail exactly when** the object
+  is unknown or a number is outside the limits above, and then change nothing.
 - **An object with a voice makes the plain version's noises, whatever the block size, in mono or
   stereo.** Each slip that has any loudness, even too little to show in the audio, is reported once,
   in order, with its object, sample, loudness, strength and place. Nothing else is. A block also leaves
@@ -158,25 +169,29 @@ only the final silence is proved. The rest of this list is about noises, voices,
 - **`place`, `move_listener` and `set_range` drop nobody,** and leave every object's surfaces and tones
   as they were. Moving the listener keeps its range.
 - **Gains follow the object's place and the listener.** A voice starts at its gains, and glides to new
-  ones, unless it crosses the range with all its tones silent. A glide begins where the gains are, and
-  changes none by more than 0.01 in a sample. A call that gives it the same gains doesn't restart it.
+  ones, unless it crosses the range while too faint to hear. A glide begins where the gains are, and
+  changes none by more than 0.01 in a sample. A call that gives it the same gains doesn't restart it,
+  and a fade that's interrupted between two samples goes on from where it was.
 - **An object that's out of range never takes a voice from another,** and counts as having no loudness.
   One that's in range heads for the gains that it would with no range.
-- **An object that's out of range makes no noises once its glide has ended.** It isn't proved that the
-  glide ends. Calls that take it into range and out again in every frame can keep its noises coming
-  after the audio is silent, which is a bug (see REVIEWS.md).
+- **No object in range is dropped or refused a voice while one that's out of range has one.**
+- **An object that has been out of range at every sample for 20 ms makes no noises,** whatever is
+  called between those samples. engine/fade_laws.stet proves this a call at a time: a fade is at most
+  20 ms, no call adds to it, each sample uses it up, and no noise comes after it.
 - **When voices run out, the one that counts as quietest is dropped.** `move` gives a newcomer a
   free voice if there is one. Otherwise it takes the voice that's quietest at that moment, if and
   only if that's quieter than the newcomer. Loudness is as NOTES.md defines it, at the level that
-  each is heading for, and isn't proved to match what's heard.
-- **An object that's counted as having trembled for a second drops nobody** when it's moved, and is
-  then only as loud as its ringing.
+  each is heading for and with out of range as the least, and isn't proved to match what's heard.
+- **An object that's counted as having trembled for a second drops nobody in range** when it's moved,
+  and is then only as loud as its ringing.
 - **One object doesn't disturb another.** Apart from that dropping, `add`, `move` and `remove` leave
   every other object's voice, surfaces and tones as they were. No object has two voices, and no two
   share one.
 - **An object that loses its voice goes on with the strain and the motion that it had.** Its next
-  `move` adds all the strain since then in one sum, or leaves it with none if that was enough to slip.
-  Turning back undoes strain as it does with a voice, and rest keeps it.
+  `move` adds all the strain since then in one sum. Turning back undoes strain as it does with a voice,
+  and rest keeps it.
+- **A lost slip changes an object's grip just as a heard one does,** once, and leaves it the strain
+  that's described above.
 - **An object keeps its own material** from its `add` to its `remove`, and that's what its voice
   plays. It starts with no strain and no place, whatever was removed before it.
 
@@ -193,8 +208,9 @@ Running out of memory, in `Mixer`, `add`, `remove` or `render`, isn't covered.
   it made.
 - **That a removed object stays unknown,** and its name is never taken for a later object's.
 - **That an object without a voice keeps its place** while objects are moved or removed.
-- **That an object out of range adds exact zeros to the audio,** in mono and in both ears, and that
-  crossing the range doesn't click.
+- **That an object out of range adds exact zeros to the audio,** in mono and in both ears, after its
+  20 ms, even if it's cut off as it fades. So is that crossing the range doesn't click. NOTES.md has
+  an open question on one that's cut off just before it leaves.
 - **That an object at rest does fade.** It's proved to be silenced and freed once it's faint enough.
   That every allowed tone shrinks, and that the longest ring ends, is tested.
 - **A dropped voice's glide to zero** in each ear, and that it then leaves no trace in the audio while
@@ -210,7 +226,7 @@ Running out of memory, in `Mixer`, `add`, `remove` or `render`, isn't covered.
 - **That the audio is always finite.**
 - **The built vector code,** which is compared with the plain version, with up to 2048 voices. Four
   minutes of the storm have to give fixed digests of audio and noises, with 256 voices and with 2000.
-  Those are the digests from before there were places. The stereo storm has its own, from before
-  there were ranges.
+  With 2000, no slip is lost, and the mono digests are those from before there were places. The stereo
+  storm has its own.
 - **That a game can add the package** and release the example above, or an audio callback, without
   proving the engine again. That takes two minutes, so run `sh slow/import.sh` by hand.
