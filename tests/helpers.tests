@@ -9,6 +9,14 @@ pub fn record(edit mixer: Mixer, samples: Size) -> Take {
   Take { audio, noises }
 }
 
+// The sample of each of its noises.
+pub fn Take.noise_samples(self) -> List<Int> { @noises.map(noise => noise.sample) }
+
+// The object and the sample of each of its noises.
+pub fn Take.timings(self) -> List<(Object, Int)> {
+  @noises.map(noise => (noise.object, noise.sample))
+}
+
 pub fn Take.is_silent(self) -> Bool {
   @noises.is_empty() and @audio.all(sample => sample.bits() == 0)
 }
@@ -30,8 +38,37 @@ pub fn unplaced_noise(object: Object, sample: Int, loudness: F32) -> Noise {
   Noise { object, sample, loudness, strength: loudness, place: Place(0.0, 0.0, 0.0) }
 }
 
-// A smooth object with one tone. At 8000 Hz, a speed of 0.5 and a pressure of 1, it slips at sample
-// 16, and then every 20.
+// A smooth object with one tone.
 pub fn chime(gain: F32, decay: F32 = 0.01) -> Material {
   Material { roughness: 0.0, tones: [Tone { hertz: 700.0, decay, gain }] }
+}
+
+pub const loud_chime: Material = chime(0.5)
+pub const quiet_chime: Material = chime(0.1)
+
+// At 8000 Hz, a chime that's pushed from sample 0 slips at 32, and then every 36.
+pub fn push(edit mixer: Mixer, object: Object) { mixer.move(object, speed: 0.25, pressure: 1.0) }
+
+// Adds an object, gives it any place, and pushes it.
+pub fn add_pushed(edit mixer: Mixer, material: Material, place: Place? = none) -> Object {
+  object = mixer.add(material)
+  mixer.place(object, place)
+  push(edit mixer, object)
+  object
+}
+
+pub fn mixer_with(range: F32?, voices: Size = 1) -> Mixer {
+  var mixer = Mixer(8000, voices)
+  mixer.set_range(range)
+  mixer
+}
+
+// A place that's straight ahead of where the listener starts.
+pub fn ahead(metres: F32) -> Place { Place(0.0, 0.0, metres) }
+
+pub fn are_near(numbers: [F32], expected: [F32]) -> Bool {
+  numbers.size == expected.size
+    and List
+      .filled_by(numbers.size, at => numbers[at] - expected[at])
+      .all(gap => gap.abs() < 0.00001)
 }
