@@ -7,27 +7,25 @@ spec fn Mixer.sound_of(self, object: Object) -> Sound? {
   @shelf.sound_of((try @entries.get(object.slot)).body)
 }
 
-spec fn Mixer.is_voice(self, voice: Int) -> Bool {
-  0 <= voice < @banks.size * max_voices and voice % max_voices < @banks[voice / max_voices].voices()
-}
+spec fn Mixer.is_voice(self, voice: Int) -> Bool { @rack.has(voice) }
 
 // A voice as the plain version has it.
 spec fn Mixer.plain(self, voice: Int) -> Playing {
   require @is_voice(voice)
 
-  @banks[voice / max_voices].plain(voice % max_voices)
+  @rack.plain(voice)
 }
 
 spec fn Mixer.tones(self, voice: Int) -> Int {
   require @is_voice(voice)
 
-  @banks[voice / max_voices].resonators.tones(voice % max_voices)
+  @rack.tones(voice)
 }
 
 spec fn Mixer.ring(self, voice: Int, tone: Int) -> Ring {
   require @is_voice(voice)
 
-  @banks[voice / max_voices].resonators.ring(voice % max_voices, tone)
+  @rack.ring(voice, tone)
 }
 
 spec fn Mixer.voice_of(self, object: Object) -> Int? { Int(try @tag_of(object)?.voice) }
@@ -98,7 +96,7 @@ spec fn Mixer.is_for_the_taking(self, voice: Int, object: Object) -> Bool {
 spec fn Mixer.aimed(self, voice: Int, gains: Gains) -> Gliding {
   require @is_voice(voice)
 
-  @banks[voice / max_voices].aimed(voice % max_voices, gains, @sample_rate)
+  @rack.aimed(voice, gains, @sample_rate)
 }
 
 // How many samples an object would take to fade, if it were out of range from now on.
@@ -113,7 +111,7 @@ spec fn Mixer.has_only_aimed(self, before: Mixer) -> Bool {
     ..before,
     places: @places,
     listener: @listener,
-    banks: @banks,
+    rack: @rack,
     roster: @roster,
   })
     and identical(@roster.owners, before.roster.owners)

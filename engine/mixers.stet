@@ -2,16 +2,16 @@
 
 part fade_laws, mixer_terms, proofs/mixers
 
-import ./banks { Bank }
+import ./banks
 import ./friction { Contact, Motion, Pace, Pressure, Speed }
 import ./gliding { Gliding }
 import ./materials { BadMaterial, Body, Material, SampleRate }
 import ./places { BadPlace, BadRange, Direction, Gains, Listener, Place, Range }
 import ./playing { Playing }
-import ./racks
+import ./racks { Rack }
 import ./ringing { Ring }
 import ./rosters { Roster }
-import ./rows { Row, tick, zeros }
+import ./rows { tick }
 import ./rubbing { Rubbing }
 import ./samples { Sample, Stereo }
 import ./shelves { BodyId, Shelf, Sound }
@@ -98,15 +98,11 @@ pub type Mixer {
   objects_added: u32 = 0,  // It only makes seeds, so it may wrap.
   roster: Roster<Object>,
   measured_at: Int = 0,  // The time for which the roster's loudnesses are right.
-  banks: List<Bank>,     // Voice v is voice `v % max_voices` of bank `v / max_voices`.
+  rack: Rack,
   tail: Tail,
   slips: Slips,
   noises: List<Noise>,      // Room for a run's, which is one for each voice.
   recent_noises: Size = 0,  // How many the last `render` returned.
-
-  // Scratch space for the sum of the banks. In stereo, `mix` is the left ear's.
-  mix: [Row; tick] = [zeros; tick],
-  right_mix: [Row; tick] = [zeros; tick],
 
   // What the last `render_with` passed to its closure. A claim of `render` shows that it is.
   heard: ProofOnly<List<Noise>> = proof_only([]),
@@ -114,13 +110,9 @@ pub type Mixer {
   claim @pace.rate == F32(@sample_rate) and @pace.slide == @sample_rate.ceil_div(2000)
   claim @tail.samples_left() * 500 <= @sample_rate
 
-  // The banks share out the voices, and no slip or strike is left over from an earlier run.
-  claim @banks.size == @roster.owners.size.ceil_div(max_voices) and 0 <= @measured_at <= @now
-  claim every index, bank in @banks {
-    bank.first_voice == index * max_voices
-      and bank.voices() == min(@roster.owners.size - index * max_voices, max_voices)
-      and bank.resonators.has_no_strike_from(@now % tick)
-  }
+  // The rack has the roster's voices, and no slip or strike is left over from an earlier run.
+  claim @rack.voices == @roster.owners.size and 0 <= @measured_at <= @now
+  claim @rack.has_no_strike_from(@now % tick)
   claim @noises.size == @roster.owners.size
   claim @slips.sorted.size == @roster.owners.size and @slips.waiting().is_empty()
 
@@ -217,9 +209,7 @@ pub fn Mixer.new(sample_rate: Int, voices: Int) -> Mixer fails BadMixer {
     pace: Pace(rate),
     shelf: Shelf(),
     roster: Roster<Object>.new(voices),
-    banks: List.filled_by(voices.ceil_div(max_voices), index => {
-      Bank(index * max_voices, min(voices - index * max_voices, max_voices))
-    }),
+    rack: Rack(voices),
     tail: Tail(rate),
     slips: Slips(voices),
     noises: List.filled(voices, no_noise),
@@ -438,7 +428,8 @@ pub fn Mixer.place(edit self, object: Object, place: Place?) fails BadPlace {
   tag = @tag_of(object) else fail :unknown_object
   @places[object.slot] = place
   if tag.voice is some(voice) {
-    aim(edit @banks, edit @roster, voice, @listener.gains_of(place), @sample_rate)
+    @rack.aim(voice, @listener.gains_of(place), @sample_rate)
+    @roster.update(voice, rosters.loudness_of(@rack.power(voice)))
   }
 }
 
@@ -487,12 +478,7 @@ fn Mixer.set_listener(edit self, listener: Listener) {
 
   @listener = listener
   for voice in 0..@roster.owners.size {
-    invariant identical(@roster.owners, old @roster.owners) and @banks.size == old @banks.size
-    invariant every index, bank in @banks {
-      bank.has_same_voices(old @banks[index])
-        and identical(bank.resonators, old @banks[index].resonators)
-    }
-
+    invariant identical(@roster.owners, old @roster.owners) and @rack.has_same_resonators(old @rack)
     invariant every other, holder in @roster.owners {
       plain = (old self).plain(other)
       gliding = if other < voice and holder is some(object) {
@@ -501,28 +487,16 @@ fn Mixer.set_listener(edit self, listener: Listener) {
         plain.gliding
       }
 
-      identical(@banks[other / max_voices].plain(other % max_voices), Playing { ..plain, gliding })
+      identical(@rack.plain(other), Playing { ..plain, gliding })
         and if holder is not none and @measured_at == @now {
           @roster.loudness[other] == rosters.loudness_of(Playing { ..plain, gliding }.bid())
         }
     }
 
     owner = @roster.owners[voice] else continue
-    aim(edit @banks, edit @roster, voice, @listener.gains_of(@places[owner.slot]), @sample_rate)
+    @rack.aim(voice, @listener.gains_of(@places[owner.slot]), @sample_rate)
+    @roster.update(voice, rosters.loudness_of(@rack.power(voice)))
   }
-}
-
-// Has a voice glide to these gains, and count as loud as it will be there.
-inline fn aim(
-  edit rack: [Bank],
-  edit roster: Roster<Object>,
-  voice: Size,
-  gains: Gains,
-  rate: SampleRate,
-) {
-  edit bank = rack[voice / max_voices]
-  bank.aim(voice % max_voices, gains, rate)
-  roster.update(voice, rosters.loudness_of(bank.power(voice % max_voices)))
 }
 
 // Whether the object has a voice. Without one, it's silent and makes no noises.
@@ -694,30 +668,14 @@ fn Mixer.run(edit self, edit audio: [Stereo], is_stereo: Bool) -> Size {
   claim if (old self).is_idle() { @has_fallen_silent(audio, old self) }
   claim @tail.has_run_down_from(old @tail, audio.size)
 
-  prove if @is_idle() {
-    every index, bank in @banks {
-      every voice in 0..bank.voices() {
-        @roster.owners[index * max_voices + voice] is none and not bank.plain(voice).is_in_use
-      }
-    }
-  }
-
-  racks.run(
-    edit @banks,
-    @pace.slide,
-    @now.floor_mod(tick),
-    edit @mix[..audio.size],
-    edit @right_mix[..if is_stereo { audio.size } else { 0 }],
-    edit audio,
-    edit @slips,
-  )
+  @rack.run(@pace.slide, @now.floor_mod(tick), edit audio, is_stereo, edit @slips)
   spec found = @slips.waiting()
   count = @slips.sort(audio.size)
   proof sorting_keeps_the_slips(old self, found, @slips.sorted[..count], audio.size)
 
   @tail.mix_into(edit audio, is_stereo)
   @now += audio.size
-  if @now.floor_mod(tick) == 0 { racks.end_tick(edit @banks) }
+  if @now.floor_mod(tick) == 0 { @rack.end_tick() }
   prove every voice in 0..@roster.owners.size {
     every tone in 0..@tones(voice) {
       identical(@ring(voice, tone), (old self).ring_after(voice, tone, audio.size))
@@ -756,8 +714,7 @@ inline fn Mixer.catch_up(edit self, object: Object, motion: Motion) -> F32 {
 
   edit tremor = @tremors[object.slot]
   if @tags[object.slot].voice is some(voice) {
-    contact = @banks[voice / max_voices].contact(voice % max_voices)
-    tremor.stop(@now, contact)
+    tremor.stop(@now, @rack.contact(voice))
   } else {
     edit entry = @entries[object.slot]
     entry.contact.run(@now - entry.kept_at, @shelf.roughness(entry.body))
@@ -787,9 +744,8 @@ fn Mixer.steer(edit self, voice: Size, motion: Motion) {
   claim @differs_only_at(voice, old self) and @has_same_tones(voice, old self)
   claim identical(@plain(voice), banks.moved((old self).plain(voice), motion, @pace))
 
-  edit bank = @banks[voice / max_voices]
-  bank.move(voice % max_voices, motion, @pace)
-  @roster.update(voice, rosters.loudness_of(bank.power(voice % max_voices)))
+  @rack.move(voice, motion, @pace)
+  @roster.update(voice, rosters.loudness_of(@rack.power(voice)))
 }
 
 // Gives a voice to an object that has none, unless they're all in use and it would be the quietest.
@@ -874,8 +830,8 @@ fn Mixer.hand_over(edit self, voice: Size, object: Object) {
   gains = @listener.gains_of(@places[object.slot])
   @tags[object.slot].voice = u32(voice)
   @roster.put(voice, object, rosters.loudness_of(places.power_at(gains.mono, 0.0)))
-  @banks[voice / max_voices].start(
-    voice % max_voices,
+  @rack.start(
+    voice,
     entry.contact,
     @shelf.roughness(entry.body),
     @shelf.energy(entry.body),
@@ -889,15 +845,14 @@ fn Mixer.measure_all(edit self) {
   claim @roster.owners == old @roster.owners and identical(@tags, old @tags)
   claim @differs_only_at(none, old self) and @measured_at == @now
 
-  racks.measure(edit @banks)
+  @rack.measure()
   for voice in 0..@roster.owners.size {
     invariant every done in 0..voice {
       @roster.owners[done] is none
-        or @roster.loudness[done]
-          == rosters.loudness_of(@banks[done / max_voices].plain(done % max_voices).bid())
+        or @roster.loudness[done] == rosters.loudness_of(@rack.plain(done).bid())
     }
 
-    @roster.update(voice, rosters.loudness_of(@banks[voice / max_voices].power(voice % max_voices)))
+    @roster.update(voice, rosters.loudness_of(@rack.power(voice)))
   }
 
   @measured_at = @now
@@ -905,13 +860,13 @@ fn Mixer.measure_all(edit self) {
 
 fn Mixer.free_finished_voices(edit self) {
   claim never panics
-  claim @has_freed(@banks.size, Voices {}, old self)
+  claim @has_freed(@rack.banks.size, Voices {}, old self)
 
-  for index in 0..@banks.size {
+  for index in 0..@rack.banks.size {
     invariant @has_freed(index, Voices {}, old self)
 
-    if @banks[index].is_idle() { continue }
-    var left = @banks[index].finished_voices()
+    if @rack.banks[index].is_idle() { continue }
+    var left = @rack.banks[index].finished_voices()
     for group in 0..max_groups {
       invariant @has_freed(index + 1, left, old self) and left.has_none_before(group)
 
@@ -919,7 +874,7 @@ fn Mixer.free_finished_voices(edit self) {
         invariant @has_freed(index + 1, left, old self) and left.has_none_before(group)
         decreases left.groups[group]
 
-        @free(index * max_voices + voice)
+        @free(@rack.banks[index].first_voice + voice)
       }
     }
   }
@@ -931,25 +886,24 @@ fn Mixer.free(edit self, voice: Size) {
   claim never panics
   claim @differs_only_at(voice, old self) and @roster.owners[voice] is none
   claim @keeps_objects_of(old self) and @has_kept_surfaces_of(voice, old self)
-  claim if (old self).is_finished(voice) { identical(@tail, old @tail) }
+  claim if (old @rack).is_finished(voice) { identical(@tail, old @tail) }
 
   owner = @roster.owners[voice] else never
   @cut_off(voice, owner)
   @tags[owner.slot].voice = none
   @roster.free(voice)
-  @banks[voice / max_voices].stop(voice % max_voices)
+  @rack.stop(voice)
 }
 
 // Before an object loses its voice, this leaves its sound to the tail, and keeps its surfaces.
 fn Mixer.cut_off(edit self, voice: Size, owner: Object) {
   proved require voice < @roster.owners.size and @roster.owners[voice] == owner
 
-  claim if (old self).is_finished(voice) { identical(@tail, old @tail) }
+  claim if (old @rack).is_finished(voice) { identical(@tail, old @tail) }
 
   proof gains_are_allowed(self, voice)
-  bank = @banks[voice / max_voices]
-  (last_sample, glide) = bank.last_sample(voice % max_voices)
+  (last_sample, glide) = @rack.last_sample(voice)
   @tail.add(last_sample, glide, @sample_rate)
-  @entries[owner.slot].contact = bank.contact(voice % max_voices)
+  @entries[owner.slot].contact = @rack.contact(voice)
   @entries[owner.slot].kept_at = @now
 }

@@ -6,10 +6,6 @@ spec fn Mixer.can_run(self, samples: Int) -> Bool {
   0 < samples <= min(@pace.slide + 1, tick - @now % tick) and @now + samples <= Int.max_value()
 }
 
-spec fn Mixer.is_finished(self, voice: Int) -> Bool {
-  @is_voice(voice) and @banks[voice / max_voices].is_finished(voice % max_voices)
-}
-
 spec fn Mixer.has_kept_surfaces_of(self, voice: Int, before: Mixer) -> Bool {
   0 <= voice < before.roster.owners.size
     and before.roster.owners[voice] is some(owner)
@@ -27,10 +23,12 @@ spec fn Mixer.has_freed(self, count: Int, left: Voices, before: Mixer) -> Bool {
     and @pace.slide == before.pace.slide
     and @roster.owners.size == before.roster.owners.size
     and every voice in 0..max_voices {
-      if left.has(voice) { before.is_finished(first + voice) }
+      if left.has(voice) { before.rack.is_finished(first + voice) }
     }
     and every voice, owner in @roster.owners {
-      if voice < count * max_voices and before.is_finished(voice) and not left.has(voice - first) {
+      if voice < count * max_voices
+          and before.rack.is_finished(voice)
+          and not left.has(voice - first) {
         owner is none and @has_kept_surfaces_of(voice, before)
       } else {
         @is_same_at(voice, before)
@@ -114,7 +112,7 @@ proof fn noises_stay_due(first: Mixer, second: Mixer, voice: Int, sample: Int) {
 }
 
 proof fn sorting_keeps_the_slips(mixer: Mixer, found: [Slip], sorted: [Slip], samples: Int) {
-  require racks.are_slips_of(found, mixer.banks, mixer.banks.size, samples, mixer.pace.slide)
+  require mixer.rack.will_find(found, mixer.rack.banks.size, samples, mixer.pace.slide)
   require every slip in found { slips.has(sorted, slip) }
   require every slip in sorted { slips.has(found, slip) }
   require slips.are_in_order_of_time(sorted)
@@ -122,18 +120,13 @@ proof fn sorting_keeps_the_slips(mixer: Mixer, found: [Slip], sorted: [Slip], sa
   claim mixer.will_find(sorted, samples)
 
   // Without these steps, the search is so long that it can be lost on another machine.
-  prove every slip in sorted {
-    slip.voice < mixer.banks.size * max_voices
-      and mixer.banks[slip.voice / max_voices].is_due(slip, samples, mixer.pace.slide)
-  }
-
+  prove every slip in sorted { mixer.rack.is_due(slip, samples, mixer.pace.slide) }
   prove every voice in 0..mixer.roster.owners.size {
     every sample in 0..samples {
       if mixer.loudness_at(voice, sample) > 0.0 { slips.has_one_at(sorted, voice, sample) }
     }
   } by {
-    bank = mixer.banks[voice / max_voices]
-    prove slips.has_one_at(found, bank.first_voice + voice % max_voices, sample)
+    racks.misses_no_slip(mixer.rack, found, samples, mixer.pace.slide, voice, sample)
   }
 }
 
@@ -210,7 +203,7 @@ proof fn is_freed_on_time(before: Mixer, ran: Mixer, voice: Int) {
 
   claim if ran.roster.owners[voice] is not none {
     before.freed_after(voice, samples)
-      == if ran.now % tick == 0 and ran.is_finished(voice) { some(samples) } else { none }
+      == if ran.now % tick == 0 and ran.rack.is_finished(voice) { some(samples) } else { none }
   }
 
   is_not_freed_within_a_tick(before, voice, samples - 1)
@@ -223,7 +216,7 @@ proof fn freeing_ends_a_run(before: Mixer, ran: Mixer, after: Mixer) {
   require ran.roster.owners == before.roster.owners
   require every voice in 0..ran.roster.owners.size { ran.has_rung(voice, before) }
   require if ran.now % tick == 0 {
-    after.has_freed(ran.banks.size, Voices {}, ran)
+    after.has_freed(ran.rack.banks.size, Voices {}, ran)
   } else {
     identical(after, ran)
   }
