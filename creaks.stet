@@ -12,9 +12,10 @@ import ./engine/materials
 import ./engine/mixers
 import ./engine/places
 import ./engine/samples
+import ./engine/slots
 
 pub type Mixer = mixers.Mixer
-pub type Object = mixers.Object
+pub type Object = slots.Object
 pub type Noise = mixers.Noise
 pub type BadMixer = mixers.BadMixer
 pub type BadMotion = mixers.BadMotion

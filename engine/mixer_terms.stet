@@ -2,11 +2,6 @@
 
 part of mixers
 
-spec fn Mixer.sound_of(self, object: Object) -> Sound? {
-  _ = try @tag_of(object)
-  @shelf.sound_of((try @entries.get(object.slot)).body)
-}
-
 spec fn Mixer.is_voice(self, voice: Int) -> Bool { @rack.has(voice) }
 
 // A voice as the plain version has it.
@@ -28,7 +23,7 @@ spec fn Mixer.ring(self, voice: Int, tone: Int) -> Ring {
   @rack.ring(voice, tone)
 }
 
-spec fn Mixer.voice_of(self, object: Object) -> Int? { Int(try @tag_of(object)?.voice) }
+spec fn Mixer.voice_of(self, object: Object) -> Int? { Int(try @slots.tag_of(object)?.voice) }
 
 spec fn Mixer.is_at_rest(self, object: Object) -> Bool {
   voice = @voice_of(object) else return true
@@ -58,17 +53,17 @@ spec fn Mixer.differs_only_at(self, voice: Int?, before: Mixer) -> Bool {
 
 // The power that a motion would keep an object ringing with, on average.
 spec fn Mixer.expected_power(self, object: Object, motion: Motion) -> F32 {
-  sound = @sound_of(object) else return 0.0
+  sound = @slots.sound_of(object) else return 0.0
   motion.drive(sound.roughness, @pace).power * sound.energy
 }
 
 // The gains that an object should be heading for.
 spec fn Mixer.gains_of(self, object: Object) -> Gains {
-  @listener.plain_gains(@places.get(object.slot) else none)
+  @listener.plain_gains(@slots.places.get(object.slot) else none)
 }
 
 spec fn Mixer.is_out_of_range(self, object: Object) -> Bool {
-  @listener.is_out_of_range(@places.get(object.slot) else none)
+  @listener.is_out_of_range(@slots.places.get(object.slot) else none)
 }
 
 spec fn Mixer.has_all_voices_in_range(self) -> Bool {
@@ -109,11 +104,12 @@ spec fn Mixer.fade_left(self, object: Object) -> Int {
 spec fn Mixer.has_only_aimed(self, before: Mixer) -> Bool {
   identical(self, Mixer {
     ..before,
-    places: @places,
+    slots: @slots,
     listener: @listener,
     rack: @rack,
     roster: @roster,
   })
+    and @slots.differ_only_in_places(before.slots)
     and identical(@roster.owners, before.roster.owners)
     and every voice in 0..@roster.owners.size { @has_aimed(voice, before) }
 }
@@ -167,13 +163,13 @@ spec fn Mixer.plays(self, voice: Int, sound: Sound) -> Bool {
 
 // The surfaces of an object that has no voice, as a move would find them now.
 spec fn Mixer.kept_rubbing(self, object: Object) -> Rubbing? {
-  entry = try @entries.get(object.slot)
-  entry.contact.moving((try @sound_of(object)).roughness).unheard(@now - entry.kept_at)
+  entry = try @slots.entries.get(object.slot)
+  entry.contact.moving((try @slots.sound_of(object)).roughness).unheard(@now - entry.kept_at)
 }
 
 // The same as they were last kept, and at rest.
 spec fn Mixer.resting_rubbing(self, object: Object) -> Rubbing? {
-  (try @entries.get(object.slot)).contact.plain((try @sound_of(object)).roughness)
+  (try @slots.entries.get(object.slot)).contact.plain((try @slots.sound_of(object)).roughness)
 }
 
 // Whether an object has been given a motion, and a voice if it should have one.
@@ -215,15 +211,7 @@ spec fn Mixer.has_moved_unheard(self, object: Object, motion: Motion, before: Mi
 
 // Whether nothing has changed but one object's tremor and the surfaces that it keeps.
 spec fn Mixer.differs_only_in_slot(self, slot: Int, before: Mixer) -> Bool {
-  identical(self, Mixer { ..before, entries: @entries, tremors: @tremors })
-    and every other in 0..@tags.size {
-      if other == slot {
-        @entries[slot].body == before.entries[slot].body
-      } else {
-        identical(@entries[other], before.entries[other])
-          and identical(@tremors[other], before.tremors[other])
-      }
-    }
+  identical(self, Mixer { ..before, slots: @slots }) and @slots.differ_only_at(slot, before.slots)
 }
 
 // The loudness of the noise that the plain version has a voice make at one of the coming samples,
@@ -238,7 +226,7 @@ spec fn Mixer.strength_at(self, voice: Int, sample: Int) -> F32 {
 
 // The place that an object's noises are given.
 spec fn Mixer.place_of(self, object: Object) -> Place {
-  (@places.get(object.slot) else none) else @listener.place
+  (@slots.places.get(object.slot) else none) else @listener.place
 }
 
 // Whether these are just the plain version's noises in the coming samples, each once and in order.
@@ -287,7 +275,7 @@ spec fn Mixer.rubs_on_from(self, before: Mixer) -> Bool {
   @roster.has_only_lost_owners(before.roster)
     and @pace.slide == before.pace.slide
     and @now >= before.now
-    and identical((@places, @listener), (before.places, before.listener))
+    and identical((@slots.places, @listener), (before.slots.places, before.listener))
     and every voice, owner in @roster.owners {
       if owner is none {
         before.plain(voice).rubbing.is_at_rest()
@@ -345,20 +333,21 @@ spec fn Mixer.has_rung_or_faded(self, voice: Int, before: Mixer) -> Bool {
 
 // Whether an object that has no voice has kept these surfaces.
 spec fn Mixer.has_kept(self, object: Object, surfaces: Rubbing) -> Bool {
-  @tag_of(object) is some(tag)
+  @slots.tag_of(object) is some(tag)
     and tag.voice is none
-    and @entries[object.slot].contact.is_of(surfaces)
+    and @slots.entries[object.slot].contact.is_of(surfaces)
 }
 
 // Whether each other object that has no voice has the surfaces and the motion that it had, with one
 // or without.
 spec fn Mixer.keeps_surfaces_but_for(self, object: Object, before: Mixer) -> Bool {
-  before.tags.size <= @tags.size and every slot, tag in before.tags {
-    if slot != object.slot and @tags[slot].voice is none {
+  before.slots.tags.size <= @slots.tags.size and every slot, tag in before.slots.tags {
+    if slot != object.slot and @slots.tags[slot].voice is none {
       if tag.voice is some(voice) {
-        @entries[slot].contact.is_of(before.plain(voice).rubbing) and @entries[slot].kept_at == @now
+        @slots.entries[slot].contact.is_of(before.plain(voice).rubbing)
+          and @slots.entries[slot].kept_at == @now
       } else {
-        identical(@entries[slot], before.entries[slot])
+        identical(@slots.entries[slot], before.slots.entries[slot])
       }
     }
   }
@@ -366,10 +355,11 @@ spec fn Mixer.keeps_surfaces_but_for(self, object: Object, before: Mixer) -> Boo
 
 // Whether the objects are the same, and those that had no voice are as they were.
 spec fn Mixer.keeps_objects_of(self, before: Mixer) -> Bool {
-  @tags.size == before.tags.size and every slot, tag in before.tags {
-    @tags[slot].generation == tag.generation
+  @slots.tags.size == before.slots.tags.size and every slot, tag in before.slots.tags {
+    @slots.tags[slot].generation == tag.generation
       and if tag.voice is none {
-        @tags[slot].voice is none and identical(@entries[slot], before.entries[slot])
+        @slots.tags[slot].voice is none
+          and identical(@slots.entries[slot], before.slots.entries[slot])
       }
   }
 }

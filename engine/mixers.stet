@@ -3,7 +3,7 @@
 part fade_laws, mixer_terms, proofs/mixers
 
 import ./banks
-import ./friction { Contact, Motion, Pace, Pressure, Speed }
+import ./friction { Motion, Pace, Pressure, Speed }
 import ./gliding { Gliding }
 import ./materials { BadMaterial, Body, Material, SampleRate }
 import ./places { BadPlace, BadRange, Direction, Gains, Listener, Place, Range }
@@ -14,17 +14,12 @@ import ./rosters { Roster }
 import ./rows { tick }
 import ./rubbing { Rubbing }
 import ./samples { Sample, Stereo }
-import ./shelves { BodyId, Shelf, Sound }
+import ./shelves { Sound }
 import ./slips { Slip, Slips }
+import ./slots { Object, Slots }
 import ./tails { Tail }
-import ./tremors { Time, Tremor }
+import ./tremors { Tremor }
 import ./voices { Voices, max_groups, max_voices }
-
-// Names a door, a board or a rope. Use it only with the Mixer that it came from.
-pub type Object { slot: u32, generation: u32 }
-  claim @generation % 2 == 1
-
-Object is Equal
 
 // One slip, as the player heard it.
 pub data Noise {
@@ -36,7 +31,7 @@ pub data Noise {
 }
 
 const no_noise = Noise {
-  object: Object { slot: 0, generation: 1 },
+  object: slots.any_object,
   sample: 0,
   loudness: 0.0,
   strength: 0.0,
@@ -75,27 +70,12 @@ BadMotion is Shown {
   }
 }
 
-// Who is in a slot, and which voice it has. The generation is odd while the slot has an object, and
-// goes up each time that one comes or goes, so that a removed object is never taken for a later
-// one.
-type Tag { generation: u32, voice: u32? = none }
-
-// While the object has no voice, `contact` is its surfaces as they were at `kept_at`.
-type Entry { body: BodyId, contact: Contact, kept_at: Time = 0 }
-
 pub type Mixer {
   pub readonly sample_rate: SampleRate,
   pub readonly now: Int = 0,  // The number of samples that have been rendered.
   pace: Pace,
-  tags: List<Tag> = [],
-  entries: List<Entry> = [],
-  tremors: List<Tremor> = [],
-  places: List<Place?> = [],
   listener: Listener = Listener {},
-  shelf: Shelf,
-  bodies: ProofOnly<List<BodyId?>> = proof_only([]),  // Each slot's, if it has an object.
-  spare_slots: List<u32> = [],
-  objects_added: u32 = 0,  // It only makes seeds, so it may wrap.
+  slots: Slots,
   roster: Roster<Object>,
   measured_at: Int = 0,  // The time for which the roster's loudnesses are right.
   rack: Rack,
@@ -124,39 +104,26 @@ pub type Mixer {
   // Each voice's owner is in the mixer and knows its voice, so no object has two.
   claim every voice, owner in @roster.owners {
     if owner is some(object) {
-      @tag_of(object) is some(tag) and tag.voice is some(held) and held == voice
+      @slots.tag_of(object) is some(tag) and tag.voice is some(held) and held == voice
     }
   }
 
   // An object that thinks it has a voice is that voice's owner, so no two share one.
-  claim every slot, tag in @tags {
+  claim every slot, tag in @slots.tags {
     if tag.voice is some(voice) {
       voice < @roster.owners.size and @roster.owners[voice] is some(owner) and owner.slot == slot
     }
   }
 
-  // A spare slot has no object, and is only listed once.
-  claim every slot in @spare_slots { slot < @tags.size and @tags[slot].generation % 2 == 0 }
-  claim every slot in @spare_slots { @spare_slots.count(other => other == slot) == 1 }
-
-  // Each slot is in all of the lists, and the shelf knows how many objects have each body.
-  claim @entries.size == @tags.size and @tremors.size == @tags.size and @bodies.size == @tags.size
-  claim @places.size == @tags.size
-  claim every slot, tag in @tags {
-    @bodies[slot] == if tag.generation % 2 == 1 { some(@entries[slot].body) } else { none }
-  }
-  claim every id: BodyId { @shelf.users(id) == @bodies.count(body => body == id) }
-  claim every slot, tag in @tags {
-    tag.generation % 2 == 0 or @shelf.users(@entries[slot].body) > 0
-  }
-
   // No object has been followed past the present.
-  claim every entry in @entries { entry.kept_at <= @now }
-  claim every tremor in @tremors { tremor.until <= @now }
+  claim every entry in @slots.entries { entry.kept_at <= @now }
+  claim every tremor in @slots.tremors { tremor.until <= @now }
 
   // A voice plays its owner's material.
   claim every voice, owner in @roster.owners {
-    if owner is some(object) { @sound_of(object) is some(sound) and @plays(voice, sound) }
+    if owner is some(object) {
+      @slots.sound_of(object) is some(sound) and @plays(voice, sound)
+    }
   }
 
   // A voice is heading for the gains that its owner's place and the listener give it.
@@ -178,8 +145,8 @@ pub type Mixer {
   // An object keeps its own material for as long as it's in the mixer.
   claim every method {
     every object: Object {
-      if (old self).sound_of(object) is some(sound) and @tag_of(object) is not none {
-        identical(@sound_of(object), some(sound))
+      if (old self).slots.sound_of(object) is some(sound) and @slots.tag_of(object) is not none {
+        identical(@slots.sound_of(object), some(sound))
       }
     }
   }
@@ -207,7 +174,7 @@ pub fn Mixer.new(sample_rate: Int, voices: Int) -> Mixer fails BadMixer {
   Mixer {
     sample_rate: rate,
     pace: Pace(rate),
-    shelf: Shelf(),
+    slots: Slots(),
     roster: Roster<Object>.new(voices),
     rack: Rack(voices),
     tail: Tail(rate),
@@ -221,16 +188,16 @@ pub fn Mixer.add(edit self, material: Material) -> Object fails BadMaterial {
   claim succeeds == material.is_allowed(@sample_rate)
   claim if fails { identical(self, old self) }
   claim if succeeds {
-    @sound_of(result) is some(sound) and sound.is_of(Body(material, @sample_rate))
+    @slots.sound_of(result) is some(sound) and sound.is_of(Body(material, @sample_rate))
   }
 
   // The object is a new one, and the others are left as they were.
   claim if succeeds {
-    (old self).tag_of(result) is none and @tag_of(result) is not none
+    (old self).slots.tag_of(result) is none and @slots.tag_of(result) is not none
   }
 
   claim every other: Object {
-    (succeeds and other == result) or @tag_of(other) == (old self).tag_of(other)
+    (succeeds and other == result) or @slots.tag_of(other) == (old self).slots.tag_of(other)
   }
 
   claim @differs_only_at(none, old self) and identical(@tail, old @tail)
@@ -240,40 +207,19 @@ pub fn Mixer.add(edit self, material: Material) -> Object fails BadMaterial {
 
   // Nothing is left of an object that had its slot before.
   claim if succeeds {
-    contact = @entries[result.slot].contact
-    contact.is_fresh() and identical(@tremors[result.slot], Tremor(contact.seed))
+    contact = @slots.entries[result.slot].contact
+    contact.is_fresh() and identical(@slots.tremors[result.slot], Tremor(contact.seed))
   }
 
-  claim every slot, place in @places {
+  claim every slot, place in @slots.places {
     if succeeds and slot == result.slot {
       place is none
     } else {
-      identical(place, old @places[slot])
+      identical(place, old @slots.places[slot])
     }
   }
 
-  body = @shelf.add(Body(material, @sample_rate))
-  @objects_added +%= 1
-
-  // Each object has its own seed, so that two doors of one material don't creak in unison.
-  seed = @objects_added *% 0x9e37_79b9
-  entry = Entry { body, contact: Contact(seed) }
-  if @spare_slots.pop() is some(slot) {
-    @entries[slot] = entry
-    @tremors[slot] = Tremor(seed)
-    @places[slot] = none
-    @bodies = proof_only(@bodies.with_item_at(slot, body))
-    @tags[slot].generation += 1
-    return Object { slot, generation: @tags[slot].generation }
-  }
-
-  object = Object { slot: u32.of(@tags.size) else shelves.out_of_room(), generation: 1 }
-  @entries.push(entry)
-  @tremors.push(Tremor(seed))
-  @places.push(none)
-  @bodies = proof_only(@bodies + [some(body)])
-  @tags.push(Tag { generation: 1 })
-  object
+  @slots.add(Body(material, @sample_rate))
 }
 
 // Forgets an object, and cuts off its sound. Returns false if it had already been removed.
@@ -281,23 +227,17 @@ pub fn Mixer.remove(edit self, object: Object) -> Bool {
   claim never panics
   claim @differs_only_at((old self).voice_of(object), old self)
   claim @keeps_surfaces_but_for(object, old self)
-  claim result == ((old self).tag_of(object) is not none)
+  claim result == ((old self).slots.tag_of(object) is not none)
   claim result or identical(self, old self)
   claim (old self).has_voice(object) or identical(@tail, old @tail)
-  claim not @has_voice(object) and @tag_of(object) is none
+  claim not @has_voice(object) and @slots.tag_of(object) is none
   claim every other: Object {
-    other == object or @tag_of(other) == (old self).tag_of(other)
+    other == object or @slots.tag_of(other) == (old self).slots.tag_of(other)
   }
 
-  tag = @tag_of(object) else return false
+  tag = @slots.tag_of(object) else return false
   if tag.voice is some(voice) { @free(voice) }
-  @shelf.remove(@entries[object.slot].body)
-  @bodies = proof_only(@bodies.with_item_at(object.slot, none))
-
-  // A slot that has used up its generations is never used again.
-  next = tag.generation.checked_add(1)
-  @tags[object.slot] = Tag { generation: next else 0 }
-  if next is not none { @spare_slots.push(object.slot) }
+  @slots.remove(object)
   true
 }
 
@@ -310,7 +250,9 @@ pub fn Mixer.remove(edit self, object: Object) -> Bool {
 // is lost.
 pub fn Mixer.move(edit self, object: Object, speed: F32, pressure: F32) fails BadMotion {
   claim succeeds
-    == ((old self).tag_of(object) is not none and -1.0 <= speed <= 1.0 and 0.0 <= pressure <= 1.0)
+    == ((old self).slots.tag_of(object) is not none
+      and -1.0 <= speed <= 1.0
+      and 0.0 <= pressure <= 1.0)
   claim if fails { identical(self, old self) }
   claim never panics
   claim terminates
@@ -321,7 +263,7 @@ pub fn Mixer.move(edit self, object: Object, speed: F32, pressure: F32) fails Ba
   claim if succeeds {
     @has_moved(
       object,
-      Motion { speed, pressure, trembled: @tremors[object.slot].reach(@sample_rate) },
+      Motion { speed, pressure, trembled: @slots.tremors[object.slot].reach(@sample_rate) },
       old self,
     )
   }
@@ -331,16 +273,16 @@ pub fn Mixer.move(edit self, object: Object, speed: F32, pressure: F32) fails Ba
   claim if succeeds and (speed.abs() < 0.0001 or pressure < 0.001) { @is_at_rest(object) }
 
   // It counts as trembling only if it has turned back twice, and no other object's count changes.
-  claim if succeeds and (old self).tremors[object.slot].is_steady_at(speed) {
-    identical(@tremors[object.slot].reach(@sample_rate), 0.0)
+  claim if succeeds and (old self).slots.tremors[object.slot].is_steady_at(speed) {
+    identical(@slots.tremors[object.slot].reach(@sample_rate), 0.0)
   }
 
-  claim every slot, tremor in @tremors {
-    slot == object.slot or identical(tremor, old @tremors[slot])
+  claim every slot, tremor in @slots.tremors {
+    slot == object.slot or identical(tremor, old @slots.tremors[slot])
   }
 
   // Once it has trembled for a second, it's only as loud as its ringing, and drops nobody in range.
-  claim if succeeds and @tremors[object.slot].samples >= @sample_rate {
+  claim if succeeds and @slots.tremors[object.slot].samples >= @sample_rate {
     if @voice_of(object) is some(voice) {
       @plain(voice).expected_power == 0.0 and (old self).is_for_the_taking(voice, object)
     }
@@ -348,7 +290,7 @@ pub fn Mixer.move(edit self, object: Object, speed: F32, pressure: F32) fails Ba
     motion_counts_for_nothing(
       self,
       object,
-      Motion { speed, pressure, trembled: @tremors[object.slot].reach(@sample_rate) },
+      Motion { speed, pressure, trembled: @slots.tremors[object.slot].reach(@sample_rate) },
       old self,
     )
   }
@@ -371,7 +313,7 @@ pub fn Mixer.move(edit self, object: Object, speed: F32, pressure: F32) fails Ba
 
   // No object is forgotten.
   claim every other: Object {
-    (@tag_of(other) is none) == ((old self).tag_of(other) is none)
+    (@slots.tag_of(other) is none) == ((old self).slots.tag_of(other) is none)
   }
 
   // Nobody is dropped while a voice is free, or while somebody quieter has one.
@@ -389,10 +331,10 @@ pub fn Mixer.move(edit self, object: Object, speed: F32, pressure: F32) fails Ba
       and (old self).roster.owners[taken] is some(dropped)
       and dropped != object)
 
-  tag = @tag_of(object) else fail :unknown_object
+  tag = @slots.tag_of(object) else fail :unknown_object
 
   // This is most calls, so it's spared the comparisons that a speed near 0 is sure to pass.
-  was_at_rest = tag.voice is none and @entries[object.slot].contact.is_at_rest()
+  was_at_rest = tag.voice is none and @slots.entries[object.slot].contact.is_at_rest()
   if was_at_rest and friction.is_still(speed) and Pressure.of(pressure) is not none { return }
 
   var motion = Motion {
@@ -413,20 +355,20 @@ pub fn Mixer.move(edit self, object: Object, speed: F32, pressure: F32) fails Ba
 // Gives an object a place, or takes it away. With none, it's always where the listener is. If it
 // has a voice, its gains glide to those of the new place.
 pub fn Mixer.place(edit self, object: Object, place: Place?) fails BadPlace {
-  claim succeeds == ((old self).tag_of(object) is not none)
+  claim succeeds == ((old self).slots.tag_of(object) is not none)
   claim if fails { identical(self, old self) }
   claim never panics
   claim terminates
   claim never allocates
   claim never frees
   claim if succeeds {
-    identical(@places, (old @places).with_item_at(object.slot, place))
+    identical(@slots.places, (old @slots.places).with_item_at(object.slot, place))
   }
 
   claim identical(@listener, old @listener) and @has_only_aimed(old self)
 
-  tag = @tag_of(object) else fail :unknown_object
-  @places[object.slot] = place
+  tag = @slots.tag_of(object) else fail :unknown_object
+  @slots.place(object, place)
   if tag.voice is some(voice) {
     @rack.aim(voice, @listener.gains_of(place), @sample_rate)
     @roster.update(voice, rosters.loudness_of(@rack.power(voice)))
@@ -441,7 +383,7 @@ pub fn Mixer.move_listener(edit self, place: Place, right_ear: Direction) {
   claim never allocates
   claim never frees
   claim identical(@listener, Listener { place, right_ear, range: old @listener.range })
-  claim identical(@places, old @places) and @has_only_aimed(old self)
+  claim identical(@slots.places, old @slots.places) and @has_only_aimed(old self)
 
   @set_listener(Listener { ..@listener, place, right_ear })
 }
@@ -458,7 +400,7 @@ pub fn Mixer.set_range(edit self, metres: F32?) fails BadRange {
   claim never frees
   claim if succeeds { @listener.range == metres and @has_only_aimed(old self) }
   claim identical(@listener, Listener { ..old @listener, range: @listener.range })
-  claim identical(@places, old @places)
+  claim identical(@slots.places, old @slots.places)
 
   range = if metres is some(given) { some(Range.of(given) else fail BadRange {}) } else { none }
   @set_listener(Listener { ..@listener, range })
@@ -474,7 +416,7 @@ pub proof fn out_of_range_counts_for_nothing(mixer: Mixer, object: Object) {
 fn Mixer.set_listener(edit self, listener: Listener) {
   claim never panics
   claim identical(@listener, listener)
-  claim identical(@places, old @places) and @has_only_aimed(old self)
+  claim identical(@slots.places, old @slots.places) and @has_only_aimed(old self)
 
   @listener = listener
   for voice in 0..@roster.owners.size {
@@ -482,7 +424,7 @@ fn Mixer.set_listener(edit self, listener: Listener) {
     invariant every other, holder in @roster.owners {
       plain = (old self).plain(other)
       gliding = if other < voice and holder is some(object) {
-        (old self).aimed(other, @listener.plain_gains(@places[object.slot]))
+        (old self).aimed(other, @listener.plain_gains(@slots.places[object.slot]))
       } else {
         plain.gliding
       }
@@ -494,7 +436,7 @@ fn Mixer.set_listener(edit self, listener: Listener) {
     }
 
     owner = @roster.owners[voice] else continue
-    @rack.aim(voice, @listener.gains_of(@places[owner.slot]), @sample_rate)
+    @rack.aim(voice, @listener.gains_of(@slots.places[owner.slot]), @sample_rate)
     @roster.update(voice, rosters.loudness_of(@rack.power(voice)))
   }
 }
@@ -503,7 +445,7 @@ fn Mixer.set_listener(edit self, listener: Listener) {
 pub fn Mixer.has_voice(self, object: Object) -> Bool {
   claim result == @roster.owners.has(object)
 
-  @tag_of(object)?.voice is not none
+  @slots.tag_of(object)?.voice is not none
 }
 
 // Fills `audio` with the next samples, and returns the noises in them, earliest first. It's mono
@@ -575,7 +517,9 @@ pub fn Mixer.render_with<S: Sample>(edit self, edit audio: [S], hear: fn(Noise))
     invariant if (old self).is_idle() { @has_fallen_silent(audio[..done], old self) }
     invariant (old self).fades_out_in(audio[..done]) and @tail.has_run_down_from(old @tail, done)
     invariant every voice, owner in @roster.owners {
-      if owner is some(object) { @sound_of(object) is some(sound) and @plays(voice, sound) }
+      if owner is some(object) {
+        @slots.sound_of(object) is some(sound) and @plays(voice, sound)
+      }
     }
 
     decreases audio.size - done
@@ -648,7 +592,7 @@ inline fn Mixer.noise(self, index: Size, start: Int) -> Noise {
     sample: start + slip.sample,
     loudness: slip.loudness,
     strength: slip.strength,
-    place: @places[object.slot] else @listener.place,
+    place: @slots.places[object.slot] else @listener.place,
   }
 }
 
@@ -693,47 +637,40 @@ fn Mixer.run(edit self, edit audio: [Stereo], is_stereo: Bool) -> Size {
   count
 }
 
-// Returns none if the object isn't in this mixer.
-inline fn Mixer.tag_of(self, object: Object) -> Tag? {
-  tag = try @tags.get(object.slot)
-  if tag.generation == object.generation { tag } else { none }
-}
-
 // Follows an object's last motion up to now, notes its new one, and returns how far it has
 // trembled.
 inline fn Mixer.catch_up(edit self, object: Object, motion: Motion) -> F32 {
-  proved require @tag_of(object) is not none
+  proved require @slots.tag_of(object) is not none
 
   claim @differs_only_in_slot(object.slot, old self)
-  claim identical(result, @tremors[object.slot].reach(@sample_rate))
-  claim if (old self).tremors[object.slot].is_steady_at(motion.speed) { identical(result, 0.0) }
-  claim if @tags[object.slot].voice is none {
-    @entries[object.slot].kept_at == @now
+  claim identical(result, @slots.tremors[object.slot].reach(@sample_rate))
+  claim if (old self).slots.tremors[object.slot].is_steady_at(motion.speed) {
+    identical(result, 0.0)
+  }
+
+  claim if @slots.tags[object.slot].voice is none {
+    @slots.entries[object.slot].kept_at == @now
       and identical(@kept_rubbing(object), (old self).kept_rubbing(object))
   }
 
-  edit tremor = @tremors[object.slot]
-  if @tags[object.slot].voice is some(voice) {
-    tremor.stop(@now, @rack.contact(voice))
+  contact = if @slots.tags[object.slot].voice is some(voice) {
+    @rack.contact(voice)
   } else {
-    edit entry = @entries[object.slot]
-    entry.contact.run(@now - entry.kept_at, @shelf.roughness(entry.body))
-    entry.kept_at = @now
-    tremor.stop(@now, entry.contact)
+    @slots.run_unheard(object, @now)
   }
 
-  if not motion.is_rest() { tremor.start(motion.speed) }
-  tremor.reach(@sample_rate)
+  @slots.follow_tremor(object, contact, motion, @now)
+  @slots.tremors[object.slot].reach(@sample_rate)
 }
 
 inline fn Mixer.steer_unheard(edit self, object: Object, motion: Motion) {
-  proved require @tag_of(object) is not none and @entries[object.slot].kept_at == @now
+  proved require @slots.tag_of(object) is not none and @slots.entries[object.slot].kept_at == @now
 
-  claim @differs_only_in_slot(object.slot, old self) and identical(@tremors, old @tremors)
+  claim @differs_only_in_slot(object.slot, old self)
+    and identical(@slots.tremors, old @slots.tremors)
   claim @has_moved_unheard(object, motion, old self)
 
-  edit entry = @entries[object.slot]
-  entry.contact.move(motion, @shelf.roughness(entry.body), @pace)
+  @slots.move_unheard(object, motion, @pace)
 }
 
 fn Mixer.steer(edit self, voice: Size, motion: Motion) {
@@ -750,17 +687,19 @@ fn Mixer.steer(edit self, voice: Size, motion: Motion) {
 
 // Gives a voice to an object that has none, unless they're all in use and it would be the quietest.
 fn Mixer.ask_for_voice(edit self, object: Object, motion: Motion) {
-  proved require @tag_of(object) is some(tag) and tag.voice is none
-  proved require not motion.is_rest() and @entries[object.slot].kept_at == @now
+  proved require @slots.tag_of(object) is some(tag) and tag.voice is none
+  proved require not motion.is_rest() and @slots.entries[object.slot].kept_at == @now
 
   claim never panics
   claim @differs_only_at(@voice_of(object), old self) and @has_moved(object, motion, old self)
   claim @keeps_surfaces_but_for(object, old self)
 
-  body = @entries[object.slot].body
-  (roughness, energy) = (@shelf.roughness(body), @shelf.energy(body))
+  body = @slots.entries[object.slot].body
+  (roughness, energy) = (@slots.shelf.roughness(body), @slots.shelf.energy(body))
   power = motion.drive(roughness, @pace).power * energy
-  voice = @choose_voice(places.power_at(@listener.level_of(@places[object.slot]), power)) else {
+  voice = @choose_voice(
+    places.power_at(@listener.level_of(@slots.places[object.slot]), power)
+  ) else {
     @steer_unheard(object, motion)
     return
   }
@@ -807,7 +746,9 @@ inline fn Mixer.choose_voice(edit self, newcomer: F32?) -> Size? {
 // Starts an object in a voice, silent and at rest. It takes the place of any that was there, so
 // that the tones are only restacked once.
 fn Mixer.hand_over(edit self, voice: Size, object: Object) {
-  proved require voice < @roster.owners.size and @tag_of(object) is some(tag) and tag.voice is none
+  proved require voice < @roster.owners.size
+    and @slots.tag_of(object) is some(tag)
+    and tag.voice is none
 
   claim never panics
   claim @differs_only_at(voice, old self) and @roster.owners[voice] == object
@@ -819,30 +760,30 @@ fn Mixer.hand_over(edit self, voice: Size, object: Object) {
 
   if @roster.owners[voice] is some(owner) {
     @cut_off(voice, owner)
-    @tags[owner.slot].voice = none
+    @slots.set_voice(owner, none)
   }
 
-  entry = @entries[object.slot]
+  entry = @slots.entries[object.slot]
 
   // Cutting off the last owner has left the newcomer's entry alone.
-  prove identical(entry, old @entries[object.slot])
+  prove identical(entry, old @slots.entries[object.slot])
 
-  gains = @listener.gains_of(@places[object.slot])
-  @tags[object.slot].voice = u32(voice)
+  gains = @listener.gains_of(@slots.places[object.slot])
+  @slots.set_voice(object, u32(voice))
   @roster.put(voice, object, rosters.loudness_of(places.power_at(gains.mono, 0.0)))
   @rack.start(
     voice,
     entry.contact,
-    @shelf.roughness(entry.body),
-    @shelf.energy(entry.body),
-    @shelf.modes_of(entry.body),
+    @slots.shelf.roughness(entry.body),
+    @slots.shelf.energy(entry.body),
+    @slots.shelf.modes_of(entry.body),
     gains,
   )
 }
 
 fn Mixer.measure_all(edit self) {
   claim never panics
-  claim @roster.owners == old @roster.owners and identical(@tags, old @tags)
+  claim @roster.owners == old @roster.owners and identical(@slots.tags, old @slots.tags)
   claim @differs_only_at(none, old self) and @measured_at == @now
 
   @rack.measure()
@@ -890,7 +831,7 @@ fn Mixer.free(edit self, voice: Size) {
 
   owner = @roster.owners[voice] else never
   @cut_off(voice, owner)
-  @tags[owner.slot].voice = none
+  @slots.set_voice(owner, none)
   @roster.free(voice)
   @rack.stop(voice)
 }
@@ -904,6 +845,5 @@ fn Mixer.cut_off(edit self, voice: Size, owner: Object) {
   proof gains_are_allowed(self, voice)
   (last_sample, glide) = @rack.last_sample(voice)
   @tail.add(last_sample, glide, @sample_rate)
-  @entries[owner.slot].contact = @rack.contact(voice)
-  @entries[owner.slot].kept_at = @now
+  @slots.keep(owner, @rack.contact(voice), @now)
 }

@@ -18,7 +18,7 @@ spec fn Mixer.has_freed(self, count: Int, left: Voices, before: Mixer) -> Bool {
   first = (count - 1) * max_voices
   @keeps_objects_of(before)
     and identical(@tail, before.tail)
-    and identical((@places, @listener), (before.places, before.listener))
+    and identical((@slots.places, @listener), (before.slots.places, before.listener))
     and @now == before.now
     and @pace.slide == before.pace.slide
     and @roster.owners.size == before.roster.owners.size
@@ -347,7 +347,8 @@ proof fn gains_are_allowed(mixer: Mixer, voice: Int) {
 
 proof fn motion_counts_for_nothing(after: Mixer, object: Object, motion: Motion, before: Mixer) {
   require after.has_moved(object, motion, before), motion.trembled == F32.infinity()
-  require before.tag_of(object) is not none, after.roster.owners.size == before.roster.owners.size
+  require before.slots.tag_of(object) is not none,
+    after.roster.owners.size == before.roster.owners.size
 
   claim if after.voice_of(object) is some(voice) {
     after.plain(voice).expected_power == 0.0 and before.is_for_the_taking(voice, object)
@@ -359,7 +360,7 @@ proof fn motion_counts_for_nothing(after: Mixer, object: Object, motion: Motion,
   if before.voice_of(object) is some(held) and not motion.is_rest() {
     prove before.roster.owners[held] == object
     plain = before.plain(held)
-    prove before.sound_of(object) is some(sound) and before.plays(held, sound)
+    prove before.slots.sound_of(object) is some(sound) and before.plays(held, sound)
     prove 0.0 <= plain.rubbing.roughness <= 1.0 and 0.0 <= plain.energy <= materials.max_energy
     prove motion.drive(plain.rubbing.roughness, after.pace).power == 0.0
     prove motion.drive(plain.rubbing.roughness, after.pace).power * plain.energy == 0.0
