@@ -86,27 +86,27 @@ pub spec fn Slots.differ_only_at(self, slot: Int, before: Slots) -> Bool {
 // Adds an object, at rest and with no place or voice.
 pub inline fn Slots.add(edit self, body: Body) -> Object {
   id = @shelf.add(body)
-  @objects_added +%= 1
+  slot = @spares.pop() else (u32.of(@tags.size) else shelves.out_of_room())
+  generation = (@tags.get(slot)?.generation else 0) + 1
 
   // Each object has its own seed, so that two doors of one material don't creak in unison.
+  @objects_added +%= 1
   seed = @objects_added *% 0x9e37_79b9
-  entry = Entry { body: id, contact: Contact(seed) }
-  if @spares.pop() is some(slot) {
-    @entries[slot] = entry
-    @tremors[slot] = Tremor(seed)
-    @places[slot] = none
-    @bodies = proof_only(@bodies.with_item_at(slot, id))
-    @tags[slot].generation += 1
-    return Object { slot, generation: @tags[slot].generation }
-  }
 
-  object = Object { slot: u32.of(@tags.size) else shelves.out_of_room(), generation: 1 }
-  @entries.push(entry)
-  @tremors.push(Tremor(seed))
-  @places.push(none)
-  @bodies = proof_only(@bodies + [some(id)])
-  @tags.push(Tag { generation: 1 })
-  object
+  put(edit @tags, slot, Tag { generation })
+  put(edit @entries, slot, Entry { body: id, contact: Contact(seed) })
+  put(edit @tremors, slot, Tremor(seed))
+  put(edit @places, slot, none)
+  @bodies = proof_only(
+    if slot < @bodies.size { @bodies.with_item_at(slot, id) } else { @bodies + [some(id)] },
+  )
+
+  Object { slot, generation }
+}
+
+// Fills a slot of a list, which may be a new one at its end.
+inline fn put<T: Plain>(edit list: List<T>, slot: Size, item: T) {
+  if slot < list.size { list[slot] = item } else { list.push(item) }
 }
 
 internal inline fn Slots.remove(edit self, object: Object) {
