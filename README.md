@@ -176,7 +176,7 @@ only the final silence is proved. The rest of this list is about noises, voices,
   One that's in range heads for the gains that it would with no range.
 - **No object in range is dropped or refused a voice while one that's out of range has one.**
 - **An object that has been out of range at every sample for 20 ms makes no noises,** whatever is
-  called between those samples. engine/fade_laws.stet proves this a call at a time: a fade is at most
+  called between those samples. engine/range_laws.stet proves this a call at a time: a fade is at most
   20 ms, no call adds to it, each sample uses it up, and no noise comes after it.
 - **When voices run out, the one that counts as quietest is dropped.** `move` gives a newcomer a
   free voice if there is one. Otherwise it takes the voice that's quietest at that moment, if and

@@ -1,4 +1,4 @@
-// The terms in which mixers.stet makes its claims. None of this is built.
+// The terms in which the mixer makes its claims. None of this is built.
 
 part of mixers
 

@@ -1,8 +1,17 @@
-// Why an object that's out of range at every sample alerts nobody after 20 ms. It has no more than
-// that left to fade, no call adds to it, and each sample uses one up. Each law requires only what
-// the calls that it names claim, and that the sample rate stays. None of this is built.
+// What a mixer does with an object that's out of range. None of this is built.
 
 part of mixers
+
+// An object that's out of range counts as having no loudness, however hard it's ringing.
+pub proof fn out_of_range_counts_for_nothing(mixer: Mixer, object: Object) {
+  claim if mixer.is_out_of_range(object) and mixer.voice_of(object) is some(voice) {
+    mixer.plain(voice).power() == 0.0
+  }
+}
+
+// The rest of these laws say why an object that's out of range at every sample alerts nobody after
+// 20 ms. It has no more than that left to fade, no call adds to it, and each sample uses one up.
+// Each law requires only what the calls that it names claim, and that the sample rate stays.
 
 // `place`, `move_listener` and `set_range` lengthen no fade.
 pub proof fn aiming_lengthens_no_fade(before: Mixer, after: Mixer, object: Object) {
