@@ -51,7 +51,7 @@ const scenes: List<Scene> = [
 
 data Disagreement { frame: Int }
 
-// Each object swings to and fro at its own pace, and stops now and then, so that it fades out.
+// Each object swings to and fro at its own pace, and stops now and then, so that it dies away.
 fn speed_of(object: Int, frame: Int) -> F32 {
   if (frame + 7 * object) % 150 >= 120 { return 0.0 }
   F32(1 + object % 10) / 10.0 * (F32(frame + object) * (0.03 + 0.001 * F32(object % 37))).sin()

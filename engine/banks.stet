@@ -231,14 +231,23 @@ internal inline fn Bank.aim(edit self, voice: Voice, gains: Gains, rate: SampleR
   @panner.put(voice, glide)
 }
 
-// What a voice's tones came to in the last sample, and the glide that it was heard on.
-pub fn Bank.last_sample(self, voice: Voice) -> (F32, Glide) {
+// What a voice's tones came to in the last sample, before its gains.
+pub fn Bank.last_sample(self, voice: Voice) -> F32 {
   require voice < @responses.size
 
-  claim if @resonators.is_mute(voice) { result.0 == 0.0 }
-  claim identical(result.1.plain(), @plain(voice).gliding.resumed())
+  claim if @resonators.is_mute(voice) { result == 0.0 }
 
-  (@resonators.last_sample(voice), @panner.glides[voice].resumed())
+  @resonators.last_sample(voice)
+}
+
+// The glide that a voice's cut-off starts from. One that has come into range since the last sample
+// hasn't been heard there, so it's still on its fade.
+pub inline fn Bank.last_glide(self, voice: Voice) -> Glide {
+  require voice < @responses.size
+
+  claim identical(result.plain(), @plain(voice).gliding.resumed())
+
+  @panner.glides[voice].resumed()
 }
 
 // How loud a voice counts as when they run out. Its ringing alone wouldn't do, since a door that's

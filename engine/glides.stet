@@ -1,5 +1,9 @@
 // A gain that jumped would click. So a voice's gains go to their new values in a straight line, in
 // 20 ms. Where they are depends only on how many samples are left, and so not on any block's size.
+//
+// That's a glide, and a fade is the glide to silence of an object that has gone out of range.
+// Neither is the cut-off of a voice that's lost (tails.stet), or the dying away of a tone
+// (resonators.stet).
 
 import ./gliding { Gliding }
 import ./materials { SampleRate }
@@ -7,22 +11,28 @@ import ./places { Gains, silence }
 
 const glides_a_second = 50
 
-// A glide to silence, which an object begins as it goes out of range.
+// The samples in a glide at the lowest sample rate, and at the highest.
+const shortest = 8000 / glides_a_second
+const longest = 192_000 / glides_a_second
+
+// All that's needed to go on with a fade.
 data Fade { from: Gains, length: i32, samples_left: i32 }
 
 pub type Glide {
   from: Gains = Gains {},
   pub readonly to: Gains = Gains {},
-  length: i32 = 160,
+  length: i32 = shortest,
   pub readonly samples_left: i32 = 0,
 
   // If it has come into range since the last sample, this is the fade that it left.
   interrupted: Fade? = none,
 }
   claim @from.are_allowed() and @to.are_allowed()
-  claim 0 <= @samples_left <= @length and 160 <= @length <= 3840
+  claim 0 <= @samples_left <= @length and shortest <= @length <= longest
   claim if @interrupted is some(fade) {
-    fade.from.are_allowed() and 0 <= fade.samples_left <= fade.length and 160 <= fade.length <= 3840
+    fade.from.are_allowed()
+      and 0 <= fade.samples_left <= fade.length
+      and shortest <= fade.length <= longest
   }
   claim @interrupted is none or @to != silence
 
@@ -144,7 +154,10 @@ pub proof fn never_jumps(glide: Glide) {
 }
 
 proof fn takes_a_small_step(from: F32, to: F32, samples_left: Int, length: Int) {
-  require 0.0 <= from <= 1.5, 0.0 <= to <= 1.5, 0 < samples_left <= length, 160 <= length <= 3840
+  require 0.0 <= from <= 1.5,
+    0.0 <= to <= 1.5,
+    0 < samples_left <= length,
+    shortest <= length <= longest
 
   spec last = gliding.gain(from, to, samples_left, length)
   spec next = gliding.gain(from, to, samples_left - 1, length)

@@ -9,7 +9,7 @@ pub spec data Gliding {
   to: Gains,
   length: Int,
   samples_left: Int,
-  interrupted: Fading? = none,  // The glide to silence that it has left since the last sample.
+  interrupted: Fading? = none,  // The fade that it has left since the last sample.
 }
 
 // Whether it's at these gains, with no glide.

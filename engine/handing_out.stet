@@ -160,7 +160,6 @@ fn Mixer.cut_off(edit self, voice: Size, owner: Object) {
   claim if (old @rack).is_finished(voice) { identical(@tail, old @tail) }
 
   proof gains_are_allowed(self, voice)
-  (last_sample, glide) = @rack.last_sample(voice)
-  @tail.add(last_sample, glide, @sample_rate)
+  @tail.add(@rack.last_sample(voice), @rack.last_glide(voice), @sample_rate)
   @slots.keep(owner, @rack.contact(voice), @now)
 }

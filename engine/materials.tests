@@ -15,7 +15,7 @@ test "a tone that's out of range is refused, and named" {
   expect body_with(Tone { ..fine, hertz: each(19.0, 24_000.0, F32.nan()) }) fails :hertz(1)
 }
 
-test "a tone that would never fade, or would never sound, is refused" {
+test "a tone that would never die away, or would never sound, is refused" {
   decay: F32 = each(0.0, -1.0, 10.5, F32.infinity(), F32.nan())
   expect body_with(Tone { ..fine, decay }) fails :decay(1)
 }
@@ -34,8 +34,8 @@ test "a material has one to six tones" {
 
 type Step = Int where 0 <= it <= 100_000
 
-// No proof reaches through `pow` and `cos`, so this is what shows that every tone fades. A sample's
-// rounding can add no more than 2 parts in ten million.
+// No proof reaches through `pow` and `cos`, so this is what shows that every tone dies away. A
+// sample's rounding can add no more than 2 parts in ten million.
 test "every tone that's allowed shrinks by far more than rounding can add" (
   rate: SampleRate,
   pitch: Step,

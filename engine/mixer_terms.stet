@@ -320,7 +320,7 @@ spec fn Mixer.has_rung(self, voice: Int, before: Mixer) -> Bool {
 
 // Whether a voice's tones are the plain version's since `before`, or it was freed when that frees
 // it.
-spec fn Mixer.has_rung_or_faded(self, voice: Int, before: Mixer) -> Bool {
+spec fn Mixer.has_rung_or_died_away(self, voice: Int, before: Mixer) -> Bool {
   require 0 <= voice < @roster.owners.size == before.roster.owners.size
 
   owner = before.roster.owners[voice] else return @roster.owners[voice] is none
@@ -368,7 +368,7 @@ spec fn Mixer.keeps_objects_of(self, before: Mixer) -> Bool {
 spec fn Mixer.rings_on_from(self, before: Mixer) -> Bool {
   @keeps_objects_of(before)
     and @roster.owners.size == before.roster.owners.size
-    and every voice in 0..@roster.owners.size { @has_rung_or_faded(voice, before) }
+    and every voice in 0..@roster.owners.size { @has_rung_or_died_away(voice, before) }
 }
 
 // Whether the audio since `before` is exactly 0 once the tail has ended.
@@ -387,7 +387,7 @@ spec fn Mixer.is_idle_after(self, samples: Int) -> Bool {
 }
 
 // Whether the coming audio is exactly 0 once the tail has ended and every voice has been freed.
-spec fn Mixer.fades_out_in<S: Sample>(self, audio: [S]) -> Bool {
+spec fn Mixer.dies_away_in<S: Sample>(self, audio: [S]) -> Bool {
   every at in @tail.samples_left()..audio.size {
     if @is_idle_after(at) { audio[at].is_zero() }
   }

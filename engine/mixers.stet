@@ -366,7 +366,7 @@ pub fn Mixer.move_listener(edit self, place: Place, right_ear: Direction) {
 }
 
 // Gives the listener a range, from 1 to 100,000 metres, or takes it away. An object that's farther
-// off than that is silent and makes no noises. If it's ringing aloud, it first glides to silence,
+// off than that is silent and makes no noises. If it's ringing aloud, it first fades to silence,
 // so as not to click.
 pub fn Mixer.set_range(edit self, metres: F32?) fails BadRange {
   claim fails == (metres is some(given) and not 1.0 <= given <= 100_000.0)

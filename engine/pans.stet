@@ -5,13 +5,13 @@ import ./glides { Glide }
 import ./rows { Lane, Row, greater, lanes, zeros }
 
 // One gain in each lane, which is `to + slope * samples_left`.
-pub data Ramps { to: Row = zeros, slope: Row = zeros }
+pub data GainRow { to: Row = zeros, slope: Row = zeros }
 
 pub data Pans {
   samples_left: Row = zeros,
-  mono: Ramps = Ramps {},
-  left: Ramps = Ramps {},
-  right: Ramps = Ramps {},
+  mono: GainRow = GainRow {},
+  left: GainRow = GainRow {},
+  right: GainRow = GainRow {},
 }
 
 pub inline fn put_all(edit rows: [Pans], lane: Lane, glide: Glide) {
@@ -24,14 +24,14 @@ pub inline fn put_all(edit rows: [Pans], lane: Lane, glide: Glide) {
   }
 }
 
-inline fn Ramps.put(edit self, lane: Lane, to: F32, slope: F32) {
+inline fn GainRow.put(edit self, lane: Lane, to: F32, slope: F32) {
   @to[lane] = to
   @slope[lane] = slope
 }
 
 // A gain of 1 that isn't gliding leaves a mode's own gain as it was, to the bit.
-pub inline fn Ramps.times(self, gain: Row) -> Ramps {
-  var product = Ramps {}
+pub inline fn GainRow.times(self, gain: Row) -> GainRow {
+  var product = GainRow {}
   for k in 0..lanes {
     product.to[k] = @to[k] * gain[k]
     product.slope[k] = @slope[k] * gain[k]
@@ -46,7 +46,7 @@ pub inline fn count_down(edit samples_left: Row) {
 }
 
 // Adds one sample of a row's sound to a mix.
-pub inline fn Ramps.mix_into(self, edit sum: Row, sound: Row, samples_left: Row) {
+pub inline fn GainRow.mix_into(self, edit sum: Row, sound: Row, samples_left: Row) {
   for k in 0..lanes {
     sum[k] = sound[k].mul_add(@slope[k].mul_add(samples_left[k], @to[k]), sum[k])
   }

@@ -136,11 +136,18 @@ internal inline fn Rack.contact(self, voice: Size) -> Contact {
   @banks[bank].contact(at)
 }
 
-internal inline fn Rack.last_sample(self, voice: Size) -> (F32, Glide) {
+internal inline fn Rack.last_sample(self, voice: Size) -> F32 {
   proved require @has(voice)
 
   (bank, at) = locate(voice)
   @banks[bank].last_sample(at)
+}
+
+internal inline fn Rack.last_glide(self, voice: Size) -> Glide {
+  proved require @has(voice)
+
+  (bank, at) = locate(voice)
+  @banks[bank].last_glide(at)
 }
 
 internal inline fn Rack.power(self, voice: Size) -> F32? {

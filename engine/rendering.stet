@@ -38,7 +38,7 @@ pub fn Mixer.render<S: Sample>(edit self, edit audio: [S]) -> List<Noise> {
   claim (old self).will_make(result, audio.size)
   claim @now == old @now + audio.size and @rubs_on_from(old self) and @rings_on_from(old self)
   claim if (old self).is_idle() { @has_fallen_silent(audio, old self) }
-  claim (old self).fades_out_in(audio) and @tail.has_run_down_from(old @tail, audio.size)
+  claim (old self).dies_away_in(audio) and @tail.has_run_down_from(old @tail, audio.size)
 
   // A block usually has about as many noises as the last one.
   var noises = List<Noise>()
@@ -74,7 +74,7 @@ pub fn Mixer.render_with<S: Sample>(edit self, edit audio: [S], hear: fn(Noise))
   claim if (old self).is_idle() { @has_fallen_silent(audio, old self) }
 
   // That's so from the very sample at which the last voice is freed, even in the middle of a block.
-  claim (old self).fades_out_in(audio) and @tail.has_run_down_from(old @tail, audio.size)
+  claim (old self).dies_away_in(audio) and @tail.has_run_down_from(old @tail, audio.size)
 
   @heard = proof_only([])
 
@@ -93,7 +93,7 @@ pub fn Mixer.render_with<S: Sample>(edit self, edit audio: [S], hear: fn(Noise))
 
     // So is the silence so far.
     invariant if (old self).is_idle() { @has_fallen_silent(audio[..done], old self) }
-    invariant (old self).fades_out_in(audio[..done]) and @tail.has_run_down_from(old @tail, done)
+    invariant (old self).dies_away_in(audio[..done]) and @tail.has_run_down_from(old @tail, done)
     invariant every voice, owner in @roster.owners {
       if owner is some(object) {
         @slots.sound_of(object) is some(sound) and @plays(voice, sound)
@@ -106,7 +106,7 @@ pub fn Mixer.render_with<S: Sample>(edit self, edit audio: [S], hear: fn(Noise))
     size = min(min(audio.size - done, longest_run), tick - @now.floor_mod(tick))
     count = @play(edit pairs[..size], S.is_stereo)
     spec made = @noises[..count]
-    proof no_voice_fades_within_a_run(old self, before, size)
+    proof no_voice_dies_away_within_a_run(old self, before, size)
     proof rubbing_adds_up(old self, before, self)
     proof ringing_adds_up(old self, before, self)
     proof noises_add_up(old self, before, before.heard, made, size)

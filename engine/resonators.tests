@@ -16,7 +16,7 @@ fn Resonators.sample(edit self, strike: F32) -> F32 {
   mix[0][voice % lanes]
 }
 
-test "a strike rings each tone as a fading cosine" {
+test "a strike rings each tone as a cosine that dies away" {
   tones: List<Tone> = [
     Tone { hertz: 20.0, decay: 10.0, gain: 0.5 },
     Tone { hertz: 3000.0, decay: 0.02, gain: 0.25 },

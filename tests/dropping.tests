@@ -121,7 +121,7 @@ test "of the stock materials at five speeds, one that would sound 3 dB louder ge
   expect pairs > 80
 }
 
-test "a dropped voice glides to zero in 2 ms, with no click and no noises" {
+test "a dropped voice's cut-off goes to zero in 2 ms, with no click and no noises" {
   var mixer = Mixer(8000, voices: 1)
   quiet = mixer.start(chime(0.25))
   last = record(edit mixer, 17).audio[16]
@@ -130,9 +130,9 @@ test "a dropped voice glides to zero in 2 ms, with no click and no noises" {
   // This is louder, but doesn't slip for 40 samples.
   mixer.move(mixer.add(chime(1.0, decay: 0.1)), speed: 0.2, pressure: 1.0)
   expect not mixer.has_voice(quiet)
-  glide = record(edit mixer, 15)
-  expect glide.noises == []
-  for index, sample in glide.audio { expect sample.is_near(last * F32(15 - index) / 16.0, 1e-7) }
+  cut_off = record(edit mixer, 15)
+  expect cut_off.noises == []
+  for index, sample in cut_off.audio { expect sample.is_near(last * F32(15 - index) / 16.0, 1e-7) }
   expect record(edit mixer, 20).is_silent()
 }
 
@@ -173,9 +173,10 @@ test "once a crowd has gone, a door sounds as it would have alone, to the bit" (
     }
   }
 
-  // Those that were removed take 2 ms, and those at rest have faded by the end of the next tick.
-  fading = if is_removed { 16 } else { 64 }
-  expect record(edit crowded, fading).noises == record(edit alone, fading).noises
+  // Those that were removed take 2 ms, and those at rest have died away by the end of the next
+  // tick.
+  ending = if is_removed { 16 } else { 64 }
+  expect record(edit crowded, ending).noises == record(edit alone, ending).noises
   expect record(edit crowded, 100) == record(edit alone, 100)
 }
 

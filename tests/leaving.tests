@@ -61,15 +61,15 @@ test "so does one that's within a range which is overridden in each frame" {
   expect heard == [4966, 5144, 5320, 5497, 5677]
 }
 
-test "one that's cut off near the end of its fade glides to zero in the time that it has left" {
+test "a door that's cut off near the end of its fade goes to zero in the time that it has left" {
   var (mixer, door) = squealing(creaks.door, 1.0, range: 10.0)
   mixer.place(door, ahead(20.0))
   last = record(edit mixer, 930).audio[929]
   expect last != 0.0 and mixer.remove(door)
 
-  glide = record(edit mixer, 30)
+  cut_off = record(edit mixer, 30)
   expect record(edit mixer, 100).is_silent()
-  for at, sample in glide.audio { expect sample.is_near(last * F32(29 - at) / 30.0, 1e-7) }
+  for at, sample in cut_off.audio { expect sample.is_near(last * F32(29 - at) / 30.0, 1e-7) }
 }
 
 // What's heard of an object that's stopped for some samples, and is then flung far out of range.

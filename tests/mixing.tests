@@ -89,7 +89,7 @@ test "the audio can be rebuilt from the noises, so a creature hears what the pla
   }
 }
 
-test "an object at rest rings on, fades to exact silence and gives up its voice" {
+test "an object at rest rings on, dies away to exact silence and gives up its voice" {
   var mixer = Mixer(8000, voices: 1)
   object = mixer.add(each(creaks.door, creaks.floorboard, creaks.rope))
   mixer.move(object, speed: 1.0, pressure: 1.0)
@@ -97,8 +97,8 @@ test "an object at rest rings on, fades to exact silence and gives up its voice"
 
   (speed, pressure) = each((F32(0), F32(1)), (F32(1), F32(0)), (F32(1e-40), F32(0.002)))
   mixer.move(object, speed, pressure)
-  fading = record(edit mixer, 2400)
-  expect fading.noises == [] and fading.audio[..100].all(sample => sample != 0.0)
+  dying = record(edit mixer, 2400)
+  expect dying.noises == [] and dying.audio[..100].all(sample => sample != 0.0)
   expect record(edit mixer, 200).is_silent() and not mixer.has_voice(object)
 }
 

@@ -172,7 +172,7 @@ test "a range is from 1 to 100,000, and any other leaves it as it was" {
   expect heard.noises.map(noise => noise.object) == [inside, inside]
 }
 
-test "cutting off a voice that's out of range doesn't draw out another's glide to zero" {
+test "cutting off a voice that's out of range doesn't draw out another's cut-off" {
   var mixer = mixer_with(range: 10.0, voices: 2)
   (near, far) = (mixer.start(loud, ahead(2.0)), mixer.start(loud, ahead(20.0)))
   _ = record(edit mixer, 33)
@@ -197,7 +197,7 @@ fn Mixer.cross(edit self, object: Object, way: Way, is_leaving: Bool) {
   }
 }
 
-test "a ringing object glides out of range, and is reported for just as long as it's heard" {
+test "a ringing object fades out of range, and is reported for just as long as it's heard" {
   var mixer = mixer_with(range: 10.0)
   object = mixer.start(loud, ahead(2.0))
   _ = record(edit mixer, 52)

@@ -56,7 +56,7 @@ test "each ear glides to its own gain, even through blocks of mono" {
 }
 
 // Its gains may be changed as it's cut off, but the ears haven't heard those.
-test "a voice that's cut off glides to zero from what each ear last heard" {
+test "a voice that's cut off goes to zero from what each ear last heard" {
   var mixer = Mixer(8000, voices: 1)
   loud = mixer.start_at(Place(2.0, 0.0, 0.0))
   expect is_near(record_stereo(edit mixer, 33).audio[32], 0.025, 0.175)
@@ -69,7 +69,7 @@ test "a voice that's cut off glides to zero from what each ear last heard" {
 }
 
 // Its one slip has fallen by 120 dB at sample 192.
-test "an object at rest fades to exact zeros in both ears, while the listener walks" {
+test "an object at rest dies away to exact zeros in both ears, while the listener walks" {
   var mixer = Mixer(8000, voices: 1)
   loud = mixer.start_at(Place(2.0, 1.0, 0.0))
   _ = record_stereo(edit mixer, 64)

@@ -223,7 +223,9 @@ proof fn freeing_ends_a_run(before: Mixer, ran: Mixer, after: Mixer) {
 
   claim after.rubs_on_from(before) and after.rings_on_from(before)
 
-  prove every voice in 0..after.roster.owners.size { after.has_rung_or_faded(voice, before) } by {
+  prove every voice in 0..after.roster.owners.size {
+    after.has_rung_or_died_away(voice, before)
+  } by {
     is_freed_on_time(before, ran, voice)
   }
 }
@@ -280,9 +282,9 @@ proof fn stays_freed(mixer: Mixer, voice: Int, samples: Int, more: Int) {
 proof fn one_voice_rings_on(first: Mixer, second: Mixer, third: Mixer, voice: Int) {
   require second.rubs_on_from(first), third.rubs_on_from(second), third.keeps_objects_of(second)
   require 0 <= voice < first.roster.owners.size
-  require second.has_rung_or_faded(voice, first), third.has_rung_or_faded(voice, second)
+  require second.has_rung_or_died_away(voice, first), third.has_rung_or_died_away(voice, second)
 
-  claim third.has_rung_or_faded(voice, first)
+  claim third.has_rung_or_died_away(voice, first)
 
   (gap, rest) = (second.now - first.now, third.now - second.now)
   if second.roster.owners[voice] is none {
@@ -304,7 +306,9 @@ proof fn ringing_adds_up(first: Mixer, second: Mixer, third: Mixer) {
 
   claim third.rings_on_from(first)
 
-  prove every voice in 0..third.roster.owners.size { third.has_rung_or_faded(voice, first) } by {
+  prove every voice in 0..third.roster.owners.size {
+    third.has_rung_or_died_away(voice, first)
+  } by {
     one_voice_rings_on(first, second, third, voice)
   }
 }
@@ -323,7 +327,7 @@ proof fn lasts_out_a_run(first: Mixer, second: Mixer, voice: Int, samples: Int) 
 }
 
 // If no voice is left at some sample of a run, none was left at its start.
-proof fn no_voice_fades_within_a_run(first: Mixer, second: Mixer, samples: Int) {
+proof fn no_voice_dies_away_within_a_run(first: Mixer, second: Mixer, samples: Int) {
   spec gap = second.now - first.now
 
   require second.rubs_on_from(first), second.rings_on_from(first), second.can_run(samples)
