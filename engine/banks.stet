@@ -9,6 +9,7 @@ import ./materials { Mode, SampleRate }
 import ./panners { Panner }
 import ./places { Gains, silence }
 import ./playing { Playing }
+import ./ranks { Rank, rank_of }
 import ./resonators { Resonators }
 import ./ringing { Ring }
 import ./rows { Row, greater, lanes, tick, zeros }
@@ -125,7 +126,7 @@ internal fn Bank.start(
 ) {
   proved require voice < @voices() and 1 <= modes.size <= materials.max_tones
   proved require every mode in modes { 0.0 <= mode.gain <= 1.0 }
-  proved require gains.are_allowed()
+  proved require gains.are_a_target()
 
   claim never panics
   claim @differs_only_at(voice, old self)
@@ -214,7 +215,7 @@ pub spec fn Bank.aimed(self, voice: Int, gains: Gains, rate: Int) -> Gliding {
 // Has a voice glide to these gains. One that's too faint to hear can't click, so it goes in or out
 // of range at once.
 internal inline fn Bank.aim(edit self, voice: Voice, gains: Gains, rate: SampleRate) {
-  proved require voice < @voices() and gains.are_allowed()
+  proved require voice < @voices() and gains.are_a_target()
   spec before = (old self).plain(voice)
 
   claim never panics
@@ -225,7 +226,7 @@ internal inline fn Bank.aim(edit self, voice: Voice, gains: Gains, rate: SampleR
   })
 
   var glide = copy @panner.glides[voice]
-  is_crossing = (gains == silence) != (glide.to == silence)
+  is_crossing = gains.are_out_of_range() != glide.to.are_out_of_range()
   glide.aim(gains, rate)
   if is_crossing and @resonators.amplitude(voice) < least_audible { glide.finish() }
   @panner.put(voice, glide)
@@ -250,16 +251,16 @@ pub inline fn Bank.last_glide(self, voice: Voice) -> Glide {
   @panner.glides[voice].resumed()
 }
 
-// How loud a voice counts as when they run out. Its ringing alone wouldn't do, since a door that's
+// A voice's rank, for when they run out. Its ringing alone wouldn't do, since a door that's
 // just been flung hasn't slipped yet, and objects would keep taking the voice from one another.
-// For the same reason, it's judged at the level that it's heading for. It's none out of range.
-internal inline fn Bank.power(self, voice: Voice) -> F32? {
+// For the same reason, it's judged at the level that it's heading for.
+internal inline fn Bank.rank(self, voice: Voice) -> Rank {
   proved require voice < @voices()
 
-  claim if @plain(voice).is_measured() { identical(result, @plain(voice).bid()) }
+  claim if @plain(voice).is_measured() { result == ranks.encoded(@plain(voice).rank()) }
 
   power = greater(@ringing_power[voice / lanes][voice % lanes], @responses[voice].expected_power)
-  places.power_at(@panner.glides[voice].to.mono, power)
+  rank_of(power, @panner.glides[voice].to.mono)
 }
 
 pub spec fn Bank.has_measured(self, before: Bank) -> Bool {

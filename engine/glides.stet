@@ -27,7 +27,7 @@ pub type Glide {
   // If it has come into range since the last sample, this is the fade that it left.
   interrupted: Fade? = none,
 }
-  claim @from.are_allowed() and @to.are_allowed()
+  claim @from.are_allowed() and @to.are_a_target()
   claim 0 <= @samples_left <= @length and shortest <= @length <= longest
   claim if @interrupted is some(fade) {
     fade.from.are_allowed()
@@ -44,7 +44,7 @@ pub spec fn Glide.plain(self) -> Gliding {
 
 // Starts at these gains, with no glide.
 internal fn Glide.new(gains: Gains) -> Glide {
-  proved require gains.are_allowed()
+  proved require gains.are_a_target()
 
   claim result.plain().stands_at(gains)
 
@@ -57,7 +57,7 @@ pub inline fn Glide.is_settled(self) -> Bool { @samples_left == 0 and @interrupt
 // Heads for these gains from where it is, unless it's heading for them already. One that comes into
 // range and leaves again between two samples goes on with its fade, or that might never end.
 internal inline fn Glide.aim(edit self, gains: Gains, rate: SampleRate) {
-  proved require gains.are_allowed()
+  proved require gains.are_a_target()
 
   claim identical(@plain(), (old self).plain().aimed(gains, rate))
 
@@ -68,10 +68,10 @@ internal inline fn Glide.aim(edit self, gains: Gains, rate: SampleRate) {
     if gains == silence { before.resumed().gains() } else { before.gains() },
   )
 
-  if gains == silence { self = @resumed() }
+  if gains.are_out_of_range() { self = @resumed() }
   if gains == @to { return }
 
-  interrupted = if @to == silence {
+  interrupted = if @to.are_out_of_range() {
     some(Fade { from: @from, length: @length, samples_left: @samples_left })
   } else {
     @interrupted

@@ -11,12 +11,7 @@ fn Mixer.ask_for_voice(edit self, object: Object, motion: Motion) {
   claim @differs_only_at(@voice_of(object), old self) and @has_moved(object, motion, old self)
   claim @keeps_surfaces_but_for(object, old self)
 
-  body = @slots.entries[object.slot].body
-  (roughness, energy) = (@slots.shelf.roughness(body), @slots.shelf.energy(body))
-  power = motion.drive(roughness, @pace).power * energy
-  voice = @choose_voice(
-    places.power_at(@listener.level_of(@slots.places[object.slot]), power)
-  ) else {
+  voice = @choose_voice(object, motion) else {
     @steer_unheard(object, motion)
     return
   }
@@ -25,39 +20,55 @@ fn Mixer.ask_for_voice(edit self, object: Object, motion: Motion) {
   @steer(voice, motion)
 }
 
-// Returns the voice for a newcomer of this power, or none if it's the newcomer that's dropped.
-inline fn Mixer.choose_voice(edit self, newcomer: F32?) -> Size? {
-  proved require (newcomer else 0.0) >= 0.0
+// Returns the voice for a newcomer, or none if it's the newcomer that's dropped.
+inline fn Mixer.choose_voice(edit self, object: Object, motion: Motion) -> Size? {
+  proved require @slots.tag_of(object) is not none and not motion.is_rest()
+  spec asking = (old self).asking_rank(object, motion)
 
   claim never panics
   claim @differs_only_at(none, old self)
-  claim (old self).should_give(
-    if result is some(voice) { some(Int(voice)) } else { none },
-    newcomer,
-  )
+  claim (old self).should_give(if result is some(voice) { some(Int(voice)) } else { none }, asking)
 
+  newcomer = @newcomer_rank(object, motion)
   if @measured_at != @now { @measure_all() }
   prove every voice, owner in @roster.owners {
     if owner is not none {
-      (@roster.loudness[voice] < rosters.loudness_of(newcomer))
-        == playing.loses_to(@plain(voice).bid(), newcomer)
+      (@roster.ranks[voice] < newcomer) == @plain(voice).rank().loses_to(asking)
     }
   } by {
-    rosters.loudness_is_in_order(@plain(voice).bid(), newcomer)
+    ranks.encoding_keeps_order(@plain(voice).rank(), asking)
   }
 
   prove every a in 0..@roster.owners.size {
     every b in 0..@roster.owners.size {
       if @roster.owners[a] is not none and @roster.owners[b] is not none {
-        (@roster.loudness[a] < @roster.loudness[b])
-          == playing.loses_to(@plain(a).bid(), @plain(b).bid())
+        (@roster.ranks[a] < @roster.ranks[b]) == @plain(a).rank().loses_to(@plain(b).rank())
       }
     }
   } by {
-    rosters.loudness_is_in_order(@plain(a).bid(), @plain(b).bid())
+    ranks.encoding_keeps_order(@plain(a).rank(), @plain(b).rank())
   }
 
-  @roster.choose(rosters.loudness_of(newcomer))
+  @roster.choose(newcomer)
+}
+
+// An object that has no voice isn't ringing, so it's ranked by its motion alone.
+inline fn Mixer.newcomer_rank(self, object: Object, motion: Motion) -> Rank {
+  proved require @slots.tag_of(object) is not none and not motion.is_rest()
+
+  claim result == ranks.encoded(@asking_rank(object, motion))
+  claim @asking_power(object, motion) >= 0.0
+
+  body = @slots.entries[object.slot].body
+  power = motion.drive(@slots.shelf.roughness(body), @pace).power * @slots.shelf.energy(body)
+  rank_of(power, @listener.level_of(@slots.places[object.slot]))
+}
+
+// Brings the roster up to date with a change to a voice's motion, gains or ringing.
+inline fn rerank(edit roster: Roster<Object>, rack: Rack, voice: Size) {
+  proved require rack.has(voice) and voice < roster.owners.size
+
+  roster.update(voice, rack.rank(voice))
 }
 
 // Starts an object in a voice, silent and at rest. It takes the place of any that was there, so
@@ -87,7 +98,7 @@ fn Mixer.hand_over(edit self, voice: Size, object: Object) {
 
   gains = @listener.gains_of(@slots.places[object.slot])
   @slots.set_voice(object, u32(voice))
-  @roster.put(voice, object, rosters.loudness_of(places.power_at(gains.mono, 0.0)))
+  @roster.put(voice, object, rank_of(power: 0.0, level: gains.mono))
   @rack.start(
     voice,
     entry.contact,
@@ -106,11 +117,10 @@ fn Mixer.measure_all(edit self) {
   @rack.measure()
   for voice in 0..@roster.owners.size {
     invariant every done in 0..voice {
-      @roster.owners[done] is none
-        or @roster.loudness[done] == rosters.loudness_of(@rack.plain(done).bid())
+      @roster.owners[done] is none or @roster.ranks[done] == ranks.encoded(@rack.plain(done).rank())
     }
 
-    @roster.update(voice, rosters.loudness_of(@rack.power(voice)))
+    rerank(edit @roster, @rack, voice)
   }
 
   @measured_at = @now

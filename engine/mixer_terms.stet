@@ -77,8 +77,8 @@ spec fn Mixer.asking_power(self, object: Object, motion: Motion) -> F32 {
   playing.at_level(@expected_power(object, motion), @gains_of(object).mono)
 }
 
-spec fn Mixer.bid_of(self, object: Object, motion: Motion) -> F32? {
-  if @is_out_of_range(object) { none } else { @asking_power(object, motion) }
+spec fn Mixer.asking_rank(self, object: Object, motion: Motion) -> Ranking {
+  Ranking { is_in_range: not @is_out_of_range(object), power: @asking_power(object, motion) }
 }
 
 // Whether an object could have this voice without dropping another that's in range.
@@ -127,11 +127,11 @@ spec fn Mixer.has_aimed(self, voice: Int, before: Mixer) -> Bool {
   identical(@plain(voice), Playing { ..plain, gliding }) and @has_same_tones(voice, before)
 }
 
-// Whether a newcomer with this bid should get this voice, or go without if it's none.
-spec fn Mixer.should_give(self, chosen: Int?, newcomer: F32?) -> Bool {
+// Whether a newcomer with this rank should get this voice, or go without if it's none.
+spec fn Mixer.should_give(self, chosen: Int?, newcomer: Ranking) -> Bool {
   owners = @roster.owners
   voice = chosen else return every other, owner in owners {
-    owner is not none and not playing.loses_to(@plain(other).bid(), newcomer)
+    owner is not none and not @plain(other).rank().loses_to(newcomer)
   }
 
   if not 0 <= voice < owners.size { return false }
@@ -139,15 +139,11 @@ spec fn Mixer.should_give(self, chosen: Int?, newcomer: F32?) -> Bool {
     return every lower in 0..voice { owners[lower] is not none }
   }
 
-  least = @plain(voice).bid()
-  playing.loses_to(least, newcomer) and every other, owner in owners {
-    bid = @plain(other).bid()
+  least = @plain(voice).rank()
+  least.loses_to(newcomer) and every other, owner in owners {
+    rank = @plain(other).rank()
     owner is not none
-      and if other < voice {
-        playing.loses_to(least, bid)
-      } else {
-        not playing.loses_to(bid, least)
-      }
+      and if other < voice { least.loses_to(rank) } else { not rank.loses_to(least) }
   }
 }
 
@@ -184,7 +180,7 @@ spec fn Mixer.has_moved(self, object: Object, motion: Motion, before: Mixer) -> 
     return @differs_only_in_slot(object.slot, before) and @has_moved_unheard(object, motion, before)
   }
 
-  before.should_give(@voice_of(object), before.bid_of(object, motion))
+  before.should_give(@voice_of(object), before.asking_rank(object, motion))
     and if @voice_of(object) is some(voice) {
       before.kept_rubbing(object) is some(kept)
         and identical(@plain(voice).rubbing, kept.moved(motion.speed, motion.pressure, @pace.rate))

@@ -8,8 +8,9 @@ import ./friction { Motion, Pace, Pressure, Speed }
 import ./gliding { Gliding }
 import ./materials { BadMaterial, Body, Material, SampleRate }
 import ./places { BadPlace, BadRange, Direction, Gains, Listener, Place, Range }
-import ./playing { Playing }
+import ./playing { Playing, Ranking }
 import ./racks { Rack }
+import ./ranks { Rank, rank_of }
 import ./ringing { Ring }
 import ./rosters { Roster }
 import ./rows { tick }
@@ -54,7 +55,7 @@ pub type Mixer {
   listener: Listener = Listener {},
   slots: Slots,
   roster: Roster<Object>,
-  measured_at: Int = 0,  // The time for which the roster's loudnesses are right.
+  measured_at: Int = 0,  // The time for which the roster's ranks are right.
   rack: Rack,
   tail: Tail,
   slips: Slips,
@@ -111,8 +112,7 @@ pub type Mixer {
   // Once the voices have been measured, the roster's record is current until the next sample.
   claim every voice, owner in @roster.owners {
     if owner is not none and @measured_at == @now {
-      @plain(voice).is_measured()
-        and @roster.loudness[voice] == rosters.loudness_of(@plain(voice).bid())
+      @plain(voice).is_measured() and @roster.ranks[voice] == ranks.encoded(@plain(voice).rank())
     }
   }
   claim every voice, owner in @roster.owners {
@@ -348,7 +348,7 @@ pub fn Mixer.place(edit self, object: Object, place: Place?) fails BadPlace {
   @slots.place(object, place)
   if tag.voice is some(voice) {
     @rack.aim(voice, @listener.gains_of(place), @sample_rate)
-    @roster.update(voice, rosters.loudness_of(@rack.power(voice)))
+    rerank(edit @roster, @rack, voice)
   }
 }
 
@@ -435,7 +435,7 @@ fn Mixer.steer(edit self, voice: Size, motion: Motion) {
   claim identical(@plain(voice), banks.moved((old self).plain(voice), motion, @pace))
 
   @rack.move(voice, motion, @pace)
-  @roster.update(voice, rosters.loudness_of(@rack.power(voice)))
+  rerank(edit @roster, @rack, voice)
 }
 
 fn Mixer.set_listener(edit self, listener: Listener) {
@@ -456,12 +456,12 @@ fn Mixer.set_listener(edit self, listener: Listener) {
 
       identical(@rack.plain(other), Playing { ..plain, gliding })
         and if holder is not none and @measured_at == @now {
-          @roster.loudness[other] == rosters.loudness_of(Playing { ..plain, gliding }.bid())
+          @roster.ranks[other] == ranks.encoded(Playing { ..plain, gliding }.rank())
         }
     }
 
     owner = @roster.owners[voice] else continue
     @rack.aim(voice, @listener.gains_of(@slots.places[owner.slot]), @sample_rate)
-    @roster.update(voice, rosters.loudness_of(@rack.power(voice)))
+    rerank(edit @roster, @rack, voice)
   }
 }

@@ -59,11 +59,8 @@ inline fn level_of(offset: Vector) -> F64 {
   if distance > 1.0 { 1.0 / distance } else { 1.0 }
 }
 
-// The power of a sound that's multiplied by a level, or none at a level of 0, which is out of
-// range.
-pub inline fn power_at(level: F32, power: F32) -> F32? {
-  if level == 0.0 { none } else { power * (level * level) }
-}
+// No distance leaves a level of 0, so that's what marks an object as out of range.
+pub inline fn is_out_of_range(level: F32) -> Bool { level == 0.0 }
 
 pub type Direction { unit: Vector }
   claim @unit.is_short()
@@ -88,10 +85,15 @@ pub data Gains { mono: F32 = 1.0, left: F32 = 1.0, right: F32 = 1.0 }
 // The gains of an object that's out of range.
 pub const silence = Gains { mono: 0.0, left: 0.0, right: 0.0 }
 
+pub inline fn Gains.are_out_of_range(self) -> Bool { is_out_of_range(@mono) }
+
 // An ear gets from 0.2 to 1.4 times the level.
 pub spec fn Gains.are_allowed(self) -> Bool {
   0.0 <= @mono <= 1.0 and 0.0 <= @left <= 1.5 and 0.0 <= @right <= 1.5
 }
+
+// Whether a voice can head for them. If they're out of range, neither ear gets anything.
+pub spec fn Gains.are_a_target(self) -> Bool { @are_allowed() and (@mono > 0.0 or self == silence) }
 
 // The share of its power that the far ear loses, and the near one gains, for an object at one side.
 const separation = 0.96
@@ -128,7 +130,7 @@ pub inline fn Listener.level_of(self, place: Place?) -> F32 {
 
 pub fn Listener.gains_of(self, place: Place?) -> Gains {
   claim identical(result, @plain_gains(place)) and identical(result.mono, @level_of(place))
-  claim result.are_allowed()
+  claim result.are_a_target()
   claim if place is none { identical(result, Gains {}) }
 
   offset = @place.vector_to(place else return Gains {})

@@ -1,6 +1,7 @@
 // The plain version of a voice, for claims to use. It's never built.
 
 import ./gliding { Gliding }
+import ./places { silence }
 import ./ringing { Ring }
 import ./rubbing { Rubbing }
 
@@ -21,16 +22,16 @@ pub spec fn Playing.power(self) -> F32 {
   at_level(power, @gliding.to.mono)
 }
 
-// What it competes for a voice with: its power, or none if it's out of range.
-pub spec fn Playing.bid(self) -> F32? {
-  if @gliding.to.mono == 0.0 { none } else { @power() }
+// The plain version of a rank.
+pub spec data Ranking { is_in_range: Bool, power: F32 }
+
+pub spec fn Playing.rank(self) -> Ranking {
+  Ranking { is_in_range: @gliding.to != silence, power: @power() }
 }
 
 // Any object that's in range beats any that isn't, and otherwise the louder wins.
-pub spec fn loses_to(bid: F32?, rival: F32?) -> Bool {
-  theirs = rival else return false
-  ours = bid else return true
-  ours < theirs
+pub spec fn Ranking.loses_to(self, rival: Ranking) -> Bool {
+  rival.is_in_range and (not @is_in_range or @power < rival.power)
 }
 
 // The power of a sound that's multiplied by a level.

@@ -8,6 +8,7 @@ import ./gliding { Gliding }
 import ./materials { Mode, SampleRate }
 import ./places { Gains }
 import ./playing { Playing }
+import ./ranks { Rank }
 import ./ringing { Ring }
 import ./rows { Row, tick, zeros }
 import ./samples { Stereo }
@@ -89,7 +90,7 @@ pub fn Rack.new(voices: Size) -> Rack {
   }
 }
 
-// Each of the methods from here to `power` passes a call on to a voice's bank, which describes it.
+// Each of the methods from here to `rank` passes a call on to a voice's bank, which describes it.
 
 internal inline fn Rack.start(
   edit self,
@@ -102,7 +103,7 @@ internal inline fn Rack.start(
 ) {
   proved require @has(voice) and 1 <= modes.size <= materials.max_tones
   proved require every mode in modes { 0.0 <= mode.gain <= 1.0 }
-  proved require gains.are_allowed()
+  proved require gains.are_a_target()
 
   (bank, at) = locate(voice)
   @banks[bank].start(at, contact, roughness, energy, modes, gains)
@@ -123,7 +124,7 @@ internal inline fn Rack.move(edit self, voice: Size, motion: Motion, pace: Pace)
 }
 
 internal inline fn Rack.aim(edit self, voice: Size, gains: Gains, rate: SampleRate) {
-  proved require @has(voice) and gains.are_allowed()
+  proved require @has(voice) and gains.are_a_target()
 
   (bank, at) = locate(voice)
   @banks[bank].aim(at, gains, rate)
@@ -150,11 +151,11 @@ internal inline fn Rack.last_glide(self, voice: Size) -> Glide {
   @banks[bank].last_glide(at)
 }
 
-internal inline fn Rack.power(self, voice: Size) -> F32? {
+internal inline fn Rack.rank(self, voice: Size) -> Rank {
   proved require @has(voice)
 
   (bank, at) = locate(voice)
-  @banks[bank].power(at)
+  @banks[bank].rank(at)
 }
 
 // Whether the plain version has this slip in the coming samples, and it can be heard.

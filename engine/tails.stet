@@ -42,8 +42,8 @@ pub fn Tail.add(edit self, last_sample: F32, glide: Glide, rate: SampleRate) {
 
   // A voice that wasn't heard mustn't start the 2 ms again for those that were.
   gains = glide.gains()
-  if last_sample == 0.0 or gains == silence { return }
-  if glide.to == silence {
+  if last_sample == 0.0 or gains.are_out_of_range() { return }
+  if glide.to.are_out_of_range() {
     @own.add(last_sample, gains, min(Int(glide.samples_left), full_length(rate)))
   } else {
     @shared.add(last_sample, gains, full_length(rate))
