@@ -1,21 +1,13 @@
-import creaks { Material, Object }
-import ../engine/mixers { Mixer }
-import ./helpers { chime, record, unplaced_noise }
-
-fn Mixer.push(edit self, object: Object) { @move(object, speed: 0.5, pressure: 1.0) }
-
-fn Mixer.start(edit self, material: Material) -> Object {
-  object = @add(material)
-  @push(object)
-  object
-}
+// Who is dropped when voices run out, and what is heard of it.
+import creaks { Material, Mixer, Object }
+import ./helpers { Crowd, add_shoved, chime, record, shove, unplaced_noise }
 
 test "the quietest object is dropped, in whatever order they start" {
   var mixer = Mixer(8000, voices: 2), objects = List<Object>()
   quiet = each(0..3)
   pause = each(0, 100)
   for index in 0..3 {
-    objects.push(mixer.start(chime(if index == quiet { 0.1 } else { 0.5 })))
+    objects.push(add_shoved(edit mixer, chime(if index == quiet { 0.1 } else { 0.5 })))
     _ = record(edit mixer, pause)
   }
 
@@ -28,13 +20,13 @@ test "the quietest object is dropped, in whatever order they start" {
 
 test "an object that's dropped one sample before its slip alerts nobody" {
   var mixer = Mixer(8000, voices: 1)
-  quiet = mixer.start(chime(0.1))
+  quiet = add_shoved(edit mixer, chime(0.1))
   expect record(edit mixer, 16).is_silent()
 
   var undisturbed = copy mixer
   expect record(edit undisturbed, 1).noises[0].object == quiet
 
-  loud = mixer.start(chime(0.5))
+  loud = add_shoved(edit mixer, chime(0.5))
   expect record(edit mixer, 16).is_silent()
   expect record(edit mixer, 1).noises
     == [unplaced_noise(loud, sample: 32, loudness: 0.5 * F32(0.5).sqrt())]
@@ -42,11 +34,11 @@ test "an object that's dropped one sample before its slip alerts nobody" {
 
 test "an object that never gets a voice leaves no trace in the audio or the noises" {
   var alone = Mixer(8000, voices: 1)
-  _ = alone.start(creaks.door)
+  _ = add_shoved(edit alone, creaks.door)
   var crowded = copy alone
   mouse = crowded.add(chime(0.01))
   for _ in 0..10 {
-    crowded.push(mouse)
+    shove(edit crowded, mouse)
     expect record(edit crowded, 50) == record(edit alone, 50)
   }
 }
@@ -55,8 +47,8 @@ test "equally loud objects don't keep taking the voice from each other" {
   var mixer = Mixer(8000, voices: 1)
   (first, second) = (mixer.add(creaks.rope), mixer.add(creaks.rope))
   for _ in 0..50 {
-    mixer.push(first)
-    mixer.push(second)
+    shove(edit mixer, first)
+    shove(edit mixer, second)
     expect mixer.has_voice(first) and not mixer.has_voice(second)
     _ = record(edit mixer, 10)
   }
@@ -77,15 +69,15 @@ test "if those with a voice are moved first, a swelling door isn't cut off by a 
 
 test "a bang keeps its voice while it rings louder than a newcomer, and then gives way" {
   var mixer = Mixer(8000, voices: 1)
-  bang = mixer.start(chime(1.0, decay: 0.1))
+  bang = add_shoved(edit mixer, chime(1.0, decay: 0.1))
   _ = record(edit mixer, 17)
   mixer.move(bang, speed: 0.0, pressure: 0.0)
-  whisper = mixer.start(chime(0.05))
+  whisper = add_shoved(edit mixer, chime(0.05))
   expect mixer.has_voice(bang) and not mixer.has_voice(whisper)
 
   _ = record(edit mixer, 800)
   expect mixer.has_voice(bang)
-  mixer.push(whisper)
+  shove(edit mixer, whisper)
   expect mixer.has_voice(whisper) and not mixer.has_voice(bang)
 }
 
@@ -97,7 +89,7 @@ fn mean_square(material: Material, speed: F32) -> F32 {
 }
 
 // This judges by the audio alone, and not by the mixer's own idea of loudness. It isn't so of every
-// material and motion, as NOTES.md says.
+// material and motion, as README.md says.
 test "of the stock materials at five speeds, one that would sound 3 dB louder gets the voice" {
   var sounds = List<(Material, F32, F32)>(), pairs = 0
   for material in [creaks.door, creaks.floorboard, creaks.rope] {
@@ -123,7 +115,7 @@ test "of the stock materials at five speeds, one that would sound 3 dB louder ge
 
 test "a dropped voice's cut-off goes to zero in 2 ms, with no click and no noises" {
   var mixer = Mixer(8000, voices: 1)
-  quiet = mixer.start(chime(0.25))
+  quiet = add_shoved(edit mixer, chime(0.25))
   last = record(edit mixer, 17).audio[16]
   expect last > 0.1
 
@@ -138,20 +130,17 @@ test "a dropped voice's cut-off goes to zero in 2 ms, with no click and no noise
 
 test "a removed object falls silent, and is never mistaken for a later one" {
   var mixer = Mixer(8000, voices: 1)
-  gone = mixer.start(creaks.door)
+  gone = add_shoved(edit mixer, creaks.door)
   _ = record(edit mixer, 100)
   expect mixer.remove(gone)
   expect record(edit mixer, 16).noises == [] and record(edit mixer, 100).is_silent()
 
-  later = mixer.start(chime(0.01))
+  later = add_shoved(edit mixer, chime(0.01))
   expect later != gone and not mixer.remove(gone) and not mixer.has_voice(gone)
-  expect mixer.push(gone) fails :unknown_object
+  expect shove(edit mixer, gone) fails :unknown_object
   expect mixer.has_voice(later)
 }
 
-type Crowd = Int where 1 <= it <= 300
-
-// The crowd shares the door's lane, and may fill a second bank.
 test "once a crowd has gone, a door sounds as it would have alone, to the bit" (
   size: Crowd,
   is_removed: Bool,
@@ -159,10 +148,10 @@ test "once a crowd has gone, a door sounds as it would have alone, to the bit" (
   var alone = Mixer(8000, voices: 301)
   door = alone.add(creaks.door)
   var crowded = copy alone
-  below = List.filled_by(size / 2, _ => crowded.start(chime(1.0, decay: 0.002)))
-  alone.push(door)
-  crowded.push(door)
-  above = List.filled_by(size - size / 2, _ => crowded.start(chime(1.0, decay: 0.002)))
+  below = List.filled_by(size / 2, _ => add_shoved(edit crowded, chime(1.0, decay: 0.002)))
+  shove(edit alone, door)
+  shove(edit crowded, door)
+  above = List.filled_by(size - size / 2, _ => add_shoved(edit crowded, chime(1.0, decay: 0.002)))
   expect record(edit crowded, 64) != record(edit alone, 64)
 
   for object in below + above {
@@ -182,9 +171,9 @@ test "once a crowd has gone, a door sounds as it would have alone, to the bit" (
 
 test "an audio callback is passed what `render` returns, and nothing of a dropped object" {
   var mixer = Mixer(8000, voices: 1)
-  _ = mixer.start(chime(0.1))
+  _ = add_shoved(edit mixer, chime(0.1))
   _ = record(edit mixer, 16)
-  loud = mixer.start(chime(0.5))
+  loud = add_shoved(edit mixer, chime(0.5))
 
   var in_callback = copy mixer, audio = [F32(9); 120], noises = List<creaks.Noise>()
   block = each(1, 3, 40, 120)

@@ -1,4 +1,5 @@
-import creaks { Material, Mixer, Noise, Object, Place, Stereo, Tone }
+// What the tests in this folder share.
+import creaks { Direction, Material, Mixer, Noise, Object, Place, SampleRate, Stereo, Tone }
 
 pub data Take { audio: List<F32>, noises: List<Noise> }
 
@@ -49,11 +50,19 @@ pub const quiet_chime: Material = chime(0.1)
 // At 8000 Hz, a chime that's pushed from sample 0 slips at 32, and then every 36.
 pub fn push(edit mixer: Mixer, object: Object) { mixer.move(object, speed: 0.25, pressure: 1.0) }
 
-// Adds an object, gives it any place, and pushes it.
+// One that's shoved goes twice as fast, and slips at 16, and then every 20.
+pub fn shove(edit mixer: Mixer, object: Object) { mixer.move(object, speed: 0.5, pressure: 1.0) }
+
 pub fn add_pushed(edit mixer: Mixer, material: Material, place: Place? = none) -> Object {
   object = mixer.add(material)
   mixer.place(object, place)
   push(edit mixer, object)
+  object
+}
+
+pub fn add_shoved(edit mixer: Mixer, material: Material) -> Object {
+  object = mixer.add(material)
+  shove(edit mixer, object)
   object
 }
 
@@ -65,6 +74,14 @@ pub fn mixer_with(range: F32?, voices: Size = 1) -> Mixer {
 
 // A place that's straight ahead of where the listener starts.
 pub fn ahead(metres: F32) -> Place { Place(0.0, 0.0, metres) }
+
+// Moves the listener, and leaves it facing as it starts.
+pub fn listen_from(edit mixer: Mixer, place: Place) {
+  mixer.move_listener(place, right_ear: Direction(1.0, 0.0, 0.0))
+}
+
+// Enough objects to share a voice's lane, and sometimes to fill a second bank.
+pub type Crowd = Int where 1 <= it <= 300
 
 pub fn are_near(numbers: [F32], expected: [F32]) -> Bool {
   numbers.size == expected.size

@@ -1,18 +1,10 @@
 // How soon an object that leaves the range falls silent, and stops alerting creatures.
-import creaks { Direction, Object, Place }
+import creaks { Object, Place }
 import random { Rng }
 import ../engine/mixers { Mixer }
-import ./helpers { Take, chime, record, record_stereo }
-
-fn ahead(metres: F32) -> Place { Place(0.0, 0.0, metres) }
-
-fn Mixer.listen_at(edit self, metres: F32) {
-  @move_listener(ahead(metres), right_ear: Direction(1.0, 0.0, 0.0))
-}
+import ./helpers { Take, ahead, chime, listen_from, record, record_stereo }
 
 fn Mixer.fling(edit self, object: Object) { @move(object, speed: 0.4, pressure: 1.0) }
-
-fn Take.samples(self) -> List<Int> { @noises.map(noise => noise.sample) }
 
 // An object that has been squealing in range for 4800 samples.
 fn squealing(material: creaks.Material, metres: F32, range: F32) -> (Mixer, Object) {
@@ -31,7 +23,7 @@ fn Mixer.fade(edit self, door: Object, samples: Size) -> List<Int> {
   @fling(door)
   heard = record(edit self, samples)
   for at, sample in heard.audio { expect start + at < 5760 or sample.bits() == 0 }
-  heard.samples()
+  heard.noise_samples()
 }
 
 test "a door that travels with the listener, just out of range, fades in 20 ms" {
@@ -40,7 +32,7 @@ test "a door that travels with the listener, just out of range, fades in 20 ms" 
   var (mixer, door) = squealing(creaks.door, 9.9, range: 10.0)
   var heard = List<Int>()
   for frame in 0..frames {
-    mixer.listen_at(F32(frame) / 8.0)
+    listen_from(edit mixer, ahead(F32(frame) / 8.0))
     mixer.place(door, ahead(F32(frame) / 8.0 + 10.0625))
     heard.extend(mixer.fade(door, samples))
   }
@@ -90,7 +82,8 @@ test "an object that's ringing only with a muted tone isn't heard from out of ra
 
 test "nor is a door that's ringing too faintly to hear, but one that's ringing aloud fades" {
   expect flung_away(creaks.door, stopped_for: 9600).is_silent()
-  expect flung_away(creaks.door, stopped_for: 2400).samples() == [7349, 7527, 7703, 7880, 8060]
+  expect flung_away(creaks.door, stopped_for: 2400).noise_samples()
+    == [7349, 7527, 7703, 7880, 8060]
 }
 
 test "a faint object that comes into range, and is removed before a sample, is never heard" {
@@ -119,7 +112,7 @@ fn Exiles.new(seed: u32, voices: Size) -> Exiles {
 
 fn Exiles.banish(edit self) {
   @mixer.set_range(4.0)
-  @mixer.listen_at(0.0)
+  listen_from(edit @mixer, ahead(0.0))
   for object in @objects { @mixer.place(object, ahead(5.0)) }
 }
 
@@ -133,7 +126,7 @@ fn Exiles.make_any_call(edit self) {
 
   match @rng.below(4) {
     0 => @mixer.place(object, ahead(metres))
-    1 => @mixer.listen_at(metres)
+    1 => listen_from(edit @mixer, ahead(metres))
     2 => @mixer.set_range(metres)
     else => @mixer.move(object, speed: F32(@rng.between(-2, 2)) / 2.0, pressure: 0.5)
   }

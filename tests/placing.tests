@@ -1,10 +1,6 @@
 // Places and the listener. Most of these use 8000 Hz and one voice, so a glide takes 160 samples.
-import creaks { Direction, Noise, Object, Place }
-import ../engine/mixers { Mixer }
-import ./helpers { chime, record }
-
-// Pushed from sample 0, a chime slips at 32, and then every 36.
-fn Mixer.push(edit self, object: Object) { @move(object, speed: 0.25, pressure: 1.0) }
+import creaks { Direction, Mixer, Noise, Object, Place }
+import ./helpers { are_near, chime, listen_from, push, record }
 
 fn loud_one() -> (Mixer, Object) {
   var mixer = Mixer(8000, voices: 1)
@@ -12,17 +8,10 @@ fn loud_one() -> (Mixer, Object) {
   (mixer, loud)
 }
 
-fn are_near(numbers: [F32], expected: [F32]) -> Bool {
-  numbers.size == expected.size
-    and List
-      .filled_by(numbers.size, at => numbers[at] - expected[at])
-      .all(gap => gap.abs() < 0.00001)
-}
-
 test "an object with no place is where the listener is" {
   var (mixer, loud) = loud_one()
   mixer.move_listener(Place(7.0, 0.0, 0.0), right_ear: Direction(0.0, 0.0, 1.0))
-  mixer.push(loud)
+  push(edit mixer, loud)
   heard = record(edit mixer, 33)
   expect heard.audio[32] == 0.25
     and heard.noises == [
@@ -39,7 +28,7 @@ test "an object with no place is where the listener is" {
 test "an object five metres away is a fifth as loud, from its first sample" {
   var (mixer, loud) = loud_one()
   mixer.place(loud, Place(3.0, 0.0, 4.0))
-  mixer.push(loud)
+  push(edit mixer, loud)
   heard = record(edit mixer, 33)
   expect are_near([heard.audio[32], heard.noises[0].loudness], [0.05, 0.05])
 }
@@ -47,8 +36,8 @@ test "an object five metres away is a fifth as loud, from its first sample" {
 test "a noise says how loud it is at any place, wherever the listener is" {
   var (mixer, loud) = loud_one()
   mixer.place(loud, Place(3.0, 0.0, 4.0))
-  mixer.move_listener(Place(each(0.0, 3.0, -100_000.0), 0.0, 0.0), Direction(1.0, 0.0, 0.0))
-  mixer.push(loud)
+  listen_from(edit mixer, Place(each(0.0, 3.0, -100_000.0), 0.0, 0.0))
+  push(edit mixer, loud)
   noise = record(edit mixer, 33).noises[0]
   expect noise.strength == 0.25 and noise.place == Place(3.0, 0.0, 4.0)
   expect noise.loudness_at(Place(3.0, 2.0, 4.0)) == 0.125
@@ -57,12 +46,12 @@ test "a noise says how loud it is at any place, wherever the listener is" {
 
 test "an object that's placed while it sounds glides there, however often it's told" {
   var (mixer, loud) = loud_one()
-  mixer.push(loud)
+  push(edit mixer, loud)
   _ = record(edit mixer, 29)
   mixer.place(loud, Place(2.0, 0.0, 0.0))
   var told_again = copy mixer
   heard = record(edit mixer, 200)
-  expect heard.noises.map(noise => noise.sample) == [32, 68, 104, 140, 176, 212]
+  expect heard.noise_samples() == [32, 68, 104, 140, 176, 212]
   expect are_near(heard.noises.map(noise => noise.loudness), [
     0.246875, 0.21875, 0.190625, 0.1625, 0.134375, 0.125,
   ])
@@ -80,14 +69,14 @@ test "an object glides back when its place is taken away, or the listener comes 
   var (mixer, loud) = loud_one()
   var unplaced = copy mixer
   mixer.place(loud, Place(0.0, 4.0, 0.0))
-  mixer.push(loud)
-  unplaced.push(loud)
+  push(edit mixer, loud)
+  push(edit unplaced, loud)
   expect record(edit mixer, 50) != record(edit unplaced, 50)
 
   if each(true, false) {
     mixer.place(loud, none)
   } else {
-    mixer.move_listener(Place(0.0, 4.0, 0.0), right_ear: Direction(1.0, 0.0, 0.0))
+    listen_from(edit mixer, Place(0.0, 4.0, 0.0))
   }
 
   (gliding, whole) = (record(edit mixer, 160), record(edit unplaced, 160))
@@ -101,16 +90,18 @@ test "an object glides back when its place is taken away, or the listener comes 
 test "an object doesn't inherit the place of one that was removed" {
   var (mixer, gone) = loud_one()
   mixer.place(gone, Place(9.0, 0.0, 0.0))
-  mixer.push(gone)
+  push(edit mixer, gone)
   expect mixer.remove(gone)
-  mixer.push(mixer.add(chime(0.5)))
+  push(edit mixer, mixer.add(chime(0.5)))
   expect record(edit mixer, 33).audio[32] == 0.25
 }
 
-fn Mixer.place_at(edit self, object: Object, y: F32) { @place(object, Place(0.0, y, 0.0)) }
+// These two make a place and a direction of a game's numbers, so that one `expect` covers both
+// steps.
+fn send_place(edit mixer: Mixer, object: Object, y: F32) { mixer.place(object, Place(0.0, y, 0.0)) }
 
-fn Mixer.listen_at(edit self, x: F32, ear_y: F32) {
-  @move_listener(Place(x, 0.0, 0.0), right_ear: Direction(0.0, ear_y, 0.0))
+fn send_listener(edit mixer: Mixer, x: F32, ear_y: F32) {
+  mixer.move_listener(Place(x, 0.0, 0.0), right_ear: Direction(0.0, ear_y, 0.0))
 }
 
 test "a bad place or direction is refused, and the sound goes on as it was" {
@@ -118,14 +109,14 @@ test "a bad place or direction is refused, and the sound goes on as it was" {
   gone = mixer.add(chime(0.5))
   expect mixer.remove(gone)
   mixer.place(loud, Place(100_000.0, -100_000.0, 0.0))
-  mixer.push(loud)
+  push(edit mixer, loud)
   var untouched = copy mixer
 
   bad = each(F32(100_001), F32.infinity(), F32.nan())
-  expect mixer.place_at(loud, y: bad) fails :coordinate
-  expect mixer.listen_at(x: bad, ear_y: 1.0) fails :coordinate
-  expect mixer.listen_at(x: 5.0, ear_y: each(0.0, 3.0)) fails :direction
-  expect mixer.place_at(gone, y: 5.0) fails :unknown_object
+  expect send_place(edit mixer, loud, y: bad) fails :coordinate
+  expect send_listener(edit mixer, x: bad, ear_y: 1.0) fails :coordinate
+  expect send_listener(edit mixer, x: 5.0, ear_y: each(0.0, 3.0)) fails :direction
+  expect send_place(edit mixer, gone, y: 5.0) fails :unknown_object
 
   heard = record(edit mixer, 100)
   expect heard == record(edit untouched, 100) and heard.noises.size == 2
@@ -136,14 +127,14 @@ test "a near object takes the voice from a far one, but only when it's moved" {
   quiet = mixer.add(chime(0.1))
   mixer.place(loud, Place(0.0, 0.0, 10.0))
   mixer.place(quiet, Place(0.0, 0.0, 1.0))
-  mixer.push(loud)
-  mixer.push(quiet)
+  push(edit mixer, loud)
+  push(edit mixer, quiet)
   [near] = record(edit mixer, 40).noises else panic("there should be one noise")
   expect near.object == quiet and near.sample == 32 and near.loudness.is_near(0.05, 0.00001)
 
-  mixer.move_listener(Place(0.0, 0.0, 10.0), right_ear: Direction(1.0, 0.0, 0.0))
+  listen_from(edit mixer, Place(0.0, 0.0, 10.0))
   expect mixer.has_voice(quiet)
-  mixer.push(loud)
+  push(edit mixer, loud)
   expect mixer.has_voice(loud)
   [reached] = record(edit mixer, 40).noises else panic("there should be one noise")
   expect reached.object == loud and reached.sample == 64 and reached.loudness == 0.25
@@ -153,9 +144,9 @@ test "a near object takes the voice from a far one, but only when it's moved" {
 test "an object counts at the level that it's heading for, whichever side it's on" {
   var (mixer, loud) = loud_one()
   quiet = mixer.add(chime(0.1))
-  mixer.push(loud)
+  push(edit mixer, loud)
   _ = record(edit mixer, 10)
-  mixer.push(quiet)
+  push(edit mixer, quiet)
   expect not mixer.has_voice(quiet)
 
   (distance, side) = (each(F32(4.9), 5.1), each(F32(-1), 0.0, 1.0))
@@ -164,25 +155,25 @@ test "an object counts at the level that it's heading for, whichever side it's o
     mixer.place(loud, far)
   } else {
     mixer.place(loud, Place(0.0, 0.0, 0.0))
-    mixer.move_listener(far, right_ear: Direction(1.0, 0.0, 0.0))
+    listen_from(edit mixer, far)
   }
 
   expect mixer.has_voice(loud)
-  mixer.push(quiet)
+  push(edit mixer, quiet)
   expect mixer.has_voice(quiet) == (distance > 5.0)
 }
 
 test "a bang that's carried away gives way, though it's still ringing" {
   var mixer = Mixer(8000, voices: 1)
   (bang, whisper) = (mixer.add(chime(1.0, decay: 0.1)), mixer.add(chime(0.05)))
-  mixer.push(bang)
+  push(edit mixer, bang)
   _ = record(edit mixer, 33)
   mixer.move(bang, speed: 0.0, pressure: 0.0)
-  mixer.push(whisper)
+  push(edit mixer, whisper)
   expect mixer.has_voice(bang)
 
   mixer.place(bang, Place(0.0, 0.0, 100.0))
-  mixer.push(whisper)
+  push(edit mixer, whisper)
   expect mixer.has_voice(whisper)
 }
 

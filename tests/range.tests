@@ -1,28 +1,10 @@
 // The listener's range. Most of these use 8000 Hz and one voice, so a glide takes 160 samples.
-import creaks { BadRange, Direction, Object, Place }
+import creaks { BadRange, Object, Place }
 import random
 import ../engine/mixers { Mixer }
-import ./helpers { Take, chime, record, record_stereo }
-
-const loud = chime(0.5)
-const quiet = chime(0.1)
-
-fn mixer_with(range: F32?, voices: Size = 1) -> Mixer {
-  var mixer = Mixer(8000, voices)
-  mixer.set_range(range)
-  mixer
-}
-
-fn ahead(metres: F32) -> Place { Place(0.0, 0.0, metres) }
-
-// Pushed from sample 0, a chime slips at 32, and then every 36.
-fn Mixer.push(edit self, object: Object) { @move(object, speed: 0.25, pressure: 1.0) }
-
-fn Mixer.start(edit self, material: creaks.Material, place: Place?) -> Object {
-  object = @add(material)
-  @place(object, place)
-  @push(object)
-  object
+import ./helpers {
+  Take, add_pushed, ahead, chime, listen_from, loud_chime, mixer_with, push, quiet_chime, record,
+  record_stereo,
 }
 
 // Whether the next 220 samples would be exact zeros, in mono and in stereo, with no noises.
@@ -33,7 +15,7 @@ fn Mixer.stays_silent(self) -> Bool {
 
 test "an object that's out of range may have a voice, but is silent and makes no noises" {
   var mixer = mixer_with(range: 10.0)
-  far = mixer.start(loud, ahead(20.0))
+  far = add_pushed(edit mixer, loud_chime, ahead(20.0))
   expect mixer.stays_silent()
   _ = record(edit mixer, 220)
   expect mixer.has_voice(far)
@@ -41,7 +23,7 @@ test "an object that's out of range may have a voice, but is silent and makes no
 
 test "an object at exactly the range is heard in full, and its noise carries beyond it" {
   var mixer = mixer_with(range: 5.0)
-  _ = mixer.start(loud, Place(3.0, 0.0, 4.0))
+  _ = add_pushed(edit mixer, loud_chime, Place(3.0, 0.0, 4.0))
   var twin = copy mixer
   (mono, pair) = (record(edit mixer, 33), record_stereo(edit twin, 33).audio[32])
   expect mono.audio[32].is_near(0.05, 0.00001)
@@ -54,23 +36,23 @@ test "an object at exactly the range is heard in full, and its noise carries bey
 
 test "an object just beyond the range isn't heard" {
   var mixer = mixer_with(range: each(F32(4.99), 4.9999995))
-  _ = mixer.start(loud, Place(3.0, 0.0, 4.0))
+  _ = add_pushed(edit mixer, loud_chime, Place(3.0, 0.0, 4.0))
   expect mixer.stays_silent()
 }
 
 test "a distance is judged as an F32" {
   var mixer = mixer_with(range: 2.0)
-  _ = mixer.start(loud, Place(0.0, 1.2, 1.6))
+  _ = add_pushed(edit mixer, loud_chime, Place(0.0, 1.2, 1.6))
   expect record(edit mixer, 33).audio[32].is_near(0.125, 0.00001)
 }
 
 test "the listener takes its range along, and always hears an object that has no place" {
   var mixer = mixer_with(range: 10.0)
-  mixer.move_listener(Place(50.0, 0.0, 0.0), right_ear: Direction(1.0, 0.0, 0.0))
+  listen_from(edit mixer, Place(50.0, 0.0, 0.0))
   var near = copy mixer, unplaced = copy mixer
-  _ = near.start(loud, Place(50.0, 0.0, 8.0))
-  _ = unplaced.start(loud, none)
-  _ = mixer.start(loud, Place(0.0, 0.0, 0.0))
+  _ = add_pushed(edit near, loud_chime, Place(50.0, 0.0, 8.0))
+  _ = add_pushed(edit unplaced, loud_chime)
+  _ = add_pushed(edit mixer, loud_chime, Place(0.0, 0.0, 0.0))
   expect record(edit near, 33).audio[32] == 0.03125
   expect record(edit unplaced, 33).audio[32] == 0.25
   expect mixer.stays_silent()
@@ -79,20 +61,20 @@ test "the listener takes its range along, and always hears an object that has no
 test "an object that's out of range gives way to one that would be quieter" {
   has_range = each(true, false)
   var mixer = mixer_with(range: if has_range { some(F32(3)) } else { none })
-  far = mixer.start(loud, ahead(4.0))
-  near = mixer.start(quiet, ahead(1.0))
+  far = add_pushed(edit mixer, loud_chime, ahead(4.0))
+  near = add_pushed(edit mixer, quiet_chime, ahead(1.0))
   [noise] = record(edit mixer, 40).noises else panic("there should be one noise")
   (object, loudness) = if has_range { (near, F32(0.05)) } else { (far, F32(0.0625)) }
   expect noise.object == object and noise.sample == 32 and noise.loudness.is_near(loudness, 0.00001)
 
-  mixer.push(far)
+  push(edit mixer, far)
   expect mixer.has_voice(far) == not has_range
 }
 
 test "an object that's out of range doesn't take the voice of another that is" {
   var mixer = mixer_with(range: 10.0)
-  first = mixer.start(quiet, ahead(30.0))
-  second = mixer.start(loud, ahead(11.0))
+  first = add_pushed(edit mixer, quiet_chime, ahead(30.0))
+  second = add_pushed(edit mixer, loud_chime, ahead(11.0))
   expect mixer.has_voice(first) and not mixer.has_voice(second)
 }
 
@@ -106,7 +88,7 @@ fn jittery_door(ropes: Size) -> List<Int> {
   for frame in 0..1800 {
     for rope in far { mixer.move(rope, speed: 0.4, pressure: 1.0) }
     mixer.move(door, [F32(0.02), -0.018, 0.0][frame % 3], pressure: 1.0)
-    heard.extend(record(edit mixer, 800).noises.map(noise => noise.sample))
+    heard.extend(record(edit mixer, 800).noise_samples())
   }
 
   heard
@@ -130,7 +112,7 @@ test "an object that's out of range is dropped before a muted one that isn't" {
 test "a range can be taken away" {
   var mixer = mixer_with(range: 10.0)
   mixer.set_range(none)
-  _ = mixer.start(loud, ahead(20.0))
+  _ = add_pushed(edit mixer, loud_chime, ahead(20.0))
   heard = record(edit mixer, 33)
   expect heard.audio[32].is_near(0.0125, 0.00001)
   expect heard.noises[0].loudness.is_near(0.0125, 0.00001)
@@ -161,8 +143,8 @@ test "a hundred ropes that are out of range leave a door sounding as it does alo
 test "a range is from 1 to 100,000, and any other leaves it as it was" {
   range = each(F32(1), 100_000.0)
   var mixer = mixer_with(range, voices: 2)
-  inside = mixer.start(loud, ahead(range))
-  _ = mixer.start(loud, Place(0.0, range / 1000.0, range))
+  inside = add_pushed(edit mixer, loud_chime, ahead(range))
+  _ = add_pushed(edit mixer, loud_chime, Place(0.0, range / 1000.0, range))
   var untouched = copy mixer
 
   bad = each(F32(0.99), 0.0, -5.0, 100_001.0, F32.infinity(), F32.nan())
@@ -174,7 +156,10 @@ test "a range is from 1 to 100,000, and any other leaves it as it was" {
 
 test "cutting off a voice that's out of range doesn't draw out another's cut-off" {
   var mixer = mixer_with(range: 10.0, voices: 2)
-  (near, far) = (mixer.start(loud, ahead(2.0)), mixer.start(loud, ahead(20.0)))
+  (near, far) = (
+    add_pushed(edit mixer, loud_chime, ahead(2.0)),
+    add_pushed(edit mixer, loud_chime, ahead(20.0)),
+  )
   _ = record(edit mixer, 33)
   expect mixer.remove(near)
   _ = record(edit mixer, 8)
@@ -192,14 +177,14 @@ fn Mixer.cross(edit self, object: Object, way: Way, is_leaving: Bool) {
   gap: F32 = if is_leaving { 9.0 } else { 0.0 }
   match way {
     :object => @place(object, ahead(2.0 + gap))
-    :listener => @move_listener(ahead(-gap), right_ear: Direction(1.0, 0.0, 0.0))
+    :listener => listen_from(edit self, ahead(-gap))
     :range => @set_range(10.0 - gap)
   }
 }
 
 test "a ringing object fades out of range, and is reported for just as long as it's heard" {
   var mixer = mixer_with(range: 10.0)
-  object = mixer.start(loud, ahead(2.0))
+  object = add_pushed(edit mixer, loud_chime, ahead(2.0))
   _ = record(edit mixer, 52)
   var twin = copy mixer
 
@@ -221,7 +206,7 @@ test "a ringing object fades out of range, and is reported for just as long as i
 
 test "an object goes on slipping and ringing out of range, and glides back in" {
   var mixer = mixer_with(range: 10.0)
-  (object, way) = (mixer.start(loud, ahead(2.0)), each(Way.all))
+  (object, way) = (add_pushed(edit mixer, loud_chime, ahead(2.0)), each(Way.all))
   var twin = copy mixer
   mixer.cross(object, way, is_leaving: true)
   expect record(edit mixer, 300).is_silent() and not record(edit twin, 300).is_silent()
@@ -233,7 +218,7 @@ test "an object goes on slipping and ringing out of range, and glides back in" {
 
   mixer.cross(object, way, is_leaving: false)
   (gliding, whole) = (record(edit mixer, 160), record(edit twin, 160))
-  expect gliding.noises.map(noise => noise.sample) == whole.noises.map(noise => noise.sample)
+  expect gliding.noise_samples() == whole.noise_samples()
   for at, sample in gliding.audio {
     expect sample.is_near(whole.audio[at] * F32(at + 1) / 160.0, 1e-7)
   }
@@ -243,7 +228,7 @@ test "an object goes on slipping and ringing out of range, and glides back in" {
 
 test "an object that isn't ringing goes out of range at once, and comes back at once" {
   var mixer = mixer_with(range: 10.0)
-  (object, way) = (mixer.start(loud, ahead(2.0)), each(Way.all))
+  (object, way) = (add_pushed(edit mixer, loud_chime, ahead(2.0)), each(Way.all))
   _ = record(edit mixer, each(0, 32))
   var twin = copy mixer
   mixer.cross(object, way, is_leaving: true)
@@ -281,14 +266,14 @@ test "any object crosses the range at once, either way, just if it's ringing at 
   while amplitude_of(material, wait) > (if is_faint { 0.000099 } else { 0.000102 }) { wait += 1 }
 
   var mixer = mixer_with(range: 10.0)
-  object = mixer.start(material, ahead(2.0))
+  object = add_pushed(edit mixer, material, ahead(2.0))
   mixer.cross(object, way, not is_leaving)
   _ = record(edit mixer, 33)
   mixer.move(object, speed: 0.0, pressure: 0.0)
   _ = record(edit mixer, wait)
 
   mixer.cross(object, way, is_leaving)
-  mixer.push(object)
+  push(edit mixer, object)
   expect mixer.stays_silent() == (is_leaving and is_faint)
   for noise in record(edit mixer, 40).noises {
     expect (noise.loudness == 0.5 * noise.strength) == is_faint
@@ -297,19 +282,19 @@ test "any object crosses the range at once, either way, just if it's ringing at 
 
 test "a ringing object counts for nothing as soon as it's out of range, and is cut off with no click" {
   var mixer = mixer_with(range: 10.0)
-  object = mixer.start(loud, ahead(2.0))
+  object = add_pushed(edit mixer, loud_chime, ahead(2.0))
   expect record(edit mixer, 33).audio[32] == 0.125
   mixer.cross(object, each(Way.all), is_leaving: true)
   expect mixer.has_voice(object)
 
-  whisper = mixer.start(chime(0.0001), none)
+  whisper = add_pushed(edit mixer, chime(0.0001))
   expect mixer.has_voice(whisper)
   expect record(edit mixer, 1).audio[0].is_near(0.125 * 15.0 / 16.0, 1e-7)
 }
 
 test "an object that comes to rest out of range gives up its voice" {
   var mixer = mixer_with(range: 10.0)
-  far = mixer.start(loud, ahead(20.0))
+  far = add_pushed(edit mixer, loud_chime, ahead(20.0))
   _ = record(edit mixer, 64)
   mixer.move(far, speed: 0.0, pressure: 0.0)
   expect record(edit mixer, 128).is_silent() and not mixer.has_voice(far)
@@ -321,14 +306,14 @@ test "however a ringing object crosses the range, there's no click, and what's h
   leaps: List<(Way, u8, u8)>,
 ) {
   var mixer = mixer_with(range: 4.0), last: F32 = 1.0, unseen = 0
-  object = mixer.start(loud, none)
+  object = add_pushed(edit mixer, loud_chime)
   _ = record(edit mixer, 33)
   var twin = copy mixer
   for (way, number, samples) in leaps {
     metres = 1.0 + F32(number % 8)
     match way {
       :object => mixer.place(object, ahead(metres))
-      :listener => mixer.move_listener(ahead(metres), right_ear: Direction(1.0, 0.0, 0.0))
+      :listener => listen_from(edit mixer, ahead(metres))
       :range => mixer.set_range(metres)
     }
 
@@ -346,7 +331,7 @@ test "however a ringing object crosses the range, there's no click, and what's h
 
 test "a range that reaches everything changes nothing" (steps: List<([i8; 3], u8)>) {
   var ranged = mixer_with(range: 222.0), unranged = mixer_with(range: none)
-  (first, second) = (ranged.start(loud, none), unranged.start(loud, none))
+  (first, second) = (add_pushed(edit ranged, loud_chime), add_pushed(edit unranged, loud_chime))
   for ([x, y, z], samples) in steps {
     ranged.place(first, Place(F32(x), F32(y), F32(z)))
     unranged.place(second, Place(F32(x), F32(y), F32(z)))
