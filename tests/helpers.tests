@@ -83,6 +83,16 @@ pub fn listen_from(edit mixer: Mixer, place: Place) {
 // Enough objects to share a voice's lane, and sometimes to fill a second bank.
 pub type Crowd = Int where 1 <= it <= 300
 
+// One voice, and two objects that want it. A test is about the subject, and what the rival does to
+// it.
+pub data Contest { mixer: Mixer, subject: Object, rival: Object }
+
+pub fn Contest.new(subject: Material, rival: Material, rate: SampleRate = 8000) -> Contest {
+  var mixer = Mixer(rate, voices: 1)
+  objects = (mixer.add(subject), mixer.add(rival))
+  Contest { mixer, subject: objects.0, rival: objects.1 }
+}
+
 pub fn are_near(numbers: [F32], expected: [F32]) -> Bool {
   numbers.size == expected.size
     and List

@@ -2,7 +2,7 @@
 import creaks { Material, Mixer, Object }
 import math { pi }
 import random { Rng }
-import ./helpers { chime, record }
+import ./helpers { Contest, chime, loud_chime, quiet_chime, record, shove }
 
 test "a rope that sways in silence makes no noise, and gives way to a door that's eased open" {
   var mixer = Mixer(48_000, voices: 1), heard = List<creaks.Noise>()
@@ -35,43 +35,37 @@ test "so does one that would slip just once with a voice to itself" {
   expect heard.size >= least and heard.all(noise => noise.object == door)
 }
 
-// One voice, and two objects that want it.
-type Pair { mixer: Mixer, quiet: Object, loud: Object }
-
-fn Pair.new(roughness: F32 = 0.0) -> Pair {
-  var mixer = Mixer(8000, voices: 1)
-  (quiet, loud) = (mixer.add(Material { ..chime(0.1), roughness }), mixer.add(chime(0.5)))
-  Pair { mixer, quiet, loud }
+// The rival is five times as loud, so it has the voice whenever it wants it.
+fn outmatched(roughness: F32 = 0.0) -> Contest {
+  Contest(Material { ..quiet_chime, roughness }, rival: loud_chime)
 }
 
-fn Pair.push(edit self, object: Object) { @mixer.move(object, speed: 0.5, pressure: 1.0) }
-
-// Renders a block, and returns the samples of the quiet one's noises.
-fn Pair.render(edit self, samples: Size) -> List<Int> {
+// Renders a block, and returns the samples of the subject's noises.
+fn Contest.render(edit self, samples: Size) -> List<Int> {
   noises = record(edit @mixer, samples).noises
-  noises.filter(noise => noise.object == @quiet).map(noise => noise.sample)
+  noises.filter(noise => noise.object == @subject).map(noise => noise.sample)
 }
 
-fn Pair.push_quiet_alone(edit self, samples: Size = 40) -> List<Int> {
-  expect @mixer.remove(@loud)
-  @push(@quiet)
+fn Contest.shove_without_rival(edit self, samples: Size = 40) -> List<Int> {
+  expect @mixer.remove(@rival)
+  shove(edit @mixer, @subject)
   @render(samples)
 }
 
 test "an object that's had to wait for a voice slips when it would have with one" {
-  var pair = Pair()
-  pair.push(pair.loud)
-  pair.push(pair.quiet)
-  expect pair.render(10) == [] and pair.push_quiet_alone() == [16, 36]
+  var contest = outmatched()
+  shove(edit contest.mixer, contest.rival)
+  shove(edit contest.mixer, contest.subject)
+  expect contest.render(10) == [] and contest.shove_without_rival() == [16, 36]
 }
 
 fn noises_after_waiting(samples: Size, roughness: F32) -> List<Int> {
-  var pair = Pair(roughness)
-  pair.push(pair.quiet)
-  expect pair.render(10) == []
-  pair.push(pair.loud)
-  expect pair.render(samples) == []
-  pair.push_quiet_alone(45)
+  var contest = outmatched(roughness)
+  shove(edit contest.mixer, contest.subject)
+  expect contest.render(10) == []
+  shove(edit contest.mixer, contest.rival)
+  expect contest.render(samples) == []
+  contest.shove_without_rival(45)
 }
 
 test "a slip without a voice is lost, and the object goes on from the strain beyond it" {
@@ -84,27 +78,27 @@ test "if that's more than its new grip holds, it goes on from no strain, with th
 }
 
 test "letting off the pressure frees the earlier strain, whether that slip is heard or lost" {
-  var pair = Pair()
-  pair.push(pair.quiet)
-  expect pair.render(14) == []
-  pair.mixer.move(pair.quiet, speed: 0.5, pressure: 0.5)
+  var contest = outmatched()
+  shove(edit contest.mixer, contest.subject)
+  expect contest.render(14) == []
+  contest.mixer.move(contest.subject, speed: 0.5, pressure: 0.5)
 
   // A slide takes 4 samples.
-  var heard = copy pair
+  var heard = copy contest
   expect heard.render(15) == [14, 26]
-  pair.push(pair.loud)
-  expect pair.render(1) == [] and pair.mixer.remove(pair.loud)
-  pair.mixer.move(pair.quiet, speed: 0.5, pressure: 0.5)
-  expect pair.render(14) == [22]
+  shove(edit contest.mixer, contest.rival)
+  expect contest.render(1) == [] and contest.mixer.remove(contest.rival)
+  contest.mixer.move(contest.subject, speed: 0.5, pressure: 0.5)
+  expect contest.render(14) == [22]
 }
 
 test "strain that's gathered without a voice is kept at rest" {
-  var pair = Pair()
-  pair.push(pair.loud)
-  pair.push(pair.quiet)
-  expect pair.render(10) == []
-  pair.mixer.move(pair.quiet, speed: 0.0, pressure: 1.0)
-  expect pair.render(100) == [] and pair.push_quiet_alone() == [116, 136]
+  var contest = outmatched()
+  shove(edit contest.mixer, contest.rival)
+  shove(edit contest.mixer, contest.subject)
+  expect contest.render(10) == []
+  contest.mixer.move(contest.subject, speed: 0.0, pressure: 1.0)
+  expect contest.render(100) == [] and contest.shove_without_rival() == [116, 136]
 }
 
 // In steady motion, a noise's strength shows the grip that it slipped from.
@@ -112,21 +106,21 @@ test "a lost slip changes the grip as a heard one does, and only once between tw
   seed: u32,
 ) {
   var rng = random.new(seed)
-  var pair = Pair(roughness: F32(rng.between(1, 8)) / 8.0)
-  var alone = copy pair
-  alone.push(alone.quiet)
+  var contest = outmatched(roughness: F32(rng.between(1, 8)) / 8.0)
+  var alone = copy contest
+  shove(edit alone.mixer, alone.subject)
   due = record(edit alone.mixer, 1000).noises
 
   // It's heard for some slips, and then waits for a voice until at least one more is past.
   (heard, wait) = (rng.below(3), rng.between(2, 200))
-  pair.push(pair.quiet)
-  expect pair.render(due[heard].sample - rng.below(8)).size == heard
-  pair.push(pair.loud)
-  expect pair.render(due[heard].sample + wait - pair.mixer.now) == []
+  shove(edit contest.mixer, contest.subject)
+  expect contest.render(due[heard].sample - rng.below(8)).size == heard
+  shove(edit contest.mixer, contest.rival)
+  expect contest.render(due[heard].sample + wait - contest.mixer.now) == []
 
-  expect pair.mixer.remove(pair.loud)
-  pair.push(pair.quiet)
-  later = record(edit pair.mixer, 400).noises
+  expect contest.mixer.remove(contest.rival)
+  shove(edit contest.mixer, contest.subject)
+  later = record(edit contest.mixer, 400).noises
   expect later[..3].map(noise => noise.strength)
     == due[heard + 1..heard + 4].map(noise => noise.strength)
 }

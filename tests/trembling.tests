@@ -1,8 +1,8 @@
 // A game's physics keeps many objects trembling, too little to slip. These tests judge who should
 // have a voice by what can be heard, and not by the mixer's own idea of loudness.
-import creaks { Material, Mixer, Object, SampleRate }
+import creaks { Material, Mixer, Object }
 import random { Rng }
-import ./helpers { Take, chime, record }
+import ./helpers { Contest, Take, chime, record }
 
 test "a door that's eased open is heard, though another trembles in silence" {
   var mixer = Mixer(8000, voices: 1), heard = List<creaks.Noise>()
@@ -16,59 +16,40 @@ test "a door that's eased open is heard, though another trembles in silence" {
   expect heard.size >= 3 and heard.all(noise => noise.object == eased)
 }
 
-// Two doors on one voice, at 60 frames a second.
-type Doors { mixer: Mixer, trembling: Object, eased: Object }
-
-fn Doors.new() -> Doors {
-  var mixer = Mixer(48_000, voices: 1)
-  (trembling, eased) = (mixer.add(creaks.door), mixer.add(creaks.door))
-  Doors { mixer, trembling, eased }
-}
-
-// Plays a frame, and returns who made each noise.
-fn Doors.play(edit self, trembling_speed: F32) -> List<Object> {
-  @mixer.move(@trembling, trembling_speed, pressure: 1.0)
-  @mixer.move(@eased, speed: 0.002, pressure: 0.7)
-  record(edit @mixer, 800).noises.map(noise => noise.object)
-}
-
-test "a door that trembles widely gives way in a second, until it goes far enough to slip" {
-  var doors = Doors(), heard = List<Object>()
-  for frame in 0..600 {
-    heard.extend(doors.play(if frame % 2 == 0 { 0.05 } else { -0.05 }))
-    if frame >= 65 { expect doors.mixer.has_voice(doors.eased) }
-  }
-
-  expect heard.size >= 18 and not heard.has(doors.trembling)
-  for frame in 600..=603 {
-    expect doors.play(0.05).has(doors.trembling) == (frame == 603)
-    expect doors.mixer.has_voice(doors.trembling) == (frame >= 602)
-  }
-}
-
-// One voice, and two objects that want it.
-type Contest { mixer: Mixer, shaken: Object, rival: Object }
-
-fn Contest.new(shaken: Material, rival: Material, rate: SampleRate = 8000) -> Contest {
-  var mixer = Mixer(rate, voices: 1)
-  objects = (mixer.add(shaken), mixer.add(rival))
-  Contest { mixer, shaken: objects.0, rival: objects.1 }
-}
-
-// What the shaken object does in one frame.
+// What the subject does in one frame.
 data Frame { speed: F32, pressure: F32 = 1.0, samples: Size = 8 }
 
-fn Contest.play(edit self, frames: [Frame], rival_speed: F32) -> Take {
+fn Contest.play(edit self, frames: [Frame], rival_speed: F32, rival_pressure: F32 = 1.0) -> Take {
   var whole = Take { audio: [], noises: [] }
   for frame in frames {
-    @mixer.move(@shaken, frame.speed, frame.pressure)
-    @mixer.move(@rival, rival_speed, pressure: 1.0)
+    @mixer.move(@subject, frame.speed, frame.pressure)
+    @mixer.move(@rival, rival_speed, rival_pressure)
     block = record(edit @mixer, frame.samples)
     whole.audio.extend(block.audio)
     whole.noises.extend(block.noises)
   }
 
   whole
+}
+
+// Moves the subject for a frame of 800 while the rival is eased open. Returns who made each noise.
+fn Contest.ease_rival(edit self, speed: F32) -> List<Object> {
+  heard = @play([Frame { speed, samples: 800 }], rival_speed: 0.002, rival_pressure: 0.7)
+  heard.noises.map(noise => noise.object)
+}
+
+test "a door that trembles widely gives way in a second, until it goes far enough to slip" {
+  var doors = Contest(creaks.door, rival: creaks.door, rate: 48_000), heard = List<Object>()
+  for frame in 0..600 {
+    heard.extend(doors.ease_rival(speed: if frame % 2 == 0 { 0.05 } else { -0.05 }))
+    if frame >= 65 { expect doors.mixer.has_voice(doors.rival) }
+  }
+
+  expect heard.size >= 18 and not heard.has(doors.subject)
+  for frame in 600..=603 {
+    expect doors.ease_rival(speed: 0.05).has(doors.subject) == (frame == 603)
+    expect doors.mixer.has_voice(doors.subject) == (frame >= 602)
+  }
 }
 
 fn repeated(frames: [Frame], times: Size) -> List<Frame> {
@@ -153,7 +134,7 @@ test "the second is exact at any rate, and passes with a voice or without" {
   expect contest.mixer.remove(bully)
 
   _ = contest.play([Frame { speed: -0.0005, samples: 1 }], rival_speed: 0.5)
-  expect contest.mixer.has_voice(contest.shaken)
+  expect contest.mixer.has_voice(contest.subject)
   _ = contest.play([Frame { speed: 0.0005, samples: 1 }], rival_speed: 0.5)
   expect contest.mixer.has_voice(contest.rival)
 }
@@ -165,13 +146,13 @@ const long_tremor: List<Frame> = shiver
 test "an object that's trembled for a second may take a free voice, and counts in full once it slips" {
   var contest = Contest(chime(0.5), rival: chime(0.25))
   _ = contest.play(long_tremor + [Frame { speed: 0.0, samples: 64 }], rival_speed: 0.0)
-  expect not contest.mixer.has_voice(contest.shaken)
+  expect not contest.mixer.has_voice(contest.subject)
   expect contest.play([Frame { speed: 0.5, samples: 20 }], rival_speed: 0.0).noises.size == 1
 
   // Its ringing has died away by the end of this, so only its motion keeps the voice.
   _ = contest.play([Frame { speed: 0.001, samples: 1000 }], rival_speed: 0.0)
   _ = contest.play([Frame { speed: 0.5 }], rival_speed: 0.5)
-  expect contest.mixer.has_voice(contest.shaken)
+  expect contest.mixer.has_voice(contest.subject)
 }
 
 test "an object that's trembled for a second is still as loud as its ringing" {
@@ -180,7 +161,7 @@ test "an object that's trembled for a second is still as loud as its ringing" {
   expect contest.play([Frame { speed: 0.5, samples: 21 }], rival_speed: 0.0).noises.size == 1
   expect contest.play(long_tremor, rival_speed: 0.0).noises == []
   _ = contest.play([Frame { speed: 0.5 }], rival_speed: 0.5)
-  expect contest.mixer.has_voice(contest.shaken) == keeps_voice
+  expect contest.mixer.has_voice(contest.subject) == keeps_voice
 }
 
 test "one that's trembled for a second still beats one that's fading out of range" {
@@ -191,7 +172,7 @@ test "one that's trembled for a second still beats one that's fading out of rang
   contest.mixer.set_range(10.0)
   contest.mixer.place(contest.rival, creaks.Place(0.0, 0.0, 20.0))
   _ = contest.play([Frame { speed: -0.005 }], rival_speed: 0.5)
-  expect contest.mixer.has_voice(contest.shaken)
+  expect contest.mixer.has_voice(contest.subject)
 }
 
 // A rough surface slips at first, until it catches on a spot that holds the whole sway.
@@ -232,5 +213,5 @@ test "an object that has lost its voice by trembling wins it back once it gets g
 
   // It takes four of these frames to reach a slip, and one more to pass it.
   _ = contest.play(repeated([Frame { speed: each(0.25, -0.25) }], 6), rival_speed: 0.25)
-  expect contest.mixer.has_voice(contest.shaken)
+  expect contest.mixer.has_voice(contest.subject)
 }
