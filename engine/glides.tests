@@ -29,7 +29,7 @@ test "a glide goes on if it's given the same gains, and starts again if any diff
   expect glide.samples_left == 160 and glide.gains() == before.gains()
 }
 
-test "however often it's aimed between two samples, it starts from where it was" {
+test "however often a glide is aimed between two samples, it starts from where it was" {
   faint = Gains { mono: 0.000003, left: 0.0000006, right: 0.0000042 }
   var glide = Glide(faint)
   for turn in 0..1000 {

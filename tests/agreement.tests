@@ -194,14 +194,14 @@ test "a game sounds the same as in the plain version, whatever the block size" (
   game.play(8)
 }
 
-test "so does a long, crowded game" {
+test "a long, crowded game sounds the same as in the plain version" {
   var game = Game(7, each(8000, 44_100), voices: each(3, 17, 50), objects: 60)
   game.try_each_kind()
   game.play(60)
   expect game.slips > 100
 }
 
-test "so does one whose objects tremble for seconds, and seldom slip" {
+test "a game whose objects tremble, and seldom slip, sounds the same as in the plain version" {
   set_time_limit(120s)
   var game = Game(each(1, 2), 8000, voices: 3, objects: 12)
   for _ in 0..300 {
@@ -216,7 +216,7 @@ test "so does one whose objects tremble for seconds, and seldom slip" {
   expect game.slips > 0
 }
 
-test "so does one with hundreds of voices" {
+test "a game with hundreds of voices sounds the same as in the plain version" {
   set_time_limit(120s)
   var game = Game(11, each(8000, 48_000, 192_000), voices: 300, objects: 450)
   game.try_each_kind()

@@ -40,7 +40,7 @@ test "a door that travels with the listener, just out of range, fades in 20 ms" 
   expect heard == [4966, 5144, 5320, 5497, 5677]
 }
 
-test "so does one that's within a range which is overridden in each frame" {
+test "a door that's within a range which is overridden in each frame fades in 20 ms" {
   set_time_limit(120s)
   var (mixer, door) = squealing(creaks.door, 20.0, range: 40.0)
   var heard = List<Int>()
@@ -80,7 +80,7 @@ test "an object that's ringing only with a muted tone isn't heard from out of ra
   expect flung_away(material, stopped_for: 480_000).is_silent()
 }
 
-test "nor is a door that's ringing too faintly to hear, but one that's ringing aloud fades" {
+test "a door that's flung out of range fades if it's ringing aloud, and otherwise isn't heard" {
   expect flung_away(creaks.door, stopped_for: 9600).is_silent()
   expect flung_away(creaks.door, stopped_for: 2400).noise_samples()
     == [7349, 7527, 7703, 7880, 8060]

@@ -24,7 +24,7 @@ test "an object on the right is louder there, and its noise is as loud as in mon
   expect heard.noises[0].loudness.is_near(0.05, 0.00001)
 }
 
-test "the sides are the listener's" {
+test "left and right are those of the listener" {
   (z, left, right) =
     each((F32(2), F32(0.175), F32(0.025)), (F32(-0.5), F32(0.180278), F32(0.304138)))
   var mixer = Mixer(8000, voices: 1)
@@ -105,7 +105,7 @@ test "however an object and the listener leap about, there's no click, and the s
   }
 }
 
-test "an audio callback is passed what `render` returns, in stereo too" {
+test "an audio callback is passed what `render` returns in stereo" {
   var mixer = Mixer(8000, voices: 2)
   _ = add_pushed(edit mixer, loud_chime, Place(2.0, 0.0, 0.0))
   mixer.place(add_pushed(edit mixer, loud_chime), Place(-3.0, 1.0, 0.0))

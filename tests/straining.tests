@@ -20,7 +20,7 @@ test "a rope that sways in silence makes no noise, and gives way to a door that'
   expect heard.size >= 43 and heard.all(noise => noise.object == door)
 }
 
-test "so does one that would slip just once with a voice to itself" {
+test "a swaying rope that would slip just once alone makes no noise, and gives way to a door" {
   set_time_limit(120s)
   (sway, speed, least) = each((0.012, F32(0.002), 39), (0.014, F32(0.004), 82))
   var mixer = Mixer(48_000, voices: 1), heard = List<creaks.Noise>()
@@ -72,7 +72,7 @@ test "a slip without a voice is lost, and the object goes on from the strain bey
   expect noises_after_waiting(15, roughness: 0.0) == [32, 52]
 }
 
-test "if that's more than its new grip holds, it goes on from no strain, with that grip" {
+test "an object goes on from no strain if its new grip can't hold the strain beyond a lost slip" {
   expect noises_after_waiting(30, roughness: 0.0) == [56, 76]
   expect noises_after_waiting(40, roughness: 0.5) == [84]
 }

@@ -124,7 +124,7 @@ test "any silent tremor gives way to the faintest rival, after just a second of 
   }
 }
 
-test "the second is exact at any rate, and passes with a voice or without" {
+test "a tremor's second is exact at any rate, and passes with a voice or without" {
   rate = each(8000, 44_100)
   var contest = Contest(chime(0.5), rival: chime(0.00001), rate)
   bully = contest.mixer.add(chime(1.0))
@@ -164,7 +164,7 @@ test "an object that's trembled for a second is still as loud as its ringing" {
   expect contest.mixer.has_voice(contest.subject) == keeps_voice
 }
 
-test "one that's trembled for a second still beats one that's fading out of range" {
+test "an object that's trembled for a second still beats one that's fading out of range" {
   var contest = Contest(chime(0.5), rival: chime(0.25))
   _ = contest.play(long_tremor + [Frame { speed: 0.005, samples: 50 }], rival_speed: 0.5)
   expect contest.mixer.has_voice(contest.rival)
@@ -176,7 +176,7 @@ test "one that's trembled for a second still beats one that's fading out of rang
 }
 
 // A rough surface slips at first, until it catches on a spot that holds the whole sway.
-test "so it is when a wide sway has settled into silence" {
+test "a wide sway that has settled into silence gives way to a quieter object" {
   var contest = Contest(Material { ..chime(0.5), roughness: 1.0 }, rival: chime(0.05))
   samples = each(5, 6, 7, 8)
   forth = Frame { speed: 1.0, pressure: 0.125, samples }
