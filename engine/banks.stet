@@ -284,7 +284,7 @@ pub fn Bank.measure(edit self) {
 pub spec fn Bank.has_its_slips_in(self, found: [Slip], samples: Int, slide: Int) -> Bool {
   every voice in 0..@voices() {
     every sample in 0..samples {
-      if @plain(voice).loudness_at(sample, slide) > 0.0 {
+      if @plain(voice).noise_loudness(sample, slide) > 0.0 {
         slips.has_one_at(found, @first_voice + voice, sample)
       }
     }
@@ -298,8 +298,8 @@ pub spec fn Bank.is_due(self, slip: Slip, samples: Int, slide: Int) -> Bool {
     and @plain(voice).is_in_use
     and slip.sample < samples
     and slip.loudness > 0.0
-    and identical(slip.loudness, @plain(voice).loudness_at(slip.sample, slide))
-    and identical(slip.strength, @plain(voice).strength_at(slip.sample, slide))
+    and identical(slip.loudness, @plain(voice).noise_loudness(slip.sample, slide))
+    and identical(slip.strength, @plain(voice).noise_strength(slip.sample, slide))
 }
 
 // Whether each voice is what the plain version makes of `before` in some samples of one tick. So

@@ -212,12 +212,12 @@ spec fn Mixer.differs_only_in_slot(self, slot: Int, before: Mixer) -> Bool {
 
 // The loudness of the noise that the plain version has a voice make at one of the coming samples,
 // or 0 if there's none.
-spec fn Mixer.loudness_at(self, voice: Int, sample: Int) -> F32 {
-  if @is_voice(voice) { @plain(voice).loudness_at(sample, @pace.slide) } else { 0.0 }
+spec fn Mixer.noise_loudness(self, voice: Int, sample: Int) -> F32 {
+  if @is_voice(voice) { @plain(voice).noise_loudness(sample, @pace.slide) } else { 0.0 }
 }
 
-spec fn Mixer.strength_at(self, voice: Int, sample: Int) -> F32 {
-  if @is_voice(voice) { @plain(voice).strength_at(sample, @pace.slide) } else { 0.0 }
+spec fn Mixer.noise_strength(self, voice: Int, sample: Int) -> F32 {
+  if @is_voice(voice) { @plain(voice).noise_strength(sample, @pace.slide) } else { 0.0 }
 }
 
 // The place that an object's noises are given.
@@ -235,8 +235,8 @@ spec fn Mixer.are_due(self, noises: [Noise], samples: Int) -> Bool {
     @voice_of(noise.object) is some(voice)
       and @now <= noise.sample < @now + samples
       and noise.loudness > 0.0
-      and identical(noise.loudness, @loudness_at(voice, noise.sample - @now))
-      and identical(noise.strength, @strength_at(voice, noise.sample - @now))
+      and identical(noise.loudness, @noise_loudness(voice, noise.sample - @now))
+      and identical(noise.strength, @noise_strength(voice, noise.sample - @now))
       and identical(noise.place, @place_of(noise.object))
   }
 }
@@ -244,7 +244,7 @@ spec fn Mixer.are_due(self, noises: [Noise], samples: Int) -> Bool {
 spec fn Mixer.are_complete(self, noises: [Noise], samples: Int) -> Bool {
   every voice, owner in @roster.owners {
     every sample in 0..samples {
-      if @loudness_at(voice, sample) > 0.0 { has_noise(noises, owner, @now + sample) }
+      if @noise_loudness(voice, sample) > 0.0 { has_noise(noises, owner, @now + sample) }
     }
   }
 }

@@ -53,10 +53,10 @@ pub spec fn Playing.is_same_as(self, other: Playing) -> Bool {
 }
 
 // The loudness of its noise at one of the coming samples, or 0 if it makes none there.
-pub spec fn Playing.loudness_at(self, sample: Int, slide: Int) -> F32 {
+pub spec fn Playing.noise_loudness(self, sample: Int, slide: Int) -> F32 {
   rubbing = @rubbing.after(sample, slide)
   if rubbing.slips() {
-    @strength_at(sample, slide) * @gliding.after(sample + 1).gains().mono
+    @noise_strength(sample, slide) * @gliding.after(sample + 1).gains().mono
   } else {
     0.0
   }
@@ -65,12 +65,12 @@ pub spec fn Playing.loudness_at(self, sample: Int, slide: Int) -> F32 {
 // A voice makes no noise once its gain has come down to 0.
 pub proof fn makes_no_noise_in_silence(voice: Playing, sample: Int, slide: Int) {
   claim if voice.gliding.to.mono == 0.0 and sample + 1 >= voice.gliding.samples_left {
-    not voice.loudness_at(sample, slide) > 0.0
+    not voice.noise_loudness(sample, slide) > 0.0
   }
 }
 
 // The strength of a noise that it makes at one of the coming samples.
-pub spec fn Playing.strength_at(self, sample: Int, slide: Int) -> F32 {
+pub spec fn Playing.noise_strength(self, sample: Int, slide: Int) -> F32 {
   @rubbing.after(sample, slide).strike() * @total_gain
 }
 

@@ -184,7 +184,7 @@ pub proof fn misses_no_slip(
   claim if rack.will_find(found, rack.banks.size, samples, slide)
       and rack.has(voice)
       and 0 <= sample < samples
-      and rack.plain(voice).loudness_at(sample, slide) > 0.0 {
+      and rack.plain(voice).noise_loudness(sample, slide) > 0.0 {
     slips.has_one_at(found, voice, sample)
   } by {
     bank = rack.banks[voice / max_voices]

@@ -22,8 +22,8 @@ const faintest: F32 = 0.000001
 
 const not_struck: [i32; lanes] = [tick; lanes]
 
-// Voice v is at level `v / lanes` of its lane.
-const levels = max_voices / lanes
+// A tier is a position in a lane's stack of voices. Voice v is in tier `v / lanes`.
+const tiers = max_voices / lanes
 
 // One mode in each lane. A lane that has none is all zeros.
 type Modes {
@@ -52,24 +52,24 @@ spec fn Modes.is_blank(self, lane: Int) -> Bool {
   @ring(lane).is_silent() and @ring(lane).mode == Mode {} and @struck_at[lane] == tick
 }
 
-type Starts = [[u8; lanes]; levels + 1]
+type Starts = [[u8; lanes]; tiers + 1]
 
 pub type Resonators {
   rows: List<Modes>,
   height: u8 = 0,  // The tallest stack. The rows above it are empty.
 
-  // A voice's modes are in the rows from its level's start up to that of the next, in its lane.
-  starts: Starts = [[0; lanes]; levels + 1],
+  // A voice's modes are in the rows from its tier's start up to that of the next, in its lane.
+  starts: Starts = [[0; lanes]; tiers + 1],
 }
-  claim @height <= @rows.size <= levels * max_tones
+  claim @height <= @rows.size <= tiers * max_tones
   claim every lane in 0..lanes {
-    is_stacked(@starts, lane, @rows.size) and @starts[levels][lane] <= @height
+    is_stacked(@starts, lane, @rows.size) and @starts[tiers][lane] <= @height
   }
-  claim @height == 0 or any lane in 0..lanes { @starts[levels][lane] != 0 }
+  claim @height == 0 or any lane in 0..lanes { @starts[tiers][lane] != 0 }
 
   // What belongs to no voice is all zeros.
   claim every lane in 0..lanes {
-    every row in @starts[levels][lane]..@rows.size { @rows[row].is_blank(lane) }
+    every row in @starts[tiers][lane]..@rows.size { @rows[row].is_blank(lane) }
   }
 
 // Whether a lane's voices are in order from the bottom, and each has no more than its share of
@@ -77,7 +77,7 @@ pub type Resonators {
 spec fn is_stacked(starts: Starts, lane: Int, rows: Int) -> Bool {
   require 0 <= lane < lanes
 
-  starts[0][lane] == 0 and every high in 0..levels + 1 {
+  starts[0][lane] == 0 and every high in 0..tiers + 1 {
     every low in 0..high {
       0
         <= starts[high][lane] - starts[low][lane]
@@ -96,8 +96,8 @@ pub fn Resonators.row_count(self) -> Size { @rows.size }
 pub inline fn Resonators.span_of(self, voice: Voice) -> (Size, Size) {
   claim result.0 <= result.1 <= @row_count()
 
-  (level, lane) = (voice / lanes, voice % lanes)
-  (@starts[level][lane], @starts[level + 1][lane])
+  (tier, lane) = (voice / lanes, voice % lanes)
+  (@starts[tier][lane], @starts[tier + 1][lane])
 }
 
 // How many tones a voice has. One that's free has none.
@@ -159,10 +159,10 @@ pub fn Resonators.is_empty(self) -> Bool {
   claim result == every voice in 0..max_voices { @tones(voice) == 0 }
 
   prove if every voice in 0..max_voices { @tones(voice) == 0 } {
-    every lane in 0..lanes { @starts[levels][lane] == 0 }
+    every lane in 0..lanes { @starts[tiers][lane] == 0 }
   } by {
-    prove every lane in 0..lanes { @starts[levels][lane] == 0 } by {
-      has_no_tones(self, lane, levels)
+    prove every lane in 0..lanes { @starts[tiers][lane] == 0 } by {
+      has_no_tones(self, lane, tiers)
     }
   }
 
@@ -195,14 +195,14 @@ pub fn Resonators.put(edit self, voice: Voice, modes: [Mode]) {
 
   claim @has_same_room(old self)
 
-  (level, lane) = (voice / lanes, voice % lanes)
-  (start, end) = (Int(@starts[level][lane]), Int(@starts[level + 1][lane]))
-  restack(edit @rows, lane, start, end, @starts[levels][lane], modes)
+  (tier, lane) = (voice / lanes, voice % lanes)
+  (start, end) = (Int(@starts[tier][lane]), Int(@starts[tier + 1][lane]))
+  restack(edit @rows, lane, start, end, @starts[tiers][lane], modes)
   growth = start + modes.size - end
-  for later in level + 1..levels + 1 { @starts[later][lane] = u8(@starts[later][lane] + growth) }
+  for later in tier + 1..tiers + 1 { @starts[later][lane] = u8(@starts[later][lane] + growth) }
 
   @height = 0
-  for height in @starts[levels] { @height = max(@height, height) }
+  for height in @starts[tiers] { @height = max(@height, height) }
 }
 
 // Puts these modes in place of a lane's rows from `start` to `end`, and moves the rest of its stack
@@ -284,8 +284,8 @@ internal inline fn Resonators.strike(edit self, voice: Voice, sample: i32, size:
     if (old self).has_no_strike_from(later) { @has_no_strike_from(later) }
   }
 
-  (level, lane) = (voice / lanes, voice % lanes)
-  strike_all(edit @rows[@starts[level][lane]..@starts[level + 1][lane]], lane, sample, size)
+  (tier, lane) = (voice / lanes, voice % lanes)
+  strike_all(edit @rows[@starts[tier][lane]..@starts[tier + 1][lane]], lane, sample, size)
 }
 
 inline fn strike_all(edit rows: [Modes], lane: Lane, sample: i32, size: F32) {
@@ -329,7 +329,7 @@ spec fn mixed(rows: [Modes], height: Int, lane: Int, start: Int, sample: Int, un
 pub spec fn Resonators.sound(self, lane: Int, start: Int, sample: Int, under: F32) -> F32 {
   require 0 <= lane < lanes
 
-  mixed(@rows[..@height], @starts[levels][lane], lane, start, sample, under)
+  mixed(@rows[..@height], @starts[tiers][lane], lane, start, sample, under)
 }
 
 // Whether each tone has rung as it does in the plain version, and no strike has been added.
@@ -367,7 +367,7 @@ pub fn Resonators.run(edit self, start: Size, edit mix: [Row]) {
 
   ring_rows(edit @rows[..@height], start, edit mix)
   prove every lane in 0..lanes {
-    every row in @starts[levels][lane]..@rows.size { @rows[row].is_blank(lane) }
+    every row in @starts[tiers][lane]..@rows.size { @rows[row].is_blank(lane) }
   } by {
     blank_stays_blank(old @rows[row], lane, start, mix.size)
   }
@@ -451,7 +451,7 @@ pub fn Resonators.run_panned(
 
   ring_panned_rows(edit @rows[..@height], start, edit gains[..@height], edit mix, edit right_mix)
   prove every lane in 0..lanes {
-    every row in @starts[levels][lane]..@rows.size { @rows[row].is_blank(lane) }
+    every row in @starts[tiers][lane]..@rows.size { @rows[row].is_blank(lane) }
   } by {
     blank_stays_blank(old @rows[row], lane, start, mix.size)
   }
@@ -592,31 +592,31 @@ pub spec fn Resonators.power(self, voice: Int, tones: Int) -> F32 {
 pub fn Resonators.amplitude(self, voice: Voice) -> F32 {
   claim identical(result, @power(voice, @tones(voice)).sqrt())
 
-  @measure_level(voice / lanes)[voice % lanes].sqrt()
+  @measure_tier(voice / lanes)[voice % lanes].sqrt()
 }
 
 // Finds each voice's power, with voice v in row `v / lanes`.
 pub simd fn Resonators.measure(self, edit powers: [Row]) {
-  require powers.size <= levels
+  require powers.size <= tiers
 
   claim every voice in 0..powers.size * lanes {
     identical(powers[voice / lanes][voice % lanes], @power(voice, @tones(voice)))
   }
 
-  for level, edit power in powers { power = @measure_level(level) }
+  for tier, edit power in powers { power = @measure_tier(tier) }
 }
 
-inline fn Resonators.measure_level(self, level: Size) -> Row {
-  require level < levels
+inline fn Resonators.measure_tier(self, tier: Size) -> Row {
+  require tier < tiers
 
   claim every k in 0..lanes {
-    identical(result[k], @power(level * lanes + k, @tones(level * lanes + k)))
+    identical(result[k], @power(tier * lanes + k, @tones(tier * lanes + k)))
   }
 
   var start = [i32(0); lanes], end = [i32(0); lanes], sum = zeros
   for k in 0..lanes {
-    start[k] = @starts[level][k]
-    end[k] = @starts[level + 1][k]
+    start[k] = @starts[tier][k]
+    end[k] = @starts[tier + 1][k]
   }
 
   var lowest = i32(@height), highest: i32 = 0
@@ -631,7 +631,7 @@ inline fn Resonators.measure_level(self, level: Size) -> Row {
 
   for index in lowest..highest {
     invariant every k in 0..lanes {
-      identical(sum[k], @power(level * lanes + k, min(index, end[k]) - start[k]))
+      identical(sum[k], @power(tier * lanes + k, min(index, end[k]) - start[k]))
     }
 
     row = @rows[index]

@@ -52,10 +52,10 @@ fn Resonators.powers(self) -> List<Row> {
 }
 
 type ToneCount = Int where 0 <= it <= max_tones
-type Level = Int where 0 <= it < max_voices / lanes
+type Tier = Int where 0 <= it < max_voices / lanes
 
 test "a voice rings on undisturbed while the others in its lane come and go" (
-  changes: List<(Level, ToneCount)>,
+  changes: List<(Tier, ToneCount)>,
 ) {
   var alone = Resonators(max_voices), mix = [zeros; 3]
   alone.put(voice, [
@@ -66,15 +66,15 @@ test "a voice rings on undisturbed while the others in its lane come and go" (
   alone.run(0, edit mix)
 
   var crowded = copy alone, counts = [0; max_voices / lanes]
-  for (level, count) in changes {
-    if level == voice / lanes { continue }
-    crowded.put(level * lanes + voice % lanes, List.filled(count, Mode {
+  for (tier, count) in changes {
+    if tier == voice / lanes { continue }
+    crowded.put(tier * lanes + voice % lanes, List.filled(count, Mode {
       cosine: 0.5,
       sine: 0.5,
       gain: 1.0,
     }))
 
-    counts[level] = count
+    counts[tier] = count
     expect Int(crowded.height) == 2 + counts.sum()
   }
 

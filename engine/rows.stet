@@ -6,7 +6,7 @@ pub const lanes = 16
 // Faint tones are silenced once in this many samples, and no run goes past the end of a tick.
 pub const tick = 64
 
-// A sample's place in its run, or in its tick.
+// A sample's position in its run, or in its tick.
 pub type Offset = u8 where it < tick
 
 pub type Lane = Int where 0 <= it < lanes

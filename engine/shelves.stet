@@ -7,10 +7,10 @@ import ./materials { Body, Mode, max_energy, max_tones }
 pub type BodyId = u32
 
 // A body that has no users is spare, and keeps its modes' room for another with as many tones.
-type Place { roughness: F32, energy: F32, first_mode: u32, tones: u8, users: u32 }
+type Shelved { roughness: F32, energy: F32, first_mode: u32, tones: u8, users: u32 }
 
 pub type Shelf {
-  places: List<Place> = [],
+  bodies: List<Shelved> = [],
   modes: List<Mode> = [],
   spares: [List<BodyId>; max_tones] = [[]; max_tones],  // Those with one tone come first.
 
@@ -18,33 +18,33 @@ pub type Shelf {
   // for its next user, which costs less room than an index of them all would.
   recent: [BodyId; 256] = [0; 256],
 }
-  claim every place in @places {
-    1 <= place.tones <= max_tones
-      and place.first_mode + place.tones <= @modes.size
-      and 0.0 <= place.roughness <= 1.0
-      and 0.0 <= place.energy <= max_energy
+  claim every shelved in @bodies {
+    1 <= shelved.tones <= max_tones
+      and shelved.first_mode + shelved.tones <= @modes.size
+      and 0.0 <= shelved.roughness <= 1.0
+      and 0.0 <= shelved.energy <= max_energy
   }
   claim every mode in @modes { 0.0 <= mode.gain <= 1.0 }
 
   // No two bodies have a mode in common.
-  claim every later in 0..@places.size {
+  claim every later in 0..@bodies.size {
     every id in 0..later {
-      @places[id].first_mode + @places[id].tones <= @places[later].first_mode
+      @bodies[id].first_mode + @bodies[id].tones <= @bodies[later].first_mode
     }
   }
 
   // A spare has no users, and is only listed once.
   claim every index, ids in @spares {
     every at, id in ids {
-      id < @places.size
-        and @places[id].users == 0
-        and @places[id].tones == index + 1
+      id < @bodies.size
+        and @bodies[id].users == 0
+        and @bodies[id].tones == index + 1
         and every earlier in 0..at { ids[earlier] != id }
     }
   }
 
 pub spec fn Shelf.users(self, id: Int) -> Int {
-  if 0 <= id < @places.size { @places[id].users } else { 0 }
+  if 0 <= id < @bodies.size { @bodies[id].users } else { 0 }
 }
 
 // What an object sounds like.
@@ -56,11 +56,11 @@ pub spec fn Shelf.sound_of(self, id: Int) -> Sound? {
   }
 
   if @users(id) == 0 { return none }
-  place = @places[id]
+  shelved = @bodies[id]
   Sound {
-    roughness: place.roughness,
-    energy: place.energy,
-    modes: @modes[place.first_mode..place.first_mode + place.tones],
+    roughness: shelved.roughness,
+    energy: shelved.energy,
+    modes: @modes[shelved.first_mode..shelved.first_mode + shelved.tones],
   }
 }
 
@@ -90,14 +90,14 @@ pub fn Shelf.add(edit self, body: Body) -> BodyId {
   hash = hash_of(body)
   known = @recent[hash]
   if @is_using(known, body) {
-    @places[known].users = @places[known].users.checked_add(1) else out_of_room()
+    @bodies[known].users = @bodies[known].users.checked_add(1) else out_of_room()
     return known
   }
 
   id = @spares[body.modes.size - 1].pop() else @make_room(body.modes.size)
-  edit place = @places[id]
-  place = Place { ..place, roughness: body.roughness, energy: body.energy, users: 1 }
-  @modes[place.first_mode..place.first_mode + body.modes.size].copy_from(body.modes)
+  edit shelved = @bodies[id]
+  shelved = Shelved { ..shelved, roughness: body.roughness, energy: body.energy, users: 1 }
+  @modes[shelved.first_mode..shelved.first_mode + body.modes.size].copy_from(body.modes)
   @recent[hash] = id
   id
 }
@@ -111,9 +111,9 @@ internal fn Shelf.remove(edit self, id: BodyId) {
     if @users(other) > 0 { identical(@sound_of(other), (old self).sound_of(other)) }
   }
 
-  edit place = @places[id]
-  place.users -= 1
-  if place.users == 0 { @spares[place.tones - 1].push(id) }
+  edit shelved = @bodies[id]
+  shelved.users -= 1
+  if shelved.users == 0 { @spares[shelved.tones - 1].push(id) }
 }
 
 internal inline fn Shelf.roughness(self, id: BodyId) -> F32 {
@@ -121,7 +121,7 @@ internal inline fn Shelf.roughness(self, id: BodyId) -> F32 {
 
   claim @sound_of(id) is some(sound) and identical(result, sound.roughness)
 
-  @places[id].roughness
+  @bodies[id].roughness
 }
 
 internal inline fn Shelf.energy(self, id: BodyId) -> F32 {
@@ -129,7 +129,7 @@ internal inline fn Shelf.energy(self, id: BodyId) -> F32 {
 
   claim @sound_of(id) is some(sound) and identical(result, sound.energy)
 
-  @places[id].energy
+  @bodies[id].energy
 }
 
 internal fn Shelf.modes_of(self, id: BodyId) -> [Mode] {
@@ -137,24 +137,24 @@ internal fn Shelf.modes_of(self, id: BodyId) -> [Mode] {
 
   claim @sound_of(id) is some(sound) and identical(result, sound.modes)
 
-  first = Int(@places[id].first_mode)
-  @modes[first..first + @places[id].tones]
+  first = Int(@bodies[id].first_mode)
+  @modes[first..first + @bodies[id].tones]
 }
 
 fn Shelf.is_using(self, id: BodyId, body: Body) -> Bool {
-  place = @places.get(id) else return false
-  place.users > 0
-    and place.roughness == body.roughness
-    and place.energy == body.energy
+  shelved = @bodies.get(id) else return false
+  shelved.users > 0
+    and shelved.roughness == body.roughness
+    and shelved.energy == body.energy
     and @modes_of(id) == body.modes
 }
 
 fn Shelf.make_room(edit self, tones: Size) -> BodyId {
   require 1 <= tones <= max_tones
 
-  id = u32.of(@places.size) else out_of_room()
+  id = u32.of(@bodies.size) else out_of_room()
   first_mode = u32.of(@modes.size) else out_of_room()
-  @places.push(Place { roughness: 0.0, energy: 0.0, first_mode, tones: u8(tones), users: 0 })
+  @bodies.push(Shelved { roughness: 0.0, energy: 0.0, first_mode, tones: u8(tones), users: 0 })
   @modes.grow_by(tones, Mode {})
   id
 }

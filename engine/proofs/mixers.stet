@@ -42,12 +42,12 @@ spec fn Mixer.will_find(self, found: [Slip], samples: Int) -> Bool {
     and @can_report(found, samples)
     and every slip in found {
       slip.loudness > 0.0
-        and identical(slip.loudness, @loudness_at(slip.voice, slip.sample))
-        and identical(slip.strength, @strength_at(slip.voice, slip.sample))
+        and identical(slip.loudness, @noise_loudness(slip.voice, slip.sample))
+        and identical(slip.strength, @noise_strength(slip.voice, slip.sample))
     }
     and every voice in 0..@roster.owners.size {
       every sample in 0..samples {
-        if @loudness_at(voice, sample) > 0.0 { slips.has_one_at(found, voice, sample) }
+        if @noise_loudness(voice, sample) > 0.0 { slips.has_one_at(found, voice, sample) }
       }
     }
 }
@@ -91,8 +91,8 @@ proof fn noises_stay_due(first: Mixer, second: Mixer, voice: Int, sample: Int) {
 
   claim if 0 <= voice < first.roster.owners.size and sample >= 0 {
     identical(
-      second.loudness_at(voice, sample),
-      first.loudness_at(voice, second.now - first.now + sample),
+      second.noise_loudness(voice, sample),
+      first.noise_loudness(voice, second.now - first.now + sample),
     )
   }
 
@@ -100,8 +100,8 @@ proof fn noises_stay_due(first: Mixer, second: Mixer, voice: Int, sample: Int) {
       and sample >= 0
       and second.roster.owners[voice] is not none {
     identical(
-      second.strength_at(voice, sample),
-      first.strength_at(voice, second.now - first.now + sample),
+      second.noise_strength(voice, sample),
+      first.noise_strength(voice, second.now - first.now + sample),
     )
   }
 
@@ -123,7 +123,7 @@ proof fn sorting_keeps_the_slips(mixer: Mixer, found: [Slip], sorted: [Slip], sa
   prove every slip in sorted { mixer.rack.is_due(slip, samples, mixer.pace.slide) }
   prove every voice in 0..mixer.roster.owners.size {
     every sample in 0..samples {
-      if mixer.loudness_at(voice, sample) > 0.0 { slips.has_one_at(sorted, voice, sample) }
+      if mixer.noise_loudness(voice, sample) > 0.0 { slips.has_one_at(sorted, voice, sample) }
     }
   } by {
     racks.misses_no_slip(mixer.rack, found, samples, mixer.pace.slide, voice, sample)
@@ -158,15 +158,15 @@ proof fn noises_add_up(
   prove every noise in later {
     second.voice_of(noise.object) is some(voice)
       and first.voice_of(noise.object) == voice
-      and identical(noise.loudness, first.loudness_at(voice, noise.sample - first.now))
-      and identical(noise.strength, first.strength_at(voice, noise.sample - first.now))
+      and identical(noise.loudness, first.noise_loudness(voice, noise.sample - first.now))
+      and identical(noise.strength, first.noise_strength(voice, noise.sample - first.now))
   } by {
     noises_stay_due(first, second, second.voice_of(noise.object) else 0, noise.sample - second.now)
   }
 
   prove every voice, owner in first.roster.owners {
     every sample in 0..gap + samples {
-      if first.loudness_at(voice, sample) > 0.0 {
+      if first.noise_loudness(voice, sample) > 0.0 {
         has_noise(earlier + later, owner, first.now + sample)
       }
     }

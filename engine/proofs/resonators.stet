@@ -23,15 +23,15 @@ spec fn differ_only_in(rows: [Modes], before: [Modes], lane: Int) -> Bool {
   }
 }
 
-proof fn has_no_tones(resonators: Resonators, lane: Int, level: Int) {
-  require 0 <= lane < lanes, 0 <= level <= levels
+proof fn has_no_tones(resonators: Resonators, lane: Int, tier: Int) {
+  require 0 <= lane < lanes, 0 <= tier <= tiers
   require every voice in 0..max_voices { resonators.tones(voice) == 0 }
 
-  claim resonators.starts[level][lane] == 0
+  claim resonators.starts[tier][lane] == 0
 
-  if level > 0 {
-    has_no_tones(resonators, lane, level - 1)
-    prove resonators.tones((level - 1) * lanes + lane) == 0
+  if tier > 0 {
+    has_no_tones(resonators, lane, tier - 1)
+    prove resonators.tones((tier - 1) * lanes + lane) == 0
   }
 }
 
@@ -85,7 +85,7 @@ proof fn blanks_add_nothing(
   sample: Int,
   under: F32,
 ) {
-  require 0 <= lane < lanes, resonators.starts[levels][lane] <= height <= resonators.height
+  require 0 <= lane < lanes, resonators.starts[tiers][lane] <= height <= resonators.height
   require start + sample < tick
   decreases height
 
@@ -95,7 +95,7 @@ proof fn blanks_add_nothing(
     mixed(resonators.rows[..resonators.height], height, lane, start, sample, under) == sound
   }
 
-  if height > resonators.starts[levels][lane] {
+  if height > resonators.starts[tiers][lane] {
     blanks_add_nothing(resonators, height - 1, lane, start, sample, under)
     blank_stays_blank(resonators.rows[height - 1], lane, start, sample + 1)
   }
