@@ -1,7 +1,8 @@
-// Times the package beside the plain version, on scenes whose frames are 800 samples long. It also
-// compares their noises, since the tests run vector code a lane at a time and this doesn't.
-import creaks { Direction, Mixer, Noise, Place, Stereo }
-import ../tests/plain { PlainMixer, Slip }
+// Plays some scenes through the package and the plain version, in frames of 800 samples, and times
+// both. It fails if they ever disagree. test/scale.sh relies on that, since the tests run vector
+// code a lane at a time and this doesn't.
+import creaks { Direction, Mixer, Noise, Object, Place, Stereo }
+import ../tests/plain { Channels, PlainMixer, Point, Slip }
 import ./weather { Motion, Storm }
 
 const frame_size = 800
@@ -49,17 +50,48 @@ const scenes: List<Scene> = [
   Scene { objects: 2048, voices: 2048, seconds: 2, is_placed: true, is_stereo: true },
 ]
 
-data Disagreement { frame: Int }
-
 // Each object swings to and fro at its own pace, and stops now and then, so that it dies away.
 fn speed_of(object: Int, frame: Int) -> F32 {
   if (frame + 7 * object) % 150 >= 120 { return 0.0 }
   F32(1 + object % 10) / 10.0 * (F32(frame + object) * (0.03 + 0.001 * F32(object % 37))).sin()
 }
 
-fn time(scene: Scene) -> Text {
-  var mixer = Mixer(scene.rate, scene.voices), plain = PlainMixer(scene.rate, scene.voices)
-  var objects = List<creaks.Object>(), storm = Storm()
+// What a game sends in one frame. In a scene that isn't placed, it sends only the motions.
+data Frame { motions: List<Motion>, places: List<Place>, listener: Point, right_ear: Point }
+
+fn Scene.frame(self, number: Int, edit storm: Storm) -> Frame {
+  if @is_stormy { storm.advance() }
+  motions = List.filled_by(@objects, index => {
+    if @is_stormy { return storm.motions[index] }
+    Motion { speed: speed_of(index, number), pressure: 0.7 }
+  })
+
+  placed = if @is_placed { @objects } else { 0 }
+  places = List.filled_by(placed, index => weather.place_of(index, number))
+  (listener, right_ear) = weather.player_at(number)
+  Frame { motions, places, listener, right_ear }
+}
+
+// A scene's objects in the package and in the plain version, and what each made of the last frame.
+type Stage {
+  scene: Scene,
+  mixer: Mixer,
+  objects: List<Object> = [],
+  audio: [F32; frame_size] = [0.0; frame_size],
+  pairs: [Stereo; frame_size] = [Stereo {}; frame_size],
+  noises: List<Noise> = [],
+  plain: PlainMixer,
+  plain_audio: [Channels; frame_size] = [[0.0; 3]; frame_size],
+  slips: List<Slip> = [],
+}
+
+fn Stage.new(scene: Scene, edit storm: Storm) -> Stage {
+  var stage = Stage {
+    scene,
+    mixer: Mixer(scene.rate, scene.voices),
+    plain: PlainMixer(scene.rate, scene.voices),
+  }
+
   for index in 0..scene.objects {
     material = if scene.is_stormy {
       storm.next_material()
@@ -67,85 +99,104 @@ fn time(scene: Scene) -> Text {
       materials[index % materials.size]
     }
 
-    objects.push(mixer.add(material))
-    plain.add(material)
+    stage.objects.push(stage.mixer.add(material))
+    stage.plain.add(material)
   }
 
-  var audio = [F32(0); frame_size], pairs = [Stereo {}; frame_size]
-  var plain_audio = [[0.0; 3]; frame_size]
-  var noises = List<Noise>(), slips = List<Slip>(), count = 0, fast = 0s, slow = 0s
-  for frame in 0..scene.seconds * scene.rate / frame_size {
-    if scene.is_stormy { storm.advance() }
-    motions = List.filled_by(scene.objects, index => {
-      if scene.is_stormy { return storm.motions[index] }
-      Motion { speed: speed_of(index, frame), pressure: 0.7 }
-    })
+  stage
+}
 
-    places = List.filled_by(
-      if scene.is_placed { scene.objects } else { 0 },
-      index => weather.place_of(index, frame),
-    )
-    ([x, y, z], ear) = weather.player_at(frame)
-    noises.clear()
-    slips.clear()
+fn Stage.play_package(edit self, frame: Frame) {
+  if @scene.is_placed {
+    ([x, y, z], ear) = (frame.listener, frame.right_ear)
+    @mixer.move_listener(Place(x, y, z), Direction(ear[0], ear[1], ear[2]))
+  }
 
+  for index, place in frame.places { @mixer.place(@objects[index], place) }
+  for index, motion in frame.motions { @mixer.move(@objects[index], motion.speed, motion.pressure) }
+
+  @noises.clear()
+  for at in 0..frame_size by @scene.block {
+    if @scene.is_stereo {
+      @mixer.render_with(edit @pairs[at..at + @scene.block], noise => @noises.push(noise))
+    } else {
+      @mixer.render_with(edit @audio[at..at + @scene.block], noise => @noises.push(noise))
+    }
+  }
+}
+
+fn Stage.play_plain(edit self, frame: Frame) {
+  if @scene.is_placed { @plain.move_listener(frame.listener, frame.right_ear) }
+  for index, place in frame.places { @plain.place(index, [place.x, place.y, place.z]) }
+  for index, motion in frame.motions { @plain.move(index, motion.speed, motion.pressure) }
+
+  @slips.clear()
+  for edit sample in @plain_audio { sample = @plain.next(edit @slips) }
+}
+
+fn Stage.noises_agree(self) -> Bool {
+  if @noises.size != @slips.size { return false }
+  for index, slip in @slips {
+    if not slip.is_heard_as(@noises[index], @objects, @scene.is_placed) { return false }
+  }
+
+  true
+}
+
+fn Stage.audio_agrees(self) -> Bool {
+  for index, [mono, left, right] in @plain_audio {
+    agrees = if @scene.is_stereo {
+      F64(@pairs[index].left).is_near(left, 0.0001)
+        and F64(@pairs[index].right).is_near(right, 0.0001)
+    } else {
+      F64(@audio[index]).is_near(mono, 0.0001)
+    }
+
+    if not agrees { return false }
+  }
+
+  true
+}
+
+data Totals { noises: Int = 0, package_time: Duration = 0s, plain_time: Duration = 0s }
+data Disagreement { frame: Int }
+
+fn time_and_compare(scene: Scene) -> Totals {
+  var storm = Storm(), totals = Totals {}
+  var stage = Stage(scene, edit storm)
+  for number in 0..scene.seconds * scene.rate / frame_size {
+    frame = scene.frame(number, edit storm)
     start = Clock.monotonic()
-    if scene.is_placed {
-      mixer.move_listener(Place(x, y, z), Direction(ear[0], ear[1], ear[2]))
-    }
-
-    for index, place in places { mixer.place(objects[index], place) }
-    for index, motion in motions { mixer.move(objects[index], motion.speed, motion.pressure) }
-    for at in 0..frame_size by scene.block {
-      if scene.is_stereo {
-        mixer.render_with(edit pairs[at..at + scene.block], noise => noises.push(noise))
-      } else {
-        mixer.render_with(edit audio[at..at + scene.block], noise => noises.push(noise))
-      }
-    }
-
+    stage.play_package(frame)
     middle = Clock.monotonic()
-    if scene.is_placed { plain.move_listener([x, y, z], ear) }
-    for index, place in places { plain.place(index, [place.x, place.y, place.z]) }
-    for index, motion in motions { plain.move(index, motion.speed, motion.pressure) }
-    for edit sample in plain_audio { sample = plain.next(edit slips) }
+    stage.play_plain(frame)
+    totals.plain_time += Clock.monotonic() - middle
+    totals.package_time += middle - start
+    totals.noises += stage.noises.size
 
-    slow += Clock.monotonic() - middle
-    fast += middle - start
-    count += noises.size
-
-    if noises.size != slips.size { fail Disagreement { frame } }
-    for index, slip in slips {
-      if not slip.is_heard_as(noises[index], objects, scene.is_placed) {
-        fail Disagreement { frame }
-      }
-    }
-
-    for index, [mono, left, right] in plain_audio {
-      agrees = if scene.is_stereo {
-        F64(pairs[index].left).is_near(left, 0.0001)
-          and F64(pairs[index].right).is_near(right, 0.0001)
-      } else {
-        F64(audio[index]).is_near(mono, 0.0001)
-      }
-
-      if not agrees { fail Disagreement { frame } }
-    }
+    if not (stage.noises_agree() and stage.audio_agrees()) { fail Disagreement { frame: number } }
   }
 
-  share = 100.0 * fast.float_seconds() / F64(scene.seconds)
-  ratio = slow.float_seconds() / fast.float_seconds()
-  "{count} noises, {share.to_fixed(3)}% of a core, {ratio.to_fixed(1)} times the plain speed"
+  totals
+}
+
+fn Scene.title(self) -> Text {
+  var cast: Text = "{@objects} objects"
+  if @is_stormy { cast += " in a storm" }
+  if @is_placed { cast += ", placed" }
+  if @is_stereo { cast += ", in stereo" }
+  "{cast}, {@voices} voices, {@rate} Hz, blocks of {@block}"
+}
+
+fn Totals.report(self, seconds: Int) -> Text {
+  share = 100.0 * @package_time.float_seconds() / F64(seconds)
+  ratio = @plain_time.float_seconds() / @package_time.float_seconds()
+  "{@noises} noises, {share.to_fixed(3)}% of a core, {ratio.to_fixed(1)} times the plain speed"
 }
 
 fn main() {
   for scene in scenes {
-    var cast: Text = "{scene.objects} objects"
-    if scene.is_stormy { cast += " in a storm" }
-    if scene.is_placed { cast += ", placed" }
-    if scene.is_stereo { cast += ", in stereo" }
-    Console.print(
-      "{cast}, {scene.voices} voices, {scene.rate} Hz, blocks of {scene.block}: {time(scene)}"
-    )
+    totals = time_and_compare(scene)
+    Console.print("{scene.title()}: {totals.report(scene.seconds)}")
   }
 }
