@@ -130,11 +130,8 @@ internal fn Bank.start(
 
   claim never panics
   claim @differs_only_at(voice, old self)
-  claim @plain(voice).is_in_use and @plain(voice).is_measured()
-  claim identical(@plain(voice).rubbing, contact.plain(roughness))
-  claim identical(@plain(voice).total_gain, materials.total_gain(modes))
-  claim identical(@plain(voice).energy, energy) and @plain(voice).gliding.stands_at(gains)
-  claim identical(@plain(voice).ringing_power, 0.0) and identical(@plain(voice).expected_power, 0.0)
+  claim @plain(voice)
+    .has_started(contact.plain(roughness), materials.total_gain(modes), energy, gains)
   claim @resonators.tones(voice) == modes.size
   claim every tone, mode in modes { identical(@resonators.ring(voice, tone), Ring { mode }) }
 

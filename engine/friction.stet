@@ -151,6 +151,7 @@ pub inline fn Contact.move(edit self, motion: Motion, roughness: F32, pace: Pace
   drive = motion.drive(roughness, pace)
   is_backward = motion.speed < 0.0
   @strain *= direction_of(@is_backward) * direction_of(is_backward)
+  prove not @strain.is_nan()
   @is_backward = is_backward
   @pull = drive.pull
   @load = drive.load

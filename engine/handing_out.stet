@@ -134,7 +134,8 @@ fn Mixer.free_finished_voices(edit self) {
     invariant @has_freed(index, Voices {}, old self)
 
     if @rack.banks[index].is_idle() { continue }
-    var left = @rack.banks[index].finished_voices()
+    var left = @rack.finished_voices(index)
+    proof finished_voices_are_left(self, old self, index, left)
     for group in 0..max_groups {
       invariant @has_freed(index + 1, left, old self) and left.has_none_before(group)
 
@@ -142,6 +143,8 @@ fn Mixer.free_finished_voices(edit self) {
         invariant @has_freed(index + 1, left, old self) and left.has_none_before(group)
         decreases left.groups[group]
 
+        proof stays_finished(self, old self, index * max_voices + voice)
+        prove @rack.is_finished(index * max_voices + voice)
         @free(@rack.banks[index].first_voice + voice)
       }
     }

@@ -1,7 +1,7 @@
 // The plain version of a voice, for claims to use. It's never built.
 
 import ./gliding { Gliding }
-import ./places { silence }
+import ./places { Gains, silence }
 import ./ringing { Ring }
 import ./rubbing { Rubbing }
 
@@ -46,6 +46,22 @@ pub spec fn at_level(power: F32, level: F32) -> F32 {
 }
 
 pub spec fn Playing.is_measured(self) -> Bool { identical(@measured_power, @ringing_power) }
+
+// Whether it has just been given to an object, and so is silent and at its gains.
+pub spec fn Playing.has_started(
+  self,
+  rubbing: Rubbing,
+  total_gain: F32,
+  energy: F32,
+  gains: Gains,
+) -> Bool {
+  @is_in_use
+    and @is_measured()
+    and identical((@rubbing, @total_gain, @energy), (rubbing, total_gain, energy))
+    and identical(@ringing_power, 0.0)
+    and identical(@expected_power, 0.0)
+    and @gliding.stands_at(gains)
+}
 
 // Measuring a voice doesn't change it.
 pub spec fn Playing.is_same_as(self, other: Playing) -> Bool {

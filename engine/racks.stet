@@ -13,7 +13,7 @@ import ./ringing { Ring }
 import ./rows { Row, tick, zeros }
 import ./samples { Stereo }
 import ./slips { Slip, Slips }
-import ./voices { Voice, max_voices }
+import ./voices { Voice, Voices, max_voices }
 
 pub type Rack {
   pub readonly voices: Size,
@@ -61,8 +61,12 @@ pub spec fn Rack.aimed(self, voice: Int, gains: Gains, rate: Int) -> Gliding {
   @banks[voice / max_voices].aimed(voice % max_voices, gains, rate)
 }
 
+// Whether a voice's object is at rest and silent, and so has no more use for it.
 pub spec fn Rack.is_finished(self, voice: Int) -> Bool {
-  @has(voice) and @banks[voice / max_voices].is_finished(voice % max_voices)
+  @has(voice)
+    and @plain(voice).is_in_use
+    and @plain(voice).rubbing.is_at_rest()
+    and every tone in 0..@tones(voice) { @ring(voice, tone).is_silent() }
 }
 
 // Whether no strike is waiting for this sample of the tick, or for a later one.
@@ -74,6 +78,22 @@ pub spec fn Rack.has_no_strike_from(self, sample: Int) -> Bool {
 pub spec fn Rack.has_same_resonators(self, before: Rack) -> Bool {
   @voices == before.voices
     and every index, bank in @banks { identical(bank.resonators, before.banks[index].resonators) }
+}
+
+// Whether the other voices are as they were, and nothing has been struck.
+pub spec fn Rack.differs_only_at(self, voice: Int, before: Rack) -> Bool {
+  @voices == before.voices
+    and every other in 0..@voices {
+      other == voice
+        or (identical(@plain(other), before.plain(other))
+          and @tones(other) == before.tones(other)
+          and every tone in 0..@tones(other) {
+            identical(@ring(other, tone), before.ring(other, tone))
+          })
+    }
+    and every sample in 0..tick {
+      if before.has_no_strike_from(sample) { @has_no_strike_from(sample) }
+    }
 }
 
 pub fn Rack.new(voices: Size) -> Rack {
@@ -105,12 +125,20 @@ internal inline fn Rack.start(
   proved require every mode in modes { 0.0 <= mode.gain <= 1.0 }
   proved require gains.are_a_target()
 
+  claim @differs_only_at(voice, old self)
+  claim @plain(voice)
+    .has_started(contact.plain(roughness), materials.total_gain(modes), energy, gains)
+  claim @tones(voice) == modes.size
+  claim every tone, mode in modes { identical(@ring(voice, tone), Ring { mode }) }
+
   (bank, at) = locate(voice)
   @banks[bank].start(at, contact, roughness, energy, modes, gains)
 }
 
 internal inline fn Rack.stop(edit self, voice: Size) {
   proved require @has(voice)
+
+  claim @differs_only_at(voice, old self) and not @plain(voice).is_in_use
 
   (bank, at) = locate(voice)
   @banks[bank].stop(at)
@@ -119,12 +147,22 @@ internal inline fn Rack.stop(edit self, voice: Size) {
 internal inline fn Rack.move(edit self, voice: Size, motion: Motion, pace: Pace) {
   proved require @has(voice) and @plain(voice).is_in_use
 
+  claim @differs_only_at(voice, old self) and @has_same_resonators(old self)
+  claim identical(@plain(voice), banks.moved((old self).plain(voice), motion, pace))
+
   (bank, at) = locate(voice)
   @banks[bank].move(at, motion, pace)
 }
 
 internal inline fn Rack.aim(edit self, voice: Size, gains: Gains, rate: SampleRate) {
   proved require @has(voice) and gains.are_a_target()
+  spec before = (old self).plain(voice)
+
+  claim @differs_only_at(voice, old self) and @has_same_resonators(old self)
+  claim identical(@plain(voice), Playing {
+    ..before,
+    gliding: (old self).aimed(voice, gains, rate),
+  })
 
   (bank, at) = locate(voice)
   @banks[bank].aim(at, gains, rate)
@@ -132,6 +170,8 @@ internal inline fn Rack.aim(edit self, voice: Size, gains: Gains, rate: SampleRa
 
 internal inline fn Rack.contact(self, voice: Size) -> Contact {
   proved require @has(voice)
+
+  claim result.is_of(@plain(voice).rubbing)
 
   (bank, at) = locate(voice)
   @banks[bank].contact(at)
@@ -154,8 +194,21 @@ internal inline fn Rack.last_glide(self, voice: Size) -> Glide {
 internal inline fn Rack.rank(self, voice: Size) -> Rank {
   proved require @has(voice)
 
+  claim if @plain(voice).is_measured() { result == ranks.encoded(@plain(voice).rank()) }
+
   (bank, at) = locate(voice)
   @banks[bank].rank(at)
+}
+
+// The finished voices of one bank, by their numbers there.
+internal inline fn Rack.finished_voices(self, bank: Size) -> Voices {
+  proved require bank < @banks.size
+
+  claim every voice in 0..max_voices {
+    result.has(voice) == @is_finished(bank * max_voices + voice)
+  }
+
+  @banks[bank].finished_voices()
 }
 
 // Whether the plain version has this slip in the coming samples, and it can be heard.

@@ -186,7 +186,8 @@ fn Mixer.run(edit self, edit audio: [Stereo], is_stereo: Bool) -> Size {
   claim never panics
   claim @rubs_on_from(old self) and @now == old @now + audio.size
   claim every voice in 0..@roster.owners.size { @has_rung(voice, old self) }
-  claim result <= @slips.sorted.size and (old self).will_find(@slips.sorted[..result], audio.size)
+  claim result <= @noises.size == @slips.sorted.size
+  claim (old self).will_find(@slips.sorted[..result], audio.size)
   claim if (old self).is_idle() { @has_fallen_silent(audio, old self) }
   claim @tail.has_run_down_from(old @tail, audio.size)
 

@@ -83,8 +83,21 @@ pub spec fn Slots.differ_only_at(self, slot: Int, before: Slots) -> Bool {
     }
 }
 
+// Whether each other object is there just if it was, with the same voice and sound.
+pub spec fn Slots.keep_all_but(self, object: Object, before: Slots) -> Bool {
+  every other: Object {
+    other == object
+      or (@tag_of(other) == before.tag_of(other)
+        and identical(@sound_of(other), before.sound_of(other)))
+  }
+}
+
 // Adds an object, at rest and with no place or voice.
 pub inline fn Slots.add(edit self, body: Body) -> Object {
+  claim (old self).tag_of(result) is none and @tag_of(result) is some(tag) and tag.voice is none
+  claim @sound_of(result) is some(sound) and sound.is_of(body)
+  claim @keep_all_but(result, old self)
+
   id = @shelf.add(body)
   slot = @spares.pop() else (u32.of(@tags.size) else shelves.out_of_room())
   generation = (@tags.get(slot)?.generation else 0) + 1
@@ -111,6 +124,8 @@ inline fn put<T: Plain>(edit list: List<T>, slot: Size, item: T) {
 
 internal inline fn Slots.remove(edit self, object: Object) {
   proved require @tag_of(object) is not none
+
+  claim @tag_of(object) is none and @keep_all_but(object, old self)
 
   @shelf.remove(@entries[object.slot].body)
   @bodies = proof_only(@bodies.with_item_at(object.slot, none))

@@ -36,6 +36,28 @@ spec fn Mixer.has_freed(self, count: Int, left: Voices, before: Mixer) -> Bool {
     }
 }
 
+proof fn stays_finished(mixer: Mixer, before: Mixer, voice: Int) {
+  claim if mixer.is_same_at(voice, before) {
+    mixer.rack.is_finished(voice) == before.rack.is_finished(voice)
+  }
+}
+
+// Freeing the voices of the earlier banks has left the finished ones of the next as they were.
+proof fn finished_voices_are_left(mixer: Mixer, before: Mixer, bank: Int, left: Voices) {
+  spec first = bank * max_voices
+
+  require bank >= 0, mixer.has_freed(bank, Voices {}, before)
+  require every voice in 0..max_voices { left.has(voice) == mixer.rack.is_finished(first + voice) }
+
+  claim mixer.has_freed(bank + 1, left, before)
+
+  prove every voice in 0..max_voices {
+    left.has(voice) == before.rack.is_finished(first + voice)
+  } by {
+    stays_finished(mixer, before, first + voice)
+  }
+}
+
 // Whether these are just the plain version's slips in the coming samples, each once and in order.
 spec fn Mixer.will_find(self, found: [Slip], samples: Int) -> Bool {
   slips.are_in_order_of_time(found)
