@@ -171,6 +171,11 @@ fn Mixer.cut_off(edit self, voice: Size, owner: Object) {
   proved require voice < @roster.owners.size and @roster.owners[voice] == owner
 
   claim if (old @rack).is_finished(voice) { identical(@tail, old @tail) }
+  claim identical(self, Mixer { ..old self, tail: @tail, slots: @slots })
+  claim @slots.differ_only_at(owner.slot, old @slots)
+    and identical(@slots.tremors, old @slots.tremors)
+  claim @slots.entries[owner.slot].contact.is_of(@plain(voice).rubbing)
+  claim @slots.entries[owner.slot].kept_at == @now
 
   proof gains_are_allowed(self, voice)
   @tail.add(@rack.last_sample(voice), @rack.last_glide(voice), @sample_rate)

@@ -239,9 +239,6 @@ pub proof fn misses_no_slip(
       and 0 <= sample < samples
       and rack.plain(voice).noise_loudness(sample, slide) > 0.0 {
     slips.has_one_at(found, voice, sample)
-  } by {
-    bank = rack.banks[voice / max_voices]
-    prove slips.has_one_at(found, bank.first_voice + voice % max_voices, sample)
   }
 }
 

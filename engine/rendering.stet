@@ -94,11 +94,6 @@ pub fn Mixer.render_with<S: Sample>(edit self, edit audio: [S], hear: fn(Noise))
     // So is the silence so far.
     invariant if (old self).is_idle() { @has_fallen_silent(audio[..done], old self) }
     invariant (old self).dies_away_in(audio[..done]) and @tail.has_run_down_from(old @tail, done)
-    invariant every voice, owner in @roster.owners {
-      if owner is some(object) {
-        @slots.sound_of(object) is some(sound) and @plays(voice, sound)
-      }
-    }
 
     decreases audio.size - done
 
@@ -118,7 +113,10 @@ pub fn Mixer.render_with<S: Sample>(edit self, edit audio: [S], hear: fn(Noise))
     @heard = proof_only(before.heard)
     spec played = self
     for index, noise in @noises.first_items(count) {
+      // The closure can't change the mixer, and is passed the run's noises in their order.
       invariant identical(self, Mixer { ..played, heard: @heard })
+
+      // So these are the ones that it has heard so far.
       invariant identical(@heard, before.heard + made[..index])
 
       hear(noise)
