@@ -99,27 +99,27 @@ pub inline fn Slots.add(edit self, body: Body) -> Object {
   claim @keep_all_but(result, old self)
 
   id = @shelf.add(body)
-  slot = @spares.pop() else (u32.of(@tags.size) else shelves.out_of_room())
-  generation = (@tags.get(slot)?.generation else 0) + 1
+  spare = @spares.pop()
+  slot = spare else (u32.of(@tags.size) else shelves.out_of_room())
+  generation = if spare is none { u32(1) } else { @tags[slot].generation + 1 }
 
   // Each object has its own seed, so that two doors of one material don't creak in unison.
   @objects_added +%= 1
   seed = @objects_added *% 0x9e37_79b9
 
-  put(edit @tags, slot, Tag { generation })
-  put(edit @entries, slot, Entry { body: id, contact: Contact(seed) })
-  put(edit @tremors, slot, Tremor(seed))
-  put(edit @places, slot, none)
-  @bodies = proof_only(
-    if slot < @bodies.size { @bodies.with_item_at(slot, id) } else { @bodies + [some(id)] },
-  )
+  put(edit @tags, spare, Tag { generation })
+  put(edit @entries, spare, Entry { body: id, contact: Contact(seed) })
+  put(edit @tremors, spare, Tremor(seed))
+  put(edit @places, spare, none)
+  @bodies =
+    proof_only(if spare is none { @bodies + [some(id)] } else { @bodies.with_item_at(slot, id) },)
 
   Object { slot, generation }
 }
 
-// Fills a slot of a list, which may be a new one at its end.
-inline fn put<T: Plain>(edit list: List<T>, slot: Size, item: T) {
-  if slot < list.size { list[slot] = item } else { list.push(item) }
+// Puts an item in a list's spare slot, or else in a new one at its end.
+inline fn put<T: Plain>(edit list: List<T>, spare: u32?, item: T) {
+  if spare is some(slot) { list[slot] = item } else { list.push(item) }
 }
 
 internal inline fn Slots.remove(edit self, object: Object) {
