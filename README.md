@@ -1,39 +1,29 @@
 # creaks
-Creaking doors, floorboards and ropes, synthesized from a game's motion. Each sounding object runs
-its own stick-and-slip model in one SIMD lane, so a door that's eased open pops and groans, and one
-that's flung squeals. With the audio comes a timed noise for each slip, for your creatures to hear.
-Objects and the listener can have places, the listener can have a range, and the audio can be mono or
-stereo.
+This Stet package makes the sound of creaking doors, floorboards and ropes from a game's motion. In
+each frame, you tell it how fast each object is moving and how hard it's pressed. It gives you back
+the audio, and a list of the noises in that audio, so that a lurking creature can hear what the player
+heard. A door that's eased open pops and groans, and one that's flung squeals.
 
-## Using it
-Add the package with `stet add PATH/TO/THIS/FOLDER game/creaks`.
+## Making a door creak
+Add the package to your game with `stet add PATH/TO/THIS/FOLDER game/creaks`. This program eases a
+door open for a second, while the player walks toward it and a creature listens from behind it.
 
 ```stet
-import game/creaks { Direction, Material, Mixer, Place, Stereo, Tone }
+import game/creaks { Direction, Mixer, Place, Stereo }
 
 fn main() {
   var mixer = Mixer(48_000, voices: 64)
   door = mixer.add(creaks.door)  // There's also creaks.floorboard and creaks.rope.
-  gate = mixer.add(Material {
-    roughness: 0.05,
-    tones: [
-      Tone { hertz: 620.0, decay: 0.4, gain: 0.05 },
-      Tone { hertz: 1710.0, decay: 0.2, gain: 0.03 },
-    ],
-  })
-
   mixer.place(door, Place(1.0, 0.0, 2.0))
-  mixer.place(gate, Place(-8.0, 0.0, 20.0))
-  mixer.set_range(40.0)
-  creature = Place(0.0, -3.0, 6.0)
+  creature = Place(1.0, 0.0, 5.0)
 
   var audio = [Stereo {}; 800]  // One frame, at 60 a second. For mono, use [F32(0); 800].
   for frame in 0..60 {
     mixer.move_listener(Place(0.0, 0.0, F32(frame) / 60.0), right_ear: Direction(1.0, 0.0, 0.0))
     mixer.move(door, speed: 0.005, pressure: 0.7)
-    mixer.move(gate, speed: 0.0, pressure: 0.5)
     for noise in mixer.render(edit audio) {
-      Console.print("a creak of {noise.loudness_at(creature)} at {noise.sample}")
+      loudness = noise.loudness_at(creature)
+      Console.print("The creature hears {loudness.to_fixed(4)} at sample {noise.sample}.")
     }
 
     // Send `audio` to the speakers here.
@@ -41,89 +31,160 @@ fn main() {
 }
 ```
 
+It prints a line for each pop of the door. Your game decides how loud a noise has to be to wake the
+creature.
+
+```text
+The creature hears 0.0045 at sample 8735.
+The creature hears 0.0046 at sample 17699.
+The creature hears 0.0045 at sample 26457.
+The creature hears 0.0047 at sample 35456.
+The creature hears 0.0047 at sample 44622.
+```
+
+## How it works
+While an object's surfaces are stuck together, its motion builds up *strain*, as if it were winding
+a spring. When the strain is more than their *grip* can hold, the surfaces *slip*. A slip strikes the
+object's *tones*, which ring and then die away. The surfaces slide for half a millisecond, and catch
+again with a new grip. Each slip that's heard is reported to you as a *noise*.
+
+An object needs a *voice* in order to sound, and a mixer has as many voices as you ask for. An object
+gets one when you move it, and gives it back once it's at rest and silent. When the voices run out,
+the quietest object is *dropped*, which means that it goes without.
+
+The *listener* is the player's ears. The audio is what's heard at the listener's place.
+
+## What every game needs
+In each frame, make your calls in this order.
+1. Move the listener, and place the objects. An object that gains a voice then starts at the right
+   loudness.
+2. Call `move` for every object that's moving, and for any that has just stopped. A dropped object
+   asks for a voice again only when it's moved. Move those that have a voice first, since each call is
+   judged by itself, and one might otherwise be dropped on the strength of its last frame's motion.
+3. Render the audio, and pass its noises to your creatures.
+
 | Call | What it does |
 |-|-|
-| `Mixer(sample_rate, voices)` | Makes a mixer, at 8000 to 192,000 Hz. `voices` is the most objects that can sound at once. Any other rate, or a negative number of voices, fails with a `BadMixer`, which is `sample_rate` or else `voices`. |
-| `add(material)` | Adds an object, and returns its name in this mixer. You can add more objects than there are voices. |
-| `move(object, speed, pressure)` | Sets its motion until the next `move`. Speed is from -1 to 1, and pressure from 0 to 1, so scale and clamp what your physics gives you. Anything else fails. |
-| `place(object, place)` | Gives it a place, or takes that away with `none`. It fails for an object that's been removed. |
-| `move_listener(place, right_ear)` | Sets the listener's place, and the direction of its right ear. They start as (0, 0, 0) and (1, 0, 0). |
-| `set_range(metres)` | Gives the listener a range, from 1 to 100,000, or takes it away with `none`. Any other number fails with `BadRange`. The listener starts with none, and keeps its range when it's moved. |
-| `render(edit audio)` | Fills a block of any size with audio, which isn't clipped, and returns its noises, earliest first. A block of `F32`s is mono, and one of `Stereo` pairs is stereo. Each pair counts as one sample, and any block may be either. |
-| `render_with(edit audio, hear)` | Does the same for an audio callback. It passes each noise to a closure, and doesn't allocate. |
-| `remove(object)` | Forgets an object, and cuts off its sound. |
-| `has_voice(object)`, `now` | Say whether an object has a voice, and how many samples have been rendered. |
+| `Mixer(sample_rate, voices)` | It makes a mixer, at 8000 to 192,000 Hz. `voices` is the most objects that can sound at once. Any other rate, or a negative number of voices, fails with a `BadMixer`, which is `sample_rate` or else `voices`. |
+| `add(material)` | It adds an object, and returns its name in this mixer. You can add more objects than there are voices. |
+| `move(object, speed, pressure)` | It sets the object's motion until the next `move`. Speed is from -1 to 1, and pressure from 0 to 1, and if either is 0 the object is at rest. Any other number fails, so scale and clamp what your physics gives you. |
+| `place(object, place)` | It gives the object a place, or takes that away with `none`. Like `move`, it fails for an object that's been removed. |
+| `move_listener(place, right_ear)` | It sets the listener's place, and the direction of its right ear. They start as (0, 0, 0) and (1, 0, 0). |
+| `set_range(metres)` | It gives the listener a range, from 1 to 100,000, or takes it away with `none`. Any other number fails with `BadRange`. The listener starts with none, and keeps its range when it's moved. |
+| `render(edit audio)` | It fills a block of any size with audio, which isn't clipped, and returns its noises, earliest first. A block of `F32`s is mono, and one of `Stereo` pairs is stereo. Each pair counts as one sample, and any block may be either. |
+| `render_with(edit audio, hear)` | It does the same for an audio callback. It passes each noise to a closure, and doesn't allocate. |
+| `remove(object)` | It forgets an object, and cuts off its sound. |
+| `has_voice(object)`, `now` | They say whether an object has a voice, and how many samples have been rendered. |
 
-- **A material** has a `roughness` from 0, which sings, to 1, which crackles, and one to six tones.
-  A tone has a pitch in `hertz` from 20 to under half the sample rate, a `decay` of 0.001 to 10
-  seconds in which it falls by 60 dB, and a `gain` from 0 to 1.
-- **A place** is `Place(x, y, z)`, in metres, which fails unless each is from -100,000 to 100,000.
-  `Direction(x, y, z)` fails unless its length is from 0.5 to 2, which is otherwise ignored. An object
-  starts with no place, and is then always where the listener is.
-- **An object's level** is 1 within a metre of the listener, and beyond that 1 divided by its
-  distance. Its *side* is how many metres it lies toward the right ear, times its level. Its gain is
-  the level in mono, level × √(1 − 0.96 × side) on the left, and level × √(1 + 0.96 × side) on the
-  right.
-- **Gains glide** to their new values in 20 ms, so nothing clicks. An object that gains a voice starts
-  at its gains. So in each frame, move the listener and place the objects before you `move` them.
-- **An object that's out of range,** being farther from the listener than its range, has gains of 0.
-  It's silent and makes no noises, even for a creature beside it. Its surfaces go on as usual, and it
-  may have a voice, which costs as much as any other. But when they run out, it loses to any object
-  that's in range, even a silent one. Nothing fades toward the edge, and `loudness_at` takes no notice
-  of the range.
-- **Crossing the range** is instant if the object is too faint to hear. That's when the root of the
-  sum of the squares of its tones' amplitudes is under 0.0001, at level 1 and with each tone's gain
-  counted. Otherwise it's a glide. So one that's ringing aloud as it leaves, by moving or by a change
-  of range, fades for 20 ms, and its slips meanwhile are noises at full strength. Bringing it into
-  range and out again between two samples doesn't restart that fade.
-- **An object that slipped out of range** may be heard ringing when it comes in, with no noise for
+### Noises
+A noise has the `object` that slipped, and the `sample` at which it did, counting from the mixer's
+first. Its `loudness` is the jump that it made in the mono audio, or would have made if the block was
+stereo. Its `strength` is its loudness within a metre of it. Its `place` is the one that its object
+had then, or else the listener's. `loudness_at(place)` says how loud it is to a creature there.
+
+An object that has no voice makes no noises, so a dropped object never alerts a creature.
+
+### Materials
+You can describe your own material, and pass it to `add` in place of a stock one.
+
+```stet
+const gate = creaks.Material {
+  roughness: 0.05,
+  tones: [
+    creaks.Tone { hertz: 620.0, decay: 0.4, gain: 0.05 },
+    creaks.Tone { hertz: 1710.0, decay: 0.2, gain: 0.03 },
+  ],
+}
+```
+
+Its `roughness` is from 0, which sings, to 1, which crackles, and it has one to six tones. A tone has
+a pitch in `hertz` from 20 to under half the sample rate, a `decay` of 0.001 to 10 seconds in which it
+falls by 60 dB, and a `gain` from 0 to 1.
+
+### Places
+A place is `Place(x, y, z)`, in metres, which fails unless each is from -100,000 to 100,000.
+`Direction(x, y, z)` fails unless its length is from 0.5 to 2, which is otherwise ignored. An object
+starts with no place, and is then always where the listener is.
+
+An object's *level* is 1 within a metre of the listener, and beyond that 1 divided by its distance.
+Its *side* is how many metres it lies toward the right ear, times its level. Its sound is multiplied
+by its *gains*, which are the level in mono, level × √(1 − 0.96 × side) on the left, and
+level × √(1 + 0.96 × side) on the right.
+
+Nothing clicks when things change. An object that gains a voice starts at its gains, and they *glide*
+to any new values in 20 ms. When an object is dropped or removed, its sound is brought down to zero in
+about 2 ms, which is its *cut-off*.
+
+## Giving the listener a range
+An object that's farther from the listener than its range is *out of range*, and has gains of 0. It's
+silent and makes no noises, even for a creature beside it. The range makes nothing quieter as it
+nears the edge, and `loudness_at` takes no notice of it.
+
+The surfaces of such an object go on as usual, and it may have a voice, which costs as much as any
+other. But when the voices run out, it loses to any object that's in range, even a silent one.
+
+An object glides as it crosses the range. So one that's ringing aloud as it leaves, by moving or by a
+change of range, *fades* for 20 ms, and its slips meanwhile are noises at full strength. Bringing it
+into range and out again between two samples doesn't restart that fade.
+
+An object that's too faint to hear crosses at once. That's when the root of the sum of the squares of
+its tones' amplitudes is under 0.0001, at level 1 and with each tone's gain counted.
+
+## When voices run out
+The object that's dropped may be the one that's asking for a voice. Objects are judged at their level
+for the listener, so one that's far from the player may be dropped, and make no noises, though a
+creature is beside it.
+
+Without a voice, an object's strain still follows its motion. If it has gone far enough to slip by its
+next `move`, that slip is *lost*. It makes no sound and no noise, but gives the new grip that a heard
+slip would. The object goes on from the strain that it gathered beyond that slip, with no slide. If
+that's more than its new grip holds at the same pressure, it goes on from no strain, and its grip
+still changes only once.
+
+An object that has turned back twice without a slip is *trembling*, and counts as ever quieter. Once
+it has spent a second in motion like that, its motion counts for nothing from its next `move`, and
+it's only as loud as its ringing. Time at rest neither adds to that second nor restarts it. It may
+still take a voice that's free or out of range, and it counts in full again once it has gone far
+enough to slip.
+
+## Limits that few games meet
+- **The object that's dropped can be much the louder.** How loud an object counts is partly an
+  estimate, which leaves out how one slip's ringing adds to the next one's, or cancels it. That matters
+  among fast squeals, or materials that are smooth and ring long. In steady motion at 48 kHz, the one
+  that's dropped has been louder by 11 dB among the stock materials, 27 dB with the gate above, and
+  37 dB with a smooth tone that rings for 2 seconds.
+- **A loud squeal can be quieter to a creature than a faint one.** A squeal is hundreds of noises a
+  second, and each is only its own jump, even if the ringing builds up to full scale.
+- **A trembling object can lose its first slip in a crowd.** One that does go on slipping, but
+  trembles in between, may take a voice and lose it again before each slip.
+- **A sway that turns back within rounding of a slip may slip in a crowd, and not alone.** Strain
+  that's gathered without a voice is rounded differently. At the slowest speeds, rounding can be a
+  tenth of the way to a slip.
+- **An object that slipped out of range may be heard ringing when it comes in,** with no noise for
   that slip.
-- **A noise** is one slip: its `object`, its `sample` on the mixer's count, and its `loudness`, which
-  is the jump that it made, or would have made, in the mono audio. A squeal is hundreds of them a
-  second, and each is only its own jump, however the ringing builds up. So a squeal that builds to
-  full scale can be quieter to a creature than one that stays faint. A noise's `strength` is its
-  loudness at level 1, and its `place` is the one that its object had then, or else the listener's.
-  `loudness_at(place)` says how loud it is to a creature there.
-- **When voices run out,** the quietest object is dropped, which may be the one that's asking. It
-  makes no noises until it has a voice again, and it asks each time that it's moved. So call `move`
-  for each moving object in every frame. Each call is judged by itself, so move those that have a
-  voice first. Otherwise one may be cut off on the strength of its last frame's motion. Objects are
-  judged at their level for the listener, so one that's far from the player may be dropped, and make
-  no noises, though a creature is beside it.
-- **Without a voice,** an object's strain still follows its motion, though it may differ from the
-  plain version's by rounding. If it has gone far enough to slip by its next `move`, that slip is
-  lost. It makes no sound and no noise, but gives the new grip that a heard slip would. The object goes
-  on from the strain that it gathered beyond that slip, with no slide. If that's more than its new grip
-  holds at the same pressure, it goes on from no strain, and its grip still changes only once.
-- **A sway that turns back within rounding of a slip** may slip in a crowd, and not alone. At the
-  slowest speeds, rounding can be a tenth of the way to a slip.
-- **An object that's trembling,** having turned back twice without a slip, counts as ever quieter.
-  Once it has spent a second in motion like that, its motion counts for nothing from its next `move`,
-  and it's only as loud as its ringing. Time at rest neither adds to that second nor restarts it. It
-  may still take a voice that's free or out of range, and it counts in full again once it has gone far
-  enough to slip. So in a crowd, such an object can lose its first slip. One that does go on slipping,
-  but trembles in between, may take a voice and lose it again before each slip.
-- **How loud an object counts** is partly an estimate, which leaves out how one slip's ringing adds
-  to the next one's, or cancels it. So among fast squeals, or materials that are smooth and ring
-  long, the one that's dropped can be much the louder. In steady motion at 48 kHz, it has been
-  louder by 11 dB among the stock materials, 27 dB with the gate above, and 37 dB with a smooth tone
-  that rings for 2 seconds.
+- **An object that's cut off just before it leaves the range can leave a trace after 20 ms.** That
+  happens only while other voices keep being cut off less than 2 ms apart. The trace is over 85 dB
+  down, and makes no noise.
 - **An object's name is for its own mixer.** Another mixer may take it for one of its own objects.
 
-## The demo
-    stet build demo/main.stet -o tmp/demo && tmp/demo tmp/house.wav
+NOTES.md has the finer rules, such as who wins a tie.
 
+## The demo
 This writes nine seconds of stereo, in which the player walks past a door, a board and a rope, and
 prints which of them woke the creature in the cellar.
 
+    stet build demo/main.stet -o tmp/demo && tmp/demo tmp/house.wav
+
 ## Speed
+Each voice runs in one SIMD lane. These two programs time the package.
+
     stet build bench/storm.stet -o tmp/storm && time tmp/storm 10
     stet build bench/main.stet -o tmp/bench && tmp/bench
 
 The first plays ten minutes of a large house in a storm, with 2000 objects on 256 voices, and takes
 about 2.4 seconds. The second gives this table, which is the share of one core of a 3.4 GHz EPYC that
-`move` and `render_with` took, at 48 kHz. The plain version took 8% for 256 voices. On x86-64, expect
-it to be far slower without AVX2.
+`move` and `render_with` took, at 48 kHz. A version that runs one object at a time took 8% for 256
+voices. On x86-64, expect the package to be far slower without AVX2.
 
 | Objects | Voices | AVX-512 | AVX2 |
 |-:|-:|-:|-:|
@@ -143,9 +204,12 @@ AVX-512, and 1.9 times with AVX2. Once objects are placed, mono costs more too, 
 stereo.
 
 ## What's proved
-The *plain version* runs one object, one sample at a time. It's in engine/rubbing.stet, ringing.stet,
-gliding.stet and playing.stet, and most of the claims are in engine/mixers.stet. Of the audio itself,
-only the final silence is proved. The rest of this list is about noises, voices, tones and gains.
+The compiler proves each of these for every input. Some compare the package with a *plain version*,
+which runs one object, one sample at a time. Of the audio itself, only the final silence is proved.
+The rest of this list is about noises, voices, tones and gains.
+
+The plain version is in engine/rubbing.stet, ringing.stet, gliding.stet and playing.stet. Most of the
+claims are in engine/mixers.stet, rendering.stet and range_laws.stet.
 
 - **Nothing stops a game in its audio callback.** `move`, `place`, `move_listener`, `set_range` and
   `remove` never panic. The first four and `render_with` always end. No index or sum in the package
@@ -165,7 +229,7 @@ only the final silence is proved. The rest of this list is about noises, voices,
 - **A dropped, removed or resting object alerts nobody,** in `render` or in `render_with`.
 - **Once no object has had a voice for 2 ms, every sample is exactly zero,** in mono or in both ears,
   even in the middle of a block. A free voice has no tones left. Only dropping or removing an object
-  starts the 2 ms glide to zero.
+  starts a cut-off.
 - **`place`, `move_listener` and `set_range` drop nobody,** and leave every object's surfaces and tones
   as they were. Moving the listener keeps its range.
 - **Gains follow the object's place and the listener.** A voice starts at its gains, and glides to new
@@ -200,33 +264,34 @@ proved.stet and the benchmark pass it. Whether your own closure panics, ends or 
 Running out of memory, in `Mixer`, `add`, `remove` or `render`, isn't covered.
 
 ## What's only tested
-- **Adding up the audio, and multiplying it by each ear's gains.** Tests show that the audio matches a
+Tests check each of these, but no proof covers them.
+
+- **The tones are added up, and multiplied by each ear's gains, correctly.** The audio matches a
   second plain version (tests/plain.stet) to 0.0001, in mono and in each ear, with the same noises.
   It's the same, bit for bit, whatever the block size, and whichever earlier blocks were stereo. No
   leap of an object or the listener makes it click. While nothing is placed and no voice is cut off,
   it can be rebuilt from the noises and the materials alone, and a noise's loudness is the jump that
   it made.
-- **That a removed object stays unknown,** and its name is never taken for a later object's.
-- **That an object without a voice keeps its place** while objects are moved or removed.
-- **That an object out of range adds exact zeros to the audio,** in mono and in both ears, after its
-  20 ms, even if it's cut off as it fades. So is that crossing the range doesn't click. NOTES.md has
-  an open question on one that's cut off just before it leaves.
-- **That an object at rest does fade.** It's proved to be silenced and freed once it's faint enough.
+- **A removed object stays unknown,** and its name is never taken for a later object's.
+- **An object without a voice keeps its place** while objects are moved or removed.
+- **An object out of range adds exact zeros to the audio,** in mono and in both ears, after its 20 ms,
+  even if it's cut off as it fades. The limits above have the one exception. Crossing the range
+  doesn't click.
+- **An object at rest does die away.** It's proved to be silenced and freed once it's faint enough.
   That every allowed tone shrinks, and that the longest ring ends, is tested.
-- **A dropped voice's glide to zero** in each ear, and that it then leaves no trace in the audio while
+- **A dropped voice's cut-off goes to zero in each ear,** and then leaves no trace in the audio while
   others play on.
-- **The formulas that the claims share with the code:** a tone's pitch and decay, a material's total
-  gain, scaling the right ear's direction to a length of 1, and the estimate of how loud a motion
-  will be. For the stock materials at five speeds, one
-  pressure and 8000 Hz, an object that would sound 3 dB louder gets the voice. That isn't so of all.
-- **Counting a trembling object's second,** with a voice or without, so that it gives way on time to
-  one that can be heard, while one that rattles aloud or gets going doesn't.
-- **That a sway which is silent alone is silent in a crowd.** How close that one sum comes to adding
-  each sample's strain isn't proved.
-- **That the audio is always finite.**
-- **The built vector code,** which is compared with the plain version, with up to 2048 voices. Four
-  minutes of the storm have to give fixed digests of audio and noises, with 256 voices and with 2000.
-  With 2000, no slip is lost, and the mono digests are those from before there were places. The stereo
-  storm has its own.
-- **That a game can add the package** and release the example above, or an audio callback, without
-  proving the engine again. That takes two minutes, so run `sh slow/import.sh` by hand.
+- **The formulas that the claims share with the code are right.** Those are a tone's pitch and decay, a
+  material's total gain, scaling the right ear's direction to a length of 1, and the estimate of how
+  loud a motion will be. For the stock materials at five speeds, one pressure and 8000 Hz, an object
+  that would sound 3 dB louder gets the voice. That isn't so of all.
+- **A trembling object's second is counted correctly,** with a voice or without, so that it gives way
+  on time to one that can be heard, while one that rattles aloud or gets going doesn't.
+- **A sway that's silent alone is silent in a crowd.** Without a voice, its strain is added up in one
+  sum, and how close that comes to adding each sample's isn't proved.
+- **The audio is always finite.**
+- **The built vector code agrees with the plain version,** with up to 2048 voices. Four minutes of the
+  storm have to give fixed digests of audio and noises, in mono and in stereo, with 256 voices and
+  with 2000. With 2000, no slip is lost.
+- **A game can add the package** and release the example above, or an audio callback, without proving
+  the engine again. That test takes two minutes, so run `sh slow/import.sh` by hand.

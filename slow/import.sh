@@ -33,5 +33,6 @@ grep -qF 'has 2 calls of `panic`. ' "$work/added"
 stet release > "$work/released" 2>&1 || { cat "$work/released"; exit 1; }
 if grep '^Proved' "$work/released"; then exit 1; fi
 out/main > "$work/heard"
-grep -q '^a creak of ' "$work/heard"
-grep -q '^called back$' "$work/heard"
+
+# It has to print just what the README shows.
+{ echo 'called back'; sed -n '/^```text$/,/^```$/{/^```/!p}' "$package/README.md"; } | diff - "$work/heard"
